@@ -1,0 +1,77 @@
+const every_kind = """
+  # A comment, and then a blank line.
+
+  board 20 10.5
+  clearance 0.25
+  relief 0.5 0.6
+  pad GND circle 1.6 2,3 4.54,3  # Two pads.
+  pad OUT rect 1 2 20,10.5
+  track OUT 0.4 0,0 5,5 9,5
+  fill GND 0,0 20,0 0,10
+  clear 1,1 2,1 1,2
+  """
+
+fn at(x: Length, y: Length) -> Point { Point { x, y } }
+
+test "every kind of line is read" {
+  (ground, out) = (Net(0), Net(1))
+  expect parse(every_kind, 50) == Board {
+    width: 20_000,
+    height: 10_500,
+    clearance: 250,
+    relief: Relief { gap: 500, spoke: 600 },
+    nets: ["GND", "OUT"],
+    pads: [
+      Pad { net: ground, shape: :oval, width: 1600, height: 1600, center: at(2000, 3000) },
+      Pad { net: ground, shape: :oval, width: 1600, height: 1600, center: at(4540, 3000) },
+      Pad { net: out, shape: :rect, width: 1000, height: 2000, center: at(20_000, 10_500) },
+    ],
+    tracks: [
+      Track { net: out, width: 400, from: at(0, 0), to: at(5000, 5000) },
+      Track { net: out, width: 400, from: at(5000, 5000), to: at(9000, 5000) },
+    ],
+    fills: [Fill { net: ground, corners: [at(0, 0), at(20_000, 0), at(0, 10_000)] }],
+    cleared: [[at(1000, 1000), at(2000, 1000), at(1000, 2000)]],
+  }
+}
+
+test "a file from Windows is read the same" {
+  expect parse("\u{feff}" + every_kind.replace("\n", "\r\n"), 50) == parse(every_kind, 50)
+}
+
+test "the board comes first" {
+  text = each("", "# empty", "pad A circle 1 1,1", "board 5")
+  expect parse(text, 50) fails Mistake { line: 1, problem: :no_board }
+}
+
+fn problem_in(line: [u8]) -> Problem? {
+  _ = parse(concat(["board 10 10\n", line]), 50) catch mistake { return mistake.problem }
+  none
+}
+
+test "each mistake is named" {
+  expect problem_in("via A 1,1") == :unknown_keyword
+  expect problem_in(each("board 1 1", "clearance 1\nclearance 1", "relief 1 1\nrelief 1 1"))
+    == :repeated
+  expect problem_in("clearance") == :bad_clearance
+  expect problem_in("relief 1") == :bad_relief
+  expect problem_in(each("pad A circle 1", "pad A rect 1 1,1", "pad A star 1 1,1")) == :bad_pad
+  expect problem_in("track A 1 1,1") == :bad_track
+  expect problem_in("fill A 1,1 2,2") == :bad_fill
+  expect problem_in("clear 1,1 2,2") == :bad_clear
+  expect problem_in("fill 0,0 9,0 9,9 0,9") == :bad_net
+  expect problem_in("clearance {each("-1", "1000.001", "0.0005", "wide", "1e99")}") == :bad_length
+  expect problem_in("pad A circle 1 1 1") == :bad_point
+  expect problem_in(each("pad A circle 1 10.001,1", "pad A circle 1 1,10.001")) == :off_board
+  expect problem_in(each("track A 0.049 1,1 2,2", "pad A rect 1 0 1,1", "relief 1 0.049"))
+    == :too_thin
+  expect problem_in([0xff]) == :not_utf8
+  expect problem_in("track A 0.05 0,0 10,10") is none
+}
+
+test "a damaged file is read or refused, without a panic" (position: u16, new_byte: u8?) {
+  var text = copy every_kind.bytes
+  index = Int(position) % text.size
+  if new_byte is some(byte) { text[index] = byte } else { text.truncate(index) }
+  _ = parse(text, 50) catch mistake { expect 1 <= mistake.line <= 11 }
+}

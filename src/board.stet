@@ -1,0 +1,43 @@
+// A board as its author drew it. Lengths are in micrometers, x runs right and y runs down.
+
+// Up to a meter, the geometry's exact arithmetic fits its integers at every resolution.
+pub const max_length = 1_000_000
+
+pub type Length = Int where 0 <= it <= max_length
+pub type Millimeters = Decimal(3)
+
+// A position in a Board's `nets`.
+pub type Net = distinct Int
+
+pub data Point { x: Length, y: Length }
+
+// An oval has straight sides and half circles for ends, so a circle is an oval too.
+pub type PadShape = rect | oval
+
+pub data Pad { net: Net, shape: PadShape, width: Length, height: Length, center: Point }
+
+// One straight piece of a track, with round ends.
+pub data Track { net: Net, width: Length, from: Point, to: Point }
+
+pub data Fill { net: Net, corners: List<Point> }
+
+// The gap between a pad and the fill of its own net, and the width of the spokes across it.
+pub data Relief { gap: Length = 300, spoke: Length = 400 }
+
+pub data Board {
+  width: Length,
+  height: Length,
+  clearance: Length = 300,
+  relief: Relief = Relief {},
+  nets: List<Text> = [],
+  pads: List<Pad> = [],
+  tracks: List<Track> = [],
+  fills: List<Fill> = [],  // A later one lies over an earlier one.
+  cleared: List<List<Point>> = [],
+}
+
+pub fn Board.net_name(self, net: Net) -> Str { @nets[Int(net)] }
+
+pub fn in_millimeters(length: Int) -> Text { Millimeters.units(length).text() }
+
+expect in_millimeters(2540) == "2.540"
