@@ -1,0 +1,78 @@
+// The film's dots, and where they lie on the board.
+//
+// Geometry is worked out in *fine* units, of which an inch has 50,800 × dpi. Every coordinate,
+// every radius and every dot's center is a whole number of them, so nothing has to be rounded.
+import ./board { Length }
+
+const micrometers_per_inch = 25_400
+
+// A board's lengths are whole micrometers, so a smaller dot would show no more.
+pub type Dpi = Int where 1 <= it <= micrometers_per_inch, "has to be from 1 to 25400"
+
+// The side of a dot, in fine units.
+pub const dot = 2 * micrometers_per_inch
+
+// The film is worked on in bands of this many rows, each of which fits a core's cache.
+pub const band_height = 64
+
+pub data Grid { dpi: Dpi }
+
+pub fn Grid.fine(self, length: Length) -> Int { length * 2 * @dpi }
+
+// The number of dots that it takes to cover a length.
+pub fn Grid.dots_for(self, length: Length) -> Size { @fine(length).ceil_div(dot) }
+
+// Two dots, in micrometers. A line that wide is unbroken on the film, at any angle.
+pub fn Grid.thinnest(self) -> Int { (2 * micrometers_per_inch).ceil_div(@dpi) }
+
+// The center of a column or a row, in fine units.
+pub inline fn center_of(index: Int) -> Int { index * dot + dot / 2 }
+
+// The columns or rows in `from..to`. It's empty unless `from < to`.
+pub data Span { from: Int, to: Int }
+
+pub const no_span = Span { from: 0, to: 0 }
+
+// The columns or rows whose centers are in `low..=high`, in fine units.
+pub inline fn Span.between(low: Int, high: Int) -> Span {
+  Span { from: (low - dot / 2).ceil_div(dot), to: (high - dot / 2).floor_div(dot) + 1 }
+}
+
+pub inline fn Span.is_empty(self) -> Bool { @from >= @to }
+
+pub inline fn Span.size(self) -> Size { max(@to - @from, 0) }
+
+pub inline fn Span.within(self, other: Span) -> Span {
+  Span { from: max(@from, other.from), to: min(@to, other.to) }
+}
+
+// The smallest span that holds both.
+pub inline fn Span.hull(self, other: Span) -> Span {
+  if @is_empty() { return other }
+  if other.is_empty() { return self }
+  Span { from: min(@from, other.from), to: max(@to, other.to) }
+}
+
+// A rectangle of dots.
+pub data Area { columns: Span, rows: Span }
+
+pub inline fn Area.is_empty(self) -> Bool { @columns.is_empty() or @rows.is_empty() }
+
+pub inline fn Area.within(self, other: Area) -> Area {
+  Area { columns: @columns.within(other.columns), rows: @rows.within(other.rows) }
+}
+
+// The part of the area that's in one band of the film.
+pub fn Area.band(self, band: Int) -> Area {
+  rows = Span { from: band * band_height, to: (band + 1) * band_height }
+  Area { columns: @columns, rows: @rows.within(rows) }
+}
+
+// The number of bands that it takes to reach the bottom of the area.
+pub fn Area.band_count(self) -> Size { @rows.to.ceil_div(band_height) }
+
+expect Grid { dpi: 1000 }.dots_for(25_400) == 1000
+expect Grid { dpi: 1000 }.dots_for(25_401) == 1001
+expect Grid { dpi: 1200 }.thinnest() == 43
+expect Span.between(center_of(-2), center_of(3)) == Span { from: -2, to: 4 }
+expect Span.between(center_of(-2) + 1, center_of(3) - 1) == Span { from: -1, to: 3 }

@@ -1,0 +1,57 @@
+// Rows of dots, packed 64 to a word. The leftmost dot is a word's highest bit, and 1 is black.
+
+const all_black = u64.max_value()
+
+pub type Ink = black | white
+
+pub fn words_for(width: Size) -> Size { width.ceil_div(64) }
+
+// Inks the dots in `from..to`.
+pub inline fn paint(edit row: [u64], from: Int, to: Int, ink: Ink) {
+  require 0 <= from < to <= row.size * 64
+
+  first = from / 64
+  last = (to - 1) / 64
+  head = all_black >> (from % 64)
+  tail = all_black <<% (63 - (to - 1) % 64)
+  if first == last {
+    row[first] = inked(row[first], head & tail, ink)
+  } else {
+    row[first] = inked(row[first], head, ink)
+    row[first + 1..last].fill(inked(0, all_black, ink))
+    row[last] = inked(row[last], tail, ink)
+  }
+}
+
+inline fn inked(word: u64, mask: u64, ink: Ink) -> u64 {
+  match ink {
+    :black => word | mask
+    :white => word & ~mask
+  }
+}
+
+// Passes on the start and end of each stretch of black dots, from left to right.
+pub inline fn each_run(row: [u64], found: fn(Int, Int)) {
+  var start = 0, is_black = false
+  for at, word in row {
+    // An edge is a dot that differs from the one on its left.
+    var edges = word ^ ((word >> 1) | (u64(is_black) << 63))
+    while edges != 0 {
+      offset = edges.leading_zeros()
+      edges ^= u64(1) << (63 - offset)
+      if is_black { found(start, at * 64 + offset) } else { start = at * 64 + offset }
+      is_black = not is_black
+    }
+  }
+
+  if is_black { found(start, row.size * 64) }
+}
+
+// Fills `out` with the row's first bytes, each of which has its leftmost dot in its highest bit.
+pub fn write_bytes(row: [u64], edit out: [u8]) {
+  require out.size <= row.size * 8
+
+  whole_words = out.size / 8
+  for at in 0..whole_words { out.store_be64(at * 8, row[at]) }
+  for at in whole_words * 8..out.size { out[at] = row[whole_words].be_bytes()[at % 8] }
+}
