@@ -62,6 +62,13 @@ pub inline fn Area.within(self, other: Area) -> Area {
   Area { columns: @columns.within(other.columns), rows: @rows.within(other.rows) }
 }
 
+// The smallest area that holds both.
+pub fn Area.hull(self, other: Area) -> Area {
+  if @is_empty() { return other }
+  if other.is_empty() { return self }
+  Area { columns: @columns.hull(other.columns), rows: @rows.hull(other.rows) }
+}
+
 // The part of the area that's in one band of the film.
 pub fn Area.band(self, band: Int) -> Area {
   rows = Span { from: band * band_height, to: (band + 1) * band_height }

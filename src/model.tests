@@ -1,0 +1,47 @@
+// A slow and plain version of README.md's rules, which asks about one dot at a time. It shares only
+// the board's types with the program.
+import ./board { Pad, Point }
+
+// A place in units of which a micrometer has 2 × dpi, and so a dot has 50,800.
+pub data Place { x: i128, y: i128 }
+
+pub fn scaled(length: Int, dpi: Int) -> i128 { i128(length) * 2 * dpi }
+
+pub fn place_of(point: Point, dpi: Int) -> Place {
+  Place { x: scaled(point.x, dpi), y: scaled(point.y, dpi) }
+}
+
+pub fn dot_center(x: Int, y: Int) -> Place {
+  Place { x: i128(x) * 50_800 + 25_400, y: i128(y) * 50_800 + 25_400 }
+}
+
+fn is_within(dx: i128, dy: i128, distance: i128) -> Bool {
+  dx * dx + dy * dy <= distance * distance
+}
+
+pub fn is_near_line(place: Place, from: Point, to: Point, dpi: Int, distance: i128) -> Bool {
+  (a, b) = (place_of(from, dpi), place_of(to, dpi))
+  (dx, dy) = (i128(to.x) - from.x, i128(to.y) - from.y)
+  if (place.x - a.x) * dx + (place.y - a.y) * dy <= 0 {
+    return is_within(place.x - a.x, place.y - a.y, distance)
+  }
+
+  if (place.x - b.x) * dx + (place.y - b.y) * dy >= 0 {
+    return is_within(place.x - b.x, place.y - b.y, distance)
+  }
+
+  cross = (place.x - a.x) * dy - (place.y - a.y) * dx
+  cross * cross <= distance * distance * (dx * dx + dy * dy)
+}
+
+pub fn is_near_pad(place: Place, pad: Pad, dpi: Int, distance: i128) -> Bool {
+  center = place_of(pad.center, dpi)
+  (dx, dy) = ((place.x - center.x).abs(), (place.y - center.y).abs())
+  (half_width, half_height) = (scaled(pad.width, dpi) / 2, scaled(pad.height, dpi) / 2)
+  match pad.shape {
+    :rect => is_within(max(dx - half_width, 0), max(dy - half_height, 0), distance)
+    :oval if pad.width >= pad.height =>
+      is_within(max(dx - (half_width - half_height), 0), dy, half_height + distance)
+    :oval => is_within(dx, max(dy - (half_height - half_width), 0), half_width + distance)
+  }
+}
