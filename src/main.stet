@@ -1,13 +1,48 @@
-// copperfilm BOARD
+// copperfilm BOARD FILM [--dpi N]
 import cli
 import io
 import system
 import ./artwork
+import ./board { Board }
+import ./film { Film }
+import ./grid { Dpi, Grid }
+import ./pbm
 
-// Checks a circuit board's artwork.
-data Options { board: cli.FileOrDash }
+// Turns a circuit board's artwork into a black-and-white film, as a PBM file.
+data Options {
+  board: cli.FileOrDash,  // the artwork, or - for standard input
+  film: cli.FileOrDash,   // where the film goes, or - for standard output
+  dpi: Dpi = 1200,        // dots per inch
+}
 
-Options is cli.Cli { board as "BOARD" }
+Options is cli.Cli { board as "BOARD", film as "FILM" }
+
+// The ways that a run can fail. Each one holds the message for the user.
+type Failure = bad_input(Text) | write_failed(Text)
+
+fn read_board(source: cli.FileOrDash, grid: Grid) -> Board {
+  text = io.reader_or_stdin(source.path()).read_all() catch e { fail Failure.bad_input("{e}") }
+  artwork.parse(text, grid.thinnest()) catch mistake {
+    fail Failure.bad_input("line {mistake.line}: {mistake.problem.message}")
+  }
+}
+
+fn refuse_overwrite(output: Path?, kept: Path?, message: Str) {
+  (some(first), some(second)) = (output, kept) else return
+  is_same = io.is_same_file(first, second) catch e { fail Failure.write_failed("{e}") }
+  if is_same { fail Failure.bad_input(message) }
+}
+
+fn run(options: Options) {
+  grid = Grid { dpi: options.dpi }
+  board = read_board(options.board, grid)
+  refuse_overwrite(options.film.path(), options.board.path(), "FILM would overwrite BOARD")
+
+  film = Film.new(board, grid)
+  io.save_or_print(options.film.path(), add => pbm.write(film, add)) catch e {
+    fail Failure.write_failed("{e}")
+  }
+}
 
 fn report_error(exit_code: u8, message: Str) -> u8 {
   io.report(exit_code, "copperfilm: {system.unquoted_line(message)}")
@@ -15,12 +50,11 @@ fn report_error(exit_code: u8, message: Str) -> u8 {
 
 fn main() -> u8 {
   options = cli.read<Options>("copperfilm") catch e { return cli.report(e) }
-  text = io.reader_or_stdin(options.board.path()).read_all() catch e {
-    return report_error(2, "{e}")
-  }
-
-  _ = artwork.parse(text, thinnest: 1) catch mistake {
-    return report_error(2, "line {mistake.line}: {mistake.problem.message}")
+  run(options) catch failure {
+    return match failure {
+      :bad_input(message) => report_error(2, message)
+      :write_failed(message) => report_error(3, message)
+    }
   }
 
   0

@@ -1,13 +1,52 @@
 // These tests run the real main on a simulated machine.
-import server/scenarios { CommandResult, run_command }
-
-fn with_board(text: Str, scene: fn()) {
-  scenarios.run(main, autostart: false, files: [("board", text)], scene)
+import server/scenarios {
+  CommandResult, check_all_or_nothing, read_file, read_file_bytes, run_command,
 }
 
-test "a mistake is reported with its line" with scenarios {
-  with_board("board 5 5\n\npad A circle 1 6,1\n", () => {
-    stderr = "copperfilm: line 3: a point is outside the board\n"
-    expect run_command("board") == CommandResult { exit_code: 2, stderr }
+fn with_board(text: Str, scene: fn()) {
+  scenarios.run(main, autostart: false, files: [("board", text), ("film", "an old film")], scene)
+}
+
+// At 254 dpi, this is 10 by 2 dots, of which the second and third columns are black.
+const one_pad = "board 1 0.2\npad A rect 0.2 0.2 0.2,0.1\n"
+const one_pad_film = "P4\n# 254 dpi\n10 2\n`\0`\0"
+
+fn refusal(message: Str) -> CommandResult {
+  CommandResult { exit_code: 2, stderr: "copperfilm: {message}\n" }
+}
+
+test "the film goes to a file or to standard output" with scenarios {
+  with_board(one_pad, () => {
+    expect run_command("board film --dpi 254") == CommandResult {}
+    expect read_file("film") == one_pad_film
+    expect run_command("- - --dpi 254", input: one_pad) == CommandResult { stdout: one_pad_film }
   })
+}
+
+test "a mistake is reported with its line, and no film is written" with scenarios {
+  with_board("board 5 5\n\npad A circle 1 6,1\n", () => {
+    expect run_command("board film") == refusal("line 3: a point is outside the board")
+    expect read_file("film") == "an old film"
+  })
+}
+
+test "a wrong command line is refused" with scenarios {
+  with_board(one_pad, () => {
+    expect run_command("missing film") == refusal("\"missing\": no such file or folder")
+    expect run_command("board film --dpi 253")
+      == refusal("line 1: a size is less than two dots, so enlarge it or raise --dpi")
+    for dpi in [0, 25_401] { expect run_command("board film --dpi {dpi}").exit_code == 2 }
+    expect run_command("board no/film").exit_code == 3
+  })
+}
+
+test "the board is never overwritten" with scenarios {
+  with_board(one_pad, () => {
+    expect run_command("board ./board") == refusal("FILM would overwrite BOARD")
+    expect read_file("board") == one_pad
+  })
+}
+
+test "whatever fails, the film is the old one or the new one" with scenarios {
+  with_board(one_pad, () => check_all_or_nothing("board film --dpi 254"))
 }

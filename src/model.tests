@@ -1,6 +1,6 @@
 // A slow and plain version of README.md's rules, which asks about one dot at a time. It shares only
 // the board's types with the program.
-import ./board { Pad, Point }
+import ./board { Board, Net, Pad, Point }
 
 // A place in units of which a micrometer has 2 × dpi, and so a dot has 50,800.
 pub data Place { x: i128, y: i128 }
@@ -44,4 +44,31 @@ pub fn is_near_pad(place: Place, pad: Pad, dpi: Int, distance: i128) -> Bool {
       is_within(max(dx - (half_width - half_height), 0), dy, half_height + distance)
     :oval => is_within(dx, max(dy - (half_height - half_width), 0), half_width + distance)
   }
+}
+
+// Rows of dots, where true is black.
+pub type Dots = List<List<Bool>>
+
+fn dots_where(board: Board, dpi: Int, is_black: fn(Int, Int) -> Bool) -> Dots {
+  (width, height) = ((board.width * dpi).ceil_div(25_400), (board.height * dpi).ceil_div(25_400))
+  List.filled_by(height, y => List.filled_by(width, x => is_black(x, y)))
+}
+
+// Whether a pad or a track of one of the chosen nets is within `distance`.
+fn is_near_drawn(
+  place: Place,
+  board: Board,
+  dpi: Int,
+  distance: i128,
+  chosen: fn(Net) -> Bool,
+) -> Bool {
+  board.pads.any(pad => chosen(pad.net) and is_near_pad(place, pad, dpi, distance))
+    or board.tracks.any(track => {
+      reach = scaled(track.width, dpi) / 2 + distance
+      chosen(track.net) and is_near_line(place, track.from, track.to, dpi, reach)
+    })
+}
+
+pub fn film(board: Board, dpi: Int) -> Dots {
+  dots_where(board, dpi, (x, y) => is_near_drawn(dot_center(x, y), board, dpi, 0, _ => true))
 }

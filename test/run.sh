@@ -18,10 +18,14 @@ expect_text() {
   grep -qF -- "$2" "$1" || { echo "expected '$2' in $1, but got: $(cat "$1")"; exit 1; }
 }
 
-printf 'board 5 5\n' > board
-expect_exit 0 "$PROGRAM" board
+printf 'board 1 0.2\npad A rect 0.2 0.2 0.2,0.1\n' > board
+printf 'P4\n# 254 dpi\n10 2\n\140\000\140\000' > expected
+expect_exit 0 "$PROGRAM" board film --dpi 254
+cmp expected film
+expect_exit 0 "$PROGRAM" - - --dpi 254 < board
+cmp expected out
 
-expect_exit 2 "$PROGRAM" missing
+expect_exit 2 "$PROGRAM" missing film
 expect_text err 'no such file or folder'
 
 expect_exit 0 "$PROGRAM" --help

@@ -1,0 +1,14 @@
+// Writes a film as a binary PBM file. Only a few bands of it are in memory at a time.
+import parallel
+import ./film { Film }
+
+const bands_at_once = 16
+
+pub fn write<E>(film: Film, add: fn([u8]) fails E) {
+  add("P4\n# {film.grid.dpi} dpi\n{film.area.columns.size()} {film.area.rows.size()}\n")
+  band_count = film.area.band_count()
+  for first in 0..band_count by bands_at_once {
+    count = min(bands_at_once, band_count - first)
+    for bytes in parallel.filled_by(count, i => film.draw(first + i).bytes()) { add(bytes) }
+  }
+}
