@@ -27,6 +27,16 @@ pub fn Canvas.stamp(edit self, figure: Figure, ink: Ink) {
   figure.each_span(figure.area().rows.within(@area.rows), (y, span) => @paint_span(y, span, ink))
 }
 
+// The same picture, with left and right swapped.
+pub fn Canvas.mirrored(self) -> Canvas {
+  var mirror = Canvas.new(@area)
+  for y in @area.rows.from..@area.rows.to {
+    packed.reflect(@row(y), @area.columns.size(), edit mirror.row(y))
+  }
+
+  mirror
+}
+
 // The rows as a PBM file has them, each padded with white to a whole byte.
 pub fn Canvas.bytes(self) -> List<u8> {
   row_bytes = @area.columns.size().ceil_div(8)

@@ -29,3 +29,8 @@ test "each shape of pad, and a track that's cut off by the edge" {
     ........................
     """
 }
+
+test "the mirrored film is an exact reflection" (seed: u64) {
+  sample = samples.generated(seed)
+  expect sample.picture(is_mirrored: true) == sample.picture().map(row => row.reversed())
+}

@@ -1,4 +1,4 @@
-// copperfilm BOARD FILM [--dpi N]
+// copperfilm BOARD FILM [--dpi N] [--mirror]
 import cli
 import io
 import system
@@ -13,6 +13,7 @@ data Options {
   board: cli.FileOrDash,  // the artwork, or - for standard input
   film: cli.FileOrDash,   // where the film goes, or - for standard output
   dpi: Dpi = 1200,        // dots per inch
+  mirror: Bool,           // swap left and right
 }
 
 Options is cli.Cli { board as "BOARD", film as "FILM" }
@@ -39,7 +40,7 @@ fn run(options: Options) {
   refuse_overwrite(options.film.path(), options.board.path(), "FILM would overwrite BOARD")
 
   film = Film.new(board, grid)
-  io.save_or_print(options.film.path(), add => pbm.write(film, add)) catch e {
+  io.save_or_print(options.film.path(), add => pbm.write(film, options.mirror, add)) catch e {
     fail Failure.write_failed("{e}")
   }
 }

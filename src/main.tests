@@ -23,6 +23,13 @@ test "the film goes to a file or to standard output" with scenarios {
   })
 }
 
+test "--mirror swaps left and right" with scenarios {
+  with_board(one_pad, () => {
+    expect run_command("board film --dpi 254 --mirror") == CommandResult {}
+    expect read_file_bytes("film") == concat(["P4\n# 254 dpi\n10 2\n", [0x01, 0x80, 0x01, 0x80]])
+  })
+}
+
 test "a mistake is reported with its line, and no film is written" with scenarios {
   with_board("board 5 5\n\npad A circle 1 6,1\n", () => {
     expect run_command("board film") == refusal("line 3: a point is outside the board")

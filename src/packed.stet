@@ -47,6 +47,25 @@ pub inline fn each_run(row: [u64], found: fn(Int, Int)) {
   if is_black { found(start, row.size * 64) }
 }
 
+// Fills `out` with the row's first `width` dots, from right to left, and pads it with white.
+pub fn reflect(row: [u64], width: Size, edit out: [u64]) {
+  require row.size == words_for(width), out.size == row.size
+
+  padding = row.size * 64 - width
+  for at in 0..row.size {
+    source = row.size - 1 - at
+    out[at] = reflected_word(if source > 0 { row[source - 1] } else { 0 }, row[source], padding)
+  }
+}
+
+// Reverses the 64 dots that end `padding` dots before the end of two neighboring words.
+inline fn reflected_word(left: u64, right: u64, padding: Int) -> u64 {
+  require 0 <= padding < 64
+
+  // There are two shifts on the left, since one can't be by 64.
+  (((left <<% 1) <<% (63 - padding)) | (right >> padding)).reverse_bits()
+}
+
 // Fills `out` with the row's first bytes, each of which has its leftmost dot in its highest bit.
 pub fn write_bytes(row: [u64], edit out: [u8]) {
   require out.size <= row.size * 8

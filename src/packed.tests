@@ -33,3 +33,13 @@ test "bytes have the dots in order" {
   write_bytes([0x0102_0304_0506_0708, 0x090a_0b0c_0d0e_0f10], edit out)
   expect out == List.filled_by(size, at => u8(at + 1))
 }
+
+test "a reflection has the same dots from right to left" (words: [u64; 3]) {
+  for width in 0..=192 {
+    row = words[..words_for(width)]
+    var out = List.filled(row.size, all_black)
+    reflect(row, width, edit out)
+    expect dots_of(out)
+      == dots_of(row)[..width].reversed() + List.filled(row.size * 64 - width, false)
+  }
+}

@@ -73,9 +73,9 @@ pub fn decode(file: [u8]) -> Picture {
 
 pub fn Sample.film(self) -> Film { Film.new(@board, Grid { dpi: @dpi }) }
 
-pub fn Sample.picture(self) -> Picture {
+pub fn Sample.picture(self, is_mirrored: Bool = false) -> Picture {
   var file = List<u8>()
-  pbm.write(@film(), bytes => file.extend(bytes))
+  pbm.write(@film(), is_mirrored, bytes => file.extend(bytes))
   decode(file)
 }
 
