@@ -1,7 +1,8 @@
-// A rectangle of the film to draw on, as packed rows. Whatever falls outside it is cut off.
+// A rectangle in one band of the film, as packed rows. Whatever falls outside it is cut off.
 import ./figure { Figure }
-import ./grid { Area, Span }
+import ./grid { Area, Run, Span }
 import ./packed { Ink }
+import ./region { Region }
 
 pub type Canvas { pub readonly area: Area, row_words: Size, words: List<u64> }
 
@@ -25,6 +26,23 @@ inline fn Canvas.paint_span(edit self, y: Int, span: Span, ink: Ink) {
 
 pub fn Canvas.stamp(edit self, figure: Figure, ink: Ink) {
   figure.each_span(figure.area().rows.within(@area.rows), (y, span) => @paint_span(y, span, ink))
+}
+
+pub fn Canvas.paint(edit self, region: Region, ink: Ink) {
+  for run in region.band_at(@area.rows.from) {
+    if @area.rows.from <= run.y < @area.rows.to { @paint_span(run.y, run.span(), ink) }
+  }
+}
+
+// The black dots, by row and then by column.
+pub fn Canvas.runs(self) -> List<Run> {
+  var runs = List<Run>()
+  left = @area.columns.from
+  for y in @area.rows.from..@area.rows.to {
+    packed.each_run(@row(y), (from, to) => runs.push(Run.new(y, left + from, left + to)))
+  }
+
+  runs
 }
 
 // The same picture, with left and right swapped.

@@ -2,8 +2,9 @@
 // center is in it or on its edge. Everything is in fine units, and is exact.
 import ./board { Pad, Point, Track }
 import ./grid { Area, Grid, Span, center_of, no_span }
+import ./polygon { Polygon }
 
-pub type Figure = rounded(Rounded) | slanted(Slanted)
+pub type Figure = rounded(Rounded) | slanted(Slanted) | polygon(Polygon)
 
 // `margin` grows the shape by that many fine units in every direction.
 pub fn Figure.of_pad(pad: Pad, grid: Grid, margin: Size = 0) -> Figure {
@@ -48,14 +49,17 @@ pub fn Figure.area(self) -> Area {
   match self {
     :rounded(rounded) => rounded.area()
     :slanted(slanted) => slanted.area()
+    :polygon(outline) => outline.area
   }
 }
 
 // Passes on each of `rows` with the columns that the figure covers there, which may be none.
+// Only a polygon can have several spans in a row.
 pub inline fn Figure.each_span(self, rows: Span, found: fn(Int, Span)) {
   match self {
     :rounded(rounded) => for y in rows.from..rows.to { found(y, rounded.span(y)) }
     :slanted(slanted) => for y in rows.from..rows.to { found(y, slanted.span(y)) }
+    :polygon(outline) => outline.each_span(rows, found)
   }
 }
 

@@ -1,27 +1,25 @@
 // Lays a board out as a film, which is then drawn a band at a time.
+import parallel
 import ./board { Board }
 import ./canvas { Canvas }
-import ./figure { Figure }
-import ./grid { Area, Grid, Span }
+import ./grid { Area, Grid }
 import ./layer { Layer }
+import ./layout { Layout }
+import ./pour { Pour }
 
-pub type Film { pub readonly grid: Grid, pub readonly area: Area, copper: Layer }
+pub type Film { pub readonly grid: Grid, pub readonly area: Area, copper: Layer, pours: List<Pour> }
 
 pub fn Film.new(board: Board, grid: Grid) -> Film {
-  area = Area {
-    columns: Span { from: 0, to: grid.dots_for(board.width) },
-    rows: Span { from: 0, to: grid.dots_for(board.height) },
-  }
-
-  var copper = Layer.new(area)
-  for pad in board.pads { copper.add(Figure.of_pad(pad, grid), pad.net) }
-  for track in board.tracks { copper.add(Figure.of_track(track, grid), track.net) }
-  Film { grid, area, copper }
+  layout = Layout.new(board, grid)
+  filled_nets = Set.of(board.fills.map(fill => fill.net)).keys()
+  pours = parallel.map(filled_nets, net => Pour.new(layout, net))
+  Film { grid, area: layout.film, copper: take layout.copper, pours }
 }
 
 pub fn Film.draw(self, band: Int) -> Canvas {
   window = @area.band(band)
   var canvas = Canvas.new(window)
+  for pour in @pours { canvas.paint(pour.copper, :black) }
   @copper.each_in(window, item => canvas.stamp(item.figure, :black))
   canvas
 }

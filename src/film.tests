@@ -1,5 +1,6 @@
+import ./board { Net }
 import ./model
-import ./samples { drawn }
+import ./samples { Picture, drawn }
 
 test "the film is the model's, dot for dot" (seed: u64) {
   sample = samples.generated(seed)
@@ -33,4 +34,47 @@ test "each shape of pad, and a track that's cut off by the edge" {
 test "the mirrored film is an exact reflection" (seed: u64) {
   sample = samples.generated(seed)
   expect sample.picture(is_mirrored: true) == sample.picture().map(row => row.reversed())
+}
+
+// What the program poured for a net, which is all white if the net has no fill.
+fn Film.poured(self, net: Net) -> Picture {
+  var picture = List.filled(@area.rows.size(), List.filled(@area.columns.size(), false))
+  pour = @pours.first_where(pour => pour.net == net) else return picture
+  for y in 0..picture.size {
+    for run in pour.copper.band_at(y) {
+      if run.y == y { picture[y][run.from..run.to].fill(true) }
+    }
+  }
+
+  picture
+}
+
+// This measures the film from the edge of one dot to the edge of another, and knows no margins.
+test "no dot of a fill is nearer to a dot of another net than the clearance" (seed: u64) {
+  sample = samples.generated(seed)
+  film = sample.film()
+  poured = List.filled_by(3, net => film.poured(Net(net)))
+  copper = List.filled_by(3, net => model.drawn_copper(sample.board, sample.dpi, Net(net)))
+  clearance = sample.board.clearance * sample.dpi  // A dot is 25,400 of these.
+  reach = clearance / 25_400 + 1
+  for net in 0..3 {
+    others = List.filled_by(film.area.rows.size(), y => {
+      List.filled_by(film.area.columns.size(), x => {
+        [(net + 1) % 3, (net + 2) % 3].any(other => poured[other][y][x] or copper[other][y][x])
+      })
+    })
+
+    for y, row in poured[net] {
+      for x, is_poured in row {
+        if not is_poured or copper[net][y][x] { continue }
+        for near_y in max(y - reach, 0)..min(y + reach + 1, others.size) {
+          for near_x in max(x - reach, 0)..min(x + reach + 1, row.size) {
+            if not others[near_y][near_x] { continue }
+            (dx, dy) = (max((near_x - x).abs() - 1, 0), max((near_y - y).abs() - 1, 0))
+            expect (dx * dx + dy * dy) * 25_400 * 25_400 > clearance * clearance
+          }
+        }
+      }
+    }
+  }
 }

@@ -28,6 +28,9 @@ pub fn Grid.thinnest(self) -> Int { (2 * micrometers_per_inch).ceil_div(@dpi) }
 // The center of a column or a row, in fine units.
 pub inline fn center_of(index: Int) -> Int { index * dot + dot / 2 }
 
+// The first column or row whose center is at `position` or past it.
+pub inline fn first_from(position: Int) -> Int { (position - dot / 2).ceil_div(dot) }
+
 // The columns or rows in `from..to`. It's empty unless `from < to`.
 pub data Span { from: Int, to: Int }
 
@@ -35,7 +38,7 @@ pub const no_span = Span { from: 0, to: 0 }
 
 // The columns or rows whose centers are in `low..=high`, in fine units.
 pub inline fn Span.between(low: Int, high: Int) -> Span {
-  Span { from: (low - dot / 2).ceil_div(dot), to: (high - dot / 2).floor_div(dot) + 1 }
+  Span { from: first_from(low), to: (high - dot / 2).floor_div(dot) + 1 }
 }
 
 pub inline fn Span.is_empty(self) -> Bool { @from >= @to }
@@ -56,6 +59,8 @@ pub inline fn Span.hull(self, other: Span) -> Span {
 // A rectangle of dots.
 pub data Area { columns: Span, rows: Span }
 
+pub const no_area = Area { columns: no_span, rows: no_span }
+
 pub inline fn Area.is_empty(self) -> Bool { @columns.is_empty() or @rows.is_empty() }
 
 pub inline fn Area.within(self, other: Area) -> Area {
@@ -75,8 +80,20 @@ pub fn Area.band(self, band: Int) -> Area {
   Area { columns: @columns, rows: @rows.within(rows) }
 }
 
-// The number of bands that it takes to reach the bottom of the area.
-pub fn Area.band_count(self) -> Size { @rows.to.ceil_div(band_height) }
+// The bands that the area reaches into.
+pub fn Area.bands(self) -> Span {
+  if @is_empty() { return no_span }
+  Span { from: @rows.from / band_height, to: @rows.to.ceil_div(band_height) }
+}
+
+// The dots `from..to` of one row. A board has millions of these, so they're kept small.
+pub data Run { y: i32, from: i32, to: i32 }
+
+pub inline fn Run.new(y: Int, from: Int, to: Int) -> Run {
+  Run { y: i32(y), from: i32(from), to: i32(to) }
+}
+
+pub inline fn Run.span(self) -> Span { Span { from: @from, to: @to } }
 
 expect Grid { dpi: 1000 }.dots_for(25_400) == 1000
 expect Grid { dpi: 1000 }.dots_for(25_401) == 1001

@@ -1,25 +1,29 @@
 // Figures that are filed by the bands that they reach, so that a band only looks at its own.
 import ./board { Net }
 import ./figure { Figure }
-import ./grid { Area, band_height }
+import ./grid { Area, band_height, no_area }
 
 // `area` is the part of the film that the figure may cover.
 pub data Item { figure: Figure, net: Net?, area: Area }
 
-pub type Layer { film: Area, items: List<Item>, by_band: List<List<u32>> }
+pub type Layer {
+  film: Area,
+  items: List<Item>,
+  by_band: List<List<u32>>,
+  extents: Map<Net, Area> = Map(),
+}
 
 pub fn Layer.new(film: Area) -> Layer {
-  Layer { film, items: [], by_band: List.filled(film.band_count(), List<u32>()) }
+  Layer { film, items: [], by_band: List.filled(film.bands().size(), List<u32>()) }
 }
 
 pub fn Layer.add(edit self, take figure: Figure, net: Net? = none) {
   area = figure.area().within(@film)
   if area.is_empty() { return }
 
-  for band in area.rows.from / band_height..area.band_count() {
-    @by_band[band].push(u32(@items.size))
-  }
-
+  bands = area.bands()
+  for band in bands.from..bands.to { @by_band[band].push(u32(@items.size)) }
+  if net is some(owner) { @extents[owner] = @extent(owner).hull(area) }
   @items.push(Item { figure, net, area })
 }
 
@@ -31,4 +35,17 @@ pub inline fn Layer.each_in(self, window: Area, found: fn(Item)) {
     item = @items[index]
     if not item.area.within(window).is_empty() { found(item) }
   }
+}
+
+// A rectangle that holds all of a net's items.
+pub fn Layer.extent(self, net: Net) -> Area { @extents.get(net) else no_area }
+
+// A rectangle that holds what a net's items cover of `window`, which lies in one band.
+pub fn Layer.extent_in(self, window: Area, net: Net) -> Area {
+  var extent = no_area
+  @each_in(window, item => {
+    if item.net == net { extent = extent.hull(item.area.within(window)) }
+  })
+
+  extent
 }

@@ -69,6 +69,53 @@ fn is_near_drawn(
     })
 }
 
+// Counts the sides that a ray crosses on its way to the left.
+fn is_in_polygon(place: Place, corners: [Point], dpi: Int) -> Bool {
+  var is_inside = false, a = place_of(corners[corners.size - 1], dpi)
+  for corner in corners {
+    b = place_of(corner, dpi)
+    if (a.y <= place.y) != (b.y <= place.y) {
+      side = (place.x - a.x) * (b.y - a.y) - (place.y - a.y) * (b.x - a.x)
+      if side == 0 or (side > 0) == (b.y > a.y) { is_inside = not is_inside }
+    }
+
+    a = b
+  }
+
+  is_inside
+}
+
+fn is_near_polygon(place: Place, corners: [Point], dpi: Int, distance: i128) -> Bool {
+  for i, corner in corners {
+    if is_near_line(place, corner, corners[(i + 1) % corners.size], dpi, distance) { return true }
+  }
+
+  is_in_polygon(place, corners, dpi)
+}
+
+fn is_room(place: Place, board: Board, dpi: Int, net: Net) -> Bool {
+  margin = scaled(board.clearance, dpi) + (2 * 50_800 * 50_800).isqrt() + 1
+  top = board.fills.find_last_where(
+    fill => fill.net == net and is_in_polygon(place, fill.corners, dpi)
+  ) else return false
+  not board.fills[top..].any(
+    fill => fill.net != net and is_near_polygon(place, fill.corners, dpi, margin)
+  )
+    and not board.cleared.any(corners => is_in_polygon(place, corners, dpi))
+    and not is_near_drawn(place, board, dpi, margin, other => other != net)
+}
+
+// The dots of a net's pads and tracks.
+pub fn drawn_copper(board: Board, dpi: Int, net: Net) -> Dots {
+  dots_where(board, dpi, (x, y) => is_near_drawn(dot_center(x, y), board, dpi, 0, it => it == net))
+}
+
+fn all_copper(board: Board, dpi: Int, net: Net) -> Dots {
+  drawn = drawn_copper(board, dpi, net)
+  dots_where(board, dpi, (x, y) => drawn[y][x] or is_room(dot_center(x, y), board, dpi, net))
+}
+
 pub fn film(board: Board, dpi: Int) -> Dots {
-  dots_where(board, dpi, (x, y) => is_near_drawn(dot_center(x, y), board, dpi, 0, _ => true))
+  nets = List.filled_by(board.nets.size, net => all_copper(board, dpi, Net(net)))
+  dots_where(board, dpi, (x, y) => nets.any(dots => dots[y][x]))
 }

@@ -6,7 +6,7 @@ const bands_at_once = 16
 
 pub fn write<E>(film: Film, is_mirrored: Bool, add: fn([u8]) fails E) {
   add("P4\n# {film.grid.dpi} dpi\n{film.area.columns.size()} {film.area.rows.size()}\n")
-  band_count = film.area.band_count()
+  band_count = film.area.bands().size()
   for first in 0..band_count by bands_at_once {
     count = min(bands_at_once, band_count - first)
     bands = parallel.filled_by(count, i => {

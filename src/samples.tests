@@ -1,7 +1,7 @@
 // Boards for tests, and the films that the program makes of them.
 import random
 import ./artwork
-import ./board { Board, Length, Net, Pad, PadShape, Point, Relief, Track }
+import ./board { Board, Fill, Length, Net, Pad, PadShape, Point, Relief, Track }
 import ./film { Film }
 import ./grid { Dpi, Grid }
 import ./pbm
@@ -20,6 +20,9 @@ fn Dice.length(edit self, low: Int, high: Int) -> Length {
 fn Dice.point(edit self) -> Point { Point { x: @length(0, @width), y: @length(0, @height) } }
 
 fn Dice.net(edit self) -> Net { Net(@rng.below(3)) }
+
+// Its sides may cross each other.
+fn Dice.polygon(edit self) -> List<Point> { List.filled_by(3 + @rng.below(4), _ => @point()) }
 
 // A board of three nets that's up to three words wide and three bands high. Half of these are on a
 // grid of half dots, where edges often pass through the centers of dots.
@@ -49,6 +52,17 @@ pub fn generated(seed: u64) -> Sample {
     board.tracks.push(Track { net: dice.net(), width: dice.length(200, 700), from, to })
   }
 
+  if dice.rng.below(3) > 0 {
+    (right, bottom) = (board.width, board.height)
+    corners = [(0, 0), (right, 0), (right, bottom), (0, bottom)].map(((x, y)) => Point { x, y })
+    board.fills.push(Fill { net: dice.net(), corners })
+  }
+
+  for _ in 0..dice.rng.below(4) {
+    board.fills.push(Fill { net: dice.net(), corners: dice.polygon() })
+  }
+
+  if dice.rng.below(3) == 0 { board.cleared.push(dice.polygon()) }
   Sample { board, dpi }
 }
 

@@ -1,0 +1,44 @@
+// A board's shapes as figures on the film, sorted into layers by what they're for.
+import ./board { Board }
+import ./figure { Figure }
+import ./grid { Area, Grid, Span }
+import ./layer { Layer }
+import ./polygon { Polygon }
+
+// A dot's diagonal in fine units, rounded up. A dot is placed by its center, but its copper reaches
+// half a diagonal from there, and the clearance has to hold between the copper of two dots.
+const dot_diagonal = 71_843
+
+pub data Layout {
+  grid: Grid,
+  film: Area,
+  copper: Layer,    // Pads and tracks.
+  margins: Layer,   // Pads and tracks grown by the clearance, and cleared areas, which have no net.
+  outlines: Layer,  // Each fill's polygon, and then the margins of its sides.
+}
+
+pub fn Layout.new(board: Board, grid: Grid) -> Layout {
+  film = Area {
+    columns: Span { from: 0, to: grid.dots_for(board.width) },
+    rows: Span { from: 0, to: grid.dots_for(board.height) },
+  }
+
+  margin = grid.fine(board.clearance) + dot_diagonal
+  var margins = pads_and_tracks(board, grid, film, margin), outlines = Layer.new(film)
+  for corners in board.cleared { margins.add(:polygon(Polygon.new(corners, grid))) }
+  for fill in board.fills {
+    outlines.add(:polygon(Polygon.new(fill.corners, grid)), fill.net)
+    for (from, to) in polygon.sides(fill.corners) {
+      outlines.add(Figure.of_line(from, to, grid, margin), fill.net)
+    }
+  }
+
+  Layout { grid, film, copper: pads_and_tracks(board, grid, film, margin: 0), margins, outlines }
+}
+
+fn pads_and_tracks(board: Board, grid: Grid, film: Area, margin: Size) -> Layer {
+  var layer = Layer.new(film)
+  for pad in board.pads { layer.add(Figure.of_pad(pad, grid, margin), pad.net) }
+  for track in board.tracks { layer.add(Figure.of_track(track, grid, margin), track.net) }
+  layer
+}
