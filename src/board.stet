@@ -38,6 +38,9 @@ pub data Board {
 
 pub fn Board.net_name(self, net: Net) -> Str { @nets[Int(net)] }
 
-pub fn in_millimeters(length: Int) -> Text { Millimeters.units(length).text() }
+// As it's written in a board's file.
+pub fn Point.text(self) -> Text {
+  "{Millimeters.units(@x).text()},{Millimeters.units(@y).text()}"
+}
 
-expect in_millimeters(2540) == "2.540"
+expect Point { x: 2540, y: 7 }.text() == "2.540,0.007"

@@ -44,6 +44,17 @@ pub fn Figure.of_line(from: Point, to: Point, grid: Grid, radius: Size) -> Figur
   })
 }
 
+// Just these dots.
+pub fn Figure.of_area(area: Area) -> Figure {
+  :rounded(Rounded {
+    left: center_of(area.columns.from),
+    top: center_of(area.rows.from),
+    right: center_of(area.columns.to - 1),
+    bottom: center_of(area.rows.to - 1),
+    radius: 0,
+  })
+}
+
 // A rectangle that holds every dot of the figure.
 pub fn Figure.area(self) -> Area {
   match self {

@@ -1,6 +1,6 @@
 // Lays a board out as a film, which is then drawn a band at a time.
 import parallel
-import ./board { Board }
+import ./board { Board, Pad }
 import ./canvas { Canvas }
 import ./grid { Area, Grid }
 import ./layer { Layer }
@@ -12,9 +12,14 @@ pub type Film { pub readonly grid: Grid, pub readonly area: Area, copper: Layer,
 pub fn Film.new(board: Board, grid: Grid) -> Film {
   layout = Layout.new(board, grid)
   filled_nets = Set.of(board.fills.map(fill => fill.net)).keys()
-  pours = parallel.map(filled_nets, net => Pour.new(layout, net))
+  var pads_by_net = List.filled(board.nets.size, List<Pad>())
+  for pad in board.pads { pads_by_net[Int(pad.net)].push(pad) }
+  pours = parallel.map(filled_nets, net => Pour.new(layout, net, pads_by_net[Int(net)]))
   Film { grid, area: layout.film, copper: take layout.copper, pours }
 }
+
+// The pads that are in a fill of their net, but have no room for any spoke.
+pub fn Film.spokeless_pads(self) -> List<Pad> { @pours.flat_map(pour => pour.spokeless) }
 
 pub fn Film.draw(self, band: Int) -> Canvas {
   window = @area.band(band)

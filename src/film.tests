@@ -78,3 +78,56 @@ test "no dot of a fill is nearer to a dot of another net than the clearance" (se
     }
   }
 }
+
+test "a pad gets the spokes that fit, and no stub toward another net" {
+  sample = samples.written("""
+    board 2.6 1.8
+    clearance 0.1
+    relief 0.3 0.2
+    pad GND rect 0.6 0.6 0.9,0.9
+    track OUT 0.2 1.8,0.7 1.8,1.1
+    fill GND 0,0 2.6,0 2.6,1.8 0,1.8
+    """)
+  expect drawn(sample.picture()) == """
+    ##########################
+    ##########################
+    ##########################
+    ####....##....############
+    ###.....##.....#....######
+    ###.....##...........#####
+    ###...######.....##..#####
+    ###...######.....##..#####
+    ############.....##..#####
+    ############.....##..#####
+    ###...######.....##..#####
+    ###...######.....##..#####
+    ###.....##...........#####
+    ###.....##.....#....######
+    ####....##....############
+    ##########################
+    ##########################
+    ##########################
+    """
+}
+
+test "near its own pad, a fill is never more than narrow spokes" (seed: u64) {
+  sample = samples.generated(seed)
+  (board, dpi, film) = (sample.board, sample.dpi, sample.film())
+  for net in [Net(0), Net(1), Net(2)] {
+    pads = board.pads.filter(pad => pad.net == net)
+    copper = model.drawn_copper(board, dpi, net)
+    for y, row in film.poured(net) {
+      for x, is_poured in row {
+        if not is_poured or copper[y][x] { continue }
+        place = model.dot_center(x, y)
+        gap = model.scaled(board.relief.gap, dpi)
+        if not pads.any(pad => model.is_near_pad(place, pad, dpi, gap)) { continue }
+        expect pads.any(pad => {
+          center = model.place_of(pad.center, dpi)
+          off_axis = min((place.x - center.x).abs(), (place.y - center.y).abs())
+          2 * off_axis <= model.scaled(board.relief.spoke, dpi)
+        })
+      }
+    }
+  }
+}

@@ -49,6 +49,12 @@ pub inline fn Span.within(self, other: Span) -> Span {
   Span { from: max(@from, other.from), to: min(@to, other.to) }
 }
 
+// The parts that are before `other` and after it.
+pub inline fn Span.without(self, other: Span) -> (Span, Span) {
+  if other.is_empty() { return (self, no_span) }
+  (Span { from: @from, to: min(@to, other.from) }, Span { from: max(@from, other.to), to: @to })
+}
+
 // The smallest span that holds both.
 pub inline fn Span.hull(self, other: Span) -> Span {
   if @is_empty() { return other }

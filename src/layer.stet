@@ -1,28 +1,29 @@
 // Figures that are filed by the bands that they reach, so that a band only looks at its own.
 import ./board { Net }
 import ./figure { Figure }
-import ./grid { Area, band_height, no_area }
+import ./grid { Area, no_area }
 
 // `area` is the part of the film that the figure may cover.
 pub data Item { figure: Figure, net: Net?, area: Area }
 
 pub type Layer {
-  film: Area,
+  pub readonly bounds: Area,
   items: List<Item>,
   by_band: List<List<u32>>,
   extents: Map<Net, Area> = Map(),
 }
 
-pub fn Layer.new(film: Area) -> Layer {
-  Layer { film, items: [], by_band: List.filled(film.bands().size(), List<u32>()) }
+// It only keeps what reaches into `bounds`.
+pub fn Layer.new(bounds: Area) -> Layer {
+  Layer { bounds, items: [], by_band: List.filled(bounds.bands().size(), List<u32>()) }
 }
 
 pub fn Layer.add(edit self, take figure: Figure, net: Net? = none) {
-  area = figure.area().within(@film)
+  area = figure.area().within(@bounds)
   if area.is_empty() { return }
 
   bands = area.bands()
-  for band in bands.from..bands.to { @by_band[band].push(u32(@items.size)) }
+  for band in bands.from..bands.to { @by_band[band - @bounds.bands().from].push(u32(@items.size)) }
   if net is some(owner) { @extents[owner] = @extent(owner).hull(area) }
   @items.push(Item { figure, net, area })
 }
@@ -30,8 +31,8 @@ pub fn Layer.add(edit self, take figure: Figure, net: Net? = none) {
 // Passes on the items that may reach into `window`, which lies in one band, in the order that they
 // were added.
 pub inline fn Layer.each_in(self, window: Area, found: fn(Item)) {
-  if window.is_empty() { return }
-  for index in @by_band[window.rows.from / band_height] {
+  if window.within(@bounds).is_empty() { return }
+  for index in @by_band[window.bands().from - @bounds.bands().from] {
     item = @items[index]
     if not item.area.within(window).is_empty() { found(item) }
   }

@@ -1,5 +1,5 @@
 // A board's shapes as figures on the film, sorted into layers by what they're for.
-import ./board { Board }
+import ./board { Board, Relief }
 import ./figure { Figure }
 import ./grid { Area, Grid, Span }
 import ./layer { Layer }
@@ -11,6 +11,7 @@ const dot_diagonal = 71_843
 
 pub data Layout {
   grid: Grid,
+  relief: Relief,
   film: Area,
   copper: Layer,    // Pads and tracks.
   margins: Layer,   // Pads and tracks grown by the clearance, and cleared areas, which have no net.
@@ -33,7 +34,8 @@ pub fn Layout.new(board: Board, grid: Grid) -> Layout {
     }
   }
 
-  Layout { grid, film, copper: pads_and_tracks(board, grid, film, margin: 0), margins, outlines }
+  copper = pads_and_tracks(board, grid, film, margin: 0)
+  Layout { grid, relief: board.relief, film, copper, margins, outlines }
 }
 
 fn pads_and_tracks(board: Board, grid: Grid, film: Area, margin: Size) -> Layer {

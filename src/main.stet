@@ -43,6 +43,12 @@ fn run(options: Options) {
   io.save_or_print(options.film.path(), add => pbm.write(film, options.mirror, add)) catch e {
     fail Failure.write_failed("{e}")
   }
+
+  for pad in film.spokeless_pads() {
+    io.print_error(
+      "warning: no spoke fits the {board.net_name(pad.net)} pad at {pad.center.text()}"
+    )
+  }
 }
 
 fn report_error(exit_code: u8, message: Str) -> u8 {

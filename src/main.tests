@@ -30,6 +30,14 @@ test "--mirror swaps left and right" with scenarios {
   })
 }
 
+test "a pad that no spoke can reach is pointed out" with scenarios {
+  board = "board 9 9\npad GND circle 1 1,1 8,8\nfill GND 0.5,0.5 1.5,0.5 1.5,1.5 0.5,1.5\n"
+  with_board(board, () => {
+    stderr = "warning: no spoke fits the GND pad at 1.000,1.000\n"
+    expect run_command("board film --dpi 254") == CommandResult { stderr }
+  })
+}
+
 test "a mistake is reported with its line, and no film is written" with scenarios {
   with_board("board 5 5\n\npad A circle 1 6,1\n", () => {
     expect run_command("board film") == refusal("line 3: a point is outside the board")

@@ -110,9 +110,50 @@ pub fn drawn_copper(board: Board, dpi: Int, net: Net) -> Dots {
   dots_where(board, dpi, (x, y) => is_near_drawn(dot_center(x, y), board, dpi, 0, it => it == net))
 }
 
+fn is_in_gap(place: Place, board: Board, dpi: Int, net: Net) -> Bool {
+  board.pads.any(
+    pad => pad.net == net and is_near_pad(place, pad, dpi, scaled(board.relief.gap, dpi))
+  )
+}
+
+// The dots of the spoke that leaves a pad in one direction, or none if it doesn't fit.
+fn spoke(board: Board, dpi: Int, pad: Pad, right: Int, down: Int) -> List<(Int, Int)> {
+  center = place_of(pad.center, dpi)
+  thickness = scaled(min(board.relief.spoke, min(pad.width, pad.height)), dpi)
+  gap_end =
+    scaled(if down == 0 { pad.width } else { pad.height }, dpi) / 2 + scaled(board.relief.gap, dpi)
+  (column, row, reach) = (Int(center.x / 50_800), Int(center.y / 50_800), Int(gap_end / 50_800) + 3)
+  var dots = List<(Int, Int)>()
+  for y in row - reach..=row + reach {
+    for x in column - reach..=column + reach {
+      place = dot_center(x, y)
+      along = (place.x - center.x) * right + (place.y - center.y) * down
+      across = (place.x - center.x) * down + (place.y - center.y) * right
+      if not 0 <= along <= gap_end + 50_800 or 2 * across.abs() > thickness { continue }
+      if is_near_pad(place, pad, dpi, 0) { continue }
+      if not is_room(place, board, dpi, pad.net) { return [] }
+      if along > gap_end and is_in_gap(place, board, dpi, pad.net) { return [] }
+      dots.push((x, y))
+    }
+  }
+
+  dots
+}
+
 fn all_copper(board: Board, dpi: Int, net: Net) -> Dots {
   drawn = drawn_copper(board, dpi, net)
-  dots_where(board, dpi, (x, y) => drawn[y][x] or is_room(dot_center(x, y), board, dpi, net))
+  var copper = dots_where(board, dpi, (x, y) => {
+    place = dot_center(x, y)
+    drawn[y][x] or is_room(place, board, dpi, net) and not is_in_gap(place, board, dpi, net)
+  })
+
+  for pad in board.pads.filter(pad => pad.net == net) {
+    for (right, down) in [(1, 0), (-1, 0), (0, 1), (0, -1)] {
+      for (x, y) in spoke(board, dpi, pad, right, down) { copper[y][x] = true }
+    }
+  }
+
+  copper
 }
 
 pub fn film(board: Board, dpi: Int) -> Dots {

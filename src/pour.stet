@@ -1,12 +1,39 @@
 // Works out the copper of one net's fills.
-import ./board { Net }
+import ./board { Net, Pad }
 import ./canvas { Canvas }
+import ./figure { Figure }
+import ./layer { Layer }
 import ./layout { Layout }
 import ./region { Region }
+import ./spoke
 
-pub data Pour { net: Net, copper: Region }
+// `spokeless` is the pads that are in a fill, but have no room for any spoke.
+pub data Pour { net: Net, copper: Region, spokeless: List<Pad> }
 
-pub fn Pour.new(layout: Layout, net: Net) -> Pour { Pour { net, copper: room_for(layout, net) } }
+// `pads` is the net's own pads.
+pub fn Pour.new(layout: Layout, net: Net, pads: [Pad]) -> Pour {
+  extent = layout.outlines.extent(net)
+  room = room_for(layout, net)
+  gaps = gaps_around(layout, net, pads)
+
+  var spokes = Layer.new(extent), spokeless = List<Pad>()
+  for pad in pads {
+    bodies = spoke.fitting(pad, layout.relief, layout.grid, room, gaps)
+    for body in bodies { spokes.add(Figure.of_area(body)) }
+    if bodies.is_empty() and is_in(Figure.of_pad(pad, layout.grid), room) { spokeless.push(pad) }
+  }
+
+  copper = Region.draw(extent, band => {
+    window = layout.outlines.extent_in(band, net)
+    var canvas = Canvas.new(window)
+    canvas.paint(room, :black)
+    canvas.paint(gaps, :white)
+    spokes.each_in(window, item => canvas.stamp(item.figure, :black))
+    canvas.runs()
+  })
+
+  Pour { net, copper, spokeless }
+}
 
 // Where the net's fills may go: inside their outlines, and clear of every other net.
 fn room_for(layout: Layout, net: Net) -> Region {
@@ -29,4 +56,25 @@ fn room_for(layout: Layout, net: Net) -> Region {
 
     canvas.runs()
   })
+}
+
+// The pads, grown by the relief's gap.
+fn gaps_around(layout: Layout, net: Net, pads: [Pad]) -> Region {
+  var grown = Layer.new(layout.outlines.extent(net))
+  gap = layout.grid.fine(layout.relief.gap)
+  for pad in pads { grown.add(Figure.of_pad(pad, layout.grid, gap), net) }
+
+  Region.draw(grown.extent(net), band => {
+    window = grown.extent_in(band, net)
+    var canvas = Canvas.new(window)
+    grown.each_in(window, item => canvas.stamp(item.figure, :black))
+    canvas.runs()
+  })
+}
+
+// Whether any of the figure's dots is in the region.
+fn is_in(figure: Figure, region: Region) -> Bool {
+  var is_met = false
+  figure.each_span(figure.area().rows, (y, span) => { is_met = is_met or region.meets(y, span) })
+  is_met
 }
