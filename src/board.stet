@@ -38,6 +38,8 @@ pub data Board {
 
 pub fn Board.net_name(self, net: Net) -> Str { @nets[Int(net)] }
 
+pub fn Board.filled_nets(self) -> List<Net> { Set.of(@fills.map(fill => fill.net)).keys() }
+
 // As it's written in a board's file.
 pub fn Point.text(self) -> Text {
   "{Millimeters.units(@x).text()},{Millimeters.units(@y).text()}"

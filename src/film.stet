@@ -11,10 +11,9 @@ pub type Film { pub readonly grid: Grid, pub readonly area: Area, copper: Layer,
 
 pub fn Film.new(board: Board, grid: Grid) -> Film {
   layout = Layout.new(board, grid)
-  filled_nets = Set.of(board.fills.map(fill => fill.net)).keys()
   var pads_by_net = List.filled(board.nets.size, List<Pad>())
   for pad in board.pads { pads_by_net[Int(pad.net)].push(pad) }
-  pours = parallel.map(filled_nets, net => Pour.new(layout, net, pads_by_net[Int(net)]))
+  pours = parallel.map(board.filled_nets(), net => Pour.new(layout, net, pads_by_net[Int(net)]))
   Film { grid, area: layout.film, copper: take layout.copper, pours }
 }
 

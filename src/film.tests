@@ -131,3 +131,46 @@ test "near its own pad, a fill is never more than narrow spokes" (seed: u64) {
     }
   }
 }
+
+test "all that's poured can be reached from a pad" (seed: u64) {
+  sample = samples.generated(seed)
+  film = sample.film()
+  for net in sample.board.filled_nets() {
+    poured = film.poured(net)
+    expect drawn(model.connected(poured, sample.board, sample.dpi, net)) == drawn(poured)
+  }
+}
+
+test "a piece of fill stays only while something leads from it to a pad" {
+  split = """
+    board 20 20
+    pad GND circle 1 2,2
+    track OUT 0.3 0,10 15,10
+    fill GND 0,0 14,0 14,20 0,20
+    """
+  expect samples.written(split).picture()[50][50]
+  expect not samples.written(split).picture()[150][50]
+
+  // The first track leads nowhere, and the second goes around the fill's outside to the other half.
+  expect not samples.written(split + "\ntrack GND 0.3 13,15 18,15").picture()[150][50]
+  expect samples.written(split + "\ntrack GND 0.3 13,15 18,15 18,5 13,5").picture()[150][50]
+
+  // Another net's pad is no help.
+  expect not samples.written(split + "\npad OUT circle 1 9,18").picture()[150][50]
+}
+
+test "a corner that touches doesn't keep a piece of fill" {
+  sample = samples.written("""
+    board 4 4
+    pad GND circle 0.4 1,1
+    fill GND 0,0 2,0 2,2 0,2
+    fill GND 2,2 4,2 4,4 2,4
+    """)
+  expect sample.picture()[19][19] and not sample.picture()[20][20]
+}
+
+test "a pad in the board's last corner holds its fill" {
+  sample =
+    samples.written("board 3 3\npad A circle 0.2 3,3\ntrack A 0.2 3,3 1,1\nfill A 0,0 3,0 3,3 0,3")
+  expect sample.picture()[0][29]
+}

@@ -31,6 +31,8 @@ pub inline fn center_of(index: Int) -> Int { index * dot + dot / 2 }
 // The first column or row whose center is at `position` or past it.
 pub inline fn first_from(position: Int) -> Int { (position - dot / 2).ceil_div(dot) }
 
+pub data Dot { x: Int, y: Int }
+
 // The columns or rows in `from..to`. It's empty unless `from < to`.
 pub data Span { from: Int, to: Int }
 
@@ -98,6 +100,9 @@ pub data Run { y: i32, from: i32, to: i32 }
 pub inline fn Run.new(y: Int, from: Int, to: Int) -> Run {
   Run { y: i32(y), from: i32(from), to: i32(to) }
 }
+
+// Whether the whole run comes before this dot, in reading order.
+pub inline fn Run.is_before(self, y: Int, x: Int) -> Bool { @y < y or @y == y and @to <= x }
 
 pub inline fn Run.span(self) -> Span { Span { from: @from, to: @to } }
 

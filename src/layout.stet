@@ -1,7 +1,7 @@
 // A board's shapes as figures on the film, sorted into layers by what they're for.
-import ./board { Board, Relief }
+import ./board { Board, Point, Relief }
 import ./figure { Figure }
-import ./grid { Area, Grid, Span }
+import ./grid { Area, Dot, Grid, Span, dot }
 import ./layer { Layer }
 import ./polygon { Polygon }
 
@@ -36,6 +36,14 @@ pub fn Layout.new(board: Board, grid: Grid) -> Layout {
 
   copper = pads_and_tracks(board, grid, film, margin: 0)
   Layout { grid, relief: board.relief, film, copper, margins, outlines }
+}
+
+// The dot that a point of the board is in. The right and bottom edges belong to the last dots.
+pub fn Layout.dot_at(self, point: Point) -> Dot {
+  Dot {
+    x: min(@grid.fine(point.x) / dot, @film.columns.to - 1),
+    y: min(@grid.fine(point.y) / dot, @film.rows.to - 1),
+  }
 }
 
 fn pads_and_tracks(board: Board, grid: Grid, film: Area, margin: Size) -> Layer {

@@ -44,6 +44,18 @@ fn run(options: Options) {
     fail Failure.write_failed("{e}")
   }
 
+  warn(board, film)
+}
+
+// Points out copper that its author may expect, but won't get.
+fn warn(board: Board, film: Film) {
+  nets_with_pads = Set.of(board.pads.map(pad => pad.net))
+  for net in board.filled_nets() {
+    if not nets_with_pads.has(net) {
+      io.print_error("warning: {board.net_name(net)} has no pad, so its fill is removed")
+    }
+  }
+
   for pad in film.spokeless_pads() {
     io.print_error(
       "warning: no spoke fits the {board.net_name(pad.net)} pad at {pad.center.text()}"

@@ -38,6 +38,13 @@ test "a pad that no spoke can reach is pointed out" with scenarios {
   })
 }
 
+test "a fill whose net is misspelled is pointed out" with scenarios {
+  with_board("board 9 9\npad GND circle 1 1,1\nfill Gnd 0,0 9,0 0,9\n", () => {
+    stderr = "warning: Gnd has no pad, so its fill is removed\n"
+    expect run_command("board film --dpi 254") == CommandResult { stderr }
+  })
+}
+
 test "a mistake is reported with its line, and no film is written" with scenarios {
   with_board("board 5 5\n\npad A circle 1 6,1\n", () => {
     expect run_command("board film") == refusal("line 3: a point is outside the board")

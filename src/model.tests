@@ -140,6 +140,32 @@ fn spoke(board: Board, dpi: Int, pad: Pad, right: Int, down: Int) -> List<(Int, 
   dots
 }
 
+// The dots of `copper` that a walk from one of the net's pads can reach.
+pub fn connected(copper: Dots, board: Board, dpi: Int, net: Net) -> Dots {
+  var reached = drawn_copper(Board { ..board, tracks: [] }, dpi, net), todo = List<(Int, Int)>()
+  for y, row in reached {
+    for x, is_pad in row {
+      if is_pad { todo.push((x, y)) }
+    }
+  }
+
+  while todo.pop() is some((from_x, from_y)) {
+    for (x, y) in [
+      (from_x - 1, from_y),
+      (from_x + 1, from_y),
+      (from_x, from_y - 1),
+      (from_x, from_y + 1),
+    ] {
+      if 0 <= y < copper.size and 0 <= x < copper[y].size and copper[y][x] and not reached[y][x] {
+        reached[y][x] = true
+        todo.push((x, y))
+      }
+    }
+  }
+
+  reached
+}
+
 fn all_copper(board: Board, dpi: Int, net: Net) -> Dots {
   drawn = drawn_copper(board, dpi, net)
   var copper = dots_where(board, dpi, (x, y) => {
@@ -153,7 +179,8 @@ fn all_copper(board: Board, dpi: Int, net: Net) -> Dots {
     }
   }
 
-  copper
+  reached = connected(copper, board, dpi, net)
+  dots_where(board, dpi, (x, y) => drawn[y][x] or reached[y][x])
 }
 
 pub fn film(board: Board, dpi: Int) -> Dots {

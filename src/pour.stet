@@ -7,31 +7,39 @@ import ./layout { Layout }
 import ./region { Region }
 import ./spoke
 
+// `copper` is the net's fills and spokes, with the pads and tracks that join them up.
 // `spokeless` is the pads that are in a fill, but have no room for any spoke.
 pub data Pour { net: Net, copper: Region, spokeless: List<Pad> }
 
 // `pads` is the net's own pads.
 pub fn Pour.new(layout: Layout, net: Net, pads: [Pad]) -> Pour {
-  extent = layout.outlines.extent(net)
   room = room_for(layout, net)
   gaps = gaps_around(layout, net, pads)
 
-  var spokes = Layer.new(extent), spokeless = List<Pad>()
+  var spokes = Layer.new(layout.outlines.extent(net)), spokeless = List<Pad>()
   for pad in pads {
     bodies = spoke.fitting(pad, layout.relief, layout.grid, room, gaps)
     for body in bodies { spokes.add(Figure.of_area(body)) }
     if bodies.is_empty() and is_in(Figure.of_pad(pad, layout.grid), room) { spokeless.push(pad) }
   }
 
-  copper = Region.draw(extent, band => {
-    window = layout.outlines.extent_in(band, net)
+  // A track can connect a fill to a pad that's far outside it.
+  extent = layout.outlines.extent(net).hull(layout.copper.extent(net))
+  var copper = Region.draw(extent, band => {
+    window = layout.outlines.extent_in(band, net).hull(layout.copper.extent_in(band, net))
     var canvas = Canvas.new(window)
     canvas.paint(room, :black)
     canvas.paint(gaps, :white)
     spokes.each_in(window, item => canvas.stamp(item.figure, :black))
+    layout.copper.each_in(window, item => {
+      if item.net == net { canvas.stamp(item.figure, :black) }
+    })
+
     canvas.runs()
   })
 
+  // A pad is at least two dots across, so it's in one piece, which has the dot at its center.
+  copper.keep_connected(pads.map(pad => layout.dot_at(pad.center)))
   Pour { net, copper, spokeless }
 }
 

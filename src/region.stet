@@ -1,6 +1,8 @@
 // A set of dots, kept as runs. Its memory goes by the length of its edges, and not by its area.
+import graph { UnionFind }
 import parallel
-import ./grid { Area, Run, Span, band_height }
+import ./grid { Area, Dot, Run, Span, band_height }
+import ./pieces { Pieces }
 
 // Each band's runs are sorted by row and then by column, and no two in a row touch.
 pub type Region { first_band: Int, bands: List<List<Run>> }
@@ -34,6 +36,57 @@ pub fn Region.meets(self, y: Int, span: Span) -> Bool {
 // The first run of a row that has a dot at `x` or to its right.
 fn Region.run_from(self, y: Int, x: Int) -> Run? {
   runs = @band_at(y)
-  run = try runs.get(runs.partition_point(run => run.y < y or run.y == y and run.to <= x))
+  run = try runs.get(position_in(runs, y, x))
   if run.y == y { run } else { none }
+}
+
+// The position of the first run that has this dot or a later one.
+fn position_in(runs: [Run], y: Int, x: Int) -> Int {
+  runs.partition_point(run => run.is_before(y, x))
+}
+
+// Keeps only the dots that can be reached from one of `anchors`, through the sides of dots.
+pub fn Region.keep_connected(edit self, anchors: [Dot]) {
+  require anchors.all(anchor => @covers(anchor.y, Span { from: anchor.x, to: anchor.x + 1 }))
+
+  // Each band is sorted into pieces by itself. Those are few, so it's quick to join them up.
+  by_band = parallel.map(@bands, runs => Pieces.new(runs, :sides))
+  var first_piece: List<Int> = [0]
+  for band, found in by_band { first_piece.push(first_piece[band] + found.count) }
+
+  var sets = UnionFind.new()
+  for band in 1..@bands.size {
+    seam = (@first_band + band) * band_height
+    (upper, lower) = (@bands[band - 1], @bands[band])
+    last_row = position_in(upper, seam - 1, 0)
+    pieces.each_neighbor(
+      upper[last_row..],
+      lower[..position_in(lower, seam + 1, 0)],
+      :sides,
+      (above, below) => {
+        _ = sets.union(
+          first_piece[band - 1] + by_band[band - 1].of_run[last_row + above],
+          first_piece[band] + by_band[band].of_run[below],
+        )
+      },
+    )
+  }
+
+  var anchored = Set<Int>()
+  for anchor in anchors {
+    band = anchor.y / band_height - @first_band
+    run = position_in(@bands[band], anchor.y, anchor.x)
+    anchored.add(sets.find(first_piece[band] + by_band[band].of_run[run]))
+  }
+
+  is_kept = List.filled_by(first_piece[@bands.size], piece => anchored.has(sets.find(piece)))
+  @bands.parallel_each((band, edit runs) => {
+    var kept = 0
+    for index, piece in by_band[band].of_run {
+      runs[kept] = runs[index]
+      kept += Int(is_kept[first_piece[band] + piece])
+    }
+
+    runs.truncate(kept)
+  })
 }
