@@ -6,15 +6,22 @@ import ./grid { Area, Grid }
 import ./layer { Layer }
 import ./layout { Layout }
 import ./pour { Pour }
+import ./shorts { Short }
 
-pub type Film { pub readonly grid: Grid, pub readonly area: Area, copper: Layer, pours: List<Pour> }
+pub type Film {
+  pub readonly grid: Grid,
+  pub readonly area: Area,
+  pub readonly shorts: List<Short>,
+  copper: Layer,
+  pours: List<Pour>,
+}
 
 pub fn Film.new(board: Board, grid: Grid) -> Film {
   layout = Layout.new(board, grid)
   var pads_by_net = List.filled(board.nets.size, List<Pad>())
   for pad in board.pads { pads_by_net[Int(pad.net)].push(pad) }
   pours = parallel.map(board.filled_nets(), net => Pour.new(layout, net, pads_by_net[Int(net)]))
-  Film { grid, area: layout.film, copper: take layout.copper, pours }
+  Film { grid, area: layout.film, shorts: shorts.find(layout), copper: take layout.copper, pours }
 }
 
 // The pads that are in a fill of their net, but have no room for any spoke.

@@ -22,6 +22,9 @@ pub fn Grid.fine(self, length: Length) -> Int { length * 2 * @dpi }
 // The number of dots that it takes to cover a length.
 pub fn Grid.dots_for(self, length: Length) -> Size { @fine(length).ceil_div(dot) }
 
+// The length of some of the board's dots, rounded down.
+pub fn Grid.length_of(self, dots: Int) -> Length { dots * micrometers_per_inch / @dpi }
+
 // Two dots, in micrometers. A line that wide is unbroken on the film, at any angle.
 pub fn Grid.thinnest(self) -> Int { (2 * micrometers_per_inch).ceil_div(@dpi) }
 

@@ -34,7 +34,8 @@ fn refuse_overwrite(output: Path?, kept: Path?, message: Str) {
   if is_same { fail Failure.bad_input(message) }
 }
 
-fn run(options: Options) {
+// Returns the exit code.
+fn run(options: Options) -> u8 {
   grid = Grid { dpi: options.dpi }
   board = read_board(options.board, grid)
   refuse_overwrite(options.film.path(), options.board.path(), "FILM would overwrite BOARD")
@@ -45,6 +46,14 @@ fn run(options: Options) {
   }
 
   warn(board, film)
+  for short in film.shorts {
+    (first, second) = short.nets
+    io.print_error(
+      "short: {board.net_name(first)} touches {board.net_name(second)} at {short.at.text()}"
+    )
+  }
+
+  if film.shorts.is_empty() { 0 } else { 1 }
 }
 
 // Points out copper that its author may expect, but won't get.
@@ -70,11 +79,9 @@ fn report_error(exit_code: u8, message: Str) -> u8 {
 fn main() -> u8 {
   options = cli.read<Options>("copperfilm") catch e { return cli.report(e) }
   run(options) catch failure {
-    return match failure {
+    match failure {
       :bad_input(message) => report_error(2, message)
       :write_failed(message) => report_error(3, message)
     }
   }
-
-  0
 }

@@ -45,6 +45,20 @@ test "a fill whose net is misspelled is pointed out" with scenarios {
   })
 }
 
+const crossing = "board 9 9\ntrack IN 0.4 0,3 9,3\ntrack OUT 0.4 2,0 2,9\n"
+
+const crossing_result = CommandResult {
+  exit_code: 1,
+  stderr: "short: IN touches OUT at 2.000,3.000\n",
+}
+
+test "a short is listed, and the film is still written" with scenarios {
+  with_board(crossing, () => {
+    expect run_command("board film --dpi 254") == crossing_result
+    expect read_file_bytes("film") is some(film) and film.starts_with("P4\n")
+  })
+}
+
 test "a mistake is reported with its line, and no film is written" with scenarios {
   with_board("board 5 5\n\npad A circle 1 6,1\n", () => {
     expect run_command("board film") == refusal("line 3: a point is outside the board")

@@ -187,3 +187,36 @@ pub fn film(board: Board, dpi: Int) -> Dots {
   nets = List.filled_by(board.nets.size, net => all_copper(board, dpi, Net(net)))
   dots_where(board, dpi, (x, y) => nets.any(dots => dots[y][x]))
 }
+
+// The places where two nets touch. Each is a connected set of corners that both have a dot at.
+pub fn touching_places(board: Board, dpi: Int, a: Net, b: Net) -> List<Set<(Int, Int)>> {
+  var left =
+    corners_of(drawn_copper(board, dpi, a)).intersection(corners_of(drawn_copper(board, dpi, b)))
+  var places = List<Set<(Int, Int)>>()
+  for start in left.keys() {
+    var place = Set<(Int, Int)>(), todo: List<(Int, Int)> = [start]
+    while todo.pop() is some((x, y)) {
+      if not left.has((x, y)) { continue }
+      _ = left.swap_remove((x, y))
+      place.add((x, y))
+      for step in 0..9 { todo.push((x + step % 3 - 1, y + step / 3 - 1)) }
+    }
+
+    if place.size > 0 { places.push(place) }
+  }
+
+  places
+}
+
+fn corners_of(dots: Dots) -> Set<(Int, Int)> {
+  var corners = Set<(Int, Int)>()
+  for y, row in dots {
+    for x, is_black in row {
+      if is_black {
+        corners.extend([(x, y), (x + 1, y), (x, y + 1), (x + 1, y + 1)])
+      }
+    }
+  }
+
+  corners
+}

@@ -27,6 +27,13 @@ pub fn Pieces.new(runs: [Run], adjacency: Adjacency) -> Pieces {
   Pieces { count, of_run }
 }
 
+// The runs of each piece.
+pub fn Pieces.split(self, runs: [Run]) -> List<List<Run>> {
+  var by_piece = List.filled(@count, List<Run>())
+  for index, run in runs { by_piece[@of_run[index]].push(run) }
+  by_piece
+}
+
 // Passes on the positions of each run of `upper` and each run of `lower` that touches it from
 // below.
 pub inline fn each_neighbor(

@@ -1,0 +1,118 @@
+// Finds where the pads and tracks of different nets touch. Fills keep their distance, so they
+// can't.
+//
+// Two dots touch if they're the same, or share a side or a corner. In each case they have a corner
+// in common, so this works with corners. Corner (x, y) is at the top left of dot (x, y).
+import parallel
+import ./board { Net, Point }
+import ./grid { Area, Run, Span, band_height, no_span }
+import ./layer { Item, Layer }
+import ./layout { Layout }
+import ./pieces { Pieces }
+
+// One connected place where two nets touch, and a point near its middle.
+pub data Short { nets: NetPair, at: Point }
+
+// The net that the board names first comes first.
+pub type NetPair = (Net, Net)
+
+// The corners that each pair of nets shares.
+type Contacts = Map<NetPair, List<Run>>
+
+// They're in order from top to bottom, and then from left to right.
+pub fn find(layout: Layout) -> List<Short> {
+  film = layout.film
+  by_band =
+    parallel.filled_by(film.bands().size(), band => contacts_in(layout.copper, film.band(band)))
+  var contacts: Contacts = Map()
+  for in_band in by_band {
+    for nets, runs in in_band { contacts.get_or_insert(nets, []).extend(runs) }
+  }
+
+  var shorts = List<Short>()
+  for nets, runs in contacts {
+    for place in Pieces.new(runs, :sides_or_corners).split(runs) {
+      middle = place[(place.size - 1) / 2]
+      x = (middle.from + middle.to - 1) / 2
+      shorts.push(Short {
+        nets,
+        at: Point { x: layout.grid.length_of(x), y: layout.grid.length_of(middle.y) },
+      })
+    }
+  }
+
+  shorts.sorted_by(short => (short.at.y, short.at.x, short.nets))
+}
+
+// The corners of one pad's or track's dots, in each row of a band.
+type Corners { net: Net, columns: Span, by_row: [Span; band_height] }
+
+fn Corners.new(item: Item, band: Area) -> Corners {
+  net = item.net else panic("every pad and track has a net")
+  var columns = no_span, by_row = [no_span; band_height]
+  rows = Span { from: band.rows.from - 1, to: band.rows.to }.within(item.area.rows)
+  item.figure.each_span(rows, (y, span) => {
+    dots = span.within(band.columns)
+    if dots.is_empty() { return }
+    corners = Span { from: dots.from, to: dots.to + 1 }
+    columns = columns.hull(corners)
+
+    // A figure's spans in neighboring rows overlap, so their hull adds nothing.
+    for row in max(y, band.rows.from)..min(y + 2, band.rows.to) {
+      by_row[row - band.rows.from] = by_row[row - band.rows.from].hull(corners)
+    }
+  })
+
+  Corners { net, columns, by_row }
+}
+
+fn contacts_in(copper: Layer, band: Area) -> Contacts {
+  var figures = List<Corners>()
+  copper.each_in(band, item => figures.push(Corners.new(item, band)))
+
+  // What ends just above the band has corners in its first row.
+  row_above = Area { ..band, rows: Span { from: band.rows.from - 1, to: band.rows.from } }
+  copper.each_in(row_above, item => {
+    if item.area.rows.to == band.rows.from { figures.push(Corners.new(item, band)) }
+  })
+
+  // Going from left to right, a figure need only be compared with those that start before it ends.
+  var order =
+    List.filled_by(figures.size, index => (figures[index].columns, figures[index].net, index))
+  order.sort_by(((columns, _, _)) => columns.from)
+  var contacts: Contacts = Map()
+  for position, (columns, net, index) in order {
+    for (other_columns, other_net, other_index) in order[position + 1..] {
+      if other_columns.from >= columns.to { break }
+      if other_net != net {
+        compare(figures[index], figures[other_index], band, edit contacts)
+      }
+    }
+  }
+
+  for _, edit runs in contacts { runs = merged(runs) }
+  contacts
+}
+
+fn compare(a: Corners, b: Corners, band: Area, edit contacts: Contacts) {
+  for row in 0..band_height {
+    shared = a.by_row[row].within(b.by_row[row])
+    if shared.is_empty() { continue }
+    nets = (min(a.net, b.net), max(a.net, b.net))
+    contacts.get_or_insert(nets, []).push(Run.new(band.rows.from + row, shared.from, shared.to))
+  }
+}
+
+// Sorts runs, and joins those that overlap or touch.
+fn merged(runs: [Run]) -> List<Run> {
+  var joined = List<Run>()
+  for run in runs.sorted_by(run => (run.y, run.from)) {
+    if edit joined.last() is some(last) and last.y == run.y and run.from <= last.to {
+      last.to = max(last.to, run.to)
+    } else {
+      joined.push(run)
+    }
+  }
+
+  joined
+}

@@ -1,0 +1,47 @@
+import ./grid { Grid }
+import ./model
+import ./samples { Sample }
+
+fn shorts_of(sample: Sample) -> List<Short> {
+  find(Layout.new(sample.board, Grid { dpi: sample.dpi }))
+}
+
+fn places_in(lines: Str) -> List<Text> {
+  shorts_of(samples.written("board 20 20\n{lines}")).map(short => short.at.text())
+}
+
+test "each place where two nets touch is reported once, at a point in it" (seed: u64) {
+  sample = samples.generated(seed)
+  shorts = shorts_of(sample)
+  var expected_count = 0
+  for nets in [(Net(0), Net(1)), (Net(0), Net(2)), (Net(1), Net(2))] {
+    corners = shorts.filter(short => short.nets == nets).map(short => {
+      ((short.at.x * sample.dpi).ceil_div(25_400), (short.at.y * sample.dpi).ceil_div(25_400))
+    })
+
+    for place in model.touching_places(sample.board, sample.dpi, nets.0, nets.1) {
+      expect corners.count(corner => place.has(corner)) == 1
+      expected_count += 1
+    }
+  }
+
+  expect shorts.size == expected_count
+}
+
+test "tracks that cross twice" {
+  expect places_in("track A 0.4 0,5 20,5\ntrack B 0.4 3,1 3,9 15,9 15,1")
+    == ["3.000,5.000", "15.000,5.000"]
+}
+
+// The second band starts at 6.4 mm.
+test "pads touch by a side or a corner, even across bands, but not over one white dot" {
+  pad = "pad A rect 1 1 5,5.9\npad B rect 1 1"
+  expect places_in("{pad} 5,6.9") == ["5.000,6.400"]
+  expect places_in("{pad} 6,6.9") == ["5.500,6.400"]
+  expect places_in("{pad} 6,5.9") == ["5.500,5.900"]
+  expect places_in("{pad} {each("5,7", "6.1,5.9", "6.1,6.9")}").is_empty()
+}
+
+test "a net may touch itself" {
+  expect places_in("pad A circle 2 5,5\ntrack A 0.4 5,5 9,9").is_empty()
+}
