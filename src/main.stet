@@ -1,4 +1,4 @@
-// copperfilm BOARD FILM [--dpi N] [--mirror]
+// copperfilm BOARD FILM [--dpi N] [--mirror] [--marks FILE]
 import cli
 import io
 import system
@@ -6,6 +6,7 @@ import ./artwork
 import ./board { Board }
 import ./film { Film }
 import ./grid { Dpi, Grid }
+import ./marks { Marks }
 import ./pbm
 
 // Turns a circuit board's artwork into a black-and-white film, as a PBM file.
@@ -14,6 +15,7 @@ data Options {
   film: cli.FileOrDash,   // where the film goes, or - for standard output
   dpi: Dpi = 1200,        // dots per inch
   mirror: Bool,           // swap left and right
+  marks: cli.File?,       // also write a copy with a ring around each place where nets touch
 }
 
 Options is cli.Cli { board as "BOARD", film as "FILM" }
@@ -34,26 +36,37 @@ fn refuse_overwrite(output: Path?, kept: Path?, message: Str) {
   if is_same { fail Failure.bad_input(message) }
 }
 
+fn save(output: Path?, film: Film, marks: Marks?, is_mirrored: Bool) {
+  io.save_or_print(output, add => pbm.write(film, marks, is_mirrored, add)) catch e {
+    fail Failure.write_failed("{e}")
+  }
+}
+
 // Returns the exit code.
 fn run(options: Options) -> u8 {
   grid = Grid { dpi: options.dpi }
   board = read_board(options.board, grid)
   refuse_overwrite(options.film.path(), options.board.path(), "FILM would overwrite BOARD")
+  refuse_overwrite(options.marks?.path(), options.board.path(), "--marks would overwrite BOARD")
 
   film = Film.new(board, grid)
-  io.save_or_print(options.film.path(), add => pbm.write(film, options.mirror, add)) catch e {
-    fail Failure.write_failed("{e}")
-  }
-
   warn(board, film)
-  for short in film.shorts {
-    (first, second) = short.nets
-    io.print_error(
-      "short: {board.net_name(first)} touches {board.net_name(second)} at {short.at.text()}"
-    )
+  list_shorts(board, film)
+  save(options.film.path(), film, marks: none, is_mirrored: options.mirror)
+  if options.marks is some(copy_with_marks) {
+    // This can only be asked now that the film exists.
+    refuse_overwrite(copy_with_marks.path(), options.film.path(), "--marks would overwrite FILM")
+    save(copy_with_marks.path(), film, Marks.new(film), options.mirror)
   }
 
   if film.shorts.is_empty() { 0 } else { 1 }
+}
+
+fn list_shorts(board: Board, film: Film) {
+  for short in film.shorts {
+    (first, second) = (board.net_name(short.nets.0), board.net_name(short.nets.1))
+    io.print_error("short: {first} touches {second} at {short.at.text()}")
+  }
 }
 
 // Points out copper that its author may expect, but won't get.

@@ -2,6 +2,7 @@
 import server/scenarios {
   CommandResult, check_all_or_nothing, read_file, read_file_bytes, run_command,
 }
+import ./samples
 
 fn with_board(text: Str, scene: fn()) {
   scenarios.run(main, autostart: false, files: [("board", text), ("film", "an old film")], scene)
@@ -59,6 +60,34 @@ test "a short is listed, and the film is still written" with scenarios {
   })
 }
 
+fn picture_in(path: Str) -> samples.Picture {
+  samples.decode(read_file_bytes(path) else panic("{path} wasn't written"))
+}
+
+test "--marks rings a short in a copy, and leaves the film alone" with scenarios {
+  with_board(crossing, () => {
+    expect run_command("board film --dpi 254 --marks marks") == crossing_result
+    (film, marked) = (picture_in("film"), picture_in("marks"))
+    expect film == samples.written(crossing).picture()
+
+    // The short is at the corner of dot (20, 30), and row 30 runs along a track.
+    expect samples.drawn([copy marked[30][..40]]) == "######..##..################..##..######"
+    expect marked[22][27] and not film[22][27]
+    expect marked[45..] == film[45..]
+
+    expect run_command("board film --dpi 254 --marks marks --mirror") == crossing_result
+    expect picture_in("marks") == marked.map(row => row.reversed())
+  })
+}
+
+test "the marks never replace the film" with scenarios {
+  with_board(crossing, () => {
+    result = run_command("board new --dpi 254 --marks ./new")
+    expect result.exit_code == 2 and result.stderr.ends_with("--marks would overwrite FILM\n")
+    expect picture_in("new") == samples.written(crossing).picture()
+  })
+}
+
 test "a mistake is reported with its line, and no film is written" with scenarios {
   with_board("board 5 5\n\npad A circle 1 6,1\n", () => {
     expect run_command("board film") == refusal("line 3: a point is outside the board")
@@ -79,6 +108,7 @@ test "a wrong command line is refused" with scenarios {
 test "the board is never overwritten" with scenarios {
   with_board(one_pad, () => {
     expect run_command("board ./board") == refusal("FILM would overwrite BOARD")
+    expect run_command("board film --marks board") == refusal("--marks would overwrite BOARD")
     expect read_file("board") == one_pad
   })
 }
