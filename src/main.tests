@@ -71,9 +71,9 @@ test "--marks rings a short in a copy, and leaves the film alone" with scenarios
     expect film == samples.written(crossing).picture()
 
     // The short is at the corner of dot (20, 30), and row 30 runs along a track.
-    expect samples.drawn([copy marked[30][..40]]) == "######..##..################..##..######"
-    expect marked[22][27] and not film[22][27]
-    expect marked[45..] == film[45..]
+    expect samples.drawn([copy marked[30][20..60]]) == "#################...###...##############"
+    expect marked[15][35] and not film[15][35]
+    expect marked[56..] == film[56..]
 
     expect run_command("board film --dpi 254 --marks marks --mirror") == crossing_result
     expect picture_in("marks") == marked.map(row => row.reversed())

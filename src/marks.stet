@@ -5,8 +5,9 @@ import ./film { Film }
 import ./grid { dot }
 import ./layer { Layer }
 
-const ring_radius = 1000  // In micrometers, as is the width.
-const ring_width = 150
+// In micrometers. A smaller ring gets lost among the outlines of pads.
+const ring_radius = 2000
+const ring_width = 300
 
 // A ring is black, on a wider white one, so that it shows on copper too.
 pub type Marks { white: Layer, black: Layer }

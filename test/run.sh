@@ -25,6 +25,9 @@ cmp expected film
 expect_exit 0 "$PROGRAM" - - --dpi 254 < board
 cmp expected out
 
+expect_exit 0 "$PROGRAM" "$(dirname "$0")/../examples/blinker.board" film --mirror
+test ! -s err
+
 expect_exit 2 "$PROGRAM" missing film
 expect_text err 'no such file or folder'
 
