@@ -2,7 +2,6 @@
 import ./figure { Figure }
 import ./grid { Area, Run, Span }
 import ./packed { Ink }
-import ./region { Region }
 
 pub type Canvas { pub readonly area: Area, row_words: Size, words: List<u64> }
 
@@ -28,8 +27,8 @@ pub fn Canvas.stamp(edit self, figure: Figure, ink: Ink) {
   figure.each_span(figure.area().rows.within(@area.rows), (y, span) => @paint_span(y, span, ink))
 }
 
-pub fn Canvas.paint(edit self, region: Region, ink: Ink) {
-  for run in region.band_at(@area.rows.from) {
+pub fn Canvas.paint(edit self, runs: [Run], ink: Ink) {
+  for run in runs {
     if @area.rows.from <= run.y < @area.rows.to { @paint_span(run.y, run.span(), ink) }
   }
 }

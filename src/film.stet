@@ -30,7 +30,7 @@ pub fn Film.spokeless_pads(self) -> List<Pad> { @pours.flat_map(pour => pour.spo
 pub fn Film.draw(self, band: Int) -> Canvas {
   window = @area.band(band)
   var canvas = Canvas.new(window)
-  for pour in @pours { canvas.paint(pour.copper, :black) }
+  for pour in @pours { canvas.paint(pour.copper.band_at(window.rows.from), :black) }
   @copper.each_in(window, item => canvas.stamp(item.figure, :black))
   canvas
 }

@@ -1,7 +1,9 @@
 // Works out the copper of one net's fills.
+import parallel
 import ./board { Net, Pad }
 import ./canvas { Canvas }
 import ./figure { Figure }
+import ./grid { Area }
 import ./layer { Layer }
 import ./layout { Layout }
 import ./region { Region }
@@ -13,23 +15,26 @@ pub data Pour { net: Net, copper: Region, spokeless: List<Pad> }
 
 // `pads` is the net's own pads.
 pub fn Pour.new(layout: Layout, net: Net, pads: [Pad]) -> Pour {
-  room = room_for(layout, net)
+  // A track can connect a fill to a pad that's far outside it.
+  extent = layout.outlines.extent(net).hull(layout.copper.extent(net))
+  room = room_for(layout, net, extent)
   gaps = gaps_around(layout, net, pads)
 
   var spokes = Layer.new(layout.outlines.extent(net)), spokeless = List<Pad>()
-  for pad in pads {
-    bodies = spoke.fitting(pad, layout.relief, layout.grid, room, gaps)
-    for body in bodies { spokes.add(Figure.of_area(body)) }
-    if bodies.is_empty() and is_in(Figure.of_pad(pad, layout.grid), room) { spokeless.push(pad) }
+  by_pad = parallel.map(pads, pad => spoke.fitting(pad, layout.relief, layout.grid, room, gaps))
+  for index, pad in pads {
+    for body in by_pad[index] { spokes.add(Figure.of_area(body)) }
+    if by_pad[index].is_empty() and is_in(Figure.of_pad(pad, layout.grid), room) {
+      spokeless.push(pad)
+    }
   }
 
-  // A track can connect a fill to a pad that's far outside it.
-  extent = layout.outlines.extent(net).hull(layout.copper.extent(net))
-  var copper = Region.draw(extent, band => {
+  var copper = take room
+  copper.redraw(extent, (band, room_in_band) => {
     window = layout.outlines.extent_in(band, net).hull(layout.copper.extent_in(band, net))
     var canvas = Canvas.new(window)
-    canvas.paint(room, :black)
-    canvas.paint(gaps, :white)
+    canvas.paint(room_in_band, :black)
+    canvas.paint(gaps.band_at(band.rows.from), :white)
     spokes.each_in(window, item => canvas.stamp(item.figure, :black))
     layout.copper.each_in(window, item => {
       if item.net == net { canvas.stamp(item.figure, :black) }
@@ -44,8 +49,8 @@ pub fn Pour.new(layout: Layout, net: Net, pads: [Pad]) -> Pour {
 }
 
 // Where the net's fills may go: inside their outlines, and clear of every other net.
-fn room_for(layout: Layout, net: Net) -> Region {
-  Region.draw(layout.outlines.extent(net), band => {
+fn room_for(layout: Layout, net: Net, extent: Area) -> Region {
+  Region.draw(extent, band => {
     window = layout.outlines.extent_in(band, net)
     var canvas = Canvas.new(window)
 

@@ -16,6 +16,16 @@ pub inline fn Region.draw(extent: Area, runs_in: pure fn(Area) -> List<Run>) -> 
   }
 }
 
+// Replaces each band's runs, so that the old and the new region are never both in memory. `extent`
+// is the one that it was drawn with.
+pub inline fn Region.redraw(edit self, extent: Area, runs_in: pure fn(Area, [Run]) -> List<Run>) {
+  require extent.bands() == Span { from: @first_band, to: @first_band + @bands.size }
+
+  @bands.parallel_each((i, edit runs) => {
+    runs = runs_in(extent.band(extent.bands().from + i), runs)
+  })
+}
+
 // The runs of the band that has this row.
 pub fn Region.band_at(self, y: Int) -> [Run] {
   index = y.floor_div(band_height) - @first_band
