@@ -16,21 +16,22 @@ pub data Short { nets: NetPair, at: Point }
 // The net that the board names first comes first.
 pub type NetPair = (Net, Net)
 
-// The corners that each pair of nets shares.
-type Contacts = Map<NetPair, List<Run>>
+// The corners that two nets share in one band.
+type Contact { runs: List<Run> = [], merged_size: Size = 0 }
+type Contacts = Map<NetPair, Contact>
 
 // They're in order from top to bottom, and then from left to right.
 pub fn find(layout: Layout) -> List<Short> {
   film = layout.film
   by_band =
     parallel.filled_by(film.bands().size(), band => contacts_in(layout.copper, film.band(band)))
-  var contacts: Contacts = Map()
-  for in_band in by_band {
-    for nets, runs in in_band { contacts.get_or_insert(nets, []).extend(runs) }
+  var shared = Map<NetPair, List<Run>>()
+  for contacts in by_band {
+    for nets, contact in contacts { shared.get_or_insert(nets, []).extend(contact.runs) }
   }
 
   var shorts = List<Short>()
-  for nets, runs in contacts {
+  for nets, runs in shared {
     for place in Pieces.new(runs, :sides_or_corners).split(runs) {
       middle = place[(place.size - 1) / 2]
       x = (middle.from + middle.to - 1) / 2
@@ -90,7 +91,7 @@ fn contacts_in(copper: Layer, band: Area) -> Contacts {
     }
   }
 
-  for _, edit runs in contacts { runs = merged(runs) }
+  for _, edit contact in contacts { contact.merge() }
   contacts
 }
 
@@ -99,14 +100,22 @@ fn compare(a: Corners, b: Corners, band: Area, edit contacts: Contacts) {
     shared = a.by_row[row].within(b.by_row[row])
     if shared.is_empty() { continue }
     nets = (min(a.net, b.net), max(a.net, b.net))
-    contacts.get_or_insert(nets, []).push(Run.new(band.rows.from + row, shared.from, shared.to))
+    contacts.get_or_insert(nets, Contact {})
+      .add(Run.new(band.rows.from + row, shared.from, shared.to))
   }
 }
 
-// Sorts runs, and joins those that overlap or touch.
-fn merged(runs: [Run]) -> List<Run> {
+fn Contact.add(edit self, run: Run) {
+  @runs.push(run)
+
+  // Shapes that are piled up share the same corners many times over.
+  if @runs.size > 2 * @merged_size + 4096 { @merge() }
+}
+
+// Sorts the runs, and joins those that overlap or touch.
+fn Contact.merge(edit self) {
   var joined = List<Run>()
-  for run in runs.sorted_by(run => (run.y, run.from)) {
+  for run in @runs.sorted_by(run => (run.y, run.from)) {
     if edit joined.last() is some(last) and last.y == run.y and run.from <= last.to {
       last.to = max(last.to, run.to)
     } else {
@@ -114,5 +123,6 @@ fn merged(runs: [Run]) -> List<Run> {
     }
   }
 
-  joined
+  @merged_size = joined.size
+  @runs = joined
 }

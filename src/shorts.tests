@@ -45,3 +45,7 @@ test "pads touch by a side or a corner, even across bands, but not over one whit
 test "a net may touch itself" {
   expect places_in("pad A circle 2 5,5\ntrack A 0.4 5,5 9,9").is_empty()
 }
+
+test "a pile of pads is one place" {
+  expect places_in("pad A circle 2 5,5\npad B circle 2 5,5\n".repeat(40)) == ["5.000,5.000"]
+}
