@@ -1,7 +1,7 @@
 // Shapes on the board, and the dots that each covers in a row. A shape covers a dot if the dot's
 // center is in it or on its edge. Everything is in fine units, and is exact.
 import ./board { Pad, Point, Track }
-import ./grid { Area, Grid, Span, center_of, no_span }
+import ./grid { Area, Grid, Span, center_of, dot, no_span }
 import ./polygon { Polygon }
 
 pub type Figure =
@@ -92,6 +92,7 @@ pub inline fn Figure.each_span(self, rows: Span, found: fn(Int, Span)) {
 // All that's within `radius` of an upright rectangle, which may be as small as a line or a point.
 // That covers every pad, and every track that's level or upright.
 pub data Rounded { left: Int, top: Int, right: Int, bottom: Int, radius: Size }
+  where left <= right and top <= bottom
 
 fn Rounded.disc(x: Int, y: Int, radius: Size) -> Rounded {
   Rounded { left: x, top: y, right: x, bottom: y, radius }
@@ -104,7 +105,19 @@ fn Rounded.area(self) -> Area {
   }
 }
 
+spec fn distance_outside(position: Int, low: Int, high: Int) -> Int {
+  if position < low { low - position } else if position > high { position - high } else { 0 }
+}
+
+spec fn Rounded.has_dot(self, column: Int, row: Int) -> Bool {
+  dx = distance_outside(column * dot + dot / 2, @left, @right)
+  dy = distance_outside(row * dot + dot / 2, @top, @bottom)
+  dx * dx + dy * dy <= @radius * @radius
+}
+
 inline fn Rounded.span(self, row: Int) -> Span {
+  claim every column: Int { (result.from <= column < result.to) == @has_dot(column, row) }
+
   y = center_of(row)
   rise = max(max(@top - y, y - @bottom), 0)
   if rise > @radius { return no_span }
@@ -173,10 +186,13 @@ inline fn square(n: Int) -> i128 { i128(n) * n }
 // Rounds down.
 fn square_root(n: i128) -> Int {
   require 0 <= n < 1 << 120
+  claim 0 <= result and result * result <= n < (result + 1) * (result + 1)
 
   if n <= Int.max_value() { return Int(n).isqrt() }
   var low = 0, high = 1 << 60
   while high - low > 1 {
+    invariant 0 <= low < high <= 1 << 60 and low * low <= n < high * high
+
     middle = (low + high) / 2
     if square(middle) <= n { low = middle } else { high = middle }
   }

@@ -43,6 +43,10 @@ pub const no_span = Span { from: 0, to: 0 }
 
 // The columns or rows whose centers are in `low..=high`, in fine units.
 pub inline fn Span.between(low: Int, high: Int) -> Span {
+  claim every index: Int {
+    (result.from <= index < result.to) == (low <= index * dot + dot / 2 <= high)
+  }
+
   Span { from: first_from(low), to: (high - dot / 2).floor_div(dot) + 1 }
 }
 

@@ -52,3 +52,27 @@ fn pads_and_tracks(board: Board, grid: Grid, film: Area, margin: Size) -> Layer 
   for track in board.tracks { layer.add(Figure.of_track(track, grid, margin), track.net) }
   layer
 }
+
+// Two dots whose centers are further apart than the margin leave more than the clearance between
+// their nearest edges. `dx` and `dy` go from one center to the other.
+pub proof fn margin_keeps_clearance(clearance: Int, dx: Int, dy: Int) {
+  require clearance >= 0, dx >= 0, dy >= 0
+  require squared(dx) + squared(dy) > squared(clearance + dot_diagonal)
+  claim squared(between_edges(dx)) + squared(between_edges(dy)) > squared(clearance)
+
+  // This is the triangle inequality, with the square roots squared away.
+  spec a = between_edges(dx)
+  spec b = between_edges(dy)
+  if a * a + b * b <= clearance * clearance {
+    prove (a - b) * (a - b) >= 0
+    prove (a + b) * (a + b) <= 2 * clearance * clearance
+    prove squared(dot * (a + b)) <= squared(dot_diagonal * clearance)
+    prove dot * (a + b) <= dot_diagonal * clearance
+    prove dx * dx <= (a + dot) * (a + dot)
+    prove dy * dy <= (b + dot) * (b + dot)
+  }
+}
+
+spec fn squared(n: Int) -> Int { n * n }
+
+spec fn between_edges(between_centers: Int) -> Int { max(between_centers - dot, 0) }
