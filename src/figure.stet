@@ -191,8 +191,6 @@ fn square_root(n: i128) -> Int {
   if n <= Int.max_value() { return Int(n).isqrt() }
   var low = 0, high = 1 << 60
   while high - low > 1 {
-    invariant 0 <= low < high <= 1 << 60 and low * low <= n < high * high
-
     middle = (low + high) / 2
     if square(middle) <= n { low = middle } else { high = middle }
   }

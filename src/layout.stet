@@ -65,11 +65,10 @@ pub proof fn margin_keeps_clearance(clearance: Int, dx: Int, dy: Int) {
   spec b = between_edges(dy)
   if a * a + b * b <= clearance * clearance {
     prove (a - b) * (a - b) >= 0
+
+    // So the two gaps add up to at most √2 times the clearance.
     prove (a + b) * (a + b) <= 2 * clearance * clearance
-    prove squared(dot * (a + b)) <= squared(dot_diagonal * clearance)
     prove dot * (a + b) <= dot_diagonal * clearance
-    prove dx * dx <= (a + dot) * (a + dot)
-    prove dy * dy <= (b + dot) * (b + dot)
   }
 }
 

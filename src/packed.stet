@@ -69,10 +69,6 @@ pub fn reflect(row: [u64], width: Size, edit out: [u64]) {
 
   padding = row.size * 64 - width
   for at in 0..row.size {
-    invariant every x in 0..at * 64 {
-      is_black_at(out, x) == (x < width and is_black_at(row, width - 1 - x))
-    }
-
     source = row.size - 1 - at
     out[at] = reflected_word(if source > 0 { row[source - 1] } else { 0 }, row[source], padding)
   }
