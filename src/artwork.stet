@@ -3,22 +3,23 @@ import ./board { Board, Fill, Length, Millimeters, Net, Pad, PadShape, Point, Re
 
 pub data Mistake { line: Int, problem: Problem }
 
-pub table Problem | message: Str {
-  not_utf8        | "the line isn't UTF-8"
-  no_board        | "the file has to begin with `board WIDTH HEIGHT`"
-  unknown_keyword | "expected clearance, relief, pad, track, fill or clear"
-  repeated        | "board, clearance and relief can each be given only once"
-  bad_clearance   | "expected `clearance DISTANCE`"
-  bad_relief      | "expected `relief GAP SPOKE`"
-  bad_pad         | "expected `pad NET`, then `circle D`, `rect W H` or `oval W H`, then points"
-  bad_track       | "expected `track NET WIDTH` and at least two points"
-  bad_fill        | "expected `fill NET` and at least three points"
-  bad_clear       | "expected `clear` and at least three points"
-  bad_net         | "a net's name can't contain a comma"
-  bad_length      | "a length is from 0 to 1000 mm, with at most three decimals"
-  bad_point       | "expected a point, written as X,Y with no space"
-  off_board       | "a point is outside the board"
-  too_thin        | "a size is less than two dots, so enlarge it or raise --dpi"
+pub table Problem  | message: Str {
+  not_utf8         | "the line isn't UTF-8"
+  no_board         | "the file has to begin with `board WIDTH HEIGHT`"
+  unknown_keyword  | "expected clearance, relief, pad, track, fill or clear"
+  repeated         | "board, clearance and relief can each be given only once"
+  bad_clearance    | "expected `clearance DISTANCE`"
+  bad_relief       | "expected `relief GAP SPOKE`"
+  bad_pad          | "expected `pad NET`, then `circle D`, `rect W H` or `oval W H`, then points"
+  bad_track        | "expected `track NET WIDTH` and at least two points"
+  bad_fill         | "expected `fill NET` and at least three points"
+  bad_clear        | "expected `clear` and at least three points"
+  bad_net          | "a net's name can't contain a comma"
+  bad_length       | "a length is from 0 to 1000 mm, with at most three decimals"
+  bad_point        | "expected a point, written as X,Y with no space"
+  off_board        | "a point is outside the board"
+  too_thin         | "a size is less than two dots, so enlarge it or raise --dpi"
+  default_too_thin | "the default relief is less than two dots, so add a `relief` line or raise --dpi"
 }
 
 // Refuses any copper or gap that's under `thinnest`, since the film could lose or break it.
@@ -41,6 +42,13 @@ pub fn parse(text: [u8], thinnest: Int) -> Board {
   }
 
   finished = take parser else fail Mistake { line: 1, problem: :no_board }
+
+  // A `relief` line has been checked already, and a board with no fill doesn't use the relief.
+  relief = finished.board.relief
+  if not finished.board.fills.is_empty() and min(relief.gap, relief.spoke) < thinnest {
+    fail Mistake { line: 1, problem: :default_too_thin }
+  }
+
   finished.board
 }
 

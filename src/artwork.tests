@@ -69,6 +69,14 @@ test "each mistake is named" {
   expect problem_in("track A 0.05 0,0 10,10") is none
 }
 
+test "the default relief has to be thick enough too, if there's a fill" {
+  filled = "board 9 9\npad A circle 3 4,4\nfill A 0,0 9,0 9,9 0,9\n"
+  expect parse(filled, 301) fails Mistake { line: 1, problem: :default_too_thin }
+  expect parse(filled, 300).fills.size == 1
+  expect parse(filled + "relief 1 1", 301).fills.size == 1
+  expect parse("board 9 9", 301).fills.is_empty()
+}
+
 test "a damaged file is read or refused, without a panic" (position: u16, new_byte: u8?) {
   var text = copy every_kind.bytes
   index = Int(position) % text.size

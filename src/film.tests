@@ -1,6 +1,7 @@
+import ./artwork
 import ./board { Net }
 import ./model
-import ./samples { Picture, drawn }
+import ./samples { Picture, Sample, drawn }
 
 test "the film is the model's, dot for dot" (seed: u64) {
   sample = samples.generated(seed)
@@ -173,4 +174,21 @@ test "a pad in the board's last corner holds its fill" {
   sample =
     samples.written("board 3 3\npad A circle 0.2 3,3\ntrack A 0.2 3,3 1,1\nfill A 0,0 3,0 3,3 0,3")
   expect sample.picture()[0][29]
+}
+
+test "a coarse film is refused or is the model's" {
+  text = """
+    board 30 30
+    pad A circle 8 9,9 30,30
+    track B 4 0,25 25,0
+    fill A 0,0 30,0 30,30 0,30
+    {each("", "relief 3 3")}
+    """
+  dpi = each(1, 17, 20, 100, 169, 170)
+  board = artwork.parse(text, Grid { dpi }.thinnest()) catch _ {
+    expect dpi < if text.contains("relief") { 17 } else { 170 }
+    return
+  }
+
+  expect drawn(Sample { board, dpi }.picture()) == drawn(model.film(board, dpi))
 }
