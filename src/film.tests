@@ -160,14 +160,17 @@ test "a piece of fill stays only while something leads from it to a pad" {
   expect not samples.written(split + "\npad OUT circle 1 9,18").picture()[150][50]
 }
 
+// Row 64 is the first of the second band.
 test "a corner that touches doesn't keep a piece of fill" {
+  row = each(20, 64)
+  y = F64(row) / 10.0
   sample = samples.written("""
-    board 4 4
+    board 4 8
     pad GND circle 0.4 1,1
-    fill GND 0,0 2,0 2,2 0,2
-    fill GND 2,2 4,2 4,4 2,4
+    fill GND 0,0 2,0 2,{y} 0,{y}
+    fill GND 2,{y} 4,{y} 4,8 2,8
     """)
-  expect sample.picture()[19][19] and not sample.picture()[20][20]
+  expect sample.picture()[row - 1][19] and not sample.picture()[row][20]
 }
 
 test "a pad in the board's last corner holds its fill" {
