@@ -17,3 +17,21 @@
 5. I'm told of every place where different nets touch, and of no other.
 6. The mirrored film is an exact reflection, dot for dot.
 7. A run that fails never costs me my board file, or leaves half a film under the film's name.
+
+## Other rules that a user would notice
+- The film's size is rounded up to whole dots, and a shape that sticks out of it is cut off. The
+  mirror reflects that whole film.
+- A polygon whose sides cross is filled by the even-odd rule. A dot's center that's exactly on its
+  outline is inside on the left and top sides. On a pad's or a track's edge, it's always inside.
+- A spoke is never wider than its pad's narrower side, and isn't laid if it would end in the gap
+  around another pad of its net.
+- A track merges with a fill of its own net, with no relief. It stays even if it reaches no pad.
+- A fill has no minimum width, so a neck of one dot counts as a connection.
+- Pads and tracks that are nearer than the clearance aren't reported unless their dots touch. Nor is
+  a net whose pads aren't all connected to each other.
+- Shorts are listed from top to bottom, one for each connected place and pair of nets, in the
+  board's coordinates even with `--mirror`.
+- A fill whose net has no pad at all gets a warning. Warnings don't change the exit code.
+- Net names are case-sensitive. A pad that connects to nothing needs a net of its own.
+- An output that names the board's file is refused. So is `--marks` if it names the film's, once the
+  film has been written. A board that comes from standard input has no name to compare.
