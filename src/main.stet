@@ -4,10 +4,10 @@ import io
 import system
 import ./artwork
 import ./board { Board }
-import ./film { Film }
+import ./plain/film { Film }
 import ./grid { Dpi, Grid }
-import ./marks { Marks }
-import ./pbm
+import ./plain/marks { Marks }
+import ./plain/pbm
 
 // Turns a circuit board's artwork into a black-and-white film, as a PBM file.
 data Options {

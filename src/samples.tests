@@ -2,9 +2,9 @@
 import random
 import ./artwork
 import ./board { Board, Fill, Length, Net, Pad, PadShape, Point, Relief, Track }
-import ./film { Film }
+import ./plain/film { Film }
 import ./grid { Dpi, Grid }
-import ./pbm
+import ./plain/pbm
 
 pub data Sample { board: Board, dpi: Dpi }
 

@@ -1,6 +1,6 @@
-import ./grid { Grid }
-import ./model
-import ./samples { Sample }
+import ../grid { Grid }
+import ../model
+import ../samples { Sample }
 
 fn shorts_of(sample: Sample) -> List<Short> {
   find(Layout.new(sample.board, Grid { dpi: sample.dpi }))

@@ -1,7 +1,7 @@
-import ./artwork
-import ./board { Net }
-import ./model
-import ./samples { Picture, Sample, drawn }
+import ../artwork
+import ../board { Net }
+import ../model
+import ../samples { Picture, Sample, drawn }
 
 test "the film is the model's, dot for dot" (seed: u64) {
   sample = samples.generated(seed)

@@ -1,7 +1,7 @@
 // A board's shapes as figures on the film, sorted into layers by what they're for.
-import ./board { Board, Point, Relief }
+import ../board { Board, Point, Relief }
 import ./figure { Figure }
-import ./grid { Area, Dot, Grid, Span, dot }
+import ../grid { Area, Dot, Grid, Span, dot }
 import ./layer { Layer }
 import ./polygon { Polygon }
 

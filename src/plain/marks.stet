@@ -2,7 +2,7 @@
 import ./canvas { Canvas }
 import ./figure { Figure }
 import ./film { Film }
-import ./grid { dot }
+import ../grid { dot }
 import ./layer { Layer }
 
 // In micrometers. A smaller ring gets lost among the outlines of pads.

@@ -1,8 +1,8 @@
 // The dots whose centers are inside an outline, by the even-odd rule. A center that's exactly on
 // the outline is inside on the left and at the top, so that polygons which share an edge leave no
 // seam.
-import ./board { Point }
-import ./grid { Area, Grid, Span, center_of, first_from, no_span }
+import ../board { Point }
+import ../grid { Area, Grid, Span, center_of, first_from, no_span }
 
 pub type Polygon { edges: List<Edge>, pub readonly area: Area }
 

@@ -4,11 +4,11 @@
 // Two dots touch if they're the same, or share a side or a corner. In each case they have a corner
 // in common, so this works with corners. Corner (x, y) is at the top left of dot (x, y).
 import parallel
-import ./board { Net, Point }
-import ./grid { Area, Run, Span, band_height, no_span }
+import ../board { Net, Point }
+import ../grid { Area, Run, Span, band_height, no_span }
 import ./layer { Item, Layer }
 import ./layout { Layout }
-import ./pieces { Pieces }
+import ../pieces { Pieces }
 
 // One connected place where two nets touch, and a point near its middle.
 pub data Short { nets: NetPair, at: Point }

@@ -1,8 +1,8 @@
 // Lays a board out as a film, which is then drawn a band at a time.
 import parallel
-import ./board { Board, Pad }
+import ../board { Board, Pad }
 import ./canvas { Canvas }
-import ./grid { Area, Grid }
+import ../grid { Area, Grid }
 import ./layer { Layer }
 import ./layout { Layout }
 import ./pour { Pour }

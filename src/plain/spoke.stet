@@ -1,8 +1,8 @@
 // The narrow bridges between a pad and its fill, which keep the fill from drawing off a soldering
 // iron's heat.
-import ./board { Pad, Relief }
+import ../board { Pad, Relief }
 import ./figure { Figure }
-import ./grid { Area, Grid, Span, dot }
+import ../grid { Area, Grid, Span, dot }
 import ./region { Region }
 
 // `body` runs from the pad's center to `tip`, which is the first line of dots past the gap.

@@ -1,6 +1,6 @@
-import ./board { Length, Net, PadShape, max_length }
-import ./grid { Dpi }
-import ./model
+import ../board { Length, Net, PadShape, max_length }
+import ../grid { Dpi }
+import ../model
 
 // Compares the figure with the model around the ends of its span, in rows from top to bottom.
 fn expect_same_dots(figure: Figure, is_inside: fn(model.Place) -> Bool) {

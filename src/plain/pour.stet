@@ -1,9 +1,9 @@
 // Works out the copper of one net's fills.
 import parallel
-import ./board { Net, Pad }
+import ../board { Net, Pad }
 import ./canvas { Canvas }
 import ./figure { Figure }
-import ./grid { Area }
+import ../grid { Area }
 import ./layer { Layer }
 import ./layout { Layout }
 import ./region { Region }

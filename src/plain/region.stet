@@ -1,8 +1,8 @@
 // A set of dots, kept as runs. Its memory goes by the length of its edges, and not by its area.
 import graph { UnionFind }
 import parallel
-import ./grid { Area, Dot, Run, Span, band_height }
-import ./pieces { Pieces }
+import ../grid { Area, Dot, Run, Span, band_height }
+import ../pieces { Pieces }
 
 // Each band's runs are sorted by row and then by column, and no two in a row touch.
 pub type Region { first_band: Int, bands: List<List<Run>> }

@@ -1,6 +1,6 @@
 // A rectangle in one band of the film, as packed rows. Whatever falls outside it is cut off.
 import ./figure { Figure }
-import ./grid { Area, Run, Span }
+import ../grid { Area, Run, Span }
 import ./packed { Ink }
 
 pub type Canvas { pub readonly area: Area, row_words: Size, words: List<u64> }

@@ -1,7 +1,7 @@
 // Shapes on the board, and the dots that each covers in a row. A shape covers a dot if the dot's
 // center is in it or on its edge. Everything is in fine units, and is exact.
-import ./board { Pad, Point, Track }
-import ./grid { Area, Grid, Span, center_of, dot, no_span }
+import ../board { Pad, Point, Track }
+import ../grid { Area, Grid, Span, center_of, dot, no_span }
 import ./polygon { Polygon }
 
 pub type Figure =

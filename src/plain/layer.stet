@@ -1,7 +1,7 @@
 // Figures that are filed by the bands that they reach, so that a band only looks at its own.
-import ./board { Net }
+import ../board { Net }
 import ./figure { Figure }
-import ./grid { Area, no_area }
+import ../grid { Area, no_area }
 
 // `area` is the part of the film that the figure may cover.
 pub data Item { figure: Figure, net: Net?, area: Area }
