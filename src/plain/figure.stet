@@ -2,6 +2,7 @@
 // center is in it or on its edge. Everything is in fine units, and is exact.
 import ../board { Pad, Point, Track }
 import ../grid { Area, Grid, Span, center_of, dot, no_span }
+import ../roots { square, square_root }
 import ./polygon { Polygon }
 
 pub type Figure =
@@ -179,21 +180,4 @@ inline fn Slanted.columns_where(self, factor: Int, low: Int, high: Int) -> Span 
   require factor > 0
 
   Span.between(@upper.left + low.ceil_div(factor), @upper.left + high.floor_div(factor))
-}
-
-inline fn square(n: Int) -> i128 { i128(n) * n }
-
-// Rounds down.
-fn square_root(n: i128) -> Int {
-  require 0 <= n < 1 << 120
-  claim 0 <= result and result * result <= n < (result + 1) * (result + 1)
-
-  if n <= Int.max_value() { return Int(n).isqrt() }
-  var low = 0, high = 1 << 60
-  while high - low > 1 {
-    middle = (low + high) / 2
-    if square(middle) <= n { low = middle } else { high = middle }
-  }
-
-  low
 }

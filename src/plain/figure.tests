@@ -60,9 +60,3 @@ test "the largest track and margin fit the arithmetic" {
   to = Point { x: each(1, max_length - 1), y: each(1, max_length) }
   check_track(Track { net: Net(0), width: max_length, from, to }, 25_400, 51_000_000_000)
 }
-
-test "a square root is rounded down" (n: u64) {
-  root = Int(n >> 5) + 1
-  expect square_root(square(root)) == root
-  expect square_root(square(root) - 1) == root - 1
-}

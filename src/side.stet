@@ -1,0 +1,121 @@
+// The left and right sides of shapes, as functions from a row to a column.
+//
+// A side's *column* in a row is the first whose dot is past it, so a shape has the dots from its
+// left side's column up to its right side's. A side's *position* is a float whose whole part is
+// that column. A position is never within 4e-7 of a whole number, and rounding moves it by less
+// than 1e-8, so the columns are exact.
+import ./grid { Span, dot, no_span }
+import ./roots { root_near, square }
+
+pub const dots_per_fine = 1.0 / F64(dot)
+
+pub inline fn column_of(position: F64) -> Int { position.floor().to_int_clamped() }
+
+// `start` is a whole number and a half, `step` is a whole number, and `scale` is one over a whole
+// number of at most a million.
+pub data Line { start: F64, step: F64, scale: F64 }
+
+// Its position is `x` fine units in every row.
+pub inline fn Line.upright(x: Int) -> Line {
+  Line { start: F64(x) + 0.5, step: 0.0, scale: dots_per_fine }
+}
+
+pub inline fn Line.position(self, row: F64) -> F64 { (@start + @step * row) * @scale }
+
+// In columns for each row.
+pub inline fn Line.slope(self) -> F64 { @step * @scale }
+
+// The left half of a circle if `radius` is negative, and otherwise the right half. All are in fine
+// units. `x` is a whole number and a half, and `y` is measured from the center of row 0.
+pub data Arc { x: F64, y: F64, radius: F64 }
+
+// Up to this radius, a float holds its square exactly, and its root is rounded down rightly.
+const max_small_radius = F64(1 << 26)
+
+pub inline fn Arc.is_small(self) -> Bool { @radius.abs() < max_small_radius }
+
+pub inline fn Arc.small_position(self, row: F64) -> F64 {
+  rise = row * F64(dot) - @y
+  (@x + (@radius * @radius - rise * rise).sqrt().floor().copysign(@radius)) * dots_per_fine
+}
+
+pub fn Arc.large_position(self, row: F64) -> F64 {
+  rise = row * F64(dot) - @y
+  reach = root_near(
+    ((@radius - rise) * (@radius + rise)).sqrt(),
+    () => square(@radius.to_int_clamped()) - square(rise.to_int_clamped()),
+  )
+
+  (@x + F64(reach).copysign(@radius)) * dots_per_fine
+}
+
+pub type Curve = line(Line) | arc(Arc)
+
+// The row has to be one that the curve reaches.
+pub inline fn Curve.position(self, row: Int) -> F64 {
+  match self {
+    :line(line) => line.position(F64(row))
+    :arc(arc) if arc.is_small() => arc.small_position(F64(row))
+    :arc(arc) => arc.large_position(F64(row))
+  }
+}
+
+pub inline fn Curve.is_upright(self) -> Bool { self is :line(line) and line.step == 0.0 }
+
+// It follows `line` in the `straight` rows, `head` above those, and `tail` below them.
+pub data Side {
+  rows: Span,
+  columns: Span,  // Its column in every row is one of these.
+  straight: Span,
+  head: Arc,
+  line: Line,
+  tail: Arc,
+}
+
+const no_arc = Arc { x: 0.0, y: 0.0, radius: 0.0 }
+
+pub fn Side.of_line(line: Line, rows: Span, columns: Span) -> Side {
+  Side { rows, columns, straight: rows, head: no_arc, line, tail: no_arc }
+}
+
+// The curve that it follows from this row on, and the row where it stops doing so.
+pub inline fn Side.curve_at(self, row: Int) -> (Curve, Int) {
+  if row < @straight.from { return (:arc(@head), min(@straight.from, @rows.to)) }
+  if row < @straight.to { return (:line(@line), min(@straight.to, @rows.to)) }
+  (:arc(@tail), @rows.to)
+}
+
+pub inline fn Side.position(self, row: Int) -> F64 { @curve_at(row).0.position(row) }
+
+pub inline fn Side.column(self, row: Int) -> Int { column_of(@position(row)) }
+
+pub inline fn Side.is_upright_in(self, row: Int) -> Bool {
+  @line.step == 0.0 and @straight.from <= row < @straight.to
+}
+
+// Passes on each curve that it follows in some of its rows, from top to bottom.
+pub inline fn Side.each_curve(self, rows: Span, found: fn(Curve, Span)) {
+  var row = rows.from
+  while row < rows.to {
+    (curve, end) = @curve_at(row)
+    found(curve, Span { from: row, to: min(end, rows.to) })
+    row = end
+  }
+}
+
+// A span that holds its column in each of some of its rows.
+pub fn Side.columns_in(self, rows: Span) -> Span {
+  var columns = no_span
+  @each_curve(rows, (curve, part) => {
+    columns = columns.hull(at(curve.position(part.from))).hull(at(curve.position(part.to - 1)))
+    if curve is :arc(arc) and F64(part.from * dot) < arc.y < F64((part.to - 1) * dot) {
+      columns = columns.hull(at((arc.x + arc.radius) * dots_per_fine))
+    }
+  })
+
+  columns
+}
+
+inline fn at(position: F64) -> Span {
+  Span { from: column_of(position), to: column_of(position) + 1 }
+}
