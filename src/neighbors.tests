@@ -1,0 +1,73 @@
+import random
+import ./board { Net, Pad, PadShape, Point, Track }
+import ./grid { Grid }
+import ./shape { Hand, Shape }
+
+// The shapes come from few enough places and sizes that they often touch or share an end. Some are
+// far from the origin, where floats are coarsest.
+type Dice { rng: random.Rng, grid: Grid, origin: Int, step: Int, choices: Int }
+
+fn Dice.new(seed: u64) -> Dice {
+  var rng = random.new(seed)
+  (dpi, step, choices) =
+    [(254, 50, 12), (2540, 100, 6), (9600, 1, 300), (25_400, 1, 8)][rng.below(4)]
+  Dice { grid: Grid { dpi }, origin: 990_000 * rng.below(2), step, choices, rng }
+}
+
+fn Dice.length(edit self, least: Int) -> Int { least + @step * @rng.below(@choices) }
+
+fn Dice.point(edit self) -> Point { Point { x: @length(@origin), y: @length(@origin) } }
+
+fn Dice.shape(edit self) -> Shape {
+  (net, width) = (Net(0), @length(@grid.thinnest()))
+  if @rng.below(2) == 0 {
+    return Shape.of_track(Track { net, width, from: @point(), to: @point() }, @grid)
+  }
+
+  shape = PadShape.all[@rng.below(2)]
+  pad = Pad { net, shape, width, height: @length(@grid.thinnest()), center: @point() }
+  Shape.of_pad(pad, @grid, margin: @rng.below(2) * 71_843)
+}
+
+fn Dice.side(edit self) -> Side {
+  if @rng.below(6) == 0 { return shape.polygon_side(@point(), @point(), @grid) }
+  @shape().side(Hand.all[@rng.below(2)])
+}
+
+// Goes down the rows that both sides have, from each breach to the next.
+fn expect_every_breach(left: Side, right: Side, spacing: Spacing, first: fn(Int) -> Int?) {
+  rows = left.rows.within(right.rows)
+  var expected: Int? = none
+  for row in rows.from..rows.to {
+    is_breach = row > rows.from and not holds(left, right, spacing, row)
+    expect is_breach == (expected == row)
+    if is_breach or row == rows.from { expected = first(row) }
+  }
+}
+
+test "no breach is passed over" (seed: u64) {
+  var dice = Dice.new(seed)
+  for _ in 0..30 {
+    (a, b) = (dice.side(), dice.side())
+    for spacing in Spacing.all {
+      expect_every_breach(a, b, spacing, row => first_breach(a, b, spacing, row))
+      expect_every_breach(b, a, spacing, row => first_breach(b, a, spacing, row))
+    }
+  }
+}
+
+test "nor is one between a shape's own sides" (seed: u64) {
+  var dice = Dice.new(seed)
+  for _ in 0..30 {
+    chosen = dice.shape()
+    (left, right) = (chosen.side(:left), chosen.side(:right))
+    for spacing in Spacing.all {
+      expect_every_breach(
+        left,
+        right,
+        spacing,
+        row => first_breach_within(left, right, spacing, row),
+      )
+    }
+  }
+}
