@@ -1,3 +1,5 @@
+import random
+import ./board { Net, Pad, PadShape, Point, Track }
 import ./grid { Grid }
 import ./plain/polygon
 import ./samples { Sample }
@@ -72,4 +74,80 @@ test "so has that of polygons that cross themselves and each other" (seed: u64) 
   }
 
   expect_outline(made, each(Rule.all))
+}
+
+// For each dot, whether a walk through copper leads from it to a pad.
+fn reached_from_pads(depths: [List<Depth>]) -> List<List<Bool>> {
+  var reached = depths.map(row => row.map(_ => false)), todo = List<(Int, Int)>()
+  for y, row in depths {
+    for x, depth in row {
+      if depth.pads > 0 { todo.push((x, y)) }
+    }
+  }
+
+  while todo.pop() is some((x, y)) {
+    if not 0 <= y < depths.size or reached[y][x] or not depths[y][x].is_copper() { continue }
+    reached[y][x] = true
+    todo.extend([(x - 1, y), (x + 1, y), (x, y - 1), (x, y + 1)])
+  }
+
+  reached
+}
+
+fn expect_pieces(it: Scene<Bool>) {
+  traced = pieces_of(it)
+  kept = traced.stretches.filter(stretch => traced.has_pad[stretch.piece])
+  depths = List.filled_by(it.rows.size(), y => depths_in(it, y))
+  reached = reached_from_pads(depths)
+  for y, row in depths {
+    expect facings_in(it, kept, y)
+      == List.filled_by(row.size, x => Int(row[x].is_poured() and reached[y][x]))
+  }
+
+  for (y, runs) in [(0, traced.first_row), (it.rows.to - 1, traced.last_row)] {
+    var dots = List<Bool?>.filled(columns.size(), none)
+    for run in runs {
+      dots[run.columns.from - columns.from..run.columns.to - columns.from].fill(
+        traced.has_pad[run.piece]
+      )
+    }
+
+    for x, depth in depths[y] {
+      expect dots[x] == if depth.is_copper() { some(reached[y][x]) } else { none }
+    }
+  }
+}
+
+test "a piece has a pad if a walk through its dots leads to one" (seed: u64) {
+  expect_pieces(shapes_of(samples.generated(seed)))
+}
+
+// At 254 dpi a dot is 100 micrometers, so these sides often abut, touch or pass through centers.
+test "and so it is where many shapes crowd together" (seed: u64) {
+  var rng = random.new(seed), made = Scene<Bool>.new(Span { from: 0, to: 30 })
+  for _ in 0..4 + rng.below(20) {
+    [x, y, dx, dy, width, height] =
+      List.filled_by(6, _ => rng.below(24) * 100 + rng.below(2) * 50) else return
+    (net, center, grid) = (Net(0), Point { x, y }, Grid { dpi: 254 })
+    to = Point { x: [x, dx][rng.below(2)], y: dy }
+    pad = Pad {
+      net,
+      shape: PadShape.all[rng.below(2)],
+      width: 200 + width / 2,
+      height: 200 + height,
+      center,
+    }
+
+    chosen = if rng.below(2) == 0 {
+      Shape.of_pad(pad, grid)
+    } else {
+      Shape.of_track(Track { net, width: 200 + rng.below(3) * 100, from: center, to }, grid)
+    }
+
+    weights = [area_weight, area_weight, obstacle_weight, Depth { tracks: 1 }]
+    weight = if made.boundaries.size == 2 { Depth { pads: 1 } } else { weights[rng.below(4)] }
+    made.add_shape(chosen, weight, _ => true)
+  }
+
+  expect_pieces(made)
 }
