@@ -71,6 +71,8 @@ pub inline fn Span.hull(self, other: Span) -> Span {
   Span { from: min(@from, other.from), to: max(@to, other.to) }
 }
 
+pub inline fn Span.grown(self, dots: Int) -> Span { Span { from: @from - dots, to: @to + dots } }
+
 // A rectangle of dots.
 pub data Area { columns: Span, rows: Span }
 
@@ -80,6 +82,16 @@ pub inline fn Area.is_empty(self) -> Bool { @columns.is_empty() or @rows.is_empt
 
 pub inline fn Area.within(self, other: Area) -> Area {
   Area { columns: @columns.within(other.columns), rows: @rows.within(other.rows) }
+}
+
+pub inline fn Area.meets(self, other: Area) -> Bool { not @within(other).is_empty() }
+
+pub inline fn Area.grown(self, dots: Int) -> Area {
+  if @is_empty() {
+    self
+  } else {
+    Area { columns: @columns.grown(dots), rows: @rows.grown(dots) }
+  }
 }
 
 // The smallest area that holds both.

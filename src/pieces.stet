@@ -34,6 +34,18 @@ pub fn Pieces.split(self, runs: [Run]) -> List<List<Run>> {
   by_piece
 }
 
+// The position of each piece's middle run, or of the earlier one if it has two.
+pub fn Pieces.middles(self) -> List<Int> {
+  var to_pass = List.filled(@count, -1), middles = List.filled(@count, 0)
+  for piece in @of_run { to_pass[piece] += 1 }
+  for index, piece in @of_run {
+    if to_pass[piece] >= 0 { middles[piece] = index }
+    to_pass[piece] -= 2
+  }
+
+  middles
+}
+
 // Passes on the positions of each run of `upper` and each run of `lower` that touches it from
 // below.
 pub inline fn each_neighbor(

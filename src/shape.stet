@@ -80,6 +80,26 @@ pub inline fn Shape.area(self) -> Area {
   }
 }
 
+// A quick test of whether two shapes are more than two dots apart. It only notices if one is
+// slanted, and the other is all on one side of it.
+pub inline fn Shape.is_clear_of(self, other: Shape) -> Bool { @passes(other) or other.passes(self) }
+
+inline fn Shape.passes(self, other: Shape) -> Bool {
+  if @dx == 0 { return false }
+
+  // These are the corners of the other core that are furthest across the line, each way.
+  (top_x, bottom_x) = if other.dx == 0 and @dx > 0 {
+    (other.bottom_x, other.top_x)
+  } else {
+    (other.top_x, other.bottom_x)
+  }
+
+  a = F64((top_x - @top_x) * @dy - (other.top - @top) * @dx)
+  b = F64((bottom_x - @top_x) * @dy - (other.bottom - @top) * @dx)
+  reach = F64(@radius + other.radius + 3 * dot)
+  a * b > 0.0 and min(a * a, b * b) > reach * reach * F64(@dx * @dx + @dy * @dy)
+}
+
 pub fn Shape.side(self, hand: Hand) -> Side {
   if @dx != 0 { return @slanted_side(hand) }
 

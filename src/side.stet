@@ -103,6 +103,30 @@ pub inline fn Side.each_curve(self, rows: Span, found: fn(Curve, Span)) {
   }
 }
 
+// Fills `columns` with its column in each row from `top` on, kept within `0..=width`.
+pub inline fn Side.list_columns(self, top: Int, width: i32, edit columns: [i32]) {
+  @each_curve(Span { from: top, to: top + columns.size }, (curve, part) => {
+    edit out = columns[part.from - top..part.to - top]
+    first = F64(part.from)
+    match curve {
+      :line(line) => for k in 0..i32(out.size) {
+        out[k] = on_film(line.position(first + F64(k)), width)
+      }
+      :arc(arc) if arc.is_small() => for k in 0..i32(out.size) {
+        out[k] = on_film(arc.small_position(first + F64(k)), width)
+      }
+      :arc(arc) => for k in 0..i32(out.size) {
+        out[k] = on_film(arc.large_position(first + F64(k)), width)
+      }
+    }
+  })
+}
+
+// A position's column, or the nearer edge of the film if it's off it.
+pub inline fn on_film(position: F64, width: i32) -> i32 {
+  min(i32(position.to_int_clamped(0, i32.max_value())), width)
+}
+
 // A span that holds its column in each of some of its rows.
 pub fn Side.columns_in(self, rows: Span) -> Span {
   var columns = no_span

@@ -1,6 +1,8 @@
-import ../grid { Grid }
-import ../model
-import ../samples { Sample }
+import ./grid { Grid }
+import ./model
+import ./plain/layout as plain_layout
+import ./plain/shorts as plain_shorts
+import ./samples { Sample }
 
 fn shorts_of(sample: Sample) -> List<Short> {
   find(Layout.new(sample.board, Grid { dpi: sample.dpi }))
@@ -48,4 +50,11 @@ test "a net may touch itself" {
 
 test "a pile of pads is one place" {
   expect places_in("pad A circle 2 5,5\npad B circle 2 5,5\n".repeat(40)) == ["5.000,5.000"]
+}
+
+test "they're the plain version's, on a finer film too" (seed: u64) {
+  coarse = samples.generated(seed)
+  sample = Sample { ..coarse, dpi: coarse.dpi * (1 + Int(seed % 8)) }
+  expected = plain_shorts.find(plain_layout.Layout.new(sample.board, Grid { dpi: sample.dpi }))
+  expect shorts_of(sample) == expected.map(short => Short { nets: short.nets, at: short.at })
 }
