@@ -2,7 +2,7 @@
 //
 // Geometry is worked out in *fine* units, of which an inch has 50,800 × dpi. Every coordinate,
 // every radius and every dot's center is a whole number of them, so nothing has to be rounded.
-import ./board { Length }
+import ./board { Board, Length }
 
 const micrometers_per_inch = 25_400
 
@@ -22,11 +22,22 @@ pub fn Grid.fine(self, length: Length) -> Int { length * 2 * @dpi }
 // The number of dots that it takes to cover a length.
 pub fn Grid.dots_for(self, length: Length) -> Size { @fine(length).ceil_div(dot) }
 
+// All the dots of a board's film.
+pub fn Grid.film_for(self, it: Board) -> Area {
+  Area {
+    columns: Span { from: 0, to: @dots_for(it.width) },
+    rows: Span { from: 0, to: @dots_for(it.height) },
+  }
+}
+
 // The length of some of the board's dots, rounded down.
 pub fn Grid.length_of(self, dots: Int) -> Length { dots * micrometers_per_inch / @dpi }
 
 // Two dots, in micrometers. A line that wide is unbroken on the film, at any angle.
 pub fn Grid.thinnest(self) -> Int { (2 * micrometers_per_inch).ceil_div(@dpi) }
+
+// How many more dots an area can have on each side once it's grown by a distance in fine units.
+pub fn dots_in(distance: Size) -> Size { distance / dot + 1 }
 
 // The center of a column or a row, in fine units.
 pub inline fn center_of(index: Int) -> Int { index * dot + dot / 2 }

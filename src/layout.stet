@@ -1,7 +1,7 @@
 // A board's pads and tracks on the film, with ways to look them up by place and by net.
 import ./area_index { AreaIndex }
 import ./board { Board, Net }
-import ./grid { Area, Grid, Span }
+import ./grid { Area, Grid }
 import ./shape { Shape }
 
 // A position among the board's pads, and then on among its tracks.
@@ -17,11 +17,7 @@ pub type Layout {
 }
 
 pub fn Layout.new(board: Board, grid: Grid) -> Layout {
-  film = Area {
-    columns: Span { from: 0, to: grid.dots_for(board.width) },
-    rows: Span { from: 0, to: grid.dots_for(board.height) },
-  }
-
+  film = grid.film_for(board)
   count = board.pads.size + board.tracks.size
   var net_starts = List.filled(board.nets.size + 1, u32(0)), by_net = List.filled(count, Item(0))
   for item in 0..count { net_starts[Int(net_in(board, item))] += 1 }

@@ -93,7 +93,7 @@ fn is_near_polygon(place: Place, corners: [Point], dpi: Int, distance: i128) -> 
   is_in_polygon(place, corners, dpi)
 }
 
-fn is_room(place: Place, board: Board, dpi: Int, net: Net) -> Bool {
+pub fn is_room(place: Place, board: Board, dpi: Int, net: Net) -> Bool {
   margin = scaled(board.clearance, dpi) + (2 * 50_800 * 50_800).isqrt() + 1
   top = board.fills.find_last_where(
     fill => fill.net == net and is_in_polygon(place, fill.corners, dpi)
