@@ -1,8 +1,13 @@
-// A board's pads and tracks on the film, with ways to look them up by place and by net.
+// A board's shapes on the film, with ways to look them up by place and by net.
 import ./area_index { AreaIndex }
 import ./board { Board, Net }
-import ./grid { Area, Grid }
+import ./grid { Area, Grid, dot }
 import ./shape { Shape }
+import ./zones { Zones }
+
+// A dot's diagonal in fine units, rounded up. A dot is placed by its center, but its copper reaches
+// half a diagonal from there, and the clearance has to hold between the copper of two dots.
+pub const dot_diagonal = 71_843
 
 // A position among the board's pads, and then on among its tracks.
 pub type Item = u32
@@ -11,6 +16,9 @@ pub type Layout {
   pub readonly board: read Board,
   pub readonly grid: Grid,
   pub readonly film: Area,
+  pub readonly margin: Size,  // How far a fill's dots stay from other nets, in fine units.
+  pub readonly gap: Size,     // And from pads of its own net.
+  pub readonly zones: Zones,
   by_place: AreaIndex,
   by_net: List<Item>,
   net_starts: List<u32>,  // Where each net begins in `by_net`, and then where the last one ends.
@@ -29,7 +37,9 @@ pub fn Layout.new(board: Board, grid: Grid) -> Layout {
   }
 
   by_place = AreaIndex.new(count, item => shape_in(board, item, grid, 0).area().within(film))
-  Layout { board, grid, film, by_place, by_net, net_starts }
+  (margin, gap) = (grid.fine(board.clearance) + dot_diagonal, grid.fine(board.relief.gap))
+  zones = Zones.new(board, grid, margin)
+  Layout { board, grid, film, margin, gap, zones, by_place, by_net, net_starts }
 }
 
 inline fn net_in(board: Board, item: Int) -> Net {
@@ -63,3 +73,26 @@ pub fn Layout.items_of(self, net: Net) -> [Item] {
 pub fn Layout.find(self, window: Area, edit found: List<Item>) {
   @by_place.find(window, edit found)
 }
+
+// Two dots whose centers are further apart than the margin leave more than the clearance between
+// their nearest edges. `dx` and `dy` go from one center to the other.
+pub proof fn margin_keeps_clearance(clearance: Int, dx: Int, dy: Int) {
+  require clearance >= 0, dx >= 0, dy >= 0
+  require squared(dx) + squared(dy) > squared(clearance + dot_diagonal)
+  claim squared(between_edges(dx)) + squared(between_edges(dy)) > squared(clearance)
+
+  // This is the triangle inequality, with the square roots squared away.
+  spec a = between_edges(dx)
+  spec b = between_edges(dy)
+  if a * a + b * b <= clearance * clearance {
+    prove (a - b) * (a - b) >= 0
+
+    // So the two gaps add up to at most √2 times the clearance.
+    prove (a + b) * (a + b) <= 2 * clearance * clearance
+    prove dot * (a + b) <= dot_diagonal * clearance
+  }
+}
+
+spec fn squared(n: Int) -> Int { n * n }
+
+spec fn between_edges(between_centers: Int) -> Int { max(between_centers - dot, 0) }

@@ -117,7 +117,7 @@ fn is_in_gap(place: Place, board: Board, dpi: Int, net: Net) -> Bool {
 }
 
 // The dots of the spoke that leaves a pad in one direction, or none if it doesn't fit.
-fn spoke(board: Board, dpi: Int, pad: Pad, right: Int, down: Int) -> List<(Int, Int)> {
+pub fn spoke(board: Board, dpi: Int, pad: Pad, right: Int, down: Int) -> List<(Int, Int)> {
   center = place_of(pad.center, dpi)
   thickness = scaled(min(board.relief.spoke, min(pad.width, pad.height)), dpi)
   gap_end =

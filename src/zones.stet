@@ -58,6 +58,15 @@ pub fn Zones.add_to(self, edit target: Scene<Source>, zone: Zone, weight: Depth)
   @edges.add_to(edit target, zone, weight)
 }
 
+// Passes on the sides that decide which dots of the window a zone has, each with its facing.
+pub inline fn Zones.each_side(self, zone: Zone, window: Area, found: fn(Side, i32)) {
+  for (border, facing) in zone.borders {
+    if border.rows().within(window.rows).is_empty() { continue }
+    it = Side { ..@side(border.source), rows: border.rows() }
+    if it.columns.from < window.columns.to { found(it, facing) }
+  }
+}
+
 fn Edges.add(edit self, corners: [Point]) {
   for index, corner in corners { @ends.push((corner, corners.get(index + 1) else corners[0])) }
   @starts.push(u32(@ends.size))

@@ -1,13 +1,10 @@
 // A board's shapes as figures on the film, sorted into layers by what they're for.
 import ../board { Board, Point, Relief }
+import ../layout { dot_diagonal }
 import ./figure { Figure }
 import ../grid { Area, Dot, Grid, Span, dot }
 import ./layer { Layer }
 import ./polygon { Polygon }
-
-// A dot's diagonal in fine units, rounded up. A dot is placed by its center, but its copper reaches
-// half a diagonal from there, and the clearance has to hold between the copper of two dots.
-const dot_diagonal = 71_843
 
 pub data Layout {
   grid: Grid,
@@ -52,26 +49,3 @@ fn pads_and_tracks(board: Board, grid: Grid, film: Area, margin: Size) -> Layer 
   for track in board.tracks { layer.add(Figure.of_track(track, grid, margin), track.net) }
   layer
 }
-
-// Two dots whose centers are further apart than the margin leave more than the clearance between
-// their nearest edges. `dx` and `dy` go from one center to the other.
-pub proof fn margin_keeps_clearance(clearance: Int, dx: Int, dy: Int) {
-  require clearance >= 0, dx >= 0, dy >= 0
-  require squared(dx) + squared(dy) > squared(clearance + dot_diagonal)
-  claim squared(between_edges(dx)) + squared(between_edges(dy)) > squared(clearance)
-
-  // This is the triangle inequality, with the square roots squared away.
-  spec a = between_edges(dx)
-  spec b = between_edges(dy)
-  if a * a + b * b <= clearance * clearance {
-    prove (a - b) * (a - b) >= 0
-
-    // So the two gaps add up to at most √2 times the clearance.
-    prove (a + b) * (a + b) <= 2 * clearance * clearance
-    prove dot * (a + b) <= dot_diagonal * clearance
-  }
-}
-
-spec fn squared(n: Int) -> Int { n * n }
-
-spec fn between_edges(between_centers: Int) -> Int { max(between_centers - dot, 0) }
