@@ -4,10 +4,9 @@ import io
 import system
 import ./artwork
 import ./board { Board }
-import ./plain/film { Film }
+import ./film { Film }
 import ./grid { Dpi, Grid }
-import ./plain/marks { Marks }
-import ./plain/pbm
+import ./pbm
 
 // Turns a circuit board's artwork into a black-and-white film, as a PBM file.
 data Options {
@@ -36,8 +35,14 @@ fn refuse_overwrite(output: Path?, kept: Path?, message: Str) {
   if is_same { fail Failure.bad_input(message) }
 }
 
-fn save(output: Path?, film: Film, marks: Marks?, is_mirrored: Bool) {
-  io.save_or_print(output, add => pbm.write(film, marks, is_mirrored, add)) catch e {
+fn save(output: Path?, film: Film, has_marks: Bool, is_mirrored: Bool) {
+  io.save_or_print(output, add => {
+    if has_marks {
+      pbm.write_marked(film, is_mirrored, add)
+    } else {
+      pbm.write(film, is_mirrored, add)
+    }
+  }) catch e {
     fail Failure.write_failed("{e}")
   }
 }
@@ -52,11 +57,11 @@ fn run(options: Options) -> u8 {
   film = Film.new(board, grid)
   warn(board, film)
   list_shorts(board, film)
-  save(options.film.path(), film, marks: none, is_mirrored: options.mirror)
+  save(options.film.path(), film, has_marks: false, is_mirrored: options.mirror)
   if options.marks is some(copy_with_marks) {
     // This can only be asked now that the film exists.
     refuse_overwrite(copy_with_marks.path(), options.film.path(), "--marks would overwrite FILM")
-    save(copy_with_marks.path(), film, Marks.new(film), options.mirror)
+    save(copy_with_marks.path(), film, has_marks: true, is_mirrored: options.mirror)
   }
 
   if film.shorts.is_empty() { 0 } else { 1 }

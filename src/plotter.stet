@@ -24,6 +24,12 @@ pub fn Plot.new(rows: Span, take strokes: List<Stroke>) -> Plot {
   Plot { rows, strokes }
 }
 
+pub inline fn Plot.each_band<E>(self, found: fn(Span) fails E) {
+  for from in @rows.from..@rows.to by band_height {
+    found(Span { from, to: min(from + band_height, @rows.to) })
+  }
+}
+
 // A stroke that has started, with the column that it started at.
 data Active { stroke: u32, column: i32 }
 

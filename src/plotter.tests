@@ -6,7 +6,6 @@ import ./plain/figure { Figure }
 import ./scene { Scene, area_weight }
 import ./shape { Shape }
 import ./strokes { Pen }
-import ./sweep
 
 // At 25400 dpi a dot is a micrometer. The sizes give films of one byte across, and ones that are
 // shared out, with narrow and wide flips, and with arcs that are too large for floats.
@@ -45,16 +44,13 @@ test "shapes are drawn as the plain version stamps them" (seed: u64, is_mirrored
       plain.stamp(Figure.of_track(tracks[index], grid), :black)
     }
 
-    for stretch in sweep.outline(shapes, :poured) {
-      pen.add(shapes.boundaries[stretch.boundary].side, stretch.rows())
-    }
-
+    pen.trace(shapes)
     plot = Plot.new(rows, pen.finish())
     var bytes = List<u8>()
-    for from in rows.from..rows.to by band_height {
-      plotter.draw(plot, Span { from, to: min(from + band_height, rows.to) })
+    plot.each_band(band => {
+      plotter.draw(plot, band)
       bytes.extend(plotter.band())
-    }
+    })
 
     expect bytes == if is_mirrored { plain.mirrored().bytes() } else { plain.bytes() }
   }

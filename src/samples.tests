@@ -2,9 +2,9 @@
 import random
 import ./artwork
 import ./board { Board, Fill, Length, Net, Pad, PadShape, Point, Relief, Track }
-import ./plain/film { Film }
+import ./film { Film }
 import ./grid { Dpi, Grid }
-import ./plain/pbm
+import ./pbm
 
 pub data Sample { board: Board, dpi: Dpi }
 
@@ -89,7 +89,7 @@ pub fn Sample.film(self) -> Film { Film.new(@board, Grid { dpi: @dpi }) }
 
 pub fn Sample.picture(self, is_mirrored: Bool = false) -> Picture {
   var file = List<u8>()
-  pbm.write(@film(), none, is_mirrored, bytes => file.extend(bytes))
+  pbm.write(@film(), is_mirrored, bytes => file.extend(bytes))
   decode(file)
 }
 

@@ -3,7 +3,9 @@
 // A row of the film is the row above it, with the dots flipped that the outline has passed over in
 // between. So a side that's upright costs nothing, however long it is.
 import ./grid { Span }
+import ./scene { Scene }
 import ./side { Curve, Line, Side, column_of }
+import ./sweep
 
 // A column that's `before` above the rows `from..to`, follows the curve in them, and is `after`
 // below them. The stroke flips the dots between `before` and that column. A level one has no rows.
@@ -25,7 +27,7 @@ pub type Pen { rows: Span, strokes: List<Stroke> = [], ends: List<End> = [] }
 pub fn Pen.new(rows: Span) -> Pen { Pen { rows } }
 
 // Adds some rows of a side. In the end, each row of the strip has to have an even number of sides.
-pub inline fn Pen.add(edit self, it: Side, rows: Span) {
+pub fn Pen.add(edit self, it: Side, rows: Span) {
   var last = End {
     row: i32(rows.from),
     column: i32(it.column(rows.from)),
@@ -54,6 +56,13 @@ pub inline fn Pen.add(edit self, it: Side, rows: Span) {
   })
 
   if rows.to < @rows.to { @ends.push(last) }
+}
+
+// Adds the outline of what a scene covers.
+pub fn Pen.trace<T>(edit self, it: Scene<T>) {
+  for stretch in sweep.outline(it, :poured) {
+    @add(it.boundaries[stretch.boundary].side, stretch.rows())
+  }
 }
 
 // Closes the outline, by joining the ends in each row in pairs.

@@ -1,11 +1,46 @@
-import ../artwork
-import ../board { Net }
-import ../model
-import ../samples { Picture, Sample, drawn }
+import ./artwork
+import ./board { Net }
+import ./model
+import ./plain/film as plain_film
+import ./plain/marks as plain_marks
+import ./plain/pbm as plain_pbm
+import ./pbm
+import ./samples { Picture, Sample, drawn }
 
 test "the film is the model's, dot for dot" (seed: u64) {
   sample = samples.generated(seed)
   expect drawn(sample.picture()) == drawn(model.film(sample.board, sample.dpi))
+}
+
+// Compares all that a run writes and reports.
+fn expect_plain_answers(sample: Sample, is_mirrored: Bool) {
+  (fast, plain) = (sample.film(), plain_film.Film.new(sample.board, Grid { dpi: sample.dpi }))
+  expect fast.shorts == plain.shorts.map(short => Short { nets: short.nets, at: short.at })
+  expect fast.spokeless_pads() == plain.spokeless_pads()
+
+  var found = List<u8>(), expected = List<u8>()
+  pbm.write(fast, is_mirrored, bytes => found.extend(bytes))
+  pbm.write_marked(fast, is_mirrored, bytes => found.extend(bytes))
+  for rings in [none, some(plain_marks.Marks.new(plain))] {
+    plain_pbm.write(plain, rings, is_mirrored, bytes => expected.extend(bytes))
+  }
+
+  expect found == expected
+}
+
+test "a finer film is the plain version's" (seed: u64, is_mirrored: Bool) {
+  sample = samples.generated(seed)
+  expect_plain_answers(Sample { ..sample, dpi: sample.dpi * (1 + Int(seed % 6)) }, is_mirrored)
+}
+
+const blinker: [u8] = embed "../examples/blinker.board"
+
+test "so is that of a real board" {
+  dpi = each(300, 1200)
+  expect_plain_answers(
+    Sample { board: artwork.parse(blinker, Grid { dpi }.thinnest()), dpi },
+    dpi == 300,
+  )
 }
 
 test "each shape of pad, and a track that's cut off by the edge" {
@@ -40,10 +75,12 @@ test "the mirrored film is an exact reflection" (seed: u64) {
 // What the program poured for a net, which is all white if the net has no fill.
 fn Film.poured(self, net: Net) -> Picture {
   var picture = List.filled(@area.rows.size(), List.filled(@area.columns.size(), false))
-  pour = @pours.first_where(pour => pour.net == net) else return picture
-  for y in 0..picture.size {
-    for run in pour.copper.band_at(y) {
-      if run.y == y { picture[y][run.from..run.to].fill(true) }
+  for patch in @pour.by_strip.flatten().filter(patch => patch.net == net) {
+    for border in patch.borders {
+      for y in border.from..border.to {
+        from = pour.side_of(@layout, border.source).column(y).clamp(0, @area.columns.to)
+        for edit is_poured in picture[y][from..] { is_poured = not is_poured }
+      }
     }
   }
 
@@ -138,7 +175,15 @@ test "all that's poured can be reached from a pad" (seed: u64) {
   film = sample.film()
   for net in sample.board.filled_nets() {
     poured = film.poured(net)
-    expect drawn(model.connected(poured, sample.board, sample.dpi, net)) == drawn(poured)
+    var copper = model.drawn_copper(sample.board, sample.dpi, net)
+    for y, edit row in copper {
+      for x, edit is_copper in row { is_copper = is_copper or poured[y][x] }
+    }
+
+    reached = model.connected(copper, sample.board, sample.dpi, net)
+    for y, row in poured {
+      for x, is_poured in row { expect reached[y][x] or not is_poured }
+    }
   }
 }
 
@@ -160,7 +205,7 @@ test "a piece of fill stays only while something leads from it to a pad" {
   expect not samples.written(split + "\npad OUT circle 1 9,18").picture()[150][50]
 }
 
-// Row 64 is the first of the second band.
+// Row 64 is the first of the second strip.
 test "a corner that touches doesn't keep a piece of fill" {
   row = each(20, 64)
   y = F64(row) / 10.0

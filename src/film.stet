@@ -1,0 +1,52 @@
+// Lays a board out as a film, which is then drawn a strip at a time.
+//
+// Nothing here has dots. The film is the outline of its copper, which a sweep finds by only looking
+// at the rows where sides meet. The plotter then flips the dots that the outline passes over.
+import ./board { Board, Pad }
+import ./grid { Area, Grid }
+import ./layout { Item, Layout }
+import ./plotter { Plot }
+import ./pour { Pour }
+import ./scene { Scene, area_weight }
+import ./shorts { Short }
+import ./strips { Strips }
+import ./strokes { Pen }
+
+pub type Film {
+  pub readonly grid: Grid,
+  pub readonly area: Area,
+  pub readonly strips: Strips,
+  pub readonly shorts: List<Short>,
+  layout: Layout,
+  pour: Pour,
+}
+
+pub fn Film.new(board: Board, grid: Grid) -> Film {
+  placed = Layout.new(board, grid)
+  cut = Strips.new(placed.film.rows)
+  Film {
+    grid,
+    area: placed.film,
+    strips: cut,
+    shorts: shorts.find(placed),
+    pour: Pour.new(placed, cut),
+    layout: placed,
+  }
+}
+
+// The pads that are in a fill of their net, but have no room for any spoke.
+pub fn Film.spokeless_pads(self) -> List<Pad> { @pour.stranded.map(pad => @layout.board.pads[pad]) }
+
+// Pads and tracks share no dot with what's poured, so the outlines can just be drawn together.
+pub fn Film.plot(self, strip: Int) -> Plot {
+  rows = @strips.rows(strip)
+  var drawn = Scene<Item>.new(rows), items = List<Item>(), pen = Pen.new(rows)
+  @layout.find(Area { ..@area, rows }, edit items)
+  for item in items { drawn.add_shape(@layout.shape(item), area_weight, _ => item) }
+  pen.trace(drawn)
+  for patch in @pour.by_strip[strip] {
+    for border in patch.borders { pen.add(pour.side_of(@layout, border.source), border.rows()) }
+  }
+
+  Plot.new(rows, pen.finish())
+}

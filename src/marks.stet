@@ -1,0 +1,53 @@
+// Rings around the places where nets touch, for a copy of the film that's only looked at.
+import ./board { Point }
+import ./film { Film }
+import ./grid { dot }
+import ./plotter { Plot }
+import ./scene { Scene, area_weight, obstacle_weight }
+import ./shape { Shape }
+import ./strokes { Pen }
+
+// In micrometers. A smaller ring gets lost among the outlines of pads.
+const ring_radius = 2000
+const ring_width = 300
+
+// A ring is black, on a wider white one, so that it shows on copper too. Its edges are this many
+// widths outside the radius.
+pub table Ring | inner: Int | outer: Int {
+  white        | -1         | 2
+  black        | 0          | 1
+}
+
+// The dots of all the rings of one color.
+pub fn plot(it: Film, strip: Int, ring: Ring) -> Plot {
+  // On a coarse film the ring grows, so that it stays whole.
+  width = max(it.grid.fine(ring_width), 2 * dot)
+  radius = max(it.grid.fine(ring_radius), 3 * width)
+  rows = it.strips.rows(strip)
+  var rings = Scene<Point>.new(rows), pen = Pen.new(rows)
+  for short in it.shorts {
+    for (widths, weight) in [(ring.outer, area_weight), (ring.inner, obstacle_weight)] {
+      rings.add_shape(
+        Shape.of_line(short.at, short.at, it.grid, radius + widths * width),
+        weight,
+        _ => short.at,
+      )
+    }
+  }
+
+  pen.trace(rings)
+  Plot.new(rows, pen.finish())
+}
+
+// Fills `marked` with a band of the film that has the rings drawn on it.
+pub fn draw(band: [u8], white: [u8], black: [u8], edit marked: List<u8>) {
+  require white.size == band.size, black.size == band.size
+
+  marked.grow_to(band.size, 0)
+  marked.truncate(band.size)
+  marked.parallel_chunks(band.size.ceil_div(4), (first, edit part) => {
+    for at, edit byte in part {
+      byte = (band[first + at] & ~white[first + at]) | black[first + at]
+    }
+  })
+}

@@ -1,0 +1,29 @@
+// The film is cut into strips of whole bands, which can be worked on at the same time.
+import ./grid { Span }
+import ./plotter { band_height }
+
+// With more strips, more shapes are cut in two. With fewer, each takes more memory.
+const max_count = 96
+const min_height = 64
+
+pub type Strips { film_rows: Span, height: Int } where height > 0
+
+pub fn Strips.new(film_rows: Span) -> Strips {
+  Strips {
+    film_rows,
+    height: max(film_rows.size().ceil_div(max_count), min_height).round_up(band_height),
+  }
+}
+
+pub fn Strips.count(self) -> Size { @film_rows.size().ceil_div(@height) }
+
+pub fn Strips.rows(self, strip: Int) -> Span {
+  @film_rows.within(Span { from: strip * @height, to: (strip + 1) * @height })
+}
+
+// The strips that have any of these rows.
+pub fn Strips.over(self, rows: Span) -> Span {
+  on_film = rows.within(@film_rows)
+  if on_film.is_empty() { return grid.no_span }
+  Span { from: on_film.from / @height, to: on_film.to.ceil_div(@height) }
+}
