@@ -3,13 +3,14 @@
 // There's only one band in memory, and it's never cleared within a strip. Each of its rows becomes
 // the row that's a band further down, by flipping the dots that the strokes pass over in between.
 // So most of the film's bytes are never touched, and the band stays in the cores' caches.
+import arrays
 import parallel
+import ./flips { Flip, Places, part_height }
 import ./grid { Span }
-import ./strokes { Stroke }
+import ./strokes { Level, Stroke, Strokes }
 
 // Each core has its own part of the band, whose rows it works on side by side. A taller band would
 // have wider flips, and a lower one would have the cores wait for each other more often.
-const part_height = 8
 const part_count = 4
 pub const band_height = part_height * part_count
 
@@ -17,11 +18,17 @@ pub const band_height = part_height * part_count
 const min_shared_row = 2048
 
 // The strokes of a strip, by the band that they start in and then from left to right.
-pub type Plot { pub readonly rows: Span, strokes: List<Stroke> }
+pub type Plot { pub readonly rows: Span, strokes: Strokes }
 
-pub fn Plot.new(rows: Span, take strokes: List<Stroke>) -> Plot {
-  strokes.sort_by_int(stroke => (stroke.from - rows.from) / band_height * (1 << 23) + stroke.before)
-  Plot { rows, strokes }
+pub fn Plot.new(rows: Span, take all: Strokes) -> Plot {
+  put_in_order(edit all.lines, rows)
+  put_in_order(edit all.small_arcs, rows)
+  put_in_order(edit all.large_arcs, rows)
+  Plot { rows, strokes: all }
+}
+
+fn put_in_order<C>(edit all: [Stroke<C>], rows: Span) {
+  all.sort_by_int(stroke => (stroke.from - rows.from) / band_height * (1 << 23) + stroke.before)
 }
 
 pub inline fn Plot.each_band<E>(self, found: fn(Span) fails E) {
@@ -30,47 +37,38 @@ pub inline fn Plot.each_band<E>(self, found: fn(Span) fails E) {
   }
 }
 
-// A stroke that has started, with the column that it started at.
-data Active { stroke: u32, column: i32 }
+// A film is at most a million dots wide and high.
+type Column = i32 where 0 <= it < 1 << 20
+type Row = i32 where 0 <= it < 1 << 20
 
-// Going through the strokes from left to right lets neighbors share their cache lines.
-type Part { started: Size = 0, active: List<Active> = [], spare: List<Active> = [] }
+// Where a part's dots are among its bits.
+data Frame { width: Column, is_mirrored: Bool }
 
-// Where a part's dots are among its bits, of which the first is a byte's highest.
-data Frame { width: Size, row_starts: [i32; part_height], direction: i32 }
+inline fn Frame.row_bytes(self) -> i32 { (@width + 7) >> 3 }
 
-pub type Plotter {
-  frame: Frame,
-  row_bytes: Size,
-  bytes: List<u8>,
-  height: Size = 0,
-  parts: List<Part> = [],
+// Reflecting the finished columns, and not the shapes, makes the mirror exact.
+inline fn Frame.bit(self, column: i32) -> Column {
+  on_film = min(max(column, 0), @width)
+  if @is_mirrored { @width - on_film } else { on_film }
 }
 
+pub type Plotter { frame: Frame, bytes: List<u8>, height: Size = 0, parts: List<Part> }
+
 pub fn Plotter.new(width: Size, is_mirrored: Bool) -> Plotter {
-  row_bytes = width.ceil_div(8)
-  var frame = Frame {
-    width,
-    row_starts: [0; part_height],
-    direction: if is_mirrored { -1 } else { 1 },
+  frame = Frame { width: i32(width), is_mirrored }
+  Plotter {
+    frame,
+    bytes: List.filled(frame.row_bytes() * band_height, u8(0)),
+    parts: List.filled(part_count, Part {}),
   }
-
-  // Reflecting the finished columns, and not the shapes, makes the mirror exact.
-  for k, edit start in frame.row_starts {
-    start = i32(k * row_bytes * 8 + width * Int(is_mirrored))
-  }
-
-  Plotter { frame, row_bytes, bytes: List.filled(row_bytes * band_height, u8(0)) }
 }
 
 // A plot's bands have to be drawn in order.
 pub fn Plotter.draw(edit self, plot: Plot, band: Span) {
-  if band.from == plot.rows.from { @parts = List.filled(part_count, Part {}) }
-
-  (frame, size) = (@frame, @row_bytes * part_height)
+  (frame, size) = (@frame, Int(@frame.row_bytes()) * part_height)
   edit parts = @parts[..]
   edit bytes = @bytes[..]
-  if @row_bytes < min_shared_row {
+  if frame.row_bytes() < min_shared_row {
     for k in 0..part_count {
       parts[k].draw(plot, band.from, k, frame, edit bytes.chunk(k, size))
     }
@@ -85,7 +83,34 @@ pub fn Plotter.draw(edit self, plot: Plot, band: Span) {
 }
 
 // The rows of the last band that was drawn, as a PBM file has them.
-pub fn Plotter.band(self) -> [u8] { @bytes[..@row_bytes * @height] }
+pub fn Plotter.band(self) -> [u8] { @bytes[..@frame.row_bytes() * @height] }
+
+type Columns = [i32; part_height]
+
+// A stroke that has started. `places` is where it was in the last band, and `ahead` is where its
+// curve is in the next. Working that out a band early means that no flip waits for a square root.
+data Active {
+  places: Places = [0; part_height],
+  ahead: Columns = [0; part_height],
+  stroke: u32 = 0,
+  first_column: i32 = 0,
+}
+
+// How far a part has got with one kind of stroke. The first `count` of `active` are in use. Keeping
+// them from left to right lets neighbors share their cache lines.
+type Progress { started: Size = 0, count: Size = 0, active: List<Active> = [] }
+
+type Part {
+  lines: Progress = Progress {},
+  small_arcs: Progress = Progress {},
+  large_arcs: Progress = Progress {},
+  levels_done: Size = 0,
+  spare: List<Active> = [],
+  unfinished: List<Flip> = [],
+}
+
+// One part's rows in one band.
+data Pass { frame: Frame, top: Row, band_end: Int }
 
 simd fn Part.draw(
   edit self,
@@ -95,121 +120,130 @@ simd fn Part.draw(
   frame: Frame,
   edit bytes: [u8],
 ) {
-  if band_top == plot.rows.from { bytes.fill(0) }
-
-  top = band_top + index * part_height
-  @admit(plot.strokes, band_top + band_height)
-  var kept = 0
-  edit active = @active[..]
-  for at in 0..active.size {
-    entry = active[at]
-    stroke = plot.strokes[entry.stroke]
-    active[kept] = entry
-    kept += Int(stroke.to > top)
-    if stroke.from < top + part_height and stroke.to > top - band_height {
-      flip(edit bytes, places(stroke, top - band_height, frame), places(stroke, top, frame))
-    }
+  if band_top == plot.rows.from {
+    bytes.fill(0)
+    self = Part { spare: replace(edit @spare, []), unfinished: replace(edit @unfinished, []) }
   }
 
-  @active.truncate(kept)
+  pass = Pass { frame, top: i32(band_top + index * part_height), band_end: band_top + band_height }
+  all = plot.strokes
+  @lines.draw(
+    all.lines,
+    pass,
+    edit @spare,
+    edit @unfinished,
+    edit bytes,
+    (stroke, row) => stroke.curve.position(row),
+  )
+  @small_arcs.draw(
+    all.small_arcs,
+    pass,
+    edit @spare,
+    edit @unfinished,
+    edit bytes,
+    (stroke, row) => stroke.curve.small_position(row),
+  )
+  @large_arcs.draw(
+    all.large_arcs,
+    pass,
+    edit @spare,
+    edit @unfinished,
+    edit bytes,
+    (stroke, row) => {
+      stroke.curve.large_position(row.clamp(F64(stroke.from), F64(stroke.to - 1)))
+    },
+  )
+
+  while all.levels.get(@levels_done) is some(level) and level.row <= pass.top - band_height {
+    @levels_done += 1
+  }
+
+  for level in all.levels[@levels_done..] {
+    if level.row >= pass.top + part_height { break }
+    draw_level(level, pass, edit bytes)
+  }
 }
 
-// Merges in the strokes that start above a row.
-inline fn Part.admit(edit self, all: [Stroke], row: Int) {
-  @spare.clear()
-  var from = 0
-  while all.get(@started) is some(stroke) and stroke.from < row {
-    while from < @active.size and @active[from].column < stroke.before {
-      @spare.push(@active[from])
-      from += 1
-    }
-
-    @spare.push(Active { stroke: u32(@started), column: stroke.before })
-    @started += 1
+inline fn draw_level(level: Level, pass: Pass, edit bytes: [u8]) {
+  (a, b) = (pass.frame.bit(level.from), pass.frame.bit(level.to))
+  rows = Span {
+    from: max(level.row - pass.top, 0),
+    to: min(level.row + band_height - pass.top, part_height),
   }
 
-  @spare.extend(@active[from..])
-  swap(edit @active, edit @spare)
+  flips.flip_rows(edit bytes, pass.frame.row_bytes(), rows, min(a, b), max(a, b))
 }
 
-// A bit of a part, for each of its rows.
-type Places = [i32; part_height]
+// Moves each stroke on by a band, with those that start in this one merged in.
+inline fn Progress.draw<C>(
+  edit self,
+  all: [Stroke<C>],
+  pass: Pass,
+  edit spare: List<Active>,
+  edit unfinished: List<Flip>,
+  edit bytes: [u8],
+  position: fn(Stroke<C>, F64) -> F64,
+) {
+  var last_new = @started
+  while all.get(last_new) is some(stroke) and stroke.from < pass.band_end { last_new += 1 }
+  total = @count + last_new - @started
+  spare.grow_to(total, Active {})
+  unfinished.grow_to(total, Flip {})
 
-// Where the stroke is in the rows from `top` on.
-inline fn places(stroke: Stroke, top: Int, frame: Frame) -> Places {
-  var rows = [0.0; part_height], positions = [0.0; part_height], found = [i32(0); part_height]
-  for k in 0..part_height { rows[k] = F64(top) + F64(k) }
-  match stroke.curve {
-    :line(line) => for k in 0..part_height { positions[k] = line.position(rows[k]) }
-    :arc(arc) if arc.is_small() => for k in 0..part_height {
-      positions[k] = arc.small_position(rows[k])
-    }
-    :arc(arc) => for k in max(stroke.from - top, 0)..min(stroke.to - top, part_height) {
-      positions[k] = arc.large_position(F64(top + k))
-    }
-  }
-
+  var starts: Columns = [0; part_height], rows: Columns = [0; part_height]
   for k in 0..part_height {
-    on_curve = if rows[k] < F64(stroke.to) { positions[k] } else { F64(stroke.after) }
-    position = if rows[k] < F64(stroke.from) { F64(stroke.before) } else { on_curve }
-    found[k] = i32(position.to_int_clamped(0, 1 << 20))
+    (starts[k], rows[k]) = (i32(k) * pass.frame.row_bytes() * 8, pass.top + i32(k))
   }
 
+  (these_rows, next_rows) =
+    (arrays.map(rows, row => F64(row)), arrays.map(rows, row => F64(row + band_height)))
+  old_ones = @active[..@count]
+  edit kept_ones = spare[..total]
+  edit wide_ones = unfinished[..total]
+  var next_old = 0, next_new = @started, kept = 0, wide = 0
+  var new_column = if next_new < last_new { all[next_new].before } else { i32.max_value() }
+  for _ in 0..total {
+    var entry = Active {}
+    if next_old < old_ones.size and old_ones[next_old].first_column <= new_column {
+      entry = copy old_ones[next_old]
+      next_old += 1
+    } else {
+      (entry.stroke, entry.first_column) = (u32(next_new), new_column)
+      entry.ahead = columns_in(these_rows, row => position(all[next_new], row))
+      for k in 0..part_height { entry.places[k] = starts[k] + pass.frame.bit(new_column) }
+      next_new += 1
+      new_column = if next_new < last_new { all[next_new].before } else { i32.max_value() }
+    }
+
+    stroke = all[entry.stroke]
+    var places: Places = [0; part_height]
+    for k in 0..part_height {
+      started = if rows[k] < stroke.to { entry.ahead[k] } else { stroke.after }
+      column = if rows[k] < stroke.from { stroke.before } else { started }
+      places[k] = starts[k] + pass.frame.bit(column)
+    }
+
+    ahead = columns_in(next_rows, row => position(stroke, row))
+    kept_ones[kept] = Active { ..entry, places, ahead }
+    kept += Int(stroke.to > pass.top)
+    var flip = Flip.between(entry.places, places)
+    is_unfinished = flip.take_word(edit bytes)
+    wide_ones[wide] = flip
+    wide += Int(is_unfinished)
+  }
+
+  flips.finish(edit wide_ones[..wide], edit bytes)
+  (@started, @count) = (last_new, kept)
+  swap(edit @active, edit spare)
+}
+
+// A column that's off the film is only known to be off it on that side. One in a row that the curve
+// doesn't reach has no meaning.
+inline fn columns_in(rows: [F64; part_height], position: fn(F64) -> F64) -> Columns {
+  var columns: Columns = [0; part_height]
   for k in 0..part_height {
-    found[k] = frame.row_starts[k] + frame.direction * min(found[k], i32(frame.width))
+    columns[k] = i32(position(rows[k]).to_int_clamped(0, 1 << 20))
   }
 
-  found
-}
-
-// The bits of a word from this one on.
-inline fn bits_from(bit: i32) -> u64 {
-  count = u64(max(bit, 0))
-  if count < 64 { u64.max_value() >> count } else { 0 }
-}
-
-// Flips the bits between two places in each row.
-inline fn flip(edit bytes: [u8], a: Places, b: Places) {
-  var low = [i32(0); part_height], high = [i32(0); part_height]
-  for k in 0..part_height { (low[k], high[k]) = (min(a[k], b[k]), max(a[k], b[k])) }
-  last_word = i32(bytes.size - 8)
-  loop {
-    var offsets = [i32(0); part_height], masks = [u64(0); part_height], left: i32 = 0
-    for k in 0..part_height { offsets[k] = min(low[k] >> 3, last_word) }
-    for k in 0..part_height {
-      start = offsets[k] * 8
-      masks[k] = (bits_from(low[k] - start) & ~bits_from(high[k] - start)).swap_bytes()
-    }
-
-    for k in 0..part_height {
-      bytes.store_le64(offsets[k], bytes.load_le64(offsets[k]) ^ masks[k])
-    }
-
-    for k in 0..part_height {
-      low[k] = offsets[k] * 8 + 64
-      left = max(left, high[k] - low[k])
-    }
-
-    if left <= 0 { return }
-    if left > 128 { break }
-  }
-
-  for k in 0..part_height { flip_wide(edit bytes, low[k], high[k]) }
-}
-
-inline fn flip_wide(edit bytes: [u8], low: i32, high: i32) {
-  var from = low
-  while from < high {
-    offset = min(from >> 3, i32(bytes.size - 32))
-    edit block = bytes[offset..offset + 32]
-    var words = [u64(0); 4]
-    for k in 0..4 { words[k] = block.load_le64(k * 8) }
-    for k in 0..4 {
-      start = offset * 8 + i32(k * 64)
-      words[k] ^= (bits_from(from - start) & ~bits_from(high - start)).swap_bytes()
-    }
-
-    for k in 0..4 { block.store_le64(k * 8, words[k]) }
-    from = offset * 8 + 256
-  }
+  columns
 }

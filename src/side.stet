@@ -34,9 +34,13 @@ const max_small_radius = F64(1 << 26)
 
 pub inline fn Arc.is_small(self) -> Bool { @radius.abs() < max_small_radius }
 
+inline fn Arc.sign(self) -> F64 {
+  if @radius < 0.0 { -1.0 } else { 1.0 }
+}
+
 pub inline fn Arc.small_position(self, row: F64) -> F64 {
   rise = row * F64(dot) - @y
-  (@x + (@radius * @radius - rise * rise).sqrt().floor().copysign(@radius)) * dots_per_fine
+  (@x + (@radius * @radius - rise * rise).sqrt().floor() * @sign()) * dots_per_fine
 }
 
 pub fn Arc.large_position(self, row: F64) -> F64 {
@@ -46,7 +50,7 @@ pub fn Arc.large_position(self, row: F64) -> F64 {
     () => square(@radius.to_int_clamped()) - square(rise.to_int_clamped()),
   )
 
-  (@x + F64(reach).copysign(@radius)) * dots_per_fine
+  (@x + F64(reach) * @sign()) * dots_per_fine
 }
 
 pub type Curve = line(Line) | arc(Arc)

@@ -4,55 +4,60 @@
 // between. So a side that's upright costs nothing, however long it is.
 import ./grid { Span }
 import ./scene { Scene }
-import ./side { Curve, Line, Side, column_of }
+import ./side { Arc, Curve, Line, Side, column_of }
 import ./sweep
 
 // A column that's `before` above the rows `from..to`, follows the curve in them, and is `after`
-// below them. The stroke flips the dots between `before` and that column. A level one has no rows.
-pub data Stroke { curve: Curve, from: i32, to: i32, before: i32, after: i32 }
+// below them. The stroke flips the dots between `before` and that column.
+pub data Stroke<C> { curve: C, from: i32, to: i32, before: i32, after: i32 }
 
-// Where a stretch of the outline begins, or the row below where it stops. `stroke` is the stroke
-// that's there, or `no_stroke` if the stretch is upright at that end.
-data End { row: i32, column: i32, stroke: i32, is_top: Bool }
+// Flips the dots `from..to`, in its row and all below.
+pub data Level { row: i32, from: i32, to: i32 }
 
-const no_stroke: i32 = -1
-const no_curve = Curve.line(Line.upright(0))
+// Each kind has its own list, so that a loop over one has no choices to make.
+pub data Strokes {
+  lines: List<Stroke<Line>> = [],
+  small_arcs: List<Stroke<Arc>> = [],
+  large_arcs: List<Stroke<Arc>> = [],
+  levels: List<Level> = [],  // From top to bottom.
+}
+
+// What a stretch of the outline follows at one of its ends.
+type Kind = upright | line | small_arc | large_arc
+
+// Where a stretch begins, or the row below where it stops. Unless it's upright there, `stroke` is a
+// position in that kind's list.
+data End { row: i32, column: i32, stroke: u32, kind: Kind, is_top: Bool }
 
 // A stroke takes on a level step at its end if the step is no wider than this.
 const max_step = 24
 
 // Gathers the outline of one strip of the film, in which all is white above the first row.
-pub type Pen { rows: Span, strokes: List<Stroke> = [], ends: List<End> = [] }
+pub type Pen { rows: Span, strokes: Strokes = Strokes {}, ends: List<End> = [] }
 
 pub fn Pen.new(rows: Span) -> Pen { Pen { rows } }
 
 // Adds some rows of a side. In the end, each row of the strip has to have an even number of sides.
-pub fn Pen.add(edit self, it: Side, rows: Span) {
+pub simd fn Pen.add(edit self, it: Side, rows: Span) {
+  first_column = i32(it.column(rows.from))
   var last = End {
     row: i32(rows.from),
-    column: i32(it.column(rows.from)),
-    stroke: no_stroke,
+    column: first_column,
+    stroke: 0,
+    kind: :upright,
     is_top: true,
   }
 
   it.each_curve(rows, (curve, part) => {
-    stroke = if curve.is_upright() { no_stroke } else { i32(@strokes.size) }
-    if part.from == rows.from { @ends.push(End { ..last, stroke }) }
-
-    column = i32(column_of(curve.position(part.to - 1)))
-    if stroke != no_stroke {
-      @strokes.push(Stroke {
-        curve,
-        from: i32(part.from),
-        to: i32(part.to),
-        before: last.column,
-        after: column,
-      })
-    } else if last.stroke != no_stroke {
-      @strokes[last.stroke].after = column
+    (from, to, column) = (i32(part.from), i32(part.to), i32(column_of(curve.position(part.to - 1))))
+    (kind, stroke) = @strokes.push(Stroke { curve, from, to, before: last.column, after: column })
+    if last.is_top {
+      @ends.push(End { ..last, stroke, kind })
+    } else if kind is :upright {
+      @strokes.extend(last, column)
     }
 
-    last = End { row: i32(part.to), column, stroke, is_top: false }
+    last = End { row: to, column, stroke, kind, is_top: false }
   })
 
   if rows.to < @rows.to { @ends.push(last) }
@@ -66,27 +71,48 @@ pub fn Pen.trace<T>(edit self, it: Scene<T>) {
 }
 
 // Closes the outline, by joining the ends in each row in pairs.
-pub fn Pen.finish(take self) -> List<Stroke> {
+pub fn Pen.finish(take self) -> Strokes {
   var strokes = take @strokes, ends = take @ends
   ends.sort_by_int(end => Int(end.row) * (1 << 23) + end.column)
   for index in 0..ends.size by 2 {
     (a, b) = (ends[index], ends[index + 1])
     if a.column == b.column { continue }
-    (moved, fixed) = if a.stroke == no_stroke { (b, a) } else { (a, b) }
-    if moved.stroke == no_stroke or b.column - a.column > max_step {
-      strokes.push(Stroke {
-        curve: no_curve,
-        from: a.row,
-        to: a.row,
-        before: a.column,
-        after: b.column,
-      })
-    } else if moved.is_top {
-      strokes[moved.stroke].before = fixed.column
+    (moved, fixed) = if a.kind is :upright { (b, a) } else { (a, b) }
+    if moved.kind is :upright or b.column - a.column > max_step {
+      strokes.levels.push(Level { row: a.row, from: a.column, to: b.column })
     } else {
-      strokes[moved.stroke].after = fixed.column
+      strokes.extend(moved, fixed.column)
     }
   }
 
   strokes
+}
+
+// Files a stroke by its kind, unless it's upright, and returns where it went.
+inline fn Strokes.push(edit self, stroke: Stroke<Curve>) -> (Kind, u32) {
+  match stroke.curve {
+    :line(line) if line.step == 0.0 => (:upright, 0)
+    :line(line) => (:line, push_with(edit @lines, stroke, line))
+    :arc(arc) if arc.is_small() => (:small_arc, push_with(edit @small_arcs, stroke, arc))
+    :arc(arc) => (:large_arc, push_with(edit @large_arcs, stroke, arc))
+  }
+}
+
+inline fn push_with<C: Plain>(edit strokes: List<Stroke<C>>, it: Stroke<Curve>, curve: C) -> u32 {
+  strokes.push(Stroke { curve, from: it.from, to: it.to, before: it.before, after: it.after })
+  u32(strokes.size - 1)
+}
+
+// Has the stroke at an end step across to a column.
+inline fn Strokes.extend(edit self, end: End, column: i32) {
+  match end.kind {
+    :upright => panic("an upright side has no stroke")
+    :line => @lines[end.stroke].extend(end.is_top, column)
+    :small_arc => @small_arcs[end.stroke].extend(end.is_top, column)
+    :large_arc => @large_arcs[end.stroke].extend(end.is_top, column)
+  }
+}
+
+inline fn Stroke.extend<C>(edit self, is_top: Bool, column: i32) {
+  if is_top { @before = column } else { @after = column }
 }
