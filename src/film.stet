@@ -23,7 +23,7 @@ pub type Film {
 
 pub fn Film.new(board: Board, grid: Grid) -> Film {
   placed = Layout.new(board, grid)
-  cut = Strips.new(placed.film.rows)
+  cut = Strips.new(placed.film.rows, board.pads.size + board.tracks.size)
   Film {
     grid,
     area: placed.film,

@@ -5,6 +5,7 @@
 // So most of the film's bytes are never touched, and the band stays in the cores' caches.
 import arrays
 import parallel
+import cpu/simd512
 import ./flips { Flip, Places, part_height }
 import ./grid { Span }
 import ./strokes { Level, Stroke, Strokes }
@@ -120,6 +121,7 @@ simd fn Part.draw(
   frame: Frame,
   edit bytes: [u8],
 ) {
+  simd512.enable()
   if band_top == plot.rows.from {
     bytes.fill(0)
     self = Part { spare: replace(edit @spare, []), unfinished: replace(edit @unfinished, []) }

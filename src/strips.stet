@@ -3,16 +3,15 @@ import ./grid { Span }
 import ./plotter { band_height }
 
 // With more strips, more shapes are cut in two. With fewer, each takes more memory.
-const max_count = 96
+const shapes_per_strip = 1300
+const min_count = 8
 const min_height = 64
 
 pub type Strips { film_rows: Span, height: Int } where height > 0
 
-pub fn Strips.new(film_rows: Span) -> Strips {
-  Strips {
-    film_rows,
-    height: max(film_rows.size().ceil_div(max_count), min_height).round_up(band_height),
-  }
+pub fn Strips.new(film_rows: Span, shape_count: Size) -> Strips {
+  height = film_rows.size().ceil_div(max(shape_count / shapes_per_strip, min_count))
+  Strips { film_rows, height: max(height, min_height).round_up(band_height) }
 }
 
 pub fn Strips.count(self) -> Size { @film_rows.size().ceil_div(@height) }
