@@ -24,28 +24,60 @@ pub table Problem  | message: Str {
 
 // Refuses any copper or gap that's under `thinnest`, since the film could lose or break it.
 pub fn parse(text: [u8], thinnest: Int) -> Board {
-  var parser: Parser? = none, line = 0
-  for bytes in (text.strip_prefix("\u{feff}") else text).split('\n') {
-    line += 1
+  var reading = Reading.new(thinnest)
+  reading.add(text)
+  reading.finish()
+}
+
+// Parses a text that comes in pieces, so that it's never whole in memory.
+pub type Reading {
+  thinnest: Int,
+  parser: Parser? = none,
+  line: Int = 0,
+  unfinished: List<u8> = [],  // The start of the next line.
+  mistake: Mistake? = none,   // The first.
+}
+
+pub fn Reading.new(thinnest: Int) -> Reading { Reading { thinnest } }
+
+pub fn Reading.add(edit self, piece: [u8]) {
+  (first, some(rest)) = piece.cut('\n') else return @unfinished.extend(piece)
+  @add_lines(concat([@unfinished, first]))
+  (lines, last) = rest.cut_last('\n')
+  if last is not none { @add_lines(lines) }
+  @unfinished = copy (last else rest)
+}
+
+fn Reading.add_lines(edit self, text: [u8]) {
+  var words = List<Str>()
+  for bytes in text.split('\n') {
+    if @mistake is not none { return }
+    @line += 1
     {
-      (content, _comment) = bytes.cut('#')
-      words = (content.utf8() else fail Problem.not_utf8).words().list()
+      (content, _comment) =
+        (if @line == 1 { bytes.strip_prefix("\u{feff}") else bytes } else { bytes }).cut('#')
+      words.clear()
+      for word in (content.utf8() else fail Problem.not_utf8).words() { words.push(word) }
       if words.is_empty() { continue }
-      if edit parser is some(started) {
+      if edit @parser is some(started) {
         started.add(words[0], words[1..])
       } else {
-        parser = Parser.start(words, thinnest)
+        @parser = Parser.start(words, @thinnest)
       }
     } catch problem {
-      fail Mistake { line, problem }
+      @mistake = Mistake { line: @line, problem }
     }
   }
+}
 
-  finished = take parser else fail Mistake { line: 1, problem: :no_board }
+pub fn Reading.finish(take self) -> Board {
+  @add_lines(replace(edit @unfinished, []))
+  if @mistake is some(mistake) { fail mistake }
+  finished = take @parser else fail Mistake { line: 1, problem: :no_board }
 
   // A `relief` line has been checked already, and a board with no fill doesn't use the relief.
   relief = finished.board.relief
-  if not finished.board.fills.is_empty() and min(relief.gap, relief.spoke) < thinnest {
+  if not finished.board.fills.is_empty() and min(relief.gap, relief.spoke) < @thinnest {
     fail Mistake { line: 1, problem: :default_too_thin }
   }
 
@@ -56,6 +88,7 @@ type Parser {
   board: Board,
   thinnest: Int,
   nets: Map<Text, Net> = Map(),
+  last_net: Net? = none,
   has_clearance: Bool = false,
   has_relief: Bool = false,
 }
@@ -102,16 +135,20 @@ fn Parser.add_pads(edit self, words: [Str]) {
   net = @net(words[0])
   width = parse_size(across, @thinnest)
   height = parse_size(down, @thinnest)
-  for center in @points(centers) { @board.pads.push(Pad { net, shape, width, height, center }) }
+  for word in centers {
+    @board.pads.push(Pad { net, shape, width, height, center: @point(word) })
+  }
 }
 
 fn Parser.add_track(edit self, words: [Str]) {
   if words.size < 4 { fail Problem.bad_track }
   net = @net(words[0])
   width = parse_size(words[1], @thinnest)
-  path = @points(words[2..])
-  for i in 1..path.size {
-    @board.tracks.push(Track { net, width, from: path[i - 1], to: path[i] })
+  var from = @point(words[2])
+  for word in words[3..] {
+    to = @point(word)
+    @board.tracks.push(Track { net, width, from, to })
+    from = to
   }
 }
 
@@ -129,28 +166,69 @@ fn Parser.add_cleared(edit self, words: [Str]) {
 
 // Returns the net with this name, and adds it if it's new.
 fn Parser.net(edit self, name: Str) -> Net {
+  // A net's lines tend to come together.
+  if @last_net is some(last) and @board.net_name(last) == name { return last }
+
   // Otherwise a fill with no name would take its first corner for one.
   if name.has(',') { fail Problem.bad_net }
-  if @nets.get(name) is some(known) { return known }
-
-  net = Net(@board.nets.size)
-  @board.nets.push(name)
-  @nets[name] = net
+  net = @nets.get_or_insert(name, Net(@board.nets.size))
+  if Int(net) == @board.nets.size { @board.nets.push(name) }
+  @last_net = net
   net
 }
 
-fn Parser.points(self, words: [Str]) -> List<Point> {
-  words.map(word => {
-    (x, some(y)) = word.cut(',') else fail Problem.bad_point
-    point = Point { x: parse_length(x), y: parse_length(y) }
-    if point.x > @board.width or point.y > @board.height { fail Problem.off_board }
-    point
-  })
+fn Parser.points(self, words: [Str]) -> List<Point> { words.map(word => @point(word)) }
+
+inline fn Parser.point(self, word: Str) -> Point {
+  point = usual_point(word) else any_point(word)
+  if point.x > @board.width or point.y > @board.height { fail Problem.off_board }
+  point
+}
+
+fn any_point(word: Str) -> Point {
+  (x, some(y)) = word.cut(',') else fail Problem.bad_point
+  Point { x: any_length(x), y: any_length(y) }
 }
 
 fn parse_length(word: Str) -> Length {
+  if usual_length(word, 0) is some((length, end)) and end == word.size {
+    length
+  } else {
+    any_length(word)
+  }
+}
+
+fn any_length(word: Str) -> Length {
   millimeters = Millimeters.read(word) else fail Problem.bad_length
   Length.of(millimeters.units) else fail Problem.bad_length
+}
+
+inline fn usual_point(word: [u8]) -> Point? {
+  (x, comma) = try usual_length(word, 0)
+  if word.get(comma) != ',' { return none }
+  (y, end) = try usual_length(word, comma + 1)
+  if end == word.size { Point { x, y } } else { none }
+}
+
+// Reads one to three digits, and up to three decimals, which is how nearly every length is written.
+// Returns the length and where it ends.
+inline fn usual_length(word: [u8], start: Size) -> (Length, Size)? {
+  var at = start, micrometers = 0
+  while at < start + 3 and word.get(at) is some(byte) and byte.is_digit() {
+    (at, micrometers) = (at + 1, micrometers * 10 + Int(byte - '0') * 1000)
+  }
+
+  if at == start { return none }
+  if word.get(at) == '.' {
+    at += 1
+    for unit in [100, 10, 1] {
+      if word.get(at) is some(byte) and byte.is_digit() {
+        (at, micrometers) = (at + 1, micrometers + Int(byte - '0') * unit)
+      }
+    }
+  }
+
+  (Length(micrometers), at)
 }
 
 fn parse_size(word: Str, thinnest: Int) -> Length {

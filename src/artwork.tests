@@ -83,3 +83,31 @@ test "a damaged file is read or refused, without a panic" (position: u16, new_by
   if new_byte is some(byte) { text[index] = byte } else { text.truncate(index) }
   _ = parse(text, 50) catch mistake { expect 1 <= mistake.line <= 11 }
 }
+
+test "the usual ways to write a point read as any other does" (choices: List<u8>) {
+  word = choices.first_items(12)
+    .map(choice => ["0", "1", "9", "50", ".", ".", ",", "e", "-"][choice % 9])
+    .join("")
+  if usual_point(word) is some(point) { expect point == any_point(word) }
+  if usual_length(word, 0) is some((length, end)) { expect length == any_length(word[..end]) }
+}
+
+test "a length that's written in an unusual way is still read" {
+  for word in ["1000", "1000.000", "1e3", "+1000", "0001000.0000"] {
+    expect parse_length(word) == 1_000_000
+  }
+
+  expect any_point(".5,2.") == at(500, 2000)
+  expect usual_point("999.999,0.07") == at(999_999, 70)
+}
+
+test "a text is read the same in pieces of any size" {
+  (text, size) = ("\u{feff}" + every_kind + each("", "\n", "\n\nvia\n\nvia"), each(1, 2, 7, 40))
+  var reading = Reading.new(50)
+  for piece in text.bytes.chunks(size) { reading.add(piece) }
+  if text.ends_with("via") {
+    expect reading.finish() fails Mistake { line: 12, problem: :unknown_keyword }
+  } else {
+    expect reading.finish() == parse(every_kind, 50)
+  }
+}

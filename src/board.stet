@@ -3,11 +3,11 @@
 // Up to a meter, the geometry's exact arithmetic fits its integers at every resolution.
 pub const max_length = 1_000_000
 
-pub type Length = Int where 0 <= it <= max_length
+pub type Length = i32 where 0 <= it <= max_length
 pub type Millimeters = Decimal(3)
 
 // A position in a Board's `nets`.
-pub type Net = distinct Int
+pub type Net = distinct u32
 
 pub data Point { x: Length, y: Length }
 

@@ -17,7 +17,7 @@ pub const band_height = 64
 
 pub data Grid { dpi: Dpi }
 
-pub fn Grid.fine(self, length: Length) -> Int { length * 2 * @dpi }
+pub fn Grid.fine(self, length: Length) -> Int { Int(length) * 2 * @dpi }
 
 // The number of dots that it takes to cover a length.
 pub fn Grid.dots_for(self, length: Length) -> Size { @fine(length).ceil_div(dot) }
@@ -31,7 +31,7 @@ pub fn Grid.film_for(self, it: Board) -> Area {
 }
 
 // The length of some of the board's dots, rounded down.
-pub fn Grid.length_of(self, dots: Int) -> Length { dots * micrometers_per_inch / @dpi }
+pub fn Grid.length_of(self, dots: Int) -> Length { Length(dots * micrometers_per_inch / @dpi) }
 
 // Two dots, in micrometers. A line that wide is unbroken on the film, at any angle.
 pub fn Grid.thinnest(self) -> Int { (2 * micrometers_per_inch).ceil_div(@dpi) }

@@ -23,8 +23,15 @@ Options is cli.Cli { board as "BOARD", film as "FILM" }
 type Failure = bad_input(Text) | write_failed(Text)
 
 fn read_board(source: cli.FileOrDash, grid: Grid) -> Board {
-  text = io.reader_or_stdin(source.path()).read_all() catch e { fail Failure.bad_input("{e}") }
-  artwork.parse(text, grid.thinnest()) catch mistake {
+  var reading = artwork.Reading.new(grid.thinnest())
+  {
+    var input = io.reader_or_stdin(source.path())
+    while input.next() is some(piece) { reading.add(piece) }
+  } catch e {
+    fail Failure.bad_input("{e}")
+  }
+
+  reading.finish() catch mistake {
     fail Failure.bad_input("line {mistake.line}: {mistake.problem.message}")
   }
 }

@@ -1,5 +1,5 @@
 import random
-import ./board { Net, Pad, PadShape, Point, Track }
+import ./board { Length, Net, Pad, PadShape, Point, Track }
 import ./grid { Grid }
 import ./shape { Hand, Shape }
 
@@ -14,7 +14,7 @@ fn Dice.new(seed: u64) -> Dice {
   Dice { grid: Grid { dpi }, origin: 990_000 * rng.below(2), step, choices, rng }
 }
 
-fn Dice.length(edit self, least: Int) -> Int { least + @step * @rng.below(@choices) }
+fn Dice.length(edit self, least: Int) -> Length { Length(least + @step * @rng.below(@choices)) }
 
 fn Dice.point(edit self) -> Point { Point { x: @length(@origin), y: @length(@origin) } }
 

@@ -16,12 +16,12 @@ test "shapes are drawn as the plain version stamps them" (seed: u64, is_mirrored
   var pads = List<Pad>(), tracks = List<Track>()
   for _ in 0..rng.below(8) {
     [from, to] = List.filled_by(2, _ => Point {
-      x: rng.below(width + 1),
-      y: rng.below([height, 2000][rng.below(2)]),
+      x: i32(rng.below(width + 1)),
+      y: i32(rng.below([height, 2000][rng.below(2)])),
     }) else return
 
     [across, down] =
-      List.filled_by(2, _ => 2 + rng.below([20, 200, 4000][rng.below(3)])) else return
+      List.filled_by(2, _ => i32(2 + rng.below([20, 200, 4000][rng.below(3)]))) else return
     pads.push(Pad {
       net: Net(0),
       shape: PadShape.all[rng.below(2)],

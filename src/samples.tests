@@ -14,7 +14,7 @@ pub fn written(text: Str) -> Sample { Sample { board: artwork.parse(text, 200), 
 type Dice { rng: random.Rng, step: Int, width: Length = 0, height: Length = 0 }
 
 fn Dice.length(edit self, low: Int, high: Int) -> Length {
-  low + @rng.below((high - low) / @step + 1) * @step
+  Length(low + @rng.below((high - low) / @step + 1) * @step)
 }
 
 fn Dice.point(edit self) -> Point { Point { x: @length(0, @width), y: @length(0, @height) } }
@@ -54,7 +54,11 @@ pub fn generated(seed: u64) -> Sample {
 
   if dice.rng.below(3) > 0 {
     (right, bottom) = (board.width, board.height)
-    corners = [(0, 0), (right, 0), (right, bottom), (0, bottom)].map(((x, y)) => Point { x, y })
+    corners = [(0, 0), (right, 0), (right, bottom), (0, bottom)].map(((x, y)) => Point {
+      x: i32(x),
+      y: i32(y),
+    })
+
     board.fills.push(Fill { net: dice.net(), corners })
   }
 

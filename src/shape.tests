@@ -55,7 +55,11 @@ test "a center that's exactly on a track's edge is covered" {
   for x in 650..=1450 by 100 {
     for y in 650..=1450 by 100 {
       for width in [200, 400, 1000] {
-        check_track(Track { net: Net(0), width, from, to: Point { x, y } }, 254, 0)
+        check_track(
+          Track { net: Net(0), width: i32(width), from, to: Point { x: i32(x), y: i32(y) } },
+          254,
+          0,
+        )
       }
     }
   }

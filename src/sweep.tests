@@ -127,7 +127,7 @@ test "and so it is where many shapes crowd together" (seed: u64) {
   var rng = random.new(seed), made = Scene<Bool>.new(Span { from: 0, to: 30 })
   for _ in 0..4 + rng.below(20) {
     [x, y, dx, dy, width, height] =
-      List.filled_by(6, _ => rng.below(24) * 100 + rng.below(2) * 50) else return
+      List.filled_by(6, _ => i32(rng.below(24) * 100 + rng.below(2) * 50)) else return
     (net, center, grid) = (Net(0), Point { x, y }, Grid { dpi: 254 })
     to = Point { x: [x, dx][rng.below(2)], y: dy }
     pad = Pad {
@@ -141,7 +141,7 @@ test "and so it is where many shapes crowd together" (seed: u64) {
     chosen = if rng.below(2) == 0 {
       Shape.of_pad(pad, grid)
     } else {
-      Shape.of_track(Track { net, width: 200 + rng.below(3) * 100, from: center, to }, grid)
+      Shape.of_track(Track { net, width: i32(200 + rng.below(3) * 100), from: center, to }, grid)
     }
 
     weights = [area_weight, area_weight, obstacle_weight, Depth { tracks: 1 }]
