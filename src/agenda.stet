@@ -28,19 +28,19 @@ pub inline fn Agenda.add(edit self, row: Int, number: u32) {
   @in_use[index / 64] |= u64(1) << (index % 64)
 }
 
-// Puts the numbers of the first row that has any in `numbers`, and returns that row.
-pub inline fn Agenda.take_row(edit self, edit numbers: List<u32>) -> Int? {
+// The first row that has numbers, and hasn't been returned yet.
+pub inline fn Agenda.next_row(edit self) -> Int? {
   while try @in_use.get(@word) == 0 { @word += 1 }
   index = @word * 64 + @in_use[@word].trailing_zeros()
   @in_use[@word] &= @in_use[@word] - 1
-
-  numbers.clear()
-  var next = @latest[index]
-  while next != 0 {
-    entry = @entries[next - 1]
-    numbers.push(entry.number)
-    next = entry.next
-  }
-
   @first_row + index
+}
+
+// Takes out one of a row's numbers.
+pub inline fn Agenda.take_from(edit self, row: Int) -> u32? {
+  edit latest = @latest[row - @first_row]
+  if latest == 0 { return none }
+  entry = @entries[latest - 1]
+  latest = entry.next
+  entry.number
 }

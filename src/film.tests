@@ -78,7 +78,7 @@ fn Film.poured(self, net: Net) -> Picture {
   for patch in @pour.by_strip.flatten().filter(patch => patch.net == net) {
     for border in patch.borders {
       for y in border.from..border.to {
-        from = pour.side_of(@layout, border.source).column(y).clamp(0, @area.columns.to)
+        from = pour.side_of(@layout, border.source).column(y).clamp(0, i32(@area.columns.to))
         for edit is_poured in picture[y][from..] { is_poured = not is_poured }
       }
     }

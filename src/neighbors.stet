@@ -39,8 +39,6 @@ inline fn is_still(it: Side, row: Int) -> Bool {
 // The first row below `row` in which the spacing doesn't hold, or none if it lasts until one of the
 // sides ends.
 pub fn first_breach(left: Side, right: Side, spacing: Spacing, row: Int) -> Int? {
-  if left.columns.to <= right.columns.from { return none }
-
   end = min(left.rows.to, right.rows.to)
   var next = row + 1
   while next < end {
@@ -56,7 +54,7 @@ pub fn first_breach(left: Side, right: Side, spacing: Spacing, row: Int) -> Int?
 
 // The same for the two sides of one shape that's at least two dots across. It can only be too thin
 // in its first and last rows.
-pub fn first_breach_within(left: Side, right: Side, spacing: Spacing, row: Int) -> Int? {
+pub inline fn first_breach_within(left: Side, right: Side, spacing: Spacing, row: Int) -> Int? {
   if spacing is :in_order { return none }
 
   last = left.rows.to - 1

@@ -212,11 +212,11 @@ fn keep_connected(edit drafts: [Draft]) {
     if index == 0 { continue }
     var above = drafts[index - 1].last_row[..], below = draft.first_row[..]
     while above.first() is some(a) and below.first() is some(b) {
-      if not a.columns.within(b.columns).is_empty() {
+      if a.from < b.to and b.from < a.to {
         _ = sets.union(firsts[index - 1] + a.piece, first + b.piece)
       }
 
-      if a.columns.to < b.columns.to { above = above[1..] } else { below = below[1..] }
+      if a.to < b.to { above = above[1..] } else { below = below[1..] }
     }
   }
 

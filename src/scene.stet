@@ -1,7 +1,7 @@
 // The sides that go into a sweep, and what lies between them.
 import ./grid { Span, dot }
 import ./shape { Hand, Shape }
-import ./side { Line, Side }
+import ./side { Line, Side, far_column }
 
 // How many shapes of each kind cover a dot.
 pub data Depth {
@@ -22,6 +22,17 @@ pub inline fn Depth.plus(self, other: Depth) -> Depth {
     pads: @pads + other.pads,
   }
 }
+
+pub inline fn Depth.minus(self, other: Depth) -> Depth {
+  Depth {
+    open: @open - other.open,
+    spokes: @spokes - other.spokes,
+    tracks: @tracks - other.tracks,
+    pads: @pads - other.pads,
+  }
+}
+
+pub inline fn Depth.is_zero(self) -> Bool { (@open | @spokes | @tracks | @pads) == 0 }
 
 pub inline fn Depth.times(self, sign: i32) -> Depth {
   Depth { open: @open * sign, spokes: @spokes * sign, tracks: @tracks * sign, pads: @pads * sign }
@@ -49,7 +60,6 @@ pub inline fn Boundary.is_rising(self) -> Bool {
 // Every scene begins with two boundaries that are further out than any other can be.
 pub const left_end: u32 = 0
 pub const right_end: u32 = 1
-const far_column = 1 << 30
 
 // In every row, the weights of its boundaries have to add up to nothing. Each has a tag, which says
 // where it came from.

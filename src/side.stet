@@ -9,7 +9,12 @@ import ./roots { root_near, square }
 
 pub const dots_per_fine = 1.0 / F64(dot)
 
-pub inline fn column_of(position: F64) -> Int { position.floor().to_int_clamped() }
+// No side comes near this, since a film is at most a million dots wide and a margin is no wider.
+pub const far_column = 1 << 30
+
+pub inline fn column_of(position: F64) -> i32 {
+  i32(position.floor().to_int_clamped(-far_column, far_column))
+}
 
 // `start` is a whole number and a half, `step` is a whole number, and `scale` is one over a whole
 // number of at most a million.
@@ -91,7 +96,7 @@ pub inline fn Side.curve_at(self, row: Int) -> (Curve, Int) {
 
 pub inline fn Side.position(self, row: Int) -> F64 { @curve_at(row).0.position(row) }
 
-pub inline fn Side.column(self, row: Int) -> Int { column_of(@position(row)) }
+pub inline fn Side.column(self, row: Int) -> i32 { column_of(@position(row)) }
 
 pub inline fn Side.is_upright_in(self, row: Int) -> Bool {
   @line.step == 0.0 and @straight.from <= row < @straight.to

@@ -27,13 +27,13 @@ pub inline fn Stretch.rows(self) -> Span { Span { from: @from, to: @to } }
 
 // In each row, the covered dots are those with an odd number of stretches at or before them.
 pub fn outline<T>(it: Scene<T>, rule: Rule) -> List<Stretch> {
-  var sweep = Sweep.new(it.boundaries, it.rows, rule, finds_pieces: false)
-  sweep.run()
+  var sweep = Sweep.new(it.boundaries, it.rows, rule)
+  sweep.find_outline()
   take sweep.stretches
 }
 
-// Some dots of copper in one row, and the piece that they belong to.
-pub data PieceRun { columns: Span, piece: u32 }
+// The dots `from..to` of some copper in one row, and the piece that they belong to.
+pub data PieceRun { from: i32, to: i32, piece: u32 }
 
 // A scene's copper, in pieces that are connected through the sides of dots.
 pub data Traced {
@@ -45,8 +45,8 @@ pub data Traced {
 }
 
 pub fn pieces_of<T>(it: Scene<T>) -> Traced {
-  var sweep = Sweep.new(it.boundaries, it.rows, :poured, finds_pieces: true)
-  sweep.run()
+  var sweep = Sweep.new(it.boundaries, it.rows, :poured)
+  sweep.find_pieces()
   var traced = Traced {
     last_row: sweep.runs_in(it.rows.to - 1),
     first_row: take sweep.first_row,
@@ -71,16 +71,29 @@ pub fn pieces_of<T>(it: Scene<T>) -> Traced {
 
 // A boundary's place in the sweep.
 data Node {
+  // These are the boundary's own, and save looking it up.
+  weight: Depth,
+  is_rising: Bool,
+  least_column: i32,
+  most_column: i32,
+  end: i32,
+
   previous: u32 = left_end,  // Once it has ended, this still leads toward a listed node.
   next: u32 = right_end,
   is_listed: Bool = false,
+  is_pinned: Bool = false,  // See `pin`.
   due: i32 = no_row,        // The next row where it ends or meets the next node.
-  depth: Depth = Depth {},  // On its right.
-  facing: i32 = 0,          // As in a Stretch, or 0 if it isn't on the outline.
+
+  // What's on its right. Only copper has a piece.
+  depth: Depth = Depth {},
+  is_covered: Bool = false,
+  is_copper: Bool = false,
+  piece: u32 = 0,
+
+  // The stretch that it's on. `facing` is 0 if it isn't on the outline.
+  facing: i32 = 0,
   facing_since: i32 = 0,
   faced_piece: u32 = 0,
-  piece: u32 = 0,           // On its right, if that's copper.
-  is_pinned: Bool = false,  // See `pin`.
 
   // Its columns in one row and the row above. If it only has one of those rows, both are for that.
   measured_row: i32 = no_row,
@@ -91,12 +104,42 @@ data Node {
 
 const no_row: i32 = -1
 
-inline fn Node.low(self) -> Int { min(@column, @column_above) }
+inline fn Node.new(it: Boundary) -> Node {
+  Node {
+    weight: it.weight,
+    is_rising: it.is_rising(),
+    least_column: i32(it.side.columns.from),
+    most_column: i32(it.side.columns.to - 1),
+    end: i32(it.side.rows.to),
+  }
+}
 
-inline fn Node.high(self) -> Int { max(@column, @column_above) }
+inline fn Node.low(self) -> i32 { min(@column, @column_above) }
+
+inline fn Node.high(self) -> i32 { max(@column, @column_above) }
+
+inline fn Node.stretch(self, boundary: u32, to: i32) -> Stretch {
+  Stretch { boundary, from: @facing_since, to, facing: @facing, piece: @faced_piece }
+}
 
 // Something that's due in the current row. Its window has to hold the columns `low..=high`.
-data Event { low: Int, high: Int, node: u32, is_start: Bool }
+data Event { low: i32, high: i32, node: u32, is_start: Bool }
+
+// A node in the current row. Shapes that meet exactly are put in the order where they overlap,
+// which leaves no outline between them.
+data Placed { position: F64, is_falling: Bool, node: u32 }
+
+// The nodes between `left` and `right` are in the columns `low..=high`, and no others are.
+data Window {
+  left: u32 = left_end,
+  right: u32 = right_end,
+  low: i32 = 0,
+  high: i32 = 0,
+  placed: List<Placed> = [],
+
+  // These reach one column past each end of the window, which is outside it in both rows.
+  runs_above: List<PieceRun> = [],
+}
 
 type Sweep {
   boundaries: [Boundary],
@@ -108,67 +151,65 @@ type Sweep {
   stretches: List<Stretch> = [],
 
   // Pieces are numbered as they begin, and joined into sets where they meet.
-  finds_pieces: Bool,
-  piece_count: Size = 0,
+  piece_count: u32 = 0,
   pieces: UnionFind = UnionFind.new(),
   with_pads: List<u32> = [],
   first_row: List<PieceRun> = [],
 
   // The current row's events from left to right, and how many of them have been dealt with.
-  row: Int = 0,
+  row: i32 = 0,
   events: List<Event> = [],
   events_done: Size = 0,
 }
 
-fn Sweep.new(boundaries: [Boundary], rows: Span, rule: Rule, finds_pieces: Bool) -> Sweep {
-  var nodes = List.filled(boundaries.size, Node {}), agenda = Agenda.new(rows)
+simd fn Sweep.new(boundaries: [Boundary], rows: Span, rule: Rule) -> Sweep {
+  var nodes = boundaries.map(it => Node.new(it)), agenda = Agenda.new(rows)
   nodes[left_end].is_listed = true
   nodes[right_end].is_listed = true
   for index in 2..boundaries.size { agenda.add(boundaries[index].side.rows.from, u32(index)) }
-  Sweep {
-    boundaries,
-    rows,
-    rule,
-    finds_pieces,
-    nodes,
-    agenda,
-    landmarks: Landmarks.new(boundaries[2..]),
-  }
+  Sweep { boundaries, rows, rule, nodes, agenda, landmarks: Landmarks.new(nodes[2..]) }
 }
 
-simd fn Sweep.run(edit self) {
-  var due = List<u32>(), window = Window {}
-  while @agenda.take_row(edit due) is some(row) {
-    @start_row(row, due)
+// Each of these has its own copy of the code, in which `finds_pieces` is a constant.
+simd fn Sweep.find_outline(edit self) { @run(finds_pieces: false) }
+
+simd fn Sweep.find_pieces(edit self) { @run(finds_pieces: true) }
+
+inline fn Sweep.run(edit self, finds_pieces: Bool) {
+  var window = Window {}
+  while @agenda.next_row() is some(row) {
+    @start_row(i32(row))
     while @events_done < @events.size {
-      @open_window(edit window)
-      @repair(edit window)
+      @open_window(edit window, finds_pieces)
+      @repair(edit window, finds_pieces)
     }
 
-    if @finds_pieces and row == @rows.from { @first_row = @runs_in(row) }
+    if finds_pieces and row == @rows.from { @first_row = @runs_in(row) }
   }
 
   var node = @nodes[left_end].next
   while node != right_end {
-    @end_stretch(node, @rows.to)
+    if @nodes[node].facing != 0 { @stretches.push(@nodes[node].stretch(node, i32(@rows.to))) }
     node = @nodes[node].next
   }
 }
 
-inline fn Sweep.start_row(edit self, row: Int, due: [u32]) {
+inline fn Sweep.start_row(edit self, row: i32) {
   @row = row
   @events.clear()
   @events_done = 0
-  for node in due {
+  while @agenda.take_from(row) is some(node) {
     is_start = @boundaries[node].side.rows.from == row
 
     // The agenda still has the rows that a node was due in before its neighbor changed.
     if not is_start and @nodes[node].due != row { continue }
-    @nodes[node].due = no_row
     @measure(node)
-    var low = @nodes[node].low()
-    if not is_start and @starts_by(@nodes[node].next, low) { low = @nodes[@nodes[node].next].low() }
-    @events.push(Event { low, high: @nodes[node].column_above, node, is_start })
+    edit it = @nodes[node]
+    it.due = no_row
+    var event = Event { low: it.low(), high: it.column_above, node, is_start }
+    next = copy it.next
+    if not is_start and @starts_by(next, event.low) { event.low = @nodes[next].low() }
+    @events.push(event)
   }
 
   @events.sort_by(event => event.low)
@@ -178,39 +219,33 @@ inline fn Sweep.measure(edit self, node: u32) {
   edit measured = @nodes[node]
   if measured.measured_row == @row { return }
   it = @boundaries[node].side
-  measured.measured_row = i32(@row)
+  measured.measured_row = @row
   measured.position = it.position(min(@row, it.rows.to - 1))
-  measured.column = i32(column_of(measured.position))
-  measured.column_above = i32(it.column(max(@row - 1, it.rows.from)))
+  measured.column = column_of(measured.position)
+  measured.column_above = if it.rows.from < @row < it.rows.to {
+    it.column(@row - 1)
+  } else {
+    measured.column
+  }
 }
 
 // Whether the node is at or before a column in this row or the one above. If so, it's measured.
-inline fn Sweep.starts_by(edit self, node: u32, column: Int) -> Bool {
-  if @boundaries[node].side.columns.from > column { return false }
+inline fn Sweep.starts_by(edit self, node: u32, column: i32) -> Bool {
+  if @nodes[node].least_column > column { return false }
   @measure(node)
   @nodes[node].low() <= column
 }
 
 // Whether the node is at or past a column in this row or the one above. If so, it's measured.
-inline fn Sweep.reaches(edit self, node: u32, column: Int) -> Bool {
-  if @boundaries[node].side.columns.to <= column { return false }
+inline fn Sweep.reaches(edit self, node: u32, column: i32) -> Bool {
+  if @nodes[node].most_column < column { return false }
   @measure(node)
   @nodes[node].high() >= column
 }
 
-// The nodes between `left` and `right` are in the columns `low..=high`, and no others are.
-data Window {
-  left: u32 = left_end,
-  right: u32 = right_end,
-  low: Int = 0,
-  high: Int = 0,
-  above: List<u32> = [],  // Its nodes in the row above.
-  here: List<u32> = [],   // Its nodes in this row.
-  runs_above: List<PieceRun> = [],
-}
-
-// Finds the next event's window, and takes the other events that are in it.
-inline fn Sweep.open_window(edit self, edit window: Window) {
+// Finds the next event's window, takes the other events that are in it, and retires the nodes there
+// that have ended.
+inline fn Sweep.open_window(edit self, edit window: Window, finds_pieces: Bool) {
   first = @events[@events_done]
   var low = first.low, high = first.low
   var left = if first.is_start { @node_near(low) } else { @nodes[first.node].previous }
@@ -219,40 +254,56 @@ inline fn Sweep.open_window(edit self, edit window: Window) {
     left = @nodes[left].previous
   }
 
-  window.above.clear()
-  window.here.clear()
-  var right = @nodes[left].next, change = Depth {}
+  window.placed.clear()
+  window.runs_above.clear()
+  var last = left, last_column = low - 1, right = @nodes[left].next, change = Depth {}
   loop {
     if @events.get(@events_done) is some(event) and event.low <= high {
       @events_done += 1
       high = max(high, event.high)
       if event.is_start {
-        window.here.push(event.node)
-        change = change.plus(@boundaries[event.node].weight)
+        window.place(event.node, @nodes[event.node])
+        change = change.plus(@nodes[event.node].weight)
       }
     } else if @starts_by(right, high) {
-      high = max(high, @nodes[right].high())
-      window.above.push(right)
-      if @boundaries[right].side.rows.to > @row {
-        window.here.push(right)
-      } else {
-        change = change.plus(@boundaries[right].weight.times(-1))
+      if finds_pieces {
+        window.add_run(@nodes[last], last_column, @nodes[right].column_above)
       }
 
-      right = @nodes[right].next
-    } else if change == (Depth {}) {
-      (window.left, window.right, window.low, window.high) = (left, right, low, high)
-      return
+      edit it = @nodes[right]
+      high = max(high, it.high())
+      if it.end > @row {
+        window.place(right, it)
+      } else {
+        change = change.minus(it.weight)
+        (it.is_listed, it.previous) = (false, left)
+        if it.facing != 0 { @stretches.push(it.stretch(right, @row)) }
+      }
+
+      (last, last_column, right) = (right, it.column_above, it.next)
+    } else if change.is_zero() {
+      break
     } else {
       // A level edge has begun, so the window goes on to its other end.
       event = @events.get(@events_done) else panic("a scene's weights add up to nothing")
       high = if @starts_by(right, event.low) { @nodes[right].low() } else { event.low }
     }
   }
+
+  if finds_pieces { window.add_run(@nodes[last], last_column, high + 1) }
+  (window.left, window.right, window.low, window.high) = (left, right, low, high)
+}
+
+inline fn Window.place(edit self, node: u32, it: Node) {
+  @placed.push(Placed { position: it.position, is_falling: not it.is_rising, node })
+}
+
+inline fn Window.add_run(edit self, after: Node, from: i32, to: i32) {
+  if after.is_copper & (from < to) { @runs_above.push(PieceRun { from, to, piece: after.piece }) }
 }
 
 // A listed node that's only followed by nodes at or past the column.
-inline fn Sweep.node_near(edit self, column: Int) -> u32 {
+inline fn Sweep.node_near(edit self, column: i32) -> u32 {
   var node = @landmarks.near(column)
   while not @nodes[node].is_listed { node = @nodes[node].previous }
   while @starts_by(@nodes[node].next, column - 1) { node = @nodes[node].next }
@@ -260,110 +311,99 @@ inline fn Sweep.node_near(edit self, column: Int) -> u32 {
 }
 
 // Lists the window's nodes as they are in this row.
-inline fn Sweep.repair(edit self, edit window: Window) {
-  if @finds_pieces { @note_runs_above(edit window) }
-  for node in window.above {
-    if @boundaries[node].side.rows.to > @row { continue }
-    @end_stretch(node, @row)
-    @nodes[node].is_listed = false
-    @nodes[node].previous = window.left
-  }
-
-  // Shapes that meet exactly are taken to overlap, which leaves no outline between them.
-  window.here.sort_by(node => (@nodes[node].position, not @boundaries[node].is_rising()))
+inline fn Sweep.repair(edit self, edit window: Window, finds_pieces: Bool) {
+  window.placed.sort_by(it => (it.position, it.is_falling))
   var previous = window.left
-  for node in window.here {
-    @link(previous, node)
-    @nodes[node].is_listed = true
-    @nodes[node].depth = @nodes[previous].depth.plus(@boundaries[node].weight)
-    @landmarks.put(@nodes[node].column, node)
-    previous = node
+  var depth = @nodes[previous].depth
+  var column = window.low - 1
+  var has_tie = false
+  var walk = Walk {}
+  for placed in window.placed {
+    next_column = @nodes[placed.node].column
+    if finds_pieces {
+      @connect(previous, column, next_column, window.runs_above, edit walk)
+    }
+
+    @nodes[previous].next = placed.node
+    edit it = @nodes[placed.node]
+    depth = depth.plus(it.weight)
+    (it.previous, it.is_listed, it.is_pinned, it.depth) = (previous, true, false, depth)
+    (it.is_covered, it.is_copper) = (@rule.covers(depth), depth.is_copper())
+    @landmarks.put(next_column, placed.node)
+    has_tie = has_tie | (next_column == column)
+    (previous, column) = (placed.node, next_column)
   }
 
-  @link(previous, window.right)
-  if @finds_pieces {
-    @connect(window)
-    @pin(window.here)
+  @nodes[previous].next = window.right
+  @nodes[window.right].previous = previous
+  if finds_pieces {
+    @connect(previous, column, window.high + 1, window.runs_above, edit walk)
+    if has_tie { @pin(window.placed) }
   }
 
-  @schedule(window.left)
-  for node in window.here {
-    @face(node)
-    @schedule(node)
+  var node = window.left
+  loop {
+    next = @nodes[node].next
+    @schedule(node, next, finds_pieces)
+    if next == window.right { return }
+    @face(node, next, finds_pieces)
+    node = next
   }
 }
 
-inline fn Sweep.link(edit self, left: u32, right: u32) {
-  @nodes[left].next = right
-  @nodes[right].previous = left
+// Starts a new stretch if a node's part in the outline has changed.
+inline fn Sweep.face(edit self, previous: u32, node: u32, finds_pieces: Bool) {
+  (was_covered, left_piece) = (copy @nodes[previous].is_covered, copy @nodes[previous].piece)
+  edit it = @nodes[node]
+  facing = i32(it.is_covered) - i32(was_covered)
+  piece = if facing > 0 { it.piece } else { left_piece }
+  if facing == it.facing {
+    if not finds_pieces or facing == 0 or piece == it.faced_piece { return }
+    if @pieces.find(piece) == @pieces.find(it.faced_piece) { return }
+  }
+
+  if it.facing != 0 { @stretches.push(it.stretch(node, @row)) }
+  (it.facing, it.facing_since, it.faced_piece) = (facing, @row, piece)
 }
 
-// Starts a new stretch if the node's part in the outline has changed.
-inline fn Sweep.face(edit self, node: u32) {
-  (previous, it) = (@nodes[node].previous, @nodes[node])
-  facing = i32(@rule.covers(it.depth)) - i32(@rule.covers(@nodes[previous].depth))
-  piece = if facing > 0 { it.piece } else { @nodes[previous].piece }
-  is_same = facing == it.facing
-    and (facing == 0
-      or piece == it.faced_piece
-      or @pieces.find(piece) == @pieces.find(it.faced_piece))
-  if is_same { return }
+// Puts a node on the agenda for the row where it ends or meets the next one.
+inline fn Sweep.schedule(edit self, node: u32, next: u32, finds_pieces: Bool) {
+  (left, right) = (@nodes[node], @nodes[next])
 
-  @end_stretch(node, @row)
-  edit faced = @nodes[node]
-  (faced.facing, faced.facing_since, faced.faced_piece) = (facing, i32(@row), piece)
-}
-
-inline fn Sweep.end_stretch(edit self, node: u32, row: Int) {
-  it = @nodes[node]
-  if it.facing == 0 { return }
-  @stretches.push(Stretch {
-    boundary: node,
-    from: it.facing_since,
-    to: i32(row),
-    facing: it.facing,
-    piece: it.faced_piece,
-  })
-}
-
-// Puts the node on the agenda for the row where it ends or meets the next one.
-inline fn Sweep.schedule(edit self, node: u32) {
-  next = @nodes[node].next
-  (left, right) = (@boundaries[node], @boundaries[next])
-  spacing = @spacing(node, next)
-  breach = if left.has_partner and next == node + 1 {
-    neighbors.first_breach_within(left.side, right.side, spacing, @row)
+  // Between two runs of copper, and within each, there's always a rising side next to a falling
+  // one. While all such pairs stay apart, every run touches itself in the next row, and no other.
+  must_be_apart =
+    finds_pieces & ((left.is_rising != right.is_rising) | left.is_pinned | right.is_pinned)
+  spacing: Spacing = if must_be_apart { :apart } else { :in_order }
+  breach = if left.most_column < right.least_column {
+    none
+  } else if next == node + 1 and @boundaries[node].has_partner {
+    neighbors.first_breach_within(@boundaries[node].side, @boundaries[next].side, spacing, @row)
   } else {
-    neighbors.first_breach(left.side, right.side, spacing, @row)
+    neighbors.first_breach(@boundaries[node].side, @boundaries[next].side, spacing, @row)
   }
 
-  due = breach else left.side.rows.to
-  if due == @nodes[node].due { return }
-  @nodes[node].due = i32(due)
+  due = i32(breach else left.end)
+  if due == left.due { return }
+  @nodes[node].due = due
   if due < @rows.to { @agenda.add(due, node) }
-}
-
-// Between two runs of copper, and within each, there's always a rising side next to a falling one.
-// While all such pairs stay apart, every run touches itself in the next row, and touches no other.
-inline fn Sweep.spacing(self, left: u32, right: u32) -> Spacing {
-  is_opposed = @boundaries[left].is_rising() != @boundaries[right].is_rising()
-  must_be_apart = @finds_pieces & (is_opposed | @nodes[left].is_pinned | @nodes[right].is_pinned)
-  if must_be_apart { :apart } else { :in_order }
 }
 
 // Opposed upright sides in one column, as where two fills abut, count as apart since neither moves.
 // But there's no dot between them, so every other side has to stay apart from them too.
-inline fn Sweep.pin(edit self, nodes: [u32]) {
+inline fn Sweep.pin(edit self, placed: [Placed]) {
   var from = 0
-  while from < nodes.size {
-    (first, is_rising) = (nodes[from], @boundaries[nodes[from]].is_rising())
+  while from < placed.size {
     var to = from + 1, is_opposed = false
-    while to < nodes.size and @are_upright_together(first, nodes[to]) {
-      is_opposed = is_opposed or @boundaries[nodes[to]].is_rising() != is_rising
+    while to < placed.size and @are_upright_together(placed[from].node, placed[to].node) {
+      is_opposed = is_opposed or placed[to].is_falling != placed[from].is_falling
       to += 1
     }
 
-    for node in nodes[from..to] { @nodes[node].is_pinned = is_opposed }
+    if is_opposed {
+      for it in placed[from..to] { @nodes[it.node].is_pinned = true }
+    }
+
     from = to
   }
 }
@@ -374,59 +414,40 @@ inline fn Sweep.are_upright_together(self, a: u32, b: u32) -> Bool {
     and @boundaries[b].side.is_upright_in(@row)
 }
 
-// The runs reach one column past each end of the window. That column is outside it in both rows.
-inline fn Sweep.note_runs_above(self, edit window: Window) {
-  window.runs_above.clear()
-  var node = window.left, from = window.low - 1
-  for index in 0..=window.above.size {
-    to = if index < window.above.size {
-      Int(@nodes[window.above[index]].column_above)
-    } else {
-      window.high + 1
-    }
+// How far `connect` has got across a window: the first run above that's still ahead, and the piece
+// of the dot that it has just passed.
+data Walk { first_above: Size = 0, beside: u32? = none }
 
-    if @nodes[node].depth.is_copper() and from < to {
-      window.runs_above.push(PieceRun { columns: Span { from, to }, piece: @nodes[node].piece })
-    }
-
-    (node, from) = (@nodes[node].next, to)
+// Gives any copper in the columns after a node the piece that it touches, or else a new one.
+inline fn Sweep.connect(
+  edit self,
+  node: u32,
+  from: i32,
+  to: i32,
+  above: [PieceRun],
+  edit walk: Walk,
+) {
+  edit it = @nodes[node]
+  if not it.is_copper {
+    if from < to { walk.beside = none }
+    return
   }
-}
 
-// Gives the copper after each of the window's nodes the piece that it touches, or else a new one.
-inline fn Sweep.connect(edit self, window: Window) {
-  var node = window.left, from = window.low - 1, beside: u32? = none, first_above = 0
-  runs = window.runs_above
-  for index in 0..=window.here.size {
-    to = if index < window.here.size {
-      Int(@nodes[window.here[index]].column)
-    } else {
-      window.high + 1
-    }
-
-    if @nodes[node].depth.is_copper() {
-      while first_above < runs.size and runs[first_above].columns.to <= from { first_above += 1 }
-      for run in runs[first_above..] {
-        if run.columns.from >= to or from == to { break }
-        if beside is some(piece) and piece != run.piece { _ = @pieces.union(piece, run.piece) }
-        beside = run.piece
+  if from < to {
+    while above.get(walk.first_above) is some(run) and run.from < to {
+      if run.to > from {
+        if walk.beside is some(piece) and piece != run.piece { _ = @pieces.union(piece, run.piece) }
+        walk.beside = run.piece
       }
 
-      piece = beside else @new_piece()
-      @nodes[node].piece = piece
-      beside = piece
-      if @nodes[node].depth.pads > 0 and from < to { @with_pads.push(piece) }
-    } else if from < to {
-      beside = none
+      if run.to > to { break }
+      walk.first_above += 1
     }
-
-    (node, from) = (@nodes[node].next, to)
   }
-}
 
-inline fn Sweep.new_piece(edit self) -> u32 {
-  @piece_count += 1
-  u32(@piece_count - 1)
+  it.piece = walk.beside else replace(edit @piece_count, @piece_count + 1)
+  walk.beside = it.piece
+  if it.depth.pads > 0 and from < to { @with_pads.push(it.piece) }
 }
 
 // The copper in a row, if no later row has been repaired.
@@ -434,13 +455,9 @@ fn Sweep.runs_in(self, row: Int) -> List<PieceRun> {
   var runs = List<PieceRun>(), node = left_end
   while node != right_end {
     it = @nodes[node]
-    if it.depth.is_copper() {
-      columns = Span {
-        from: @boundaries[node].side.column(row),
-        to: @boundaries[it.next].side.column(row),
-      }
-
-      if not columns.is_empty() { runs.push(PieceRun { columns, piece: it.piece }) }
+    if it.is_copper {
+      (from, to) = (@boundaries[node].side.column(row), @boundaries[it.next].side.column(row))
+      if from < to { runs.push(PieceRun { from, to, piece: it.piece }) }
     }
 
     node = it.next
@@ -453,10 +470,13 @@ fn Sweep.runs_in(self, row: Int) -> List<PieceRun> {
 // starts.
 type Landmarks { first_column: Int, shift: Int, nodes: List<u32> } where 0 <= shift < 64
 
-fn Landmarks.new(boundaries: [Boundary]) -> Landmarks {
+fn Landmarks.new(nodes: [Node]) -> Landmarks {
   var columns = grid.no_span
-  for it in boundaries { columns = columns.hull(it.side.columns) }
-  shift = (columns.size() / (boundaries.size / 2 + 1)).bit_width()
+  for it in nodes {
+    columns = columns.hull(Span { from: it.least_column, to: it.most_column + 1 })
+  }
+
+  shift = (columns.size() / (nodes.size / 2 + 1)).bit_width()
   Landmarks {
     first_column: columns.from,
     shift,

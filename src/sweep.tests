@@ -107,9 +107,7 @@ fn expect_pieces(it: Scene<Bool>) {
   for (y, runs) in [(0, traced.first_row), (it.rows.to - 1, traced.last_row)] {
     var dots = List<Bool?>.filled(columns.size(), none)
     for run in runs {
-      dots[run.columns.from - columns.from..run.columns.to - columns.from].fill(
-        traced.has_pad[run.piece]
-      )
+      dots[run.from - columns.from..run.to - columns.from].fill(traced.has_pad[run.piece])
     }
 
     for x, depth in depths[y] {
