@@ -3,7 +3,7 @@
 // Nothing here has dots. The film is the outline of its copper, which a sweep finds by only looking
 // at the rows where sides meet. The plotter then flips the dots that the outline passes over.
 import ./board { Board, Pad }
-import ./grid { Area, Grid }
+import ./grid { Area, Grid, Span }
 import ./layout { Item, Layout }
 import ./plotter { Plot }
 import ./pour { Pour }
@@ -40,13 +40,22 @@ pub fn Film.spokeless_pads(self) -> List<Pad> { @pour.stranded.map(pad => @layou
 // Pads and tracks share no dot with what's poured, so the outlines can just be drawn together.
 pub fn Film.plot(self, strip: Int) -> Plot {
   rows = @strips.rows(strip)
-  var drawn = Scene<Item>.new(rows), items = List<Item>(), pen = Pen.new(rows)
-  @layout.find(Area { ..@area, rows }, edit items)
-  for item in items { drawn.add_shape(@layout.shape(item), area_weight, _ => item) }
-  pen.trace(drawn)
+  var pen = Pen.new(rows)
+  pen.trace(@drawn_in(rows))
   for patch in @pour.by_strip[strip] {
-    for border in patch.borders { pen.add(pour.side_of(@layout, border.source), border.rows()) }
+    for border in patch.borders {
+      pen.add(pour.side_of(@layout, border.source()), border.rows(rows.from))
+    }
   }
 
   Plot.new(rows, pen.finish())
+}
+
+// The pads and tracks in some rows.
+fn Film.drawn_in(self, rows: Span) -> Scene<Item> {
+  var drawn = Scene<Item>.new(rows), items = List<Item>()
+  @layout.find(Area { ..@area, rows }, edit items)
+  drawn.reserve(2 * items.size)
+  for item in items { drawn.add_shape(@layout.shape(item), area_weight, _ => item) }
+  drawn
 }

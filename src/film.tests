@@ -75,10 +75,11 @@ test "the mirrored film is an exact reflection" (seed: u64) {
 // What the program poured for a net, which is all white if the net has no fill.
 fn Film.poured(self, net: Net) -> Picture {
   var picture = List.filled(@area.rows.size(), List.filled(@area.columns.size(), false))
-  for patch in @pour.by_strip.flatten().filter(patch => patch.net == net) {
-    for border in patch.borders {
-      for y in border.from..border.to {
-        from = pour.side_of(@layout, border.source).column(y).clamp(0, i32(@area.columns.to))
+  for strip, patches in @pour.by_strip {
+    for border in patches.filter(patch => patch.net == net).flat_map(patch => patch.borders) {
+      rows = border.rows(@strips.rows(strip).from)
+      for y in rows.from..rows.to {
+        from = pour.side_of(@layout, border.source()).column(y).clamp(0, i32(@area.columns.to))
         for edit is_poured in picture[y][from..] { is_poured = not is_poured }
       }
     }

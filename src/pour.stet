@@ -24,25 +24,12 @@ data Filled { net: Net, fills: List<u32> = [], strips: Span = no_span }
 pub fn Pour.new(layout: Layout, strips: Strips) -> Pour {
   nets = filled_nets(layout, strips)
   fitted = fit_spokes(layout, nets)
-  var jobs = List<(u32, u32)>()
-  for index, filled in nets {
-    for strip in filled.strips.from..filled.strips.to { jobs.push((u32(index), u32(strip))) }
-  }
-
-  var drafts = parallel.map(jobs, ((index, strip)) => {
-    Draft.new(scene_of(layout, nets[index], fitted, strips.rows(strip)))
-  })
-
-  var pour = Pour { by_strip: List.filled(strips.count(), List<Patch>()), stranded: [] }, first = 0
-  for filled in nets {
-    edit own = drafts[first..first + filled.strips.size()]
-    first += own.size
-    keep_connected(edit own)
-    for index, edit draft in own {
-      pour.by_strip[filled.strips.from + index].push(Patch {
-        net: filled.net,
-        borders: replace(edit draft.kept, []),
-      })
+  by_net = parallel.map(nets, filled => outline_of(layout, strips, filled, fitted))
+  var pour = Pour { by_strip: List.filled(strips.count(), List<Patch>()), stranded: [] }
+  for index, outline in take by_net {
+    filled = nets[index]
+    for offset, borders in take outline {
+      pour.by_strip[filled.strips.from + offset].push(Patch { net: filled.net, borders })
     }
 
     for item in layout.items_of(filled.net) {
@@ -51,6 +38,23 @@ pub fn Pour.new(layout: Layout, strips: Strips) -> Pour {
   }
 
   pour
+}
+
+// The borders that a net has in each of its strips.
+fn outline_of(
+  layout: Layout,
+  strips: Strips,
+  filled: Filled,
+  fitted: [Spokes],
+) -> List<List<Border>> {
+  var drafts = parallel.filled_by(filled.strips.size(), offset => {
+    Draft.new(scene_of(layout, filled, fitted, strips.rows(filled.strips.from + offset)))
+  })
+
+  keep_connected(edit drafts)
+  var outline = List<List<Border>>()
+  for draft in take drafts { outline.push(take draft.kept) }
+  outline
 }
 
 // Makes a side of a patch's outline again.
@@ -121,11 +125,15 @@ fn scene_of(layout: Layout, filled: Filled, fitted: [Spokes], rows: Span) -> Sce
     layout.find(window.grown(dots_in(max(layout.margin, layout.gap))), edit near)
   }
 
-  for number in without_repeats(cleared) {
+  (near, cleared) = (without_repeats(near), without_repeats(cleared))
+
+  // This is enough unless most pads are the net's own, or the cleared areas have many corners.
+  made.reserve(3 * near.size + 16 * cleared.size)
+  for number in cleared {
     zones.add_to(edit made, zones.cleared[number], obstacle_weight)
   }
 
-  for item in without_repeats(near) {
+  for item in near {
     if layout.net_of(item) != filled.net {
       add_item(edit made, layout, item, :margin, obstacle_weight)
     } else if layout.is_pad(item) {
@@ -167,7 +175,7 @@ fn add_item(edit target: Scene<Source>, layout: Layout, item: Item, role: Role, 
 }
 
 // A patch whose pieces haven't been joined to those of the strips above and below it. `in_doubt` is
-// the borders of pieces that have no pad in this strip.
+// the borders of pieces that have no pad in this strip, but reach its top or bottom.
 data Draft {
   kept: List<Border>,
   in_doubt: List<(Border, u32)>,
@@ -178,13 +186,17 @@ data Draft {
 
 fn Draft.new(it: Scene<Source>) -> Draft {
   traced = sweep.pieces_of(it)
+  var may_stay = copy traced.has_pad
+  for run in traced.first_row { may_stay[run.piece] = true }
+  for run in traced.last_row { may_stay[run.piece] = true }
+
   var kept = List<Border>(), in_doubt = List<(Border, u32)>()
-  kept.reserve(traced.stretches.count(stretch => traced.has_pad[stretch.piece]))
+  kept.reserve(traced.stretches.count(stretch => may_stay[stretch.piece]))
   for stretch in traced.stretches {
-    border = Border.new(it, stretch)
+    border = Border.new(it.tag(stretch.boundary), stretch.rows(), it.rows.from)
     if traced.has_pad[stretch.piece] {
       kept.push(border)
-    } else {
+    } else if may_stay[stretch.piece] {
       in_doubt.push((border, stretch.piece))
     }
   }

@@ -79,6 +79,11 @@ pub fn Scene.new<T>(rows: Span) -> Scene<T> {
   Scene { rows, boundaries: ends, tags: [] }
 }
 
+pub fn Scene.reserve<T>(edit self, side_count: Size) {
+  @boundaries.reserve(side_count)
+  @tags.reserve(side_count)
+}
+
 pub fn Scene.tag<T: Plain>(self, boundary: u32) -> T { @tags[boundary - 2] }
 
 pub inline fn Scene.add_side<T: Plain>(edit self, it: Side, weight: Depth, tag: T) {

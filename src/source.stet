@@ -1,9 +1,7 @@
 // Short names for sides. A large board has too many sides to keep, so they're made again from
 // these.
 import ./grid { Span }
-import ./scene { Scene }
 import ./shape { Hand }
-import ./sweep { Stretch }
 
 // A pad's spokes along one axis, which are drawn as one rectangle.
 pub table Bar | is_level: Bool | goes_back: Bool | goes_on: Bool {
@@ -26,11 +24,43 @@ pub type Role =
 // `number` is that of a layout's item, or of an edge.
 pub data Source { number: u32, role: Role, hand: Hand = :left }
 
-// The rows `from..to` of a side.
-pub data Border { source: Source, from: i32, to: i32 }
-
-pub inline fn Border.new(it: Scene<Source>, stretch: Stretch) -> Border {
-  Border { source: it.tag(stretch.boundary), from: stretch.from, to: stretch.to }
+inline fn Role.code(self) -> u32 {
+  match self {
+    :copper => 0
+    :margin => 1
+    :gap => 2
+    :edge => 3
+    :edge_margin => 4
+    :spokes(bar) => 5 + u32(Int(bar))
+  }
 }
 
-pub inline fn Border.rows(self) -> Span { Span { from: @from, to: @to } }
+const roles: List<Role> =
+  [Role.copper, :margin, :gap, :edge, :edge_margin] + Bar.all.map(bar => Role.spokes(bar))
+
+const row_bits = 13
+
+// A strip can't be taller than this, so that its borders fit in eight bytes.
+pub const max_strip_height = 1 << row_bits
+
+// Some rows of a side, within one strip. `details` has its role, its hand, and its first and last
+// rows from the top of the strip.
+pub type Border { number: u32, details: u32 }
+
+pub inline fn Border.new(it: Source, rows: Span, strip_top: Int) -> Border {
+  require strip_top <= rows.from < rows.to <= strip_top + max_strip_height
+
+  kind = it.role.code() * 2 + u32(Int(it.hand))
+  (first, last) = (u32(rows.from - strip_top), u32(rows.to - 1 - strip_top))
+  Border { number: it.number, details: (kind << (2 * row_bits)) | (first << row_bits) | last }
+}
+
+pub inline fn Border.source(self) -> Source {
+  kind = @details >> (2 * row_bits)
+  Source { number: @number, role: roles[kind / 2], hand: Hand.all[kind % 2] }
+}
+
+pub inline fn Border.rows(self, strip_top: Int) -> Span {
+  (first, last) = ((@details >> row_bits) % max_strip_height, @details % max_strip_height)
+  Span { from: strip_top + first, to: strip_top + last + 1 }
+}

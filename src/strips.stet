@@ -1,6 +1,7 @@
 // The film is cut into strips of whole bands, which can be worked on at the same time.
 import ./grid { Span }
 import ./plotter { band_height }
+import ./source { max_strip_height }
 
 // With more strips, more shapes are cut in two. With fewer, each takes more memory.
 const shapes_per_strip = 1300
@@ -11,7 +12,7 @@ pub type Strips { film_rows: Span, height: Int } where height > 0
 
 pub fn Strips.new(film_rows: Span, shape_count: Size) -> Strips {
   height = film_rows.size().ceil_div(max(shape_count / shapes_per_strip, min_count))
-  Strips { film_rows, height: max(height, min_height).round_up(band_height) }
+  Strips { film_rows, height: height.clamp(min_height, max_strip_height).round_up(band_height) }
 }
 
 pub fn Strips.count(self) -> Size { @film_rows.size().ceil_div(@height) }

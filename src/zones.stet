@@ -7,11 +7,16 @@ import ./grid { Area, Grid, Span, dots_in, first_from, no_area }
 import ./scene { Depth, Scene, area_weight, obstacle_weight }
 import ./shape { Shape }
 import ./side { Side }
-import ./source { Border, Source }
+import ./source { Source }
 import ./sweep { Rule }
 
-// A set of dots, as its outline. `facing` is 1 if it's to the right of a border, and otherwise -1.
-pub type Zone { pub readonly area: Area, borders: List<(Border, i32)> }
+// The rows `from..to` of a side. `facing` is 1 if the zone is to its right, and otherwise -1.
+data Border { source: Source, from: i32, to: i32, facing: i32 }
+
+inline fn Border.rows(self) -> Span { Span { from: @from, to: @to } }
+
+// A set of dots, as its outline.
+pub type Zone { pub readonly area: Area, borders: List<Border> }
 
 // The edges of all the polygons, of which the fills come first.
 type Edges { grid: Grid, margin: Size, ends: List<(Point, Point)> = [], starts: List<u32> = [0] }
@@ -60,10 +65,10 @@ pub fn Zones.add_to(self, edit target: Scene<Source>, zone: Zone, weight: Depth)
 
 // Passes on the sides that decide which dots of the window a zone has, each with its facing.
 pub inline fn Zones.each_side(self, zone: Zone, window: Area, found: fn(Side, i32)) {
-  for (border, facing) in zone.borders {
+  for border in zone.borders {
     if border.rows().within(window.rows).is_empty() { continue }
     it = Side { ..@side(border.source), rows: border.rows() }
-    if it.columns.from < window.columns.to { found(it, facing) }
+    if it.columns.from < window.columns.to { found(it, border.facing) }
   }
 }
 
@@ -96,11 +101,11 @@ fn Edges.side(self, it: Source) -> Side {
 }
 
 fn Edges.add_to(self, edit target: Scene<Source>, zone: Zone, weight: Depth) {
-  for (border, facing) in zone.borders {
+  for border in zone.borders {
     if border.rows().within(target.rows).is_empty() { continue }
     target.add_side(
       Side { ..@side(border.source), rows: border.rows() },
-      weight.times(facing),
+      weight.times(border.facing),
       border.source,
     )
   }
@@ -157,7 +162,12 @@ fn Zone.of(it: Scene<Source>, rule: Rule) -> Zone {
   borders = sweep.outline(it, rule).map(stretch => {
     columns = it.boundaries[stretch.boundary].side.columns_in(stretch.rows())
     area = area.hull(Area { columns, rows: stretch.rows() })
-    (Border.new(it, stretch), stretch.facing)
+    Border {
+      source: it.tag(stretch.boundary),
+      from: stretch.from,
+      to: stretch.to,
+      facing: stretch.facing,
+    }
   })
 
   // The last column that a border has is past the last dot.

@@ -4,9 +4,11 @@ import ./samples { Sample }
 
 fn Zones.dots_of(self, zone: Zone, film: Area) -> List<List<Int>> {
   var dots = List.filled(film.rows.size(), List.filled(film.columns.size(), 0))
-  for (border, facing) in zone.borders {
+  for border in zone.borders {
     for y in border.from..border.to {
-      for x in max(@side(border.source).column(y), 0)..film.columns.to { dots[y][x] += facing }
+      for x in max(@side(border.source).column(y), 0)..film.columns.to {
+        dots[y][x] += border.facing
+      }
     }
   }
 
