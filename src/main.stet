@@ -75,17 +75,23 @@ fn run(options: Options) -> u8 {
 }
 
 fn list_shorts(board: Board, film: Film) {
-  for short in film.shorts {
-    (first, second) = (board.net_name(short.nets.0), board.net_name(short.nets.1))
-    io.print_error("short: {first} touches {second} at {short.at.text()}")
+  // Printing many lines at once is much quicker.
+  for batch in film.shorts.chunks(1000) {
+    lines = batch.map(short => {
+      (first, second) = (board.net_name(short.nets.0), board.net_name(short.nets.1))
+      "short: {first} touches {second} at {short.at.text()}"
+    })
+
+    io.print_error(lines.join("\n"))
   }
 }
 
 // Points out copper that its author may expect, but won't get.
 fn warn(board: Board, film: Film) {
-  nets_with_pads = Set.of(board.pads.map(pad => pad.net))
+  var has_pad = List.filled(board.nets.size, false)
+  for pad in board.pads { has_pad[Int(pad.net)] = true }
   for net in board.filled_nets() {
-    if not nets_with_pads.has(net) {
+    if not has_pad[Int(net)] {
       io.print_error("warning: {board.net_name(net)} has no pad, so its fill is removed")
     }
   }

@@ -18,7 +18,7 @@ pub const band_height = part_height * part_count
 // With fewer bytes in a row than this, the work isn't worth sharing out.
 const min_shared_row = 2048
 
-// The strokes of a strip, by the band that they start in and then from left to right.
+// The strokes of a strip, by the band that they start in and then roughly from left to right.
 pub type Plot { pub readonly rows: Span, strokes: Strokes }
 
 pub fn Plot.new(rows: Span, take all: Strokes) -> Plot {
@@ -29,7 +29,9 @@ pub fn Plot.new(rows: Span, take all: Strokes) -> Plot {
 }
 
 fn put_in_order<C>(edit all: [Stroke<C>], rows: Span) {
-  all.sort_by_int(stroke => (stroke.from - rows.from) / band_height * (1 << 23) + stroke.before)
+  all.sort_by_int(
+    stroke => (stroke.from - rows.from) / band_height * (1 << 13) + (stroke.before >> 10)
+  )
 }
 
 pub inline fn Plot.each_band<E>(self, found: fn(Span) fails E) {

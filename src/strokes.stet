@@ -73,7 +73,15 @@ pub fn Pen.trace<T>(edit self, it: Scene<T>) {
 // Closes the outline, by joining the ends in each row in pairs.
 pub fn Pen.finish(take self) -> Strokes {
   var strokes = take @strokes, ends = take @ends
-  ends.sort_by_int(end => Int(end.row) * (1 << 23) + end.column)
+  ends.sort_by_int(end => end.row)
+  var first = 0
+  while first < ends.size {
+    var last = first + 1
+    while last + 1 < ends.size and ends[last + 1].row == ends[first].row { last += 2 }
+    ends[first..=last].sort_by(end => end.column)
+    first = last + 1
+  }
+
   for index in 0..ends.size by 2 {
     (a, b) = (ends[index], ends[index + 1])
     if a.column == b.column { continue }
