@@ -49,7 +49,9 @@ fn add_shorts(layout: Layout, net: Net, edit near: List<Item>, edit found: List<
       if layout.net_of(other) <= net or own.is_clear_of(layout.shape(other)) { continue }
       (a, b) = (Sides.new(own, layout.film), Sides.new(layout.shape(other), layout.film))
       edit contact = contacts.get_or_insert(layout.net_of(other), Contact {})
+      is_first = contact.runs.is_empty()
       contact.add(a, b, a.corner_rows().within(b.corner_rows()).within(layout.film.rows))
+      if is_first { contact.merged_size = contact.runs.size }
 
       // Shapes that are piled up share the same corners many times over.
       if contact.runs.size > 2 * contact.merged_size + 4096 { contact.merge() }
@@ -58,12 +60,38 @@ fn add_shorts(layout: Layout, net: Net, edit near: List<Item>, edit found: List<
 
   for other, edit contact in contacts {
     contact.merge()
-    for middle in Pieces.new(contact.runs, :sides_or_corners).middles() {
-      run = contact.runs[middle]
+    for run in middles(contact.runs) {
       (x, y) = (layout.grid.length_of((run.from + run.to - 1) / 2), layout.grid.length_of(run.y))
       found.push(Short { nets: (net, other), at: Point { x, y } })
     }
   }
+}
+
+// The middle run of each connected place.
+fn middles(runs: [Run]) -> List<Run> {
+  var found = List<Run>(), from = 0
+  while from < runs.size {
+    // No place goes past a row that has no runs, and most have just one run in each row.
+    var to = from + 1, is_chain = true
+    while to < runs.size and runs[to].y <= runs[to - 1].y + 1 {
+      (above, below) = (runs[to - 1], runs[to])
+      is_chain =
+        is_chain & (above.y < below.y) & (above.from <= below.to) & (below.from <= above.to)
+      to += 1
+    }
+
+    if is_chain {
+      found.push(runs[(from + to - 1) / 2])
+    } else {
+      for index in Pieces.new(runs[from..to], :sides_or_corners).middles() {
+        found.push(runs[from + index])
+      }
+    }
+
+    from = to
+  }
+
+  found
 }
 
 // What's on the film of a pad or a track.
@@ -95,24 +123,30 @@ fn Sides.corner_columns(self, corner_rows: Span) -> Span {
 // Rows are compared this many at a time.
 const block_height = 64
 
-// The columns `from[k]..to[k]`, for each of a block's rows and the one above.
-data Block { from: [i32; block_height + 1], to: [i32; block_height + 1] }
+// Its columns in each of a block's rows and the one above.
+type Block = [i32; block_height + 1]
 
-// Its dots in the rows that have corners in some rows. A row with no dots is given the span that
-// adds nothing to a hull.
-inline fn Sides.block(self, corner_rows: Span) -> Block {
-  var block = Block { from: [0; block_height + 1], to: [0; block_height + 1] }
+// The first and last corners that it has in each of a block's rows. The first is the greater if it
+// has none.
+inline fn Sides.corners(self, corner_rows: Span) -> ([i32; block_height], [i32; block_height]) {
+  var left: Block = [0; block_height + 1], right: Block = [0; block_height + 1]
   rows = @rows_at(corner_rows)
   start = rows.from - (corner_rows.from - 1)
-  @left.list_columns(rows.from, @width, edit block.from[start..start + rows.size()])
-  @right.list_columns(rows.from, @width, edit block.to[start..start + rows.size()])
-  for k in 0..=block_height {
-    is_empty = block.from[k] >= block.to[k]
-    block.from[k] = if is_empty { i32.max_value() } else { block.from[k] }
-    block.to[k] = if is_empty { -1 } else { block.to[k] }
+  @left.list_columns(rows.from, @width, edit left[start..start + rows.size()])
+  @right.list_columns(rows.from, @width, edit right[start..start + rows.size()])
+
+  // A shape's spans in neighboring rows overlap, so their hull adds nothing.
+  var first = [i32(0); block_height], last = [i32(0); block_height]
+  for k in 0..block_height {
+    (has_above, has_below) = (left[k] < right[k], left[k + 1] < right[k + 1])
+    first[k] = min(
+      if has_above { left[k] } else { i32.max_value() },
+      if has_below { left[k + 1] } else { i32.max_value() },
+    )
+    last[k] = max(if has_above { right[k] } else { -1 }, if has_below { right[k + 1] } else { -1 })
   }
 
-  block
+  (first, last)
 }
 
 // The corners that two nets share. The first `merged_size` runs are in order, and don't touch.
@@ -128,17 +162,16 @@ simd fn Contact.add(edit self, a: Sides, b: Sides, rows: Span) {
     return
   }
 
-  // A shape's spans in neighboring rows overlap, so their hull adds nothing.
-  (first, second) = (a.block(rows), b.block(rows))
+  ((a_first, a_last), (b_first, b_last)) = (a.corners(rows), b.corners(rows))
   for k in 0..rows.size() {
-    from = max(min(first.from[k], first.from[k + 1]), min(second.from[k], second.from[k + 1]))
-    last = min(max(first.to[k], first.to[k + 1]), max(second.to[k], second.to[k + 1]))
-    if from <= last { @runs.push(Run.new(rows.from + k, from, last + 1)) }
+    (first, last) = (max(a_first[k], b_first[k]), min(a_last[k], b_last[k]))
+    if first <= last { @runs.push(Run.new(rows.from + k, first, last + 1)) }
   }
 }
 
 // Sorts the runs, and joins those that overlap or touch.
 fn Contact.merge(edit self) {
+  if @merged_size == @runs.size { return }
   @runs.sort_by(run => Int(run.y) * (1 << 32) + run.from)
   var size = 0
   for index in 0..@runs.size {
