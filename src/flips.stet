@@ -23,21 +23,32 @@ inline fn bits_from(bit: i32) -> u64 {
   if count < 64 { u64.max_value() >> count } else { 0 }
 }
 
-// Flips what one word holds of each row's bits, and returns whether any are left.
-pub inline fn Flip.take_word(edit self, edit bytes: [u8]) -> Bool {
-  require 8 <= bytes.size <= 1 << 20
+// A word of each row, as its first byte and the bits to flip in it.
+pub data Words {
+  offsets: [i32; part_height] = [0; part_height],
+  masks: [u64; part_height] = [0; part_height],
+}
 
+pub inline fn Words.apply(self, edit bytes: [u8]) {
+  for k in 0..part_height {
+    at = @offsets[k]
+    bytes.store_le64(at, bytes.load_le64(at) ^ @masks[k])
+  }
+}
+
+// Where the last word of the rows' bytes starts.
+pub type LastWord = i32 where 0 <= it < 1 << 20
+
+// Takes away what one word holds of each row's bits, and returns whether any are left.
+pub inline fn Flip.take_words(edit self, last_word: LastWord, edit words: Words) -> Bool {
   var offsets = [i32(0); part_height], masks = [u64(0); part_height], left: u32 = 0
-  for k in 0..part_height { offsets[k] = min(@low[k] >> 3, i32(bytes.size - 8)) }
+  for k in 0..part_height { offsets[k] = min(@low[k] >> 3, last_word) }
   for k in 0..part_height {
     start = offsets[k] * 8
     masks[k] = (bits_from(@low[k] - start) & ~bits_from(@high[k] - start)).swap_bytes()
   }
 
-  for k in 0..part_height {
-    bytes.store_le64(offsets[k], bytes.load_le64(offsets[k]) ^ masks[k])
-  }
-
+  words = Words { offsets, masks }
   for k in 0..part_height { @low[k] = offsets[k] * 8 + 64 }
   for k in 0..part_height {
     left |= if @low[k] < @high[k] { u32(1) << k } else { 0 }
@@ -51,12 +62,14 @@ const word_rounds = 3
 
 // Flips all the bits that are left. Going round by round keeps the loops free of choices.
 pub inline fn finish(edit all: [Flip], edit bytes: [u8]) {
+  last_word = LastWord(bytes.size - 8)
   var count = all.size
   for _ in 0..word_rounds {
     var left = 0
     for index in 0..count {
-      var flip = all[index]
-      is_unfinished = flip.take_word(edit bytes)
+      var flip = all[index], words = Words {}
+      is_unfinished = flip.take_words(last_word, edit words)
+      words.apply(edit bytes)
       all[left] = flip
       left += Int(is_unfinished)
     }

@@ -6,7 +6,7 @@
 import arrays
 import parallel
 import cpu/simd512
-import ./flips { Flip, Places, part_height }
+import ./flips { Flip, LastWord, Places, Words, part_height }
 import ./grid { Span }
 import ./strokes { Level, Stroke, Strokes }
 
@@ -90,14 +90,8 @@ pub fn Plotter.band(self) -> [u8] { @bytes[..@frame.row_bytes() * @height] }
 
 type Columns = [i32; part_height]
 
-// A stroke that has started. `places` is where it was in the last band, and `ahead` is where its
-// curve is in the next. Working that out a band early means that no flip waits for a square root.
-data Active {
-  places: Places = [0; part_height],
-  ahead: Columns = [0; part_height],
-  stroke: u32 = 0,
-  first_column: i32 = 0,
-}
+// A stroke that has started, and where it was in the last band.
+data Active { places: Places = [0; part_height], stroke: u32 = 0, first_column: i32 = 0 }
 
 // How far a part has got with one kind of stroke. The first `count` of `active` are in use. Keeping
 // them from left to right lets neighbors share their cache lines.
@@ -178,6 +172,9 @@ inline fn draw_level(level: Level, pass: Pass, edit bytes: [u8]) {
   flips.flip_rows(edit bytes, pass.frame.row_bytes(), rows, min(a, b), max(a, b))
 }
 
+// A stroke's words are flipped this many strokes later, so that no flip waits for a square root.
+const delay = 4
+
 // Moves each stroke on by a band, with those that start in this one merged in.
 inline fn Progress.draw<C>(
   edit self,
@@ -199,55 +196,50 @@ inline fn Progress.draw<C>(
     (starts[k], rows[k]) = (i32(k) * pass.frame.row_bytes() * 8, pass.top + i32(k))
   }
 
-  (these_rows, next_rows) =
-    (arrays.map(rows, row => F64(row)), arrays.map(rows, row => F64(row + band_height)))
+  float_rows = arrays.map(rows, row => F64(row))
+  last_word = LastWord(bytes.size - 8)
   old_ones = @active[..@count]
   edit kept_ones = spare[..total]
   edit wide_ones = unfinished[..total]
   var next_old = 0, next_new = @started, kept = 0, wide = 0
   var new_column = if next_new < last_new { all[next_new].before } else { i32.max_value() }
-  for _ in 0..total {
+  var waiting = [Words {}; delay]
+  for turn in 0..total {
     var entry = Active {}
     if next_old < old_ones.size and old_ones[next_old].first_column <= new_column {
       entry = copy old_ones[next_old]
       next_old += 1
     } else {
       (entry.stroke, entry.first_column) = (u32(next_new), new_column)
-      entry.ahead = columns_in(these_rows, row => position(all[next_new], row))
       for k in 0..part_height { entry.places[k] = starts[k] + pass.frame.bit(new_column) }
       next_new += 1
       new_column = if next_new < last_new { all[next_new].before } else { i32.max_value() }
     }
 
     stroke = all[entry.stroke]
-    var places: Places = [0; part_height]
+    var on_curve: Columns = [0; part_height], places: Places = [0; part_height]
     for k in 0..part_height {
-      started = if rows[k] < stroke.to { entry.ahead[k] } else { stroke.after }
+      on_curve[k] = i32(position(stroke, float_rows[k]).to_int_clamped(0, 1 << 20))
+    }
+
+    for k in 0..part_height {
+      started = if rows[k] < stroke.to { on_curve[k] } else { stroke.after }
       column = if rows[k] < stroke.from { stroke.before } else { started }
       places[k] = starts[k] + pass.frame.bit(column)
     }
 
-    ahead = columns_in(next_rows, row => position(stroke, row))
-    kept_ones[kept] = Active { ..entry, places, ahead }
+    kept_ones[kept] = Active { ..entry, places }
     kept += Int(stroke.to > pass.top)
     var flip = Flip.between(entry.places, places)
-    is_unfinished = flip.take_word(edit bytes)
-    wide_ones[wide] = flip
-    wide += Int(is_unfinished)
+    waiting[turn % delay].apply(edit bytes)
+    if flip.take_words(last_word, edit waiting[turn % delay]) {
+      wide_ones[wide] = flip
+      wide += 1
+    }
   }
 
+  for words in waiting { words.apply(edit bytes) }
   flips.finish(edit wide_ones[..wide], edit bytes)
   (@started, @count) = (last_new, kept)
   swap(edit @active, edit spare)
-}
-
-// A column that's off the film is only known to be off it on that side. One in a row that the curve
-// doesn't reach has no meaning.
-inline fn columns_in(rows: [F64; part_height], position: fn(F64) -> F64) -> Columns {
-  var columns: Columns = [0; part_height]
-  for k in 0..part_height {
-    columns[k] = i32(position(rows[k]).to_int_clamped(0, 1 << 20))
-  }
-
-  columns
 }
