@@ -9,7 +9,8 @@ pub type Agenda {
   latest: List<u32>,  // Each row's last entry, given as `next` is.
   in_use: List<u64>,  // A bit for each row that has entries.
   entries: List<Entry> = [],
-  word: Size = 0,  // No word of `in_use` before this one has a bit set.
+  unused: u32 = 0,  // The entries that have been taken out are linked up like a row's.
+  word: Size = 0,   // No word of `in_use` before this one has a bit set.
 }
 
 pub fn Agenda.new(rows: Span) -> Agenda {
@@ -23,8 +24,14 @@ pub fn Agenda.new(rows: Span) -> Agenda {
 // The row has to be below any that has been taken.
 pub inline fn Agenda.add(edit self, row: Int, number: u32) {
   index = Size(row - @first_row)
-  @entries.push(Entry { number, next: @latest[index] })
-  @latest[index] = u32(@entries.size)
+  if @unused == 0 {
+    @entries.push(Entry { number: 0, next: 0 })
+    @unused = u32(@entries.size)
+  }
+
+  edit entry = @entries[@unused - 1]
+  (entry.number, entry.next, @latest[index], @unused) =
+    (number, @latest[index], @unused, entry.next)
   @in_use[index / 64] |= u64(1) << (index % 64)
 }
 
@@ -40,7 +47,7 @@ pub inline fn Agenda.next_row(edit self) -> Int? {
 pub inline fn Agenda.take_from(edit self, row: Int) -> u32? {
   edit latest = @latest[row - @first_row]
   if latest == 0 { return none }
-  entry = @entries[latest - 1]
-  latest = entry.next
+  edit entry = @entries[latest - 1]
+  (latest, entry.next, @unused) = (entry.next, @unused, latest)
   entry.number
 }

@@ -3,7 +3,7 @@ import ./area_index { AreaIndex }
 import ./board { Board, Net }
 import ./grid { Area, Grid, dot }
 import ./shape { Shape }
-import ./zones { Zones }
+import ./edges { Edges }
 
 // A dot's diagonal in fine units, rounded up. A dot is placed by its center, but its copper reaches
 // half a diagonal from there, and the clearance has to hold between the copper of two dots.
@@ -18,7 +18,7 @@ pub type Layout {
   pub readonly film: Area,
   pub readonly margin: Size,  // How far a fill's dots stay from other nets, in fine units.
   pub readonly gap: Size,     // And from pads of its own net.
-  pub readonly zones: Zones,
+  pub readonly edges: Edges,
   by_place: AreaIndex,
   by_net: List<Item>,
   net_starts: List<u32>,  // Where each net begins in `by_net`, and then where the last one ends.
@@ -38,8 +38,8 @@ pub fn Layout.new(board: Board, grid: Grid) -> Layout {
 
   by_place = AreaIndex.new(count, item => shape_in(board, item, grid, 0).area().within(film))
   (margin, gap) = (grid.fine(board.clearance) + dot_diagonal, grid.fine(board.relief.gap))
-  zones = Zones.new(board, grid, margin)
-  Layout { board, grid, film, margin, gap, zones, by_place, by_net, net_starts }
+  all_edges = Edges.new(board, grid, margin)
+  Layout { board, grid, film, margin, gap, edges: all_edges, by_place, by_net, net_starts }
 }
 
 inline fn net_in(board: Board, item: Int) -> Net {

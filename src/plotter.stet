@@ -97,6 +97,8 @@ data Active { places: Places = [0; part_height], stroke: u32 = 0, first_column: 
 // them from left to right lets neighbors share their cache lines.
 type Progress { started: Size = 0, count: Size = 0, active: List<Active> = [] }
 
+inline fn Progress.restart(edit self) { (@started, @count) = (0, 0) }
+
 type Part {
   lines: Progress = Progress {},
   small_arcs: Progress = Progress {},
@@ -120,7 +122,10 @@ simd fn Part.draw(
   simd512.enable()
   if band_top == plot.rows.from {
     bytes.fill(0)
-    self = Part { spare: replace(edit @spare, []), unfinished: replace(edit @unfinished, []) }
+    @lines.restart()
+    @small_arcs.restart()
+    @large_arcs.restart()
+    @levels_done = 0
   }
 
   pass = Pass { frame, top: i32(band_top + index * part_height), band_end: band_top + band_height }
@@ -189,7 +194,7 @@ inline fn Progress.draw<C>(
   while all.get(last_new) is some(stroke) and stroke.from < pass.band_end { last_new += 1 }
   total = @count + last_new - @started
   spare.grow_to(total, Active {})
-  unfinished.grow_to(total, Flip {})
+  unfinished.clear()
 
   var starts: Columns = [0; part_height], rows: Columns = [0; part_height]
   for k in 0..part_height {
@@ -200,8 +205,7 @@ inline fn Progress.draw<C>(
   last_word = LastWord(bytes.size - 8)
   old_ones = @active[..@count]
   edit kept_ones = spare[..total]
-  edit wide_ones = unfinished[..total]
-  var next_old = 0, next_new = @started, kept = 0, wide = 0
+  var next_old = 0, next_new = @started, kept = 0
   var new_column = if next_new < last_new { all[next_new].before } else { i32.max_value() }
   var waiting = [Words {}; delay]
   for turn in 0..total {
@@ -232,14 +236,11 @@ inline fn Progress.draw<C>(
     kept += Int(stroke.to > pass.top)
     var flip = Flip.between(entry.places, places)
     waiting[turn % delay].apply(edit bytes)
-    if flip.take_words(last_word, edit waiting[turn % delay]) {
-      wide_ones[wide] = flip
-      wide += 1
-    }
+    if flip.take_words(last_word, edit waiting[turn % delay]) { unfinished.push(flip) }
   }
 
   for words in waiting { words.apply(edit bytes) }
-  flips.finish(edit wide_ones[..wide], edit bytes)
+  flips.finish(edit unfinished, edit bytes)
   (@started, @count) = (last_new, kept)
   swap(edit @active, edit spare)
 }

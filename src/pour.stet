@@ -11,6 +11,7 @@ import ./source { Border, Role, Source }
 import ./spokes { Fitter, Spokes }
 import ./strips { Strips }
 import ./sweep { PieceRun }
+import ./zones { Zones }
 
 // What one net adds in one strip. It shares no dot with a pad, a track or another patch.
 pub data Patch { net: Net, borders: List<Border> }
@@ -21,10 +22,14 @@ pub data Pour { by_strip: List<List<Patch>>, stranded: List<Item> }
 // A net that has fills, and the strips that they or its pads and tracks reach.
 data Filled { net: Net, fills: List<u32> = [], strips: Span = no_span }
 
+// What all the nets are poured from. `fitted` has the spokes of each of the board's pads.
+data Plan { layout: read Layout, zones: read Zones, strips: Strips, fitted: List<Spokes> }
+
 pub fn Pour.new(layout: Layout, strips: Strips) -> Pour {
-  nets = filled_nets(layout, strips)
-  fitted = fit_spokes(layout, nets)
-  by_net = parallel.map(nets, filled => outline_of(layout, strips, filled, fitted))
+  zones = Zones.new(layout)
+  nets = filled_nets(layout, zones, strips)
+  plan = Plan { layout, zones, strips, fitted: fit_spokes(layout, zones, nets) }
+  by_net = parallel.map(nets, filled => plan.outline_of(filled))
   var pour = Pour { by_strip: List.filled(strips.count(), List<Patch>()), stranded: [] }
   for index, outline in take by_net {
     filled = nets[index]
@@ -33,7 +38,7 @@ pub fn Pour.new(layout: Layout, strips: Strips) -> Pour {
     }
 
     for item in layout.items_of(filled.net) {
-      if layout.is_pad(item) and fitted[item].is_stranded { pour.stranded.push(item) }
+      if layout.is_pad(item) and plan.fitted[item].is_stranded { pour.stranded.push(item) }
     }
   }
 
@@ -41,14 +46,9 @@ pub fn Pour.new(layout: Layout, strips: Strips) -> Pour {
 }
 
 // The borders that a net has in each of its strips.
-fn outline_of(
-  layout: Layout,
-  strips: Strips,
-  filled: Filled,
-  fitted: [Spokes],
-) -> List<List<Border>> {
+fn Plan.outline_of(self, filled: Filled) -> List<List<Border>> {
   var drafts = parallel.filled_by(filled.strips.size(), offset => {
-    Draft.new(scene_of(layout, filled, fitted, strips.rows(filled.strips.from + offset)))
+    Draft.new(@scene_of(filled, @strips.rows(filled.strips.from + offset)))
   })
 
   keep_connected(edit drafts)
@@ -59,7 +59,7 @@ fn outline_of(
 
 // Makes a side of a patch's outline again.
 pub fn side_of(layout: Layout, it: Source) -> Side {
-  if it.role is :edge | :edge_margin { return layout.zones.side(it) }
+  if it.role is :edge | :edge_margin { return layout.edges.side(it) }
   shape_of(layout, it.number, it.role).side(it.hand)
 }
 
@@ -74,12 +74,12 @@ inline fn shape_of(layout: Layout, item: Item, role: Role) -> Shape {
 }
 
 // In the order of their first fills.
-fn filled_nets(layout: Layout, strips: Strips) -> List<Filled> {
+fn filled_nets(layout: Layout, zones: Zones, strips: Strips) -> List<Filled> {
   var by_net = Map<Net, Filled>()
   for index, fill in layout.board.fills {
     edit filled = by_net.get_or_insert(fill.net, Filled { net: fill.net })
     filled.fills.push(u32(index))
-    filled.strips = filled.strips.hull(strips.over(layout.zones.fills[index].area.rows))
+    filled.strips = filled.strips.hull(strips.over(zones.fills[index].area.rows))
   }
 
   // A track can connect a fill to a pad that's far outside it.
@@ -92,14 +92,13 @@ fn filled_nets(layout: Layout, strips: Strips) -> List<Filled> {
   by_net.values()
 }
 
-// For each of the board's pads.
-fn fit_spokes(layout: Layout, nets: [Filled]) -> List<Spokes> {
+fn fit_spokes(layout: Layout, zones: Zones, nets: [Filled]) -> List<Spokes> {
   var is_filled = List.filled(layout.board.nets.size, false)
   for filled in nets { is_filled[Int(filled.net)] = true }
 
   var fitted = List.filled(layout.board.pads.size, Spokes {})
   fitted.parallel_chunks(512, (first, edit chunk) => {
-    var fitter = Fitter.new(layout)
+    var fitter = Fitter.new(layout, zones)
     for index, edit it in chunk {
       pad = Item(first + index)
       if is_filled[Int(layout.net_of(pad))] { it = fitter.fit(pad) }
@@ -110,68 +109,59 @@ fn fit_spokes(layout: Layout, nets: [Filled]) -> List<Spokes> {
 }
 
 // All that decides where a net has copper in some rows.
-fn scene_of(layout: Layout, filled: Filled, fitted: [Spokes], rows: Span) -> Scene<Source> {
+fn Plan.scene_of(self, filled: Filled, rows: Span) -> Scene<Source> {
   var made = Scene<Source>.new(rows), near = List<Item>(), cleared = List<u32>()
-  zones = layout.zones
   for fill in filled.fills {
     first = made.boundaries.size
-    zones.add_to(edit made, zones.fills[fill], area_weight)
+    @zones.fills[fill].add_to(edit made, @layout.edges, area_weight)
     var window = no_area
     for it in made.boundaries[first..] {
       window = window.hull(Area { columns: it.side.columns_in(it.side.rows), rows: it.side.rows })
     }
 
-    zones.find_cleared(window, edit cleared)
-    layout.find(window.grown(dots_in(max(layout.margin, layout.gap))), edit near)
+    @zones.cleared_index.find(window, edit cleared)
+    @layout.find(window.grown(dots_in(max(@layout.margin, @layout.gap))), edit near)
   }
 
-  (near, cleared) = (without_repeats(near), without_repeats(cleared))
-
-  // This is enough unless most pads are the net's own, or the cleared areas have many corners.
-  made.reserve(3 * near.size + 16 * cleared.size)
-  for number in cleared {
-    zones.add_to(edit made, zones.cleared[number], obstacle_weight)
+  for number in without_repeats(cleared) {
+    @zones.cleared[number].add_to(edit made, @layout.edges, obstacle_weight)
   }
 
-  for item in near {
-    if layout.net_of(item) != filled.net {
-      add_item(edit made, layout, item, :margin, obstacle_weight)
-    } else if layout.is_pad(item) {
-      add_item(edit made, layout, item, :gap, obstacle_weight)
-      for bar in [fitted[item].level, fitted[item].upright] {
-        if bar is some(laid) {
-          add_item(edit made, layout, item, :spokes(laid), Depth { spokes: 1 })
-        }
-      }
+  var shapes = List<(Item, Role)>()
+  for item in without_repeats(near) {
+    if @layout.net_of(item) != filled.net {
+      shapes.push((item, :margin))
+    } else if @layout.is_pad(item) {
+      shapes.push((item, :gap))
+      if @fitted[item].level is some(bar) { shapes.push((item, :spokes(bar))) }
+      if @fitted[item].upright is some(bar) { shapes.push((item, :spokes(bar))) }
     }
   }
 
-  for item in layout.items_of(filled.net) {
-    if layout.shape(item).area().rows.within(rows).is_empty() { continue }
-    add_item(
-      edit made,
-      layout,
-      item,
-      :copper,
-      if layout.is_pad(item) { Depth { pads: 1 } } else { Depth { tracks: 1 } },
-    )
+  for item in @layout.items_of(filled.net) {
+    if not @layout.shape(item).area().rows.within(rows).is_empty() { shapes.push((item, :copper)) }
+  }
+
+  made.reserve(2 * shapes.size)
+  for (number, role) in shapes {
+    weight = weight_of(role, @layout.is_pad(number))
+    made.add_shape(shape_of(@layout, number, role), weight, hand => Source { number, role, hand })
   }
 
   made
+}
+
+table weight_of(role: Role, is_pad: Bool) -> Depth {
+  :copper    | true  => Depth { pads: 1 }
+  :copper    | false => Depth { tracks: 1 }
+  :spokes(_) | _     => Depth { spokes: 1 }
+  _          | _     => obstacle_weight
 }
 
 fn without_repeats(take numbers: List<u32>) -> List<u32> {
   numbers.sort_by_int(number => number)
   numbers.dedup()
   numbers
-}
-
-fn add_item(edit target: Scene<Source>, layout: Layout, item: Item, role: Role, weight: Depth) {
-  target.add_shape(shape_of(layout, item, role), weight, hand => Source {
-    number: item,
-    role,
-    hand,
-  })
 }
 
 // A patch whose pieces haven't been joined to those of the strips above and below it. `in_doubt` is
@@ -191,7 +181,7 @@ fn Draft.new(it: Scene<Source>) -> Draft {
   for run in traced.last_row { may_stay[run.piece] = true }
 
   var kept = List<Border>(), in_doubt = List<(Border, u32)>()
-  kept.reserve(traced.stretches.count(stretch => may_stay[stretch.piece]))
+  kept.reserve_exact(traced.stretches.count(stretch => may_stay[stretch.piece]))
   for stretch in traced.stretches {
     border = Border.new(it.tag(stretch.boundary), stretch.rows(), it.rows.from)
     if traced.has_pad[stretch.piece] {

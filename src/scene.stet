@@ -80,8 +80,8 @@ pub fn Scene.new<T>(rows: Span) -> Scene<T> {
 }
 
 pub fn Scene.reserve<T>(edit self, side_count: Size) {
-  @boundaries.reserve(side_count)
-  @tags.reserve(side_count)
+  @boundaries.reserve_exact(side_count)
+  @tags.reserve_exact(side_count)
 }
 
 pub fn Scene.tag<T: Plain>(self, boundary: u32) -> T { @tags[boundary - 2] }

@@ -5,6 +5,7 @@ import ./layout { Item, Layout }
 import ./probe { Step, any_positive }
 import ./shape { Shape }
 import ./source { Bar }
+import ./zones { Zone, Zones }
 
 // The spokes that a pad gets. Each is whole or is left out, so that none is thinner than was asked
 // for, and none is a stub. `is_stranded` says that the pad is in a fill of its net, but gets none.
@@ -37,6 +38,7 @@ fn tip_of(spoke: Area, bar: Bar) -> Area {
 // Fits spokes to one pad after another, with lists that it reuses.
 pub type Fitter {
   layout: read Layout,
+  zones: read Zones,
   found: List<u32> = [],
   zone_steps: List<Step> = [],  // Those that add 1 in the net's fills, and take 1 in cleared areas.
   margins: List<Shape> = [],    // Of other nets.
@@ -44,7 +46,7 @@ pub type Fitter {
   steps: List<Step> = [],
 }
 
-pub fn Fitter.new(layout: Layout) -> Fitter { Fitter { layout } }
+pub fn Fitter.new(layout: Layout, zones: Zones) -> Fitter { Fitter { layout, zones } }
 
 pub fn Fitter.fit(edit self, pad: Item) -> Spokes {
   window = @layout.shape(pad, @layout.gap + dot).area()
@@ -58,27 +60,19 @@ pub fn Fitter.fit(edit self, pad: Item) -> Spokes {
 
 // Returns whether any fill of the pad's net is near.
 fn Fitter.gather_zones(edit self, pad: Item, window: Area) -> Bool {
-  zones = @layout.zones
   @zone_steps.clear()
   @found.clear()
-  zones.find_fills(window, edit @found)
+  @zones.fill_index.find(window, edit @found)
   for fill in @found {
-    if @layout.board.fills[fill].net == @layout.net_of(pad) {
-      zones.each_side(zones.fills[fill], window, (it, facing) => @zone_steps.push(Step {
-        side: it,
-        weight: facing,
-      }))
-    }
+    if @layout.board.fills[fill].net != @layout.net_of(pad) { continue }
+    add_zone(edit @zone_steps, @layout, @zones.fills[fill], window, weight: 1)
   }
 
   if @zone_steps.is_empty() { return false }
   @found.clear()
-  zones.find_cleared(window, edit @found)
+  @zones.cleared_index.find(window, edit @found)
   for number in @found {
-    zones.each_side(zones.cleared[number], window, (it, facing) => @zone_steps.push(Step {
-      side: it,
-      weight: -facing,
-    }))
+    add_zone(edit @zone_steps, @layout, @zones.cleared[number], window, weight: -1)
   }
 
   true
@@ -148,4 +142,13 @@ fn add_shape(edit steps: List<Step>, it: Shape, window: Area, weight: Int) {
   if right.columns_in(near.rows).to <= window.columns.from { return }
   steps.push(Step { side: left, weight })
   steps.push(Step { side: right, weight: -weight })
+}
+
+// The same for a zone's dots.
+fn add_zone(edit steps: List<Step>, layout: Layout, zone: Zone, window: Area, weight: Int) {
+  zone.each_side(layout.edges, window.rows, (it, facing, _) => {
+    if it.columns.from < window.columns.to {
+      steps.push(Step { side: it, weight: facing * weight })
+    }
+  })
 }

@@ -1,16 +1,16 @@
-import ./board { Fill, Net }
+import ./board { Board, Fill, Net, Point }
+import ./grid { Grid }
 import ./model
 import ./samples { Sample }
 
-fn Zones.dots_of(self, zone: Zone, film: Area) -> List<List<Int>> {
+fn Zone.dots(self, placed: Layout) -> List<List<Int>> {
+  film = placed.film
   var dots = List.filled(film.rows.size(), List.filled(film.columns.size(), 0))
-  for border in zone.borders {
-    for y in border.from..border.to {
-      for x in max(@side(border.source).column(y), 0)..film.columns.to {
-        dots[y][x] += border.facing
-      }
+  @each_side(placed.edges, film.rows, (it, facing, _) => {
+    for y in it.rows.from..it.rows.to {
+      for x in max(it.column(y), 0)..film.columns.to { dots[y][x] += facing }
     }
-  }
+  })
 
   dots
 }
@@ -19,8 +19,9 @@ fn expect_zones(sample: Sample) {
   (grid, bare) =
     (Grid { dpi: sample.dpi }, Board { ..sample.board, pads: [], tracks: [], cleared: [] })
   film = grid.film_for(bare)
-  zones = Zones.new(bare, grid, grid.fine(bare.clearance) + 71_843)
-  by_fill = zones.fills.map(zone => zones.dots_of(zone, film))
+  placed = Layout.new(bare, grid)
+  zones = Zones.new(placed)
+  by_fill = zones.fills.map(zone => zone.dots(placed))
   for y in 0..film.rows.to {
     for x in 0..film.columns.to {
       var by_net = [0; 3]
