@@ -73,7 +73,7 @@ fn Reading.add_lines(edit self, text: [u8]) {
 pub fn Reading.finish(take self) -> Board {
   @add_lines(replace(edit @unfinished, []))
   if @mistake is some(mistake) { fail mistake }
-  finished = take @parser else fail Mistake { line: 1, problem: :no_board }
+  var finished = take @parser else fail Mistake { line: 1, problem: :no_board }
 
   // A `relief` line has been checked already, and a board with no fill doesn't use the relief.
   relief = finished.board.relief
@@ -81,6 +81,8 @@ pub fn Reading.finish(take self) -> Board {
     fail Mistake { line: 1, problem: :default_too_thin }
   }
 
+  finished.board.nets.reserve_exact(finished.nets.size)
+  for name, _ in take finished.nets { finished.board.nets.push(name) }
   finished.board
 }
 
@@ -88,7 +90,6 @@ type Parser {
   board: Board,
   thinnest: Int,
   nets: Map<Text, Net> = Map(),
-  last_net: Net? = none,
   has_clearance: Bool = false,
   has_relief: Bool = false,
 }
@@ -166,14 +167,9 @@ fn Parser.add_cleared(edit self, words: [Str]) {
 
 // Returns the net with this name, and adds it if it's new.
 fn Parser.net(edit self, name: Str) -> Net {
-  // A net's lines tend to come together.
-  if @last_net is some(last) and @board.net_name(last) == name { return last }
-
   // Otherwise a fill with no name would take its first corner for one.
   if name.has(',') { fail Problem.bad_net }
-  net = @nets.get_or_insert(name, Net(@board.nets.size))
-  if Int(net) == @board.nets.size { @board.nets.push(name) }
-  @last_net = net
+  net = @nets.get_or_insert(name, Net(@nets.size))
   net
 }
 
