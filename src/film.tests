@@ -241,3 +241,24 @@ test "a coarse film is refused or is the model's" {
 
   expect drawn(Sample { board, dpi }.picture()) == drawn(model.film(board, dpi))
 }
+
+// The boards' fills abut, and some pieces only reach a pad through the next board.
+test "a panel is the plain version's, with its nets shared or named apart" {
+  is_shared = each(true, false)
+  var text = "board 24 16\nclearance 0.2\nrelief 0.25 0.3\n"
+  for index in 0..6 {
+    (x, y) = (index % 3 * 8, index / 3 * 8)
+    (ground, supply) = if is_shared { ("G", "V") } else { ("G{index}", "V{index}") }
+    text.add("""
+      pad {ground} {["circle 1.2", "rect 1 1.4", "oval 1.6 0.8"][index % 3]} {x + 2},{y + 2}
+      pad {if index == 4 { "X" } else { supply }} circle 0.8 {x + 6},{y + 6}
+      track S{index} 0.25 {x},{y + 5} {x + 3},{y + 5} {x + 5},{y + 2} {x + 5},{y}
+      fill {ground} {x},{y} {x + 8},{y} {x + 8},{y + 8} {x},{y + 8}
+      fill {supply} {x + 4},{y + 4} {x + 8},{y + 4} {x + 8},{y + 8} {x + 4},{y + 8}
+      clear {x + 1},{y + 6} {x + 3},{y + 7} {x + 1},{y + 8}
+
+      """)
+  }
+
+  expect_plain_answers(Sample { board: artwork.parse(text, 50), dpi: 1270 }, is_mirrored: is_shared)
+}

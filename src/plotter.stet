@@ -3,7 +3,6 @@
 // There's only one band in memory, and it's never cleared within a strip. Each of its rows becomes
 // the row that's a band further down, by flipping the dots that the strokes pass over in between.
 // So most of the film's bytes are never touched, and the band stays in the cores' caches.
-import arrays
 import parallel
 import cpu/simd512
 import ./flips { Flip, LastWord, Places, Words, part_height }
@@ -201,7 +200,8 @@ inline fn Progress.draw<C>(
     (starts[k], rows[k]) = (i32(k) * pass.frame.row_bytes() * 8, pass.top + i32(k))
   }
 
-  float_rows = arrays.map(rows, row => F64(row))
+  var float_rows = [0.0; part_height]
+  for k in 0..part_height { float_rows[k] = F64(rows[k]) }
   last_word = LastWord(bytes.size - 8)
   old_ones = @active[..@count]
   edit kept_ones = spare[..total]

@@ -80,6 +80,11 @@ pub inline fn Shape.area(self) -> Area {
   }
 }
 
+pub inline fn Shape.has_dot(self, x: Int, y: Int) -> Bool {
+  @area().meets(Area { columns: Span { from: x, to: x + 1 }, rows: Span { from: y, to: y + 1 } })
+    and @side(:left).column(y) <= x < @side(:right).column(y)
+}
+
 // A quick test of whether two shapes are more than two dots apart. It only notices if one is
 // slanted, and the other is all on one side of it.
 pub inline fn Shape.is_clear_of(self, other: Shape) -> Bool { @passes(other) or other.passes(self) }

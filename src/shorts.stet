@@ -5,7 +5,7 @@
 // in common, so this works with corners. Corner (x, y) is at the top left of dot (x, y).
 import parallel
 import ./board { Net, Point }
-import ./grid { Area, Run, Span }
+import ./grid { Area, Grid, Run, Span }
 import ./layout { Item, Layout }
 import ./pieces { Pieces }
 import ./shape { Shape }
@@ -17,32 +17,59 @@ pub data Short { nets: NetPair, at: Point }
 // The net that the board names first comes first.
 pub type NetPair = (Net, Net)
 
-const batch_count = 64
+// Nets are shared out among the cores in batches, and so are the items of a large net.
+const batch_size = 256
 
 // They're in order from top to bottom, and then from left to right.
 pub fn find(layout: Layout) -> List<Short> {
   net_count = layout.board.nets.size
-  var shorts = parallel
-    .filled_by(min(batch_count, net_count), batch => {
-      var found = List<Short>(), near = List<Item>()
-      size = net_count.ceil_div(batch_count)
-      for net in batch * size..min((batch + 1) * size, net_count) {
-        add_shorts(layout, Net(net), edit near, edit found)
+  nets_at_once = net_count.ceil_div(batch_size)
+  by_batch = parallel.filled_by(min(batch_size, net_count), batch => {
+    var found = List<Short>(), near = List<Item>()
+    for net in batch * nets_at_once..min((batch + 1) * nets_at_once, net_count) {
+      for other, contact in contacts_of(layout, Net(net), edit near) {
+        for run in middles(contact.runs) {
+          found.push(Short { nets: (Net(net), other), at: middle_of(run, layout.grid) })
+        }
       }
+    }
 
-      found
-    })
-    .flatten()
+    found
+  })
 
-  shorts.sort_by(short => (short.at.y, short.at.x, short.nets))
-  shorts
+  by_batch.flatten().sorted_by(short => (short.at.y, short.at.x, short.nets))
 }
 
-// Adds the places where a net touches later ones. `near` is scratch space.
-fn add_shorts(layout: Layout, net: Net, edit near: List<Item>, edit found: List<Short>) {
+fn middle_of(run: Run, grid: Grid) -> Point {
+  Point { x: grid.length_of((run.from + run.to - 1) / 2), y: grid.length_of(run.y) }
+}
+
+// The corners that a net shares with each later one. `near` is scratch space.
+fn contacts_of(layout: Layout, net: Net, edit near: List<Item>) -> Map<Net, Contact> {
+  items = layout.items_of(net)
+  if items.size <= batch_size { return contacts_among(layout, items, edit near) }
+
+  by_batch = parallel.map(items.chunks(batch_size).list(), batch => {
+    var own_near = List<Item>()
+    contacts_among(layout, batch, edit own_near)
+  })
+
   var contacts = Map<Net, Contact>()
-  for item in layout.items_of(net) {
-    own = layout.shape(item)
+  for found in take by_batch {
+    for other, contact in found {
+      contacts.get_or_insert(other, Contact {}).runs.extend(contact.runs)
+    }
+  }
+
+  for _, edit contact in contacts { contact.merge() }
+  contacts
+}
+
+// The same, for some of a net's items.
+fn contacts_among(layout: Layout, items: [Item], edit near: List<Item>) -> Map<Net, Contact> {
+  var contacts = Map<Net, Contact>()
+  for item in items {
+    (own, net) = (layout.shape(item), layout.net_of(item))
     near.clear()
     layout.find(own.area().grown(1), edit near)
     for other in near {
@@ -58,13 +85,8 @@ fn add_shorts(layout: Layout, net: Net, edit near: List<Item>, edit found: List<
     }
   }
 
-  for other, edit contact in contacts {
-    contact.merge()
-    for run in middles(contact.runs) {
-      (x, y) = (layout.grid.length_of((run.from + run.to - 1) / 2), layout.grid.length_of(run.y))
-      found.push(Short { nets: (net, other), at: Point { x, y } })
-    }
-  }
+  for _, edit contact in contacts { contact.merge() }
+  contacts
 }
 
 // The middle run of each connected place.

@@ -58,3 +58,8 @@ test "they're the plain version's, on a finer film too" (seed: u64) {
   expected = plain_shorts.find(plain_layout.Layout.new(sample.board, Grid { dpi: sample.dpi }))
   expect shorts_of(sample) == expected.map(short => Short { nets: short.nets, at: short.at })
 }
+
+test "a place is one short even if its pads are in different batches" {
+  row = List.filled_by(2 * batch_size, index => "{F64(200 + 3 * index) / 100.0},5").join(" ")
+  expect places_in("pad A rect 0.2 0.2 {row}\ntrack B 0.4 0,5 20,5").size == 1
+}

@@ -110,6 +110,10 @@ fn Fitter.fits(edit self, pad: Item, bar: Bar) -> Bool {
   spoke = body(@layout, pad, bar)
   tip = tip_of(spoke, bar)
 
+  // Where shapes are piled up, this saves probing them all.
+  (x, y) = (tip.columns.from, tip.rows.from)
+  if @margins.any(it => it.has_dot(x, y)) or @gaps.any(it => it.has_dot(x, y)) { return false }
+
   // A dot scores more than 0 if it's where the fill can't go.
   @steps.clear()
   for step in @zone_steps { @steps.push(Step { ..step, weight: -step.weight }) }
