@@ -220,6 +220,8 @@ inline fn Progress.draw<C>(
       new_column = if next_new < last_new { all[next_new].before } else { i32.max_value() }
     }
 
+    // What's off the film only has to stay off it. In a row that the curve doesn't reach, its
+    // position means nothing, and isn't used.
     stroke = all[entry.stroke]
     var on_curve: Columns = [0; part_height], places: Places = [0; part_height]
     for k in 0..part_height {

@@ -13,7 +13,7 @@ pub const dots_per_fine = 1.0 / F64(dot)
 pub const far_column = 1 << 30
 
 pub inline fn column_of(position: F64) -> i32 {
-  i32(position.floor().to_int_clamped(-far_column, far_column))
+  i32(position.floor().to_int(-far_column, far_column) else panic("a side stays near the film"))
 }
 
 // `start` is a whole number and a half, `step` is a whole number, and `scale` is one over a whole
@@ -52,11 +52,13 @@ pub fn Arc.large_position(self, row: F64) -> F64 {
   rise = row * F64(dot) - @y
   reach = root_near(
     ((@radius - rise) * (@radius + rise)).sqrt(),
-    () => square(@radius.to_int_clamped()) - square(rise.to_int_clamped()),
+    () => square(whole(@radius)) - square(whole(rise)),
   )
 
   (@x + F64(reach) * @sign()) * dots_per_fine
 }
+
+fn whole(fine: F64) -> Int { fine.to_int() else panic("fine units are whole numbers") }
 
 pub type Curve = line(Line) | arc(Arc)
 

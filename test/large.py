@@ -79,5 +79,14 @@ def check_longest_sides():
         assert [film.is_black(*place) for place in places] == [False, True, False, True]
 
 
+def check_largest_film():
+    """A trillion dots are too many to look at, but no sum or index may overflow on the way."""
+    command = [os.environ["PROGRAM"], "-", "-", "--dpi", "25400", "--mirror"]
+    board = "\n".join(panel(1000, 1000)).encode()
+    run = subprocess.run(command, input=board, stdout=subprocess.DEVNULL, stderr=subprocess.PIPE)
+    assert (run.returncode, run.stderr) == (0, b""), run
+
+
 check_panel()
+check_largest_film()
 check_longest_sides()
