@@ -44,28 +44,42 @@ a comment.
   a corner don't keep a piece of fill, but they do count as a short.
 
 ## Speed
-On four cores, with a pad every 2.54 mm and a ground plane, not counting the disk:
+On four cores, with the film sent to /dev/null. A disk or a pipe is far slower than the program.
 
 | Board | dpi | Dots | Time | Memory |
 |-|-:|-:|-:|-:|
-| 300 × 200 mm | 4800 | 2 billion | 0.4 s | 110 MB |
-| 1000 × 1000 mm | 4800 | 36 billion | 6 s | 1.7 GB |
-| 1000 × 1000 mm | 25400 | a trillion | 66 s | 7.7 GB |
+| The panel of 500 boards that slow/panel.py prints | 9600 | 143 billion | 0.4 s | 31 MB |
+| 300 × 200 mm, with a pad every 2.54 mm and a ground plane | 4800 | 2 billion | 0.07 s | 14 MB |
+| The same at 1000 × 1000 mm | 4800 | 36 billion | 0.9 s | 62 MB |
+| The same | 25400 | a trillion | 2.3 s | 69 MB |
 
-The film is never whole in memory. Shapes are stamped into bands of 64 packed rows, and fills are
-kept as runs of dots in between. src/film.stet is the place to start reading.
+The time goes by the length of the copper's outline and by how often its sides cross, and hardly by
+the number of dots. So thousands of shapes that all overlap each other can take a second, even on a
+small board. The cores wait for each other after every 32 rows, so a busy machine slows it more than
+its share.
+
+The film is never whole in memory. A sweep finds the copper's outline and its connected pieces, and
+only stops at rows where sides meet. One band of 32 packed rows is then moved down the film, by
+flipping the dots that the outline passes over. src/film.stet is the place to start reading.
 
 ## What's proved, and what's tested
-These parts are proved, for every input:
-- Painting a stretch of a packed row changes those dots and no others.
-- Reflecting a packed row gives the same dots from right to left, with white padding.
-- In each row, a rounded rectangle gets exactly the dots whose centers are in it. Pads, level and
-  upright tracks, and their margins are all drawn as one. Turning them into one is only tested.
+These parts of the program are proved, for every input:
 - Two dots whose centers are further apart than the margin have more than the clearance between
   their edges. That every fill keeps that margin is only tested.
+- A range of positions gets exactly the rows or columns whose centers are in it.
+- The whole-number square root is rounded down. The floats that usually stand in for it are only
+  tested.
 
-The film as a whole is only tested. On generated boards, it's compared dot for dot with a slow model,
-and so are the shorts. Separate tests measure the clearance and the spokes on the dots, walk from the
-pads to all of the fill, and compare the mirrored film with the plain one. Others cut the power
-during a save, and run the built program on two billion dots. Any index or sum that isn't proved
-safe is checked at run time.
+The rest is only tested: the dots of each shape, the sweep, the spokes, the shorts, the drawing and
+the mirror. src/plain has a slower version that stamps every shape into packed rows, which only the
+tests use. On generated boards, the example and a small panel, its film, its marks, its shorts and
+its warnings about spokes are compared with the program's. These parts of that version are proved:
+- Painting a stretch of a packed row changes those dots and no others.
+- Reflecting a packed row gives the same dots from right to left, with white padding.
+- In each row, a rounded rectangle gets exactly the dots whose centers are in it.
+
+On generated boards, the film is also compared dot for dot with a slow model, and so are the shorts.
+Separate tests measure the clearance and the spokes on the dots, walk from the pads to all of the
+fill, and compare the mirrored film with the unmirrored one. Others cut the power during a save,
+check the built program on two billion dots, and run it on a trillion. Any index or sum that isn't
+proved safe is checked at run time.

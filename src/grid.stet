@@ -12,7 +12,7 @@ pub type Dpi = Int where 1 <= it <= micrometers_per_inch, "has to be from 1 to 2
 // The side of a dot, in fine units.
 pub const dot = 2 * micrometers_per_inch
 
-// The film is worked on in bands of this many rows, each of which fits a core's cache.
+// The plain version works in bands of this many rows. The plotter has its own.
 pub const band_height = 64
 
 pub data Grid { dpi: Dpi }

@@ -1,4 +1,5 @@
-// Lays a board out as a film, which is then drawn a band at a time.
+// The plain version of the film, which the tests compare the program's with. It stamps each shape
+// into bands of packed rows, and keeps fills as runs of dots in between.
 import parallel
 import ../board { Board, Pad }
 import ./canvas { Canvas }
