@@ -1,5 +1,4 @@
 import ./artwork
-import ./board { Net }
 import ./model
 import ./plain/film as plain_film
 import ./plain/marks as plain_marks
@@ -72,52 +71,6 @@ test "the mirrored film is an exact reflection" (seed: u64) {
   expect sample.picture(is_mirrored: true) == sample.picture().map(row => row.reversed())
 }
 
-// What the program poured for a net, which is all white if the net has no fill.
-fn Film.poured(self, net: Net) -> Picture {
-  var picture = List.filled(@area.rows.size(), List.filled(@area.columns.size(), false))
-  for strip, patches in @pour.by_strip {
-    for border in patches.filter(patch => patch.net == net).flat_map(patch => patch.borders) {
-      rows = border.rows(@strips.rows(strip).from)
-      for y in rows.from..rows.to {
-        from = pour.side_of(@layout, border.source()).column(y).clamp(0, i32(@area.columns.to))
-        for edit is_poured in picture[y][from..] { is_poured = not is_poured }
-      }
-    }
-  }
-
-  picture
-}
-
-// This measures the film from the edge of one dot to the edge of another, and knows no margins.
-test "no dot of a fill is nearer to a dot of another net than the clearance" (seed: u64) {
-  sample = samples.generated(seed)
-  film = sample.film()
-  poured = List.filled_by(3, net => film.poured(Net(net)))
-  copper = List.filled_by(3, net => model.drawn_copper(sample.board, sample.dpi, Net(net)))
-  clearance = sample.board.clearance * sample.dpi  // A dot is 25,400 of these.
-  reach = clearance / 25_400 + 1
-  for net in 0..3 {
-    others = List.filled_by(film.area.rows.size(), y => {
-      List.filled_by(film.area.columns.size(), x => {
-        [(net + 1) % 3, (net + 2) % 3].any(other => poured[other][y][x] or copper[other][y][x])
-      })
-    })
-
-    for y, row in poured[net] {
-      for x, is_poured in row {
-        if not is_poured or copper[net][y][x] { continue }
-        for near_y in max(y - reach, 0)..min(y + reach + 1, others.size) {
-          for near_x in max(x - reach, 0)..min(x + reach + 1, row.size) {
-            if not others[near_y][near_x] { continue }
-            (dx, dy) = (max((near_x - x).abs() - 1, 0), max((near_y - y).abs() - 1, 0))
-            expect (dx * dx + dy * dy) * 25_400 * 25_400 > clearance * clearance
-          }
-        }
-      }
-    }
-  }
-}
-
 test "a pad gets the spokes that fit, and no stub toward another net" {
   sample = samples.written("""
     board 2.6 1.8
@@ -147,45 +100,6 @@ test "a pad gets the spokes that fit, and no stub toward another net" {
     ##########################
     ##########################
     """
-}
-
-test "near its own pad, a fill is never more than narrow spokes" (seed: u64) {
-  sample = samples.generated(seed)
-  (board, dpi, film) = (sample.board, sample.dpi, sample.film())
-  for net in [Net(0), Net(1), Net(2)] {
-    pads = board.pads.filter(pad => pad.net == net)
-    copper = model.drawn_copper(board, dpi, net)
-    for y, row in film.poured(net) {
-      for x, is_poured in row {
-        if not is_poured or copper[y][x] { continue }
-        place = model.dot_center(x, y)
-        gap = model.scaled(board.relief.gap, dpi)
-        if not pads.any(pad => model.is_near_pad(place, pad, dpi, gap)) { continue }
-        expect pads.any(pad => {
-          center = model.place_of(pad.center, dpi)
-          off_axis = min((place.x - center.x).abs(), (place.y - center.y).abs())
-          2 * off_axis <= model.scaled(board.relief.spoke, dpi)
-        })
-      }
-    }
-  }
-}
-
-test "all that's poured can be reached from a pad" (seed: u64) {
-  sample = samples.generated(seed)
-  film = sample.film()
-  for net in sample.board.filled_nets() {
-    poured = film.poured(net)
-    var copper = model.drawn_copper(sample.board, sample.dpi, net)
-    for y, edit row in copper {
-      for x, edit is_copper in row { is_copper = is_copper or poured[y][x] }
-    }
-
-    reached = model.connected(copper, sample.board, sample.dpi, net)
-    for y, row in poured {
-      for x, is_poured in row { expect reached[y][x] or not is_poured }
-    }
-  }
 }
 
 test "a piece of fill stays only while something leads from it to a pad" {

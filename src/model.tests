@@ -70,7 +70,7 @@ fn is_near_drawn(
 }
 
 // Counts the sides that a ray crosses on its way to the left.
-fn is_in_polygon(place: Place, corners: [Point], dpi: Int) -> Bool {
+pub fn is_in_polygon(place: Place, corners: [Point], dpi: Int) -> Bool {
   var is_inside = false, a = place_of(corners[corners.size - 1], dpi)
   for corner in corners {
     b = place_of(corner, dpi)
@@ -110,7 +110,7 @@ pub fn drawn_copper(board: Board, dpi: Int, net: Net) -> Dots {
   dots_where(board, dpi, (x, y) => is_near_drawn(dot_center(x, y), board, dpi, 0, it => it == net))
 }
 
-fn is_in_gap(place: Place, board: Board, dpi: Int, net: Net) -> Bool {
+pub fn is_in_gap(place: Place, board: Board, dpi: Int, net: Net) -> Bool {
   board.pads.any(
     pad => pad.net == net and is_near_pad(place, pad, dpi, scaled(board.relief.gap, dpi))
   )

@@ -1,0 +1,103 @@
+// Measures the rules about fills on a film's bytes, as the board's author would see them.
+import ./board { Net }
+import ./model
+import ./samples { Picture, Sample }
+
+// A net's dots on a film. `reached` is all that a walk from its pads gets to, without stepping on
+// another net's pads or tracks, and `poured` is the part of that which wasn't drawn.
+data Copper { net: Net, drawn: Picture, reached: Picture, poured: Picture }
+
+fn Copper.has(self, x: Int, y: Int) -> Bool { @drawn[y][x] or @poured[y][x] }
+
+fn dots_where(film: Picture, is_chosen: fn(Int, Int) -> Bool) -> Picture {
+  List.filled_by(film.size, y => List.filled_by(film[y].size, x => is_chosen(x, y)))
+}
+
+fn each_black(film: Picture, found: fn(Int, Int)) {
+  for y, row in film {
+    for x, is_black in row {
+      if is_black { found(x, y) }
+    }
+  }
+}
+
+fn copper_on(film: Picture, sample: Sample) -> List<Copper> {
+  (board, dpi) = (sample.board, sample.dpi)
+  drawn = List.filled_by(board.nets.size, net => model.drawn_copper(board, dpi, Net(net)))
+  added = dots_where(film, (x, y) => film[y][x] and not drawn.any(dots => dots[y][x]))
+  List.filled_by(board.nets.size, net => {
+    open = dots_where(film, (x, y) => added[y][x] or drawn[net][y][x])
+    reached = model.connected(open, board, dpi, Net(net))
+    poured = dots_where(film, (x, y) => added[y][x] and reached[y][x])
+    Copper { net: Net(net), drawn: drawn[net], reached, poured }
+  })
+}
+
+// This measures from the edge of one dot to the edge of another, and knows no margins.
+fn expect_clearance(own: Copper, other: Copper, sample: Sample) {
+  clearance = sample.board.clearance * sample.dpi  // A dot is 25,400 of these.
+  reach = clearance / 25_400 + 1
+  each_black(own.poured, (x, y) => {
+    for near_y in max(y - reach, 0)..min(y + reach + 1, own.poured.size) {
+      for near_x in max(x - reach, 0)..min(x + reach + 1, own.poured[y].size) {
+        if not other.has(near_x, near_y) { continue }
+        (dx, dy) = (max((near_x - x).abs() - 1, 0), max((near_y - y).abs() - 1, 0))
+        expect (dx * dx + dy * dy) * 25_400 * 25_400 > clearance * clearance
+      }
+    }
+  })
+}
+
+// What's poured is in a fill of the net, and near its pads it's never more than narrow spokes.
+fn expect_in_place(own: Copper, sample: Sample) {
+  (board, dpi) = (sample.board, sample.dpi)
+  each_black(own.poured, (x, y) => {
+    place = model.dot_center(x, y)
+    expect board.fills.any(
+      fill => fill.net == own.net and model.is_in_polygon(place, fill.corners, dpi)
+    )
+
+    if not model.is_in_gap(place, board, dpi, own.net) { return }
+    expect board.pads.any(pad => {
+      center = model.place_of(pad.center, dpi)
+      off_axis = min((place.x - center.x).abs(), (place.y - center.y).abs())
+      pad.net == own.net and 2 * off_axis <= model.scaled(board.relief.spoke, dpi)
+    })
+  })
+}
+
+// Copper that leads to a pad only ends where the fill can't go on.
+fn expect_nothing_removed(own: Copper, sample: Sample) {
+  (board, dpi) = (sample.board, sample.dpi)
+  each_black(own.reached, (from_x, from_y) => {
+    for (right, down) in [(1, 0), (-1, 0), (0, 1), (0, -1)] {
+      (x, y) = (from_x + right, from_y + down)
+      if own.reached.get(y)?.get(x) != false { continue }
+      place = model.dot_center(x, y)
+      expect model.is_in_gap(place, board, dpi, own.net)
+        or not model.is_room(place, board, dpi, own.net)
+    }
+  })
+}
+
+pub fn expect_kept(film: Picture, sample: Sample) {
+  nets = copper_on(film, sample)
+
+  // All that was drawn is there, and all the rest can be reached from a pad.
+  expect samples.drawn(film)
+    == samples.drawn(dots_where(film, (x, y) => nets.any(own => own.has(x, y))))
+  for own in nets {
+    expect_in_place(own, sample)
+    expect_nothing_removed(own, sample)
+    for other in nets {
+      if other.net != own.net { expect_clearance(own, other, sample) }
+    }
+  }
+}
+
+test "a fill keeps its clearance and its relief, and stays just where it leads to a pad" (
+  seed: u64,
+) {
+  sample = samples.generated(seed)
+  expect_kept(sample.picture(), sample)
+}
