@@ -1,14 +1,73 @@
+import random
 import ./artwork
+import ./board { Length, Point, max_length }
 import ./model
 import ./plain/film as plain_film
 import ./plain/marks as plain_marks
 import ./plain/pbm as plain_pbm
 import ./pbm
+import ./rules
 import ./samples { Picture, Sample, drawn }
 
 test "the film is the model's, dot for dot" (seed: u64) {
   sample = samples.generated(seed)
   expect drawn(sample.picture()) == drawn(model.film(sample.board, sample.dpi))
+}
+
+// A large board's strips are as low as these. Its fills wind through many of them to reach a pad.
+test "so is a film of many strips" (seed: u64, is_mirrored: Bool) {
+  sample = samples.generated(seed, max_width: 4000, heights: (60_000, 120_000))
+  var film = sample.film()
+  film.strips = Strips.new(film.area.rows, shape_count: 1_000_000)
+  film.pour = Pour.new(film.layout, film.strips)
+  expect film.strips.count() > 8
+  expect_model_film(samples.picture_of(film, is_mirrored), sample, is_mirrored)
+}
+
+// Moving a board by whole dots only moves its picture. It's put across two strips near the far
+// corner of the largest board, where floats are coarsest.
+test "and so is a fine film, far from the origin" (seed: u64, is_mirrored: Bool) {
+  var rng = random.new(seed)
+  grid = Grid { dpi: [1200, 2400, 9600, 12_700, 19_050, 25_399, 25_400][rng.below(7)] }
+  small = samples.scaled(samples.generated(seed).board, times: 254, over: grid.dpi)
+
+  // The border leaves room for the shapes that stick out.
+  border = grid.length_of(12)
+  (width, height) = (small.width + 2 * border, small.height + 2 * border)
+  near = samples.moved(small, Point { x: border, y: border }, width, height)
+
+  strips = Strips.new(Span { from: 0, to: grid.dots_for(max_length) }, shape_count: 0)
+  seam = grid.length_of(strips.rows(strips.count() - 1 - rng.below(4)).from)
+  whole_dots = 25_400 / grid.dpi.gcd(25_400)
+  corner = Point {
+    x: Length((max_length - width) / whole_dots * whole_dots),
+    y: Length(min(seam - height / 2, max_length - height) / whole_dots * whole_dots),
+  }
+
+  far = samples.moved(near, corner, max_length, max_length)
+  film = Film.new(far, grid)
+  (left, top) = (grid.dots_for(corner.x), grid.dots_for(corner.y))
+  from = if is_mirrored { film.area.columns.to - left - grid.dots_for(width) } else { left }
+  window = Area {
+    columns: Span { from, to: from + grid.dots_for(width) },
+    rows: Span { from: top, to: top + grid.dots_for(height) },
+  }
+
+  sample = Sample { board: near, dpi: grid.dpi }
+  expect_model_film(samples.picture_in(film, window, is_mirrored), sample, is_mirrored)
+
+  near_film = sample.film()
+  expect film.spokeless_pads().size == near_film.spokeless_pads().size
+  expect film.shorts == near_film.shorts.map(short => Short {
+    ..short,
+    at: Point { x: short.at.x + corner.x, y: short.at.y + corner.y },
+  })
+}
+
+fn expect_model_film(written: Picture, sample: Sample, is_mirrored: Bool) {
+  picture = if is_mirrored { written.map(row => row.reversed()) } else { copy written }
+  expect drawn(picture) == drawn(model.film(sample.board, sample.dpi))
+  rules.expect_kept(picture, sample)
 }
 
 // Compares all that a run writes and reports.

@@ -3,7 +3,7 @@ import random
 import ./artwork
 import ./board { Board, Fill, Length, Net, Pad, PadShape, Point, Relief, Track }
 import ./film { Film }
-import ./grid { Dpi, Grid }
+import ./grid { Area, Dpi, Grid, Span }
 import ./pbm
 
 pub data Sample { board: Board, dpi: Dpi }
@@ -24,14 +24,18 @@ fn Dice.net(edit self) -> Net { Net(@rng.below(3)) }
 // Its sides may cross each other.
 fn Dice.polygon(edit self) -> List<Point> { List.filled_by(3 + @rng.below(4), _ => @point()) }
 
-// A board of three nets that's up to three words wide and three bands high. Half of these are on a
-// grid of half dots, where edges often pass through the centers of dots.
-pub fn generated(seed: u64) -> Sample {
+// A board of three nets, which by default is up to 140 dots each way. Half of these are on a grid
+// of half dots, where edges often pass through the centers of dots.
+pub fn generated(
+  seed: u64,
+  max_width: Int = 14_000,
+  heights: (Int, Int) = (200, 14_000),
+) -> Sample {
   var rng = random.new(seed)
   (dpi, step) = if rng.below(2) == 0 { (254, 50) } else { (255 + rng.below(50), 1) }
   var dice = Dice { rng, step }
-  dice.width = dice.length(200, 14_000)
-  dice.height = dice.length(200, 14_000)
+  dice.width = dice.length(200, max_width)
+  dice.height = dice.length(heights.0, heights.1)
   var board = Board {
     width: dice.width,
     height: dice.height,
@@ -70,6 +74,57 @@ pub fn generated(seed: u64) -> Sample {
   Sample { board, dpi }
 }
 
+fn changed(board: Board, size: fn(Length) -> Length, place: fn(Point) -> Point) -> Board {
+  Board {
+    width: size(board.width),
+    height: size(board.height),
+    clearance: size(board.clearance),
+    relief: Relief { gap: size(board.relief.gap), spoke: size(board.relief.spoke) },
+    nets: board.nets,
+    pads: board.pads.map(it => Pad {
+      ..it,
+      width: size(it.width),
+      height: size(it.height),
+      center: place(it.center),
+    }),
+    tracks: board.tracks.map(it => Track {
+      ..it,
+      width: size(it.width),
+      from: place(it.from),
+      to: place(it.to),
+    }),
+    fills: board.fills.map(it => Fill { net: it.net, corners: it.corners.map(place) }),
+    cleared: board.cleared.map(corners => corners.map(place)),
+  }
+}
+
+// Multiplies every length by `times / over`, and rounds it up.
+pub fn scaled(board: Board, times: Int, over: Int) -> Board {
+  changed(
+    board,
+    length => scaled_length(length, times, over),
+    point => Point {
+      x: scaled_length(point.x, times, over),
+      y: scaled_length(point.y, times, over),
+    },
+  )
+}
+
+fn scaled_length(length: Int, times: Int, over: Int) -> Length {
+  Length((length * times).ceil_div(over))
+}
+
+// The same artwork on a board of another size, with its top left corner at `corner`.
+pub fn moved(board: Board, corner: Point, width: Length, height: Length) -> Board {
+  artwork_there = changed(
+    board,
+    length => length,
+    point => Point { x: point.x + corner.x, y: point.y + corner.y },
+  )
+
+  Board { ..artwork_there, width, height }
+}
+
 // Rows of dots, where true is black.
 pub type Picture = List<List<Bool>>
 
@@ -82,7 +137,7 @@ pub fn decode(file: [u8]) -> Picture {
   row_bytes = width.ceil_div(8)
   expect body.size == row_bytes * height
   body.chunks(row_bytes).map(bytes => {
-    var dots = List.filled_by(row_bytes * 8, x => (bytes[x / 8] >> (7 - x % 8)) % 2 == 1)
+    var dots = List.filled_by(row_bytes * 8, x => is_black_in(bytes, x))
     padding = dots.split_off(width)
     expect not padding.has(true)
     dots
@@ -92,10 +147,37 @@ pub fn decode(file: [u8]) -> Picture {
 pub fn Sample.film(self) -> Film { Film.new(@board, Grid { dpi: @dpi }) }
 
 pub fn Sample.picture(self, is_mirrored: Bool = false) -> Picture {
+  picture_of(@film(), is_mirrored)
+}
+
+pub fn picture_of(it: Film, is_mirrored: Bool) -> Picture {
   var file = List<u8>()
-  pbm.write(@film(), is_mirrored, bytes => file.extend(bytes))
+  pbm.write(it, is_mirrored, bytes => file.extend(bytes))
   decode(file)
 }
+
+// Picks some dots out of the bytes as they're written, so the film can be of any size.
+pub fn picture_in(it: Film, window: Area, is_mirrored: Bool) -> Picture {
+  row_bytes = it.area.columns.size().ceil_div(8)
+  var picture = Picture(), top: Int? = none
+  pbm.write(it, is_mirrored, bytes => {
+    // The first piece is the header, and each of the others is whole rows.
+    from = replace(edit top, 0) else return
+    rows = Span { from, to: from + bytes.size / row_bytes }
+    top = rows.to
+    for y in max(from, window.rows.from)..min(rows.to, window.rows.to) {
+      row = bytes.chunk(y - from, row_bytes)
+      picture.push(
+        List.filled_by(window.columns.size(), x => is_black_in(row, window.columns.from + x))
+      )
+    }
+  })
+
+  expect top == it.area.rows.to
+  picture
+}
+
+fn is_black_in(row: [u8], x: Int) -> Bool { (row[x / 8] >> (7 - x % 8)) % 2 == 1 }
 
 pub fn drawn(picture: Picture) -> Text {
   picture.map(row => row.map(is_black => if is_black { "#" } else { "." }).join("")).join("\n")
