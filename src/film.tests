@@ -1,11 +1,13 @@
 import random
 import ./artwork
 import ./board { Length, Point, max_length }
+import ./grid
 import ./model
 import ./plain/film as plain_film
 import ./plain/marks as plain_marks
 import ./plain/pbm as plain_pbm
 import ./pbm
+import ./plotter { Plotter }
 import ./rules
 import ./samples { Picture, Sample, drawn }
 
@@ -89,6 +91,28 @@ fn expect_plain_answers(sample: Sample, is_mirrored: Bool) {
 test "a finer film is the plain version's" (seed: u64, is_mirrored: Bool) {
   sample = samples.generated(seed)
   expect_plain_answers(Sample { ..sample, dpi: sample.dpi * (1 + Int(seed % 6)) }, is_mirrored)
+}
+
+// The shapes are up to a meter long, so their arcs are too large for floats and their sides cross
+// at shallow angles. Such a film is too large to compare whole, so this takes bands from one strip.
+test "so are bands of a film whose shapes are huge" (seed: u64) {
+  var rng = random.new(seed)
+  dpi = 600 + rng.below(600)
+  sample = Sample { board: samples.scaled(samples.generated(seed).board, times: 71, over: 1), dpi }
+  (fast, plain) = (sample.film(), plain_film.Film.new(sample.board, Grid { dpi }))
+  expect fast.shorts == plain.shorts.map(short => Short { nets: short.nets, at: short.at })
+  expect fast.spokeless_pads() == plain.spokeless_pads()
+
+  plot = fast.plot(rng.below(fast.strips.count()))
+  var copper = Plotter.new(fast.area.columns.size(), is_mirrored: false)
+  plot.each_band(band => {
+    copper.draw(plot, band)
+    if rng.below(16) > 0 { return }
+    row_bytes = fast.area.columns.size().ceil_div(8)
+    from = band.from % grid.band_height * row_bytes
+    expected = plain.draw(band.from / grid.band_height).bytes()
+    expect copper.band() == expected[from..from + band.size() * row_bytes]
+  })
 }
 
 const blinker: [u8] = embed "../examples/blinker.board"

@@ -55,7 +55,7 @@ fn dots_where(board: Board, dpi: Int, is_black: fn(Int, Int) -> Bool) -> Dots {
 }
 
 // Whether a pad or a track of one of the chosen nets is within `distance`.
-fn is_near_drawn(
+pub fn is_near_drawn(
   place: Place,
   board: Board,
   dpi: Int,

@@ -1,6 +1,8 @@
 // Measures the rules about fills on a film's bytes, as the board's author would see them.
+import random
 import ./board { Net }
-import ./model
+import ./model { Place }
+import ./plotter { Plotter }
 import ./samples { Picture, Sample }
 
 // A net's dots on a film. `reached` is all that a walk from its pads gets to, without stepping on
@@ -57,12 +59,15 @@ fn expect_in_place(own: Copper, sample: Sample) {
       fill => fill.net == own.net and model.is_in_polygon(place, fill.corners, dpi)
     )
 
-    if not model.is_in_gap(place, board, dpi, own.net) { return }
-    expect board.pads.any(pad => {
-      center = model.place_of(pad.center, dpi)
-      off_axis = min((place.x - center.x).abs(), (place.y - center.y).abs())
-      pad.net == own.net and 2 * off_axis <= model.scaled(board.relief.spoke, dpi)
-    })
+    expect not model.is_in_gap(place, board, dpi, own.net) or is_on_spoke(place, sample, own.net)
+  })
+}
+
+fn is_on_spoke(place: Place, sample: Sample, net: Net) -> Bool {
+  sample.board.pads.any(pad => {
+    center = model.place_of(pad.center, sample.dpi)
+    off_axis = min((place.x - center.x).abs(), (place.y - center.y).abs())
+    pad.net == net and 2 * off_axis <= model.scaled(sample.board.relief.spoke, sample.dpi)
   })
 }
 
@@ -100,4 +105,45 @@ test "a fill keeps its clearance and its relief, and stays just where it leads t
 ) {
   sample = samples.generated(seed)
   expect_kept(sample.picture(), sample)
+}
+
+// A black dot that's next to a white one has a right to be black, and the white one has none.
+fn expect_edge(black: Place, white: Place, sample: Sample) {
+  (board, dpi) = (sample.board, sample.dpi)
+  expect not model.is_near_drawn(white, board, dpi, 0, _ => true)
+  if model.is_near_drawn(black, board, dpi, 0, _ => true) { return }
+
+  expect [Net(0), Net(1), Net(2)].first_where(net => model.is_room(black, board, dpi, net))
+      is some(net)
+    and (not model.is_in_gap(black, board, dpi, net) or is_on_spoke(black, sample, net))
+    and (model.is_in_gap(white, board, dpi, net) or not model.is_room(white, board, dpi, net))
+}
+
+// No slow version could make these films, so this asks the model about the ends of a few rows'
+// runs.
+test "on a film of up to a trillion dots, copper ends just where it should" (seed: u64) {
+  var rng = random.new(seed)
+  board = samples.scaled(samples.generated(seed).board, times: 71, over: 1)
+  sample = Sample { board, dpi: [9600, 25_399, 25_400][rng.below(3)] }
+  film = sample.film()
+  width = film.area.columns.size()
+  plot = film.plot(rng.below(film.strips.count()))
+  var copper = Plotter.new(width, is_mirrored: false)
+  plot.each_band(band => {
+    copper.draw(plot, band)
+    if rng.below(16) > 0 { return }
+    y = band.from + rng.below(band.size())
+    row = copper.band().chunk(y - band.from, width.ceil_div(8))
+    for at in 0..row.size {
+      if row[at] is 0 | 0xff and row.get(at + 1) == row[at] { continue }
+      for x in at * 8..min(at * 8 + 8, width - 1) {
+        (left, right) = (model.dot_center(x, y), model.dot_center(x + 1, y))
+        match (samples.is_black_in(row, x), samples.is_black_in(row, x + 1)) {
+          (true, false) => expect_edge(left, right, sample)
+          (false, true) => expect_edge(right, left, sample)
+          else => {}
+        }
+      }
+    }
+  })
 }

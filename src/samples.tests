@@ -177,7 +177,7 @@ pub fn picture_in(it: Film, window: Area, is_mirrored: Bool) -> Picture {
   picture
 }
 
-fn is_black_in(row: [u8], x: Int) -> Bool { (row[x / 8] >> (7 - x % 8)) % 2 == 1 }
+pub fn is_black_in(row: [u8], x: Int) -> Bool { (row[x / 8] >> (7 - x % 8)) % 2 == 1 }
 
 pub fn drawn(picture: Picture) -> Text {
   picture.map(row => row.map(is_black => if is_black { "#" } else { "." }).join("")).join("\n")
