@@ -39,6 +39,8 @@ pub fn Film.spokeless_pads(self) -> List<Pad> { @pour.stranded.map(pad => @layou
 
 // Pads and tracks share no dot with what's poured, so the outlines can just be drawn together.
 pub fn Film.plot(self, strip: Int) -> Plot {
+  claim result.rows == @strips.rows(strip)
+
   rows = @strips.rows(strip)
   var pen = Pen.new(rows)
   pen.trace(@drawn_in(rows))

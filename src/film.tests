@@ -105,7 +105,7 @@ test "so are bands of a film whose shapes are huge" (seed: u64) {
 
   plot = fast.plot(rng.below(fast.strips.count()))
   var copper = Plotter.new(fast.area.columns.size(), is_mirrored: false)
-  plot.each_band(band => {
+  samples.each_band(plot, band => {
     copper.draw(plot, band)
     if rng.below(16) > 0 { return }
     row_bytes = fast.area.columns.size().ceil_div(8)

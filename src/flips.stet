@@ -1,4 +1,6 @@
 // Flips stretches of bits in a few packed rows at once. The first bit of a byte is its highest.
+part proofs/flips
+
 import ./grid { Span }
 
 pub const part_height = 8
@@ -79,22 +81,6 @@ inline fn flip_word(edit bytes: [u8], at: Int, mask: u64) {
   prove every place in at * 8..at * 8 + 64 {
     is_set(bytes, place) == (is_set(old bytes, place) != is_set_in(mask, place - at * 8))
   }
-}
-
-proof fn word_has_bits(bytes: [u8], at: Int) {
-  require 0 <= at, at + 8 <= bytes.size
-  claim every place in at * 8..at * 8 + 64 {
-    is_set(bytes, place) == is_set_in(bytes.load_le64(at), place - at * 8)
-  } by {
-    byte_has_bits(bytes.load_le64(at), place / 8 - at, 7 - place % 8)
-  }
-
-  loaded_word_has_bytes(bytes, at)
-}
-
-proof fn byte_has_bits(word: u64, byte: Int, bit: Int) {
-  require 0 <= byte < 8, 0 <= bit < 8
-  claim has_bit(byte_of(word, byte), bit) == has_bit(word, byte * 8 + bit)
 }
 
 // A word of each row, as its first byte and the bits to flip in it.
@@ -178,11 +164,57 @@ pub inline fn Flip.take_words(edit self, last_word: LastWord, edit words: Words)
   left != 0
 }
 
+// A flip's first words are applied this many flips later, so that none waits for a square root.
+const delay = 4
+
+pub type Waiting = [Words; delay]
+
+pub const none_waiting: Waiting = [Words {}; delay]
+
+// What a bit will be once all that has been started is done.
+pub spec fn will_be_set(bytes: [u8], waiting: Waiting, unfinished: [Flip], place: Int) -> Bool {
+  opaque
+  (is_set(bytes, place) != changes(unfinished, place))
+    != ((waiting[0].has(place) != waiting[1].has(place))
+      != (waiting[2].has(place) != waiting[3].has(place)))
+}
+
+pub inline fn Flip.start(
+  self,
+  turn: Size,
+  last_word: LastWord,
+  edit waiting: Waiting,
+  edit unfinished: List<Flip>,
+  edit bytes: [u8],
+) {
+  proved require last_word == bytes.size - 8
+  claim every place in 0..bytes.size * 8 {
+    will_be_set(bytes, waiting, unfinished, place)
+      == (will_be_set(old bytes, old waiting, old unfinished, place) != @has(place))
+  }
+
+  var flip = self
+  waiting[turn % delay].apply(edit bytes)
+  if flip.take_words(last_word, edit waiting[turn % delay]) { unfinished.push(flip) }
+}
+
+pub inline fn finish_all(waiting: Waiting, edit unfinished: [Flip], edit bytes: [u8]) {
+  claim every place in 0..bytes.size * 8 {
+    is_set(bytes, place) == will_be_set(old bytes, waiting, old unfinished, place)
+  }
+
+  waiting[0].apply(edit bytes)
+  waiting[1].apply(edit bytes)
+  waiting[2].apply(edit bytes)
+  waiting[3].apply(edit bytes)
+  finish(edit unfinished, edit bytes)
+}
+
 // Most flips are done after this many more words. It's quicker to do the rest a row at a time.
 const word_rounds = 3
 
 // Flips all the bits that are left. Going round by round keeps the loops free of choices.
-pub inline fn finish(edit all: [Flip], edit bytes: [u8]) {
+inline fn finish(edit all: [Flip], edit bytes: [u8]) {
   claim every place in 0..bytes.size * 8 {
     is_set(bytes, place) == (is_set(old bytes, place) != changes(old all, place))
   }
@@ -258,23 +290,18 @@ const block_bytes = 32
 // Which row a place is in, and which of that row's bits it is.
 pub spec fn row_of(place: Int, row_bytes: Int) -> Int {
   opaque
+
+  claim if 0 <= place < row_bytes * 8 * part_height { 0 <= result < part_height }
+
   if row_bytes > 0 { place / (row_bytes * 8) } else { 0 }
 }
 
 pub spec fn bit_of(place: Int, row_bytes: Int) -> Int {
   opaque
-  if row_bytes > 0 { place % (row_bytes * 8) } else { 0 }
-}
 
-pub proof fn places_of_row(row: Int, row_bytes: Int) {
-  claim every place: Int {
-    if place >= 0 and row_bytes > 0 {
-      0 <= bit_of(place, row_bytes) < row_bytes * 8
-        and (row_of(place, row_bytes) == row) == (0 <= place - row * row_bytes * 8 < row_bytes * 8)
-        and (row_of(place, row_bytes) != row
-          or bit_of(place, row_bytes) == place - row * row_bytes * 8)
-    }
-  }
+  claim if place >= 0 { result >= 0 }
+
+  if row_bytes > 0 { place % (row_bytes * 8) } else { 0 }
 }
 
 // Flips the same bits in each of some rows.

@@ -20,6 +20,8 @@ pub table Ring | inner: Int | outer: Int {
 
 // The dots of all the rings of one color.
 pub fn plot(it: Film, strip: Int, ring: Ring) -> Plot {
+  claim result.rows == it.strips.rows(strip)
+
   // On a coarse film the ring grows, so that it stays whole.
   width = max(it.grid.fine(ring_width), 2 * dot)
   radius = max(it.grid.fine(ring_radius), 3 * width)

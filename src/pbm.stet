@@ -2,45 +2,70 @@
 import parallel
 import ./film { Film }
 import ./marks
-import ./plotter { Plotter }
+import ./grid { Span }
+import ./plotter { Plot, Plotter, band_height }
 
 // The outlines of this many strips are worked out together, on all cores.
 const strips_at_once = 8
 
 pub fn write<E>(it: Film, is_mirrored: Bool, add: fn([u8]) fails E) {
   add(header(it))
-  var copper = Plotter.new(it.area.columns.size(), is_mirrored)
+  width = it.area.columns.size()
+  var copper = Plotter.new(width, is_mirrored)
   for first in 0..it.strips.count() by strips_at_once {
+    invariant copper.is_for(width, is_mirrored)
+
     count = min(strips_at_once, it.strips.count() - first)
     for plot in parallel.filled_by(count, index => it.plot(first + index)) {
-      plot.each_band(band => {
-        copper.draw(plot, band)
-        add(copper.band())
-      })
+      invariant copper.is_for(width, is_mirrored)
+
+      for top in plot.rows.from..plot.rows.to by band_height {
+        invariant copper.is_for(width, is_mirrored) and copper.is_ready(plot, top)
+
+        copper.draw(plot, plot.band_at(top))
+        add_rows(copper.band(), plot, plot.band_at(top), width, is_mirrored, add)
+      }
     }
   }
+}
+
+// All of the film's dots go through here. A plot is made without knowing whether the film is
+// mirrored, so `plotter.mirror_is_exact` applies to every band that's written.
+inline fn add_rows<E>(
+  bytes: [u8],
+  plot: Plot,
+  rows: Span,
+  width: Size,
+  is_mirrored: Bool,
+  add: fn([u8]) fails E,
+) {
+  proved require plotter.has_rows(bytes, plot, rows, width, is_mirrored)
+
+  add(bytes)
 }
 
 // The same, with a ring around each short.
 pub fn write_marked<E>(it: Film, is_mirrored: Bool, add: fn([u8]) fails E) {
   add(header(it))
-  var plotters = List.filled(3, Plotter.new(it.area.columns.size(), is_mirrored))
-  var marked = List<u8>()
+  blank = Plotter.new(it.area.columns.size(), is_mirrored)
+  var copper = copy blank, white = copy blank, black = copy blank, marked = List<u8>()
   for strip in 0..it.strips.count() {
     plots = parallel.filled_by(3, layer => {
       if layer == 0 { it.plot(strip) } else { marks.plot(it, strip, marks.Ring.all[layer - 1]) }
     })
 
-    plots[0].each_band(band => {
-      for layer, edit each_plotter in plotters { each_plotter.draw(plots[layer], band) }
-      marks.draw(
-        plotters[0].band(),
-        white: plotters[1].band(),
-        black: plotters[2].band(),
-        marked: edit marked,
-      )
+    rows = plots[0].rows
+    for top in rows.from..rows.to by band_height {
+      invariant copper.is_ready(plots[0], top)
+      invariant white.is_ready(plots[1], top) and black.is_ready(plots[2], top)
+
+      band = plots[0].band_at(top)
+      copper.draw(plots[0], band)
+      white.draw(plots[1], band)
+      black.draw(plots[2], band)
+      marks.draw(copper.band(), white: white.band(), black: black.band(), marked: edit marked)
       add(marked)
-    })
+    }
   }
 }
 

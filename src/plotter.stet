@@ -3,11 +3,13 @@
 // There's only one band in memory, and it's never cleared within a strip. Each of its rows becomes
 // the row that's a band further down, by flipping the dots that the strokes pass over in between.
 // So most of the film's bytes are never touched, and the band stays in the cores' caches.
+part progress, proofs/plotter
+
 import parallel
 import cpu/simd512
-import ./flips { Flip, LastWord, Places, Words, part_height }
+import ./flips { Flip, LastWord, Places, bit_of, is_set, part_height, row_of, will_be_set }
 import ./grid { Span }
-import ./strokes { Level, Stroke, Strokes }
+import ./strokes { Level, Stroke, Strokes, column_near, on_large_arc, on_line, on_small_arc }
 
 // Each core has its own part of the band, whose rows it works on side by side. A taller band would
 // have wider flips, and a lower one would have the cores wait for each other more often.
@@ -19,24 +21,67 @@ const min_shared_row = 2048
 
 // The strokes of a strip, by the band that they start in and then roughly from left to right.
 pub type Plot { pub readonly rows: Span, strokes: Strokes }
+  claim are_by_band(@strokes.lines, @rows.from)
+  claim are_by_band(@strokes.small_arcs, @rows.from)
+  claim are_by_band(@strokes.large_arcs, @rows.from)
+  claim go_down(@strokes.levels, @rows.from)
 
+pub spec fn Plot.is_black(self, x: Int, y: Int) -> Bool {
+  opaque
+  @strokes.is_black(x, y)
+}
+
+// allow(slow-guard): the plotter goes through all the levels anyway.
 pub fn Plot.new(rows: Span, take all: Strokes) -> Plot {
-  put_in_order(edit all.lines, rows)
-  put_in_order(edit all.small_arcs, rows)
-  put_in_order(edit all.large_arcs, rows)
+  require every it in all.levels { rows.from <= it.row }
+  require every index in 1..all.levels.size { all.levels[index - 1].row <= all.levels[index].row }
+  claim result.rows == rows
+  claim every x: Int {
+    every y: Int { result.is_black(x, y) == (old all).is_black(x, y) }
+  }
+
+  put_in_order(edit all.lines, Row(rows.from))
+  put_in_order(edit all.small_arcs, Row(rows.from))
+  put_in_order(edit all.large_arcs, Row(rows.from))
   Plot { rows, strokes: all }
 }
 
-fn put_in_order<C>(edit all: [Stroke<C>], rows: Span) {
-  all.sort_by_int(
-    stroke => (stroke.from - rows.from) / band_height * (1 << 13) + (stroke.before >> 10)
-  )
+// A column beyond this would have its stroke sorted into another band.
+const max_sorted_column = (1 << 22) - 1
+
+// allow(slow-guard): sorting goes through the whole list anyway.
+fn put_in_order<C: Plain>(edit all: [Stroke<C>], top: Row) {
+  require every it in all {
+    top <= it.from <= it.to and -max_sorted_column <= it.before <= max_sorted_column
+  }
+
+  claim is_permutation(all, old all) and are_by_band(all, top)
+
+  all.sort_by_int(stroke => sort_key(stroke.from, stroke.before, top))
+  prove every it in all {
+    top <= it.from <= it.to and -max_sorted_column <= it.before <= max_sorted_column
+  }
+
+  prove every later in 0..all.size {
+    every earlier in 0..later {
+      (all[earlier].from - top) / band_height <= (all[later].from - top) / band_height
+    }
+  } by {
+    spec (a, b) = (all[earlier], all[later])
+    prove sort_key(a.from, a.before, top) <= sort_key(b.from, b.before, top)
+  }
 }
 
-pub inline fn Plot.each_band<E>(self, found: fn(Span) fails E) {
-  for from in @rows.from..@rows.to by band_height {
-    found(Span { from, to: min(from + band_height, @rows.to) })
-  }
+inline fn sort_key(row: i32, column: i32, top: Row) -> Int {
+  (Int(row) - top) / band_height * (1 << 13) + (column >> 10)
+}
+
+pub spec fn Plot.has_band(self, top: Int) -> Bool {
+  @rows.from <= top and (top - @rows.from) % band_height == 0
+}
+
+pub inline fn Plot.band_at(self, top: Int) -> Span {
+  Span { from: top, to: min(top + band_height, @rows.to) }
 }
 
 // A film is at most a million dots wide and high.
@@ -44,7 +89,7 @@ type Column = i32 where 0 <= it < 1 << 20
 type Row = i32 where 0 <= it < 1 << 20
 
 // Where a part's dots are among its bits.
-data Frame { width: Column, is_mirrored: Bool }
+data Frame { width: Column, is_mirrored: Bool } where width > 0
 
 inline fn Frame.row_bytes(self) -> i32 { (@width + 7) >> 3 }
 
@@ -55,8 +100,15 @@ inline fn Frame.bit(self, column: i32) -> Column {
 }
 
 pub type Plotter { frame: Frame, bytes: List<u8>, height: Size = 0, parts: List<Part> }
+  claim @parts.size == part_count and @bytes.size == @frame.row_bytes() * band_height
+
+pub spec fn Plotter.is_for(self, width: Int, is_mirrored: Bool) -> Bool {
+  @frame.width == width and @frame.is_mirrored == is_mirrored
+}
 
 pub fn Plotter.new(width: Size, is_mirrored: Bool) -> Plotter {
+  claim result.is_for(width, is_mirrored)
+
   frame = Frame { width: i32(width), is_mirrored }
   Plotter {
     frame,
@@ -65,38 +117,97 @@ pub fn Plotter.new(width: Size, is_mirrored: Bool) -> Plotter {
   }
 }
 
-// A plot's bands have to be drawn in order.
+// Whether the band that starts at `top` is the plot's first, or the one above it was drawn last.
+pub spec fn Plotter.is_ready(self, plot: Plot, top: Int) -> Bool {
+  plot.has_band(top)
+    and (top == plot.rows.from
+      or @parts.size == part_count and every k in 0..part_count {
+        @parts[k].is_ready(plot, top, k, @frame, @frame.part_of(@bytes, k))
+      })
+}
+
 pub fn Plotter.draw(edit self, plot: Plot, band: Span) {
-  (frame, size) = (@frame, Int(@frame.row_bytes()) * part_height)
-  edit parts = @parts[..]
-  edit bytes = @bytes[..]
-  if frame.row_bytes() < min_shared_row {
-    for k in 0..part_count {
-      parts[k].draw(plot, band.from, k, frame, edit bytes.chunk(k, size))
-    }
-  } else {
-    parallel.each_index(
-      part_count,
-      k => parts[k].draw(plot, band.from, k, frame, edit bytes.chunk(k, size)),
-    )
+  require band.size() <= band_height
+  proved require @is_ready(plot, band.from)
+  claim @frame == old @frame and @is_ready(plot, band.from + band_height)
+  claim has_rows(@band(), plot, band, @frame.width, @frame.is_mirrored)
+
+  draw_parts(edit @parts, edit @bytes, @frame, plot, band.from)
+  @height = band.size()
+  proof parts_make_band(@parts, @bytes, @frame, plot, band)
+}
+
+inline fn draw_parts(edit parts: [Part], edit bytes: [u8], frame: Frame, plot: Plot, top: Int) {
+  proved require parts.size == part_count and bytes.size == frame.row_bytes() * band_height
+  proved require plot.has_band(top)
+    and (top == plot.rows.from or every k in 0..part_count {
+      parts[k].is_ready(plot, top, k, frame, frame.part_of(bytes, k))
+    })
+
+  claim every k in 0..part_count {
+    parts[k].is_ready(plot, top + band_height, k, frame, frame.part_of(bytes, k))
   }
 
-  @height = band.size()
+  size = Int(frame.row_bytes()) * part_height
+  if frame.row_bytes() < min_shared_row {
+    for k in 0..part_count {
+      invariant every done in 0..k {
+        parts[done].is_ready(plot, top + band_height, done, frame, frame.part_of(bytes, done))
+      }
+
+      invariant every later in k..part_count {
+        identical(parts[later], (old parts)[later])
+          and frame.part_of(bytes, later) == frame.part_of(old bytes, later)
+      }
+
+      parts[k].draw(plot, top, k, frame, edit bytes.chunk(k, size))
+    }
+  } else {
+    parallel.each_index(part_count, k => {
+      invariant every done in 0..k {
+        parts[done].is_ready(plot, top + band_height, done, frame, frame.part_of(bytes, done))
+      }
+
+      invariant every later in k..part_count {
+        identical(parts[later], (old parts)[later])
+          and frame.part_of(bytes, later) == frame.part_of(old bytes, later)
+      }
+
+      parts[k].draw(plot, top, k, frame, edit bytes.chunk(k, size))
+    })
+  }
 }
 
 // The rows of the last band that was drawn, as a PBM file has them.
 pub fn Plotter.band(self) -> [u8] { @bytes[..@frame.row_bytes() * @height] }
 
-type Columns = [i32; part_height]
+// A dot of some rows of a PBM file.
+pub spec fn is_black_in(bytes: [u8], width: Int, x: Int, y: Int) -> Bool {
+  is_set(bytes, y * ((width + 7) / 8) * 8 + x)
+}
 
-// A stroke that has started, and where it was in the last band.
-data Active { places: Places = [0; part_height], stroke: u32 = 0, first_column: i32 = 0 }
+// Whether the bytes are these rows of the plot, and each is padded with white.
+pub spec fn has_rows(bytes: [u8], plot: Plot, rows: Span, width: Int, is_mirrored: Bool) -> Bool {
+  bytes.size == (width + 7) / 8 * max(rows.to - rows.from, 0)
+    and every y in 0..rows.to - rows.from {
+      every x in 0..(width + 7) / 8 * 8 {
+        is_black_in(bytes, width, x, y)
+          == (x < width
+            and plot.is_black(if is_mirrored { width - 1 - x } else { x }, rows.from + y))
+      }
+    }
+}
 
-// How far a part has got with one kind of stroke. The first `count` of `active` are in use. Keeping
-// them from left to right lets neighbors share their cache lines.
-type Progress { started: Size = 0, count: Size = 0, active: List<Active> = [] }
-
-inline fn Progress.restart(edit self) { (@started, @count) = (0, 0) }
+// SPEC.md's third rule, for any two bands that are drawn from the same plot.
+pub proof fn mirror_is_exact(plain: [u8], mirrored: [u8], plot: Plot, rows: Span, width: Int) {
+  require has_rows(plain, plot, rows, width, false), has_rows(mirrored, plot, rows, width, true)
+  claim mirrored.size == plain.size
+  claim every y in 0..rows.to - rows.from {
+    every x in 0..width {
+      is_black_in(mirrored, width, x, y) == is_black_in(plain, width, width - 1 - x, y)
+    }
+  }
+}
 
 type Part {
   lines: Progress = Progress {},
@@ -118,55 +229,105 @@ simd fn Part.draw(
   frame: Frame,
   edit bytes: [u8],
 ) {
+  proved require 0 <= index < part_count and bytes.size == frame.row_bytes() * part_height
+  proved require plot.has_band(band_top)
+  proved require band_top == plot.rows.from or @is_ready(plot, band_top, index, frame, bytes)
+  claim @is_ready(plot, band_top + band_height, index, frame, bytes)
+
   simd512.enable()
-  if band_top == plot.rows.from {
-    bytes.fill(0)
-    @lines.restart()
-    @small_arcs.restart()
-    @large_arcs.restart()
-    @levels_done = 0
-  }
+  if band_top == plot.rows.from { @restart(plot, index, frame, edit bytes) }
 
   pass = Pass { frame, top: i32(band_top + index * part_height), band_end: band_top + band_height }
   all = plot.strokes
-  @lines.draw(
-    all.lines,
-    pass,
-    edit @spare,
-    edit @unfinished,
-    edit bytes,
-    (stroke, row) => stroke.curve.position(row),
-  )
-  @small_arcs.draw(
-    all.small_arcs,
-    pass,
-    edit @spare,
-    edit @unfinished,
-    edit bytes,
-    (stroke, row) => stroke.curve.small_position(row),
-  )
-  @large_arcs.draw(
-    all.large_arcs,
-    pass,
-    edit @spare,
-    edit @unfinished,
-    edit bytes,
-    (stroke, row) => {
-      stroke.curve.large_position(row.clamp(F64(stroke.from), F64(stroke.to - 1)))
-    },
-  )
+  proof bands_are_in_order(all.lines, plot.rows.from, pass.band_end)
+  proof bands_are_in_order(all.small_arcs, plot.rows.from, pass.band_end)
+  proof bands_are_in_order(all.large_arcs, plot.rows.from, pass.band_end)
+  prove frame.shows(bytes, plot, pass.top - band_height)
+  spec before = bytes
+  @lines.draw(all.lines, pass, edit @spare, edit @unfinished, edit bytes, on_line)
+  @small_arcs.draw(all.small_arcs, pass, edit @spare, edit @unfinished, edit bytes, on_small_arc)
+  @large_arcs.draw(all.large_arcs, pass, edit @spare, edit @unfinished, edit bytes, on_large_arc)
+  draw_levels(all.levels, edit @levels_done, pass, edit bytes)
+  prove every place in 0..bytes.size * 8 {
+    is_set(bytes, place)
+      == (frame.has_dot(place) and plot.is_black(frame.x(place), frame.y(place, pass.top)))
+  } by {
+    moves_make_next_band(plot, frame.x(place), frame.y(place, pass.top))
+    prove is_set(before, place)
+      == (frame.has_dot(place)
+        and plot.is_black(frame.x(place), frame.y(place, pass.top) - band_height))
+  }
+}
 
-  while all.levels.get(@levels_done) is some(level) and level.row <= pass.top - band_height {
-    @levels_done += 1
+inline fn Part.restart(edit self, plot: Plot, index: Int, frame: Frame, edit bytes: [u8]) {
+  proved require 0 <= index < part_count and bytes.size == frame.row_bytes() * part_height
+  claim @is_ready(plot, plot.rows.from, index, frame, bytes)
+
+  bytes.fill(0)
+  @lines.restart()
+  @small_arcs.restart()
+  @large_arcs.restart()
+  @levels_done = 0
+  spec top = plot.rows.from + index * part_height - band_height
+  prove every place in 0..bytes.size * 8 {
+    not is_set(bytes, place) and not plot.is_black(frame.x(place), frame.y(place, top))
+  } by {
+    white_above(plot, frame.x(place), frame.y(place, top))
   }
 
-  for level in all.levels[@levels_done..] {
-    if level.row >= pass.top + part_height { break }
+  prove frame.shows(bytes, plot, top)
+}
+
+// The first `done` levels are too far up to matter any more.
+inline fn draw_levels(all: [Level], edit done: Size, pass: Pass, edit bytes: [u8]) {
+  proved require pass.fits(bytes) and done <= all.size
+  proved require every later in 0..all.size {
+    every earlier in 0..later { all[earlier].row <= all[later].row }
+  }
+
+  proved require every it in all[..done] { it.row <= pass.top - band_height }
+  claim done <= all.size and every it in all[..done] { it.row <= pass.top - band_height }
+  claim every place in 0..bytes.size * 8 {
+    (is_set(bytes, place) != is_set(old bytes, place))
+      == (pass.frame.has_dot(place)
+        and levels_move(all, pass.frame.x(place), pass.frame.y(place, pass.top)))
+  }
+
+  while all.get(done) is some(level) and level.row <= pass.top - band_height { done += 1 }
+
+  var next = done
+  prove every place in 0..bytes.size * 8 {
+    not levels_move(all[..next], pass.frame.x(place), pass.frame.y(place, pass.top))
+  }
+
+  while all.get(next) is some(level) and level.row < pass.top + part_height {
+    invariant next <= all.size
+    invariant every place in 0..bytes.size * 8 {
+      (is_set(bytes, place) != is_set(old bytes, place))
+        == (pass.frame.has_dot(place)
+          and levels_move(all[..next], pass.frame.x(place), pass.frame.y(place, pass.top)))
+    }
+
     draw_level(level, pass, edit bytes)
+    next += 1
+  }
+
+  prove every place in 0..bytes.size * 8 {
+    levels_move(all, pass.frame.x(place), pass.frame.y(place, pass.top))
+      == levels_move(all[..next], pass.frame.x(place), pass.frame.y(place, pass.top))
+  } by {
+    later_levels_stay(all, next, pass.frame.x(place), pass.frame.y(place, pass.top))
   }
 }
 
 inline fn draw_level(level: Level, pass: Pass, edit bytes: [u8]) {
+  proved require pass.fits(bytes)
+  claim every place in 0..bytes.size * 8 {
+    (is_set(bytes, place) != is_set(old bytes, place))
+      == (pass.frame.has_dot(place)
+        and level_moves(level, pass.frame.x(place), pass.frame.y(place, pass.top)))
+  }
+
   (a, b) = (pass.frame.bit(level.from), pass.frame.bit(level.to))
   rows = Span {
     from: max(level.row - pass.top, 0),
@@ -174,75 +335,4 @@ inline fn draw_level(level: Level, pass: Pass, edit bytes: [u8]) {
   }
 
   flips.flip_rows(edit bytes, pass.frame.row_bytes(), rows, min(a, b), max(a, b))
-}
-
-// A stroke's words are flipped this many strokes later, so that no flip waits for a square root.
-const delay = 4
-
-// Moves each stroke on by a band, with those that start in this one merged in.
-inline fn Progress.draw<C>(
-  edit self,
-  all: [Stroke<C>],
-  pass: Pass,
-  edit spare: List<Active>,
-  edit unfinished: List<Flip>,
-  edit bytes: [u8],
-  position: fn(Stroke<C>, F64) -> F64,
-) {
-  var last_new = @started
-  while all.get(last_new) is some(stroke) and stroke.from < pass.band_end { last_new += 1 }
-  total = @count + last_new - @started
-  spare.grow_to(total, Active {})
-  unfinished.clear()
-
-  var starts: Columns = [0; part_height], rows: Columns = [0; part_height]
-  for k in 0..part_height {
-    (starts[k], rows[k]) = (i32(k) * pass.frame.row_bytes() * 8, pass.top + i32(k))
-  }
-
-  var float_rows = [0.0; part_height]
-  for k in 0..part_height { float_rows[k] = F64(rows[k]) }
-  last_word = LastWord(bytes.size - 8)
-  old_ones = @active[..@count]
-  edit kept_ones = spare[..total]
-  var next_old = 0, next_new = @started, kept = 0
-  var new_column = if next_new < last_new { all[next_new].before } else { i32.max_value() }
-  var waiting = [Words {}; delay]
-  for turn in 0..total {
-    var entry = Active {}
-    if next_old < old_ones.size and old_ones[next_old].first_column <= new_column {
-      entry = copy old_ones[next_old]
-      next_old += 1
-    } else {
-      (entry.stroke, entry.first_column) = (u32(next_new), new_column)
-      for k in 0..part_height { entry.places[k] = starts[k] + pass.frame.bit(new_column) }
-      next_new += 1
-      new_column = if next_new < last_new { all[next_new].before } else { i32.max_value() }
-    }
-
-    // What's off the film only has to stay off it. In a row that the curve doesn't reach, its
-    // position means nothing, and isn't used.
-    stroke = all[entry.stroke]
-    var on_curve: Columns = [0; part_height], places: Places = [0; part_height]
-    for k in 0..part_height {
-      on_curve[k] = i32(position(stroke, float_rows[k]).to_int_clamped(0, 1 << 20))
-    }
-
-    for k in 0..part_height {
-      started = if rows[k] < stroke.to { on_curve[k] } else { stroke.after }
-      column = if rows[k] < stroke.from { stroke.before } else { started }
-      places[k] = starts[k] + pass.frame.bit(column)
-    }
-
-    kept_ones[kept] = Active { ..entry, places }
-    kept += Int(stroke.to > pass.top)
-    var flip = Flip.between(entry.places, places)
-    waiting[turn % delay].apply(edit bytes)
-    if flip.take_words(last_word, edit waiting[turn % delay]) { unfinished.push(flip) }
-  }
-
-  for words in waiting { words.apply(edit bytes) }
-  flips.finish(edit unfinished, edit bytes)
-  (@started, @count) = (last_new, kept)
-  swap(edit @active, edit spare)
 }

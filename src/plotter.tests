@@ -3,6 +3,7 @@ import ./board { Net, Pad, PadShape, Point, Track }
 import ./grid { Area, Grid }
 import ./plain/canvas { Canvas }
 import ./plain/figure { Figure }
+import ./samples
 import ./scene { Scene, area_weight }
 import ./shape { Shape }
 import ./strokes { Pen }
@@ -47,7 +48,7 @@ test "shapes are drawn as the plain version stamps them" (seed: u64, is_mirrored
     pen.trace(shapes)
     plot = Plot.new(rows, pen.finish())
     var bytes = List<u8>()
-    plot.each_band(band => {
+    samples.each_band(plot, band => {
       plotter.draw(plot, band)
       bytes.extend(plotter.band())
     })

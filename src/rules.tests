@@ -129,7 +129,7 @@ test "on a film of up to a trillion dots, copper ends just where it should" (see
   width = film.area.columns.size()
   plot = film.plot(rng.below(film.strips.count()))
   var copper = Plotter.new(width, is_mirrored: false)
-  plot.each_band(band => {
+  samples.each_band(plot, band => {
     copper.draw(plot, band)
     if rng.below(16) > 0 { return }
     y = band.from + rng.below(band.size())

@@ -5,6 +5,7 @@ import ./board { Board, Fill, Length, Net, Pad, PadShape, Point, Relief, Track }
 import ./film { Film }
 import ./grid { Area, Dpi, Grid, Span }
 import ./pbm
+import ./plotter { Plot, band_height }
 
 pub data Sample { board: Board, dpi: Dpi }
 
@@ -175,6 +176,10 @@ pub fn picture_in(it: Film, window: Area, is_mirrored: Bool) -> Picture {
 
   expect top == it.area.rows.to
   picture
+}
+
+pub fn each_band(plot: Plot, found: fn(Span)) {
+  for top in plot.rows.from..plot.rows.to by band_height { found(plot.band_at(top)) }
 }
 
 pub fn is_black_in(row: [u8], x: Int) -> Bool { (row[x / 8] >> (7 - x % 8)) % 2 == 1 }

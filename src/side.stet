@@ -48,17 +48,33 @@ pub inline fn Arc.small_position(self, row: F64) -> F64 {
   (@x + (@radius * @radius - rise * rise).sqrt().floor() * @sign()) * dots_per_fine
 }
 
+// No margin on the largest board comes near this.
+const max_radius = F64(1 << 38)
+
+// Like a small arc's, it's NaN in a row that the arc doesn't reach.
 pub fn Arc.large_position(self, row: F64) -> F64 {
+  claim never panics
+  claim terminates
+
   rise = row * F64(dot) - @y
+  if not rise.abs() <= @radius.abs() <= max_radius { return F64.nan() }
   reach = root_near(
     ((@radius - rise) * (@radius + rise)).sqrt(),
-    () => square(whole(@radius)) - square(whole(rise)),
+    () => squares_apart(whole(@radius.abs()), whole(rise.abs())),
   )
 
   (@x + F64(reach) * @sign()) * dots_per_fine
 }
 
-fn whole(fine: F64) -> Int { fine.to_int() else panic("fine units are whole numbers") }
+inline fn whole(fine: F64) -> Int { fine.to_int_clamped(0, 1 << 38) }
+
+fn squares_apart(radius: Int, rise: Int) -> i128 {
+  require 0 <= rise <= radius <= 1 << 38
+  claim never panics
+  claim result == radius * radius - rise * rise and 0 <= result < 1 << 120
+
+  square(radius) - square(rise)
+}
 
 pub type Curve = line(Line) | arc(Arc)
 

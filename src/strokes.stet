@@ -22,6 +22,42 @@ pub data Strokes {
   levels: List<Level> = [],  // From top to bottom.
 }
 
+// How each kind of stroke finds its position. In a row that its curve doesn't reach, that means
+// nothing.
+pub inline fn on_line(it: Stroke<Line>, row: F64) -> F64 { it.curve.position(row) }
+
+pub inline fn on_small_arc(it: Stroke<Arc>, row: F64) -> F64 { it.curve.small_position(row) }
+
+pub inline fn on_large_arc(it: Stroke<Arc>, row: F64) -> F64 { it.curve.large_position(row) }
+
+// What's off the film only has to stay off it.
+pub inline fn column_near(position: F64) -> i32 { i32(position.to_int_clamped(0, 1 << 20)) }
+
+pub spec fn Stroke.column<C: Plain>(self, position: fn(Stroke<C>, F64) -> F64, y: Int) -> Int {
+  if y < @from { return @before }
+  if y < @to { column_near(position(self, F64(y))) } else { @after }
+}
+
+// Whether an odd number of the strokes have passed over a dot by the time that they reach its row.
+pub spec fn flip_dot<C: Plain>(
+  all: [Stroke<C>],
+  position: fn(Stroke<C>, F64) -> F64,
+  x: Int,
+  y: Int,
+) -> Bool {
+  all.count(it => (it.before <= x) != (it.column(position, y) <= x)) % 2 == 1
+}
+
+pub spec fn levels_flip_dot(all: [Level], x: Int, y: Int) -> Bool {
+  all.count(it => it.row <= y and (it.from <= x) != (it.to <= x)) % 2 == 1
+}
+
+// This is what strokes mean: a dot is black if it's been flipped an odd number of times.
+pub spec fn Strokes.is_black(self, x: Int, y: Int) -> Bool {
+  (flip_dot(@lines, on_line, x, y) != levels_flip_dot(@levels, x, y))
+    != (flip_dot(@small_arcs, on_small_arc, x, y) != flip_dot(@large_arcs, on_large_arc, x, y))
+}
+
 // What a stretch of the outline follows at one of its ends.
 type Kind = upright | line | small_arc | large_arc
 
