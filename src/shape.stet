@@ -1,9 +1,13 @@
 // Pads, tracks and the edges of polygons, and the sides that they have on the film. A shape covers
 // a dot if the dot's center is in it or on its edge. Everything is in fine units, and is exact.
+part proofs/shape
+
 import ./board { Pad, Point, Track }
+import ./distance { is_near_line, is_near_pad, is_near_track, is_within, outside }
 import ./grid { Area, Grid, Span, center_of, dot, first_from }
-import ./roots { root_near, square }
-import ./side { Arc, Line, Side }
+import ./roots { root_near, root_of, square }
+import ./side { Arc, Line, Side, lies_in, whole_floats_are_exact }
+import ./proofs/slant { Slant }
 
 // `sign` points away from the shape. Adding `offset` to a place on a side gives the side's
 // position, so that a dot whose center is exactly there belongs to the shape.
@@ -131,11 +135,10 @@ pub fn Shape.side(self, hand: Hand) -> Side {
 
 fn Shape.slanted_side(self, hand: Hand) -> Side {
   squared_length = @dx * @dx + @dy * @dy
-  length = F64(squared_length).sqrt()
-  across = root_near(F64(@radius) * length, () => square(@radius) * squared_length)
+  across = across_of(@radius, squared_length)
 
   // The straight part ends this far above or below the center of each end.
-  drop = root_near(F64(@radius * @dx.abs()) / length, () => square(@radius * @dx) / squared_length)
+  drop = drop_of(@radius * @dx.abs(), squared_length)
 
   straight = if hand.sign * @dx < 0 {
     Span.between(@top + drop + 1, @bottom + drop)
@@ -153,6 +156,17 @@ fn Shape.slanted_side(self, hand: Hand) -> Side {
     line: @line(hand, across),
     tail: @arc(@bottom_x, @bottom, hand),
   }
+}
+
+inline fn across_of(radius: Int, squared_length: Int) -> Int {
+  root_near(F64(radius) * F64(squared_length).sqrt(), () => square(radius) * squared_length)
+}
+
+inline fn drop_of(radius_times_dx: Int, squared_length: Int) -> Int {
+  root_near(
+    F64(radius_times_dx) / F64(squared_length).sqrt(),
+    () => square(radius_times_dx) / squared_length,
+  )
 }
 
 inline fn Shape.arc(self, x: Int, y: Int, hand: Hand) -> Arc {

@@ -2,15 +2,31 @@
 //
 // A side's *column* in a row is the first whose dot is past it, so a shape has the dots from its
 // left side's column up to its right side's. A side's *position* is a float whose whole part is
-// that column. A position is never within 4e-7 of a whole number, and rounding moves it by less
-// than 1e-8, so the columns are exact.
+// that column, and `lies_in` it with room to spare.
+part proofs/side
+
 import ./grid { Span, dot, no_span }
-import ./roots { root_near, square }
+import ./roots { is_root, root_near, root_of }
 
 pub const dots_per_fine = 1.0 / F64(dot)
 
 // No side comes near this, since a film is at most a million dots wide and a margin is no wider.
 pub const far_column = 1 << 30
+
+// Whether a position is in a column, and further from its ends than rounding could matter.
+pub spec fn lies_in(position: F64, column: Int) -> Bool {
+  opaque
+  -(1 << 23) <= column <= 1 << 23 and F64(column) + 4e-7 < position < F64(column + 1) - 4e-7
+}
+
+// The prover allows every product and root some rounding, so the proofs about arcs take these facts
+// about IEEE floats as given. A test checks them.
+pub spec fn whole_floats_are_exact() -> Bool {
+  opaque
+  (every n in -(1 << 26)..1 << 26 {
+    F64(n) * F64(n) == F64(n * n) and F64(n) * F64(dot) == F64(n * dot)
+  }) and every n in 0..1 << 52 { F64(n).sqrt().floor() == F64(n.isqrt()) }
+}
 
 pub inline fn column_of(position: F64) -> i32 {
   i32(position.floor().to_int(-far_column, far_column) else panic("a side stays near the film"))
@@ -58,12 +74,14 @@ pub fn Arc.large_position(self, row: F64) -> F64 {
 
   rise = row * F64(dot) - @y
   if not rise.abs() <= @radius.abs() <= max_radius { return F64.nan() }
-  reach = root_near(
-    ((@radius - rise) * (@radius + rise)).sqrt(),
-    () => squares_apart(whole(@radius.abs()), whole(rise.abs())),
-  )
+  (@x + F64(large_reach(@radius.abs(), rise)) * @sign()) * dots_per_fine
+}
 
-  (@x + F64(reach) * @sign()) * dots_per_fine
+inline fn large_reach(radius: F64, rise: F64) -> Int {
+  root_near(
+    ((radius - rise) * (radius + rise)).sqrt(),
+    () => squares_apart(whole(radius.abs()), whole(rise.abs())),
+  )
 }
 
 inline fn whole(fine: F64) -> Int { fine.to_int_clamped(0, 1 << 38) }
@@ -73,7 +91,7 @@ fn squares_apart(radius: Int, rise: Int) -> i128 {
   claim never panics
   claim result == radius * radius - rise * rise and 0 <= result < 1 << 120
 
-  square(radius) - square(rise)
+  roots.square(radius) - roots.square(rise)
 }
 
 pub type Curve = line(Line) | arc(Arc)
