@@ -1,5 +1,7 @@
 // What it means for a place to be near a pad or a track, in exact numbers. This is README.md's
 // definition, for claims to use, and none of it is built. Places are in fine units.
+part proofs/distance
+
 import ./board { Pad, Point, Track }
 import ./roots { root_of }
 
@@ -45,64 +47,4 @@ pub spec fn is_near_pad(x: Int, y: Int, pad: Pad, dpi: Int, reach: Int) -> Bool 
     radius + reach,
     1,
   )
-}
-
-// A circle's half chord at some height is the last whole x that it has there.
-pub proof fn chord_has(radius: Int, y: Int, x: Int) {
-  require y.abs() <= radius <= 1 << 38
-  claim (x <= root_of(radius * radius - y * y)) == (x <= 0 or x * x + y * y <= radius * radius)
-
-  prove 0 <= y * y <= radius * radius <= 1 << 76
-
-  roots.root_compares(root_of(radius * radius - y * y), radius * radius - y * y, x)
-}
-
-pub proof fn line_is_reversible(x: Int, y: Int, from: Point, to: Point, dpi: Int, reach: Int) {
-  require dpi > 0
-  claim is_near_line(x, y, from, to, dpi, reach) == is_near_line(x, y, to, from, dpi, reach)
-
-  spec (dx, dy) = (to.x - from.x, to.y - from.y)
-  prove x - to.x * 2 * dpi == x - from.x * 2 * dpi - 2 * dpi * dx
-  prove y - to.y * 2 * dpi == y - from.y * 2 * dpi - 2 * dpi * dy
-  core_is_reversible(x - from.x * 2 * dpi, y - from.y * 2 * dpi, dx, dy, 2 * dpi, reach)
-}
-
-proof fn core_is_reversible(x: Int, y: Int, dx: Int, dy: Int, count: Int, reach: Int) {
-  require count > 0
-  claim is_near_core(x, y, dx, dy, count, reach)
-    == is_near_core(x - count * dx, y - count * dy, -dx, -dy, count, reach)
-
-  spec length = count * (dx * dx + dy * dy)
-  prove length >= 0
-  prove (x - count * dx) * -dx + (y - count * dy) * -dy == length - (x * dx + y * dy)
-  prove (x - count * dx) * -dy - (y - count * dy) * -dx == -(x * dy - y * dx)
-  prove outside(length - (x * dx + y * dy), 0, length) == outside(x * dx + y * dy, 0, length)
-}
-
-// A level or upright line is a flat rectangle.
-pub proof fn core_is_box(x: Int, y: Int, dx: Int, dy: Int, count: Int, reach: Int) {
-  require count > 0, dx == 0 and dy >= 0 or dy == 0 and dx >= 0
-  claim is_near_core(x, y, dx, dy, count, reach)
-    == is_within(outside(x, 0, count * dx), outside(y, 0, count * dy), reach, 1)
-
-  if dx > 0 {
-    is_scaled(x, y, dx, count, reach)
-  } else if dy > 0 {
-    is_scaled(y, -x, dy, count, reach)
-  }
-}
-
-proof fn is_scaled(along: Int, across: Int, step: Int, count: Int, reach: Int) {
-  require count > 0, step > 0
-  claim is_within(
-    outside(along * step, 0, count * (step * step)),
-    across * step,
-    reach,
-    step * step,
-  ) == is_within(outside(along, 0, count * step), across, reach, 1)
-
-  spec past = outside(along, 0, count * step)
-  prove outside(along * step, 0, count * (step * step)) == past * step
-  prove (past * step) * (past * step) + (across * step) * (across * step)
-    == (past * past + across * across) * (step * step)
 }

@@ -7,10 +7,17 @@ import ./source { Source }
 
 // Edge `n` goes from corner `n` to the next, so each polygon ends with its first corner again.
 // `starts` has where each polygon begins, and then where the last one ends.
-pub type Edges { grid: Grid, margin: Size, corners: List<Point> = [], starts: List<u32> = [0] }
+pub type Edges {
+  grid: Grid,
+  pub readonly margin: Size,
+  corners: List<Point> = [],
+  starts: List<u32> = [0],
+}
 
 // `margin` is how far a fill stays from a later one of another net, in fine units.
 pub fn Edges.new(it: Board, grid: Grid, margin: Size) -> Edges {
+  claim result.margin == margin
+
   var edges = Edges { grid, margin }
   for fill in it.fills { edges.add(fill.corners) }
   for corners in it.cleared { edges.add(corners) }

@@ -1,8 +1,10 @@
 // A board's shapes on the film, with ways to look them up by place and by net.
 import ./area_index { AreaIndex }
 import ./board { Board, Net }
-import ./grid { Area, Grid, dot }
-import ./shape { Shape }
+import ./grid { Area, Dot, Grid, dot }
+import ./distance
+import ./shape { Shape, center }
+import ./side { whole_floats_are_exact }
 import ./edges { Edges }
 
 // A dot's diagonal in fine units, rounded up. A dot is placed by its center, but its copper reaches
@@ -23,6 +25,8 @@ pub type Layout {
   by_net: List<Item>,
   net_starts: List<u32>,  // Where each net begins in `by_net`, and then where the last one ends.
 }
+  claim @margin == @board.clearance * 2 * @grid.dpi + dot_diagonal and @edges.margin == @margin
+  claim @gap == @board.relief.gap * 2 * @grid.dpi
 
 pub fn Layout.new(board: Board, grid: Grid) -> Layout {
   film = grid.film_for(board)
@@ -72,6 +76,40 @@ pub fn Layout.items_of(self, net: Net) -> [Item] {
 // Adds the items that may have a dot in the window.
 pub fn Layout.find(self, window: Area, edit found: List<Item>) {
   @by_place.find(window, edit found)
+}
+
+// A dot that's outside the margin around a pad or a track has more than the board's clearance
+// between its edge and that of each of their dots. That fills stay outside margins is only tested.
+pub proof fn Layout.margin_is_enough(self, item: Item, fill: Dot, copper: Dot) {
+  require whole_floats_are_exact(), item < @board.pads.size + @board.tracks.size
+  require @shape(item).covers(copper.x, copper.y), not @shape(item, @margin).covers(fill.x, fill.y)
+  claim squared(between_edges((fill.x - copper.x).abs() * dot))
+      + squared(between_edges((fill.y - copper.y).abs() * dot))
+    > squared(@board.clearance * 2 * @grid.dpi)
+
+  spec (x, y, dpi) = (center(copper.x), center(copper.y), @grid.dpi)
+  spec (dx, dy) = (center(fill.x) - x, center(fill.y) - y)
+  prove 0 <= @board.clearance * 2 * dpi <= 50_800_000_000
+  if item < @board.pads.size {
+    spec pad = @board.pads[item]
+    shape.pad_is_exact(pad, @grid, 0, copper.x, copper.y)
+    shape.pad_is_exact(pad, @grid, @margin, fill.x, fill.y)
+    if distance.is_within(dx, dy, @margin, 1) {
+      distance.step_from_pad(x, y, dx, dy, pad, dpi, @margin)
+    }
+  } else {
+    spec track = @board.tracks[item - @board.pads.size]
+    shape.track_is_exact(track, @grid, 0, copper.x, copper.y)
+    shape.track_is_exact(track, @grid, @margin, fill.x, fill.y)
+    if distance.is_within(dx, dy, @margin, 1) {
+      distance.step_from_track(x, y, dx, dy, track, dpi, @margin)
+    }
+  }
+
+  prove not distance.is_within(dx, dy, @margin, 1)
+  prove dx.abs() == (fill.x - copper.x).abs() * dot and dy.abs() == (fill.y - copper.y).abs() * dot
+  prove squared(dx.abs()) == dx * dx and squared(dy.abs()) == dy * dy
+  margin_keeps_clearance(@board.clearance * 2 * dpi, dx.abs(), dy.abs())
 }
 
 // Two dots whose centers are further apart than the margin leave more than the clearance between
