@@ -239,6 +239,20 @@ test "a coarse film is refused or is the model's" {
   expect drawn(Sample { board, dpi }.picture()) == drawn(model.film(board, dpi))
 }
 
+// In its last row, the track's left side has a greater position than its right side.
+test "a track that only touches its last row is the model's" {
+  text = """
+    board 0.3 0.2
+    clearance 0.01
+    relief 0.01 0.01
+    pad A circle 0.02 0.03,0.03
+    track {each("A", "B")} 0.031 0.163,0.133 0.133,0.134
+    {each("", "fill A 0,0 0.3,0 0.3,0.2 0,0.2")}
+    """
+  sample = Sample { board: artwork.parse(text, 6), dpi: 9600 }
+  expect_model_film(sample.picture(), sample, is_mirrored: false)
+}
+
 // The boards' fills abut, and some pieces only reach a pad through the next board.
 test "a panel is the plain version's, with its nets shared or named apart" {
   is_shared = each(true, false)

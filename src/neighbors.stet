@@ -53,10 +53,9 @@ pub fn first_breach(left: Side, right: Side, spacing: Spacing, row: Int) -> Int?
 }
 
 // The same for the two sides of one shape that's at least two dots across. It can only be too thin
-// in its first and last rows.
+// in its first and last rows. Even the order can change there, since a line that's nearly level has
+// its position in the middle of its column.
 pub inline fn first_breach_within(left: Side, right: Side, spacing: Spacing, row: Int) -> Int? {
-  if spacing is :in_order { return none }
-
   last = left.rows.to - 1
   if row == left.rows.from and row < last and not holds(left, right, spacing, row + 1) {
     return row + 1

@@ -71,3 +71,17 @@ test "nor is one between a shape's own sides" (seed: u64) {
     }
   }
 }
+
+test "a nearly level track's sides can change places in its last row" {
+  track = Track {
+    net: Net(0),
+    width: 31,
+    from: Point { x: 163, y: 133 },
+    to: Point { x: 133, y: 134 },
+  }
+
+  chosen = Shape.of_track(track, Grid { dpi: 9600 })
+  (left, right, last) = (chosen.side(:left), chosen.side(:right), chosen.area().rows.to - 1)
+  expect left.position(last) > right.position(last) and left.column(last) == right.column(last)
+  expect first_breach_within(left, right, :in_order, left.rows.from) == last
+}
