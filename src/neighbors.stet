@@ -3,7 +3,7 @@
 //
 // Geometry only says which rows are sure to be safe, with room to spare. The others are tested
 // exactly, one at a time.
-import ./side { Arc, Curve, Line, Side, column_of, dots_per_fine }
+import ./side { Arc, Curve, Line, Side, column_of, dots_per_fine, lies_in }
 
 // What has to hold between a side and the next one to its right. `distance` is how many dots apart
 // two curves have to be for that to be sure.
@@ -18,6 +18,17 @@ pub table Spacing | distance: F64 {
 
 // Positions this near each other have the same column.
 const tie = 1e-7
+
+pub proof fn a_tie_keeps_columns_in_order(
+  left: F64,
+  left_column: Int,
+  right: F64,
+  right_column: Int,
+) {
+  require lies_in(left, left_column), lies_in(right, right_column)
+  claim if left <= right + tie { left_column <= right_column }
+  claim if left_column < right_column { left <= right + tie }
+}
 
 // More than an arc's positions can differ from its circle, which is by one fine unit.
 const arc_error = 0.0001

@@ -1,6 +1,6 @@
 import random
 import ./board { Length, Net, Pad, PadShape, Point, Track }
-import ./grid { Grid }
+import ./grid { Grid, Span }
 import ./shape { Hand, Shape }
 
 // The shapes come from few enough places and sizes that they often touch or share an end. Some are
@@ -84,4 +84,47 @@ test "a nearly level track's sides can change places in its last row" {
   (left, right, last) = (chosen.side(:left), chosen.side(:right), chosen.area().rows.to - 1)
   expect left.position(last) > right.position(last) and left.column(last) == right.column(last)
   expect first_breach_within(left, right, :in_order, left.rows.from) == last
+}
+
+// Two shapes of up to a meter that differ by a few micrometers, so that their sides stay within a
+// few dots of each other for thousands of rows, and cross at the shallowest angles.
+fn near_twins(edit rng: random.Rng) -> List<Side> {
+  grid = Grid { dpi: [1200, 25_399, 25_400][rng.below(3)] }
+  numbers = List.filled_by(5, _ => 50 + rng.below([3000, 999_900][rng.below(2)]))
+  hand = Hand.all[rng.below(2)]
+  List.filled_by(2, _ => {
+    [x, y, to_x, to_y, width] =
+      numbers.map(number => Length(number + rng.below(3))) else panic("five")
+    track = Track { net: Net(0), width, from: Point { x, y }, to: Point { x: to_x, y: to_y } }
+    Shape.of_track(track, grid, margin: [0, 1, 5, 71_843][rng.below(4)]).side(hand)
+  })
+}
+
+// There are too many rows to try, so this tries the last few that are passed over, and some others.
+test "nor is one between sides that nearly coincide" (seed: u64) {
+  var rng = random.new(seed)
+  [left, right] = near_twins(edit rng) else panic("two")
+  both = left.rows.within(right.rows)
+  for spacing in Spacing.all {
+    for _ in 0..8 {
+      from = both.from + rng.below(both.size())
+      rows = Span { from, to: min(from + 20_000, both.to) }
+      breach = first_breach(Side { ..left, rows }, Side { ..right, rows }, spacing, from)
+      if breach is some(row) { expect not holds(left, right, spacing, row) }
+      end = breach else rows.to
+      for row in max(end - 30, from + 1)..end { expect holds(left, right, spacing, row) }
+      for row in from + 1..end by (end - from) / 50 + 1 { expect holds(left, right, spacing, row) }
+    }
+  }
+}
+
+// An arc's position can be a fine unit from its circle, so a place that near the limit is at it.
+test "a circle's limit allows for the arc's rounding" {
+  (circle, distance) =
+    (Circle { x: 0.0, y: 0.0, radius: each(10.0, 1e6) }, each(Spacing.all).distance)
+  for outward in [-1.0, 1.0] {
+    limit = circle.radius + outward * distance
+    expect circle.limit(limit + outward * dots_per_fine, 0.0, distance) is none
+    expect circle.limit(limit + outward * 0.01, 0.0, distance) == limit
+  }
 }
