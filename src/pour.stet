@@ -1,7 +1,7 @@
 // Works out the copper that fills and spokes add to a board, as its outline.
-import graph { UnionFind }
 import parallel
 import ./board { Net }
+import ./islands { Draft }
 import ./grid { Area, Span, dots_in, no_area, no_span }
 import ./layout { Item, Layout }
 import ./scene { Depth, Scene, area_weight, obstacle_weight }
@@ -10,7 +10,6 @@ import ./side { Side }
 import ./source { Border, Role, Source }
 import ./spokes { Fitter, Spokes }
 import ./strips { Strips }
-import ./sweep { PieceRun }
 import ./zones { Zones }
 
 // What one net adds in one strip. It shares no dot with a pad, a track or another patch.
@@ -51,7 +50,7 @@ fn Plan.outline_of(self, filled: Filled) -> List<List<Border>> {
     Draft.new(@scene_of(filled, @strips.rows(filled.strips.from + offset)))
   })
 
-  keep_connected(edit drafts)
+  islands.keep_connected(edit drafts)
   var outline = List<List<Border>>()
   for draft in take drafts { outline.push(take draft.kept) }
   outline
@@ -162,69 +161,4 @@ fn without_repeats(take numbers: List<u32>) -> List<u32> {
   numbers.sort_by_int(number => number)
   numbers.dedup()
   numbers
-}
-
-// A patch whose pieces haven't been joined to those of the strips above and below it. `in_doubt` is
-// the borders of pieces that have no pad in this strip, but reach its top or bottom.
-data Draft {
-  kept: List<Border>,
-  in_doubt: List<(Border, u32)>,
-  has_pad: List<Bool>,
-  first_row: List<PieceRun>,
-  last_row: List<PieceRun>,
-}
-
-fn Draft.new(it: Scene<Source>) -> Draft {
-  traced = sweep.pieces_of(it)
-  var may_stay = copy traced.has_pad
-  for run in traced.first_row { may_stay[run.piece] = true }
-  for run in traced.last_row { may_stay[run.piece] = true }
-
-  var kept = List<Border>(), in_doubt = List<(Border, u32)>()
-  kept.reserve_exact(traced.stretches.count(stretch => may_stay[stretch.piece]))
-  for stretch in traced.stretches {
-    border = Border.new(it.tag(stretch.boundary), stretch.rows(), it.rows.from)
-    if traced.has_pad[stretch.piece] {
-      kept.push(border)
-    } else if may_stay[stretch.piece] {
-      in_doubt.push((border, stretch.piece))
-    }
-  }
-
-  Draft {
-    kept,
-    in_doubt,
-    has_pad: take traced.has_pad,
-    first_row: take traced.first_row,
-    last_row: take traced.last_row,
-  }
-}
-
-// Joins up one net's strips, and keeps each piece that leads to a pad.
-fn keep_connected(edit drafts: [Draft]) {
-  // All the pads are one set, whose root is 0 since that's its smallest number.
-  var sets = UnionFind.new(), firsts: List<Int> = [1]
-  for index, draft in drafts {
-    first = firsts[index]
-    firsts.push(first + draft.has_pad.size)
-    for piece, has_pad in draft.has_pad {
-      if has_pad { _ = sets.union(0, first + piece) }
-    }
-
-    if index == 0 { continue }
-    var above = drafts[index - 1].last_row[..], below = draft.first_row[..]
-    while above.first() is some(a) and below.first() is some(b) {
-      if a.from < b.to and b.from < a.to {
-        _ = sets.union(firsts[index - 1] + a.piece, first + b.piece)
-      }
-
-      if a.to < b.to { above = above[1..] } else { below = below[1..] }
-    }
-  }
-
-  for index, edit draft in drafts {
-    for (border, piece) in draft.in_doubt {
-      if sets.find(firsts[index] + piece) == 0 { draft.kept.push(border) }
-    }
-  }
 }

@@ -1,0 +1,114 @@
+// Numbers that are joined into sets, to find which of them end up in the same set as 0.
+//
+// The claims speak of *marks*, which have a Bool for each number. Marks `fit` the sets if each set
+// is all marked or all unmarked.
+
+// Each number points to a smaller one in its set, or else to itself.
+pub type Sets { parents: List<Size> }
+  claim every number, parent in @parents { parent <= number }
+
+pub spec fn Sets.size(self) -> Int { @parents.size }
+
+pub spec fn Sets.fit(self, marks: [Bool]) -> Bool { are_shared(@parents, marks) }
+
+spec fn are_shared(parents: [Size], marks: [Bool]) -> Bool {
+  marks.size == parents.size
+    and every number, parent in parents { parent < marks.size and marks[parent] == marks[number] }
+}
+
+// Each number starts in a set of its own.
+pub fn Sets.new(size: Size) -> Sets {
+  claim result.size() == size
+  claim every marks: List<Bool> { result.fit(marks) == (marks.size == size) }
+
+  Sets { parents: List.filled_by(size, number => Size(number)) }
+}
+
+pub fn Sets.join(edit self, a: Size, b: Size) {
+  require a < @parents.size, b < @parents.size
+  claim @size() == (old self).size()
+  claim every marks: List<Bool> {
+    @fit(marks) == ((old self).fit(marks) and marks[a] == marks[b])
+  }
+
+  first = find_root(edit @parents, a)
+  second = find_root(edit @parents, b)
+  spec before = @parents
+  @parents[max(first, second)] = min(first, second)
+  prove every marks: List<Bool> {
+    are_shared(@parents, marks) == (are_shared(before, marks) and marks[first] == marks[second])
+  } by {
+    repoint(before, max(first, second), min(first, second), marks)
+  }
+}
+
+// Halves the path on its way, so that later searches are short.
+fn find_root(edit parents: [Size], start: Size) -> Size {
+  proved require start < parents.size and every number, parent in parents { parent <= number }
+  claim every number, parent in parents { parent <= number }
+  claim result <= start and parents[result] == result
+  claim every number in 0..parents.size {
+    (parents[number] == number) == ((old parents)[number] == number)
+  }
+
+  claim every marks: List<Bool> {
+    are_shared(parents, marks) == are_shared(old parents, marks)
+      and if are_shared(parents, marks) { marks[result] == marks[start] }
+  }
+
+  var at = start
+  while parents[at] != at {
+    invariant at <= start and every number, parent in parents { parent <= number }
+    invariant every number in 0..parents.size {
+      (parents[number] == number) == ((old parents)[number] == number)
+    }
+
+    invariant every marks: List<Bool> {
+      are_shared(parents, marks) == are_shared(old parents, marks)
+        and if are_shared(parents, marks) { marks[at] == marks[start] }
+    }
+
+    spec before = parents
+    next = copy parents[parents[at]]
+    parents[at] = next
+    prove every marks: List<Bool> { are_shared(parents, marks) == are_shared(before, marks) } by {
+      repoint(before, at, next, marks)
+    }
+
+    at = next
+  }
+
+  at
+}
+
+proof fn repoint(parents: [Size], at: Size, to: Size, marks: [Bool]) {
+  require at < parents.size, to < parents.size, parents[at] < parents.size
+  claim (are_shared(parents.with_item_at(at, to), marks) and marks[at] == marks[parents[at]])
+    == (are_shared(parents, marks) and marks[at] == marks[to])
+}
+
+// Marks 0's set, and no other.
+pub fn Sets.with_zero(self) -> List<Bool> {
+  require @parents.size > 0
+  claim @fit(result) and result[0]
+  claim every marks: List<Bool> {
+    if @fit(marks) and marks[0] { are_among(result, marks) }
+  }
+
+  var found = List<Bool>()
+  for number, parent in @parents {
+    invariant found.size == number and (number == 0 or found[0])
+    invariant every done in 0..number { found[@parents[done]] == found[done] }
+    invariant every marks: List<Bool> {
+      if @fit(marks) and marks[0] { are_among(found, marks) }
+    }
+
+    found.push(if parent == number { number == 0 } else { found[parent] })
+  }
+
+  found
+}
+
+pub spec fn are_among(marks: [Bool], others: [Bool]) -> Bool {
+  marks.size <= others.size and every number, is_marked in marks { not is_marked or others[number] }
+}
