@@ -49,10 +49,19 @@ pub type Border { number: u32, details: u32 }
 
 pub inline fn Border.new(it: Source, rows: Span, strip_top: Int) -> Border {
   require strip_top <= rows.from < rows.to <= strip_top + max_strip_height
+  claim result.source() == it and result.rows(strip_top) == rows
 
   kind = it.role.code() * 2 + u32(Int(it.hand))
   (first, last) = (u32(rows.from - strip_top), u32(rows.to - 1 - strip_top))
-  Border { number: it.number, details: (kind << (2 * row_bits)) | (first << row_bits) | last }
+  Border { number: it.number, details: packed(kind, first, last) }
+}
+
+inline fn packed(kind: u32, first: u32, last: u32) -> u32 {
+  require kind < 32, first < max_strip_height, last < max_strip_height
+  claim result >> (2 * row_bits) == kind
+  claim (result >> row_bits) % max_strip_height == first and result % max_strip_height == last
+
+  (kind << (2 * row_bits)) | (first << row_bits) | last
 }
 
 pub inline fn Border.source(self) -> Source {

@@ -27,3 +27,11 @@ pub fn Strips.over(self, rows: Span) -> Span {
   if on_film.is_empty() { return grid.no_span }
   Span { from: on_film.from / @height, to: on_film.to.ceil_div(@height) }
 }
+
+// So the strips, one after another, have each of the film's rows once.
+pub proof fn Strips.leave_no_gap(self, strip: Int) {
+  require @film_rows.from == 0, 0 <= strip < @count()
+  claim @rows(strip).from < @rows(strip).to
+  claim @rows(strip).from == if strip == 0 { 0 } else { @rows(strip - 1).to }
+  claim if strip == @count() - 1 { @rows(strip).to == @film_rows.to }
+}

@@ -84,6 +84,57 @@ pub proof fn line_is_exact(
   }
 }
 
+// A polygon's edge has the rows from its top to just above its bottom. In each, its column is the
+// first whose center is on the edge or to the right of it.
+pub proof fn polygon_side_is_exact(upper: Point, lower: Point, grid: Grid, column: Int, row: Int) {
+  require upper.y < lower.y
+  claim identical(polygon_side(lower, upper, grid), polygon_side(upper, lower, grid))
+  claim (polygon_side(upper, lower, grid).rows.from
+      <= row
+      < polygon_side(upper, lower, grid).rows.to)
+    == (upper.y * 2 * grid.dpi <= center(row) < lower.y * 2 * grid.dpi)
+  claim if upper.y * 2 * grid.dpi <= center(row) < lower.y * 2 * grid.dpi {
+    (polygon_side(upper, lower, grid).column(row) <= column)
+      == ((center(column) - upper.x * 2 * grid.dpi) * (lower.y - upper.y)
+        >= (center(row) - upper.y * 2 * grid.dpi) * (lower.x - upper.x))
+  }
+
+  spec it = Shape.of_line(upper, lower, grid, 0)
+  spec y = center(row) - it.top
+  is_fine(grid, upper.x)
+  is_fine(grid, upper.y)
+  is_fine(grid, lower.x)
+  is_fine(grid, lower.y)
+  prove it.is_in_range() and it.bottom - it.top == 2 * grid.dpi * it.dy
+  it.products_fit(:left)
+  if it.top <= center(row) < it.bottom {
+    spec edge = (y * -it.dx).floor_div(it.dy)
+    slant.at_most_quotient(it.top_x - center(column), y * -it.dx, it.dy)
+    edge_is_between_ends(y, -it.dx, it.dy, 2 * grid.dpi)
+    if it.dx == 0 {
+      side.upright_is_exact(it.top_x + Hand.left.offset, row)
+    } else {
+      it.line_is_exact(:left, 0, row, edge)
+    }
+
+    side.column_is_read(
+      polygon_side(upper, lower, grid).position(row),
+      column_at(it.top_x - edge, :left),
+    )
+  }
+}
+
+proof fn edge_is_between_ends(y: Int, dx: Int, dy: Int, count: Int) {
+  require -1_000_000 <= dx <= 1_000_000, 0 < dy, 0 < count <= 50_800, 0 <= y < count * dy
+  claim (y * dx).floor_div(dy).abs() <= far
+
+  prove (y * dx).abs() <= count * dy * 1_000_000
+  prove count * dy * 1_000_000 <= far * dy
+
+  slant.at_most_quotient(far + 1, y * dx, dy)
+  slant.at_most_quotient(-far, y * dx, dy)
+}
+
 proof fn is_fine(grid: Grid, length: board.Length) {
   claim grid.fine(length) == length * 2 * grid.dpi and grid.fine(length) / 2 == length * grid.dpi
   claim 0 <= length * grid.dpi <= 25_400_000_000
