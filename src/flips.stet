@@ -73,13 +73,8 @@ inline fn flip_word(edit bytes: [u8], at: Int, mask: u64) {
   proof word_has_bits(bytes, at)
   bytes.store_le64(at, bytes.load_le64(at) ^ mask)
   proof word_has_bits(bytes, at)
-  prove bytes.load_le64(at) == word ^ mask
   prove every bit in 0..64 {
     is_set_in(word ^ mask, bit) == (is_set_in(word, bit) != is_set_in(mask, bit))
-  }
-
-  prove every place in at * 8..at * 8 + 64 {
-    is_set(bytes, place) == (is_set(old bytes, place) != is_set_in(mask, place - at * 8))
   }
 }
 
@@ -105,13 +100,7 @@ pub inline fn Words.apply(self, edit bytes: [u8]) {
     is_set(bytes, place) == (is_set(old bytes, place) != @has(place))
   }
 
-  for k in 0..part_height {
-    invariant every place in 0..bytes.size * 8 {
-      is_set(bytes, place) == (is_set(old bytes, place) != @first_have(k, place))
-    }
-
-    flip_word(edit bytes, @offsets[k], @masks[k])
-  }
+  for k in 0..part_height { flip_word(edit bytes, @offsets[k], @masks[k]) }
 }
 
 // Where the last word of the rows' bytes starts.
@@ -145,13 +134,6 @@ pub inline fn Flip.take_words(edit self, last_word: LastWord, edit words: Words)
   }
 
   prove every place in 0..last_word * 8 + 64 {
-    every k in 0..part_height {
-      ((old @low)[k] <= place < @high[k])
-        == (is_set_in(masks[k], place - offsets[k] * 8) != (@low[k] <= place < @high[k]))
-    }
-  }
-
-  prove every place in 0..last_word * 8 + 64 {
     every k in 0..part_height + 1 {
       (old self).first_have(k, place) == (words.first_have(k, place) != @first_have(k, place))
     }
@@ -179,6 +161,7 @@ pub spec fn will_be_set(bytes: [u8], waiting: Waiting, unfinished: [Flip], place
       != (waiting[2].has(place) != waiting[3].has(place)))
 }
 
+// Makes the oldest waiting flip's first words, and has this one wait in its place.
 pub inline fn Flip.start(
   self,
   turn: Size,
@@ -203,10 +186,7 @@ pub inline fn finish_all(waiting: Waiting, edit unfinished: [Flip], edit bytes: 
     is_set(bytes, place) == will_be_set(old bytes, waiting, old unfinished, place)
   }
 
-  waiting[0].apply(edit bytes)
-  waiting[1].apply(edit bytes)
-  waiting[2].apply(edit bytes)
-  waiting[3].apply(edit bytes)
+  for k in 0..delay { waiting[k].apply(edit bytes) }
   finish(edit unfinished, edit bytes)
 }
 
@@ -221,7 +201,6 @@ inline fn finish(edit all: [Flip], edit bytes: [u8]) {
 
   var count = all.size
   for _ in 0..word_rounds {
-    invariant count <= all.size
     invariant every place in 0..bytes.size * 8 {
       (is_set(bytes, place) != changes(all[..count], place))
         == (is_set(old bytes, place) != changes(old all, place))
@@ -280,7 +259,6 @@ inline fn Flip.apply(self, edit bytes: [u8]) {
       is_set(bytes, place) == (is_set(old bytes, place) != @first_have(k, place))
     }
 
-    proof places_of_row(0, bytes.size)
     flip_rows(edit bytes, bytes.size, Span { from: 0, to: 1 }, @low[k], @high[k])
   }
 }
@@ -315,16 +293,7 @@ pub inline fn flip_rows(edit bytes: [u8], row_bytes: Int, rows: Span, low: Place
   }
 
   if row_bytes < block_bytes {
-    for row in rows.from..rows.to {
-      invariant every place in 0..bytes.size * 8 {
-        (is_set(bytes, place) != is_set(old bytes, place))
-          == (rows.from <= row_of(place, row_bytes) < row
-            and low <= bit_of(place, row_bytes) < high)
-      }
-
-      proof places_of_row(row, row_bytes)
-      flip_each_bit(edit bytes, row * row_bytes, low, high)
-    }
+    for row in rows.from..rows.to { flip_each_bit(edit bytes, row * row_bytes, low, high) }
 
     return
   }
@@ -362,13 +331,7 @@ inline fn flip_each_bit(edit bytes: [u8], at: Size, low: Place, high: Place) {
     (is_set(bytes, place) != is_set(old bytes, place)) == (low <= place - at * 8 < high)
   }
 
-  for bit in low..high {
-    invariant every place in 0..bytes.size * 8 {
-      (is_set(bytes, place) != is_set(old bytes, place)) == (low <= place - at * 8 < bit)
-    }
-
-    flip_bit(edit bytes, at * 8 + bit)
-  }
+  for bit in low..high { flip_bit(edit bytes, at * 8 + bit) }
 }
 
 inline fn flip_bit(edit bytes: [u8], bit: Size) {

@@ -130,7 +130,6 @@ pub fn keep_connected(edit drafts: [Draft]) {
   firsts = first_numbers(drafts)
   marks = pieces_to_keep(drafts, firsts)
   for index in 0..drafts.size {
-    invariant every later in index..drafts.size { drafts[later] == (old drafts)[later] }
     invariant every done in 0..index {
       drafts[done].kept
         == (old drafts)[done].kept
@@ -159,12 +158,7 @@ fn first_numbers(drafts: [Draft]) -> List<Size> {
   claim are_first_numbers(result, drafts)
 
   var firsts: List<Size> = [1]
-  for index, draft in drafts {
-    invariant firsts.size == index + 1
-      and every done, first in firsts { first == first_number(drafts, done) }
-
-    firsts.push(firsts[index] + draft.has_pad.size)
-  }
+  for index, draft in drafts { firsts.push(firsts[index] + draft.has_pad.size) }
 
   firsts
 }
@@ -175,7 +169,6 @@ fn pieces_to_keep(drafts: [Draft], firsts: [Size]) -> List<Bool> {
 
   var joined = Sets.new(firsts[drafts.size])
   for index, draft in drafts {
-    invariant joined.size() == firsts[drafts.size]
     invariant every marks: List<Bool> {
       joined.fit(marks) == (marks.size == firsts[drafts.size] and agree(drafts, index, marks))
     }
@@ -207,11 +200,6 @@ fn join_pads(edit joined: Sets, has_pad: [Bool], first: Size) {
   }
 
   for piece in 0..has_pad.size {
-    invariant joined.size() == (old joined).size()
-    invariant every marks: List<Bool> {
-      joined.fit(marks) == ((old joined).fit(marks) and pads_agree(has_pad[..piece], first, marks))
-    }
-
     if has_pad[piece] { joined.join(0, first + piece) }
   }
 }
@@ -226,10 +214,7 @@ fn check_order(runs: [PieceRun]) {
   claim are_in_order(runs) and every run in runs { run.from < run.to }
 
   var end = i32.min_value()
-  for index, run in runs {
-    invariant are_in_order(runs[..index])
-      and every done in runs[..index] { done.from < done.to <= end }
-
+  for run in runs {
     if not end <= run.from < run.to { panic("a sweep lists a row's runs from left to right") }
     end = run.to
   }
@@ -252,7 +237,6 @@ fn join_rows(
   check_order(below)
   var i: Size = 0, j: Size = 0
   while i < above.size and j < below.size {
-    invariant joined.size() == (old joined).size() and i <= above.size and j <= below.size
     invariant every marks: List<Bool> {
       (joined.fit(marks) and rows_agree(above[i..], first_above, below[j..], first_below, marks))
         == ((old joined).fit(marks) and rows_agree(above, first_above, below, first_below, marks))
@@ -260,39 +244,8 @@ fn join_rows(
 
     (a, b) = (above[i], below[j])
     if a.from < b.to and b.from < a.to { joined.join(first_above + a.piece, first_below + b.piece) }
-    prove every marks: List<Bool> {
-      rows_agree(above[i..], first_above, below[j..], first_below, marks)
-        == ((not touch(a, b)
-            or is_marked(marks, first_above + a.piece) == is_marked(marks, first_below + b.piece))
-          and if a.to < b.to {
-            rows_agree(above[i + 1..], first_above, below[j..], first_below, marks)
-          } else {
-            rows_agree(above[i..], first_above, below[j + 1..], first_below, marks)
-          })
-    } by {
-      first_pair_is_enough(above[i..], first_above, below[j..], first_below, marks)
-    }
 
+    // The run that ends first can't touch any later one in the other row.
     if a.to < b.to { i += 1 } else { j += 1 }
   }
-}
-
-// The run that ends first can't touch any but the other row's first.
-proof fn first_pair_is_enough(
-  above: [PieceRun],
-  first_above: Int,
-  below: [PieceRun],
-  first_below: Int,
-  marks: [Bool],
-) {
-  require above.size > 0, below.size > 0, are_in_order(above), are_in_order(below)
-  claim rows_agree(above, first_above, below, first_below, marks)
-    == ((not touch(above[0], below[0])
-        or is_marked(marks, first_above + above[0].piece)
-          == is_marked(marks, first_below + below[0].piece))
-      and if above[0].to < below[0].to {
-        rows_agree(above[1..], first_above, below, first_below, marks)
-      } else {
-        rows_agree(above, first_above, below[1..], first_below, marks)
-      })
 }

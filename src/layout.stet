@@ -123,6 +123,7 @@ pub proof fn margin_keeps_clearance(clearance: Int, dx: Int, dy: Int) {
   spec a = between_edges(dx)
   spec b = between_edges(dy)
   if a * a + b * b <= clearance * clearance {
+    // A square is never negative.
     prove (a - b) * (a - b) >= 0
 
     // So the two gaps add up to at most √2 times the clearance.

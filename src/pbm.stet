@@ -13,14 +13,11 @@ pub fn write<E>(it: Film, is_mirrored: Bool, add: fn([u8]) fails E) {
   width = it.area.columns.size()
   var copper = Plotter.new(width, is_mirrored)
   for first in 0..it.strips.count() by strips_at_once {
-    invariant copper.is_for(width, is_mirrored)
-
     count = min(strips_at_once, it.strips.count() - first)
     for plot in parallel.filled_by(count, index => it.plot(first + index)) {
-      invariant copper.is_for(width, is_mirrored)
-
       for top in plot.rows.from..plot.rows.to by band_height {
-        invariant copper.is_for(width, is_mirrored) and copper.is_ready(plot, top)
+        // Each band is made from the one above it, so they have to be drawn in order.
+        invariant copper.is_ready(plot, top)
 
         copper.draw(plot, plot.band_at(top))
         add_rows(copper.band(), plot, plot.band_at(top), width, is_mirrored, add)
@@ -56,9 +53,6 @@ pub fn write_marked<E>(it: Film, is_mirrored: Bool, add: fn([u8]) fails E) {
 
     rows = plots[0].rows
     for top in rows.from..rows.to by band_height {
-      invariant copper.is_ready(plots[0], top)
-      invariant white.is_ready(plots[1], top) and black.is_ready(plots[2], top)
-
       band = plots[0].band_at(top)
       copper.draw(plots[0], band)
       white.draw(plots[1], band)

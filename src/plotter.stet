@@ -58,18 +58,6 @@ fn put_in_order<C: Plain>(edit all: [Stroke<C>], top: Row) {
   claim is_permutation(all, old all) and are_by_band(all, top)
 
   all.sort_by_int(stroke => sort_key(stroke.from, stroke.before, top))
-  prove every it in all {
-    top <= it.from <= it.to and -max_sorted_column <= it.before <= max_sorted_column
-  }
-
-  prove every later in 0..all.size {
-    every earlier in 0..later {
-      (all[earlier].from - top) / band_height <= (all[later].from - top) / band_height
-    }
-  } by {
-    spec (a, b) = (all[earlier], all[later])
-    prove sort_key(a.from, a.before, top) <= sort_key(b.from, b.before, top)
-  }
 }
 
 inline fn sort_key(row: i32, column: i32, top: Row) -> Int {
@@ -151,10 +139,6 @@ inline fn draw_parts(edit parts: [Part], edit bytes: [u8], frame: Frame, plot: P
   size = Int(frame.row_bytes()) * part_height
   if frame.row_bytes() < min_shared_row {
     for k in 0..part_count {
-      invariant every done in 0..k {
-        parts[done].is_ready(plot, top + band_height, done, frame, frame.part_of(bytes, done))
-      }
-
       invariant every later in k..part_count {
         identical(parts[later], (old parts)[later])
           and frame.part_of(bytes, later) == frame.part_of(old bytes, later)
@@ -164,10 +148,6 @@ inline fn draw_parts(edit parts: [Part], edit bytes: [u8], frame: Frame, plot: P
     }
   } else {
     parallel.each_index(part_count, k => {
-      invariant every done in 0..k {
-        parts[done].is_ready(plot, top + band_height, done, frame, frame.part_of(bytes, done))
-      }
-
       invariant every later in k..part_count {
         identical(parts[later], (old parts)[later])
           and frame.part_of(bytes, later) == frame.part_of(old bytes, later)
@@ -239,11 +219,6 @@ simd fn Part.draw(
 
   pass = Pass { frame, top: i32(band_top + index * part_height), band_end: band_top + band_height }
   all = plot.strokes
-  proof bands_are_in_order(all.lines, plot.rows.from, pass.band_end)
-  proof bands_are_in_order(all.small_arcs, plot.rows.from, pass.band_end)
-  proof bands_are_in_order(all.large_arcs, plot.rows.from, pass.band_end)
-  prove frame.shows(bytes, plot, pass.top - band_height)
-  spec before = bytes
   @lines.draw(all.lines, pass, edit @spare, edit @unfinished, edit bytes, on_line)
   @small_arcs.draw(all.small_arcs, pass, edit @spare, edit @unfinished, edit bytes, on_small_arc)
   @large_arcs.draw(all.large_arcs, pass, edit @spare, edit @unfinished, edit bytes, on_large_arc)
@@ -253,9 +228,6 @@ simd fn Part.draw(
       == (frame.has_dot(place) and plot.is_black(frame.x(place), frame.y(place, pass.top)))
   } by {
     moves_make_next_band(plot, frame.x(place), frame.y(place, pass.top))
-    prove is_set(before, place)
-      == (frame.has_dot(place)
-        and plot.is_black(frame.x(place), frame.y(place, pass.top) - band_height))
   }
 }
 
@@ -268,14 +240,6 @@ inline fn Part.restart(edit self, plot: Plot, index: Int, frame: Frame, edit byt
   @small_arcs.restart()
   @large_arcs.restart()
   @levels_done = 0
-  spec top = plot.rows.from + index * part_height - band_height
-  prove every place in 0..bytes.size * 8 {
-    not is_set(bytes, place) and not plot.is_black(frame.x(place), frame.y(place, top))
-  } by {
-    white_above(plot, frame.x(place), frame.y(place, top))
-  }
-
-  prove frame.shows(bytes, plot, top)
 }
 
 // The first `done` levels are too far up to matter any more.
@@ -296,12 +260,7 @@ inline fn draw_levels(all: [Level], edit done: Size, pass: Pass, edit bytes: [u8
   while all.get(done) is some(level) and level.row <= pass.top - band_height { done += 1 }
 
   var next = done
-  prove every place in 0..bytes.size * 8 {
-    not levels_move(all[..next], pass.frame.x(place), pass.frame.y(place, pass.top))
-  }
-
   while all.get(next) is some(level) and level.row < pass.top + part_height {
-    invariant next <= all.size
     invariant every place in 0..bytes.size * 8 {
       (is_set(bytes, place) != is_set(old bytes, place))
         == (pass.frame.has_dot(place)

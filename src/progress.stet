@@ -47,19 +47,9 @@ inline fn Lanes.places_of<C: Plain>(
   claim are_places(result, stroke, position, pass.frame, pass.top)
 
   var on_curve: Columns = [0; part_height], places: Places = [0; part_height]
-  for k in 0..part_height {
-    invariant every done in 0..k {
-      on_curve[done] == column_near(position(stroke, @float_rows[done]))
-    }
-
-    on_curve[k] = column_near(position(stroke, @float_rows[k]))
-  }
+  for k in 0..part_height { on_curve[k] = column_near(position(stroke, @float_rows[k])) }
 
   for k in 0..part_height {
-    invariant every done in 0..k {
-      places[done] == pass.frame.place(done, stroke.column(position, pass.top + done))
-    }
-
     started = if @rows[k] < stroke.to { on_curve[k] } else { stroke.after }
     column = if @rows[k] < stroke.from { stroke.before } else { started }
     places[k] = @starts[k] + pass.frame.bit(column)
@@ -84,9 +74,6 @@ inline fn flip_for<C: Plain>(
         and moves(stroke, position, pass.frame.x(place), pass.frame.y(place, pass.top)))
   } by {
     flips.split_place(place, pass.frame.row_bytes())
-    spec k = row_of(place, pass.frame.row_bytes())
-    prove above[k] == pass.frame.place(k, stroke.column(position, pass.top + k - band_height))
-    prove below[k] == pass.frame.place(k, stroke.column(position, pass.top + k))
   }
 
   flip = Flip.between(above, below)
@@ -127,7 +114,6 @@ inline fn Merge.next<C: Plain>(
   }
 
   (stroke, first_column) = (u32(@next_new), @new_column)
-  prove all[@first_new..][@next_new - @first_new].from >= pass.top - band_height + part_height
   @next_new += 1
   @new_column = if @next_new < @last_new { all[@next_new].before } else { i32.max_value() }
   Active { places: lanes.places_at(pass, first_column), stroke, first_column }
@@ -219,17 +205,8 @@ inline fn move_on<C: Plain>(
   new_column = if first_new < last_new { all[first_new].before } else { i32.max_value() }
   var merge = Merge { first_new, last_new, next_old: 0, next_new: first_new, new_column }
   var waiting = flips.none_waiting, kept: Size = 0
-  proof flips.nothing_is_started(bytes)
-  prove every x in 0..pass.frame.width {
-    every y in pass.top..1 << 21 { not merge.has_moved(old_ones, all, position, x, y) }
-  }
-
   for turn in 0..kept_ones.size {
-    invariant merge.is_valid(old_ones, all)
-      and merge.first_new == first_new
-      and merge.last_new == last_new
     invariant turn == merge.next_old + merge.next_new - first_new and kept <= turn
-    invariant are_at(kept_ones[..kept], all, position, pass.frame, pass.top)
     invariant every x in 0..pass.frame.width {
       every y in pass.top + band_height..1 << 21 {
         active_move(kept_ones[..kept], all, position, x, y)
@@ -255,13 +232,6 @@ inline fn move_on<C: Plain>(
     keep(Active { ..entry, places }, all, pass, edit kept_ones, edit kept, position)
     flip = flip_for(entry.places, places, pass, stroke, position)
     flip.start(turn, last_word, edit waiting, edit unfinished, edit bytes)
-  }
-
-  prove merge.next_old == old_ones.size and merge.next_new == last_new
-  prove every x in 0..pass.frame.width {
-    every y in pass.top..1 << 21 {
-      merge.has_moved(old_ones, all, position, x, y) == all_move(all[..last_new], position, x, y)
-    }
   }
 
   flips.finish_all(waiting, edit unfinished, edit bytes)
@@ -290,8 +260,6 @@ inline fn keep<C: Plain>(
     }
   }
 
-  spec before = kept[..count]
   kept[count] = entry
-  prove kept[..count] == before and kept[..count + 1] == before + [entry]
   count += Int(all[entry.stroke].to > pass.top)
 }

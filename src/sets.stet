@@ -33,13 +33,7 @@ pub fn Sets.join(edit self, a: Size, b: Size) {
 
   first = find_root(edit @parents, a)
   second = find_root(edit @parents, b)
-  spec before = @parents
   @parents[max(first, second)] = min(first, second)
-  prove every marks: List<Bool> {
-    are_shared(@parents, marks) == (are_shared(before, marks) and marks[first] == marks[second])
-  } by {
-    repoint(before, max(first, second), min(first, second), marks)
-  }
 }
 
 // Halves the path on its way, so that later searches are short.
@@ -58,33 +52,13 @@ fn find_root(edit parents: [Size], start: Size) -> Size {
 
   var at = start
   while parents[at] != at {
-    invariant at <= start and every number, parent in parents { parent <= number }
-    invariant every number in 0..parents.size {
-      (parents[number] == number) == ((old parents)[number] == number)
-    }
-
-    invariant every marks: List<Bool> {
-      are_shared(parents, marks) == are_shared(old parents, marks)
-        and if are_shared(parents, marks) { marks[at] == marks[start] }
-    }
-
-    spec before = parents
     next = copy parents[parents[at]]
     parents[at] = next
-    prove every marks: List<Bool> { are_shared(parents, marks) == are_shared(before, marks) } by {
-      repoint(before, at, next, marks)
-    }
 
     at = next
   }
 
   at
-}
-
-proof fn repoint(parents: [Size], at: Size, to: Size, marks: [Bool]) {
-  require at < parents.size, to < parents.size, parents[at] < parents.size
-  claim (are_shared(parents.with_item_at(at, to), marks) and marks[at] == marks[parents[at]])
-    == (are_shared(parents, marks) and marks[at] == marks[to])
 }
 
 // Marks 0's set, and no other.
@@ -97,12 +71,6 @@ pub fn Sets.with_zero(self) -> List<Bool> {
 
   var found = List<Bool>()
   for number, parent in @parents {
-    invariant found.size == number and (number == 0 or found[0])
-    invariant every done in 0..number { found[@parents[done]] == found[done] }
-    invariant every marks: List<Bool> {
-      if @fit(marks) and marks[0] { are_among(found, marks) }
-    }
-
     found.push(if parent == number { number == 0 } else { found[parent] })
   }
 

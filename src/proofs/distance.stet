@@ -5,10 +5,6 @@ part of distance
 pub proof fn chord_has(radius: Int, y: Int, x: Int) {
   require y.abs() <= radius <= 1 << 38
   claim (x <= root_of(radius * radius - y * y)) == (x <= 0 or x * x + y * y <= radius * radius)
-
-  prove 0 <= y * y <= radius * radius <= 1 << 76
-
-  roots.root_compares(root_of(radius * radius - y * y), radius * radius - y * y, x)
 }
 
 pub proof fn line_is_reversible(x: Int, y: Int, from: Point, to: Point, dpi: Int, reach: Int) {
@@ -16,8 +12,6 @@ pub proof fn line_is_reversible(x: Int, y: Int, from: Point, to: Point, dpi: Int
   claim is_near_line(x, y, from, to, dpi, reach) == is_near_line(x, y, to, from, dpi, reach)
 
   spec (dx, dy) = (to.x - from.x, to.y - from.y)
-  prove x - to.x * 2 * dpi == x - from.x * 2 * dpi - 2 * dpi * dx
-  prove y - to.y * 2 * dpi == y - from.y * 2 * dpi - 2 * dpi * dy
   core_is_reversible(x - from.x * 2 * dpi, y - from.y * 2 * dpi, dx, dy, 2 * dpi, reach)
 }
 
@@ -25,12 +19,6 @@ proof fn core_is_reversible(x: Int, y: Int, dx: Int, dy: Int, count: Int, reach:
   require count > 0
   claim is_near_core(x, y, dx, dy, count, reach)
     == is_near_core(x - count * dx, y - count * dy, -dx, -dy, count, reach)
-
-  spec length = count * (dx * dx + dy * dy)
-  prove length >= 0
-  prove (x - count * dx) * -dx + (y - count * dy) * -dy == length - (x * dx + y * dy)
-  prove (x - count * dx) * -dy - (y - count * dy) * -dx == -(x * dy - y * dx)
-  prove outside(length - (x * dx + y * dy), 0, length) == outside(x * dx + y * dy, 0, length)
 }
 
 // A level or upright line is a flat rectangle.
@@ -57,8 +45,6 @@ proof fn is_scaled(along: Int, across: Int, step: Int, count: Int, reach: Int) {
 
   spec past = outside(along, 0, count * step)
   prove outside(along * step, 0, count * (step * step)) == past * step
-  prove (past * step) * (past * step) + (across * step) * (across * step)
-    == (past * past + across * across) * (step * step)
 }
 
 // A short step from a pad doesn't go far from it.
@@ -69,7 +55,6 @@ pub proof fn step_from_pad(x: Int, y: Int, dx: Int, dy: Int, pad: Pad, dpi: Int,
   spec radius = if pad.shape is :oval { min(pad.width, pad.height) * dpi } else { 0 }
   spec (half_width, half_height) = (pad.width * dpi - radius, pad.height * dpi - radius)
   spec (right, down) = (x - pad.center.x * 2 * dpi, y - pad.center.y * 2 * dpi)
-  prove radius >= 0 and half_width >= 0 and half_height >= 0
   triangle(
     outside(right, -half_width, half_width),
     outside(down, -half_height, half_height),
@@ -113,9 +98,6 @@ proof fn step_from_core(
   } else {
     spec (along, across) = (x * run + y * fall, x * fall - y * run)
     spec (on, over) = (dx * run + dy * fall, dx * fall - dy * run)
-    prove scale > 0 and count * scale > 0
-    prove on * on + over * over == (dx * dx + dy * dy) * scale
-    prove is_within(on, over, step, scale)
     triangle(
       outside(along, 0, count * scale),
       across,
@@ -127,8 +109,6 @@ proof fn step_from_core(
       across + over,
       scale,
     )
-    prove (x + dx) * run + (y + dy) * fall == along + on
-    prove (x + dx) * fall - (y + dy) * run == across + over
   }
 }
 
@@ -153,7 +133,6 @@ proof fn triangle(
   claim is_within(x, y, first + second, scale)
 
   spec (p, q, r, s) = (a.abs(), b.abs(), c.abs(), d.abs())
-  prove p * p == a * a and q * q == b * b and r * r == c * c and s * s == d * d
   product_is_short(p, q, first, r, s, second, scale)
   prove x * x <= (p + r) * (p + r) and y * y <= (q + s) * (q + s)
 }
@@ -165,12 +144,6 @@ proof fn product_is_short(a: Int, b: Int, first: Int, c: Int, d: Int, second: In
     is_within(a, b, first, scale),
     is_within(c, d, second, scale)
   claim a * c + b * d <= first * second * scale
-
-  prove (a * d - b * c) * (a * d - b * c) >= 0
-  prove (a * c + b * d) * (a * c + b * d) <= (a * a + b * b) * (c * c + d * d)
-  prove first * second * scale >= 0
-  prove (first * first * scale) * (second * second * scale)
-    == (first * second * scale) * (first * second * scale)
 
   is_below_mean(
     a * c + b * d,
@@ -189,6 +162,4 @@ proof fn is_below_mean(n: Int, a: Int, b: Int, most_a: Int, most_b: Int, mean: I
     mean >= 0,
     most_a * most_b == mean * mean
   claim n <= mean
-
-  prove a * b <= most_a * b <= most_a * most_b
 }

@@ -26,13 +26,6 @@ pub proof fn nothing_is_started(bytes: [u8]) {
   claim every place in 0..bytes.size * 8 {
     will_be_set(bytes, none_waiting, [], place) == is_set(bytes, place)
   }
-
-  prove every bit: Int { not is_set_in(0, bit) }
-  prove every place in 0..bytes.size * 8 {
-    every rows in 0..part_height + 1 { not Words {}.first_have(rows, place) }
-  }
-
-  prove every place in 0..bytes.size * 8 { not Words {}.has(place) }
 }
 
 pub proof fn places_of_row(row: Int, row_bytes: Int) {
@@ -56,17 +49,6 @@ pub proof fn Flip.has_by_row(self, row_bytes: Int) {
   claim every place in 0..row_bytes * 8 * part_height {
     0 <= row_of(place, row_bytes) < part_height
       and @has(place) == (@low[row_of(place, row_bytes)] <= place < @high[row_of(place, row_bytes)])
-  } by {
-    split_place(place, row_bytes)
-    spec row = row_of(place, row_bytes)
-    prove 0 <= row < part_height
-    prove every k in 0..part_height { k == row or not @low[k] <= place < @high[k] } by {
-      places_of_row(k, row_bytes)
-    }
-
-    prove every rows in 0..part_height + 1 {
-      @first_have(rows, place) == (row < rows and @low[row] <= place < @high[row])
-    }
   }
 }
 

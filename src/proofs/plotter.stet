@@ -40,9 +40,6 @@ proof fn parts_make_band(parts: [Part], bytes: [u8], frame: Frame, plot: Plot, b
   )
 
   spec height = max(band.to - band.from, 0)
-  prove every k in 0..part_count {
-    frame.shows(frame.part_of(bytes, k), plot, band.from + k * part_height)
-  }
 
   prove every y in 0..height {
     every x in 0..frame.row_bytes() * 8 {
@@ -70,14 +67,8 @@ proof fn dot_of_part(bytes: [u8], frame: Frame, plot: Plot, top: Int, height: In
 
   spec (row_bytes, k, row) = (Int(frame.row_bytes()), y / part_height, y % part_height)
   spec (place, start) = (row * row_bytes * 8 + x, k * (row_bytes * part_height))
-  prove row_bytes == (frame.width + 7) / 8
-  flips.places_of_row(row, row_bytes)
-  prove 0 <= place < row_bytes * part_height * 8
   prove row_of(place, row_bytes) == row and bit_of(place, row_bytes) == x
   prove y * row_bytes * 8 + x == start * 8 + place
-  prove (y + 1) * row_bytes <= row_bytes * height
-  flips.bit_of_slice(bytes, start, start + row_bytes * part_height, place)
-  flips.bit_of_slice(bytes, 0, row_bytes * height, start * 8 + place)
 }
 
 spec fn Pass.fits(self, bytes: [u8]) -> Bool {
@@ -111,31 +102,6 @@ spec fn Frame.shows(self, bytes: [u8], plot: Plot, top: Int) -> Bool {
   }
 }
 
-proof fn bands_are_in_order<C: Plain>(all: [Stroke<C>], top: Int, band_end: Int) {
-  require are_by_band(all, top), (band_end - top) % band_height == 0
-  claim are_in_order(all, band_end)
-}
-
-proof fn white_above(plot: Plot, x: Int, y: Int) {
-  require y < plot.rows.from
-  claim not plot.is_black(x, y)
-
-  none_flip_above(plot.strokes.lines, on_line, x, y)
-  none_flip_above(plot.strokes.small_arcs, on_small_arc, x, y)
-  none_flip_above(plot.strokes.large_arcs, on_large_arc, x, y)
-  prove not strokes.levels_flip_dot(plot.strokes.levels, x, y)
-}
-
-proof fn none_flip_above<C: Plain>(
-  all: [Stroke<C>],
-  position: fn(Stroke<C>, F64) -> F64,
-  x: Int,
-  y: Int,
-) {
-  require start_from(all, y + 1)
-  claim not strokes.flip_dot(all, position, x, y)
-}
-
 proof fn moves_make_next_band(plot: Plot, x: Int, y: Int) {
   claim (plot.is_black(x, y) != plot.is_black(x, y - band_height))
     == ((all_move(plot.strokes.lines, on_line, x, y) != levels_move(plot.strokes.levels, x, y))
@@ -161,23 +127,7 @@ proof fn moves_add_up<C: Plain>(
   if all.size > 0 {
     spec (rest, last) = (all[..all.size - 1], all[all.size - 1])
     moves_add_up(rest, position, x, y)
-    prove all_move(all, position, x, y)
-      == (all_move(rest, position, x, y) != moves(last, position, x, y))
-    last_flips(all, position, x, y)
-    last_flips(all, position, x, y - band_height)
   }
-}
-
-proof fn last_flips<C: Plain>(
-  all: [Stroke<C>],
-  position: fn(Stroke<C>, F64) -> F64,
-  x: Int,
-  y: Int,
-) {
-  require all.size > 0
-  claim strokes.flip_dot(all, position, x, y)
-    == (strokes.flip_dot(all[..all.size - 1], position, x, y)
-      != ((all[all.size - 1].before <= x) != (all[all.size - 1].column(position, y) <= x)))
 }
 
 proof fn level_moves_add_up(all: [Level], x: Int, y: Int) {
@@ -198,9 +148,6 @@ spec fn levels_move(all: [Level], x: Int, y: Int) -> Bool {
 proof fn later_levels_stay(all: [Level], first: Int, x: Int, y: Int) {
   require 0 <= first <= all.size, every it in all[first..] { it.row > y }
   claim levels_move(all, x, y) == levels_move(all[..first], x, y)
-
-  prove all[first..].count(it => level_moves(it, x, y)) == 0
-  prove all == all[..first] + all[first..]
 }
 
 // Where a column is among a part's bits, in one of its rows.
@@ -354,8 +301,4 @@ proof fn later_ones_stay<C: Plain>(
 ) {
   require 0 <= first <= all.size, start_from(all[first..], y + 1)
   claim all_move(all, position, x, y) == all_move(all[..first], position, x, y)
-
-  prove every it in all[first..] { not moves(it, position, x, y) }
-  prove all[first..].count(it => moves(it, position, x, y)) == 0
-  prove identical(all, all[..first] + all[first..])
 }

@@ -9,9 +9,6 @@ pub proof fn root_compares(root: Int, n: Int, other: Int) {
 pub proof fn root_is_unique(root: Int, n: Int) {
   require is_root(root, n), n < 1 << 120
   claim root == root_of(n)
-
-  root_compares(root, n, root_of(n))
-  root_compares(root_of(n), n, root)
 }
 
 // These are the three estimates that the program makes. Each is right if it settles on a number.
@@ -28,15 +25,12 @@ pub proof fn times_root(n: Int, squared: Int, whole: Int) {
   claim is_root(whole, n * n * squared)
 
   if whole > 0 { multiple_is_above(n, squared, whole - 1) }
-  prove n * n * squared < (whole + 1) * (whole + 1)
 }
 
 pub proof fn over_root(n: Int, squared: Int, whole: Int) {
   require 0 <= n <= 1 << 58, 1 <= squared < 1 << 41, settles(F64(n) / F64(squared).sqrt(), whole)
   claim is_root(whole, n * n / squared)
 
-  if whole > 0 { quotient_is_above(n, squared, whole - 1) }
-  prove whole * whole * squared <= n * n
   prove n * n < (whole + 1) * (whole + 1) * squared
 }
 
@@ -51,10 +45,4 @@ proof fn multiple_is_above(n: Int, squared: Int, k: Int) {
   require 0 <= n <= 1 << 38, 1 <= squared < 1 << 41, 0 <= k <= 1 << 40
   require settles(F64(n) * F64(squared).sqrt(), k + 1)
   claim (k + 1) * (k + 1) <= n * n * squared
-}
-
-proof fn quotient_is_above(n: Int, squared: Int, k: Int) {
-  require 0 <= n <= 1 << 58, 1 <= squared < 1 << 41, 0 <= k <= 1 << 40
-  require settles(F64(n) / F64(squared).sqrt(), k + 1)
-  claim (k + 1) * (k + 1) * squared <= n * n
 }

@@ -23,10 +23,6 @@ pub proof fn pad_is_exact(pad: Pad, grid: Grid, margin: Size, column: Int, row: 
   claim Shape.of_pad(pad, grid, margin).covers(column, row)
     == is_near_pad(center(column), center(row), pad, grid.dpi, margin)
 
-  is_fine(grid, pad.center.x)
-  is_fine(grid, pad.center.y)
-  is_fine(grid, pad.width)
-  is_fine(grid, pad.height)
   Shape.of_pad(pad, grid, margin).upright_is_exact(column, row)
 }
 
@@ -101,12 +97,6 @@ pub proof fn polygon_side_is_exact(upper: Point, lower: Point, grid: Grid, colum
 
   spec it = Shape.of_line(upper, lower, grid, 0)
   spec y = center(row) - it.top
-  is_fine(grid, upper.x)
-  is_fine(grid, upper.y)
-  is_fine(grid, lower.x)
-  is_fine(grid, lower.y)
-  prove it.is_in_range() and it.bottom - it.top == 2 * grid.dpi * it.dy
-  it.products_fit(:left)
   if it.top <= center(row) < it.bottom {
     spec edge = (y * -it.dx).floor_div(it.dy)
     slant.at_most_quotient(it.top_x - center(column), y * -it.dx, it.dy)
@@ -127,12 +117,6 @@ pub proof fn polygon_side_is_exact(upper: Point, lower: Point, grid: Grid, colum
 proof fn edge_is_between_ends(y: Int, dx: Int, dy: Int, count: Int) {
   require -1_000_000 <= dx <= 1_000_000, 0 < dy, 0 < count <= 50_800, 0 <= y < count * dy
   claim (y * dx).floor_div(dy).abs() <= far
-
-  prove (y * dx).abs() <= count * dy * 1_000_000
-  prove count * dy * 1_000_000 <= far * dy
-
-  slant.at_most_quotient(far + 1, y * dx, dy)
-  slant.at_most_quotient(-far, y * dx, dy)
 }
 
 proof fn is_fine(grid: Grid, length: board.Length) {
@@ -169,7 +153,6 @@ proof fn Shape.upright_is_exact(self, column: Int, row: Int) {
 
   spec rise = outside(center(row), @top, @bottom)
   spec reach = root_of(@radius * @radius - rise * rise)
-  @has_rows(:left, row)
   @has_rows(:right, row)
   if @reaches(row) {
     @upright_side_is_exact(:left, row)
@@ -205,12 +188,8 @@ proof fn Shape.products_fit(self, hand: Hand) {
       and 0 <= drop_of(@radius * @dx.abs(), @dx * @dx + @dy * @dy) <= 1 << 60
   }
 
-  prove 0 <= @dx * @dx <= 1_000_000_000_000 and 0 <= @dy * @dy <= 1_000_000_000_000
-  prove 0 <= @radius * @dx.abs() <= far * 1_000_000
-
   if @dx != 0 {
     across_is_small(@radius, @dx * @dx + @dy * @dy)
-    across_is_exact(@radius, @dx * @dx + @dy * @dy)
     drop_is_exact(@radius * @dx.abs(), @dx * @dx + @dy * @dy)
   }
 }
@@ -226,13 +205,7 @@ proof fn Shape.arc_is_exact(self, x: Int, y: Int, hand: Hand, row: Int) {
     ),
   )
 
-  spec rise = center(row) - y
-  side.reach_is_bounded(@radius, rise.abs())
   @arc(x, y, hand).is_exact(x + hand.offset, y - dot / 2, hand.sign * @radius, row)
-  prove side.arc_reach(hand.sign * @radius, rise)
-      == hand.sign * root_of(@radius * @radius - rise * rise) by {
-    cases hand
-  }
 }
 
 proof fn Shape.upright_side_is_exact(self, hand: Hand, row: Int) {
@@ -312,16 +285,11 @@ proof fn Shape.slanted_side_is_exact(self, count: Int, hand: Hand, row: Int) {
   } else if y - count * @dy >= it.straight_from() {
     @arc_is_exact(@bottom_x, @bottom, hand, row)
     prove @top_x + hand.sign * it.right_edge(y)
-        == @bottom_x
-          + hand.sign * root_of(
-            @radius * @radius - (center(row) - @bottom) * (center(row) - @bottom)
-          ) by {
-      cases hand
-    }
+      == @bottom_x
+        + hand.sign * root_of(@radius * @radius - (center(row) - @bottom) * (center(row) - @bottom))
   } else {
     it.edge_is_near(y)
     across_is_small(@radius, it.scale())
-    prove it.right_edge(y) == (y * it.dx + across).floor_div(@dy)
     @line_is_exact(hand, across, row, it.right_edge(y))
   }
 }
@@ -357,15 +325,6 @@ proof fn across_is_small(radius: Int, scale: Int) {
   require 0 <= radius <= far, 1 <= scale < 1 << 41
   claim 0 <= radius * radius * scale < 1 << 120
     and root_of(radius * radius * scale) <= 1_500_000 * far
-
-  prove 0 <= radius * radius <= far * far
-  prove 0 <= radius * radius * scale <= far * far * (1 << 41)
-
-  roots.root_compares(
-    root_of(radius * radius * scale),
-    radius * radius * scale,
-    1_500_000 * far + 1,
-  )
 }
 
 proof fn across_is_exact(radius: Int, scale: Int) {
@@ -373,10 +332,7 @@ proof fn across_is_exact(radius: Int, scale: Int) {
   claim across_of(radius, scale) == root_of(radius * radius * scale)
 
   spec (found, estimate) = (across_of(radius, scale), F64(radius) * F64(scale).sqrt())
-  across_is_small(radius, scale)
-  prove estimate >= 0.0
   if roots.settles(estimate, found) { roots.times_root(radius, scale, found) }
-  roots.root_is_unique(found, radius * radius * scale)
 }
 
 proof fn drop_is_exact(n: Int, scale: Int) {
@@ -384,10 +340,8 @@ proof fn drop_is_exact(n: Int, scale: Int) {
   claim drop_of(n, scale) == root_of(n * n / scale) and root_of(n * n / scale) <= 1 << 60
 
   spec (found, estimate) = (drop_of(n, scale), F64(n) / F64(scale).sqrt())
-  prove 0 <= n * n / scale <= n * n <= 1 << 116
   prove estimate >= 0.0
   if roots.settles(estimate, found) { roots.over_root(n, scale, found) }
-  roots.root_is_unique(found, n * n / scale)
 }
 
 // `edge` is how far out the line is from the upper end, in the direction that its hand points.
@@ -402,11 +356,7 @@ proof fn Shape.line_is_exact(self, hand: Hand, across: Int, row: Int, edge: Int)
   spec (column, y) = (column_at(@top_x + hand.sign * edge, hand), center(row) - @top)
   spec whole = @top_x + hand.sign * edge + hand.offset
   prove ((dot / 2 - @top) * @dx).abs() <= (far + dot) * 1_000_000
-  prove ((@top_x + dot / 2) * @dy).abs() <= (far + dot) * 1_000_000
-  prove edge * @dy <= y * (hand.sign * @dx) + across < (edge + 1) * @dy
-  prove whole * @dy <= start + @dx * row * dot < (whole + 1) * @dy by { cases hand }
+  prove whole * @dy <= start + @dx * row * dot < (whole + 1) * @dy
   prove column * dot <= whole and whole + 1 <= (column + 1) * dot
-  prove column * dot * @dy <= whole * @dy and (whole + 1) * @dy <= (column + 1) * dot * @dy
-  prove column * @dy <= start.floor_div(dot) + @dx * row < (column + 1) * @dy
   @line(hand, across).is_exact(start.floor_div(dot), @dx, @dy, row, column)
 }

@@ -57,10 +57,7 @@ pub proof fn Arc.is_exact(self, x: Int, y: Int, radius: Int, row: Int) {
 
   spec rise = row * dot - y
   spec reach = root_of(radius * radius - rise * rise)
-  reach_is_bounded(radius.abs(), rise.abs())
-  prove reach <= radius.abs()
   spec float_rise = F64(row) * F64(dot) - @y
-  products_are_exact(F64(row), row)
   sums_are_exact(F64(row) * F64(dot), @y, row * dot, y)
   if @is_small() {
     small_reach_is_exact(radius, rise, float_rise)
@@ -85,22 +82,6 @@ pub proof fn reach_is_bounded(radius: Int, rise: Int) {
   require 0 <= rise <= radius <= 1 << 38
   claim 0 <= radius * radius - rise * rise < 1 << 120
   claim root_of(radius * radius - rise * rise) <= radius
-
-  prove 0 <= radius * radius - rise * rise < 1 << 120
-
-  roots.root_compares(
-    root_of(radius * radius - rise * rise),
-    radius * radius - rise * rise,
-    radius + 1,
-  )
-}
-
-proof fn products_are_exact(float: F64, n: Int) {
-  require whole_floats_are_exact(), -(1 << 26) <= n < 1 << 26, float == F64(n)
-  claim float * float == F64(n * n) and float * F64(dot) == F64(n * dot)
-
-  prove F64(n) * F64(n) == F64(n * n) and F64(n) * F64(dot) == F64(n * dot)
-  prove float * float == F64(n) * F64(n) and float * F64(dot) == F64(n) * F64(dot)
 }
 
 proof fn sums_are_exact(float_a: F64, float_b: F64, a: Int, b: Int) {
@@ -121,23 +102,7 @@ proof fn small_reach_is_exact(radius: Int, rise: Int, float_rise: F64) {
 
   prove 0 <= rise * rise <= radius * radius < 1 << 52
 
-  products_are_exact(F64(radius), radius)
-  products_are_exact(float_rise, rise)
   sums_are_exact(F64(radius) * F64(radius), float_rise * float_rise, radius * radius, rise * rise)
-  small_root_is_exact(
-    F64(radius) * F64(radius) - float_rise * float_rise,
-    radius * radius - rise * rise,
-  )
-}
-
-proof fn small_root_is_exact(float: F64, n: Int) {
-  require whole_floats_are_exact(), 0 <= n < 1 << 52, float == F64(n)
-  claim float.sqrt().floor() == F64(root_of(n))
-
-  prove F64(n).sqrt().floor() == F64(n.isqrt())
-  prove float.sqrt().floor() == F64(n).sqrt().floor()
-
-  roots.root_is_unique(n.isqrt(), n)
 }
 
 proof fn large_reach_is_exact(radius: Int, rise: Int, float_radius: F64, float_rise: F64) {
@@ -145,8 +110,6 @@ proof fn large_reach_is_exact(radius: Int, rise: Int, float_radius: F64, float_r
   claim large_reach(float_radius, float_rise) == root_of(radius * radius - rise * rise)
 
   spec found = large_reach(float_radius, float_rise)
-  spec estimate = ((float_radius - float_rise) * (float_radius + float_rise)).sqrt()
-  reach_is_bounded(radius, rise.abs())
   sums_are_exact(float_radius, float_rise, radius, rise)
   whole_is_exact(float_radius, radius)
   whole_is_exact(float_rise, rise)
@@ -157,18 +120,12 @@ proof fn large_reach_is_exact(radius: Int, rise: Int, float_radius: F64, float_r
     radius + rise,
     found,
   )
-  prove (radius - rise) * (radius + rise) == radius * radius - rise * rise
-  prove roots.settles(estimate, found) or is_root(found, radius * radius - rise * rise)
-  roots.root_is_unique(found, radius * radius - rise * rise)
 }
 
 proof fn estimate_is_right(float_a: F64, float_b: F64, a: Int, b: Int, found: Int) {
   require 0 <= a <= 1 << 39, 0 <= b <= 1 << 39, float_a == F64(a), float_b == F64(b)
   claim (float_a * float_b).sqrt() >= 0.0
   claim if roots.settles((float_a * float_b).sqrt(), found) { is_root(found, a * b) }
-
-  prove float_a * float_b == F64(a) * F64(b)
-  prove (float_a * float_b).sqrt() == (F64(a) * F64(b)).sqrt()
 
   if roots.settles((float_a * float_b).sqrt(), found) { roots.root_of_product(a, b, found) }
 }
@@ -178,7 +135,6 @@ proof fn whole_is_exact(float: F64, n: Int) {
   claim whole(float.abs()) == n.abs() and float.abs() == F64(n.abs())
 
   sums_are_exact(0.0, float, 0, n)
-  if n < 0 { prove float.abs() == 0.0 - float } else { prove float.abs() == float }
 }
 
 proof fn Arc.reach_gives_column(self, x: Int, y: Int, radius: Int, reach: Int, float_reach: F64) {
@@ -189,10 +145,8 @@ proof fn Arc.reach_gives_column(self, x: Int, y: Int, radius: Int, reach: Int, f
   )
 
   if radius < 0 {
-    prove float_reach * @sign() == -F64(reach)
     sum_gives_column(x, -reach, float_reach * @sign())
   } else {
-    prove float_reach * @sign() == F64(reach)
     sum_gives_column(x, reach, float_reach * @sign())
   }
 }

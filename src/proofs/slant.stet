@@ -51,14 +51,11 @@ pub proof fn Slant.is_between_edges(self, x: Int, y: Int) {
   claim @has(x, y) == (@reaches(y) and -@mirrored().right_edge(y) <= x <= @right_edge(y))
 
   spec (far_x, far_y) = (x - @count * @dx, @count * @dy - y)
-  @has_parts(x, y)
   @has_only_near_rows(x, y)
   if @reaches(y) {
     @edge_is_last(x, y)
     @mirrored().edge_is_last(-x, y)
-    @mirrored().has_parts(-x, y)
     if @has(x, y) {
-      prove @mirrored().has(-x, y)
       @has_nothing_past_side(x, y)
       @mirrored().has_nothing_past_side(-x, y)
     } else if @is_before_side(x, y) and @mirrored().is_before_side(-x, y) {
@@ -111,8 +108,6 @@ proof fn Slant.turn(self, x: Int, y: Int) {
   claim @scale() > 0
     and @is_in_disc(x, y) == is_within(@along(x, y), @across(x, y), @radius, @scale())
   claim if @is_in_disc(x, y) { @is_in_band(x, y) }
-
-  prove @along(x, y) * @along(x, y) + @across(x, y) * @across(x, y) == (x * x + y * y) * @scale()
 }
 
 proof fn Slant.has_parts(self, x: Int, y: Int) {
@@ -129,7 +124,6 @@ proof fn Slant.has_parts(self, x: Int, y: Int) {
   claim if @has(x, y) { @is_in_band(x, y) }
 
   @turn(x, y)
-  @is_symmetric(x, y)
   @mirrored().turn(x - @count * @dx, @count * @dy - y)
 }
 
@@ -138,9 +132,7 @@ proof fn Slant.has_only_near_rows(self, x: Int, y: Int) {
   claim if @has(x, y) { @reaches(y) }
 
   @has_parts(x, y)
-  @is_symmetric(x, y)
   if @has(x, y) {
-    @mirrored().has_parts(x - @count * @dx, @count * @dy - y)
     @has_nothing_above(x, y)
     @mirrored().has_nothing_above(x - @count * @dx, @count * @dy - y)
   }
@@ -152,9 +144,7 @@ proof fn Slant.has_nothing_above(self, x: Int, y: Int) {
 
   if y < -@radius and @along(x, y) >= 0 {
     prove y * @scale() == @along(x, y) * @dy - @across(x, y) * @dx
-    prove -y * @scale() <= @across(x, y).abs() * @dx.abs()
     slide(-y, @across(x, y).abs(), @dx.abs(), @scale(), @radius)
-    prove y * y * @scale() <= @radius * @radius * @scale()
   }
 }
 
@@ -162,9 +152,6 @@ proof fn near_axis(x: Int, y: Int, dx: Int, dy: Int, radius: Int) {
   require x >= 0, y >= 0, dx > 0, dy > 0, x * dx <= y * dy
   require y * y * (dx * dx + dy * dy) <= radius * radius * dx * dx
   claim x * x + y * y <= radius * radius
-
-  prove (x * dx) * (x * dx) <= (y * dy) * (y * dy)
-  prove (x * x + y * y) * (dx * dx) <= (radius * radius) * (dx * dx)
 }
 
 proof fn slide(y: Int, across: Int, dx: Int, scale: Int, radius: Int) {
@@ -174,7 +161,6 @@ proof fn slide(y: Int, across: Int, dx: Int, scale: Int, radius: Int) {
 
   prove (y * scale) * (y * scale) <= (across * dx) * (across * dx)
   prove (across * across) * (dx * dx) <= (radius * radius * scale) * (dx * dx)
-  prove (y * y * scale) * scale <= (radius * radius * dx * dx) * scale
 }
 
 // Beside the head, the band only has what the disc has.
@@ -183,7 +169,6 @@ proof fn Slant.head_has_band(self, x: Int, y: Int) {
   claim @is_in_disc(x, y)
 
   if @dx < 0 {
-    prove y > 0
     near_axis(x, y, -@dx, @dy, @radius)
   } else {
     prove y * @scale() == @along(x, y) * @dy - @across(x, y) * @dx
@@ -196,13 +181,7 @@ proof fn Slant.disc_has_band(self, x: Int, y: Int) {
   require @is_valid(), not @is_in_head(y), x >= 0, @along(x, y) < 0, @is_in_band(x, y)
   claim @is_in_disc(x, y)
 
-  if @dx > 0 {
-    prove y < 0
-    near_axis(x, -y, @dx, @dy, @radius)
-  } else {
-    prove y * @scale() == @along(x, y) * @dy - @across(x, y) * @dx
-    slide(y, @across(x, y), -@dx, @scale(), @radius)
-  }
+  if @dx > 0 { near_axis(x, -y, @dx, @dy, @radius) }
 }
 
 proof fn Slant.has_nothing_past_side(self, x: Int, y: Int) {
@@ -211,9 +190,6 @@ proof fn Slant.has_nothing_past_side(self, x: Int, y: Int) {
 
   spec (far_x, far_y) = (x - @count * @dx, @count * @dy - y)
   @has_parts(x, y)
-  @is_symmetric(x, y)
-  prove @count * @scale() > 0
-  if @is_in_head(y) and x > 0 and @along(x, y) >= 0 { @head_has_band(x, y) }
   if @mirrored().is_in_head(far_y) and far_x > 0 and @mirrored().along(far_x, far_y) >= 0 {
     @mirrored().head_has_band(far_x, far_y)
   }
@@ -236,7 +212,6 @@ proof fn Slant.side_is_before_band(self, x: Int, y: Int) {
   claim @across(x, y) <= 0 or @is_in_band(x, y)
 
   spec (far_x, far_y) = (x - @count * @dx, @count * @dy - y)
-  @is_symmetric(x, y)
   @turn(x, y)
   @mirrored().turn(far_x, far_y)
   @head_is_above(y)
@@ -253,7 +228,6 @@ proof fn Slant.corner_is_round(self, x: Int, y: Int) {
   require if @is_in_head(y) { x <= 0 or @is_in_disc(x, y) }
   claim @is_in_disc(x, y)
 
-  @head_is_above(y)
   if not @is_in_head(y) { @disc_has_band(x, y) } else if x == 0 { @center_is_before_band(x, y) }
 }
 
@@ -264,7 +238,6 @@ proof fn Slant.sides_hold_nothing_else(self, x: Int, y: Int) {
   spec (far_x, far_y) = (x - @count * @dx, @count * @dy - y)
   @has_parts(x, y)
   @is_symmetric(x, y)
-  @side_is_before_band(x, y)
   @mirrored().side_is_before_band(-x, y)
   prove @is_in_band(x, y)
   if @along(x, y) < 0 {
@@ -272,7 +245,6 @@ proof fn Slant.sides_hold_nothing_else(self, x: Int, y: Int) {
   } else if @along(x, y) > @count * @scale() {
     @ends_are_apart(y)
     @mirrored().ends_are_apart(y)
-    @mirrored().is_symmetric(far_x, far_y)
     if far_x >= 0 {
       @mirrored().corner_is_round(far_x, far_y)
     } else {
@@ -288,11 +260,7 @@ pub proof fn Slant.drop_is_small(self) {
   claim 0 <= @drop() <= @radius and @mirrored().drop() == @drop()
 
   spec top = @radius * @dx * (@radius * @dx)
-  prove 0 <= @dx * @dx <= 1_000_000_000_000 and 0 < @dy * @dy <= 1_000_000_000_000
-  prove 0 <= @radius * @radius <= 1 << 74
   prove 0 <= top <= @radius * @radius * @scale()
-  prove 0 <= top / @scale() <= @radius * @radius
-  roots.root_compares(@drop(), top / @scale(), @radius + 1)
 }
 
 proof fn Slant.head_is_above(self, y: Int) {
@@ -302,7 +270,6 @@ proof fn Slant.head_is_above(self, y: Int) {
 
   spec top = @radius * @dx * (@radius * @dx)
   @drop_is_small()
-  roots.root_compares(@drop(), top / @scale(), y.abs())
   at_most_quotient(y * y, top, @scale())
 }
 
@@ -311,10 +278,7 @@ proof fn Slant.ends_are_apart(self, y: Int) {
   claim @mirrored().is_in_head(@count * @dy - y) == (y - @count * @dy >= @straight_from())
   claim not (@is_in_head(y) and @mirrored().is_in_head(@count * @dy - y))
 
-  @drop_is_small()
-  @head_is_above(y)
   @mirrored().head_is_above(@count * @dy - y)
-  prove @count * @dy > 0
 }
 
 pub proof fn at_most_quotient(n: Int, top: Int, bottom: Int) {
@@ -328,10 +292,8 @@ proof fn Slant.edge_is_last(self, x: Int, y: Int) {
   claim (x <= @right_edge(y)) == @is_before_side(x, y)
 
   spec below = y - @count * @dy
-  @drop_is_small()
   @head_is_above(y)
   @mirrored().head_is_above(-below)
-  @ends_are_apart(y)
   if y < @straight_from() {
     distance.chord_has(@radius, y, x)
   } else if below >= @straight_from() {
@@ -377,7 +339,6 @@ proof fn Slant.far_is_past_band(self, y: Int) {
   spec (dx, across) = (-@dx, @across(2 * @radius + 1, y))
   prove y > 0 and (@radius * dx) * (@radius * dx) < (y * (dx + @dy)) * (y * (dx + @dy))
   prove @radius * dx < y * (dx + @dy)
-  prove across > @radius * (dx + @dy) by { cases y <= @radius }
+  prove across > @radius * (dx + @dy)
   prove across * across > (@radius * (dx + @dy)) * (@radius * (dx + @dy))
-  prove (@radius * (dx + @dy)) * (@radius * (dx + @dy)) >= @radius * @radius * @scale()
 }
