@@ -107,6 +107,27 @@ test "a fill keeps its clearance and its relief, and stays just where it leads t
   expect_kept(sample.picture(), sample)
 }
 
+// The other net is outside the fill, and further from it than the relief's gap.
+test "so it does when the clearance is much wider than the gap" {
+  other = each(
+    "pad B circle 0.4 6.5,4",
+    "pad B rect 0.4 0.4 1.5,4",
+    "track B 0.2 3,1.5 5,1.5",
+    "fill B 3,6.5 5,6.5 4,8",
+  )
+
+  sample = samples.written("""
+    board 8 8
+    clearance {each("1.7", "2.1")}
+    relief 0.2 0.2
+    pad A circle 0.4 4,4
+    fill A 3,3 5,3 5,5 3,5
+    {other}
+    """)
+  expect_kept(sample.picture(), sample)
+  expect sample.picture() == model.film(sample.board, sample.dpi)
+}
+
 // A black dot that's next to a white one has a right to be black, and the white one has none.
 fn expect_edge(black: Place, white: Place, sample: Sample) {
   (board, dpi) = (sample.board, sample.dpi)
