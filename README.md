@@ -63,23 +63,60 @@ only stops at rows where sides meet. One band of 32 packed rows is then moved do
 flipping the dots that the outline passes over. src/film.stet is the place to start reading.
 
 ## What's proved, and what's tested
-These parts of the program are proved, for every input:
-- Two dots whose centers are further apart than the margin have more than the clearance between
-  their edges. That every fill keeps that margin is only tested.
+A film is made in three stages. Each shape is given a left and a right side, a sweep finds the
+outline of the copper among those sides, and the plotter draws that outline. The first and the last
+are proved, apart from what's named below. **The sweep is only tested,** and so is the code that
+chooses its shapes and turns its outline into strokes. So of SPEC.md's three rules, the mirror is
+proved of the rows that are written, and the other two are proved only in part.
+
+### Proved, for every input
+A proof is about runs that finish. Any index or sum that isn't proved safe is checked at run time.
+
+**The mirror is exact** (src/plotter, src/flips, src/pbm). Each band of the film that's written has
+just the dots that its strip's strokes stand for, from right to left if it's mirrored, with white
+padding. The strokes are made without knowing whether it's mirrored, so the two films are
+reflections, dot for dot. The strips have each row of the film once. It's only tested that every
+band is written, that the header is right, that `--mirror` reaches this code, and that the rings of
+`--marks` are laid over the film rightly. That the strokes' rows and columns are in range, and that
+the level ones are in order, is checked on every run.
+
+**A pad's or a track's sides hold just the dots whose centers are in it** (src/shape, src/side).
+So do those of the margin or the gap around it. A polygon's edge has its exact column in each row.
+This covers the floats' rounding, at every size and resolution. But for pads and tracks it takes as
+given that floats multiply whole numbers exactly, and round roots below 2^26 rightly, as IEEE 754
+says. A test tries each such square and the number before it. The spokes' rectangles, the bounds
+that are used to skip sides, and which side of its edges is inside a polygon are only tested.
+
+**The margin is wide enough** (src/layout). A dot that's outside the margin which the program puts
+around a pad or a track has more than the board's clearance between its edge and that of each of
+their dots. This takes the same facts about floats as given. That a fill and its spokes stay outside
+every such margin is only tested, and so is the clearance between two fills.
+
+**Joining the strips keeps just the pieces that lead to a pad** (src/islands, src/sets). Given each
+strip's pieces, one that has no pad of its own is kept exactly if a chain of pieces leads from it to
+a pad, where each shares a dot's side with the next. Finding the pieces within a strip, which of
+them have a pad, and which reach the strip's top or bottom, is only tested. That the runs of those
+rows are in order is checked on every run.
+
+Some smaller parts are proved too:
+- Two sides whose positions the sweep takes to be in order have their columns in order. How many
+  rows it may pass over is only tested.
+- A border gives back the side and the rows that were packed into it.
 - A range of positions gets exactly the rows or columns whose centers are in it.
-- The whole-number square root is rounded down. The floats that usually stand in for it are only
-  tested.
+- The whole-number square root is rounded down.
 
-The rest is only tested: the dots of each shape, the sweep, the spokes, the shorts, the drawing and
-the mirror. src/plain has a slower version that stamps every shape into packed rows, which only the
-tests use. On generated boards, the example and a small panel, its film, its marks, its shorts and
-its warnings about spokes are compared with the program's. These parts of that version are proved:
-- Painting a stretch of a packed row changes those dots and no others.
-- Reflecting a packed row gives the same dots from right to left, with white padding.
-- In each row, a rounded rectangle gets exactly the dots whose centers are in it.
-
-On generated boards, the film is also compared dot for dot with a slow model, and so are the shorts.
-Separate tests measure the clearance and the spokes on the dots, walk from the pads to all of the
-fill, and compare the mirrored film with the unmirrored one. Others cut the power during a save,
-check the built program on two billion dots, and run it on a trillion. Any index or sum that isn't
-proved safe is checked at run time.
+### Tested
+- On generated boards, the bytes that are written are compared dot for dot with a slow model. They're
+  also measured against the rules: the clearance from edge to edge, the spokes, that all fill can be
+  reached from a pad, and that no more could be. That includes films of more than eight strips, and
+  small boards in the far corner of a 1000 mm film at up to 25400 dpi.
+- The shorts and the choice of spokes are compared with the model's too.
+- src/plain has a slower version that stamps every shape into packed rows, which only the tests use.
+  On generated boards, the example and a small panel, its film, its marks, its shorts and its
+  warnings about spokes are compared with the program's. Its painting, its reflection and its pads'
+  dots are proved, which makes it a better judge, but proves nothing about the program.
+- With shapes up to a meter long, sample bands are compared with that version's at under 1200 dpi. At
+  9600 dpi and more, the model is asked about the ends of the runs in sample rows, which wouldn't
+  notice a whole piece that's wrongly kept or removed.
+- Other tests read boards and refuse bad ones, cut the power during a save, check the built program
+  on two billion dots, and run it on a trillion.

@@ -26,7 +26,7 @@ pub fn write<E>(it: Film, is_mirrored: Bool, add: fn([u8]) fails E) {
   }
 }
 
-// All of the film's dots go through here. A plot is made without knowing whether the film is
+// `write` passes every band through here. A plot is made without knowing whether the film is
 // mirrored, so `plotter.mirror_is_exact` applies to every band that's written.
 inline fn add_rows<E>(
   bytes: [u8],
