@@ -106,17 +106,17 @@ Some smaller parts are proved too:
 - The whole-number square root is rounded down.
 
 ### Tested
-- On generated boards, the bytes that are written are compared dot for dot with a slow model. They're
-  also measured against the rules: the clearance from edge to edge, the spokes, that all fill can be
-  reached from a pad, and that no more could be. That includes films of more than eight strips, and
-  small boards in the far corner of a 1000 mm film at up to 25400 dpi.
+- On generated boards, the bytes that are written are compared dot for dot with a slow model.
+  They're also measured against the rules: the clearance from edge to edge, the spokes, that all
+  fill can be reached from a pad, and that no more could be. That includes films of more than eight
+  strips, and small boards in the far corner of a 1000 mm film at up to 25400 dpi.
 - The shorts and the choice of spokes are compared with the model's too.
 - src/plain has a slower version that stamps every shape into packed rows, which only the tests use.
   On generated boards, the example and a small panel, its film, its marks, its shorts and its
   warnings about spokes are compared with the program's. Its painting, its reflection and its pads'
   dots are proved, which makes it a better judge, but proves nothing about the program.
-- With shapes up to a meter long, sample bands are compared with that version's at under 1200 dpi. At
-  9600 dpi and more, the model is asked about the ends of the runs in sample rows, which wouldn't
+- With shapes up to a meter long, sample bands are compared with that version's at under 1200 dpi.
+  At 9600 dpi and more, the model is asked about the ends of the runs in sample rows, which wouldn't
   notice a whole piece that's wrongly kept or removed.
 - Other tests read boards and refuse bad ones, cut the power during a save, check the built program
   on two billion dots, and run it on a trillion.
