@@ -28,6 +28,13 @@ cmp expected out
 expect_exit 0 "$PROGRAM" "$(dirname "$0")/../examples/blinker.board" film --mirror
 test ! -s err
 
+# A file is kept even if it's reached through < or >.
+cp board original
+expect_exit 2 "$PROGRAM" - board --dpi 254 < board
+cmp original board
+expect_exit 2 "$PROGRAM" board - --dpi 254 --marks out
+cmp expected out
+
 expect_exit 2 "$PROGRAM" missing film
 expect_text err 'no such file or folder'
 
