@@ -1,0 +1,85 @@
+#!/usr/bin/env python3
+"""Checks what the built program, $PROGRAM, does to real files, which the simulated disk can't show."""
+import contextlib
+import itertools
+import os
+import socket
+import subprocess
+import tempfile
+from pathlib import Path
+
+PROGRAM = os.environ["PROGRAM"]
+
+# The nets touch, so the film and the copy with marks differ.
+BOARD = b"board 9 9\ntrack IN 0.4 0,3 9,3\ntrack OUT 0.4 2,0 2,9\n"
+SHORT = b"short: IN touches OUT at 2.000,3.000\n"
+DPI = ["--dpi", "254"]
+
+
+@contextlib.contextmanager
+def folder_with(files):
+    with tempfile.TemporaryDirectory(dir=".") as name:
+        folder = Path(name).resolve()
+        for file, contents in files.items():
+            (folder / file).write_bytes(contents)
+        yield folder
+
+
+def contents_of(folder):
+    return {path.name: path.read_bytes() for path in folder.iterdir()}
+
+
+def pictures():
+    with folder_with({"board": BOARD}) as folder:
+        command = [PROGRAM, "board", "film", "--marks", "marks", *DPI]
+        subprocess.run(command, cwd=folder, capture_output=True)
+        made = contents_of(folder)
+    assert made["film"] != made["marks"]
+    return made["film"], made["marks"]
+
+
+FILM, MARKS = pictures()
+
+# The ways to reach a file from a shell. NAME.link is a link to NAME.
+BY_NAME = ["{}", "./{}", "{}.link"]
+AS_BOARD = BY_NAME + ["- < {}", "/dev/stdin < {}"]
+AS_FILM = BY_NAME + ["- >> {}", "/dev/stdout >> {}"]
+
+
+def check_no_output_replaces_another_file():
+    """However each is named, the board is never changed, and the film is never the marked copy."""
+    fresh = {"board": BOARD, "film": b"", "marks": b""}
+    for film, marks, refusal, changed in [
+        ("film", "marks", None, {"film": FILM, "marks": MARKS}),
+        ("board", "marks", "FILM would overwrite BOARD", {}),
+        ("film", "board", "--marks would overwrite BOARD", {}),
+        ("film", "film", "--marks would overwrite FILM", {"film": FILM}),
+    ]:
+        for ways in itertools.product(AS_BOARD, AS_FILM, BY_NAME):
+            line = '"$PROGRAM" {} {} --marks {} --dpi 254'.format(*ways).format("board", film, marks)
+            with folder_with(fresh) as folder:
+                for name in fresh:
+                    (folder / f"{name}.link").symlink_to(name)
+                run = subprocess.run(line, shell=True, cwd=folder, capture_output=True)
+                found = {name: (folder / name).read_bytes() for name in fresh}
+
+            assert found == fresh | changed, f"the files are wrong after {line}"
+            message = f"copperfilm: {refusal}\n".encode() if refusal else b""
+            assert run.stderr == (SHORT if changed else b"") + message, (line, run)
+            assert run.returncode == (2 if refusal else 1), (line, run)
+
+
+def check_one_stream_can_be_input_and_output():
+    ours, theirs = socket.socketpair()
+    with ours:
+        with theirs:
+            ours.sendall(BOARD)
+            ours.shutdown(socket.SHUT_WR)
+            command = [PROGRAM, "-", "-", *DPI]
+            run = subprocess.run(command, stdin=theirs, stdout=theirs, stderr=subprocess.PIPE)
+        assert (run.returncode, run.stderr) == (1, SHORT), run
+        assert ours.makefile("rb").read() == FILM
+
+
+check_one_stream_can_be_input_and_output()
+check_no_output_replaces_another_file()
