@@ -33,5 +33,6 @@
   board's coordinates even with `--mirror`.
 - A fill whose net has no pad at all gets a warning. Warnings don't change the exit code.
 - Net names are case-sensitive. A pad that connects to nothing needs a net of its own.
-- An output that names the board's file is refused. So is `--marks` if it names the film's, once the
-  film has been written. A board that comes from standard input has no name to compare.
+- An output that leads to the board's file is refused, even through a link, `<` or `>>`. So is
+  `--marks` if it leads to the film's, once the film has been written. A board that comes through a
+  pipe has no file to compare, and a pipe or a device may be named twice.

@@ -36,10 +36,12 @@ fn read_board(source: cli.FileOrDash, grid: Grid) -> Board {
   }
 }
 
-fn refuse_overwrite(output: Path?, kept: Path?, message: Str) {
-  (some(first), some(second)) = (output, kept) else return
-  is_same = io.is_same_file(first, second) catch e { fail Failure.write_failed("{e}") }
-  if is_same { fail Failure.bad_input(message) }
+// A terminal or a socket keeps nothing that could be lost, so it may be used twice.
+fn refuse_overwrite(output: Path, kept: Path, message: Str) {
+  found = (io.stat(output), io.stat(kept)) catch e { fail Failure.write_failed("{e}") }
+  if found is (some(first), some(second)) and first.kind is :file and first.is_same_file(second) {
+    fail Failure.bad_input(message)
+  }
 }
 
 fn save(output: Path?, film: Film, has_marks: Bool, is_mirrored: Bool) {
@@ -58,8 +60,14 @@ fn save(output: Path?, film: Film, has_marks: Bool, is_mirrored: Bool) {
 fn run(options: Options) -> u8 {
   grid = Grid { dpi: options.dpi }
   board = read_board(options.board, grid)
-  refuse_overwrite(options.film.path(), options.board.path(), "FILM would overwrite BOARD")
-  refuse_overwrite(options.marks?.path(), options.board.path(), "--marks would overwrite BOARD")
+
+  // After `<` or `>`, a dash stands for a file too.
+  board_file: Path = options.board.path() else "/dev/stdin"
+  film_file: Path = options.film.path() else "/dev/stdout"
+  refuse_overwrite(film_file, board_file, "FILM would overwrite BOARD")
+  if options.marks is some(copy_with_marks) {
+    refuse_overwrite(copy_with_marks.path(), board_file, "--marks would overwrite BOARD")
+  }
 
   film = Film.new(board, grid)
   warn(board, film)
@@ -67,7 +75,7 @@ fn run(options: Options) -> u8 {
   save(options.film.path(), film, has_marks: false, is_mirrored: options.mirror)
   if options.marks is some(copy_with_marks) {
     // This can only be asked now that the film exists.
-    refuse_overwrite(copy_with_marks.path(), options.film.path(), "--marks would overwrite FILM")
+    refuse_overwrite(copy_with_marks.path(), film_file, "--marks would overwrite FILM")
     save(copy_with_marks.path(), film, has_marks: true, is_mirrored: options.mirror)
   }
 
