@@ -3,9 +3,11 @@
 import contextlib
 import itertools
 import os
+import signal
 import socket
 import subprocess
 import tempfile
+import time
 from pathlib import Path
 
 PROGRAM = os.environ["PROGRAM"]
@@ -81,5 +83,28 @@ def check_one_stream_can_be_input_and_output():
         assert ours.makefile("rb").read() == FILM
 
 
+# At 9600 dpi its film has 4 GB, so there's time to stop the run while it's writing.
+BEFORE = {"board": b"board 500 500\n", "output": b"an old picture"}
+
+
+def stop_while_writing(outputs, kind):
+    with folder_with(BEFORE) as folder:
+        run = subprocess.Popen(
+            [PROGRAM, "board", *outputs, "--dpi", "9600"],
+            cwd=folder,
+            stderr=subprocess.PIPE,
+            # The tests may have been started with the signal ignored.
+            preexec_fn=lambda: signal.signal(kind, signal.SIG_DFL),
+        )
+        while run.poll() is None and len(os.listdir(folder)) == len(BEFORE):
+            time.sleep(0.001)
+        run.send_signal(kind)
+        _, messages = run.communicate()
+        assert (run.returncode, messages) == (-kind, b""), (run, messages)
+        assert sorted(os.listdir(folder)) == sorted(BEFORE), f"left behind: {os.listdir(folder)}"
+        assert contents_of(folder) == BEFORE
+
+
+stop_while_writing(["output"], signal.SIGINT)
 check_one_stream_can_be_input_and_output()
 check_no_output_replaces_another_file()
