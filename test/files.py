@@ -3,6 +3,7 @@
 import contextlib
 import itertools
 import os
+import resource
 import signal
 import socket
 import subprocess
@@ -87,24 +88,44 @@ def check_one_stream_can_be_input_and_output():
 BEFORE = {"board": b"board 500 500\n", "output": b"an old picture"}
 
 
+def start_large_run(folder, outputs, prepare):
+    command = [PROGRAM, "board", *outputs, "--dpi", "9600"]
+    return subprocess.Popen(command, cwd=folder, stderr=subprocess.PIPE, preexec_fn=prepare)
+
+
+def expect_untouched(folder):
+    assert sorted(os.listdir(folder)) == sorted(BEFORE), f"left behind: {os.listdir(folder)}"
+    assert contents_of(folder) == BEFORE
+
+
 def stop_while_writing(outputs, kind):
     with folder_with(BEFORE) as folder:
-        run = subprocess.Popen(
-            [PROGRAM, "board", *outputs, "--dpi", "9600"],
-            cwd=folder,
-            stderr=subprocess.PIPE,
-            # The tests may have been started with the signal ignored.
-            preexec_fn=lambda: signal.signal(kind, signal.SIG_DFL),
-        )
+        # The tests may have been started with the signal ignored.
+        run = start_large_run(folder, outputs, lambda: signal.signal(kind, signal.SIG_DFL))
         while run.poll() is None and len(os.listdir(folder)) == len(BEFORE):
             time.sleep(0.001)
         run.send_signal(kind)
         _, messages = run.communicate()
         assert (run.returncode, messages) == (-kind, b""), (run, messages)
-        assert sorted(os.listdir(folder)) == sorted(BEFORE), f"left behind: {os.listdir(folder)}"
-        assert contents_of(folder) == BEFORE
+        expect_untouched(folder)
 
 
-stop_while_writing(["output"], signal.SIGINT)
+def run_out_of_room(outputs):
+    with folder_with(BEFORE) as folder:
+        limit = (resource.RLIMIT_FSIZE, (1 << 20, 1 << 20))
+        run = start_large_run(folder, outputs, lambda: resource.setrlimit(*limit))
+        _, messages = run.communicate()
+        assert (run.returncode, messages) == (3, b"copperfilm: \"output\": it's too large\n")
+        expect_untouched(folder)
+
+
+def check_an_unfinished_save_leaves_nothing():
+    for outputs in [["output"], ["/dev/null", "--marks", "output"]]:
+        run_out_of_room(outputs)
+        for kind in [signal.SIGHUP, signal.SIGINT, signal.SIGTERM]:
+            stop_while_writing(outputs, kind)
+
+
+check_an_unfinished_save_leaves_nothing()
 check_one_stream_can_be_input_and_output()
 check_no_output_replaces_another_file()
