@@ -36,3 +36,5 @@
 - An output that leads to the board's file is refused, even through a link, `<` or `>>`. So is
   `--marks` if it leads to the film's, once the film has been written. A board that comes through a
   pipe has no file to compare, and a pipe or a device may be named twice.
+- Ctrl-C, SIGTERM or SIGHUP during a save keeps the old file, and leaves no other. SIGKILL or a power
+  cut can leave a hidden `.NAME.….saving~`, which the next save of that name removes.

@@ -1,7 +1,10 @@
 // copperfilm BOARD FILM [--dpi N] [--mirror] [--marks FILE]
 import cli
 import io
+import sockets
 import system
+import tasks
+import unix { SignalKind }
 import ./artwork
 import ./board { Board }
 import ./film { Film }
@@ -19,8 +22,8 @@ data Options {
 
 Options is cli.Cli { board as "BOARD", film as "FILM" }
 
-// The ways that a run can fail. Each one holds the message for the user.
-type Failure = bad_input(Text) | write_failed(Text)
+// The ways that a run can fail. Each Text is the message for the user.
+type Failure = bad_input(Text) | write_failed(Text) | stopped(SignalKind)
 
 fn read_board(source: cli.FileOrDash, grid: Grid) -> Board {
   var reading = artwork.Reading.new(grid.thinnest())
@@ -44,16 +47,33 @@ fn refuse_overwrite(output: Path, kept: Path, message: Str) {
   }
 }
 
+// A save that's killed leaves a hidden file as large as all that it wrote, so a signal cancels it.
+// Printing leaves nothing behind, and may be stuck on its reader, so a signal just ends that.
 fn save(output: Path?, film: Film, has_marks: Bool, is_mirrored: Bool) {
+  caught: List<SignalKind> = if output is none { [] } else { [:int, :term, :hup] }
+  (problem, received) = sockets.until_signal(caught, 5s, () => {
+    write(output, film, has_marks, is_mirrored) catch e { return some("{e}") }
+    none
+  })
+
+  if received is some(signal) { fail Failure.stopped(signal) }
+  if problem is some(message) { fail Failure.write_failed(message) }
+}
+
+fn write(output: Path?, film: Film, has_marks: Bool, is_mirrored: Bool) {
   io.save_or_print(output, add => {
     if has_marks {
-      pbm.write_marked(film, is_mirrored, add)
+      pbm.write_marked(film, is_mirrored, bytes => add_unless_canceled(bytes, add))
     } else {
-      pbm.write(film, is_mirrored, add)
+      pbm.write(film, is_mirrored, bytes => add_unless_canceled(bytes, add))
     }
-  }) catch e {
-    fail Failure.write_failed("{e}")
-  }
+  })
+}
+
+// A signal is only noticed at a wait, and writing has none.
+fn add_unless_canceled(bytes: [u8], add: fn([u8]) fails io.Error) {
+  if not tasks.yield_now() { fail NoAnswer {} }
+  add(bytes)
 }
 
 // Returns the exit code.
@@ -121,6 +141,11 @@ fn main() -> u8 {
     match failure {
       :bad_input(message) => report_error(2, message)
       :write_failed(message) => report_error(3, message)
+      :stopped(signal) => {
+        // Shells expect a program to end by the signal that it received.
+        Signals.exit_with_signal(signal)
+        signal.exit_code()
+      }
     }
   }
 }

@@ -126,6 +126,27 @@ def check_an_unfinished_save_leaves_nothing():
             stop_while_writing(outputs, kind)
 
 
+def check_a_signal_stops_the_writing():
+    """A trillion dots can't go through a pipe before a program that ignores the signal is killed."""
+    for output in ["-", "pipe"]:
+        with folder_with({"board": b"board 1000 1000\n"}) as folder:
+            os.mkfifo(folder / "pipe")
+            run = subprocess.Popen(
+                [PROGRAM, "board", output, "--dpi", "25400"],
+                cwd=folder,
+                stdout=subprocess.PIPE,
+                stderr=subprocess.PIPE,
+                preexec_fn=lambda: signal.signal(signal.SIGINT, signal.SIG_DFL),
+            )
+            with run.stdout if output == "-" else open(folder / output, "rb") as film:
+                film.read(1 << 20)
+                run.send_signal(signal.SIGINT)
+                while film.read(1 << 20):
+                    pass
+            assert (run.stderr.read(), run.wait()) == (b"", -signal.SIGINT), output
+
+
 check_an_unfinished_save_leaves_nothing()
+check_a_signal_stops_the_writing()
 check_one_stream_can_be_input_and_output()
 check_no_output_replaces_another_file()
