@@ -216,6 +216,21 @@ test "a corner that touches doesn't keep a piece of fill" {
   expect sample.picture()[row - 1][19] and not sample.picture()[row][20]
 }
 
+// The two margins stop just short of the seam, so the neck between them has no dot.
+test "nor does a neck without a dot, where two fills abut" {
+  sample = samples.written("""
+    board 4 6
+    clearance 0
+    relief 0.2 0.2
+    pad GND circle 0.4 2,0.6
+    pad OUT circle 2 0.84,3 3.16,3
+    fill GND 0,0 2,0 2,6 0,6
+    fill GND 2,0 4,0 4,6 2,6
+    """)
+  expect sample.picture()[15][20] and not sample.picture()[50][20]
+  expect_model_film(sample.picture(), sample, is_mirrored: false)
+}
+
 test "a pad in the board's last corner holds its fill" {
   sample =
     samples.written("board 3 3\npad A circle 0.2 3,3\ntrack A 0.2 3,3 1,1\nfill A 0,0 3,0 3,3 0,3")

@@ -60,6 +60,15 @@ test "a short is listed, and the film is still written" with scenarios {
   })
 }
 
+test "every short is listed, however many there are" with scenarios {
+  points = List.filled_by(1100, index => "{1 + index % 40}.000,{1 + index / 40}.000")
+  centers = points.join(" ")
+  with_board("board 41 29\npad A rect 0.2 0.2 {centers}\npad B rect 0.2 0.2 {centers}\n", () => {
+    stderr = points.map(point => "short: A touches B at {point}\n").join("")
+    expect run_command("board film --dpi 254") == CommandResult { exit_code: 1, stderr }
+  })
+}
+
 fn picture_in(path: Str) -> samples.Picture {
   samples.decode(read_file_bytes(path) else panic("{path} wasn't written"))
 }

@@ -63,3 +63,9 @@ test "a place is one short even if its pads are in different batches" {
   row = List.filled_by(2 * batch_size, index => "{F64(200 + 3 * index) / 100.0},5").join(" ")
   expect places_in("pad A rect 0.2 0.2 {row}\ntrack B 0.4 0,5 20,5").size == 1
 }
+
+test "every pad of a large net is looked at" {
+  count = each(batch_size, batch_size + 1, 2 * batch_size + 7)
+  centers = List.filled_by(count, index => "{F64(1 + index % 30) / 2.0},{1 + index / 30}").join(" ")
+  expect places_in("pad A rect 0.2 0.2 {centers}\npad B rect 0.2 0.2 {centers}").size == count
+}
