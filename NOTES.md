@@ -7,6 +7,16 @@
   They're listed, and ringed in a separate copy of the film.
 - **Which of two overlapping fills wins?** The later one, so that a small fill can follow a ground
   plane. The earlier one keeps clear of its whole outline, even where no copper is left in it.
+- **How thin may a fill be?** A neck of one dot counts as a connection, though it may etch away and
+  strand what's behind it. The alternative is a minimum width.
+- **Should nets that nearly touch be reported?** Pads and tracks that are nearer than the clearance
+  aren't, unless their dots touch. One white dot is enough, and may not survive printing.
+- **Should a net that's in several parts be reported?** It isn't, even when a track cuts its plane in
+  two with a pad on each side. Nor is a fill that's wholly removed, if its net has a pad elsewhere.
+- **Should a thin polygon be refused, as a thin track is?** It isn't. So a `clear` slit that falls
+  between two rows of dots is lost without a word, and the fill runs across it.
+- **May FILM replace a file that isn't a film?** It may, unless that's known to be the board's. So
+  `copperfilm top.board bottom.board` and `cat board | copperfilm - board` each cost a board.
 
 ## Rules that must always hold
 1. My pads and tracks are on the film exactly as I drew them: a dot is black if its center is in one.
@@ -26,15 +36,12 @@
 - A spoke is never wider than its pad's narrower side, and isn't laid if it would end in the gap
   around another pad of its net.
 - A track merges with a fill of its own net, with no relief. It stays even if it reaches no pad.
-- A fill has no minimum width, so a neck of one dot counts as a connection.
-- Pads and tracks that are nearer than the clearance aren't reported unless their dots touch. Nor is
-  a net whose pads aren't all connected to each other.
 - Shorts are listed from top to bottom, one for each connected place and pair of nets, in the
   board's coordinates even with `--mirror`.
 - A fill whose net has no pad at all gets a warning. Warnings don't change the exit code.
 - Net names are case-sensitive. A pad that connects to nothing needs a net of its own.
 - An output that leads to the board's file is refused, even through a link, `<` or `>>`. So is
-  `--marks` if it leads to the film's, once the film has been written. A board that comes through a
-  pipe has no file to compare, and a pipe or a device may be named twice.
+  `--marks` if it leads to the film's, once the film has been written. A pipe or a device may be
+  named twice.
 - Ctrl-C, SIGTERM or SIGHUP during a save keeps the old file, and leaves no other. SIGKILL or a power
   cut can leave a hidden `.NAME.….saving~`, which the next save of that name removes.

@@ -34,8 +34,8 @@ a comment.
 | `fill NET POINT POINT POINT…` | A polygon to fill with copper. A later fill lies over an earlier one. |
 | `clear POINT POINT POINT…` | A polygon that fills stay out of. |
 
-- A dot is black if its center is in a shape. Any size under two dots is refused, since the film
-  could lose it.
+- A dot is black if its center is in a shape. A board, pad, track or relief with a size under two
+  dots is refused, since the film could lose it. The thin parts of a polygon aren't checked.
 - The clearance holds from the edge of one dot to the edge of another. To make sure of that, a
   fill's dots stay the clearance and one dot's diagonal away from other nets' shapes.
 - A pad gets up to four spokes: left, right, up and down. Each is laid only if all of it fits and it
@@ -56,7 +56,8 @@ On four cores, with the film sent to /dev/null. A disk or a pipe is far slower t
 The time goes by the length of the copper's outline and by how often its sides cross, and hardly by
 the number of dots. So thousands of shapes that all overlap each other can take a second, even on a
 small board. The cores wait for each other after every 32 rows, so a busy machine slows it more than
-its share.
+its share. Each pad also goes through its fill's whole outline, so a meter of ground plane with
+120,000 small fills on it takes 6 s.
 
 The film is never whole in memory. A sweep finds the copper's outline and its connected pieces, and
 only stops at rows where sides meet. One band of 32 packed rows is then moved down the film, by
@@ -120,3 +121,5 @@ Some smaller parts are proved too:
   notice a whole piece that's wrongly kept or removed.
 - Other tests read boards and refuse bad ones, cut the power during a save, check the built program
   on two billion dots, and run it on a trillion.
+- On real files, a script tries to overwrite the board or the film by name, by link and by
+  redirection, and stops saves halfway.
