@@ -1,22 +1,7 @@
 # Notes
 
 ## Open questions about the spec
-- **What is a "cleared area"?** It's taken to be an area that fills stay out of. It doesn't erase
-  pads or tracks, since that could cut a track without a word.
-- **Where are touching nets marked?** Not on the film, where a mark would be etched into the board.
-  They're listed, and ringed in a separate copy of the film.
-- **Which of two overlapping fills wins?** The later one, so that a small fill can follow a ground
-  plane. The earlier one keeps clear of its whole outline, even where no copper is left in it.
-- **How thin may a fill be?** A neck of one dot counts as a connection, though it may etch away and
-  strand what's behind it. The alternative is a minimum width.
-- **Should nets that nearly touch be reported?** Pads and tracks that are nearer than the clearance
-  aren't, unless their dots touch. One white dot is enough, and may not survive printing.
-- **Should a net that's in several parts be reported?** It isn't, even when a track cuts its plane in
-  two with a pad on each side. Nor is a fill that's wholly removed, if its net has a pad elsewhere.
-- **Should a thin polygon be refused, as a thin track is?** It isn't. So a `clear` slit that falls
-  between two rows of dots is lost without a word, and the fill runs across it.
-- **May FILM replace a file that isn't a film?** It may, unless that's known to be the board's. So
-  `copperfilm top.board bottom.board` and `cat board | copperfilm - board` each cost a board.
+None.
 
 ## Rules that must always hold
 1. My pads and tracks are on the film exactly as I drew them: a dot is black if its center is in one.
@@ -27,6 +12,10 @@
 5. I'm told of every place where different nets touch, and of no other.
 6. The mirrored film is an exact reflection, dot for dot.
 7. A run that fails never costs me my board file, or leaves half a film under the film's name.
+8. No run replaces a file of mine that isn't a film, unless it's empty or I redirected the output
+   there.
+9. I'm told of every pad that's cut off from its net's first pad, once for each part, and of no other.
+10. Two nets whose pads or tracks are nearer than the spacing always get a warning or a short.
 
 ## Other rules that a user would notice
 - The film's size is rounded up to whole dots, and a shape that sticks out of it is cut off. The
@@ -38,7 +27,15 @@
 - A track merges with a fill of its own net, with no relief. It stays even if it reaches no pad.
 - Shorts are listed from top to bottom, one for each connected place and pair of nets, in the
   board's coordinates even with `--mirror`.
-- A fill whose net has no pad at all gets a warning. Warnings don't change the exit code.
+- A cleared area keeps out only fills, and never erases a pad or a track.
+- An earlier fill keeps clear of a later one's whole outline, even where no copper is left in it.
+- A fill whose net has no pad at all gets a warning. Warnings don't change the exit code, and use
+  the board's coordinates even with `--mirror`.
+- Standard error has fills with no pad, pads with no spoke, parts, spacing and shorts, in that order.
+- A part's warning names its first pad in the file, and then the net's first. These lines follow the
+  file's order of the pads that they begin with. Copper without a pad isn't a part.
+- For the spacing, the pads are in the file's order, and then the pieces of track. A line names the
+  earlier of its two first, and the lines are sorted by their first, then their second.
 - Net names are case-sensitive. A pad that connects to nothing needs a net of its own.
 - An output that leads to the board's file is refused, even through a link, `<` or `>>`. So is
   `--marks` if it leads to the film's, once the film has been written. A pipe or a device may be
