@@ -1,6 +1,6 @@
 // These tests run the real main on a simulated machine.
 import server/scenarios {
-  CommandResult, check_all_or_nothing, read_file, read_file_bytes, run_command,
+  CommandResult, check_all_or_nothing, read_file, read_file_bytes, run_command, write_file,
 }
 import ./samples
 
@@ -119,6 +119,17 @@ test "the board is never overwritten" with scenarios {
     expect run_command("board ./board") == refusal("FILM would overwrite BOARD")
     expect run_command("board film --marks board") == refusal("--marks would overwrite BOARD")
     expect read_file("board") == one_pad
+  })
+}
+
+test "nor is another board" with scenarios {
+  with_board(one_pad, () => {
+    write_file("bottom.board", crossing)
+    kept = refusal("bottom.board isn't a film, so it's kept")
+    expect run_command("board bottom.board") == kept
+    expect run_command("- bottom.board", input: crossing) == kept
+    expect run_command("board new --marks bottom.board") == kept
+    expect read_file("bottom.board") == crossing and read_file("new") is none
   })
 }
 
