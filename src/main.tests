@@ -133,6 +133,43 @@ test "nor is another board" with scenarios {
   })
 }
 
+// What's under an output's name before a run.
+type Before = missing | empty | film(List<u8>) | almost_film(u8) | other(List<u8>)
+
+fn Before.bytes(self) -> List<u8>? {
+  match self {
+    :missing => none
+    :empty => List<u8>()
+    :film(rest) => concat(["P4", rest])
+    :almost_film(choice) => copy ["P", "4", "p4", "P1\n", " P4", "\nP4\n"][choice % 6].bytes
+    :other(bytes) => copy bytes
+  }
+}
+
+test "a run replaces only films and empty files, and else changes nothing" (
+  film: Before,
+  marks: Before,
+) with scenarios {
+  scenarios.run(main, autostart: false, () => {
+    outputs = [("film", film.bytes()), ("marks", marks.bytes())]
+    var kept = List<Str>()
+    for (name, had) in outputs {
+      some(bytes) = had else continue
+      write_file(name, bytes)
+      if not bytes.is_empty() and not bytes.starts_with("P4") { kept.push(name) }
+    }
+
+    result = run_command("- film --dpi 254 --marks marks", input: one_pad)
+    if kept.first() is some(first) {
+      expect result == refusal("{first} isn't a film, so it's kept")
+      for (name, had) in outputs { expect read_file_bytes(name) == had }
+    } else {
+      expect result == CommandResult {}
+      for (name, _) in outputs { expect read_file(name) == one_pad_film }
+    }
+  })
+}
+
 test "whatever fails, the film is the old one or the new one" with scenarios {
   with_board(one_pad, () => check_all_or_nothing("board film --dpi 254"))
 }

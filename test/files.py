@@ -72,6 +72,66 @@ def check_no_output_replaces_another_file():
             assert run.returncode == (2 if refusal else 1), (line, run)
 
 
+NOTES = b"my notes\n"
+
+
+def run_beside_notes(arguments):
+    """Returns the run, and the files that it changed."""
+    fresh = {"board": BOARD, "notes": NOTES, "film": b"P4 of old"}
+    with folder_with(fresh) as folder:
+        (folder / "notes.link").symlink_to("notes")
+        line = f'"$PROGRAM" --dpi 254 {arguments}'
+        run = subprocess.run(line, shell=True, cwd=folder, capture_output=True)
+        found = contents_of(folder)
+    del found["notes.link"]
+    return run, dict(found.items() - fresh.items())
+
+
+def check_only_a_film_is_replaced():
+    """However another file is named, it's kept, and neither output is written."""
+    for name in [way.format("notes") for way in BY_NAME]:
+        kept = f"{name} isn't a film, so it's kept"
+        for arguments, refusal in [
+            (f"board {name}", kept),
+            (f"board {name} >> notes", kept),
+            (f"board {name} --marks new", kept),
+            (f"board film --marks {name}", kept),
+            (f"board - --marks {name}", kept),
+            (f"board notes --marks {name}", "--marks would overwrite FILM"),
+            (f"board {name} --marks board", "--marks would overwrite BOARD"),
+        ]:
+            run, changed = run_beside_notes(arguments)
+            assert not changed, f"{arguments} changed {sorted(changed)}"
+            assert (run.returncode, run.stdout) == (2, b""), run
+            assert run.stderr.decode() == f"copperfilm: {refusal}\n", run
+
+
+def check_an_output_goes_where_it_is_redirected():
+    for arguments, notes in [
+        ("board - > notes", FILM),
+        ("board - >> notes", NOTES + FILM),
+        ("board /dev/stdout >> notes", NOTES + FILM),
+        ("board /dev/fd/1 >> notes", NOTES + FILM),
+        ("board /dev/stderr 2>> notes", NOTES + SHORT + FILM),
+        ("board /dev/fd/3 3> notes", FILM),
+        ("board /dev/null --marks /dev/stdout >> notes", NOTES + MARKS),
+    ]:
+        run, changed = run_beside_notes(arguments)
+        assert (run.returncode, changed) == (1, {"notes": notes}), run
+
+
+def check_a_file_that_appears_during_a_run_is_kept():
+    """The run can't get to the marks until its film, which is more than a pipe holds, is read."""
+    with folder_with({"board": BOARD}) as folder:
+        command = [PROGRAM, "board", "-", "--marks", "notes", "--dpi", "25400"]
+        run = subprocess.Popen(command, cwd=folder, stdout=subprocess.PIPE, stderr=subprocess.PIPE)
+        run.stdout.read(1)
+        (folder / "notes").write_bytes(NOTES)
+        _, messages = run.communicate()
+        assert contents_of(folder) == {"board": BOARD, "notes": NOTES}, "the notes were replaced"
+        assert run.returncode == 2 and messages.endswith(b"notes isn't a film, so it's kept\n")
+
+
 def check_one_stream_can_be_input_and_output():
     ours, theirs = socket.socketpair()
     with ours:
@@ -150,3 +210,6 @@ check_an_unfinished_save_leaves_nothing()
 check_a_signal_stops_the_writing()
 check_one_stream_can_be_input_and_output()
 check_no_output_replaces_another_file()
+check_an_output_goes_where_it_is_redirected()
+check_only_a_film_is_replaced()
+check_a_file_that_appears_during_a_run_is_kept()
