@@ -40,5 +40,11 @@ None.
 - An output that leads to the board's file is refused, even through a link, `<` or `>>`. So is
   `--marks` if it leads to the film's, once the film has been written. A pipe or a device may be
   named twice.
+- Those refusals come before the one for a file that isn't a film. If both outputs name such a file,
+  it's `--marks would overwrite FILM`, and nothing is written.
+- `/dev/stdout`, `/dev/stderr`, `/dev/fd/1` and `/dev/fd/2` are written even if they're redirected to
+  a file that isn't a film. A link to one of them is judged by that file.
+- An output's file is looked at again just before it's replaced. If it's no longer a film, it's kept
+  and the exit code is 2, even if the other output has been written.
 - Ctrl-C, SIGTERM or SIGHUP during a save keeps the old file, and leaves no other. SIGKILL or a power
   cut can leave a hidden `.NAME.….saving~`, which the next save of that name removes.

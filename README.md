@@ -12,6 +12,10 @@ The film is a binary PBM file in which copper is black. `--dpi` is from 1 to 254
 default. PBM has only a comment for it, so **set the same dpi when you print**. The board or the
 film may be `-`, for standard input or output.
 
+An output only replaces a file that's empty or can be seen to begin with `P4`. Any other is kept,
+and then neither output is written, and the exit code is 2. That doesn't apply to `-`, a pipe or a
+device.
+
 Each place where nets touch is listed on standard error, as in `short: IN touches OUT at
 2.000,3.000`. `--marks` writes a second picture with a ring around each. The exit code is 0 if all
 is well, 1 if nets touch (the film is still written), 2 for a mistake in the input, and 3 if a file

@@ -11,6 +11,10 @@ import ./film { Film }
 import ./grid { Dpi, Grid }
 import ./pbm
 
+// No file is written unless `refuse_loss` has let it pass.
+claim before write(output, _, _, _) { refuse_loss(output) returned _ }
+claim never uses files except [files.read, write]
+
 // Turns a circuit board's artwork into a black-and-white film, as a PBM file.
 data Options {
   board: cli.FileOrDash,  // the artwork, or - for standard input
@@ -47,26 +51,50 @@ fn refuse_overwrite(output: Path, kept: Path, message: Str) {
   }
 }
 
+// These are written in order and never replaced, even if `>` or `>>` makes them lead to a file.
+const streams: List<Text> = ["/dev/stdout", "/dev/stderr", "/dev/fd/1", "/dev/fd/2"]
+
+// Whether saving there would replace a file that isn't empty, and can't be seen to be a film.
+fn would_lose(output: cli.File) -> Bool {
+  if streams.any(name => name == output.text()) { return false }
+  found = io.stat(output.path()) catch e { fail Failure.write_failed("{e}") }
+  if not (found is some(it) and it.kind is :file and it.size > 0) { return false }
+  start = io.open(output.path()).read_exact(0, pbm.magic.size) catch _ { return true }
+  start != pbm.magic.bytes
+}
+
+fn refuse_loss(output: cli.File?) {
+  if output is some(file) and would_lose(file) {
+    fail Failure.bad_input("{file.text()} isn't a film, so it's kept")
+  }
+}
+
 // A save that's killed leaves a hidden file as large as all that it wrote, so a signal cancels it.
 // Printing leaves nothing behind, and may be stuck on its reader, so a signal just ends that.
-fn save(output: Path?, film: Film, has_marks: Bool, is_mirrored: Bool) {
+fn save(output: cli.File?, film: Film, has_marks: Bool, is_mirrored: Bool) {
   caught: List<SignalKind> = if output is none { [] } else { [:int, :term, :hup] }
   (problem, received) = sockets.until_signal(caught, 5s, () => {
-    write(output, film, has_marks, is_mirrored) catch e { return some("{e}") }
+    write(output, film, has_marks, is_mirrored) catch e {
+      return some(if e is Failure(failure) { failure } else { Failure.write_failed("{e}") })
+    }
+
     none
   })
 
   if received is some(signal) { fail Failure.stopped(signal) }
-  if problem is some(message) { fail Failure.write_failed(message) }
+  if problem is some(failure) { fail failure }
 }
 
-fn write(output: Path?, film: Film, has_marks: Bool, is_mirrored: Bool) {
-  io.save_or_print(output, add => {
+fn write(output: cli.File?, film: Film, has_marks: Bool, is_mirrored: Bool) {
+  io.save_or_print(output?.path(), add => {
     if has_marks {
       pbm.write_marked(film, is_mirrored, bytes => add_unless_canceled(bytes, add))
     } else {
       pbm.write(film, is_mirrored, bytes => add_unless_canceled(bytes, add))
     }
+
+    // Writing can take minutes, in which another file may have been given this name.
+    refuse_loss(output)
   })
 }
 
@@ -87,16 +115,24 @@ fn run(options: Options) -> u8 {
   refuse_overwrite(film_file, board_file, "FILM would overwrite BOARD")
   if options.marks is some(copy_with_marks) {
     refuse_overwrite(copy_with_marks.path(), board_file, "--marks would overwrite BOARD")
+
+    // Otherwise this refusal waits until the film is written.
+    if would_lose(copy_with_marks) {
+      refuse_overwrite(copy_with_marks.path(), film_file, "--marks would overwrite FILM")
+    }
   }
+
+  refuse_loss(options.film.file())
+  refuse_loss(options.marks)
 
   film = Film.new(board, grid)
   warn(board, film)
   list_shorts(board, film)
-  save(options.film.path(), film, has_marks: false, is_mirrored: options.mirror)
+  save(options.film.file(), film, has_marks: false, is_mirrored: options.mirror)
   if options.marks is some(copy_with_marks) {
     // This can only be asked now that the film exists.
     refuse_overwrite(copy_with_marks.path(), film_file, "--marks would overwrite FILM")
-    save(copy_with_marks.path(), film, has_marks: true, is_mirrored: options.mirror)
+    save(copy_with_marks, film, has_marks: true, is_mirrored: options.mirror)
   }
 
   if film.shorts.is_empty() { 0 } else { 1 }

@@ -1,11 +1,14 @@
 // These tests run the real main on a simulated machine.
+import file_details
 import server/scenarios {
   CommandResult, check_all_or_nothing, read_file, read_file_bytes, run_command, write_file,
 }
 import ./samples
 
+const old_film = "P4\n8 1\nU"
+
 fn with_board(text: Str, scene: fn()) {
-  scenarios.run(main, autostart: false, files: [("board", text), ("film", "an old film")], scene)
+  scenarios.run(main, autostart: false, files: [("board", text), ("film", old_film)], scene)
 }
 
 // At 254 dpi, this is 10 by 2 dots, of which the second and third columns are black.
@@ -100,7 +103,7 @@ test "the marks never replace the film" with scenarios {
 test "a mistake is reported with its line, and no film is written" with scenarios {
   with_board("board 5 5\n\npad A circle 1 6,1\n", () => {
     expect run_command("board film") == refusal("line 3: a point is outside the board")
-    expect read_file("film") == "an old film"
+    expect read_file("film") == old_film
   })
 }
 
@@ -167,6 +170,16 @@ test "a run replaces only films and empty files, and else changes nothing" (
       expect result == CommandResult {}
       for (name, _) in outputs { expect read_file(name) == one_pad_film }
     }
+  })
+}
+
+test "a film that can't be read is kept, but an empty file needn't be read" with scenarios {
+  with_board(one_pad, () => {
+    write_file("empty", "")
+    file_details.chmod("film", 0o200)
+    file_details.chmod("empty", 0o200)
+    expect run_command("board film --dpi 254") == refusal("film isn't a film, so it's kept")
+    expect run_command("board empty --dpi 254") == CommandResult {}
   })
 }
 

@@ -5,6 +5,9 @@ import ./marks
 import ./grid { Span }
 import ./plotter { Plot, Plotter, band_height }
 
+// Every film begins with this.
+pub const magic = "P4"
+
 // The outlines of this many strips are worked out together, on all cores.
 const strips_at_once = 8
 
@@ -64,5 +67,5 @@ pub fn write_marked<E>(it: Film, is_mirrored: Bool, add: fn([u8]) fails E) {
 }
 
 fn header(it: Film) -> Text {
-  "P4\n# {it.grid.dpi} dpi\n{it.area.columns.size()} {it.area.rows.size()}\n"
+  "{magic}\n# {it.grid.dpi} dpi\n{it.area.columns.size()} {it.area.rows.size()}\n"
 }

@@ -145,7 +145,7 @@ def check_one_stream_can_be_input_and_output():
 
 
 # At 9600 dpi its film has 4 GB, so there's time to stop the run while it's writing.
-BEFORE = {"board": b"board 500 500\n", "output": b"an old picture"}
+BEFORE = {"board": b"board 500 500\n", "output": b"P4 of old"}
 
 
 def start_large_run(folder, outputs, prepare):
