@@ -16,7 +16,7 @@ pub data Draft {
 }
 
 pub fn Draft.new(it: Scene<Source>) -> Draft {
-  traced = sweep.pieces_of(it)
+  traced = sweep.pieces_of(it, [])
   var may_stay = copy traced.has_pad
   for run in traced.first_row { may_stay[run.piece] = true }
   for run in traced.last_row { may_stay[run.piece] = true }

@@ -6,7 +6,7 @@
 // such places, and not by the number of rows.
 import graph { UnionFind }
 import ./agenda { Agenda }
-import ./grid { Span }
+import ./grid { Dot, Span }
 import ./neighbors { Spacing }
 import ./scene { Boundary, Depth, Scene, left_end, right_end }
 import ./side { column_of }
@@ -42,16 +42,19 @@ pub data Traced {
   has_pad: List<Bool>,  // For each piece.
   first_row: List<PieceRun>,
   last_row: List<PieceRun>,
+  located: List<u32>,  // The piece of each dot that was asked about.
 }
 
-pub fn pieces_of<T>(it: Scene<T>) -> Traced {
+// `to_locate` has to be dots of copper, from top to bottom.
+pub fn pieces_of<T>(it: Scene<T>, to_locate: [Dot]) -> Traced {
   var sweep = Sweep.new(it.boundaries, it.rows, :poured)
-  sweep.find_pieces()
+  sweep.find_pieces(to_locate)
   var traced = Traced {
     last_row: sweep.runs_in(it.rows.to - 1),
     first_row: take sweep.first_row,
     stretches: take sweep.stretches,
     has_pad: [],
+    located: take sweep.located,
   }
 
   // A set's root is its smallest number, so the root is renumbered before the rest.
@@ -66,6 +69,7 @@ pub fn pieces_of<T>(it: Scene<T>) -> Traced {
   for edit stretch in traced.stretches { stretch.piece = numbers[stretch.piece] }
   for edit run in traced.first_row { run.piece = numbers[run.piece] }
   for edit run in traced.last_row { run.piece = numbers[run.piece] }
+  for edit piece in traced.located { piece = numbers[piece] }
   traced
 }
 
@@ -155,6 +159,7 @@ type Sweep {
   pieces: UnionFind = UnionFind.new(),
   with_pads: List<u32> = [],
   first_row: List<PieceRun> = [],
+  located: List<u32> = [],
 
   // The current row's events from left to right, and how many of them have been dealt with.
   row: i32 = 0,
@@ -171,13 +176,14 @@ simd fn Sweep.new(boundaries: [Boundary], rows: Span, rule: Rule) -> Sweep {
 }
 
 // Each of these has its own copy of the code, in which `finds_pieces` is a constant.
-simd fn Sweep.find_outline(edit self) { @run(finds_pieces: false) }
+simd fn Sweep.find_outline(edit self) { @run([], finds_pieces: false) }
 
-simd fn Sweep.find_pieces(edit self) { @run(finds_pieces: true) }
+simd fn Sweep.find_pieces(edit self, to_locate: [Dot]) { @run(to_locate, finds_pieces: true) }
 
-inline fn Sweep.run(edit self, finds_pieces: Bool) {
+inline fn Sweep.run(edit self, to_locate: [Dot], finds_pieces: Bool) {
   var window = Window {}
   while @agenda.next_row() is some(row) {
+    if finds_pieces { @locate_above(row, to_locate) }
     @start_row(i32(row))
     while @events_done < @events.size {
       @open_window(edit window, finds_pieces)
@@ -187,6 +193,7 @@ inline fn Sweep.run(edit self, finds_pieces: Bool) {
     if finds_pieces and row == @rows.from { @first_row = @runs_in(row) }
   }
 
+  if finds_pieces { @locate_above(@rows.to, to_locate) }
   var node = @nodes[left_end].next
   while node != right_end {
     if @nodes[node].facing != 0 { @stretches.push(@nodes[node].stretch(node, i32(@rows.to))) }
@@ -464,6 +471,26 @@ fn Sweep.runs_in(self, row: Int) -> List<PieceRun> {
   }
 
   runs
+}
+
+// Finds the pieces of the dots that the sweep would otherwise leave behind by going on to a row.
+inline fn Sweep.locate_above(edit self, row: Int, to_locate: [Dot]) {
+  while to_locate.get(@located.size) is some(next) and next.y < row {
+    @located.push(@piece_at(next))
+  }
+}
+
+// A dot's piece, if no later row has been repaired.
+fn Sweep.piece_at(self, it: Dot) -> u32 {
+  var node = @landmarks.near(it.x)
+  while not @nodes[node].is_listed or not @is_before(node, it) { node = @nodes[node].previous }
+  while @is_before(@nodes[node].next, it) { node = @nodes[node].next }
+  if not @nodes[node].is_copper { panic("only copper has a piece") }
+  @nodes[node].piece
+}
+
+inline fn Sweep.is_before(self, node: u32, it: Dot) -> Bool {
+  @boundaries[node].side.column(it.y) <= it.x
 }
 
 // For each few columns, the node that was last seen there, which is where a search of the list

@@ -94,10 +94,37 @@ fn reached_from_pads(depths: [List<Depth>]) -> List<List<Bool>> {
   reached
 }
 
+// Two dots of copper have the same piece if a walk leads from one to the other, and only then.
+fn expect_located(it: Scene<Bool>, depths: [List<Depth>]) {
+  var copper = List<Dot>()
+  for y, row in depths {
+    for x, depth in row {
+      if depth.is_copper() { copper.push(Dot { x: x + columns.from, y }) }
+    }
+  }
+
+  var left = Map<Dot, u32>(), seen = Set<u32>()
+  for index, piece in pieces_of(it, copper).located { left[copper[index]] = piece }
+  expect left.size == copper.size
+  for start in copper {
+    piece = copy left.get(start) else continue
+    expect seen.add(piece)
+    var todo: List<Dot> = [start]
+    while todo.pop() is some(at) {
+      found = left.swap_remove(at) else continue
+      expect found == piece
+      for step in [-1, 1] {
+        todo.extend([Dot { ..at, x: at.x + step }, Dot { ..at, y: at.y + step }])
+      }
+    }
+  }
+}
+
 fn expect_pieces(it: Scene<Bool>) {
-  traced = pieces_of(it)
+  traced = pieces_of(it, [])
   kept = traced.stretches.filter(stretch => traced.has_pad[stretch.piece])
   depths = List.filled_by(it.rows.size(), y => depths_in(it, y))
+  expect_located(it, depths)
   reached = reached_from_pads(depths)
   for y, row in depths {
     expect facings_in(it, kept, y)
