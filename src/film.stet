@@ -5,6 +5,7 @@
 import ./board { Board, Pad }
 import ./grid { Area, Grid, Span }
 import ./layout { Item, Layout }
+import ./parts { Break }
 import ./plotter { Plot }
 import ./pour { Pour }
 import ./scene { Scene, area_weight }
@@ -17,6 +18,7 @@ pub type Film {
   pub readonly area: Area,
   pub readonly strips: Strips,
   pub readonly shorts: List<Short>,
+  pub readonly breaks: List<Break>,  // In the order of their pads.
   layout: Layout,
   pour: Pour,
 }
@@ -29,6 +31,7 @@ pub fn Film.new(board: Board, grid: Grid) -> Film {
     area: placed.film,
     strips: cut,
     shorts: shorts.find(placed),
+    breaks: parts.unfilled_breaks(placed).sorted_by(it => it.pad),
     pour: Pour.new(placed, cut),
     layout: placed,
   }

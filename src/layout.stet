@@ -73,6 +73,11 @@ pub fn Layout.items_of(self, net: Net) -> [Item] {
   @by_net[@net_starts[Int(net)]..@net_starts[Int(net) + 1]]
 }
 
+pub fn Layout.pads_of(self, net: Net) -> [Item] {
+  items = @items_of(net)
+  items[..items.partition_point(item => @is_pad(item))]
+}
+
 // Adds the items that may have a dot in the window.
 pub fn Layout.find(self, window: Area, edit found: List<Item>) {
   @by_place.find(window, edit found)

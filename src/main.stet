@@ -9,6 +9,7 @@ import ./artwork
 import ./board { Board }
 import ./film { Film }
 import ./grid { Dpi, Grid }
+import ./layout { Item }
 import ./pbm
 
 // No file is written unless `refuse_loss` has let it pass.
@@ -138,16 +139,16 @@ fn run(options: Options) -> u8 {
   if film.shorts.is_empty() { 0 } else { 1 }
 }
 
-fn list_shorts(board: Board, film: Film) {
-  // Printing many lines at once is much quicker.
-  for batch in film.shorts.chunks(1000) {
-    lines = batch.map(short => {
-      (first, second) = (board.net_name(short.nets.0), board.net_name(short.nets.1))
-      "short: {first} touches {second} at {short.at.text()}"
-    })
+// Printing many lines at once is much quicker.
+fn print_each<T>(all: [T], line_of: fn(T) -> Text) {
+  for batch in all.chunks(1000) { io.print_error(batch.map(line_of).join("\n")) }
+}
 
-    io.print_error(lines.join("\n"))
-  }
+fn list_shorts(board: Board, film: Film) {
+  print_each(film.shorts, short => {
+    (first, second) = (board.net_name(short.nets.0), board.net_name(short.nets.1))
+    "short: {first} touches {second} at {short.at.text()}"
+  })
 }
 
 // Points out copper that its author may expect, but won't get.
@@ -165,6 +166,16 @@ fn warn(board: Board, film: Film) {
       "warning: no spoke fits the {board.net_name(pad.net)} pad at {pad.center.text()}"
     )
   }
+
+  print_each(film.breaks, it => {
+    first = board.pads[it.first].center
+    "warning: {describe(board, it.pad)} isn't joined to the one at {first.text()}"
+  })
+}
+
+fn describe(board: Board, item: Item) -> Text {
+  pad = board.pads[item]
+  "the {board.net_name(pad.net)} pad at {pad.center.text()}"
 }
 
 fn report_error(exit_code: u8, message: Str) -> u8 {

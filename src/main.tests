@@ -49,6 +49,24 @@ test "a fill whose net is misspelled is pointed out" with scenarios {
   })
 }
 
+test "each part of a broken net is pointed out once, in the board's coordinates" with scenarios {
+  board = """
+    board 20 10
+    pad A circle 1 2,2 18,8 6,2 14,8 10,5
+    track A 0.4 2,2 6,2
+    track A 0.4 14,8 18,8
+    track A 0.4 2,8 6,8
+    """
+  stderr = """
+    warning: the A pad at 18.000,8.000 isn't joined to the one at 2.000,2.000
+    warning: the A pad at 10.000,5.000 isn't joined to the one at 2.000,2.000
+
+    """
+  with_board(board, () => {
+    expect run_command("board film --dpi 254{each("", " --mirror")}") == CommandResult { stderr }
+  })
+}
+
 const crossing = "board 9 9\ntrack IN 0.4 0,3 9,3\ntrack OUT 0.4 2,0 2,9\n"
 
 const crossing_result = CommandResult {
@@ -67,7 +85,14 @@ test "every short is listed, however many there are" with scenarios {
   points = List.filled_by(1100, index => "{1 + index % 40}.000,{1 + index / 40}.000")
   centers = points.join(" ")
   with_board("board 41 29\npad A rect 0.2 0.2 {centers}\npad B rect 0.2 0.2 {centers}\n", () => {
-    stderr = points.map(point => "short: A touches B at {point}\n").join("")
+    var stderr = ""
+    for net in ["A", "B"] {
+      for point in points[1..] {
+        stderr.add("warning: the {net} pad at {point} isn't joined to the one at {points[0]}\n")
+      }
+    }
+
+    for point in points { stderr.add("short: A touches B at {point}\n") }
     expect run_command("board film --dpi 254") == CommandResult { exit_code: 1, stderr }
   })
 }

@@ -142,7 +142,11 @@ pub fn spoke(board: Board, dpi: Int, pad: Pad, right: Int, down: Int) -> List<(I
 
 // The dots of `copper` that a walk from one of the net's pads can reach.
 pub fn connected(copper: Dots, board: Board, dpi: Int, net: Net) -> Dots {
-  var reached = drawn_copper(Board { ..board, tracks: [] }, dpi, net), todo = List<(Int, Int)>()
+  walk(copper, from: drawn_copper(Board { ..board, tracks: [] }, dpi, net))
+}
+
+fn walk(copper: Dots, from: Dots) -> Dots {
+  var reached = copy from, todo = List<(Int, Int)>()
   for y, row in reached {
     for x, is_pad in row {
       if is_pad { todo.push((x, y)) }
@@ -186,6 +190,22 @@ fn all_copper(board: Board, dpi: Int, net: Net) -> Dots {
 pub fn film(board: Board, dpi: Int) -> Dots {
   nets = List.filled_by(board.nets.size, net => all_copper(board, dpi, Net(net)))
   dots_where(board, dpi, (x, y) => nets.any(dots => dots[y][x]))
+}
+
+// The positions of each pad that's joined to no earlier one of its net, and of that net's first.
+pub fn breaks(board: Board, dpi: Int) -> List<(Int, Int)> {
+  nets = List.filled_by(board.nets.size, net => all_copper(board, dpi, Net(net)))
+  var reached = List<Dots>(), found = List<(Int, Int)>()
+  for index, pad in board.pads {
+    own = dots_where(board, dpi, (x, y) => is_near_pad(dot_center(x, y), pad, dpi, 0))
+    reached.push(walk(nets[Int(pad.net)], from: own))
+    earlier = List.filled_by(index, at => at).filter(at => board.pads[at].net == pad.net)
+    if earlier.first() is some(first) and not earlier.any(at => reached[at] == reached[index]) {
+      found.push((index, first))
+    }
+  }
+
+  found
 }
 
 // The places where two nets touch. Each is a connected set of corners that both have a dot at.
