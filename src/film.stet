@@ -18,7 +18,6 @@ pub type Film {
   pub readonly area: Area,
   pub readonly strips: Strips,
   pub readonly shorts: List<Short>,
-  pub readonly breaks: List<Break>,  // In the order of their pads.
   layout: Layout,
   pour: Pour,
 }
@@ -31,7 +30,6 @@ pub fn Film.new(board: Board, grid: Grid) -> Film {
     area: placed.film,
     strips: cut,
     shorts: shorts.find(placed),
-    breaks: parts.unfilled_breaks(placed).sorted_by(it => it.pad),
     pour: Pour.new(placed, cut),
     layout: placed,
   }
@@ -39,6 +37,11 @@ pub fn Film.new(board: Board, grid: Grid) -> Film {
 
 // The pads that are in a fill of their net, but have no room for any spoke.
 pub fn Film.spokeless_pads(self) -> List<Pad> { @pour.stranded.map(pad => @layout.board.pads[pad]) }
+
+// In the order of their pads.
+pub fn Film.breaks(self) -> List<Break> {
+  (@pour.breaks + parts.unfilled_breaks(@layout)).sorted_by(it => it.pad)
+}
 
 // Pads and tracks share no dot with what's poured, so the outlines can just be drawn together.
 pub fn Film.plot(self, strip: Int) -> Plot {

@@ -24,6 +24,7 @@ test "so is a film of many strips" (seed: u64, is_mirrored: Bool) {
   film.pour = Pour.new(film.layout, film.strips)
   expect film.strips.count() > 8
   expect_model_film(samples.picture_of(film, is_mirrored), sample, is_mirrored)
+  expect_model_breaks(film, sample)
 }
 
 // Moving a board by whole dots only moves its picture. It's put across two strips near the far
@@ -57,6 +58,7 @@ test "and so is a fine film, far from the origin" (seed: u64, is_mirrored: Bool)
 
   sample = Sample { board: near, dpi: grid.dpi }
   expect_model_film(samples.picture_in(film, window, is_mirrored), sample, is_mirrored)
+  expect_model_breaks(film, sample)
 
   near_film = sample.film()
   expect film.spokeless_pads().size == near_film.spokeless_pads().size
@@ -70,6 +72,11 @@ fn expect_model_film(written: Picture, sample: Sample, is_mirrored: Bool) {
   picture = if is_mirrored { written.map(row => row.reversed()) } else { copy written }
   expect drawn(picture) == drawn(model.film(sample.board, sample.dpi))
   rules.expect_kept(picture, sample)
+}
+
+fn expect_model_breaks(it: Film, sample: Sample) {
+  expect it.breaks().map(found => (Int(found.pad), Int(found.first)))
+    == model.breaks(sample.board, sample.dpi)
 }
 
 // Compares all that a run writes and reports.

@@ -1,5 +1,6 @@
-// Removes the pieces of a fill that lead to no pad. A sweep finds the pieces within each strip, and
-// this joins them up from one strip to the next.
+// Removes the pieces of a fill that lead to no pad, and finds which pads lead to each other. A
+// sweep finds the pieces within each strip, and this joins them up from one strip to the next.
+import ./grid { Dot }
 import ./scene { Scene }
 import ./sets { Sets, are_among }
 import ./source { Border, Source }
@@ -13,10 +14,12 @@ pub data Draft {
   has_pad: List<Bool>,
   first_row: List<PieceRun>,
   last_row: List<PieceRun>,
+  pad_pieces: List<u32>,
 }
 
-pub fn Draft.new(it: Scene<Source>) -> Draft {
-  traced = sweep.pieces_of(it, [])
+// `pads` has a dot of each pad whose part is wanted, from top to bottom.
+pub fn Draft.new(it: Scene<Source>, pads: [Dot]) -> Draft {
+  traced = sweep.pieces_of(it, pads)
   var may_stay = copy traced.has_pad
   for run in traced.first_row { may_stay[run.piece] = true }
   for run in traced.last_row { may_stay[run.piece] = true }
@@ -38,6 +41,7 @@ pub fn Draft.new(it: Scene<Source>) -> Draft {
     has_pad: take traced.has_pad,
     first_row: take traced.first_row,
     last_row: take traced.last_row,
+    pad_pieces: take traced.located,
   }
 }
 
@@ -191,6 +195,31 @@ fn pieces_to_keep(drafts: [Draft], firsts: [Size]) -> List<Bool> {
   }
 
   joined.with_zero()
+}
+
+// Gives each strip's pads a number, which is the same for those whose pieces lead to each other.
+pub fn parts_of(drafts: [Draft]) -> List<List<Size>> {
+  firsts = first_numbers(drafts)
+  parts = parts_of_pieces(drafts, firsts)
+  List.filled_by(
+    drafts.size,
+    index => drafts[index].pad_pieces.map(piece => parts[firsts[index] + piece]),
+  )
+}
+
+fn parts_of_pieces(drafts: [Draft], firsts: [Size]) -> List<Size> {
+  var joined = Sets.new(firsts[drafts.size])
+  for index in 1..drafts.size {
+    join_rows(
+      edit joined,
+      drafts[index - 1].last_row,
+      firsts[index - 1],
+      drafts[index].first_row,
+      firsts[index],
+    )
+  }
+
+  joined.roots()
 }
 
 fn join_pads(edit joined: Sets, has_pad: [Bool], first: Size) {

@@ -68,6 +68,15 @@ pub inline fn Layout.shape(self, item: Item, margin: Size = 0) -> Shape {
   shape_in(@board, item, @grid, margin)
 }
 
+// The dot of the film that's nearest a pad's center. The pad has it, since it's two dots across.
+pub fn Layout.center_dot(self, pad: Item) -> Dot {
+  at = @board.pads[pad].center
+  Dot {
+    x: min(@grid.fine(at.x) / dot, @film.columns.to - 1),
+    y: min(@grid.fine(at.y) / dot, @film.rows.to - 1),
+  }
+}
+
 // The net's pads and then its tracks, each in the board's order.
 pub fn Layout.items_of(self, net: Net) -> [Item] {
   @by_net[@net_starts[Int(net)]..@net_starts[Int(net) + 1]]

@@ -167,7 +167,7 @@ fn warn(board: Board, film: Film) {
     )
   }
 
-  print_each(film.breaks, it => {
+  print_each(film.breaks(), it => {
     first = board.pads[it.first].center
     "warning: {describe(board, it.pad)} isn't joined to the one at {first.text()}"
   })

@@ -37,7 +37,11 @@ test "--mirror swaps left and right" with scenarios {
 test "a pad that no spoke can reach is pointed out" with scenarios {
   board = "board 9 9\npad GND circle 1 1,1 8,8\nfill GND 0.5,0.5 1.5,0.5 1.5,1.5 0.5,1.5\n"
   with_board(board, () => {
-    stderr = "warning: no spoke fits the GND pad at 1.000,1.000\n"
+    stderr = """
+      warning: no spoke fits the GND pad at 1.000,1.000
+      warning: the GND pad at 8.000,8.000 isn't joined to the one at 1.000,1.000
+
+      """
     expect run_command("board film --dpi 254") == CommandResult { stderr }
   })
 }
@@ -46,6 +50,19 @@ test "a fill whose net is misspelled is pointed out" with scenarios {
   with_board("board 9 9\npad GND circle 1 1,1\nfill Gnd 0,0 9,0 0,9\n", () => {
     stderr = "warning: Gnd has no pad, so its fill is removed\n"
     expect run_command("board film --dpi 254") == CommandResult { stderr }
+  })
+}
+
+test "so is a plane that a track cuts in two" with scenarios {
+  board = """
+    board 20 10
+    pad GND circle 2 4,5 16,5
+    track SIG 0.5 10,0 10,10
+    fill GND 0,0 20,0 20,10 0,10
+    """
+  with_board(board, () => {
+    stderr = "warning: the GND pad at 16.000,5.000 isn't joined to the one at 4.000,5.000\n"
+    expect run_command("board film") == CommandResult { stderr }
   })
 }
 

@@ -26,7 +26,7 @@ pub fn breaks_among(pads: [Item], parts: [Size]) -> List<Break> {
   breaks
 }
 
-// The breaks in the nets that have only pads and tracks.
+// The breaks in the nets that have only pads and tracks. The others' are found as they're poured.
 pub fn unfilled_breaks(layout: Layout) -> List<Break> {
   filled = Set.of(layout.board.filled_nets())
   parallel.fold(

@@ -1,16 +1,15 @@
 import random
-import ./board { Board, Pad, PadShape, Point, Track }
+import ./board { Board, Fill, Pad, PadShape, Point, Track }
 import ./model
 import ./samples { Sample }
 
 fn expect_model_breaks(sample: Sample) {
-  expect sample.film().breaks.map(it => (Int(it.pad), Int(it.first)))
+  expect sample.film().breaks().map(it => (Int(it.pad), Int(it.first)))
     == model.breaks(sample.board, sample.dpi)
 }
 
 test "the pads that are cut off are the model's" (seed: u64) {
-  sample = samples.generated(seed)
-  expect_model_breaks(Sample { ..sample, board: Board { ..sample.board, fills: [] } })
+  expect_model_breaks(samples.generated(seed))
 }
 
 // Many of these shapes abut, meet at a corner, miss each other by a dot or stick out of the film.
@@ -29,10 +28,14 @@ test "so they are where small shapes crowd together" (seed: u64) {
   }
 
   expect_model_breaks(Sample { board, dpi: 254 })
+
+  // Even a fill that has no dots leaves the net to the sweep.
+  board.fills.push(Fill { net: Net(0), corners: List.filled(3, Point { x: 0, y: 0 }) })
+  expect_model_breaks(Sample { board, dpi: 254 })
 }
 
 fn cut_off_in(lines: Str) -> List<Item> {
-  samples.written("board 20 20\n{lines}").film().breaks.map(it => it.pad)
+  samples.written("board 20 20\n{lines}").film().breaks().map(it => it.pad)
 }
 
 test "dots join by a side, but not by a corner or over a white dot" {
@@ -45,6 +48,25 @@ test "another net's copper doesn't join" {
   pads = "pad A circle 1 2,2 8,2"
   expect cut_off_in("{pads}\ntrack A 0.4 2,2 5,5 8,2").is_empty()
   expect cut_off_in("{pads}\ntrack B 0.4 2,2 5,5 8,2") == [1]
+}
+
+test "a fill joins just the pads that have a spoke or a track to the same piece" {
+  plane = "pad G circle 1 4,4 4,16 16,16\nfill G 0,0 20,0 20,20 0,20"
+  expect cut_off_in(plane).is_empty()
+  expect cut_off_in("{plane}\ntrack S 0.4 0,10 19,10").is_empty()
+  expect cut_off_in("{plane}\ntrack S 0.4 0,10 20,10") == [1]
+
+  cleared = "{plane}\nclear 14,14 18,14 18,18 14,18"
+  expect cut_off_in(cleared) == [2]
+  expect cut_off_in("{cleared}\ntrack G 0.4 16,16 16,13").is_empty()
+}
+
+// The second strip starts at 6.4 mm.
+test "a neck of one dot joins two fills, but a corner doesn't" {
+  y = each("6", "6.4")
+  fills = "pad G circle 1 2,2 8,10\nfill G 0,0 5,0 5,{y} 0,{y}\nfill G 10,{y} 10,12"
+  expect cut_off_in("{fills} 4.9,12 4.9,{y}").is_empty()
+  expect cut_off_in("{fills} 5,12 5,{y}") == [1]
 }
 
 test "each of many nets is looked at, and they're listed by their pads" {

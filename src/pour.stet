@@ -4,6 +4,7 @@ import ./board { Net }
 import ./islands { Draft }
 import ./grid { Area, Span, dots_in, no_area, no_span }
 import ./layout { Item, Layout }
+import ./parts { Break }
 import ./scene { Depth, Scene, area_weight, obstacle_weight }
 import ./shape { Shape }
 import ./side { Side }
@@ -15,8 +16,9 @@ import ./zones { Zones }
 // What one net adds in one strip. It shares no dot with a pad, a track or another patch.
 pub data Patch { net: Net, borders: List<Border> }
 
-// `stranded` is the pads that are in a fill of their net, but have no room for any spoke.
-pub data Pour { by_strip: List<List<Patch>>, stranded: List<Item> }
+// `stranded` is the pads that are in a fill of their net, but have no room for any spoke. `breaks`
+// is those of the nets that have fills.
+pub data Pour { by_strip: List<List<Patch>>, stranded: List<Item>, breaks: List<Break> }
 
 // A net that has fills, and the strips that they or its pads and tracks reach.
 data Filled { net: Net, fills: List<u32> = [], strips: Span = no_span }
@@ -28,10 +30,11 @@ pub fn Pour.new(layout: Layout, strips: Strips) -> Pour {
   zones = Zones.new(layout)
   nets = filled_nets(layout, zones, strips)
   plan = Plan { layout, zones, strips, fitted: fit_spokes(layout, zones, nets) }
-  by_net = parallel.map(nets, filled => plan.outline_of(filled))
-  var pour = Pour { by_strip: List.filled(strips.count(), List<Patch>()), stranded: [] }
-  for index, outline in take by_net {
+  by_net = parallel.map(nets, filled => plan.pour(filled))
+  var pour = Pour { by_strip: List.filled(strips.count(), List<Patch>()), stranded: [], breaks: [] }
+  for index, (outline, breaks) in take by_net {
     filled = nets[index]
+    pour.breaks.append(breaks)
     for offset, borders in take outline {
       pour.by_strip[filled.strips.from + offset].push(Patch { net: filled.net, borders })
     }
@@ -44,16 +47,27 @@ pub fn Pour.new(layout: Layout, strips: Strips) -> Pour {
   pour
 }
 
-// The borders that a net has in each of its strips.
-fn Plan.outline_of(self, filled: Filled) -> List<List<Border>> {
+// The borders that a net has in each of its strips, and its breaks.
+fn Plan.pour(self, filled: Filled) -> (List<List<Border>>, List<Break>) {
+  pads = @layout.pads_of(filled.net)
+  centers = pads.map(pad => @layout.center_dot(pad))
+  var from_top = List.filled_by(pads.size, index => index)
+  from_top.sort_by_int(index => centers[index].y)
+
   var drafts = parallel.filled_by(filled.strips.size(), offset => {
-    Draft.new(@scene_of(filled, @strips.rows(filled.strips.from + offset)))
+    rows = @strips.rows(filled.strips.from + offset)
+    from = from_top.partition_point(index => centers[index].y < rows.from)
+    to = from_top.partition_point(index => centers[index].y < rows.to)
+    Draft.new(@scene_of(filled, rows), from_top[from..to].map(index => centers[index]))
   })
+
+  var by_pad = List.filled(pads.size, Size(0))
+  for at, number in islands.parts_of(drafts).flatten() { by_pad[from_top[at]] = number }
 
   islands.keep_connected(edit drafts)
   var outline = List<List<Border>>()
   for draft in take drafts { outline.push(take draft.kept) }
-  outline
+  (outline, parts.breaks_among(pads, by_pad))
 }
 
 // Makes a side of a patch's outline again.

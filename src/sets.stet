@@ -77,6 +77,16 @@ pub fn Sets.with_zero(self) -> List<Bool> {
   found
 }
 
+// The smallest number in each number's set.
+pub fn Sets.roots(self) -> List<Size> {
+  var found = List<Size>()
+  for number, parent in @parents {
+    found.push(if parent == number { number } else { found[parent] })
+  }
+
+  found
+}
+
 pub spec fn are_among(marks: [Bool], others: [Bool]) -> Bool {
   marks.size <= others.size and every number, is_marked in marks { not is_marked or others[number] }
 }
