@@ -6,9 +6,10 @@ pub data Mistake { line: Int, problem: Problem }
 pub table Problem  | message: Str {
   not_utf8         | "the line isn't UTF-8"
   no_board         | "the file has to begin with `board WIDTH HEIGHT`"
-  unknown_keyword  | "expected clearance, relief, pad, track, fill or clear"
-  repeated         | "board, clearance and relief can each be given only once"
+  unknown_keyword  | "expected clearance, spacing, relief, pad, track, fill or clear"
+  repeated         | "board, clearance, spacing and relief can each be given only once"
   bad_clearance    | "expected `clearance DISTANCE`"
+  bad_spacing      | "expected `spacing DISTANCE`"
   bad_relief       | "expected `relief GAP SPOKE`"
   bad_pad          | "expected `pad NET`, then `circle D`, `rect W H` or `oval W H`, then points"
   bad_track        | "expected `track NET WIDTH` and at least two points"
@@ -91,6 +92,7 @@ type Parser {
   thinnest: Int,
   nets: Map<Text, Net> = Map(),
   has_clearance: Bool = false,
+  has_spacing: Bool = false,
   has_relief: Bool = false,
 }
 
@@ -104,6 +106,7 @@ fn Parser.add(edit self, keyword: Str, words: [Str]) {
   match keyword {
     "board" => fail Problem.repeated
     "clearance" => @set_clearance(words)
+    "spacing" => @set_spacing(words)
     "relief" => @set_relief(words)
     "pad" => @add_pads(words)
     "track" => @add_track(words)
@@ -117,6 +120,12 @@ fn Parser.set_clearance(edit self, words: [Str]) {
   [distance] = words else fail Problem.bad_clearance
   if replace(edit @has_clearance, true) { fail Problem.repeated }
   @board.clearance = parse_length(distance)
+}
+
+fn Parser.set_spacing(edit self, words: [Str]) {
+  [distance] = words else fail Problem.bad_spacing
+  if replace(edit @has_spacing, true) { fail Problem.repeated }
+  @board.spacing = parse_length(distance)
 }
 
 fn Parser.set_relief(edit self, words: [Str]) {

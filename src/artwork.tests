@@ -3,6 +3,7 @@ const every_kind = """
 
   board 20 10.5
   clearance 0.25
+  spacing 0.001
   relief 0.5 0.6
   pad GND circle 1.6 2,3 4.54,3  # Two pads.
   pad OUT rect 1 2 20,10.5
@@ -19,6 +20,7 @@ test "every kind of line is read" {
     width: 20_000,
     height: 10_500,
     clearance: 250,
+    spacing: 1,
     relief: Relief { gap: 500, spoke: 600 },
     nets: ["GND", "OUT"],
     pads: [
@@ -69,6 +71,14 @@ test "each mistake is named" {
   expect problem_in("track A 0.05 0,0 10,10") is none
 }
 
+test "the spacing is read as the clearance is" {
+  expect parse("board 9 9", 50).spacing == 150
+  expect parse("board 9 9\nspacing 0\nclearance 1", 50).spacing == 0
+  expect problem_in(each("spacing", "spacing 1 1")) == :bad_spacing
+  expect problem_in("spacing 1\nspacing 1") == :repeated
+  expect problem_in("spacing {each("-1", "1000.001", "0.0005")}") == :bad_length
+}
+
 test "the default relief has to be thick enough too, if there's a fill" {
   filled = "board 9 9\npad A circle 3 4,4\nfill A 0,0 9,0 9,9 0,9\n"
   expect parse(filled, 301) fails Mistake { line: 1, problem: :default_too_thin }
@@ -81,7 +91,7 @@ test "a damaged file is read or refused, without a panic" (position: u16, new_by
   var text = copy every_kind.bytes
   index = Int(position) % text.size
   if new_byte is some(byte) { text[index] = byte } else { text.truncate(index) }
-  _ = parse(text, 50) catch mistake { expect 1 <= mistake.line <= 11 }
+  _ = parse(text, 50) catch mistake { expect 1 <= mistake.line <= 12 }
 }
 
 test "the usual ways to write a point read as any other does" (choices: List<u8>) {
@@ -106,7 +116,7 @@ test "a text is read the same in pieces of any size" {
   var reading = Reading.new(50)
   for piece in text.bytes.chunks(size) { reading.add(piece) }
   if text.ends_with("via") {
-    expect reading.finish() fails Mistake { line: 12, problem: :unknown_keyword }
+    expect reading.finish() fails Mistake { line: 13, problem: :unknown_keyword }
   } else {
     expect reading.finish() == parse(every_kind, 50)
   }

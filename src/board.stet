@@ -28,6 +28,7 @@ pub data Board {
   width: Length,
   height: Length,
   clearance: Length = 300,
+  spacing: Length = 150,  // Pads and tracks of different nets shouldn't be nearer than this.
   relief: Relief = Relief {},
   nets: List<Text> = [],
   pads: List<Pad> = [],

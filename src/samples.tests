@@ -80,6 +80,7 @@ fn changed(board: Board, size: fn(Length) -> Length, place: fn(Point) -> Point) 
     width: size(board.width),
     height: size(board.height),
     clearance: size(board.clearance),
+    spacing: size(board.spacing),
     relief: Relief { gap: size(board.relief.gap), spoke: size(board.relief.spoke) },
     nets: board.nets,
     pads: board.pads.map(it => Pad {
