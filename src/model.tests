@@ -1,6 +1,6 @@
 // A slow and plain version of README.md's rules, which asks about one dot at a time. It shares only
 // the board's types with the program.
-import ./board { Board, Net, Pad, Point }
+import ./board { Board, Net, Pad, Point, Track }
 
 // A place in units of which a micrometer has 2 × dpi, and so a dot has 50,800.
 pub data Place { x: i128, y: i128 }
@@ -239,4 +239,61 @@ fn corners_of(dots: Dots) -> Set<(Int, Int)> {
   }
 
   corners
+}
+
+pub type Drawn = pad(Pad) | track(Track)
+
+pub fn all_drawn(board: Board) -> List<Drawn> {
+  board.pads.map(it => Drawn.pad(it)) + board.tracks.map(it => Drawn.track(it))
+}
+
+// It's all that's within a radius of a polygon, which may be flat. These are that polygon's corners
+// and the radius, as places at 1 dpi.
+fn core_of(it: Drawn) -> (List<Place>, i128) {
+  match it {
+    :track(track) => ([place_of(track.from, 1), place_of(track.to, 1)], track.width)
+    :pad(pad) => {
+      center = place_of(pad.center, 1)
+      radius = i128(if pad.shape is :rect { 0 } else { min(pad.width, pad.height) })
+      corners = [(-1, -1), (1, -1), (1, 1), (-1, 1)].map(((right, down)) => Place {
+        x: center.x + right * (pad.width - radius),
+        y: center.y + down * (pad.height - radius),
+      })
+
+      (corners, radius)
+    }
+  }
+}
+
+fn sides_of(corners: [Place]) -> List<(Place, Place)> {
+  List.filled_by(corners.size, at => (corners[at], corners[(at + 1) % corners.size]))
+}
+
+// Its sign says which side of the line the place is on.
+fn turn(from: Place, to: Place, place: Place) -> i128 {
+  (to.x - from.x) * (place.y - from.y) - (to.y - from.y) * (place.x - from.x)
+}
+
+fn is_nearer(place: Place, from: Place, to: Place, distance: i128) -> Bool {
+  (dx, dy, x, y) = (to.x - from.x, to.y - from.y, place.x - from.x, place.y - from.y)
+  if not 0 < x * dx + y * dy < dx * dx + dy * dy { return x * x + y * y < distance * distance }
+  turn(from, to, place) * turn(from, to, place) < distance * distance * (dx * dx + dy * dy)
+}
+
+// Whether a corner of one polygon is inside the other or too near its outline, or their sides
+// cross.
+fn comes_near(own: [Place], other: [Place], distance: i128) -> Bool {
+  sides_of(own).any(((a, b)) => {
+    sides_of(other).all(((c, d)) => turn(c, d, a) > 0) or sides_of(other).any(((c, d)) => {
+      is_nearer(a, c, d, distance)
+        or turn(a, b, c) * turn(a, b, d) < 0 and turn(c, d, a) * turn(c, d, b) < 0
+    })
+  })
+}
+
+// The spacing has to be more than 0.
+pub fn are_too_near(a: Drawn, b: Drawn, spacing: Int) -> Bool {
+  ((a_core, a_radius), (b_core, b_radius)) = (core_of(a), core_of(b))
+  distance = a_radius + b_radius + scaled(spacing, 1)
+  comes_near(a_core, b_core, distance) or comes_near(b_core, a_core, distance)
 }
