@@ -10,6 +10,7 @@ import ./plotter { Plot }
 import ./pour { Pour }
 import ./scene { Scene, area_weight }
 import ./shorts { Short }
+import ./spacing { NarrowGap }
 import ./strips { Strips }
 import ./strokes { Pen }
 
@@ -41,6 +42,10 @@ pub fn Film.spokeless_pads(self) -> List<Pad> { @pour.stranded.map(pad => @layou
 // In the order of their pads.
 pub fn Film.breaks(self) -> List<Break> {
   (@pour.breaks + parts.unfilled_breaks(@layout)).sorted_by(it => it.pad)
+}
+
+pub fn Film.each_narrow_gap(self, found: fn([NarrowGap])) {
+  spacing.each_narrow_gap(@layout, @shorts, found)
 }
 
 // Pads and tracks share no dot with what's poured, so the outlines can just be drawn together.

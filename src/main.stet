@@ -151,7 +151,7 @@ fn list_shorts(board: Board, film: Film) {
   })
 }
 
-// Points out copper that its author may expect, but won't get.
+// Points out copper that won't come out as its author may expect.
 fn warn(board: Board, film: Film) {
   var has_pad = List.filled(board.nets.size, false)
   for pad in board.pads { has_pad[Int(pad.net)] = true }
@@ -171,11 +171,19 @@ fn warn(board: Board, film: Film) {
     first = board.pads[it.first].center
     "warning: {describe(board, it.pad)} isn't joined to the one at {first.text()}"
   })
+
+  film.each_narrow_gap(gaps => print_each(gaps, gap => {
+    "warning: {describe(board, gap.first)} is too near {describe(board, gap.second)}"
+  }))
 }
 
 fn describe(board: Board, item: Item) -> Text {
-  pad = board.pads[item]
-  "the {board.net_name(pad.net)} pad at {pad.center.text()}"
+  if board.pads.get(item) is some(pad) {
+    return "the {board.net_name(pad.net)} pad at {pad.center.text()}"
+  }
+
+  track = board.tracks[item - board.pads.size]
+  "the {board.net_name(track.net)} track from {track.from.text()} to {track.to.text()}"
 }
 
 fn report_error(exit_code: u8, message: Str) -> u8 {

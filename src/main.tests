@@ -84,6 +84,45 @@ test "each part of a broken net is pointed out once, in the board's coordinates"
   })
 }
 
+test "a gap that's too narrow to etch is pointed out" with scenarios {
+  with_board("board 10 10\npad IN rect 2 2 3,5\npad OUT rect 2 2 5.03,5\n", () => {
+    expect run_command("board film") == CommandResult {
+      stderr: "warning: the IN pad at 3.000,5.000 is too near the OUT pad at 5.030,5.000\n",
+    }
+
+    bend = "board 12 10\ntrack OUT 0.6 1,1 5,4 11,4\npad IN circle 1 2.4,3.3\nspacing"
+    expect run_command("- film --dpi 254", input: "{bend} 0.2") == CommandResult {}
+    expect run_command("- film --dpi 254", input: "{bend} 0.201") == CommandResult {
+      stderr: "warning: the IN pad at 2.400,3.300 is too near the OUT track from 1.000,1.000 to 5.000,4.000\n",
+    }
+  })
+}
+
+test "the warnings come in order, and then the shorts" with scenarios {
+  board = """
+    board 9 9
+    track IN 0.4 9,3 0,3
+    track OUT 0.4 2,0 2,9
+    track NEAR 0.2 9,3.4 5,3.4
+    pad GND circle 1 7,7 7,2.2
+    fill GND 6.5,6.5 7.5,6.5 7.5,7.5 6.5,7.5
+    fill NONE 0,8 1,8 1,9
+    """
+  stderr = """
+    warning: NONE has no pad, so its fill is removed
+    warning: no spoke fits the GND pad at 7.000,7.000
+    warning: the GND pad at 7.000,2.200 isn't joined to the one at 7.000,7.000
+    warning: the GND pad at 7.000,2.200 is too near the IN track from 9.000,3.000 to 0.000,3.000
+    warning: the IN track from 9.000,3.000 to 0.000,3.000 is too near the NEAR track from 9.000,3.400 to 5.000,3.400
+    short: IN touches OUT at 2.000,3.000
+
+    """
+  with_board(board, () => {
+    expect run_command("board film --dpi 254{each("", " --mirror")}")
+      == CommandResult { exit_code: 1, stderr }
+  })
+}
+
 const crossing = "board 9 9\ntrack IN 0.4 0,3 9,3\ntrack OUT 0.4 2,0 2,9\n"
 
 const crossing_result = CommandResult {

@@ -297,3 +297,26 @@ pub fn are_too_near(a: Drawn, b: Drawn, spacing: Int) -> Bool {
   distance = a_radius + b_radius + scaled(spacing, 1)
   comes_near(a_core, b_core, distance) or comes_near(b_core, a_core, distance)
 }
+
+fn Drawn.net(self) -> Net {
+  match self {
+    :pad(pad) => pad.net
+    :track(track) => track.net
+  }
+}
+
+// Each two positions in `all_drawn` that get a warning.
+pub fn narrow_gaps(board: Board, dpi: Int) -> List<(Int, Int)> {
+  var found = List<(Int, Int)>()
+  for first, a in all_drawn(board) {
+    for second, b in all_drawn(board) {
+      if first >= second or a.net() == b.net() or board.spacing == 0 { continue }
+      if are_too_near(a, b, board.spacing)
+          and touching_places(board, dpi, a.net(), b.net()).is_empty() {
+        found.push((first, second))
+      }
+    }
+  }
+
+  found
+}

@@ -1,0 +1,60 @@
+// Finds the pads and tracks of different nets that are nearer than the board's spacing.
+import parallel
+import ./exact { Figure }
+import ./grid { dots_in }
+import ./layout { Item, Layout }
+import ./shorts { NetPair, Short }
+
+// `first` is the earlier item.
+pub data NarrowGap { first: Item, second: Item }
+
+// A wide spacing can give far more gaps than the board has items, so they're passed on in rounds.
+const items_per_batch = 64
+const batches_per_round = 32
+
+// Passes them on a few at a time, in the order of their first items and then of their second. Two
+// nets that have a short get none.
+pub fn each_narrow_gap(layout: Layout, shorts: [Short], found: fn([NarrowGap])) {
+  if layout.board.spacing == 0 { return }
+  var shorted = Set<NetPair>()
+  for short in shorts { shorted.add(short.nets) }
+
+  count = layout.board.pads.size + layout.board.tracks.size
+  for start in 0..count by items_per_batch * batches_per_round {
+    by_batch = parallel.filled_by(batches_per_round, batch => {
+      from = start + batch * items_per_batch
+      var gaps = List<NarrowGap>(), near = List<Item>()
+      for first in from..min(from + items_per_batch, count) {
+        find_too_near(layout, shorted, Item(first), edit near)
+        for second in near { gaps.push(NarrowGap { first: Item(first), second }) }
+      }
+
+      gaps
+    })
+
+    for gaps in by_batch { found(gaps) }
+  }
+}
+
+// Sets `near` to the later items that are too near one, in order.
+fn find_too_near(layout: Layout, shorted: Set<NetPair>, item: Item, edit near: List<Item>) {
+  (net, own, spacing) = (layout.net_of(item), figure_of(layout, item), layout.board.spacing)
+
+  // The index goes by dots, and each shape can reach up to a dot past the center of its last one.
+  near.clear()
+  layout.find(layout.shape(item).area().grown(dots_in(layout.grid.fine(spacing)) + 1), edit near)
+  near.retain(other => {
+    other_net = layout.net_of(other)
+    other > item
+      and other_net != net
+      and not exact.are_apart(own, figure_of(layout, other), spacing)
+      and not shorted.has((min(net, other_net), max(net, other_net)))
+  })
+
+  near.sort()
+}
+
+inline fn figure_of(layout: Layout, item: Item) -> Figure {
+  if layout.is_pad(item) { return Figure.of_pad(layout.board.pads[item]) }
+  Figure.of_track(layout.board.tracks[item - layout.board.pads.size])
+}
