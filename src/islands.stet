@@ -2,7 +2,7 @@
 // sweep finds the pieces within each strip, and this joins them up from one strip to the next.
 import ./grid { Dot }
 import ./scene { Scene }
-import ./sets { Sets, are_among }
+import ./sets { Sets, are_among, is_marked }
 import ./source { Border, Source }
 import ./sweep { PieceRun }
 
@@ -57,8 +57,6 @@ spec fn first_number(drafts: [Draft], index: Int) -> Int {
     1
   }
 }
-
-spec fn is_marked(marks: [Bool], number: Int) -> Bool { 0 <= number < marks.size and marks[number] }
 
 // Whether two runs in neighboring rows have dots that share a side.
 spec fn touch(a: PieceRun, b: PieceRun) -> Bool { max(a.from, b.from) < min(a.to, b.to) }
@@ -197,8 +195,51 @@ fn pieces_to_keep(drafts: [Draft], firsts: [Size]) -> List<Bool> {
   joined.with_zero()
 }
 
+// Whether a strip's pieces are marked like those that they touch in the strip above.
+spec fn seam_agrees(drafts: [Draft], index: Int, marks: [Bool]) -> Bool {
+  opaque
+  0 < index < drafts.size
+    and rows_agree(
+      drafts[index - 1].last_row,
+      first_number(drafts, index - 1),
+      drafts[index].first_row,
+      first_number(drafts, index),
+      marks,
+    )
+}
+
+spec fn seams_agree(drafts: [Draft], count: Int, marks: [Bool]) -> Bool {
+  marks.size == first_number(drafts, drafts.size)
+    and every index in 1..count { seam_agrees(drafts, index, marks) }
+}
+
+// Whether a chain of pieces leads from one to the other. If so, marks that agree wherever pieces
+// touch can't tell them apart.
+spec fn are_joined(drafts: [Draft], a: Int, b: Int) -> Bool {
+  opaque
+  every marks: List<Bool> {
+    if seams_agree(drafts, drafts.size, marks) { is_marked(marks, a) == is_marked(marks, b) }
+  }
+}
+
 // Gives each strip's pads a number, which is the same for those whose pieces lead to each other.
 pub fn parts_of(drafts: [Draft]) -> List<List<Size>> {
+  claim result.size == drafts.size
+    and every index, draft in drafts { result[index].size == draft.pad_pieces.size }
+  claim every i, one in drafts {
+    every j, other in drafts {
+      every a, piece in one.pad_pieces {
+        every b, other_piece in other.pad_pieces {
+          (result[i][a] == result[j][b]) == are_joined(
+            drafts,
+            first_number(drafts, i) + piece,
+            first_number(drafts, j) + other_piece,
+          )
+        }
+      }
+    }
+  }
+
   firsts = first_numbers(drafts)
   parts = parts_of_pieces(drafts, firsts)
   List.filled_by(
@@ -208,8 +249,16 @@ pub fn parts_of(drafts: [Draft]) -> List<List<Size>> {
 }
 
 fn parts_of_pieces(drafts: [Draft], firsts: [Size]) -> List<Size> {
+  proved require are_first_numbers(firsts, drafts)
+  claim every a in 0..result.size {
+    every b in 0..result.size { (result[a] == result[b]) == are_joined(drafts, a, b) }
+  }
+
   var joined = Sets.new(firsts[drafts.size])
   for index in 1..drafts.size {
+    invariant every marks: List<Bool> { joined.fit(marks) == seams_agree(drafts, index, marks) }
+
+    spec before = joined
     join_rows(
       edit joined,
       drafts[index - 1].last_row,
@@ -217,6 +266,10 @@ fn parts_of_pieces(drafts: [Draft], firsts: [Size]) -> List<Size> {
       drafts[index].first_row,
       firsts[index],
     )
+
+    prove every marks: List<Bool> {
+      joined.fit(marks) == (before.fit(marks) and seam_agrees(drafts, index, marks))
+    }
   }
 
   joined.roots()

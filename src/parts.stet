@@ -16,11 +16,17 @@ pub data Break { pad: Item, first: Item }
 
 // `parts` has a number for each of a net's pads, which is the same for those that are joined.
 pub fn breaks_among(pads: [Item], parts: [Size]) -> List<Break> {
+  require pads.size <= parts.size
+  claim result
+    == range_list(0, pads.size)
+      .filter(index => index > 0 and not parts[..index].has(parts[index]))
+      .map(index => Break { pad: pads[index], first: pads[0] })
+
   var breaks = List<Break>(), seen = Set<Size>()
   for index, pad in pads {
-    if parts[index] != parts[0] and seen.add(parts[index]) {
-      breaks.push(Break { pad, first: pads[0] })
-    }
+    invariant every number: Size { seen.has(number) == parts[..index].has(number) }
+
+    if seen.add(parts[index]) and index > 0 { breaks.push(Break { pad, first: pads[0] }) }
   }
 
   breaks

@@ -1,4 +1,4 @@
-// Numbers that are joined into sets, to find which of them end up in the same set as 0.
+// Numbers that are joined into sets, to find which of them end up together.
 //
 // The claims speak of *marks*, which have a Bool for each number. Marks `fit` the sets if each set
 // is all marked or all unmarked.
@@ -77,11 +77,47 @@ pub fn Sets.with_zero(self) -> List<Bool> {
   found
 }
 
+// Two numbers are in one set if no marks that fit tell them apart.
+pub spec fn Sets.are_together(self, a: Int, b: Int) -> Bool {
+  every marks: List<Bool> {
+    if @fit(marks) { is_marked(marks, a) == is_marked(marks, b) }
+  }
+}
+
+pub spec fn is_marked(marks: [Bool], number: Int) -> Bool {
+  0 <= number < marks.size and marks[number]
+}
+
 // The smallest number in each number's set.
 pub fn Sets.roots(self) -> List<Size> {
+  claim result.size == @size()
+  claim every a in 0..result.size {
+    every b in 0..result.size { (result[a] == result[b]) == @are_together(a, b) }
+  }
+
   var found = List<Size>()
   for number, parent in @parents {
+    invariant found.size == number
+    invariant every done in 0..number {
+      found[done] <= done and found[@parents[done]] == found[done]
+    }
+
+    invariant every marks: List<Bool> {
+      if @fit(marks) {
+        every done in 0..number { marks[found[done]] == marks[done] }
+      }
+    }
+
     found.push(if parent == number { number } else { found[parent] })
+  }
+
+  prove every a in 0..found.size {
+    every b in 0..found.size {
+      if @are_together(a, b) { found[a] == found[b] }
+    }
+  } by {
+    spec own = found.map(root => root == found[a])
+    prove @fit(own)
   }
 
   found
