@@ -15,6 +15,8 @@ pub spec fn is_within(a: Int, b: Int, reach: Int, scale: Int) -> Bool {
   a * a + b * b <= reach * reach * scale
 }
 
+pub spec fn is_shorter(a: Int, b: Int, length: Int) -> Bool { a * a + b * b < length * length }
+
 // Whether a place is within `reach` of the line from (0, 0) to `count` times (dx, dy).
 pub spec fn is_near_core(x: Int, y: Int, dx: Int, dy: Int, count: Int, reach: Int) -> Bool {
   scale = dx * dx + dy * dy

@@ -1,6 +1,9 @@
 // Pads and tracks as they were drawn, with no dots, and whether two of them are too near. Lengths
 // are in half micrometers, so that the middle and the sides of each are at whole numbers.
+part proofs/exact
+
 import ./board { Length, Pad, Track }
+import ./distance { is_near_core, is_near_pad, is_near_track, is_shorter, is_within, outside }
 import ./roots { square }
 
 data Vector { x: Int, y: Int }
@@ -8,14 +11,21 @@ data Vector { x: Int, y: Int }
 // All that's within `radius` of its core. The core is what an upright rectangle passes over as its
 // center goes from `middle - run` to `middle + run`. So a pad has no run, and a track's rectangle
 // is a point.
-pub type Figure { middle: Vector, half_size: Vector, run: Vector, radius: Int }
+pub type Figure {
+  middle: Vector,
+  run: Vector,
+  half_width: Length,
+  half_height: Length,
+  radius: Length,
+}
 
 pub fn Figure.of_pad(pad: Pad) -> Figure {
   radius = if pad.shape is :oval { min(pad.width, pad.height) } else { 0 }
   Figure {
     middle: Vector { x: 2 * pad.center.x, y: 2 * pad.center.y },
-    half_size: Vector { x: pad.width - radius, y: pad.height - radius },
     run: Vector { x: 0, y: 0 },
+    half_width: pad.width - radius,
+    half_height: pad.height - radius,
     radius,
   }
 }
@@ -24,8 +34,9 @@ pub fn Figure.of_track(track: Track) -> Figure {
   (from, to) = (track.from, track.to)
   Figure {
     middle: Vector { x: from.x + to.x, y: from.y + to.y },
-    half_size: Vector { x: 0, y: 0 },
     run: Vector { x: to.x - from.x, y: to.y - from.y },
+    half_width: 0,
+    half_height: 0,
     radius: track.width,
   }
 }
@@ -35,6 +46,12 @@ pub fn Figure.of_track(track: Track) -> Figure {
 // If they are, it shows in the direction from one's nearest point to the other's. That's either
 // across a track, or the shortest way between the rectangles at an end of each run.
 pub fn are_apart(a: Figure, b: Figure, spacing: Length) -> Bool {
+  claim if result {
+    any u: Int {
+      any v: Int { has_lane(a, b, spacing, u, v) }
+    }
+  }
+
   for it in [a, b] {
     if are_apart_along(a, b, spacing, Vector { x: it.run.y, y: -it.run.x }) { return true }
   }
@@ -50,13 +67,17 @@ pub fn are_apart(a: Figure, b: Figure, spacing: Length) -> Bool {
 inline fn between_ends(a: Figure, a_end: Int, b: Figure, b_end: Int) -> Vector {
   x = b.middle.x + b_end * b.run.x - a.middle.x - a_end * a.run.x
   y = b.middle.y + b_end * b.run.y - a.middle.y - a_end * a.run.y
-  (width, height) = (a.half_size.x + b.half_size.x, a.half_size.y + b.half_size.y)
+  (width, height) = (a.half_width + b.half_width, a.half_height + b.half_height)
   Vector { x: x - x.clamp(-width, width), y: y - y.clamp(-height, height) }
 }
 
 // Whether a straight lane that's as wide as the spacing fits between them, across a direction.
 inline fn are_apart_along(a: Figure, b: Figure, spacing: Length, direction: Vector) -> Bool {
+  claim result == has_lane(a, b, spacing, direction.x, direction.y)
+
   between_middles = dot(b.middle, direction) - dot(a.middle, direction)
+  spec (u, v) = (direction.x, direction.y)
+  prove between_middles == b.middle_along(u, v) - a.middle_along(u, v)
   between_cores = between_middles.abs() - a.reach(direction) - b.reach(direction)
   needed = a.radius + b.radius + 2 * spacing
   between_cores > 0 and square(between_cores) >= square(needed) * dot(direction, direction)
@@ -64,7 +85,9 @@ inline fn are_apart_along(a: Figure, b: Figure, spacing: Length, direction: Vect
 
 // How far its core goes from its middle in a direction, times the direction's length.
 inline fn Figure.reach(self, direction: Vector) -> Int {
-  @half_size.x * direction.x.abs() + @half_size.y * direction.y.abs() + dot(@run, direction).abs()
+  claim result == @reach_along(direction.x, direction.y)
+
+  @half_width * direction.x.abs() + @half_height * direction.y.abs() + dot(@run, direction).abs()
 }
 
 inline fn dot(a: Vector, b: Vector) -> Int { a.x * b.x + a.y * b.y }

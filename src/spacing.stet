@@ -1,5 +1,7 @@
 // Finds the pads and tracks of different nets that are nearer than the board's spacing.
 import parallel
+import ./board { Board }
+import ./distance
 import ./exact { Figure }
 import ./grid { dots_in }
 import ./layout { Item, Layout }
@@ -57,4 +59,51 @@ fn find_too_near(layout: Layout, shorted: Set<NetPair>, item: Item, edit near: L
 inline fn figure_of(layout: Layout, item: Item) -> Figure {
   if layout.is_pad(item) { return Figure.of_pad(layout.board.pads[item]) }
   Figure.of_track(layout.board.tracks[item - layout.board.pads.size])
+}
+
+spec fn is_in(board: Board, item: Int, x: Int, y: Int, dpi: Int) -> Bool {
+  if 0 <= item < board.pads.size { return distance.is_near_pad(x, y, board.pads[item], dpi, 0) }
+  board.tracks.get(item - board.pads.size) is some(track)
+    and distance.is_near_track(x, y, track, dpi, 0)
+}
+
+// If two items have places that are nearer than the spacing, they're never taken to be apart. The
+// places are in the fine units of any `dpi`, however high, and the second is a step from the first.
+pub proof fn no_gap_passes(
+  layout: Layout,
+  a: Item,
+  b: Item,
+  x: Int,
+  y: Int,
+  dx: Int,
+  dy: Int,
+  dpi: Int,
+) {
+  require dpi > 0, is_in(layout.board, a, x, y, dpi), is_in(layout.board, b, x + dx, y + dy, dpi)
+  require distance.is_shorter(dx, dy, layout.board.spacing * 2 * dpi)
+  claim not exact.are_apart(figure_of(layout, a), figure_of(layout, b), layout.board.spacing)
+
+  item_is_held(layout, a, x, y, dpi)
+  item_is_held(layout, b, x + dx, y + dy, dpi)
+  exact.apart_is_enough(
+    figure_of(layout, a),
+    figure_of(layout, b),
+    layout.board.spacing,
+    x,
+    y,
+    dx,
+    dy,
+    dpi,
+  )
+}
+
+proof fn item_is_held(layout: Layout, item: Item, x: Int, y: Int, dpi: Int) {
+  require dpi > 0, is_in(layout.board, item, x, y, dpi)
+  claim figure_of(layout, item).holds(x, y, dpi)
+
+  if item < layout.board.pads.size {
+    exact.pad_is_held(layout.board.pads[item], x, y, dpi)
+  } else {
+    exact.track_is_held(layout.board.tracks[item - layout.board.pads.size], x, y, dpi)
+  }
 }

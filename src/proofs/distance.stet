@@ -155,7 +155,7 @@ proof fn product_is_short(a: Int, b: Int, first: Int, c: Int, d: Int, second: In
   )
 }
 
-proof fn is_below_mean(n: Int, a: Int, b: Int, most_a: Int, most_b: Int, mean: Int) {
+pub proof fn is_below_mean(n: Int, a: Int, b: Int, most_a: Int, most_b: Int, mean: Int) {
   require 0 <= a <= most_a,
     0 <= b <= most_b,
     n * n <= a * b,
