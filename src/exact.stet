@@ -76,8 +76,6 @@ inline fn are_apart_along(a: Figure, b: Figure, spacing: Length, direction: Vect
   claim result == has_lane(a, b, spacing, direction.x, direction.y)
 
   between_middles = dot(b.middle, direction) - dot(a.middle, direction)
-  spec (u, v) = (direction.x, direction.y)
-  prove between_middles == b.middle_along(u, v) - a.middle_along(u, v)
   between_cores = between_middles.abs() - a.reach(direction) - b.reach(direction)
   needed = a.radius + b.radius + 2 * spacing
   between_cores > 0 and square(between_cores) >= square(needed) * dot(direction, direction)

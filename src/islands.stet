@@ -258,7 +258,6 @@ fn parts_of_pieces(drafts: [Draft], firsts: [Size]) -> List<Size> {
   for index in 1..drafts.size {
     invariant every marks: List<Bool> { joined.fit(marks) == seams_agree(drafts, index, marks) }
 
-    spec before = joined
     join_rows(
       edit joined,
       drafts[index - 1].last_row,
@@ -266,10 +265,6 @@ fn parts_of_pieces(drafts: [Draft], firsts: [Size]) -> List<Size> {
       drafts[index].first_row,
       firsts[index],
     )
-
-    prove every marks: List<Bool> {
-      joined.fit(marks) == (before.fit(marks) and seam_agrees(drafts, index, marks))
-    }
   }
 
   joined.roots()

@@ -83,6 +83,7 @@ pub proof fn no_gap_passes(
   require distance.is_shorter(dx, dy, layout.board.spacing * 2 * dpi)
   claim not exact.are_apart(figure_of(layout, a), figure_of(layout, b), layout.board.spacing)
 
+  // Each place is in its item's figure.
   item_is_held(layout, a, x, y, dpi)
   item_is_held(layout, b, x + dx, y + dy, dpi)
   exact.apart_is_enough(

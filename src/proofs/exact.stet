@@ -111,9 +111,7 @@ proof fn box_is_bounded(x: Int, y: Int, width: Int, height: Int, radius: Int, u:
   )
 
   spec (right, down) = (outside(x, -width, width), outside(y, -height, height))
-  prove (x * u).abs() <= (width + right) * u.abs() and (y * v).abs() <= (height + down) * v.abs()
   spec excess = (x * u + y * v).abs() - width * u.abs() - height * v.abs()
-  prove u.abs() * u.abs() == u * u and v.abs() * v.abs() == v * v
   scaled_step_is_bounded(excess, right, down, radius, u.abs(), v.abs(), u * u + v * v, 1)
 }
 
@@ -153,7 +151,6 @@ proof fn line_is_bounded(
 
   spec scale = run * run + fall * fall
   if scale == 0 {
-    prove run == 0 and fall == 0
     box_is_bounded(x, y, 0, 0, radius, u, v)
   } else {
     // Turned to lie along the line, its core is a flat rectangle. That makes all lengths √scale
@@ -162,13 +159,15 @@ proof fn line_is_bounded(
     spec (on, over) = (u * run + v * fall, u * fall - v * run)
     spec past = outside(along, -half * scale, half * scale)
     spec excess = (x * u + y * v - half * on).abs() - half * on.abs()
+
+    // Turning changes no product or length, apart from that scale.
     prove along * on + across * over == (x * u + y * v - half * on) * scale
     prove on * on + over * over == (u * u + v * v) * scale
+
     prove (along * on).abs() <= (half * scale + past) * on.abs()
     prove (across * over).abs() == across.abs() * over.abs()
     prove excess * scale <= past * on.abs() + across.abs() * over.abs()
     prove on.abs() * on.abs() == on * on and over.abs() * over.abs() == over * over
-    prove across.abs() * across.abs() == across * across
     scaled_step_is_bounded(
       excess,
       past,
