@@ -79,6 +79,32 @@ def check_longest_sides():
         assert [film.is_black(*place) for place in places] == [False, True, False, True]
 
 
+def check_warnings_on_the_largest_film():
+    """A slanted track cuts the plane in two, and A's first pad is exactly 0.5 mm from it."""
+    lines = [
+        "board 1000 1000",
+        "pad GND circle 1 999,1 1,999 999,999 1,1",
+        "pad A circle 1 499.04,500.72 1000,500",
+        "track CUT 0.4 125,0 875,1000",
+        "fill GND 0,0 1000,0 1000,1000 0,1000",
+    ]
+    broken = [
+        "warning: the GND pad at 1.000,999.000 isn't joined to the one at 999.000,1.000",
+        "warning: the A pad at 1000.000,500.000 isn't joined to the one at 499.040,500.720",
+    ]
+    near = (
+        "warning: the A pad at 499.040,500.720 is too near the CUT track from 125.000,0.000 to "
+        "875.000,1000.000"
+    )
+    for spacing, warnings in [("0.5", broken), ("0.501", broken + [near])]:
+        command = [os.environ["PROGRAM"], "-", "-", "--dpi", "25400"]
+        board = "\n".join(lines + [f"spacing {spacing}"])
+        run = subprocess.run(
+            command, input=board, stdout=subprocess.DEVNULL, stderr=subprocess.PIPE, text=True
+        )
+        assert (run.returncode, run.stderr.splitlines()) == (0, warnings), run
+
+
 def check_largest_film():
     """A trillion dots are too many to look at, but no sum or index may overflow on the way."""
     command = [os.environ["PROGRAM"], "-", "-", "--dpi", "25400", "--mirror"]
@@ -90,3 +116,4 @@ def check_largest_film():
 check_panel()
 check_largest_film()
 check_longest_sides()
+check_warnings_on_the_largest_film()
