@@ -75,17 +75,19 @@ inline fn between_ends(a: Figure, a_end: Int, b: Figure, b_end: Int) -> Vector {
 inline fn are_apart_along(a: Figure, b: Figure, spacing: Length, direction: Vector) -> Bool {
   claim result == has_lane(a, b, spacing, direction.x, direction.y)
 
-  between_middles = dot(b.middle, direction) - dot(a.middle, direction)
+  between_middles = dot_product(b.middle, direction) - dot_product(a.middle, direction)
   between_cores = between_middles.abs() - a.reach(direction) - b.reach(direction)
   needed = a.radius + b.radius + 2 * spacing
-  between_cores > 0 and square(between_cores) >= square(needed) * dot(direction, direction)
+  between_cores > 0 and square(between_cores) >= square(needed) * dot_product(direction, direction)
 }
 
 // How far its core goes from its middle in a direction, times the direction's length.
 inline fn Figure.reach(self, direction: Vector) -> Int {
   claim result == @reach_along(direction.x, direction.y)
 
-  @half_width * direction.x.abs() + @half_height * direction.y.abs() + dot(@run, direction).abs()
+  @half_width * direction.x.abs()
+    + @half_height * direction.y.abs()
+    + dot_product(@run, direction).abs()
 }
 
-inline fn dot(a: Vector, b: Vector) -> Int { a.x * b.x + a.y * b.y }
+inline fn dot_product(a: Vector, b: Vector) -> Int { a.x * b.x + a.y * b.y }
