@@ -2,7 +2,7 @@
 
 Turns a circuit board's pads, tracks and fills into a one-bit film, for etching the board at home.
 It clears a margin around other nets, joins pads to their fill by spokes, removes stranded copper,
-and tells you where different nets touch.
+and tells you where a net is broken, and where different nets touch or come too near.
 
     stet build -o tmp/copperfilm
     tmp/copperfilm examples/blinker.board tmp/film.pbm
@@ -21,6 +21,18 @@ Each place where nets touch is listed on standard error, as in `short: IN touche
 is well, 1 if nets touch (the film is still written), 2 for a mistake in the input, and 3 if a file
 couldn't be written.
 
+Two other faults get a warning, which doesn't change the exit code:
+
+    warning: the GND pad at 16.000,5.000 isn't joined to the one at 4.000,5.000
+    warning: the IN pad at 2.400,3.300 is too near the OUT track from 1.000,1.000 to 5.000,4.000
+
+- **A broken net.** Two pads are joined if their net's own dots lead from one to the other, each
+  sharing a side with the next. Joined pads make a part, and there's a line for each part that lacks
+  the net's first pad.
+- **A narrow gap.** There's a line for each two pads or straight pieces of track, of different nets,
+  whose edges are nearer than the spacing. They're measured exactly as drawn, and not by their dots.
+  Exactly the spacing is fine. Two nets that have a short between them get none of these lines.
+
 ## The board's file
 Lengths are in millimeters, up to 1000, with at most three decimals. A point is `X,Y`, measured
 from the top left corner, and has to be on the board. A net is any word without a comma. `#` starts
@@ -30,6 +42,7 @@ a comment.
 |-|-|
 | `board WIDTH HEIGHT` | The film's size. It has to come first. |
 | `clearance DISTANCE` | How far fills stay from other nets. The default is 0.3. |
+| `spacing DISTANCE` | How near the pads and tracks of different nets may be without a warning. The default is 0.15, and 0 turns the check off. |
 | `relief GAP SPOKE` | The gap between a pad and its own fill, and the width of the spokes across it. The default is 0.3 and 0.4. |
 | `pad NET circle DIAMETER POINT…` | A round pad centered on each point. |
 | `pad NET rect WIDTH HEIGHT POINT…` | The same, with rectangles. |
@@ -39,13 +52,19 @@ a comment.
 | `clear POINT POINT POINT…` | A polygon that fills stay out of. |
 
 - A dot is black if its center is in a shape. A board, pad, track or relief with a size under two
-  dots is refused, since the film could lose it. The thin parts of a polygon aren't checked.
+  dots is refused, since the film could lose it.
 - The clearance holds from the edge of one dot to the edge of another. To make sure of that, a
   fill's dots stay the clearance and one dot's diagonal away from other nets' shapes.
 - A pad gets up to four spokes: left, right, up and down. Each is laid only if all of it fits and it
   ends on the fill. There's a warning for a pad that's in its fill but gets none.
 - Fill is kept if it leads to a pad of its net, through fill, spokes or tracks. Dots that share only
   a corner don't keep a piece of fill, but they do count as a short.
+
+Three things pass without a word:
+- A neck of one dot still connects, though it may etch away.
+- A thin polygon isn't refused. So a `clear` slit that falls between two rows of dots is lost, and
+  the fill runs across it.
+- A fill that vanishes gets no warning of its own, unless its net has no pad at all.
 
 ## Speed
 On four cores, with the film sent to /dev/null. A disk or a pipe is far slower than the program.
@@ -61,7 +80,8 @@ The time goes by the length of the copper's outline and by how often its sides c
 the number of dots. So thousands of shapes that all overlap each other can take a second, even on a
 small board. The cores wait for each other after every 32 rows, so a busy machine slows it more than
 its share. Each pad also goes through its fill's whole outline, so a meter of ground plane with
-120,000 small fills on it takes 6 s.
+120,000 small fills on it takes 6 s. A wide spacing can give millions of warnings, which take about
+half a second for each million.
 
 The film is never whole in memory. A sweep finds the copper's outline and its connected pieces, and
 only stops at rows where sides meet. One band of 32 packed rows is then moved down the film, by
@@ -103,6 +123,21 @@ a pad, where each shares a dot's side with the next. Finding the pieces within a
 them have a pad, and which reach the strip's top or bottom, is only tested. That the runs of those
 rows are in order is checked on every run.
 
+**Joining the strips gives just the right parts** (src/islands, src/parts). Given the same pieces,
+and the one that each pad is in, two pads of a net with a fill are in one part exactly if a chain of
+pieces leads from one to the other. Given each pad's part, in any net, the pads to warn of are just
+the first of each part but the first pad's. Finding a pad's piece, passing each pad's part on, the
+parts of a net with no fill, and sorting and printing the lines are only tested.
+
+**Two shapes that are nearer than the spacing are never judged to be apart** (src/exact,
+src/spacing). That's of any two points in the pads or tracks as they were drawn. It's only tested
+that shapes which are far enough apart are judged so, that every near pair is looked at, and that
+just the nets with a short are left out.
+
+**No file is written without being checked first** (src/main). That the check lets only films and
+empty files be replaced is only tested. A file that takes the output's name between the last check
+and the end of the save, while the film is synced to the disk, would still be replaced.
+
 Some smaller parts are proved too:
 - Two sides whose positions the sweep takes to be in order have their columns in order. How many
   rows it may pass over is only tested.
@@ -115,7 +150,8 @@ Some smaller parts are proved too:
   They're also measured against the rules: the clearance from edge to edge, the spokes, that all
   fill can be reached from a pad, and that no more could be. That includes films of more than eight
   strips, and small boards in the far corner of a 1000 mm film at up to 25400 dpi.
-- The shorts and the choice of spokes are compared with the model's too.
+- The shorts, the choice of spokes, the broken nets and the narrow gaps are compared with the model's
+  too. For pairs of shapes up to a meter long, so is the widest spacing that they meet.
 - src/plain has a slower version that stamps every shape into packed rows, which only the tests use.
   On generated boards, the example and a small panel, its film, its marks, its shorts and its
   warnings about spokes are compared with the program's. Its painting, its reflection and its pads'
@@ -125,5 +161,6 @@ Some smaller parts are proved too:
   notice a whole piece that's wrongly kept or removed.
 - Other tests read boards and refuse bad ones, cut the power during a save, check the built program
   on two billion dots, and run it on a trillion.
-- On real files, a script tries to overwrite the board or the film by name, by link and by
-  redirection, and stops saves halfway.
+- Runs are tried with generated files under both outputs' names. On real files, a script tries to
+  overwrite the board, the film or another file by name, by link and by redirection, and stops saves
+  halfway.
