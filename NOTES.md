@@ -4,7 +4,8 @@
 None.
 
 ## Rules that must always hold
-1. My pads and tracks are on the film exactly as I drew them: a dot is black if its center is in one.
+1. My pads and tracks are on the film exactly as I drew them: a dot is black if its center is in
+   one.
 2. A fill never comes closer to another net than the clearance.
 3. Every piece of fill on the film is connected to a pad of its own net, and no piece that is
    connected is removed.
@@ -14,7 +15,8 @@ None.
 7. A run that fails never costs me my board file, or leaves half a film under the film's name.
 8. No run replaces a file of mine that isn't a film, unless it's empty or I redirected the output
    there.
-9. I'm told of every pad that's cut off from its net's first pad, once for each part, and of no other.
+9. I'm told of every pad that's cut off from its net's first pad, once for each part, and of no
+   other.
 10. Two nets whose pads or tracks are nearer than the spacing always get a warning or a short.
 
 ## Other rules that a user would notice
@@ -31,7 +33,8 @@ None.
 - An earlier fill keeps clear of a later one's whole outline, even where no copper is left in it.
 - A fill whose net has no pad at all gets a warning. Warnings don't change the exit code, and use
   the board's coordinates even with `--mirror`.
-- Standard error has fills with no pad, pads with no spoke, parts, spacing and shorts, in that order.
+- Standard error has fills with no pad, pads with no spoke, parts, spacing and shorts, in that
+  order.
 - A part's warning names its first pad in the file, and then the net's first. These lines follow the
   file's order of the pads that they begin with. Copper without a pad isn't a part.
 - For the spacing, the pads are in the file's order, and then the pieces of track. A line names the
@@ -42,9 +45,9 @@ None.
   named twice.
 - Those refusals come before the one for a file that isn't a film. If both outputs name such a file,
   it's `--marks would overwrite FILM`, and nothing is written.
-- `/dev/stdout`, `/dev/stderr`, `/dev/fd/1` and `/dev/fd/2` are written even if they're redirected to
-  a file that isn't a film. A link to one of them is judged by that file.
+- `/dev/stdout`, `/dev/stderr`, `/dev/fd/1` and `/dev/fd/2` are written even if they're redirected
+  to a file that isn't a film. A link to one of them is judged by that file.
 - An output's file is looked at again just before it's replaced. If it's no longer a film, it's kept
   and the exit code is 2, even if the other output has been written.
-- Ctrl-C, SIGTERM or SIGHUP during a save keeps the old file, and leaves no other. SIGKILL or a power
-  cut can leave a hidden `.NAME.….saving~`, which the next save of that name removes.
+- Ctrl-C, SIGTERM or SIGHUP during a save keeps the old file, and leaves no other. SIGKILL or a
+  power cut can leave a hidden `.NAME.….saving~`, which the next save of that name removes.

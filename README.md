@@ -150,8 +150,8 @@ Some smaller parts are proved too:
   They're also measured against the rules: the clearance from edge to edge, the spokes, that all
   fill can be reached from a pad, and that no more could be. That includes films of more than eight
   strips, and small boards in the far corner of a 1000 mm film at up to 25400 dpi.
-- The shorts, the choice of spokes, the broken nets and the narrow gaps are compared with the model's
-  too. For pairs of shapes up to a meter long, so is the widest spacing that they meet.
+- The shorts, the choice of spokes, the broken nets and the narrow gaps are compared with the
+  model's too. For pairs of shapes up to a meter long, so is the widest spacing that they meet.
 - src/plain has a slower version that stamps every shape into packed rows, which only the tests use.
   On generated boards, the example and a small panel, its film, its marks, its shorts and its
   warnings about spokes are compared with the program's. Its painting, its reflection and its pads'
