@@ -43,8 +43,8 @@ None.
 - An output that leads to the board's file is refused, even through a link, `<` or `>>`. So is
   `--marks` if it leads to the film's, once the film has been written. A pipe or a device may be
   named twice.
-- Those refusals come before the one for a file that isn't a film. If both outputs name such a file,
-  it's `--marks would overwrite FILM`, and nothing is written.
+- Those refusals come before the one for a file that isn't a film. If both outputs lead to the same
+  such file, it's `--marks would overwrite FILM`, and nothing is written.
 - `/dev/stdout`, `/dev/stderr`, `/dev/fd/1` and `/dev/fd/2` are written even if they're redirected
   to a file that isn't a film. A link to one of them is judged by that file.
 - An output's file is looked at again just before it's replaced. If it's no longer a film, it's kept
