@@ -1,23 +1,28 @@
 # Notes
 
 ## Open questions about the spec
-None.
+- Can a pad's hole remove fill? The ticket says that it changes no fill, and also that stranded fill
+  is judged after drilling. The two clash only in a short, where the hole cuts another net's track
+  that runs over the pad. Rule 3 decides it for now: fill that only that track fed is removed, and
+  its net may be broken.
 
 ## Rules that must always hold
 1. My pads and tracks are on the film exactly as I drew them: a dot is black if its center is in
-   one.
+   one, and isn't in a hole.
 2. A fill never comes closer to another net than the clearance.
-3. Every piece of fill on the film is connected to a pad of its own net, and no piece that is
-   connected is removed.
+3. Every piece of fill on the film is connected to a pad of its own net after drilling, and no piece
+   that is connected is removed.
 4. A fill reaches a pad of its net only by narrow spokes, or by a track that I drew.
-5. I'm told of every place where different nets touch, and of no other.
+5. I'm told of every place where different nets touch before drilling, and of no other.
 6. The mirrored film is an exact reflection, dot for dot.
 7. A run that fails never costs me my board file, or leaves half a film under the film's name.
 8. No run replaces a file of mine that isn't a film, unless it's empty or I redirected the output
    there.
-9. I'm told of every pad that's cut off from its net's first pad, once for each part, and of no
-   other.
+9. I'm told of every pad that's cut off from its net's first pad after drilling, once for each
+   part, and of no other.
 10. Two nets whose pads or tracks are nearer than the spacing always get a warning or a short.
+11. No copper is left in a hole, except around a pilot mark.
+12. No fill comes closer to a mounting hole than the clearance.
 
 ## Other rules that a user would notice
 - The film's size is rounded up to whole dots, and a shape that sticks out of it is cut off. The
@@ -26,19 +31,27 @@ None.
   outline is inside on the left and top sides. On a pad's or a track's edge, it's always inside.
 - A spoke is never wider than its pad's narrower side, and isn't laid if it would end in the gap
   around another pad of its net.
-- A track merges with a fill of its own net, with no relief. It stays even if it reaches no pad.
+- A track merges with a fill of its own net, with no relief. It stays even if it reaches no pad,
+  and so does what a hole leaves of it.
 - Shorts are listed from top to bottom, one for each connected place and pair of nets, in the
   board's coordinates even with `--mirror`.
 - A cleared area keeps out only fills, and never erases a pad or a track.
 - An earlier fill keeps clear of a later one's whole outline, even where no copper is left in it.
 - A fill whose net has no pad at all gets a warning. Warnings don't change the exit code, and use
   the board's coordinates even with `--mirror`.
-- Standard error has fills with no pad, pads with no spoke, parts, spacing and shorts, in that
-  order.
+- Standard error has fills with no pad, pads with no spoke, parts, spacing, thin rings and
+  shorts, in that order.
 - A part's warning names its first pad in the file, and then the net's first. These lines follow the
   file's order of the pads that they begin with. Copper without a pad isn't a part.
-- For the spacing, the pads are in the file's order, and then the pieces of track. A line names the
-  earlier of its two first, and the lines are sorted by their first, then their second.
+- For the spacing, the pads are in the file's order, then the pieces of track, and then the mounting
+  holes. A line names the earlier of its two first, and the lines are sorted by their first, then
+  their second.
+- Thin rings are listed in the file's order of holes, and then of pads.
+- A hole that breaks an edge is reported only if the file has no other mistake, and before any
+  refusal of an output. The two dots' width that it needs isn't rounded to micrometers.
+- Holes that overlap can cut an island out of a pad. The island stays on the film, but the pad is
+  joined to others only by its rim. So a smaller pad on the island is cut off.
+- The rings of `--marks` are drawn over the holes, so that no hole hides a short.
 - Net names are case-sensitive. A pad that connects to nothing needs a net of its own.
 - An output that leads to the board's file is refused, even through a link, `<` or `>>`. So is
   `--marks` if it leads to the film's, once the film has been written. A pipe or a device may be
