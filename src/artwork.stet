@@ -1,18 +1,19 @@
 // Reads the text that describes a board. README.md gives its format.
-import ./board { Board, Fill, Length, Millimeters, Net, Pad, PadShape, Point, Relief, Track }
+import ./board { Board, Fill, Hole, Length, Millimeters, Net, Pad, PadShape, Point, Relief, Track }
 
 pub data Mistake { line: Int, problem: Problem }
 
 pub table Problem  | message: Str {
   not_utf8         | "the line isn't UTF-8"
   no_board         | "the file has to begin with `board WIDTH HEIGHT`"
-  unknown_keyword  | "expected clearance, spacing, relief, pad, track, fill or clear"
+  unknown_keyword  | "expected clearance, spacing, relief, pad, track, hole, fill or clear"
   repeated         | "board, clearance, spacing and relief can each be given only once"
   bad_clearance    | "expected `clearance DISTANCE`"
   bad_spacing      | "expected `spacing DISTANCE`"
   bad_relief       | "expected `relief GAP SPOKE`"
   bad_pad          | "expected `pad NET`, then `circle D`, `rect W H` or `oval W H`, then points"
   bad_track        | "expected `track NET WIDTH` and at least two points"
+  bad_hole         | "expected `hole DIAMETER` and at least one point"
   bad_fill         | "expected `fill NET` and at least three points"
   bad_clear        | "expected `clear` and at least three points"
   bad_net          | "a net's name can't contain a comma"
@@ -23,7 +24,7 @@ pub table Problem  | message: Str {
   default_too_thin | "the default relief is less than two dots, so add a `relief` line or raise --dpi"
 }
 
-// Refuses any copper or gap that's under `thinnest`, since the film could lose or break it.
+// Refuses any copper, gap or hole that's under `thinnest`, since the film could lose or break it.
 pub fn parse(text: [u8], thinnest: Int) -> Board {
   var reading = Reading.new(thinnest)
   reading.add(text)
@@ -61,7 +62,7 @@ fn Reading.add_lines(edit self, text: [u8]) {
       for word in (content.utf8() else fail Problem.not_utf8).words() { words.push(word) }
       if words.is_empty() { continue }
       if edit @parser is some(started) {
-        started.add(words[0], words[1..])
+        started.add(words[0], words[1..], @line)
       } else {
         @parser = Parser.start(words, @thinnest)
       }
@@ -102,7 +103,7 @@ fn Parser.start(words: [Str], thinnest: Int) -> Parser {
   Parser { board, thinnest }
 }
 
-fn Parser.add(edit self, keyword: Str, words: [Str]) {
+fn Parser.add(edit self, keyword: Str, words: [Str], line: Int) {
   match keyword {
     "board" => fail Problem.repeated
     "clearance" => @set_clearance(words)
@@ -110,6 +111,7 @@ fn Parser.add(edit self, keyword: Str, words: [Str]) {
     "relief" => @set_relief(words)
     "pad" => @add_pads(words)
     "track" => @add_track(words)
+    "hole" => @add_holes(words, line)
     "fill" => @add_fill(words)
     "clear" => @add_cleared(words)
     else => fail Problem.unknown_keyword
@@ -159,6 +161,14 @@ fn Parser.add_track(edit self, words: [Str]) {
     to = @point(word)
     @board.tracks.push(Track { net, width, from, to })
     from = to
+  }
+}
+
+fn Parser.add_holes(edit self, words: [Str], line: Int) {
+  if words.size < 2 { fail Problem.bad_hole }
+  diameter = parse_size(words[0], @thinnest)
+  for word in words[1..] {
+    @board.holes.push(Hole { diameter, center: @point(word), line })
   }
 }
 

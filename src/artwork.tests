@@ -10,6 +10,7 @@ const every_kind = """
   track OUT 0.4 0,0 5,5 9,5
   fill GND 0,0 20,0 0,10
   clear 1,1 2,1 1,2
+  hole 0.8 2,3 15,5
   """
 
 fn at(x: Length, y: Length) -> Point { Point { x, y } }
@@ -31,6 +32,10 @@ test "every kind of line is read" {
     tracks: [
       Track { net: out, width: 400, from: at(0, 0), to: at(5000, 5000) },
       Track { net: out, width: 400, from: at(5000, 5000), to: at(9000, 5000) },
+    ],
+    holes: [
+      Hole { diameter: 800, center: at(2000, 3000), line: 12 },
+      Hole { diameter: 800, center: at(15_000, 5000), line: 12 },
     ],
     fills: [Fill { net: ground, corners: [at(0, 0), at(20_000, 0), at(0, 10_000)] }],
     cleared: [[at(1000, 1000), at(2000, 1000), at(1000, 2000)]],
@@ -79,6 +84,15 @@ test "the spacing is read as the clearance is" {
   expect problem_in("spacing {each("-1", "1000.001", "0.0005")}") == :bad_length
 }
 
+test "a hole is read as a round pad is" {
+  expect problem_in(each("hole", "hole 1", "hole 1,1")) == :bad_hole
+  expect problem_in(each("hole A 1 1,1", "hole 1000.001 1,1")) == :bad_length
+  expect problem_in("hole 1 1,1 2") == :bad_point
+  expect problem_in("hole 1 1,1 10.001,1") == :off_board
+  expect problem_in("hole 0.049 1,1") == :too_thin
+  expect problem_in("hole 0.05 1,1\nhole 1 1,1") is none
+}
+
 test "the default relief has to be thick enough too, if there's a fill" {
   filled = "board 9 9\npad A circle 3 4,4\nfill A 0,0 9,0 9,9 0,9\n"
   expect parse(filled, 301) fails Mistake { line: 1, problem: :default_too_thin }
@@ -91,7 +105,7 @@ test "a damaged file is read or refused, without a panic" (position: u16, new_by
   var text = copy every_kind.bytes
   index = Int(position) % text.size
   if new_byte is some(byte) { text[index] = byte } else { text.truncate(index) }
-  _ = parse(text, 50) catch mistake { expect 1 <= mistake.line <= 12 }
+  _ = parse(text, 50) catch mistake { expect 1 <= mistake.line <= 13 }
 }
 
 test "the usual ways to write a point read as any other does" (choices: List<u8>) {
@@ -116,7 +130,7 @@ test "a text is read the same in pieces of any size" {
   var reading = Reading.new(50)
   for piece in text.bytes.chunks(size) { reading.add(piece) }
   if text.ends_with("via") {
-    expect reading.finish() fails Mistake { line: 13, problem: :unknown_keyword }
+    expect reading.finish() fails Mistake { line: 14, problem: :unknown_keyword }
   } else {
     expect reading.finish() == parse(every_kind, 50)
   }

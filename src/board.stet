@@ -19,6 +19,9 @@ pub data Pad { net: Net, shape: PadShape, width: Length, height: Length, center:
 // One straight piece of a track, with round ends.
 pub data Track { net: Net, width: Length, from: Point, to: Point }
 
+// `line` is where the file gives it.
+pub data Hole { diameter: Length, center: Point, line: Int }
+
 pub data Fill { net: Net, corners: List<Point> }
 
 // The gap between a pad and the fill of its own net, and the width of the spokes across it.
@@ -33,6 +36,7 @@ pub data Board {
   nets: List<Text> = [],
   pads: List<Pad> = [],
   tracks: List<Track> = [],
+  holes: List<Hole> = [],
   fills: List<Fill> = [],  // A later one lies over an earlier one.
   cleared: List<List<Point>> = [],
 }
