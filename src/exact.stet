@@ -1,9 +1,10 @@
-// Pads and tracks as they were drawn, with no dots, and whether two of them are too near. Lengths
-// are in half micrometers, so that the middle and the sides of each are at whole numbers.
+// Pads, tracks and holes as they were drawn, with no dots, and how near they are to each other.
+// Lengths are in half micrometers, so that the middle and the sides of each are at whole numbers.
 part proofs/exact
 
-import ./board { Length, Pad, Track }
+import ./board { Board, Hole, Length, Pad, Point, Track }
 import ./distance { is_near_core, is_near_pad, is_near_track, is_shorter, is_within, outside }
+import ./grid { Dpi }
 import ./roots { square }
 
 data Vector { x: Int, y: Int }
@@ -91,3 +92,37 @@ inline fn Figure.reach(self, direction: Vector) -> Int {
 }
 
 inline fn dot_product(a: Vector, b: Vector) -> Int { a.x * b.x + a.y * b.y }
+
+// Whether the hole overlaps the pad or touches it.
+pub fn touches(hole: Hole, pad: Pad) -> Bool {
+  it = Figure.of_pad(pad)
+  past = it.past_rectangle(hole.center)
+  square(max(past.x, 0)) + square(max(past.y, 0)) <= square(it.radius + hole.diameter)
+}
+
+// Whether the hole is at least `width` inside the pad's edge. That's in fine units, of which half a
+// micrometer has `dpi`, since two dots needn't be a whole number of micrometers.
+pub fn is_inside_pad(hole: Hole, pad: Pad, width: Size, dpi: Dpi) -> Bool {
+  it = Figure.of_pad(pad)
+  past = it.past_rectangle(hole.center)
+
+  // How far past the core the hole's center may be. In a rectangular pad, it's less than 0.
+  room = Int(it.radius - hole.diameter) * dpi - width
+  if room < 0 { return max(past.x, past.y) * dpi <= room }
+  square(max(past.x, 0) * dpi) + square(max(past.y, 0) * dpi) <= square(room)
+}
+
+// The same for the board's edge.
+pub fn is_inside_board(hole: Hole, it: Board, width: Size, dpi: Dpi) -> Bool {
+  (x, y) = (hole.center.x, hole.center.y)
+  to_edge = min(min(x, it.width - x), min(y, it.height - y))
+  Int(2 * to_edge - hole.diameter) * dpi >= width
+}
+
+// How far a point is past the nearer side of a pad's core, along each axis.
+inline fn Figure.past_rectangle(self, point: Point) -> Vector {
+  Vector {
+    x: (2 * point.x - @middle.x).abs() - @half_width,
+    y: (2 * point.y - @middle.y).abs() - @half_height,
+  }
+}

@@ -68,3 +68,54 @@ test "figures that cross or lie within each other aren't apart" {
 
   expect not are_apart_by(lines, 1)
 }
+
+test "a hole touches a pad, and lies inside it, up to just the size that the model says" (
+  seed: u64,
+) {
+  var rng = random.new(seed)
+  for (step, most) in [(1, 12), (100, 12), (1, 5000), (1, max_length), (max_length / 8, 8)] {
+    :pad(pad) = any_drawn(edit rng, step, most) else continue
+    reach = max(pad.width, pad.height) / step / [1, 4, 16][rng.below(3)]
+    [x, y] = [pad.center.x, pad.center.y].map(at => {
+      i32((at + (rng.below(2 * reach + 1) - reach) * step).clamp(0, max_length))
+    }) else return
+
+    (dpi, width) = [(254, 101_600), (1200, 101_600), (25_400, 101_600), (7, 0)][rng.below(4)]
+    for seeks_touch in [true, false] {
+      var widest = 0, too_wide = max_length + 1
+      while too_wide - widest > 1 {
+        hole = Hole { diameter: Length((widest + too_wide) / 2), center: Point { x, y }, line: 1 }
+        (is_touching, is_inside) = (touches(hole, pad), is_inside_pad(hole, pad, width, dpi))
+        expect is_touching == model.touches(hole, pad)
+        expect is_inside == model.is_inside(hole, pad, dpi, width)
+        may_grow = if seeks_touch { not is_touching } else { is_inside }
+        if may_grow { widest = hole.diameter } else { too_wide = hole.diameter }
+      }
+    }
+  }
+}
+
+test "a hole that only touches a pad counts, but not one that's a micrometer narrower" {
+  (pad, center) = each(
+    ("rect 2 2", "6.5,5.7"),
+    ("rect 2 2", "3.7,3.6"),
+    ("circle 2", "5.9,6.2"),
+    ("oval 3 1", "6.6,4.2"),
+    ("oval 1 3", "4,5.9"),
+  )
+
+  it = samples.written("board 9 9\npad A {pad} 5,5\nhole 1 {center}\nhole 0.999 {center}").board
+  expect touches(it.holes[0], it.pads[0]) and not touches(it.holes[1], it.pads[0])
+}
+
+// At 1200 dpi, two dots are 42⅓ micrometers.
+test "two dots' width isn't rounded" {
+  it = samples.written("""
+    board 2 2
+    pad A {each("circle 2", "rect 2 3", "oval 3 2")} 1,1
+    hole 1.915 1,1
+    hole 1.916 1,1
+    """).board
+  expect it.holes.map(hole => is_inside_pad(hole, it.pads[0], 101_600, 1200)) == [true, false]
+  expect it.holes.map(hole => is_inside_board(hole, it, 101_600, 1200)) == [true, false]
+}

@@ -1,6 +1,6 @@
 // A slow and plain version of README.md's rules, which asks about one dot at a time. It shares only
 // the board's types with the program.
-import ./board { Board, Net, Pad, Point, Track }
+import ./board { Board, Hole, Net, Pad, Point, Track }
 
 // A place in units of which a micrometer has 2 × dpi, and so a dot has 50,800.
 pub data Place { x: i128, y: i128 }
@@ -319,4 +319,18 @@ pub fn narrow_gaps(board: Board, dpi: Int) -> List<(Int, Int)> {
   }
 
   found
+}
+
+pub fn touches(hole: Hole, pad: Pad) -> Bool {
+  is_near_pad(place_of(hole.center, 1), pad, 1, hole.diameter)
+}
+
+// Whether the pad has all that's within `width` of the hole.
+pub fn is_inside(hole: Hole, pad: Pad, dpi: Int, width: i128) -> Bool {
+  (center, reach) = (place_of(hole.center, dpi), scaled(hole.diameter, dpi) / 2 + width)
+  has_extremes = [(1, 0), (-1, 0), (0, 1), (0, -1)].all(((right, down)) => {
+    is_near_pad(Place { x: center.x + right * reach, y: center.y + down * reach }, pad, dpi, 0)
+  })
+
+  has_extremes and (pad.shape is :rect or is_near_pad(center, pad, dpi, -reach))
 }
