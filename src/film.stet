@@ -2,7 +2,7 @@
 //
 // Nothing here has dots. The film is the outline of its copper, which a sweep finds by only looking
 // at the rows where sides meet. The plotter then flips the dots that the outline passes over.
-import ./board { Board, Pad }
+import ./board { Pad }
 import ./grid { Area, Grid, Span }
 import ./layout { Item, Layout }
 import ./parts { Break }
@@ -23,11 +23,12 @@ pub type Film {
   pour: Pour,
 }
 
-pub fn Film.new(board: Board, grid: Grid) -> Film {
-  placed = Layout.new(board, grid)
+// No hole may break an edge.
+pub fn Film.new(take placed: Layout) -> Film {
+  board = placed.board
   cut = Strips.new(placed.film.rows, board.pads.size + board.tracks.size)
   Film {
-    grid,
+    grid: placed.grid,
     area: placed.film,
     strips: cut,
     shorts: shorts.find(placed),

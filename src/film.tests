@@ -48,7 +48,7 @@ test "and so is a fine film, far from the origin" (seed: u64, is_mirrored: Bool)
   }
 
   far = samples.moved(near, corner, max_length, max_length)
-  film = Film.new(far, grid)
+  film = Film.new(Layout.new(far, grid))
   (left, top) = (grid.dots_for(corner.x), grid.dots_for(corner.y))
   from = if is_mirrored { film.area.columns.to - left - grid.dots_for(width) } else { left }
   window = Area {

@@ -6,10 +6,11 @@ import system
 import tasks
 import unix { SignalKind }
 import ./artwork
-import ./board { Board }
+import ./board { Board, Hole }
 import ./film { Film }
 import ./grid { Dpi, Grid }
-import ./layout { Item }
+import ./holes
+import ./layout { Item, Layout }
 import ./pbm
 
 // No file is written unless `refuse_loss` has let it pass.
@@ -42,6 +43,14 @@ fn read_board(source: cli.FileOrDash, grid: Grid) -> Board {
   reading.finish() catch mistake {
     fail Failure.bad_input("line {mistake.line}: {mistake.problem.message}")
   }
+}
+
+fn refuse_broken_edge(placed: Layout) {
+  fault = holes.first_fault(placed) else return
+  broken = if fault.pad is some(pad) { describe(placed.board, pad) } else { "the board" }
+  fail Failure.bad_input(
+    "line {fault.hole.line}: {describe_hole(fault.hole)} breaks the edge of {broken}"
+  )
 }
 
 // A terminal or a socket keeps nothing that could be lost, so it may be used twice.
@@ -109,6 +118,8 @@ fn add_unless_canceled(bytes: [u8], add: fn([u8]) fails io.Error) {
 fn run(options: Options) -> u8 {
   grid = Grid { dpi: options.dpi }
   board = read_board(options.board, grid)
+  placed = Layout.new(board, grid)
+  refuse_broken_edge(placed)
 
   // After `<` or `>`, a dash stands for a file too.
   board_file: Path = options.board.path() else "/dev/stdin"
@@ -126,7 +137,7 @@ fn run(options: Options) -> u8 {
   refuse_loss(options.film.file())
   refuse_loss(options.marks)
 
-  film = Film.new(board, grid)
+  film = Film.new(placed)
   warn(board, film)
   list_shorts(board, film)
   save(options.film.file(), film, has_marks: false, is_mirrored: options.mirror)
@@ -185,6 +196,8 @@ fn describe(board: Board, item: Item) -> Text {
   track = board.tracks[item - board.pads.size]
   "the {board.net_name(track.net)} track from {track.from.text()} to {track.to.text()}"
 }
+
+fn describe_hole(hole: Hole) -> Text { "the hole at {hole.center.text()}" }
 
 fn report_error(exit_code: u8, message: Str) -> u8 {
   io.report(exit_code, "copperfilm: {system.unquoted_line(message)}")

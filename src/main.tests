@@ -188,6 +188,21 @@ test "a mistake is reported with its line, and no film is written" with scenario
   })
 }
 
+test "so is a hole that breaks an edge" with scenarios {
+  with_board("board 10 10\npad A circle 2 5,5\nhole 1.601 5,5\n", () => {
+    in_pad = refusal("line 3: the hole at 5.000,5.000 breaks the edge of the A pad at 5.000,5.000")
+    expect run_command("board film --dpi 254 --marks marks") == in_pad
+    expect run_command("board board --dpi 254") == in_pad
+
+    holes = "board 10 10\nhole 3 5,5\nhole 3 1.5,8\n"
+    expect run_command("- film", input: holes)
+      == refusal("line 3: the hole at 1.500,8.000 breaks the edge of the board")
+    expect run_command("- film", input: "{holes}pad A circle 1 11,1")
+      == refusal("line 4: a point is outside the board")
+    expect read_file("film") == old_film and read_file("marks") is none
+  })
+}
+
 test "a wrong command line is refused" with scenarios {
   with_board(one_pad, () => {
     expect run_command("missing film") == refusal("\"missing\": no such file or folder")

@@ -334,3 +334,23 @@ pub fn is_inside(hole: Hole, pad: Pad, dpi: Int, width: i128) -> Bool {
 
   has_extremes and (pad.shape is :rect or is_near_pad(center, pad, dpi, -reach))
 }
+
+// The line of the first hole that breaks an edge, and the position of the pad unless it's the
+// board's edge.
+pub fn first_fault(board: Board, dpi: Int) -> (Int, Int?)? {
+  for hole in board.holes {
+    (center, reach) = (place_of(hole.center, dpi), scaled(hole.diameter, dpi) / 2 + 2 * 50_800)
+    if not reach <= center.x <= scaled(board.width, dpi) - reach
+        or not reach <= center.y <= scaled(board.height, dpi) - reach {
+      return (hole.line, none)
+    }
+
+    for index, pad in board.pads {
+      if touches(hole, pad) and not is_inside(hole, pad, dpi, 2 * 50_800) {
+        return (hole.line, index)
+      }
+    }
+  }
+
+  none
+}

@@ -1,9 +1,10 @@
 // Boards for tests, and the films that the program makes of them.
 import random
 import ./artwork
-import ./board { Board, Fill, Length, Net, Pad, PadShape, Point, Relief, Track }
+import ./board { Board, Fill, Hole, Length, Net, Pad, PadShape, Point, Relief, Track }
 import ./film { Film }
 import ./grid { Area, Dpi, Grid, Span }
+import ./layout { Layout }
 import ./pbm
 import ./plotter { Plot, band_height }
 
@@ -19,6 +20,14 @@ fn Dice.length(edit self, low: Int, high: Int) -> Length {
 }
 
 fn Dice.point(edit self) -> Point { Point { x: @length(0, @width), y: @length(0, @height) } }
+
+fn Dice.near(edit self, point: Point, reach: Int) -> Point {
+  (x, y) = (point.x + @length(0, 2 * reach) - reach, point.y + @length(0, 2 * reach) - reach)
+  Point {
+    x: Length((x / @step * @step).clamp(0, @width)),
+    y: Length((y / @step * @step).clamp(0, @height)),
+  }
+}
 
 fn Dice.net(edit self) -> Net { Net(@rng.below(3)) }
 
@@ -73,6 +82,33 @@ pub fn generated(
 
   if dice.rng.below(3) == 0 { board.cleared.push(dice.polygon()) }
   Sample { board, dpi }
+}
+
+// Adds holes, most of which are in a pad, on a track or beside the hole before. Many break an edge.
+pub fn Sample.with_any_holes(self, seed: u64) -> Sample {
+  var board = copy @board
+  step = if @dpi == 254 { 50 } else { 1 }
+  var dice = Dice { rng: random.new(~seed), step, width: board.width, height: board.height }
+  for line in 0..dice.rng.below(24) {
+    var hole = Hole { diameter: dice.length(200, 2000), center: dice.point(), line }
+    kind = dice.rng.below(8)
+    if kind < 3 and dice.rng.choice(board.pads) is some(pad) {
+      hole.diameter = dice.length(200, max(min(pad.width, pad.height) - 400, 200))
+      hole.center = dice.near(pad.center, (max(pad.width, pad.height) - hole.diameter) / 4)
+    } else if kind < 5 and dice.rng.choice(board.tracks) is some(track) {
+      eighths = i32(dice.rng.below(9))
+      x = (track.from.x * eighths + track.to.x * (8 - eighths)) / 8
+      y = (track.from.y * eighths + track.to.y * (8 - eighths)) / 8
+      hole.diameter = dice.length(200, 2 * track.width)
+      hole.center = dice.near(Point { x, y }, 100)
+    } else if kind < 7 and board.holes.last() is some(last) {
+      (hole.diameter, hole.center) = (last.diameter, dice.near(last.center, last.diameter))
+    }
+
+    board.holes.push(hole)
+  }
+
+  Sample { board, dpi: @dpi }
 }
 
 fn changed(board: Board, size: fn(Length) -> Length, place: fn(Point) -> Point) -> Board {
@@ -146,7 +182,7 @@ pub fn decode(file: [u8]) -> Picture {
   })
 }
 
-pub fn Sample.film(self) -> Film { Film.new(@board, Grid { dpi: @dpi }) }
+pub fn Sample.film(self) -> Film { Film.new(Layout.new(@board, Grid { dpi: @dpi })) }
 
 pub fn Sample.picture(self, is_mirrored: Bool = false) -> Picture {
   picture_of(@film(), is_mirrored)

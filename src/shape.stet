@@ -1,8 +1,9 @@
-// Pads, tracks and the edges of polygons, and the sides that they have on the film. A shape covers
-// a dot if the dot's center is in it or on its edge. Everything is in fine units, and is exact.
+// Pads, tracks, holes and the edges of polygons, and the sides that they have on the film. A shape
+// covers a dot if the dot's center is in it or on its edge. Everything is in fine units, and is
+// exact.
 part proofs/shape
 
-import ./board { Pad, Point, Track }
+import ./board { Hole, Pad, Point, Track }
 import ./distance { is_near_line, is_near_pad, is_near_track, is_within, outside }
 import ./grid { Area, Grid, Span, center_of, dot, first_from }
 import ./roots { root_near, root_of, square }
@@ -49,6 +50,10 @@ pub inline fn Shape.of_pad(pad: Pad, grid: Grid, margin: Size = 0) -> Shape {
 
 pub inline fn Shape.of_track(track: Track, grid: Grid, margin: Size = 0) -> Shape {
   Shape.of_line(track.from, track.to, grid, grid.fine(track.width) / 2 + margin)
+}
+
+pub inline fn Shape.of_hole(hole: Hole, grid: Grid, margin: Size = 0) -> Shape {
+  Shape.of_line(hole.center, hole.center, grid, grid.fine(hole.diameter) / 2 + margin)
 }
 
 // All that's within `radius` of the line between two points.

@@ -1,0 +1,48 @@
+import ./grid { Grid }
+import ./model
+import ./samples { Sample }
+
+// The faulty hole's line, and its pad.
+fn fault_on(sample: Sample) -> (Int, Int?)? {
+  fault = try first_fault(Layout.new(sample.board, Grid { dpi: sample.dpi }))
+  (fault.hole.line, fault.pad.map(pad => Int(pad)))
+}
+
+test "the first hole that breaks an edge is the model's" (seed: u64) {
+  var sample = samples.generated(seed).with_any_holes(seed)
+  while not sample.board.holes.is_empty() {
+    expect fault_on(sample) == model.first_fault(sample.board, sample.dpi)
+    _ = sample.board.holes.remove(0)
+  }
+}
+
+fn fault_in(lines: Str) -> (Int, Int?)? { fault_on(samples.written("board 10 8\n{lines}")) }
+
+test "a hole may be just two dots inside each edge of the board" {
+  center = each("0.7,4", "9.3,4", "5,0.7", "5,7.3")
+  expect fault_in("hole 1 {center}") is none
+  expect fault_in("hole 1.001 {center}") == (2, none)
+  expect fault_in("hole 1000 {center}") == (2, none)
+}
+
+test "and of a pad, wherever that is in the file" {
+  (pad, center) = each(("circle 2.4", "5.3,4.4"), ("rect 2 3", "4.7,4.8"), ("oval 4 2", "6.3,4"))
+  expect fault_in("hole 1 {center}\npad A {pad} 5,4") is none
+  expect fault_in("hole 1.001 {center}\npad A {pad} 5,4") == (2, 0)
+}
+
+// Both can stop just short of a dot's center, which leaves their dots furthest apart.
+test "a hole that touches a pad from outside breaks its edge, wherever the dots fall" {
+  edge = each(2000, 2049, 2050, 2051)
+  (a, b) = (F64(edge - 500) / 1000.0, F64(edge + 500) / 1000.0)
+  (pad, hole) = each(("{a},5", "{b},5"), ("{b},5", "{a},5"), ("5,{a}", "5,{b}"))
+  expect fault_in("pad A circle 1 {pad}\nhole 1 {hole}") == (3, 0)
+  expect fault_in("pad A circle 1 {pad}\nhole 0.999 {hole}") is none
+}
+
+test "the board is named before any pad, and else the first pad that's broken" {
+  pads = "pad A rect 6 6 2,4\npad B circle 0.5 2,4 1,4 1.5,4"
+  expect fault_in("{pads}\nhole 1 0.6,4") == (4, none)
+  expect fault_in("{pads}\nhole 1 0.7,4") == (4, 2)
+  expect fault_in("{pads}\nhole 1 3,6 1.5,4\nhole 1 0,0") == (4, 1)
+}
