@@ -4,6 +4,7 @@
 // at the rows where sides meet. The plotter then flips the dots that the outline passes over.
 import ./board { Pad }
 import ./grid { Area, Grid, Span }
+import ./holes { Holes }
 import ./layout { Item, Layout }
 import ./parts { Break }
 import ./plotter { Plot }
@@ -20,19 +21,21 @@ pub type Film {
   pub readonly strips: Strips,
   pub readonly shorts: List<Short>,
   layout: Layout,
+  holes: Holes,
   pour: Pour,
 }
 
 // No hole may break an edge.
 pub fn Film.new(take placed: Layout) -> Film {
-  board = placed.board
+  (board, drilled) = (placed.board, Holes.new(placed))
   cut = Strips.new(placed.film.rows, board.pads.size + board.tracks.size)
   Film {
     grid: placed.grid,
     area: placed.film,
     strips: cut,
     shorts: shorts.find(placed),
-    pour: Pour.new(placed, cut),
+    pour: Pour.new(placed, drilled, cut),
+    holes: drilled,
     layout: placed,
   }
 }

@@ -21,7 +21,7 @@ test "so is a film of many strips" (seed: u64, is_mirrored: Bool) {
   sample = samples.generated(seed, max_width: 4000, heights: (60_000, 120_000))
   var film = sample.film()
   film.strips = Strips.new(film.area.rows, shape_count: 1_000_000)
-  film.pour = Pour.new(film.layout, film.strips)
+  film.pour = Pour.new(film.layout, film.holes, film.strips)
   expect film.strips.count() > 8
   expect_model_film(samples.picture_of(film, is_mirrored), sample, is_mirrored)
   expect_model_breaks(film, sample)
@@ -32,7 +32,8 @@ test "so is a film of many strips" (seed: u64, is_mirrored: Bool) {
 test "and so is a fine film, far from the origin" (seed: u64, is_mirrored: Bool) {
   var rng = random.new(seed)
   grid = Grid { dpi: [1200, 2400, 9600, 12_700, 19_050, 25_399, 25_400][rng.below(7)] }
-  small = samples.scaled(samples.generated(seed).board, times: 254, over: grid.dpi)
+  shrunk = samples.scaled(samples.generated(seed).board, times: 254, over: grid.dpi)
+  small = Sample { board: shrunk, dpi: grid.dpi }.without_faults().board
 
   // The border leaves room for the shapes that stick out.
   border = grid.length_of(12)

@@ -1,8 +1,9 @@
 // How a board's holes lie among its pads and tracks.
 import parallel
+import ./area_index { AreaIndex }
 import ./board { Hole }
 import ./exact
-import ./grid { dot }
+import ./grid { Area, dot }
 import ./layout { Item, Layout }
 import ./shape { Shape }
 
@@ -25,6 +26,29 @@ fn fault_of(layout: Layout, hole: Hole) -> Fault? {
   pad = try pads_at(layout, hole)
     .first_where(pad => not exact.is_inside_pad(hole, it.pads[pad], least_rim, dpi))
   Fault { hole, pad }
+}
+
+// A mounting hole is one that touches no pad. `first` is the first hole's item.
+pub type Holes { first: Item, is_mounting: List<Bool>, by_place: AreaIndex }
+
+// No hole may break an edge.
+pub fn Holes.new(layout: Layout) -> Holes {
+  all = layout.board.holes
+  Holes {
+    first: layout.first_hole(),
+    is_mounting: parallel.map(all, hole => pads_at(layout, hole).is_empty()),
+    by_place: AreaIndex.new(all.size, number => Shape.of_hole(all[number], layout.grid).area()),
+  }
+}
+
+// Adds the mounting holes that may have a dot in the window.
+pub inline fn Holes.find_mounting(self, window: Area, edit found: List<Item>) {
+  if @is_mounting.is_empty() { return }
+  var near = List<u32>()
+  @by_place.find(window, edit near)
+  for number in near {
+    if @is_mounting[number] { found.push(@first + number) }
+  }
 }
 
 // The pads that a hole overlaps or touches, in order.

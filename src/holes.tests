@@ -46,3 +46,22 @@ test "the board is named before any pad, and else the first pad that's broken" {
   expect fault_in("{pads}\nhole 1 0.7,4") == (4, 2)
   expect fault_in("{pads}\nhole 1 3,6 1.5,4\nhole 1 0,0") == (4, 1)
 }
+
+const plane = """
+  board 6 4
+  clearance 0.2
+  relief 0.3 0.2
+  pad G rect 1 1 2,2
+  fill G 0,0 6,0 6,4 0,4
+  """
+
+test "a fill and its spokes keep clear of a mounting hole as of another net's round pad" {
+  center = each("3.3,2", "3.7,2", "4.5,0.6", "2,3.3")
+  with_hole = samples.written("{plane}\nhole 0.8 {center}")
+  with_pad = samples.written("{plane}\npad X circle 0.8 {center}")
+  other = model.drawn_copper(with_pad.board, 254, with_pad.board.pads[1].net)
+  (found, expected) = (with_hole.picture(), with_pad.picture())
+  for y, row in expected {
+    for x, is_black in row { expect found[y][x] == (is_black and not other[y][x]) }
+  }
+}

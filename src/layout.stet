@@ -11,7 +11,7 @@ import ./edges { Edges }
 // half a diagonal from there, and the clearance has to hold between the copper of two dots.
 pub const dot_diagonal = 71_843
 
-// A position among the board's pads, and then on among its tracks.
+// A position among the board's pads, and then on among its tracks, and then its holes.
 pub type Item = u32
 
 pub type Layout {
@@ -56,11 +56,18 @@ inline fn net_in(board: Board, item: Int) -> Net {
 
 inline fn shape_in(board: Board, item: Int, grid: Grid, margin: Size) -> Shape {
   if item < board.pads.size { return Shape.of_pad(board.pads[item], grid, margin) }
-  Shape.of_track(board.tracks[item - board.pads.size], grid, margin)
+  track = item - board.pads.size
+  if track < board.tracks.size { return Shape.of_track(board.tracks[track], grid, margin) }
+  Shape.of_hole(board.holes[track - board.tracks.size], grid, margin)
 }
 
 pub inline fn Layout.is_pad(self, item: Item) -> Bool { item < @board.pads.size }
 
+pub inline fn Layout.first_hole(self) -> Item { Item(@board.pads.size + @board.tracks.size) }
+
+pub inline fn Layout.is_hole(self, item: Item) -> Bool { item >= @first_hole() }
+
+// A hole has no net.
 pub inline fn Layout.net_of(self, item: Item) -> Net { net_in(@board, item) }
 
 // `margin` grows it by that many fine units in every direction.
@@ -87,7 +94,7 @@ pub fn Layout.pads_of(self, net: Net) -> [Item] {
   items[..items.partition_point(item => @is_pad(item))]
 }
 
-// Adds the items that may have a dot in the window.
+// Adds the pads and tracks that may have a dot in the window.
 pub fn Layout.find(self, window: Area, edit found: List<Item>) {
   @by_place.find(window, edit found)
 }

@@ -46,6 +46,11 @@ pub fn is_near_pad(place: Place, pad: Pad, dpi: Int, distance: i128) -> Bool {
   }
 }
 
+pub fn is_near_hole(place: Place, hole: Hole, dpi: Int, distance: i128) -> Bool {
+  center = place_of(hole.center, dpi)
+  is_within(place.x - center.x, place.y - center.y, scaled(hole.diameter, dpi) / 2 + distance)
+}
+
 // Rows of dots, where true is black.
 pub type Dots = List<List<Bool>>
 
@@ -103,6 +108,9 @@ pub fn is_room(place: Place, board: Board, dpi: Int, net: Net) -> Bool {
   )
     and not board.cleared.any(corners => is_in_polygon(place, corners, dpi))
     and not is_near_drawn(place, board, dpi, margin, other => other != net)
+    and not board.holes.any(
+      hole => is_near_hole(place, hole, dpi, margin) and is_mounting(hole, board)
+    )
 }
 
 // The dots of a net's pads and tracks.
@@ -323,6 +331,10 @@ pub fn narrow_gaps(board: Board, dpi: Int) -> List<(Int, Int)> {
 
 pub fn touches(hole: Hole, pad: Pad) -> Bool {
   is_near_pad(place_of(hole.center, 1), pad, 1, hole.diameter)
+}
+
+pub fn is_mounting(hole: Hole, board: Board) -> Bool {
+  not board.pads.any(pad => touches(hole, pad))
 }
 
 // Whether the pad has all that's within `width` of the hole.

@@ -3,6 +3,7 @@ import parallel
 import ./board { Net }
 import ./islands { Draft }
 import ./grid { Area, Span, dots_in, no_area, no_span }
+import ./holes { Holes }
 import ./layout { Item, Layout }
 import ./parts { Break }
 import ./scene { Depth, Scene, area_weight, obstacle_weight }
@@ -24,12 +25,18 @@ pub data Pour { by_strip: List<List<Patch>>, stranded: List<Item>, breaks: List<
 data Filled { net: Net, fills: List<u32> = [], strips: Span = no_span }
 
 // What all the nets are poured from. `fitted` has the spokes of each of the board's pads.
-data Plan { layout: read Layout, zones: read Zones, strips: Strips, fitted: List<Spokes> }
+data Plan {
+  layout: read Layout,
+  zones: read Zones,
+  holes: read Holes,
+  strips: Strips,
+  fitted: List<Spokes>,
+}
 
-pub fn Pour.new(layout: Layout, strips: Strips) -> Pour {
+pub fn Pour.new(layout: Layout, holes: Holes, strips: Strips) -> Pour {
   zones = Zones.new(layout)
   nets = filled_nets(layout, zones, strips)
-  plan = Plan { layout, zones, strips, fitted: fit_spokes(layout, zones, nets) }
+  plan = Plan { layout, zones, holes, strips, fitted: fit_spokes(layout, zones, holes, nets) }
   by_net = parallel.map(nets, filled => plan.pour(filled))
   var pour = Pour { by_strip: List.filled(strips.count(), List<Patch>()), stranded: [], breaks: [] }
   for index, (outline, breaks) in take by_net {
@@ -105,13 +112,13 @@ fn filled_nets(layout: Layout, zones: Zones, strips: Strips) -> List<Filled> {
   by_net.values()
 }
 
-fn fit_spokes(layout: Layout, zones: Zones, nets: [Filled]) -> List<Spokes> {
+fn fit_spokes(layout: Layout, zones: Zones, holes: Holes, nets: [Filled]) -> List<Spokes> {
   var is_filled = List.filled(layout.board.nets.size, false)
   for filled in nets { is_filled[Int(filled.net)] = true }
 
   var fitted = List.filled(layout.board.pads.size, Spokes {})
   fitted.parallel_chunks(512, (first, edit chunk) => {
-    var fitter = Fitter.new(layout, zones)
+    var fitter = Fitter.new(layout, zones, holes)
     for index, edit it in chunk {
       pad = Item(first + index)
       if is_filled[Int(layout.net_of(pad))] { it = fitter.fit(pad) }
@@ -133,7 +140,9 @@ fn Plan.scene_of(self, filled: Filled, rows: Span) -> Scene<Source> {
     }
 
     @zones.cleared_index.find(window, edit cleared)
-    @layout.find(window.grown(dots_in(max(@layout.margin, @layout.gap))), edit near)
+    around = window.grown(dots_in(max(@layout.margin, @layout.gap)))
+    @layout.find(around, edit near)
+    @holes.find_mounting(around, edit near)
   }
 
   for number in without_repeats(cleared) {
@@ -142,7 +151,7 @@ fn Plan.scene_of(self, filled: Filled, rows: Span) -> Scene<Source> {
 
   var shapes = List<(Item, Role)>()
   for item in without_repeats(near) {
-    if @layout.net_of(item) != filled.net {
+    if @layout.is_hole(item) or @layout.net_of(item) != filled.net {
       shapes.push((item, :margin))
     } else if @layout.is_pad(item) {
       shapes.push((item, :gap))

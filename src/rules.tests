@@ -50,6 +50,22 @@ fn expect_clearance(own: Copper, other: Copper, sample: Sample) {
   })
 }
 
+// This measures from the edge of each dot to the edge of the hole as it was drawn.
+fn expect_clear_of_holes(own: Copper, sample: Sample) {
+  (board, dpi) = (sample.board, sample.dpi)
+  for hole in board.holes.filter(hole => model.is_mounting(hole, board)) {
+    center = model.place_of(hole.center, dpi)
+    each_black(own.poured, (x, y) => {
+      nearest = Place {
+        x: center.x.clamp(i128(x) * 50_800, i128(x + 1) * 50_800),
+        y: center.y.clamp(i128(y) * 50_800, i128(y + 1) * 50_800),
+      }
+
+      expect not model.is_near_hole(nearest, hole, dpi, model.scaled(board.clearance, dpi))
+    })
+  }
+}
+
 // What's poured is in a fill of the net, and near its pads it's never more than narrow spokes.
 fn expect_in_place(own: Copper, sample: Sample) {
   (board, dpi) = (sample.board, sample.dpi)
@@ -93,6 +109,7 @@ pub fn expect_kept(film: Picture, sample: Sample) {
     == samples.drawn(dots_where(film, (x, y) => nets.any(own => own.has(x, y))))
   for own in nets {
     expect_in_place(own, sample)
+    expect_clear_of_holes(own, sample)
     expect_nothing_removed(own, sample)
     for other in nets {
       if other.net != own.net { expect_clearance(own, other, sample) }
@@ -114,6 +131,7 @@ test "so it does when the clearance is much wider than the gap" {
     "pad B rect 0.4 0.4 1.5,4",
     "track B 0.2 3,1.5 5,1.5",
     "fill B 3,6.5 5,6.5 4,8",
+    "hole 0.4 4,6.5",
   )
 
   sample = samples.written("""

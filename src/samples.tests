@@ -5,6 +5,7 @@ import ./board { Board, Fill, Hole, Length, Net, Pad, PadShape, Point, Relief, T
 import ./film { Film }
 import ./grid { Area, Dpi, Grid, Span }
 import ./layout { Layout }
+import ./model
 import ./pbm
 import ./plotter { Plot, band_height }
 
@@ -35,7 +36,7 @@ fn Dice.net(edit self) -> Net { Net(@rng.below(3)) }
 fn Dice.polygon(edit self) -> List<Point> { List.filled_by(3 + @rng.below(4), _ => @point()) }
 
 // A board of three nets, which by default is up to 140 dots each way. Half of these are on a grid
-// of half dots, where edges often pass through the centers of dots.
+// of half dots, where edges often pass through the centers of dots. Two in three get holes.
 pub fn generated(
   seed: u64,
   max_width: Int = 14_000,
@@ -81,7 +82,8 @@ pub fn generated(
   }
 
   if dice.rng.below(3) == 0 { board.cleared.push(dice.polygon()) }
-  Sample { board, dpi }
+  bare = Sample { board, dpi }
+  if dice.rng.below(3) == 0 { bare } else { bare.with_any_holes(seed).without_faults() }
 }
 
 // Adds holes, most of which are in a pad, on a track or beside the hole before. Many break an edge.
@@ -111,6 +113,13 @@ pub fn Sample.with_any_holes(self, seed: u64) -> Sample {
   Sample { board, dpi: @dpi }
 }
 
+// Leaves out the holes that break an edge, since the program refuses those.
+pub fn Sample.without_faults(self) -> Sample {
+  holes =
+    @board.holes.filter(hole => model.first_fault(Board { ..@board, holes: [hole] }, @dpi) is none)
+  Sample { board: Board { ..@board, holes }, dpi: @dpi }
+}
+
 fn changed(board: Board, size: fn(Length) -> Length, place: fn(Point) -> Point) -> Board {
   Board {
     width: size(board.width),
@@ -130,6 +139,11 @@ fn changed(board: Board, size: fn(Length) -> Length, place: fn(Point) -> Point) 
       width: size(it.width),
       from: place(it.from),
       to: place(it.to),
+    }),
+    holes: board.holes.map(it => Hole {
+      ..it,
+      diameter: size(it.diameter),
+      center: place(it.center),
     }),
     fills: board.fills.map(it => Fill { net: it.net, corners: it.corners.map(place) }),
     cleared: board.cleared.map(corners => corners.map(place)),

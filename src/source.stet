@@ -15,7 +15,7 @@ pub table Bar | is_level: Bool | goes_back: Bool | goes_on: Bool {
 
 pub type Role =
   | copper  // A pad or a track.
-  | margin  // The same, grown by the clearance.
+  | margin  // The same or a mounting hole, grown by the clearance.
   | gap     // A pad, grown by the relief's gap.
   | spokes(Bar)
   | edge         // An edge of a polygon.

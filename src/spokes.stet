@@ -1,6 +1,7 @@
 // The narrow bridges between a pad and its fill, which keep the fill from drawing off a soldering
 // iron's heat.
 import ./grid { Area, Span, dot, dots_in }
+import ./holes { Holes }
 import ./layout { Item, Layout }
 import ./probe { Step, any_positive }
 import ./shape { Shape }
@@ -39,14 +40,17 @@ fn tip_of(spoke: Area, bar: Bar) -> Area {
 pub type Fitter {
   layout: read Layout,
   zones: read Zones,
+  holes: read Holes,
   found: List<u32> = [],
   zone_steps: List<Step> = [],  // Those that add 1 in the net's fills, and take 1 in cleared areas.
-  margins: List<Shape> = [],    // Of other nets.
+  margins: List<Shape> = [],    // Of other nets, and of mounting holes.
   gaps: List<Shape> = [],       // Around the net's other pads.
   steps: List<Step> = [],
 }
 
-pub fn Fitter.new(layout: Layout, zones: Zones) -> Fitter { Fitter { layout, zones } }
+pub fn Fitter.new(layout: Layout, zones: Zones, holes: Holes) -> Fitter {
+  Fitter { layout, zones, holes }
+}
 
 pub fn Fitter.fit(edit self, pad: Item) -> Spokes {
   window = @layout.shape(pad, @layout.gap + dot).area()
@@ -82,9 +86,11 @@ fn Fitter.gather_shapes(edit self, pad: Item, window: Area) {
   @margins.clear()
   @gaps.clear()
   @found.clear()
-  @layout.find(window.grown(dots_in(max(@layout.margin, @layout.gap))), edit @found)
+  around = window.grown(dots_in(max(@layout.margin, @layout.gap)))
+  @layout.find(around, edit @found)
+  @holes.find_mounting(around, edit @found)
   for item in @found {
-    if @layout.net_of(item) != @layout.net_of(pad) {
+    if @layout.is_hole(item) or @layout.net_of(item) != @layout.net_of(pad) {
       @margins.push(@layout.shape(item, @layout.margin))
     } else if @layout.is_pad(item) and item != pad {
       @gaps.push(@layout.shape(item, @layout.gap))

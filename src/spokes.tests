@@ -5,8 +5,8 @@ import ./samples
 test "a pad gets the model's spokes" (seed: u64) {
   sample = samples.generated(seed)
   placed = Layout.new(sample.board, Grid { dpi: sample.dpi })
-  polygons = Zones.new(placed)
-  var fitter = Fitter.new(placed, polygons)
+  (polygons, drilled) = (Zones.new(placed), Holes.new(placed))
+  var fitter = Fitter.new(placed, polygons, drilled)
   for index, pad in sample.board.pads {
     fitted = fitter.fit(u32(index))
     for (right, down) in [(1, 0), (-1, 0), (0, 1), (0, -1)] {

@@ -16,8 +16,10 @@ fn Zone.dots(self, placed: Layout) -> List<List<Int>> {
 }
 
 fn expect_zones(sample: Sample) {
-  (grid, bare) =
-    (Grid { dpi: sample.dpi }, Board { ..sample.board, pads: [], tracks: [], cleared: [] })
+  (grid, bare) = (
+    Grid { dpi: sample.dpi },
+    Board { ..sample.board, pads: [], tracks: [], holes: [], cleared: [] },
+  )
   film = grid.film_for(bare)
   placed = Layout.new(bare, grid)
   zones = Zones.new(placed)

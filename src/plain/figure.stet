@@ -1,6 +1,6 @@
 // Shapes on the board, and the dots that each covers in a row. A shape covers a dot if the dot's
 // center is in it or on its edge. Everything is in fine units, and is exact.
-import ../board { Pad, Point, Track }
+import ../board { Hole, Pad, Point, Track }
 import ../grid { Area, Grid, Span, center_of, dot, no_span }
 import ../roots { square, square_root }
 import ./polygon { Polygon }
@@ -31,6 +31,11 @@ pub fn Figure.of_pad(pad: Pad, grid: Grid, margin: Size = 0) -> Figure {
 
 pub fn Figure.of_track(track: Track, grid: Grid, margin: Size = 0) -> Figure {
   Figure.of_line(track.from, track.to, grid, grid.fine(track.width) / 2 + margin)
+}
+
+pub fn Figure.of_hole(hole: Hole, grid: Grid, margin: Size = 0) -> Figure {
+  (x, y) = (grid.fine(hole.center.x), grid.fine(hole.center.y))
+  :rounded(Rounded.disc(x, y, grid.fine(hole.diameter) / 2 + margin))
 }
 
 // All that's within `radius` of the line between two points.

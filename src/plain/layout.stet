@@ -1,5 +1,6 @@
 // A board's shapes as figures on the film, sorted into layers by what they're for.
 import ../board { Board, Point, Relief }
+import ../exact
 import ../layout { dot_diagonal }
 import ./figure { Figure }
 import ../grid { Area, Dot, Grid, Span, dot }
@@ -11,7 +12,7 @@ pub data Layout {
   relief: Relief,
   film: Area,
   copper: Layer,    // Pads and tracks.
-  margins: Layer,   // Pads and tracks grown by the clearance, and cleared areas, which have no net.
+  margins: Layer,   // Pads, tracks and mounting holes grown by the clearance, and cleared areas.
   outlines: Layer,  // Each fill's polygon, and then the margins of its sides.
 }
 
@@ -24,6 +25,11 @@ pub fn Layout.new(board: Board, grid: Grid) -> Layout {
   margin = grid.fine(board.clearance) + dot_diagonal
   var margins = pads_and_tracks(board, grid, film, margin), outlines = Layer.new(film)
   for corners in board.cleared { margins.add(:polygon(Polygon.new(corners, grid))) }
+  for hole in board.holes {
+    is_mounting = not board.pads.any(pad => exact.touches(hole, pad))
+    if is_mounting { margins.add(Figure.of_hole(hole, grid, margin)) }
+  }
+
   for fill in board.fills {
     outlines.add(:polygon(Polygon.new(fill.corners, grid)), fill.net)
     for (from, to) in polygon.sides(fill.corners) {
