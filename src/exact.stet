@@ -42,6 +42,16 @@ pub fn Figure.of_track(track: Track) -> Figure {
   }
 }
 
+pub fn Figure.of_hole(hole: Hole) -> Figure {
+  Figure {
+    middle: Vector { x: 2 * hole.center.x, y: 2 * hole.center.y },
+    run: Vector { x: 0, y: 0 },
+    half_width: 0,
+    half_height: 0,
+    radius: hole.diameter,
+  }
+}
+
 // Whether their edges are at least the spacing apart, which has to be more than 0.
 //
 // If they are, it shows in the direction from one's nearest point to the other's. That's either

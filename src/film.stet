@@ -45,7 +45,7 @@ pub fn Film.spokeless_pads(self) -> List<Pad> { @pour.stranded.map(pad => @layou
 
 // In the order of their pads.
 pub fn Film.breaks(self) -> List<Break> {
-  (@pour.breaks + parts.unfilled_breaks(@layout)).sorted_by(it => it.pad)
+  (@pour.breaks + parts.unfilled_breaks(@layout, @holes)).sorted_by(it => it.pad)
 }
 
 pub fn Film.each_narrow_gap(self, found: fn([NarrowGap])) {

@@ -211,6 +211,15 @@ test "a piece of fill stays only while something leads from it to a pad" {
   expect not samples.written(split + "\npad OUT circle 1 9,18").picture()[150][50]
 }
 
+test "fill that only a cut track fed is removed, and what's left of the track stays" {
+  fed = "board 20 10\npad A circle 1 2,5\ntrack A 0.4 2,5 15,5\nfill A 12,1 19,1 19,9 12,9\n"
+  expect samples.written(fed + each("", "hole 1 7,5.5", "hole 1 7,5\npad A circle 2 7,5"))
+    .picture()[20][150]
+
+  cut = samples.written(fed + each("hole 1 7,5", "hole 1 7,5\npad B circle 2 7,5")).picture()
+  expect not cut[20][150] and cut[50][140]
+}
+
 // Row 64 is the first of the second strip.
 test "a corner that touches doesn't keep a piece of fill" {
   row = each(20, 64)

@@ -1,8 +1,8 @@
 // How a board's holes lie among its pads and tracks.
 import parallel
 import ./area_index { AreaIndex }
-import ./board { Hole }
-import ./exact
+import ./board { Hole, Net }
+import ./exact { Figure }
 import ./grid { Area, dot }
 import ./layout { Item, Layout }
 import ./shape { Shape }
@@ -29,16 +29,45 @@ fn fault_of(layout: Layout, hole: Hole) -> Fault? {
 }
 
 // A mounting hole is one that touches no pad. `first` is the first hole's item.
-pub type Holes { first: Item, is_mounting: List<Bool>, by_place: AreaIndex }
+pub type Holes {
+  first: Item,
+  is_mounting: List<Bool>,
+  by_place: AreaIndex,
+  pub readonly cuts: Map<Net, List<Item>>,  // The nets that holes may part, and those holes.
+}
 
 // No hole may break an edge.
 pub fn Holes.new(layout: Layout) -> Holes {
   all = layout.board.holes
-  Holes {
-    first: layout.first_hole(),
-    is_mounting: parallel.map(all, hole => pads_at(layout, hole).is_empty()),
-    by_place: AreaIndex.new(all.size, number => Shape.of_hole(all[number], layout.grid).area()),
+  by_place = AreaIndex.new(all.size, number => Shape.of_hole(all[number], layout.grid).area())
+  var cuts = Map<Net, List<Item>>()
+  for number, nets in parallel.map(all, hole => nets_cut_by(layout, by_place, hole)) {
+    for net in nets {
+      cuts.get_or_insert(net, []).push(layout.first_hole() + Item(number))
+    }
   }
+
+  is_mounting = parallel.map(all, hole => pads_at(layout, hole).is_empty())
+  Holes { first: layout.first_hole(), is_mounting, by_place, cuts }
+}
+
+// The nets whose pads or tracks a hole drills through, unless it's sure to leave them joined. A
+// hole with no other beside it has a rim of its pad's dots all around, so it can't part that pad's
+// net.
+fn nets_cut_by(layout: Layout, all: AreaIndex, hole: Hole) -> List<Net> {
+  var beside = List<u32>()
+  all.find(Shape.of_hole(hole, layout.grid).area().grown(1), edit beside)
+  of_pads = pads_at(layout, hole).map(pad => layout.net_of(pad))
+  var cut = if beside.size > 1 { copy of_pads } else { List<Net>() }
+  for item in items_near(layout, hole) {
+    if layout.is_pad(item) or of_pads.has(layout.net_of(item)) { continue }
+    track = layout.board.tracks[item - layout.board.pads.size]
+    if not exact.are_apart(Figure.of_hole(hole), Figure.of_track(track), 1) { cut.push(track.net) }
+  }
+
+  cut.sort()
+  cut.dedup()
+  cut
 }
 
 // Adds the mounting holes that may have a dot in the window.
@@ -53,10 +82,16 @@ pub inline fn Holes.find_mounting(self, window: Area, edit found: List<Item>) {
 
 // The pads that a hole overlaps or touches, in order.
 fn pads_at(layout: Layout, hole: Hole) -> List<Item> {
+  var near = items_near(layout, hole)
+  near.retain(item => layout.is_pad(item) and exact.touches(hole, layout.board.pads[item]))
+  near.sort()
+  near
+}
+
+// The pads and tracks that a hole may touch.
+fn items_near(layout: Layout, hole: Hole) -> List<Item> {
   // The index goes by dots, and each shape can reach up to a dot past the center of its last one.
   var near = List<Item>()
   layout.find(Shape.of_hole(hole, layout.grid).area().grown(1), edit near)
-  near.retain(item => layout.is_pad(item) and exact.touches(hole, layout.board.pads[item]))
-  near.sort()
   near
 }

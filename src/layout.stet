@@ -75,13 +75,11 @@ pub inline fn Layout.shape(self, item: Item, margin: Size = 0) -> Shape {
   shape_in(@board, item, @grid, margin)
 }
 
-// The dot of the film that's nearest a pad's center. The pad has it, since it's two dots across.
-pub fn Layout.center_dot(self, pad: Item) -> Dot {
-  at = @board.pads[pad].center
-  Dot {
-    x: min(@grid.fine(at.x) / dot, @film.columns.to - 1),
-    y: min(@grid.fine(at.y) / dot, @film.rows.to - 1),
-  }
+// A pad's first dot on the film, in the row that's nearest its center. The pad has one there, since
+// it's two dots across. No hole has it, since holes stay two dots inside the pad and the board.
+pub fn Layout.rim_dot(self, pad: Item) -> Dot {
+  y = min(@grid.fine(@board.pads[pad].center.y) / dot, @film.rows.to - 1)
+  Dot { x: max(@shape(pad).side(:left).column(y), 0), y }
 }
 
 // The net's pads and then its tracks, each in the board's order.

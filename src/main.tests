@@ -66,6 +66,19 @@ test "so is a plane that a track cuts in two" with scenarios {
   })
 }
 
+test "or that a mounting hole does" with scenarios {
+  board = """
+    board 20 10
+    pad GND circle 1.6 3,5 17,5
+    fill GND 1,3.3 19,3.3 19,6.7 1,6.7
+    hole 3 10,5
+    """
+  with_board(board, () => {
+    stderr = "warning: the GND pad at 17.000,5.000 isn't joined to the one at 3.000,5.000\n"
+    expect run_command("board film --dpi 254 --mirror") == CommandResult { stderr }
+  })
+}
+
 test "each part of a broken net is pointed out once, in the board's coordinates" with scenarios {
   board = """
     board 20 10

@@ -148,9 +148,18 @@ pub fn spoke(board: Board, dpi: Int, pad: Pad, right: Int, down: Int) -> List<(I
   dots
 }
 
-// The dots of `copper` that a walk from one of the net's pads can reach.
+pub fn is_drilled(place: Place, board: Board, dpi: Int) -> Bool {
+  board.holes.any(hole => is_near_hole(place, hole, dpi, 0))
+}
+
+fn after_drilling(dots: Dots, board: Board, dpi: Int) -> Dots {
+  dots_where(board, dpi, (x, y) => dots[y][x] and not is_drilled(dot_center(x, y), board, dpi))
+}
+
+// The dots of `copper` that a walk from one of the net's pads can reach after drilling.
 pub fn connected(copper: Dots, board: Board, dpi: Int, net: Net) -> Dots {
-  walk(copper, from: drawn_copper(Board { ..board, tracks: [] }, dpi, net))
+  pads = drawn_copper(Board { ..board, tracks: [] }, dpi, net)
+  walk(after_drilling(copper, board, dpi), from: after_drilling(pads, board, dpi))
 }
 
 fn walk(copper: Dots, from: Dots) -> Dots {
@@ -202,11 +211,21 @@ pub fn film(board: Board, dpi: Int) -> Dots {
 
 // The positions of each pad that's joined to no earlier one of its net, and of that net's first.
 pub fn breaks(board: Board, dpi: Int) -> List<(Int, Int)> {
-  nets = List.filled_by(board.nets.size, net => all_copper(board, dpi, Net(net)))
+  nets = List.filled_by(
+    board.nets.size,
+    net => after_drilling(all_copper(board, dpi, Net(net)), board, dpi),
+  )
   var reached = List<Dots>(), found = List<(Int, Int)>()
   for index, pad in board.pads {
     own = dots_where(board, dpi, (x, y) => is_near_pad(dot_center(x, y), pad, dpi, 0))
-    reached.push(walk(nets[Int(pad.net)], from: own))
+    rim = dots_where(board, dpi, (x, y) => {
+      own[y][x]
+        and [(x - 1, y), (x + 1, y), (x, y - 1), (x, y + 1)].any(
+          ((a, b)) => own.get(b)?.get(a) != true
+        )
+    })
+
+    reached.push(walk(nets[Int(pad.net)], from: rim))
     earlier = List.filled_by(index, at => at).filter(at => board.pads[at].net == pad.net)
     if earlier.first() is some(first) and not earlier.any(at => reached[at] == reached[index]) {
       found.push((index, first))

@@ -2,11 +2,13 @@
 // one to the other, each sharing a side with the next.
 //
 // What sticks out of the film needn't be cut off first. A shape's core is on the board, so for each
-// dot that it has off the film, it also has the nearest one that's on it.
+// dot that it has off the film, it also has the nearest one that's on it. No hole reaches
+// those, since holes stay two dots inside the board.
 import graph { UnionFind }
 import parallel
 import ./board { Net }
 import ./grid { Span, no_span }
+import ./holes { Holes }
 import ./layout { Item, Layout }
 import ./shape { Shape }
 import ./side { Side }
@@ -32,8 +34,9 @@ pub fn breaks_among(pads: [Item], parts: [Size]) -> List<Break> {
   breaks
 }
 
-// The breaks in the nets that have only pads and tracks. The others' are found as they're poured.
-pub fn unfilled_breaks(layout: Layout) -> List<Break> {
+// The breaks in the nets that have only pads and tracks, which no hole can part. The others' are
+// found as they're poured.
+pub fn unfilled_breaks(layout: Layout, holes: Holes) -> List<Break> {
   filled = Set.of(layout.board.filled_nets())
   parallel.fold(
     layout.board.nets.size,
@@ -41,7 +44,7 @@ pub fn unfilled_breaks(layout: Layout) -> List<Break> {
     List<Break>(),
     (edit found, number) => {
       pads = layout.pads_of(Net(number))
-      if pads.size < 2 or filled.has(Net(number)) { return }
+      if pads.size < 2 or filled.has(Net(number)) or holes.cuts.has(Net(number)) { return }
       found.append(breaks_among(pads, drawn_parts(layout, Net(number))))
     },
     (edit found, take more) => found.append(more),

@@ -34,6 +34,29 @@ test "so they are where small shapes crowd together" (seed: u64) {
   expect_model_breaks(Sample { board, dpi: 254 })
 }
 
+// Holes cut these tracks partway or through, in and between pads of both nets.
+test "and where holes crowd among them" (seed: u64) {
+  var rng = random.new(seed), board = Board { width: 4000, height: 3000, nets: ["A", "B"] }
+  step = [1, 50][rng.below(2)]
+  for _ in 0..2 + rng.below(4) {
+    [x, y, width, height] =
+      [4000, 3000, 1600, 1600].map(most => i32(rng.below(most / step + 1) * step)) else return
+    (net, shape, center) = (Net(rng.below(3) / 2), PadShape.all[rng.below(2)], Point { x, y })
+    from = rng.choice(board.pads)?.center else center
+    board.pads.push(Pad { net, shape, width: 200 + width, height: 200 + height, center })
+    board.tracks.push(Track { net: Net(0), width: i32(200 + 50 * rng.below(4)), from, to: center })
+  }
+
+  if rng.below(2) == 0 {
+    corners = [Point { x: 0, y: 0 }, Point { x: 4000, y: 0 }, Point { x: 0, y: 3000 }]
+    board.fills.push(Fill { net: Net(0), corners })
+  }
+
+  sample = Sample { board, dpi: 254 }.with_any_holes(seed).with_any_holes(seed / 2).without_faults()
+  expect_model_breaks(sample)
+  expect samples.drawn(sample.picture()) == samples.drawn(model.film(sample.board, sample.dpi))
+}
+
 fn cut_off_in(lines: Str) -> List<Item> {
   samples.written("board 20 20\n{lines}").film().breaks().map(it => it.pad)
 }
@@ -67,6 +90,25 @@ test "a neck of one dot joins two fills, but a corner doesn't" {
   fills = "pad G circle 1 2,2 8,10\nfill G 0,0 5,0 5,{y} 0,{y}\nfill G 10,{y} 10,12"
   expect cut_off_in("{fills} 4.9,12 4.9,{y}").is_empty()
   expect cut_off_in("{fills} 5,12 5,{y}") == [1]
+}
+
+test "a mounting hole parts a net only if it leaves no dot of the track beside it" {
+  line = "pad A circle 1 2,5 18,5\ntrack A 0.6 2,5 18,5\n{each("", "fill A 0,9 9,9 9,12")}"
+  expect cut_off_in("{line}\nhole 0.6 {each("10,5", "10,4.85 10.3,5.3")}") == [1]
+  expect cut_off_in("{line}\nhole 0.6 {each("10,4.8", "10,4.85 11,5.3")}").is_empty()
+}
+
+test "a pad's hole cuts another net's track, but not its own" {
+  line = "pad A circle 1 2,5 18,5\ntrack A 0.4 2,5 18,5\nhole 1 10,5"
+  expect cut_off_in("{line}\npad A circle 1.4 10,5").is_empty()
+  expect cut_off_in("{line}\npad B circle 1.4 10,5") == [1]
+}
+
+test "a pad on an island that holes cut out of another is cut off" {
+  pads = "pad A circle 1 2,10\npad A rect 8 8 10,10\npad A circle 0.4 10,10\ntrack A 0.4 2,10 10,10"
+  three_sides = "{pads}\n{each("", "fill A 0,0 20,0 20,20")}\nhole 2.4 8.5,10 10,8.5 11.5,10"
+  expect cut_off_in(three_sides).is_empty()
+  expect cut_off_in("{three_sides} 10,11.5") == [2]
 }
 
 test "each of many nets is looked at, and they're listed by their pads" {

@@ -6,7 +6,7 @@ import ./grid { Area, Span, dots_in, no_area, no_span }
 import ./holes { Holes }
 import ./layout { Item, Layout }
 import ./parts { Break }
-import ./scene { Depth, Scene, area_weight, obstacle_weight }
+import ./scene { Depth, Scene, area_weight, hole_weight, obstacle_weight }
 import ./shape { Shape }
 import ./side { Side }
 import ./source { Border, Role, Source }
@@ -18,10 +18,10 @@ import ./zones { Zones }
 pub data Patch { net: Net, borders: List<Border> }
 
 // `stranded` is the pads that are in a fill of their net, but have no room for any spoke. `breaks`
-// is those of the nets that have fills.
+// is those of the nets that have fills, or that a hole may part.
 pub data Pour { by_strip: List<List<Patch>>, stranded: List<Item>, breaks: List<Break> }
 
-// A net that has fills, and the strips that they or its pads and tracks reach.
+// A net that has fills or that a hole may part, and the strips that its copper may reach.
 data Filled { net: Net, fills: List<u32> = [], strips: Span = no_span }
 
 // What all the nets are poured from. `fitted` has the spokes of each of the board's pads.
@@ -35,7 +35,7 @@ data Plan {
 
 pub fn Pour.new(layout: Layout, holes: Holes, strips: Strips) -> Pour {
   zones = Zones.new(layout)
-  nets = filled_nets(layout, zones, strips)
+  nets = swept_nets(layout, zones, holes, strips)
   plan = Plan { layout, zones, holes, strips, fitted: fit_spokes(layout, zones, holes, nets) }
   by_net = parallel.map(nets, filled => plan.pour(filled))
   var pour = Pour { by_strip: List.filled(strips.count(), List<Patch>()), stranded: [], breaks: [] }
@@ -57,15 +57,15 @@ pub fn Pour.new(layout: Layout, holes: Holes, strips: Strips) -> Pour {
 // The borders that a net has in each of its strips, and its breaks.
 fn Plan.pour(self, filled: Filled) -> (List<List<Border>>, List<Break>) {
   pads = @layout.pads_of(filled.net)
-  centers = pads.map(pad => @layout.center_dot(pad))
+  rims = pads.map(pad => @layout.rim_dot(pad))
   var from_top = List.filled_by(pads.size, index => index)
-  from_top.sort_by_int(index => centers[index].y)
+  from_top.sort_by_int(index => rims[index].y)
 
   var drafts = parallel.filled_by(filled.strips.size(), offset => {
     rows = @strips.rows(filled.strips.from + offset)
-    from = from_top.partition_point(index => centers[index].y < rows.from)
-    to = from_top.partition_point(index => centers[index].y < rows.to)
-    Draft.new(@scene_of(filled, rows), from_top[from..to].map(index => centers[index]))
+    from = from_top.partition_point(index => rims[index].y < rows.from)
+    to = from_top.partition_point(index => rims[index].y < rows.to)
+    Draft.new(@scene_of(filled, rows), from_top[from..to].map(index => rims[index]))
   })
 
   var by_pad = List.filled(pads.size, Size(0))
@@ -85,7 +85,7 @@ pub fn side_of(layout: Layout, it: Source) -> Side {
 
 inline fn shape_of(layout: Layout, item: Item, role: Role) -> Shape {
   match role {
-    :copper => layout.shape(item)
+    :copper | :hole => layout.shape(item)
     :margin => layout.shape(item, layout.margin)
     :gap => layout.shape(item, layout.gap)
     :spokes(bar) => Shape.of_area(spokes.body(layout, item, bar))
@@ -93,14 +93,16 @@ inline fn shape_of(layout: Layout, item: Item, role: Role) -> Shape {
   }
 }
 
-// In the order of their first fills.
-fn filled_nets(layout: Layout, zones: Zones, strips: Strips) -> List<Filled> {
+// In the order of their first fills, and then those that have none.
+fn swept_nets(layout: Layout, zones: Zones, holes: Holes, strips: Strips) -> List<Filled> {
   var by_net = Map<Net, Filled>()
   for index, fill in layout.board.fills {
     edit filled = by_net.get_or_insert(fill.net, Filled { net: fill.net })
     filled.fills.push(u32(index))
     filled.strips = filled.strips.hull(strips.over(zones.fills[index].area.rows))
   }
+
+  for net, _ in holes.cuts { _ = by_net.get_or_insert(net, Filled { net }) }
 
   // A track can connect a fill to a pad that's far outside it.
   for net, edit filled in by_net {
@@ -164,6 +166,12 @@ fn Plan.scene_of(self, filled: Filled, rows: Span) -> Scene<Source> {
     if not @layout.shape(item).area().rows.within(rows).is_empty() { shapes.push((item, :copper)) }
   }
 
+  if @holes.cuts.get(filled.net) is some(cuts) {
+    for item in cuts {
+      if not @layout.shape(item).area().rows.within(rows).is_empty() { shapes.push((item, :hole)) }
+    }
+  }
+
   made.reserve(2 * shapes.size)
   for (number, role) in shapes {
     weight = weight_of(role, @layout.is_pad(number))
@@ -176,6 +184,7 @@ fn Plan.scene_of(self, filled: Filled, rows: Span) -> Scene<Source> {
 table weight_of(role: Role, is_pad: Bool) -> Depth {
   :copper    | true  => Depth { pads: 1 }
   :copper    | false => Depth { tracks: 1 }
+  :hole      | _     => hole_weight
   :spokes(_) | _     => Depth { spokes: 1 }
   _          | _     => obstacle_weight
 }

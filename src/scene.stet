@@ -9,10 +9,12 @@ pub data Depth {
   spokes: i32 = 0,
   tracks: i32 = 0,
   pads: i32 = 0,
+  holes: i32 = 0,  // No copper is left in one, whatever else covers it.
 }
 
 pub const area_weight = Depth { open: 1 }
 pub const obstacle_weight = Depth { open: -1 }
+pub const hole_weight = Depth { holes: 1 }
 
 pub inline fn Depth.plus(self, other: Depth) -> Depth {
   Depth {
@@ -20,6 +22,7 @@ pub inline fn Depth.plus(self, other: Depth) -> Depth {
     spokes: @spokes + other.spokes,
     tracks: @tracks + other.tracks,
     pads: @pads + other.pads,
+    holes: @holes + other.holes,
   }
 }
 
@@ -29,20 +32,29 @@ pub inline fn Depth.minus(self, other: Depth) -> Depth {
     spokes: @spokes - other.spokes,
     tracks: @tracks - other.tracks,
     pads: @pads - other.pads,
+    holes: @holes - other.holes,
   }
 }
 
-pub inline fn Depth.is_zero(self) -> Bool { (@open | @spokes | @tracks | @pads) == 0 }
+pub inline fn Depth.is_zero(self) -> Bool { (@open | @spokes | @tracks | @pads | @holes) == 0 }
 
 pub inline fn Depth.times(self, sign: i32) -> Depth {
-  Depth { open: @open * sign, spokes: @spokes * sign, tracks: @tracks * sign, pads: @pads * sign }
+  Depth {
+    open: @open * sign,
+    spokes: @spokes * sign,
+    tracks: @tracks * sign,
+    pads: @pads * sign,
+    holes: @holes * sign,
+  }
 }
 
-pub inline fn Depth.is_copper(self) -> Bool { max(max(@open, @spokes), max(@tracks, @pads)) > 0 }
+pub inline fn Depth.is_copper(self) -> Bool {
+  (max(max(@open, @spokes), max(@tracks, @pads)) > 0) & (@holes <= 0)
+}
 
 // Whether it's copper that a fill or a spoke adds to what was drawn.
 pub inline fn Depth.is_poured(self) -> Bool {
-  (max(@open, @spokes) > 0) & (max(@tracks, @pads) <= 0)
+  (max(@open, @spokes) > 0) & (max(max(@tracks, @pads), @holes) <= 0)
 }
 
 // Crossing the side from left to right adds `weight` to the depth. Only one of its counts is used.
@@ -54,7 +66,7 @@ pub data Boundary {
 
 // Whether crossing it from left to right can only lead into copper, and never out of it.
 pub inline fn Boundary.is_rising(self) -> Bool {
-  @weight.open + @weight.spokes + @weight.tracks + @weight.pads > 0
+  @weight.open + @weight.spokes + @weight.tracks + @weight.pads - @weight.holes > 0
 }
 
 // Every scene begins with two boundaries that are further out than any other can be.

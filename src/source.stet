@@ -17,6 +17,7 @@ pub type Role =
   | copper  // A pad or a track.
   | margin  // The same or a mounting hole, grown by the clearance.
   | gap     // A pad, grown by the relief's gap.
+  | hole    // A hole, at its full size.
   | spokes(Bar)
   | edge         // An edge of a polygon.
   | edge_margin  // All that's within the clearance of one.
@@ -29,14 +30,15 @@ inline fn Role.code(self) -> u32 {
     :copper => 0
     :margin => 1
     :gap => 2
-    :edge => 3
-    :edge_margin => 4
-    :spokes(bar) => 5 + u32(Int(bar))
+    :hole => 3
+    :edge => 4
+    :edge_margin => 5
+    :spokes(bar) => 6 + u32(Int(bar))
   }
 }
 
 const roles: List<Role> =
-  [Role.copper, :margin, :gap, :edge, :edge_margin] + Bar.all.map(bar => Role.spokes(bar))
+  [Role.copper, :margin, :gap, :hole, :edge, :edge_margin] + Bar.all.map(bar => Role.spokes(bar))
 
 const row_bits = 13
 

@@ -1,9 +1,9 @@
 import random
-import ./board { Net, Pad, PadShape, Point, Track }
+import ./board { Hole, Net, Pad, PadShape, Point, Track }
 import ./grid { Grid }
 import ./plain/polygon
 import ./samples { Sample }
-import ./scene { area_weight, obstacle_weight }
+import ./scene { area_weight, hole_weight, obstacle_weight }
 import ./shape { Shape }
 
 // A generated board's pads and tracks, with each net's in a different role.
@@ -18,6 +18,10 @@ fn shapes_of(sample: Sample) -> Scene<Bool> {
   for track in sample.board.tracks {
     weight = [area_weight, obstacle_weight, Depth { tracks: 1 }][Int(track.net)]
     made.add_shape(Shape.of_track(track, grid), weight, _ => true)
+  }
+
+  for hole in sample.board.holes {
+    made.add_shape(Shape.of_hole(hole, grid), hole_weight, _ => true)
   }
 
   made
@@ -172,6 +176,12 @@ test "and so it is where many shapes crowd together" (seed: u64) {
     weights = [area_weight, area_weight, obstacle_weight, Depth { tracks: 1 }]
     weight = if made.boundaries.size == 2 { Depth { pads: 1 } } else { weights[rng.below(4)] }
     made.add_shape(chosen, weight, _ => true)
+  }
+
+  for line in 0..rng.below(2) * rng.below(12) {
+    [x, y, size] = List.filled_by(3, _ => i32(rng.below(48) * 50)) else return
+    hole = Hole { diameter: 200 + size / 2, center: Point { x, y }, line }
+    made.add_shape(Shape.of_hole(hole, Grid { dpi: 254 }), hole_weight, _ => true)
   }
 
   expect_pieces(made)

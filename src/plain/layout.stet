@@ -11,8 +11,9 @@ pub data Layout {
   grid: Grid,
   relief: Relief,
   film: Area,
-  copper: Layer,    // Pads and tracks.
-  margins: Layer,   // Pads, tracks and mounting holes grown by the clearance, and cleared areas.
+  copper: Layer,   // Pads and tracks.
+  margins: Layer,  // Pads, tracks and mounting holes grown by the clearance, and cleared areas.
+  holes: Layer,
   outlines: Layer,  // Each fill's polygon, and then the margins of its sides.
 }
 
@@ -25,7 +26,9 @@ pub fn Layout.new(board: Board, grid: Grid) -> Layout {
   margin = grid.fine(board.clearance) + dot_diagonal
   var margins = pads_and_tracks(board, grid, film, margin), outlines = Layer.new(film)
   for corners in board.cleared { margins.add(:polygon(Polygon.new(corners, grid))) }
+  var holes = Layer.new(film)
   for hole in board.holes {
+    holes.add(Figure.of_hole(hole, grid))
     is_mounting = not board.pads.any(pad => exact.touches(hole, pad))
     if is_mounting { margins.add(Figure.of_hole(hole, grid, margin)) }
   }
@@ -38,7 +41,7 @@ pub fn Layout.new(board: Board, grid: Grid) -> Layout {
   }
 
   copper = pads_and_tracks(board, grid, film, margin: 0)
-  Layout { grid, relief: board.relief, film, copper, margins, outlines }
+  Layout { grid, relief: board.relief, film, copper, margins, holes, outlines }
 }
 
 // The dot that a point of the board is in. The right and bottom edges belong to the last dots.

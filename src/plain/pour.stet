@@ -3,7 +3,7 @@ import parallel
 import ../board { Net, Pad }
 import ./canvas { Canvas }
 import ./figure { Figure }
-import ../grid { Area }
+import ../grid { Area, Dot, Span }
 import ./layer { Layer }
 import ./layout { Layout }
 import ./region { Region }
@@ -40,12 +40,22 @@ pub fn Pour.new(layout: Layout, net: Net, pads: [Pad]) -> Pour {
       if item.net == net { canvas.stamp(item.figure, :black) }
     })
 
+    layout.holes.each_in(window, item => canvas.stamp(item.figure, :white))
     canvas.runs()
   })
 
-  // A pad is at least two dots across, so it's in one piece, which has the dot at its center.
-  copper.keep_connected(pads.map(pad => layout.dot_at(pad.center)))
+  copper.keep_connected(pads.map(pad => last_dot_of(pad, layout)))
   Pour { net, copper, spokeless }
+}
+
+// Holes leave a pad's rim in one piece. This is the dot of it that's to the right of the center.
+fn last_dot_of(pad: Pad, layout: Layout) -> Dot {
+  var last = layout.dot_at(pad.center)
+  Figure.of_pad(pad, layout.grid).each_span(Span { from: last.y, to: last.y + 1 }, (_, span) => {
+    last.x = min(span.to, layout.film.columns.to) - 1
+  })
+
+  last
 }
 
 // Where the net's fills may go: inside their outlines, and clear of every other net.
