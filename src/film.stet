@@ -9,7 +9,7 @@ import ./layout { Item, Layout }
 import ./parts { Break }
 import ./plotter { Plot }
 import ./pour { Pour }
-import ./scene { Scene, area_weight }
+import ./scene { Scene, area_weight, hole_weight }
 import ./shorts { Short }
 import ./spacing { NarrowGap }
 import ./strips { Strips }
@@ -28,7 +28,7 @@ pub type Film {
 // No hole may break an edge.
 pub fn Film.new(take placed: Layout) -> Film {
   (board, drilled) = (placed.board, Holes.new(placed))
-  cut = Strips.new(placed.film.rows, board.pads.size + board.tracks.size)
+  cut = Strips.new(placed.film.rows, board.pads.size + board.tracks.size + board.holes.size)
   Film {
     grid: placed.grid,
     area: placed.film,
@@ -52,7 +52,8 @@ pub fn Film.each_narrow_gap(self, found: fn([NarrowGap])) {
   spacing.each_narrow_gap(@layout, @shorts, found)
 }
 
-// Pads and tracks share no dot with what's poured, so the outlines can just be drawn together.
+// Pads, tracks and holes share no dot with what's poured, so the outlines can just be drawn
+// together.
 pub fn Film.plot(self, strip: Int) -> Plot {
   claim result.rows == @strips.rows(strip)
 
@@ -68,11 +69,13 @@ pub fn Film.plot(self, strip: Int) -> Plot {
   Plot.new(rows, pen.finish())
 }
 
-// The pads and tracks in some rows.
+// The pads and tracks in some rows, less the holes.
 fn Film.drawn_in(self, rows: Span) -> Scene<Item> {
-  var drawn = Scene<Item>.new(rows), items = List<Item>()
+  var drawn = Scene<Item>.new(rows), items = List<Item>(), drilled = List<Item>()
   @layout.find(Area { ..@area, rows }, edit items)
-  drawn.reserve(2 * items.size)
+  @holes.find(Area { ..@area, rows }, edit drilled)
+  drawn.reserve(2 * (items.size + drilled.size))
   for item in items { drawn.add_shape(@layout.shape(item), area_weight, _ => item) }
+  for item in drilled { drawn.add_shape(@layout.shape(item), hole_weight, _ => item) }
   drawn
 }

@@ -157,6 +157,30 @@ test "each shape of pad, and a track that's cut off by the edge" {
     """
 }
 
+// The first hole's edge passes through the centers of four dots.
+test "holes in a pad, in a track and on each other" {
+  sample = samples.written("""
+    board 2.4 1.1
+    hole 0.4 0.55,0.55
+    pad A rect 0.9 0.9 0.55,0.55
+    track A 0.9 0.55,0.55 2.4,0.55
+    hole 0.4 1.6,0.5 1.8,0.6
+    """)
+  expect drawn(sample.picture()) == """
+    ........................
+    .#######################
+    .#######################
+    .####.#########..#######
+    .###...#######.....#####
+    .##.....######......####
+    .###...########.....####
+    .####.###########..#####
+    .#######################
+    .#######################
+    ........................
+    """
+}
+
 test "the mirrored film is an exact reflection" (seed: u64) {
   sample = samples.generated(seed)
   expect sample.picture(is_mirrored: true) == sample.picture().map(row => row.reversed())

@@ -70,13 +70,20 @@ fn nets_cut_by(layout: Layout, all: AreaIndex, hole: Hole) -> List<Net> {
   cut
 }
 
-// Adds the mounting holes that may have a dot in the window.
+// Adds the holes that may have a dot in the window.
+pub fn Holes.find(self, window: Area, edit found: List<Item>) {
+  start = found.size
+  @by_place.find(window, edit found)
+  for edit number in found[start..] { number += @first }
+}
+
+// The same, for just the mounting holes.
 pub inline fn Holes.find_mounting(self, window: Area, edit found: List<Item>) {
   if @is_mounting.is_empty() { return }
-  var near = List<u32>()
-  @by_place.find(window, edit near)
-  for number in near {
-    if @is_mounting[number] { found.push(@first + number) }
+  var near = List<Item>()
+  @find(window, edit near)
+  for item in near {
+    if @is_mounting[item - @first] { found.push(item) }
   }
 }
 

@@ -186,6 +186,21 @@ test "--marks rings a short in a copy, and leaves the film alone" with scenarios
   })
 }
 
+test "the marks have the holes too, and a ring shows even inside one" with scenarios {
+  board = "board 9 9\ntrack IN 0.4 0,4 9,4\ntrack OUT 0.4 4,0 4,9\nhole 6 4,4\nspacing 0"
+  with_board(board, () => {
+    expect run_command("board film --dpi 254 --marks marks")
+      == CommandResult { exit_code: 1, stderr: "short: IN touches OUT at 4.000,4.000\n" }
+    expect samples.drawn([
+      copy picture_in("film")[40][40..75],
+      copy picture_in("marks")[40][40..75],
+    ]) == """
+      ..............................#####
+      ....................###.......#####
+      """
+  })
+}
+
 test "the marks never replace the film" with scenarios {
   with_board(crossing, () => {
     result = run_command("board new --dpi 254 --marks ./new")

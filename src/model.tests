@@ -206,7 +206,7 @@ fn all_copper(board: Board, dpi: Int, net: Net) -> Dots {
 
 pub fn film(board: Board, dpi: Int) -> Dots {
   nets = List.filled_by(board.nets.size, net => all_copper(board, dpi, Net(net)))
-  dots_where(board, dpi, (x, y) => nets.any(dots => dots[y][x]))
+  after_drilling(dots_where(board, dpi, (x, y) => nets.any(dots => dots[y][x])), board, dpi)
 }
 
 // The positions of each pad that's joined to no earlier one of its net, and of that net's first.

@@ -14,6 +14,7 @@ pub type Film {
   pub readonly area: Area,
   pub readonly shorts: List<Short>,
   copper: Layer,
+  holes: Layer,
   pours: List<Pour>,
 }
 
@@ -22,7 +23,14 @@ pub fn Film.new(board: Board, grid: Grid) -> Film {
   var pads_by_net = List.filled(board.nets.size, List<Pad>())
   for pad in board.pads { pads_by_net[Int(pad.net)].push(pad) }
   pours = parallel.map(board.filled_nets(), net => Pour.new(layout, net, pads_by_net[Int(net)]))
-  Film { grid, area: layout.film, shorts: shorts.find(layout), copper: take layout.copper, pours }
+  Film {
+    grid,
+    area: layout.film,
+    shorts: shorts.find(layout),
+    copper: take layout.copper,
+    holes: take layout.holes,
+    pours,
+  }
 }
 
 // The pads that are in a fill of their net, but have no room for any spoke.
@@ -33,5 +41,6 @@ pub fn Film.draw(self, band: Int) -> Canvas {
   var canvas = Canvas.new(window)
   for pour in @pours { canvas.paint(pour.copper.band_at(window.rows.from), :black) }
   @copper.each_in(window, item => canvas.stamp(item.figure, :black))
+  @holes.each_in(window, item => canvas.stamp(item.figure, :white))
   canvas
 }
