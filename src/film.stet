@@ -49,7 +49,7 @@ pub fn Film.breaks(self) -> List<Break> {
 }
 
 pub fn Film.each_narrow_gap(self, found: fn([NarrowGap])) {
-  spacing.each_narrow_gap(@layout, @shorts, found)
+  spacing.each_narrow_gap(@layout, @holes, @shorts, found)
 }
 
 // Pads, tracks and holes share no dot with what's poured, so the outlines can just be drawn

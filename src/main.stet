@@ -193,6 +193,10 @@ fn describe(board: Board, item: Item) -> Text {
     return "the {board.net_name(pad.net)} pad at {pad.center.text()}"
   }
 
+  if board.holes.get(item - board.pads.size - board.tracks.size) is some(hole) {
+    return describe_hole(hole)
+  }
+
   track = board.tracks[item - board.pads.size]
   "the {board.net_name(track.net)} track from {track.from.text()} to {track.to.text()}"
 }

@@ -111,6 +111,18 @@ test "a gap that's too narrow to etch is pointed out" with scenarios {
   })
 }
 
+test "so is a mounting hole that's too near, even where it drills out a short" with scenarios {
+  with_board("board 10 10\ntrack A 0.4 1,5 9,5\ntrack B 0.4 5,1 5,9\nhole 2 5,5\n", () => {
+    stderr = """
+      warning: the A track from 1.000,5.000 to 9.000,5.000 is too near the hole at 5.000,5.000
+      warning: the B track from 5.000,1.000 to 5.000,9.000 is too near the hole at 5.000,5.000
+      short: A touches B at 5.000,5.000
+
+      """
+    expect run_command("board film --dpi 254") == CommandResult { exit_code: 1, stderr }
+  })
+}
+
 test "the warnings come in order, and then the shorts" with scenarios {
   board = """
     board 9 9

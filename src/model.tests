@@ -332,7 +332,7 @@ fn Drawn.net(self) -> Net {
   }
 }
 
-// Each two positions in `all_drawn` that get a warning.
+// Each two positions in `all_drawn` that get a warning. The holes' positions come after those.
 pub fn narrow_gaps(board: Board, dpi: Int) -> List<(Int, Int)> {
   var found = List<(Int, Int)>()
   for first, a in all_drawn(board) {
@@ -341,6 +341,14 @@ pub fn narrow_gaps(board: Board, dpi: Int) -> List<(Int, Int)> {
       if are_too_near(a, b, board.spacing)
           and touching_places(board, dpi, a.net(), b.net()).is_empty() {
         found.push((first, second))
+      }
+    }
+
+    for index, hole in board.holes {
+      (width, center) = (hole.diameter, hole.center)
+      round = Drawn.pad(Pad { net: a.net(), shape: :oval, width, height: width, center })
+      if board.spacing > 0 and is_mounting(hole, board) and are_too_near(a, round, board.spacing) {
+        found.push((first, all_drawn(board).size + index))
       }
     }
   }

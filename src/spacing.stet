@@ -1,9 +1,11 @@
-// Finds the pads and tracks of different nets that are nearer than the board's spacing.
+// Finds the pads and tracks that are nearer than the board's spacing to another net's, or to a
+// mounting hole.
 import parallel
 import ./board { Board }
 import ./distance
 import ./exact { Figure }
 import ./grid { dots_in }
+import ./holes { Holes }
 import ./layout { Item, Layout }
 import ./shorts { NetPair, Short }
 
@@ -15,8 +17,8 @@ const items_per_batch = 64
 const batches_per_round = 32
 
 // Passes them on a few at a time, in the order of their first items and then of their second. Two
-// nets that have a short get none.
-pub fn each_narrow_gap(layout: Layout, shorts: [Short], found: fn([NarrowGap])) {
+// nets that have a short get none between them.
+pub fn each_narrow_gap(layout: Layout, holes: Holes, shorts: [Short], found: fn([NarrowGap])) {
   if layout.board.spacing == 0 { return }
   var shorted = Set<NetPair>()
   for short in shorts { shorted.add(short.nets) }
@@ -27,7 +29,7 @@ pub fn each_narrow_gap(layout: Layout, shorts: [Short], found: fn([NarrowGap])) 
       from = start + batch * items_per_batch
       var gaps = List<NarrowGap>(), near = List<Item>()
       for first in from..min(from + items_per_batch, count) {
-        find_too_near(layout, shorted, Item(first), edit near)
+        find_too_near(layout, holes, shorted, Item(first), edit near)
         for second in near { gaps.push(NarrowGap { first: Item(first), second }) }
       }
 
@@ -39,13 +41,25 @@ pub fn each_narrow_gap(layout: Layout, shorts: [Short], found: fn([NarrowGap])) 
 }
 
 // Sets `near` to the later items that are too near one, in order.
-fn find_too_near(layout: Layout, shorted: Set<NetPair>, item: Item, edit near: List<Item>) {
+fn find_too_near(
+  layout: Layout,
+  holes: Holes,
+  shorted: Set<NetPair>,
+  item: Item,
+  edit near: List<Item>,
+) {
   (net, own, spacing) = (layout.net_of(item), figure_of(layout, item), layout.board.spacing)
 
   // The index goes by dots, and each shape can reach up to a dot past the center of its last one.
+  around = layout.shape(item).area().grown(dots_in(layout.grid.fine(spacing)) + 1)
   near.clear()
-  layout.find(layout.shape(item).area().grown(dots_in(layout.grid.fine(spacing)) + 1), edit near)
+  layout.find(around, edit near)
+  holes.find_mounting(around, edit near)
   near.retain(other => {
+    if layout.is_hole(other) {
+      return not exact.are_apart(own, figure_of(layout, other), spacing)
+    }
+
     other_net = layout.net_of(other)
     other > item
       and other_net != net
@@ -58,6 +72,10 @@ fn find_too_near(layout: Layout, shorted: Set<NetPair>, item: Item, edit near: L
 
 inline fn figure_of(layout: Layout, item: Item) -> Figure {
   if layout.is_pad(item) { return Figure.of_pad(layout.board.pads[item]) }
+  if layout.is_hole(item) {
+    return Figure.of_hole(layout.board.holes[item - layout.first_hole()])
+  }
+
   Figure.of_track(layout.board.tracks[item - layout.board.pads.size])
 }
 

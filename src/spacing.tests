@@ -43,6 +43,23 @@ test "two nets that have a short get no warning, but others still do" {
   expect gaps_in("{pads}\ntrack B 1 9,9 12,9\ntrack A 1 9,9 9,12") == [(1, 2)]
 }
 
+test "a mounting hole may be just the spacing from a pad or a track" {
+  (copper, center) = each(("pad A rect 2 2 3,5", "4.6,6.8"), ("track A 1 1,1 9,7", "4.1,5.2"))
+  expect gaps_in("spacing 0.5\nhole 1 {center}\n{copper}").is_empty()
+  expect gaps_in("spacing 0.501\nhole 1 {center}\n{copper}") == [(0, 1)]
+}
+
+test "holes aren't measured against each other, nor a pad's hole against anything" {
+  expect gaps_in("hole 2 5,5 5,5 6,5 8.1,5").is_empty()
+  expect gaps_in("spacing 1\npad A circle 2 5,5\ntrack A 1 5,5 9,5\nhole 1 5,5").is_empty()
+}
+
+test "holes come after the tracks, and a short doesn't hide them" {
+  lines = "hole 1 9,9 5,5\ntrack A 1 1,5 9,5 9,9\ntrack B 1 5,1 5,9\npad C rect 1 1 2,6.1"
+  expect gaps_in(lines) == [(0, 1), (1, 5), (2, 4), (3, 5)]
+  expect gaps_in("{lines}\nspacing 0").is_empty()
+}
+
 test "every item of a large board is looked at" {
   count = items_per_batch * batches_per_round + items_per_batch + 2
   pads = List.filled_by(
