@@ -6,11 +6,13 @@ pub data Mistake { line: Int, problem: Problem }
 pub table Problem  | message: Str {
   not_utf8         | "the line isn't UTF-8"
   no_board         | "the file has to begin with `board WIDTH HEIGHT`"
-  unknown_keyword  | "expected clearance, spacing, relief, pad, track, hole, fill or clear"
+  unknown_keyword  | "expected clearance, spacing, relief, ring, pad, track, hole, fill or clear"
   repeated         | "board, clearance, spacing and relief can each be given only once"
+  repeated_ring    | "ring can be given only once"
   bad_clearance    | "expected `clearance DISTANCE`"
   bad_spacing      | "expected `spacing DISTANCE`"
   bad_relief       | "expected `relief GAP SPOKE`"
+  bad_ring         | "expected `ring WIDTH`"
   bad_pad          | "expected `pad NET`, then `circle D`, `rect W H` or `oval W H`, then points"
   bad_track        | "expected `track NET WIDTH` and at least two points"
   bad_hole         | "expected `hole DIAMETER` and at least one point"
@@ -95,6 +97,7 @@ type Parser {
   has_clearance: Bool = false,
   has_spacing: Bool = false,
   has_relief: Bool = false,
+  has_ring: Bool = false,
 }
 
 fn Parser.start(words: [Str], thinnest: Int) -> Parser {
@@ -109,6 +112,7 @@ fn Parser.add(edit self, keyword: Str, words: [Str], line: Int) {
     "clearance" => @set_clearance(words)
     "spacing" => @set_spacing(words)
     "relief" => @set_relief(words)
+    "ring" => @set_ring(words)
     "pad" => @add_pads(words)
     "track" => @add_track(words)
     "hole" => @add_holes(words, line)
@@ -134,6 +138,12 @@ fn Parser.set_relief(edit self, words: [Str]) {
   [gap, spoke] = words else fail Problem.bad_relief
   if replace(edit @has_relief, true) { fail Problem.repeated }
   @board.relief = Relief { gap: parse_size(gap, @thinnest), spoke: parse_size(spoke, @thinnest) }
+}
+
+fn Parser.set_ring(edit self, words: [Str]) {
+  [width] = words else fail Problem.bad_ring
+  if replace(edit @has_ring, true) { fail Problem.repeated_ring }
+  @board.ring = parse_length(width)
 }
 
 fn Parser.add_pads(edit self, words: [Str]) {

@@ -84,6 +84,14 @@ test "the spacing is read as the clearance is" {
   expect problem_in("spacing {each("-1", "1000.001", "0.0005")}") == :bad_length
 }
 
+test "and so is the ring" {
+  expect parse("board 9 9", 50).ring == 250
+  expect parse("board 9 9\nring 0.001\nspacing 1", 50).ring == 1
+  expect problem_in(each("ring", "ring 1 1")) == :bad_ring
+  expect problem_in("ring 0\nring 0") == :repeated_ring
+  expect problem_in("ring {each("-1", "1000.001", "0.0005")}") == :bad_length
+}
+
 test "a hole is read as a round pad is" {
   expect problem_in(each("hole", "hole 1", "hole 1,1")) == :bad_hole
   expect problem_in(each("hole A 1 1,1", "hole 1000.001 1,1")) == :bad_length

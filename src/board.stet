@@ -32,6 +32,7 @@ pub data Board {
   height: Length,
   clearance: Length = 300,
   spacing: Length = 150,  // Pads and tracks of different nets shouldn't be nearer than this.
+  ring: Length = 250,     // A hole's edge shouldn't be nearer than this to its pad's.
   relief: Relief = Relief {},
   nets: List<Text> = [],
   pads: List<Pad> = [],

@@ -4,7 +4,7 @@
 // at the rows where sides meet. The plotter then flips the dots that the outline passes over.
 import ./board { Pad }
 import ./grid { Area, Grid, Span }
-import ./holes { Holes }
+import ./holes { Holes, ThinRing }
 import ./layout { Item, Layout }
 import ./parts { Break }
 import ./plotter { Plot }
@@ -51,6 +51,8 @@ pub fn Film.breaks(self) -> List<Break> {
 pub fn Film.each_narrow_gap(self, found: fn([NarrowGap])) {
   spacing.each_narrow_gap(@layout, @holes, @shorts, found)
 }
+
+pub fn Film.each_thin_ring(self, found: fn([ThinRing])) { holes.each_thin_ring(@layout, found) }
 
 // Pads, tracks and holes share no dot with what's poured, so the outlines can just be drawn
 // together.

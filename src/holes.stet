@@ -87,6 +87,27 @@ pub inline fn Holes.find_mounting(self, window: Area, edit found: List<Item>) {
   }
 }
 
+// A hole whose edge is nearer than the board's `ring` to that of a pad that holds it.
+pub data ThinRing { hole: Hole, pad: Item }
+
+// Piled pads can give far more thin rings than the board has holes, so they're passed on in rounds.
+const holes_per_round = 2048
+
+// Passes them on a few at a time, in the order of their holes and then of their pads. No hole may
+// break an edge.
+pub fn each_thin_ring(layout: Layout, found: fn([ThinRing])) {
+  (it, grid) = (layout.board, layout.grid)
+  for round in it.holes.chunks(holes_per_round) {
+    by_hole = parallel.map(round, hole => {
+      pads_at(layout, hole)
+        .filter(pad => not exact.is_inside_pad(hole, it.pads[pad], grid.fine(it.ring), grid.dpi))
+        .map(pad => ThinRing { hole, pad })
+    })
+
+    found(by_hole.flatten())
+  }
+}
+
 // The pads that a hole overlaps or touches, in order.
 fn pads_at(layout: Layout, hole: Hole) -> List<Item> {
   var near = items_near(layout, hole)

@@ -65,3 +65,40 @@ test "a fill and its spokes keep clear of a mounting hole as of another net's ro
     for x, is_black in row { expect found[y][x] == (is_black and not other[y][x]) }
   }
 }
+
+fn thin_rings_on(sample: Sample) -> List<(Hole, Int)> {
+  var found = List<(Hole, Int)>()
+  sample.film().each_thin_ring(rings => found.append(rings.map(it => (it.hole, Int(it.pad)))))
+  found
+}
+
+test "the thin rings are the model's" (seed: u64) {
+  var sample = samples.generated(seed)
+  for ring in [0, 200, 250, 300, 450, 1_000_000] {
+    sample.board.ring = i32(ring)
+    expect thin_rings_on(sample) == model.thin_rings(sample.board)
+  }
+}
+
+fn thin_rings_in(lines: Str) -> List<(Int, Int)> {
+  thin_rings_on(samples.written("board 60 60\n{lines}")).map(((hole, pad)) => (hole.line, pad))
+}
+
+test "exactly the ring's width is fine, and 0 turns the check off" {
+  (pad, center) = each(("circle 2.5", "5.3,4.4"), ("rect 2 3", "4.75,4.7"), ("oval 2 4", "5,5.25"))
+  expect thin_rings_in("pad A {pad} 5,4\nhole 1 {center}").is_empty()
+  expect thin_rings_in("pad A {pad} 5,4\nhole 1.001 {center}") == [(3, 0)]
+  expect thin_rings_in("pad A {pad} 5,4\nhole 1.1 {center}\nring 0").is_empty()
+}
+
+test "each pad that holds a hole is measured by itself" {
+  pads = "pad A circle 1.4 9,9 5,5\npad A circle 3 5,5\npad B rect 1.4 3 5,5"
+  expect thin_rings_in("hole 1 5,5\nhole 1 9,9\n{pads}") == [(2, 1), (2, 3), (3, 0)]
+}
+
+test "every hole of a large board is looked at" {
+  count = holes_per_round + 2
+  centers = List.filled_by(count, at => "{1 + at % 50},{1 + at / 50}").join(" ")
+  expect thin_rings_in("pad A rect 0.6 0.6 {centers}\nhole 0.2 {centers}")
+    == List.filled_by(count, at => (3, at))
+}

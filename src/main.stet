@@ -186,6 +186,10 @@ fn warn(board: Board, film: Film) {
   film.each_narrow_gap(gaps => print_each(gaps, gap => {
     "warning: {describe(board, gap.first)} is too near {describe(board, gap.second)}"
   }))
+
+  film.each_thin_ring(rings => print_each(rings, ring => {
+    "warning: {describe_hole(ring.hole)} leaves a thin ring in {describe(board, ring.pad)}"
+  }))
 }
 
 fn describe(board: Board, item: Item) -> Text {

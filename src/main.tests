@@ -123,6 +123,42 @@ test "so is a mounting hole that's too near, even where it drills out a short" w
   })
 }
 
+test "and a thin ring, in the order of the holes" with scenarios {
+  board = """
+    board 20 10
+    ring 0.3
+    pad A circle 1.4 3,5
+    pad B oval 3 1.5 8,5
+    pad C rect 2 1.4 14,5
+    hole 0.801 14,5
+    hole 0.8 3,5 8.801,5
+    """
+  stderr = """
+    warning: the hole at 14.000,5.000 leaves a thin ring in the C pad at 14.000,5.000
+    warning: the hole at 8.801,5.000 leaves a thin ring in the B pad at 8.000,5.000
+
+    """
+  with_board(board, () => {
+    expect run_command("board film{each("", " --mirror")}") == CommandResult { stderr }
+  })
+}
+
+const thin_ring =
+  "warning: the hole at 0.450,0.350 leaves a thin ring in the A pad at 0.450,0.350\n"
+
+test "a hole is white, in a pad and in its track" with scenarios {
+  board = """
+    board 0.8 0.7
+    hole 0.3 0.45,0.35
+    pad A rect 0.7 0.7 0.45,0.35
+    track A 0.2 0.45,0.35 0.8,0.35
+    """
+  with_board(board, () => {
+    stdout = "P4\n# 254 dpi\n8 7\n\u{7f}\u{7f}ccc\u{7f}\u{7f}"
+    expect run_command("board - --dpi 254") == CommandResult { stdout, stderr: thin_ring }
+  })
+}
+
 test "the warnings come in order, and then the shorts" with scenarios {
   board = """
     board 9 9
@@ -132,6 +168,7 @@ test "the warnings come in order, and then the shorts" with scenarios {
     pad GND circle 1 7,7 7,2.2
     fill GND 6.5,6.5 7.5,6.5 7.5,7.5 6.5,7.5
     fill NONE 0,8 1,8 1,9
+    hole 0.6 7,7
     """
   stderr = """
     warning: NONE has no pad, so its fill is removed
@@ -139,6 +176,7 @@ test "the warnings come in order, and then the shorts" with scenarios {
     warning: the GND pad at 7.000,2.200 isn't joined to the one at 7.000,7.000
     warning: the GND pad at 7.000,2.200 is too near the IN track from 9.000,3.000 to 0.000,3.000
     warning: the IN track from 9.000,3.000 to 0.000,3.000 is too near the NEAR track from 9.000,3.400 to 5.000,3.400
+    warning: the hole at 7.000,7.000 leaves a thin ring in the GND pad at 7.000,7.000
     short: IN touches OUT at 2.000,3.000
 
     """

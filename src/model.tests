@@ -393,3 +393,19 @@ pub fn first_fault(board: Board, dpi: Int) -> (Int, Int?)? {
 
   none
 }
+
+// Each hole and the position of each pad that gets a warning with it.
+pub fn thin_rings(board: Board) -> List<(Hole, Int)> {
+  var found = List<(Hole, Int)>()
+  for hole in board.holes {
+    for index, pad in board.pads {
+      if board.ring > 0
+          and touches(hole, pad)
+          and not is_inside(hole, pad, 1, scaled(board.ring, 1)) {
+        found.push((hole, index))
+      }
+    }
+  }
+
+  found
+}

@@ -126,6 +126,7 @@ fn changed(board: Board, size: fn(Length) -> Length, place: fn(Point) -> Point) 
     height: size(board.height),
     clearance: size(board.clearance),
     spacing: size(board.spacing),
+    ring: size(board.ring),
     relief: Relief { gap: size(board.relief.gap), spoke: size(board.relief.spoke) },
     nets: board.nets,
     pads: board.pads.map(it => Pad {
