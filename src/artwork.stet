@@ -3,27 +3,28 @@ import ./board { Board, Fill, Hole, Length, Millimeters, Net, Pad, PadShape, Poi
 
 pub data Mistake { line: Int, problem: Problem }
 
-pub table Problem  | message: Str {
-  not_utf8         | "the line isn't UTF-8"
-  no_board         | "the file has to begin with `board WIDTH HEIGHT`"
-  unknown_keyword  | "expected clearance, spacing, relief, ring, pad, track, hole, fill or clear"
-  repeated         | "board, clearance, spacing and relief can each be given only once"
-  repeated_ring    | "ring can be given only once"
-  bad_clearance    | "expected `clearance DISTANCE`"
-  bad_spacing      | "expected `spacing DISTANCE`"
-  bad_relief       | "expected `relief GAP SPOKE`"
-  bad_ring         | "expected `ring WIDTH`"
-  bad_pad          | "expected `pad NET`, then `circle D`, `rect W H` or `oval W H`, then points"
-  bad_track        | "expected `track NET WIDTH` and at least two points"
-  bad_hole         | "expected `hole DIAMETER` and at least one point"
-  bad_fill         | "expected `fill NET` and at least three points"
-  bad_clear        | "expected `clear` and at least three points"
-  bad_net          | "a net's name can't contain a comma"
-  bad_length       | "a length is from 0 to 1000 mm, with at most three decimals"
-  bad_point        | "expected a point, written as X,Y with no space"
-  off_board        | "a point is outside the board"
-  too_thin         | "a size is less than two dots, so enlarge it or raise --dpi"
-  default_too_thin | "the default relief is less than two dots, so add a `relief` line or raise --dpi"
+pub table Problem   | message: Str {
+  not_utf8          | "the line isn't UTF-8"
+  no_board          | "the file has to begin with `board WIDTH HEIGHT`"
+  unknown_keyword   | "expected clearance, spacing, relief, ring, pilot, pad, track, hole, fill or clear"
+  repeated          | "board, clearance, spacing and relief can each be given only once"
+  repeated_drilling | "ring and pilot can each be given only once"
+  bad_clearance     | "expected `clearance DISTANCE`"
+  bad_spacing       | "expected `spacing DISTANCE`"
+  bad_relief        | "expected `relief GAP SPOKE`"
+  bad_ring          | "expected `ring WIDTH`"
+  bad_pilot         | "expected `pilot DIAMETER`"
+  bad_pad           | "expected `pad NET`, then `circle D`, `rect W H` or `oval W H`, then points"
+  bad_track         | "expected `track NET WIDTH` and at least two points"
+  bad_hole          | "expected `hole DIAMETER` and at least one point"
+  bad_fill          | "expected `fill NET` and at least three points"
+  bad_clear         | "expected `clear` and at least three points"
+  bad_net           | "a net's name can't contain a comma"
+  bad_length        | "a length is from 0 to 1000 mm, with at most three decimals"
+  bad_point         | "expected a point, written as X,Y with no space"
+  off_board         | "a point is outside the board"
+  too_thin          | "a size is less than two dots, so enlarge it or raise --dpi"
+  default_too_thin  | "the default relief is less than two dots, so add a `relief` line or raise --dpi"
 }
 
 // Refuses any copper, gap or hole that's under `thinnest`, since the film could lose or break it.
@@ -113,6 +114,7 @@ fn Parser.add(edit self, keyword: Str, words: [Str], line: Int) {
     "spacing" => @set_spacing(words)
     "relief" => @set_relief(words)
     "ring" => @set_ring(words)
+    "pilot" => @set_pilot(words)
     "pad" => @add_pads(words)
     "track" => @add_track(words)
     "hole" => @add_holes(words, line)
@@ -142,8 +144,14 @@ fn Parser.set_relief(edit self, words: [Str]) {
 
 fn Parser.set_ring(edit self, words: [Str]) {
   [width] = words else fail Problem.bad_ring
-  if replace(edit @has_ring, true) { fail Problem.repeated_ring }
+  if replace(edit @has_ring, true) { fail Problem.repeated_drilling }
   @board.ring = parse_length(width)
+}
+
+fn Parser.set_pilot(edit self, words: [Str]) {
+  [diameter] = words else fail Problem.bad_pilot
+  if @board.pilot is not none { fail Problem.repeated_drilling }
+  @board.pilot = parse_size(diameter, @thinnest)
 }
 
 fn Parser.add_pads(edit self, words: [Str]) {

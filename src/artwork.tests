@@ -88,7 +88,7 @@ test "and so is the ring" {
   expect parse("board 9 9", 50).ring == 250
   expect parse("board 9 9\nring 0.001\nspacing 1", 50).ring == 1
   expect problem_in(each("ring", "ring 1 1")) == :bad_ring
-  expect problem_in("ring 0\nring 0") == :repeated_ring
+  expect problem_in("ring 0\nring 0") == :repeated_drilling
   expect problem_in("ring {each("-1", "1000.001", "0.0005")}") == :bad_length
 }
 
@@ -99,6 +99,14 @@ test "a hole is read as a round pad is" {
   expect problem_in("hole 1 1,1 10.001,1") == :off_board
   expect problem_in("hole 0.049 1,1") == :too_thin
   expect problem_in("hole 0.05 1,1\nhole 1 1,1") is none
+}
+
+test "a pilot mark is at least two dots wide" {
+  expect parse("board 9 9", 50).pilot is none
+  expect parse("board 9 9\npilot 0.05\nring 1", 50).pilot == 50
+  expect problem_in("pilot {each("0", "0.049")}") == :too_thin
+  expect problem_in(each("pilot", "pilot 1 1")) == :bad_pilot
+  expect problem_in("pilot 1\npilot 1") == :repeated_drilling
 }
 
 test "the default relief has to be thick enough too, if there's a fill" {

@@ -33,6 +33,7 @@ pub data Board {
   clearance: Length = 300,
   spacing: Length = 150,  // Pads and tracks of different nets shouldn't be nearer than this.
   ring: Length = 250,     // A hole's edge shouldn't be nearer than this to its pad's.
+  pilot: Length? = none,  // No pad's hole is shown wider than this.
   relief: Relief = Relief {},
   nets: List<Text> = [],
   pads: List<Pad> = [],

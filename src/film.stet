@@ -78,6 +78,9 @@ fn Film.drawn_in(self, rows: Span) -> Scene<Item> {
   @holes.find(Area { ..@area, rows }, edit drilled)
   drawn.reserve(2 * (items.size + drilled.size))
   for item in items { drawn.add_shape(@layout.shape(item), area_weight, _ => item) }
-  for item in drilled { drawn.add_shape(@layout.shape(item), hole_weight, _ => item) }
+  for item in drilled {
+    drawn.add_shape(@holes.shown(@layout, item), hole_weight, _ => item)
+  }
+
   drawn
 }

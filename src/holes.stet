@@ -70,6 +70,16 @@ fn nets_cut_by(layout: Layout, all: AreaIndex, hole: Hole) -> List<Net> {
   cut
 }
 
+// What's white of a hole on the film. All else goes by its full size.
+pub fn Holes.shown(self, layout: Layout, item: Item) -> Shape {
+  var hole = layout.board.holes[item - @first]
+  if layout.board.pilot is some(pilot) and not @is_mounting[item - @first] {
+    hole.diameter = min(hole.diameter, pilot)
+  }
+
+  Shape.of_hole(hole, layout.grid)
+}
+
 // Adds the holes that may have a dot in the window.
 pub fn Holes.find(self, window: Area, edit found: List<Item>) {
   start = found.size

@@ -159,6 +159,38 @@ test "a hole is white, in a pad and in its track" with scenarios {
   })
 }
 
+test "a pilot mark is shown in its place, but the ring goes by the full size" with scenarios {
+  with_board("board 0.8 0.7\npilot 0.2\npad A rect 0.7 0.7 0.45,0.35\nhole 0.3 0.45,0.35\n", () => {
+    stdout = "P4\n# 254 dpi\n8 7\n\u{7f}\u{7f}wcw\u{7f}\u{7f}"
+    expect run_command("board - --dpi 254 --marks marks")
+      == CommandResult { stdout, stderr: thin_ring }
+    expect read_file("marks") == stdout
+  })
+}
+
+test "a mounting hole gets no pilot mark, and breaks its track" with scenarios {
+  board = """
+    board 20 10
+    pad SIG circle 2 3,5 17,5
+    hole 0.8 3,5 17,5
+    track SIG 0.5 3,5 17,5
+    hole 3 10,5
+    pilot 0.3
+    """
+  stderr = """
+    warning: the SIG pad at 17.000,5.000 isn't joined to the one at 3.000,5.000
+    warning: the SIG track from 3.000,5.000 to 17.000,5.000 is too near the hole at 10.000,5.000
+
+    """
+  with_board(board, () => {
+    expect run_command("board film") == CommandResult { stderr }
+
+    // These are the white runs along the track. At 1200 dpi, 0.3 mm is 14.2 dots and 3 mm is 141.7.
+    runs = picture_in("film")[236].chunks_by(is_black => is_black).filter(run => not run[0])
+    expect runs.map(run => run.size) == [94, 14, 141, 14, 95]
+  })
+}
+
 test "the warnings come in order, and then the shorts" with scenarios {
   board = """
     board 9 9

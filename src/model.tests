@@ -152,6 +152,15 @@ pub fn is_drilled(place: Place, board: Board, dpi: Int) -> Bool {
   board.holes.any(hole => is_near_hole(place, hole, dpi, 0))
 }
 
+// Whether it's in a hole, and not in the copper around a pilot mark.
+pub fn is_shown_drilled(place: Place, board: Board, dpi: Int) -> Bool {
+  board.holes.any(hole => {
+    is_near_hole(place, hole, dpi, 0)
+      and (is_mounting(hole, board)
+        or is_near_hole(place, Hole { ..hole, diameter: board.pilot else hole.diameter }, dpi, 0))
+  })
+}
+
 fn after_drilling(dots: Dots, board: Board, dpi: Int) -> Dots {
   dots_where(board, dpi, (x, y) => dots[y][x] and not is_drilled(dot_center(x, y), board, dpi))
 }
@@ -206,7 +215,11 @@ fn all_copper(board: Board, dpi: Int, net: Net) -> Dots {
 
 pub fn film(board: Board, dpi: Int) -> Dots {
   nets = List.filled_by(board.nets.size, net => all_copper(board, dpi, Net(net)))
-  after_drilling(dots_where(board, dpi, (x, y) => nets.any(dots => dots[y][x])), board, dpi)
+  dots_where(
+    board,
+    dpi,
+    (x, y) => nets.any(dots => dots[y][x]) and not is_shown_drilled(dot_center(x, y), board, dpi),
+  )
 }
 
 // The positions of each pad that's joined to no earlier one of its net, and of that net's first.

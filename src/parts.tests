@@ -101,7 +101,7 @@ test "a mounting hole parts a net only if it leaves no dot of the track beside i
 test "a pad's hole cuts another net's track, but not its own" {
   line = "pad A circle 1 2,5 18,5\ntrack A 0.4 2,5 18,5\nhole 1 10,5"
   expect cut_off_in("{line}\npad A circle 1.4 10,5").is_empty()
-  expect cut_off_in("{line}\npad B circle 1.4 10,5") == [1]
+  expect cut_off_in("{line}\npad B circle 1.4 10,5\n{each("", "pilot 0.2")}") == [1]
 }
 
 test "a pad on an island that holes cut out of another is cut off" {

@@ -104,11 +104,11 @@ fn expect_nothing_removed(own: Copper, sample: Sample) {
 pub fn expect_kept(film: Picture, sample: Sample) {
   nets = copper_on(film, sample)
 
-  // No copper is in a hole. All else that was drawn is there, and the rest can be reached from a
-  // pad.
+  // No copper is in a hole, except around a pilot mark. All else that was drawn is there, and the
+  // rest can be reached from a pad.
   expected = dots_where(film, (x, y) => {
     nets.any(own => own.has(x, y))
-      and not model.is_drilled(model.dot_center(x, y), sample.board, sample.dpi)
+      and not model.is_shown_drilled(model.dot_center(x, y), sample.board, sample.dpi)
   })
 
   expect samples.drawn(film) == samples.drawn(expected)
@@ -154,8 +154,8 @@ test "so it does when the clearance is much wider than the gap" {
 // A black dot that's next to a white one has a right to be black, and the white one has none.
 fn expect_edge(black: Place, white: Place, sample: Sample) {
   (board, dpi) = (sample.board, sample.dpi)
-  expect not model.is_drilled(black, board, dpi)
-  if model.is_drilled(white, board, dpi) {
+  expect not model.is_shown_drilled(black, board, dpi)
+  if model.is_shown_drilled(white, board, dpi) {
     expect model.is_near_drawn(black, board, dpi, 0, _ => true)
     return
   }

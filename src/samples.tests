@@ -87,10 +87,12 @@ pub fn generated(
 }
 
 // Adds holes, most of which are in a pad, on a track or beside the hole before. Many break an edge.
+// One board in three gets pilot marks.
 pub fn Sample.with_any_holes(self, seed: u64) -> Sample {
   var board = copy @board
   step = if @dpi == 254 { 50 } else { 1 }
   var dice = Dice { rng: random.new(~seed), step, width: board.width, height: board.height }
+  if dice.rng.below(3) == 0 { board.pilot = dice.length(200, 500) }
   for line in 0..dice.rng.below(24) {
     var hole = Hole { diameter: dice.length(200, 2000), center: dice.point(), line }
     kind = dice.rng.below(8)
@@ -127,6 +129,7 @@ fn changed(board: Board, size: fn(Length) -> Length, place: fn(Point) -> Point) 
     clearance: size(board.clearance),
     spacing: size(board.spacing),
     ring: size(board.ring),
+    pilot: board.pilot.map(size),
     relief: Relief { gap: size(board.relief.gap), spoke: size(board.relief.spoke) },
     nets: board.nets,
     pads: board.pads.map(it => Pad {

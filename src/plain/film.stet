@@ -28,7 +28,7 @@ pub fn Film.new(board: Board, grid: Grid) -> Film {
     area: layout.film,
     shorts: shorts.find(layout),
     copper: take layout.copper,
-    holes: take layout.holes,
+    holes: take layout.shown_holes,
     pours,
   }
 }

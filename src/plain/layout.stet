@@ -1,5 +1,5 @@
 // A board's shapes as figures on the film, sorted into layers by what they're for.
-import ../board { Board, Point, Relief }
+import ../board { Board, Hole, Point, Relief }
 import ../exact
 import ../layout { dot_diagonal }
 import ./figure { Figure }
@@ -14,7 +14,8 @@ pub data Layout {
   copper: Layer,   // Pads and tracks.
   margins: Layer,  // Pads, tracks and mounting holes grown by the clearance, and cleared areas.
   holes: Layer,
-  outlines: Layer,  // Each fill's polygon, and then the margins of its sides.
+  shown_holes: Layer,  // The same, with pilot marks in place of the wider holes in pads.
+  outlines: Layer,     // Each fill's polygon, and then the margins of its sides.
 }
 
 pub fn Layout.new(board: Board, grid: Grid) -> Layout {
@@ -26,11 +27,18 @@ pub fn Layout.new(board: Board, grid: Grid) -> Layout {
   margin = grid.fine(board.clearance) + dot_diagonal
   var margins = pads_and_tracks(board, grid, film, margin), outlines = Layer.new(film)
   for corners in board.cleared { margins.add(:polygon(Polygon.new(corners, grid))) }
-  var holes = Layer.new(film)
+  var holes = Layer.new(film), shown_holes = Layer.new(film)
   for hole in board.holes {
     holes.add(Figure.of_hole(hole, grid))
     is_mounting = not board.pads.any(pad => exact.touches(hole, pad))
     if is_mounting { margins.add(Figure.of_hole(hole, grid, margin)) }
+    diameter = if board.pilot is some(pilot) and pilot < hole.diameter and not is_mounting {
+      pilot
+    } else {
+      hole.diameter
+    }
+
+    shown_holes.add(Figure.of_hole(Hole { ..hole, diameter }, grid))
   }
 
   for fill in board.fills {
@@ -41,7 +49,7 @@ pub fn Layout.new(board: Board, grid: Grid) -> Layout {
   }
 
   copper = pads_and_tracks(board, grid, film, margin: 0)
-  Layout { grid, relief: board.relief, film, copper, margins, holes, outlines }
+  Layout { grid, relief: board.relief, film, copper, margins, holes, shown_holes, outlines }
 }
 
 // The dot that a point of the board is in. The right and bottom edges belong to the last dots.
