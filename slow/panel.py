@@ -1,8 +1,9 @@
 """Prints a panel of 500 different boards, which is the load that README.md's times are for.
 
-    python3 slow/panel.py apart|shared
+    python3 slow/panel.py apart|shared [drilled]
 
 With `shared`, the whole panel has one ground net and one supply net. No two nets touch.
+With `drilled`, every pad has a hole.
 """
 import math
 import random
@@ -30,7 +31,7 @@ def free_route(rng, free):
     return corners, used
 
 
-def board(rng, index, is_shared):
+def board(rng, index, is_shared, is_drilled):
     left, top = index % 20 * 50, index // 20 * 40
     ground, supply = ("GND", "VCC") if is_shared else (f"GND{index}", f"VCC{index}")
 
@@ -43,7 +44,8 @@ def board(rng, index, is_shared):
     def pad(net, cell):
         width, height = rng.randrange(8, 21) / 10, rng.randrange(8, 21) / 10
         shape = rng.choice([f"circle {width}", f"oval {width} {height}", f"rect {width} {height}"])
-        return f"pad {net} {shape} {on_grid(cell)}"
+        hole = f"\nhole {min(width, height) - 0.5:.1f} {on_grid(cell)}" if is_drilled else ""
+        return f"pad {net} {shape} {on_grid(cell)}{hole}"
 
     free = {(x, y) for x in range(1, COLUMNS + 1) for y in range(1, ROWS + 1)}
     taken, nets = set(), 0
@@ -73,4 +75,4 @@ def board(rng, index, is_shared):
 rng = random.Random(1)
 print("board 1000 1000\nclearance 0.2\nrelief 0.25 0.3")
 for index in range(500):
-    print("\n".join(board(rng, index, sys.argv[1] == "shared")))
+    print("\n".join(board(rng, index, sys.argv[1] == "shared", sys.argv[2:] == ["drilled"])))

@@ -6,7 +6,7 @@ import subprocess
 REVERSED_BITS = bytes(int(f"{byte:08b}"[::-1], 2) for byte in range(256))
 
 
-def panel(width, height):
+def panel(width, height, is_drilled=False):
     """A ground plane with a pad every 2.54 mm, most with a bent track. No two nets touch."""
     lines = [f"board {width} {height}", "clearance 0.2", "relief 0.2 0.3"]
     shapes = ["circle 1.2"] * 3 + ["rect 1.1 1.1", "oval 1.3 1"]
@@ -18,6 +18,8 @@ def panel(width, height):
             kind = (row * 7 + column * 3) % 5
             net = f"N{row}_{column}" if kind else "GND"
             lines.append(f"pad {net} {shapes[kind]} {at(0, 0)}")
+            if is_drilled:
+                lines.append(f"hole 0.5 {at(0, 0)}")
             if kind:
                 lines.append(f"track {net} 0.25 {at(0, 0)} {at(1.27, 1)} {at(1.27, 1.8)}")
     return lines + [f"fill GND 0,0 {width},0 {width},{height} 0,{height}"]
@@ -105,15 +107,16 @@ def check_warnings_on_the_largest_film():
         assert (run.returncode, run.stderr.splitlines()) == (0, warnings), run
 
 
-def check_largest_film():
+def check_largest_film(is_drilled):
     """A trillion dots are too many to look at, but no sum or index may overflow on the way."""
     command = [os.environ["PROGRAM"], "-", "-", "--dpi", "25400", "--mirror"]
-    board = "\n".join(panel(1000, 1000)).encode()
+    board = "\n".join(panel(1000, 1000, is_drilled)).encode()
     run = subprocess.run(command, input=board, stdout=subprocess.DEVNULL, stderr=subprocess.PIPE)
     assert (run.returncode, run.stderr) == (0, b""), run
 
 
-check_panel()
-check_largest_film()
-check_longest_sides()
-check_warnings_on_the_largest_film()
+if __name__ == "__main__":
+    check_panel()
+    check_largest_film(is_drilled=False)
+    check_longest_sides()
+    check_warnings_on_the_largest_film()
