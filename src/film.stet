@@ -52,7 +52,7 @@ pub fn Film.each_narrow_gap(self, found: fn([NarrowGap])) {
   spacing.each_narrow_gap(@layout, @holes, @shorts, found)
 }
 
-pub fn Film.each_thin_ring(self, found: fn([ThinRing])) { holes.each_thin_ring(@layout, found) }
+pub fn Film.each_thin_ring(self, found: fn([ThinRing])) { @holes.each_thin_ring(@layout, found) }
 
 // Pads, tracks and holes share no dot with what's poured, so the outlines can just be drawn
 // together.

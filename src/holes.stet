@@ -23,45 +23,62 @@ pub fn first_fault(layout: Layout) -> Fault? {
 fn fault_of(layout: Layout, hole: Hole) -> Fault? {
   (it, dpi) = (layout.board, layout.grid.dpi)
   if not exact.is_inside_board(hole, it, least_rim, dpi) { return Fault { hole, pad: none } }
-  pad = try pads_at(layout, hole)
-    .first_where(pad => not exact.is_inside_pad(hole, it.pads[pad], least_rim, dpi))
+  (pads, _) = items_at(layout, hole)
+  pad = try pads.first_where(pad => not exact.is_inside_pad(hole, it.pads[pad], least_rim, dpi))
   Fault { hole, pad }
 }
 
-// A mounting hole is one that touches no pad. `first` is the first hole's item.
+// A mounting hole is one that touches no pad.
+type Kind = mounting | in_pad | in_thin_ring
+
+// `first` is the first hole's item.
 pub type Holes {
   first: Item,
-  is_mounting: List<Bool>,
+  kinds: List<Kind>,
+  has_mounting: Bool,
   by_place: AreaIndex,
   pub readonly cuts: Map<Net, List<Item>>,  // The nets that holes may part, and those holes.
 }
 
 // No hole may break an edge.
 pub fn Holes.new(layout: Layout) -> Holes {
-  all = layout.board.holes
+  (all, first) = (layout.board.holes, layout.first_hole())
   by_place = AreaIndex.new(all.size, number => Shape.of_hole(all[number], layout.grid).area())
-  var cuts = Map<Net, List<Item>>()
-  for number, nets in parallel.map(all, hole => nets_cut_by(layout, by_place, hole)) {
-    for net in nets {
-      cuts.get_or_insert(net, []).push(layout.first_hole() + Item(number))
-    }
+  by_hole = parallel.map(all, hole => {
+    (pads, tracks) = items_at(layout, hole)
+    (kind_of(layout, hole, pads), nets_cut_by(layout, by_place, hole, pads, tracks))
+  })
+
+  var kinds = List<Kind>(), cuts = Map<Net, List<Item>>()
+  for number, (kind, nets) in by_hole {
+    kinds.push(kind)
+    for net in nets { cuts.get_or_insert(net, []).push(first + Item(number)) }
   }
 
-  is_mounting = parallel.map(all, hole => pads_at(layout, hole).is_empty())
-  Holes { first: layout.first_hole(), is_mounting, by_place, cuts }
+  Holes { first, has_mounting: kinds.has(:mounting), kinds, by_place, cuts }
+}
+
+fn kind_of(layout: Layout, hole: Hole, pads: [Item]) -> Kind {
+  if pads.is_empty() { return :mounting }
+  if pads.any(pad => has_thin_ring(layout, hole, pad)) { :in_thin_ring } else { :in_pad }
 }
 
 // The nets whose pads or tracks a hole drills through, unless it's sure to leave them joined. A
 // hole with no other beside it has a rim of its pad's dots all around, so it can't part that pad's
 // net.
-fn nets_cut_by(layout: Layout, all: AreaIndex, hole: Hole) -> List<Net> {
+fn nets_cut_by(
+  layout: Layout,
+  all: AreaIndex,
+  hole: Hole,
+  pads: [Item],
+  tracks: [Item],
+) -> List<Net> {
   var beside = List<u32>()
   all.find(Shape.of_hole(hole, layout.grid).area().grown(1), edit beside)
-  of_pads = pads_at(layout, hole).map(pad => layout.net_of(pad))
-  var cut = if beside.size > 1 { copy of_pads } else { List<Net>() }
-  for item in items_near(layout, hole) {
-    if layout.is_pad(item) or of_pads.has(layout.net_of(item)) { continue }
+  var cut = if beside.size > 1 { pads.map(pad => layout.net_of(pad)) } else { List<Net>() }
+  for item in tracks {
     track = layout.board.tracks[item - layout.board.pads.size]
+    if pads.any(pad => layout.net_of(pad) == track.net) { continue }
     if not exact.are_apart(Figure.of_hole(hole), Figure.of_track(track), 1) { cut.push(track.net) }
   }
 
@@ -73,7 +90,7 @@ fn nets_cut_by(layout: Layout, all: AreaIndex, hole: Hole) -> List<Net> {
 // What's white of a hole on the film. All else goes by its full size.
 pub fn Holes.shown(self, layout: Layout, item: Item) -> Shape {
   var hole = layout.board.holes[item - @first]
-  if layout.board.pilot is some(pilot) and not @is_mounting[item - @first] {
+  if layout.board.pilot is some(pilot) and @kinds[item - @first] is not :mounting {
     hole.diameter = min(hole.diameter, pilot)
   }
 
@@ -89,11 +106,11 @@ pub fn Holes.find(self, window: Area, edit found: List<Item>) {
 
 // The same, for just the mounting holes.
 pub inline fn Holes.find_mounting(self, window: Area, edit found: List<Item>) {
-  if @is_mounting.is_empty() { return }
+  if not @has_mounting { return }
   var near = List<Item>()
   @find(window, edit near)
   for item in near {
-    if @is_mounting[item - @first] { found.push(item) }
+    if @kinds[item - @first] is :mounting { found.push(item) }
   }
 }
 
@@ -103,33 +120,35 @@ pub data ThinRing { hole: Hole, pad: Item }
 // Piled pads can give far more thin rings than the board has holes, so they're passed on in rounds.
 const holes_per_round = 2048
 
-// Passes them on a few at a time, in the order of their holes and then of their pads. No hole may
-// break an edge.
-pub fn each_thin_ring(layout: Layout, found: fn([ThinRing])) {
-  (it, grid) = (layout.board, layout.grid)
-  for round in it.holes.chunks(holes_per_round) {
+// Passes them on a few at a time, in the order of their holes and then of their pads.
+pub fn Holes.each_thin_ring(self, layout: Layout, found: fn([ThinRing])) {
+  for start in 0..@kinds.size by holes_per_round {
+    var round = List<Hole>()
+    for number in start..min(start + holes_per_round, @kinds.size) {
+      if @kinds[number] is :in_thin_ring { round.push(layout.board.holes[number]) }
+    }
+
     by_hole = parallel.map(round, hole => {
-      pads_at(layout, hole)
-        .filter(pad => not exact.is_inside_pad(hole, it.pads[pad], grid.fine(it.ring), grid.dpi))
-        .map(pad => ThinRing { hole, pad })
+      (pads, _) = items_at(layout, hole)
+      pads.filter(pad => has_thin_ring(layout, hole, pad)).map(pad => ThinRing { hole, pad })
     })
 
     found(by_hole.flatten())
   }
 }
 
-// The pads that a hole overlaps or touches, in order.
-fn pads_at(layout: Layout, hole: Hole) -> List<Item> {
-  var near = items_near(layout, hole)
-  near.retain(item => layout.is_pad(item) and exact.touches(hole, layout.board.pads[item]))
-  near.sort()
-  near
+fn has_thin_ring(layout: Layout, hole: Hole, pad: Item) -> Bool {
+  (it, grid) = (layout.board, layout.grid)
+  not exact.is_inside_pad(hole, it.pads[pad], grid.fine(it.ring), grid.dpi)
 }
 
-// The pads and tracks that a hole may touch.
-fn items_near(layout: Layout, hole: Hole) -> List<Item> {
+// The pads that a hole overlaps or touches, in order, and the tracks that it may.
+fn items_at(layout: Layout, hole: Hole) -> (List<Item>, List<Item>) {
   // The index goes by dots, and each shape can reach up to a dot past the center of its last one.
   var near = List<Item>()
   layout.find(Shape.of_hole(hole, layout.grid).area().grown(1), edit near)
-  near
+  tracks = near.filter(item => not layout.is_pad(item))
+  near.retain(item => layout.is_pad(item) and exact.touches(hole, layout.board.pads[item]))
+  near.sort()
+  (near, tracks)
 }
