@@ -1,8 +1,8 @@
-// What it means for a place to be near a pad or a track, in exact numbers. This is README.md's
-// definition, for claims to use, and none of it is built. Places are in fine units.
+// What it means for a place to be near a pad, a track or a hole, in exact numbers. This is
+// README.md's definition, for claims to use, and none of it is built. Places are in fine units.
 part proofs/distance
 
-import ./board { Pad, Point, Track }
+import ./board { Hole, Pad, Point, Track }
 import ./roots { root_of }
 
 // How far a number is outside `low..=high`.
@@ -47,6 +47,15 @@ pub spec fn is_near_pad(x: Int, y: Int, pad: Pad, dpi: Int, reach: Int) -> Bool 
     outside(x - pad.center.x * 2 * dpi, -half_width, half_width),
     outside(y - pad.center.y * 2 * dpi, -half_height, half_height),
     radius + reach,
+    1,
+  )
+}
+
+pub spec fn is_near_hole(x: Int, y: Int, hole: Hole, dpi: Int, reach: Int) -> Bool {
+  is_within(
+    x - hole.center.x * 2 * dpi,
+    y - hole.center.y * 2 * dpi,
+    hole.diameter * dpi + reach,
     1,
   )
 }

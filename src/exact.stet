@@ -3,7 +3,9 @@
 part proofs/exact
 
 import ./board { Board, Hole, Length, Pad, Point, Track }
-import ./distance { is_near_core, is_near_pad, is_near_track, is_shorter, is_within, outside }
+import ./distance {
+  is_near_core, is_near_hole, is_near_pad, is_near_track, is_shorter, is_within, outside,
+}
 import ./grid { Dpi }
 import ./roots { square }
 

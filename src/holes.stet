@@ -42,7 +42,7 @@ pub type Holes {
 
 // No hole may break an edge.
 pub fn Holes.new(layout: Layout) -> Holes {
-  (all, first) = (layout.board.holes, layout.first_hole())
+  (all, first) = (layout.board.holes, Item(layout.first_hole()))
   by_place = AreaIndex.new(all.size, number => Shape.of_hole(all[number], layout.grid).area())
   by_hole = parallel.map(all, hole => {
     (pads, tracks) = items_at(layout, hole)

@@ -63,7 +63,7 @@ inline fn shape_in(board: Board, item: Int, grid: Grid, margin: Size) -> Shape {
 
 pub inline fn Layout.is_pad(self, item: Item) -> Bool { item < @board.pads.size }
 
-pub inline fn Layout.first_hole(self) -> Item { Item(@board.pads.size + @board.tracks.size) }
+pub inline fn Layout.first_hole(self) -> Int { @board.pads.size + @board.tracks.size }
 
 pub inline fn Layout.is_hole(self, item: Item) -> Bool { item >= @first_hole() }
 
@@ -129,6 +129,31 @@ pub proof fn Layout.margin_is_enough(self, item: Item, fill: Dot, copper: Dot) {
   prove dx.abs() == (fill.x - copper.x).abs() * dot and dy.abs() == (fill.y - copper.y).abs() * dot
   prove squared(dx.abs()) == dx * dx and squared(dy.abs()) == dy * dy
   margin_keeps_clearance(@board.clearance * 2 * dpi, dx.abs(), dy.abs())
+}
+
+// No place in a dot that's outside the margin around a hole is within the board's clearance of the
+// hole as it was drawn.
+pub proof fn Layout.hole_margin_is_enough(self, item: Item, fill: Dot, x: Int, y: Int) {
+  require whole_floats_are_exact(),
+    0 <= item - @board.pads.size - @board.tracks.size < @board.holes.size
+  require not @shape(item, @margin).covers(fill.x, fill.y)
+  require fill.x * dot <= x <= (fill.x + 1) * dot, fill.y * dot <= y <= (fill.y + 1) * dot
+  claim not distance.is_near_hole(
+    x,
+    y,
+    @board.holes[item - @board.pads.size - @board.tracks.size],
+    @grid.dpi,
+    @board.clearance * 2 * @grid.dpi,
+  )
+
+  spec hole = @board.holes[item - @board.pads.size - @board.tracks.size]
+  spec clearance = @board.clearance * 2 * @grid.dpi
+  spec (dx, dy) = (center(fill.x) - x, center(fill.y) - y)
+  prove 0 <= clearance <= 50_800_000_000
+  shape.hole_is_exact(hole, @grid, @margin, fill.x, fill.y)
+  if distance.is_near_hole(x, y, hole, @grid.dpi, clearance) {
+    distance.step_from_hole(x, y, dx, dy, hole, @grid.dpi, clearance, dot_diagonal)
+  }
 }
 
 // Two dots whose centers are further apart than the margin leave more than the clearance between

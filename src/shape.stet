@@ -4,7 +4,7 @@
 part proofs/shape
 
 import ./board { Hole, Pad, Point, Track }
-import ./distance { is_near_line, is_near_pad, is_near_track, is_within, outside }
+import ./distance { is_near_hole, is_near_line, is_near_pad, is_near_track, is_within, outside }
 import ./grid { Area, Grid, Span, center_of, dot, first_from }
 import ./roots { root_near, root_of, square }
 import ./side { Arc, Line, Side, lies_in, whole_floats_are_exact }

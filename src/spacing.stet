@@ -81,6 +81,10 @@ inline fn figure_of(layout: Layout, item: Item) -> Figure {
 
 spec fn is_in(board: Board, item: Int, x: Int, y: Int, dpi: Int) -> Bool {
   if 0 <= item < board.pads.size { return distance.is_near_pad(x, y, board.pads[item], dpi, 0) }
+  if board.holes.get(item - board.pads.size - board.tracks.size) is some(hole) {
+    return distance.is_near_hole(x, y, hole, dpi, 0)
+  }
+
   board.tracks.get(item - board.pads.size) is some(track)
     and distance.is_near_track(x, y, track, dpi, 0)
 }
@@ -122,7 +126,14 @@ proof fn item_is_held(layout: Layout, item: Item, x: Int, y: Int, dpi: Int) {
 
   if item < layout.board.pads.size {
     exact.pad_is_held(layout.board.pads[item], x, y, dpi)
-  } else {
+  } else if item < layout.board.pads.size + layout.board.tracks.size {
     exact.track_is_held(layout.board.tracks[item - layout.board.pads.size], x, y, dpi)
+  } else {
+    exact.hole_is_held(
+      layout.board.holes[item - layout.board.pads.size - layout.board.tracks.size],
+      x,
+      y,
+      dpi,
+    )
   }
 }

@@ -77,6 +77,24 @@ pub proof fn step_from_track(x: Int, y: Int, dx: Int, dy: Int, track: Track, dpi
   step_from_core(right, down, dx, dy, run, fall, 2 * dpi, track.width * dpi, step)
 }
 
+pub proof fn step_from_hole(
+  x: Int,
+  y: Int,
+  dx: Int,
+  dy: Int,
+  hole: Hole,
+  dpi: Int,
+  reach: Int,
+  step: Int,
+) {
+  require dpi > 0, reach >= 0, step >= 0
+  require is_near_hole(x, y, hole, dpi, reach), is_within(dx, dy, step, 1)
+  claim is_near_hole(x + dx, y + dy, hole, dpi, reach + step)
+
+  spec (right, down) = (x - hole.center.x * 2 * dpi, y - hole.center.y * 2 * dpi)
+  triangle(right, down, hole.diameter * dpi + reach, dx, dy, step, right + dx, down + dy, 1)
+}
+
 proof fn step_from_core(
   x: Int,
   y: Int,

@@ -61,6 +61,18 @@ pub proof fn track_is_held(track: Track, x: Int, y: Int, dpi: Int) {
   }
 }
 
+pub proof fn hole_is_held(hole: Hole, x: Int, y: Int, dpi: Int) {
+  require dpi > 0, is_near_hole(x, y, hole, dpi, 0)
+  claim Figure.of_hole(hole).holds(x, y, dpi)
+
+  spec it = Figure.of_hole(hole)
+  prove every u: Int {
+    every v: Int { it.bounds(x, y, dpi, u, v) }
+  } by {
+    box_is_bounded(x - it.middle.x * dpi, y - it.middle.y * dpi, 0, 0, it.radius * dpi, u, v)
+  }
+}
+
 // No place in one figure is nearer than the spacing to a place in another that it's apart from. The
 // second place is a step of (dx, dy) from the first.
 pub proof fn apart_is_enough(

@@ -35,6 +35,15 @@ pub proof fn track_is_exact(track: Track, grid: Grid, margin: Size, column: Int,
   line_is_exact(track.from, track.to, grid, track.width * grid.dpi + margin, column, row)
 }
 
+pub proof fn hole_is_exact(hole: Hole, grid: Grid, margin: Size, column: Int, row: Int) {
+  require whole_floats_are_exact(), margin <= max_margin
+  claim Shape.of_hole(hole, grid, margin).covers(column, row)
+    == is_near_hole(center(column), center(row), hole, grid.dpi, margin)
+
+  is_fine(grid, hole.diameter)
+  line_is_exact(hole.center, hole.center, grid, hole.diameter * grid.dpi + margin, column, row)
+}
+
 pub proof fn line_is_exact(
   from: Point,
   to: Point,
