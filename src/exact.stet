@@ -1,6 +1,6 @@
 // Pads, tracks and holes as they were drawn, with no dots, and how near they are to each other.
 // Lengths are in half micrometers, so that the middle and the sides of each are at whole numbers.
-part proofs/exact
+part proofs/exact, proofs/rims
 
 import ./board { Board, Hole, Length, Pad, Point, Track }
 import ./distance {

@@ -131,7 +131,7 @@ proof fn step_from_core(
 }
 
 // The triangle inequality, with the square roots squared away.
-proof fn triangle(
+pub proof fn triangle(
   a: Int,
   b: Int,
   first: Int,
