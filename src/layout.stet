@@ -149,7 +149,6 @@ pub proof fn Layout.hole_margin_is_enough(self, item: Item, fill: Dot, x: Int, y
   spec hole = @board.holes[item - @board.pads.size - @board.tracks.size]
   spec clearance = @board.clearance * 2 * @grid.dpi
   spec (dx, dy) = (center(fill.x) - x, center(fill.y) - y)
-  prove 0 <= clearance <= 50_800_000_000
   shape.hole_is_exact(hole, @grid, @margin, fill.x, fill.y)
   if distance.is_near_hole(x, y, hole, @grid.dpi, clearance) {
     distance.step_from_hole(x, y, dx, dy, hole, @grid.dpi, clearance, dot_diagonal)

@@ -17,7 +17,6 @@ pub proof fn no_touch_is_missed(hole: Hole, pad: Pad, x: Int, y: Int, dpi: Int) 
   prove outside(center_y - it.middle.y * dpi, -it.half_height * dpi, it.half_height * dpi)
     == max(past.y, 0) * dpi
   prove is_within(max(past.x, 0) * dpi, max(past.y, 0) * dpi, (it.radius + hole.diameter) * dpi, 1)
-  within_scales(max(past.x, 0), max(past.y, 0), it.radius + hole.diameter, dpi)
 }
 
 // If a hole is judged to be inside a pad, the pad has all that's within `width` of the hole.
@@ -42,14 +41,12 @@ pub proof fn ring_is_whole(
   spec past_x = outside(x - it.middle.x * fine, -half_width, half_width)
   spec past_y = outside(y - it.middle.y * fine, -half_height, half_height)
   prove is_near_pad(x, y, pad, fine, 0) == is_within(past_x, past_y, it.radius * fine, 1)
-  prove room * parts + reach == it.radius * fine
   center_is_past(hole, pad, fine)
   if is_inside_pad(hole, pad, width, dpi) {
     if room < 0 {
       prove past.x * fine <= room * parts and past.y * fine <= room * parts
       step_is_shortened(x - right, y - down, reach, -room * parts, past_x, past_y)
     } else {
-      within_scales(max(past.x, 0) * dpi, max(past.y, 0) * dpi, room, parts)
       distance.triangle(
         max(past.x, 0) * fine,
         max(past.y, 0) * fine,
@@ -97,11 +94,6 @@ proof fn center_is_past(hole: Hole, pad: Pad, dpi: Int) {
   claim (hole.center.y * 2 * dpi - it.middle.y * dpi).abs() - it.half_height * dpi == past.y * dpi
 }
 
-proof fn within_scales(a: Int, b: Int, reach: Int, times: Int) {
-  require times > 0
-  claim is_within(a * times, b * times, reach * times, 1) == is_within(a, b, reach, 1)
-}
-
 // Taking `depth` off a step along each axis takes at least that off its length.
 proof fn step_is_shortened(x: Int, y: Int, reach: Int, depth: Int, a: Int, b: Int) {
   require 0 <= depth, 0 <= reach, is_within(x, y, reach, 1)
@@ -111,11 +103,6 @@ proof fn step_is_shortened(x: Int, y: Int, reach: Int, depth: Int, a: Int, b: In
   axes_are_within(x, y, reach)
   if a > 0 and b > 0 {
     prove (a + depth) * (a + depth) <= x * x and (b + depth) * (b + depth) <= y * y
-    if a + b + depth <= reach {
-      prove (a + b) * (a + b) <= (reach - depth) * (reach - depth)
-    } else {
-      prove reach * depth <= (a + b + depth) * depth
-    }
   }
 }
 

@@ -40,7 +40,6 @@ pub proof fn hole_is_exact(hole: Hole, grid: Grid, margin: Size, column: Int, ro
   claim Shape.of_hole(hole, grid, margin).covers(column, row)
     == is_near_hole(center(column), center(row), hole, grid.dpi, margin)
 
-  is_fine(grid, hole.diameter)
   line_is_exact(hole.center, hole.center, grid, hole.diameter * grid.dpi + margin, column, row)
 }
 
