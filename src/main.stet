@@ -17,6 +17,9 @@ import ./pbm
 claim before write(output, _, _, _) { refuse_loss(output) returned _ }
 claim never uses files except [files.read, write]
 
+// A film takes for granted that no hole breaks an edge.
+claim before Film.new(_) { refuse_broken_edge returned _ }
+
 // Turns a circuit board's artwork into a black-and-white film, as a PBM file.
 data Options {
   board: cli.FileOrDash,  // the artwork, or - for standard input

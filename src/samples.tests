@@ -4,6 +4,7 @@ import ./artwork
 import ./board { Board, Fill, Hole, Length, Net, Pad, PadShape, Point, Relief, Track }
 import ./film { Film }
 import ./grid { Area, Dpi, Grid, Span }
+import ./holes
 import ./layout { Layout }
 import ./model
 import ./pbm
@@ -117,9 +118,9 @@ pub fn Sample.with_any_holes(self, seed: u64) -> Sample {
 
 // Leaves out the holes that break an edge, since the program refuses those.
 pub fn Sample.without_faults(self) -> Sample {
-  holes =
+  kept =
     @board.holes.filter(hole => model.first_fault(Board { ..@board, holes: [hole] }, @dpi) is none)
-  Sample { board: Board { ..@board, holes }, dpi: @dpi }
+  Sample { board: Board { ..@board, holes: kept }, dpi: @dpi }
 }
 
 fn changed(board: Board, size: fn(Length) -> Length, place: fn(Point) -> Point) -> Board {
@@ -200,7 +201,12 @@ pub fn decode(file: [u8]) -> Picture {
   })
 }
 
-pub fn Sample.film(self) -> Film { Film.new(Layout.new(@board, Grid { dpi: @dpi })) }
+// Like the program, it refuses a hole that breaks an edge.
+pub fn Sample.film(self) -> Film {
+  placed = Layout.new(@board, Grid { dpi: @dpi })
+  if holes.first_fault(placed) is some(fault) { fail fault }
+  Film.new(placed)
+}
 
 pub fn Sample.picture(self, is_mirrored: Bool = false) -> Picture {
   picture_of(@film(), is_mirrored)
