@@ -111,6 +111,14 @@ test "a pad on an island that holes cut out of another is cut off" {
   expect cut_off_in("{three_sides} 10,11.5") == [2]
 }
 
+// Each hole has just four dots, and the next hole's are beside those.
+test "so it is if the holes only abut" {
+  pads = "pad A rect 4 4 5,5\npad A circle 0.2 5,5"
+  sides = "hole 0.2 4.6,4.8 4.6,5 4.6,5.2 5.4,4.8 5.4,5 5.4,5.2 4.8,4.6 5,4.6 5.2,4.6 4.8,5.4 5,5.4"
+  expect cut_off_in("{pads}\n{sides}").is_empty()
+  expect cut_off_in("{pads}\n{sides} 5.2,5.4") == [1]
+}
+
 test "each of many nets is looked at, and they're listed by their pads" {
   nets = List.filled_by(600, net => "pad N{net} rect 0.2 0.2 {F64(net % 30) / 2.0},")
   upper = List.filled_by(600, net => "{nets[net]}{F64(net / 30) / 2.0}")
