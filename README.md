@@ -181,7 +181,7 @@ Some smaller parts are proved too:
   They're also measured against the rules: the clearance from edge to edge, the spokes, that all
   fill can be reached from a pad, and that no more could be. That includes films of more than eight
   strips, and small boards in the far corner of a 1000 mm film at up to 25400 dpi.
-- Most of those boards have holes, and some have pilot marks. No copper may be in a hole except
+- Many of those boards have holes, and some have pilot marks. No copper may be in a hole except
   around a pilot mark, and no fill within the clearance of a mounting hole.
 - The shorts, the choice of spokes, the broken nets, the narrow gaps, the thin rings and the holes
   that break an edge are compared with the model's too. For pairs of shapes up to a meter long, so
