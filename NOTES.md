@@ -1,10 +1,11 @@
 # Notes
 
 ## Open questions about the spec
-- Can a pad's hole remove fill? The ticket says that it changes no fill, and also that stranded fill
-  is judged after drilling. The two clash only in a short, where the hole cuts another net's track
-  that runs over the pad. Rule 3 decides it for now: fill that only that track fed is removed, and
-  its net may be broken.
+- Which TIFFs are earlier films? The ticket says that a run replaces a film in either format, and
+  rule 8 that it replaces nothing else, but photos, scans and cameras' raw files are TIFFs too. For
+  now a TIFF is a film if it's as the ticket describes one: a single uncompressed page, with one bit
+  for each dot, whichever program wrote it. So a film that was converted by hand is replaced unless
+  it's compressed, and a scan of just that kind is replaced too, as a scan in PBM is.
 
 ## Rules that must always hold
 1. My pads and tracks are on the film exactly as I drew them: a dot is black if its center is in
@@ -23,16 +24,18 @@
 10. Two nets whose pads or tracks are nearer than the spacing always get a warning or a short.
 11. No copper is left in a hole, except around a pilot mark.
 12. No fill comes closer to a mounting hole than the clearance.
+13. A TIFF has exactly the dots of the PBM, and prints at the board's size.
 
 ## Other rules that a user would notice
 - The film's size is rounded up to whole dots, and a shape that sticks out of it is cut off. The
-  mirror reflects that whole film.
+  mirror reflects that whole film. So a TIFF's page can be larger than the board, by less than a dot.
 - A polygon whose sides cross is filled by the even-odd rule. A dot's center that's exactly on its
   outline is inside on the left and top sides. On a pad's or a track's edge, it's always inside.
 - A spoke is never wider than its pad's narrower side, and isn't laid if it would end in the gap
   around another pad of its net.
 - A track merges with a fill of its own net, with no relief. It stays even if it reaches no pad,
   and so does what a hole leaves of it.
+- Fill that's stranded by any hole is removed, even by a pad's hole that cuts another net's track.
 - Shorts are listed from top to bottom, one for each connected place and pair of nets, in the
   board's coordinates even with `--mirror`.
 - A cleared area keeps out only fills, and never erases a pad or a track.
@@ -58,6 +61,10 @@
   named twice.
 - Those refusals come before the one for a file that isn't a film. If both outputs lead to the same
   such file, it's `--marks would overwrite FILM`, and nothing is written.
+- A picture's format goes by the name that's given, even if that's a link or a pipe. Whether a file
+  is a film goes by what's in it, and not by its name.
+- A TIFF that's too large is refused after every other refusal that writes nothing, and before any
+  warning or short is listed.
 - `/dev/stdout`, `/dev/stderr`, `/dev/fd/1` and `/dev/fd/2` are written even if they're redirected
   to a file that isn't a film. A link to one of them is judged by that file.
 - An output's file is looked at again just before it's replaced. If it's no longer a film, it's kept
