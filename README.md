@@ -119,7 +119,7 @@ proved of the rows that are written, and the other two are proved only in part.
 ### Proved, for every input
 A proof is about runs that finish. Any index or sum that isn't proved safe is checked at run time.
 
-**The mirror is exact** (src/plotter, src/flips, src/pbm). Each band of the film that's written has
+**The mirror is exact** (src/plotter, src/flips, src/writer). Each band of the film that's written has
 just the dots that its strip's strokes stand for, from right to left if it's mirrored, with white
 padding. The strokes are made without knowing whether it's mirrored, so the two films are
 reflections, dot for dot. The strips have each row of the film once. It's only tested that every

@@ -6,7 +6,7 @@ import ./model
 import ./plain/film as plain_film
 import ./plain/marks as plain_marks
 import ./plain/pbm as plain_pbm
-import ./pbm
+import ./writer
 import ./plotter { Plotter }
 import ./rules
 import ./samples { Picture, Sample, drawn }
@@ -87,8 +87,8 @@ fn expect_plain_answers(sample: Sample, is_mirrored: Bool) {
   expect fast.spokeless_pads() == plain.spokeless_pads()
 
   var found = List<u8>(), expected = List<u8>()
-  pbm.write(fast, is_mirrored, bytes => found.extend(bytes))
-  pbm.write_marked(fast, is_mirrored, bytes => found.extend(bytes))
+  writer.write(fast, is_mirrored, bytes => found.extend(bytes))
+  writer.write_marked(fast, is_mirrored, bytes => found.extend(bytes))
   for rings in [none, some(plain_marks.Marks.new(plain))] {
     plain_pbm.write(plain, rings, is_mirrored, bytes => expected.extend(bytes))
   }

@@ -11,7 +11,7 @@ import ./film { Film }
 import ./grid { Dpi, Grid }
 import ./holes
 import ./layout { Item, Layout }
-import ./pbm
+import ./writer
 
 // No file is written unless `refuse_loss` has let it pass.
 claim before write(output, _, _, _) { refuse_loss(output) returned _ }
@@ -72,8 +72,8 @@ fn would_lose(output: cli.File) -> Bool {
   if streams.any(name => name == output.text()) { return false }
   found = io.stat(output.path()) catch e { fail Failure.write_failed("{e}") }
   if not (found is some(it) and it.kind is :file and it.size > 0) { return false }
-  start = io.open(output.path()).read_exact(0, pbm.magic.size) catch _ { return true }
-  start != pbm.magic.bytes
+  start = io.open(output.path()).read_exact(0, writer.magic.size) catch _ { return true }
+  start != writer.magic.bytes
 }
 
 fn refuse_loss(output: cli.File?) {
@@ -101,9 +101,9 @@ fn save(output: cli.File?, film: Film, has_marks: Bool, is_mirrored: Bool) {
 fn write(output: cli.File?, film: Film, has_marks: Bool, is_mirrored: Bool) {
   io.save_or_print(output?.path(), add => {
     if has_marks {
-      pbm.write_marked(film, is_mirrored, bytes => add_unless_canceled(bytes, add))
+      writer.write_marked(film, is_mirrored, bytes => add_unless_canceled(bytes, add))
     } else {
-      pbm.write(film, is_mirrored, bytes => add_unless_canceled(bytes, add))
+      writer.write(film, is_mirrored, bytes => add_unless_canceled(bytes, add))
     }
 
     // Writing can take minutes, in which another file may have been given this name.
