@@ -6,6 +6,7 @@ import ./model
 import ./plain/film as plain_film
 import ./plain/marks as plain_marks
 import ./plain/pbm as plain_pbm
+import ./tiff_reader
 import ./writer
 import ./plotter { Plotter }
 import ./rules
@@ -87,8 +88,8 @@ fn expect_plain_answers(sample: Sample, is_mirrored: Bool) {
   expect fast.spokeless_pads() == plain.spokeless_pads()
 
   var found = List<u8>(), expected = List<u8>()
-  writer.write(fast, is_mirrored, bytes => found.extend(bytes))
-  writer.write_marked(fast, is_mirrored, bytes => found.extend(bytes))
+  writer.write(fast, :pbm, is_mirrored, bytes => found.extend(bytes))
+  writer.write_marked(fast, :pbm, is_mirrored, bytes => found.extend(bytes))
   for rings in [none, some(plain_marks.Marks.new(plain))] {
     plain_pbm.write(plain, rings, is_mirrored, bytes => expected.extend(bytes))
   }
@@ -184,6 +185,18 @@ test "holes in a pad, in a track and on each other" {
 test "the mirrored film is an exact reflection" (seed: u64) {
   sample = samples.generated(seed)
   expect sample.picture(is_mirrored: true) == sample.picture().map(row => row.reversed())
+}
+
+test "a TIFF has the PBM's size, dpi and dots, and so do its marks" (seed: u64, is_mirrored: Bool) {
+  film = samples.generated(seed).film()
+  var plain = [List<u8>(), List<u8>()], marked = [List<u8>(), List<u8>()]
+  for index, format in [writer.Format.pbm, :tiff] {
+    writer.write(film, format, is_mirrored, bytes => plain[index].extend(bytes))
+    writer.write_marked(film, format, is_mirrored, bytes => marked[index].extend(bytes))
+  }
+
+  expect tiff_reader.as_pbm(plain[1]) == plain[0]
+  expect tiff_reader.as_pbm(marked[1]) == marked[0]
 }
 
 test "a pad gets the spokes that fit, and no stub toward another net" {

@@ -11,7 +11,7 @@ import ./film { Film }
 import ./grid { Dpi, Grid }
 import ./holes
 import ./layout { Item, Layout }
-import ./writer
+import ./writer { Format }
 
 // No file is written unless `refuse_loss` has let it pass.
 claim before write(output, _, _, _) { refuse_loss(output) returned _ }
@@ -20,13 +20,14 @@ claim never uses files except [files.read, write]
 // A film takes for granted that no hole breaks an edge.
 claim before Film.new(_) { refuse_broken_edge returned _ }
 
-// Turns a circuit board's artwork into a black-and-white film, as a PBM file.
+// Turns a circuit board's artwork into a black-and-white film, as a PBM or a TIFF file.
 data Options {
   board: cli.FileOrDash,  // the artwork, or - for standard input
-  film: cli.FileOrDash,   // where the film goes, or - for standard output
-  dpi: Dpi = 1200,        // dots per inch
-  mirror: Bool,           // swap left and right
-  marks: cli.File?,       // also write a copy with a ring around each place where nets touch
+  // where the film goes (a TIFF if it ends in .tif or .tiff), or - for standard output
+  film: cli.FileOrDash,
+  dpi: Dpi = 1200,   // dots per inch
+  mirror: Bool,      // swap left and right
+  marks: cli.File?,  // also write a copy with a ring around each place where nets touch
 }
 
 Options is cli.Cli { board as "BOARD", film as "FILM" }
@@ -82,6 +83,10 @@ fn refuse_loss(output: cli.File?) {
   }
 }
 
+fn format_of(output: cli.File?) -> Format {
+  if output is some(file) { Format.for_name(file.text()) } else { :pbm }
+}
+
 // A save that's killed leaves a hidden file as large as all that it wrote, so a signal cancels it.
 // Printing leaves nothing behind, and may be stuck on its reader, so a signal just ends that.
 fn save(output: cli.File?, film: Film, has_marks: Bool, is_mirrored: Bool) {
@@ -101,9 +106,14 @@ fn save(output: cli.File?, film: Film, has_marks: Bool, is_mirrored: Bool) {
 fn write(output: cli.File?, film: Film, has_marks: Bool, is_mirrored: Bool) {
   io.save_or_print(output?.path(), add => {
     if has_marks {
-      writer.write_marked(film, is_mirrored, bytes => add_unless_canceled(bytes, add))
+      writer.write_marked(
+        film,
+        format_of(output),
+        is_mirrored,
+        bytes => add_unless_canceled(bytes, add),
+      )
     } else {
-      writer.write(film, is_mirrored, bytes => add_unless_canceled(bytes, add))
+      writer.write(film, format_of(output), is_mirrored, bytes => add_unless_canceled(bytes, add))
     }
 
     // Writing can take minutes, in which another file may have been given this name.

@@ -4,6 +4,7 @@ import server/scenarios {
   CommandResult, check_all_or_nothing, read_file, read_file_bytes, run_command, write_file,
 }
 import ./samples
+import ./tiff_reader
 
 const old_film = "P4\n8 1\nU"
 
@@ -288,6 +289,45 @@ test "the marks never replace the film" with scenarios {
     result = run_command("board new --dpi 254 --marks ./new")
     expect result.exit_code == 2 and result.stderr.ends_with("--marks would overwrite FILM\n")
     expect picture_in("new") == samples.written(crossing).picture()
+  })
+}
+
+// The TIFF under this name, as a PBM.
+fn tiff_in(path: Str) -> List<u8> {
+  tiff_reader.as_pbm(read_file_bytes(path) else panic("{path} wasn't written"))
+}
+
+const drilled = "board 20 10\npad A circle 2 4,5 12,5\ntrack A 0.5 4,5 12,5\nhole 0.8 4,5 12,5\n"
+
+test "a film whose name ends in .tif is a TIFF" with scenarios {
+  with_board(drilled, () => {
+    (options, start) = each(
+      ("--dpi 254", "P4\n# 254 dpi\n200 100\n"),
+      ("--dpi 300 --mirror", "P4\n# 300 dpi\n237 119\n"),
+    )
+    expect run_command("board film.tif {options}") == CommandResult {}
+    expect run_command("board film {options}") == CommandResult {}
+    expect tiff_in("film.tif").starts_with(start) and tiff_in("film.tif") == read_file_bytes("film")
+  })
+}
+
+test "each picture goes by its own name" with scenarios {
+  with_board(crossing, () => {
+    expect run_command("board a.TIFF --dpi 254 --marks b.tif.pbm") == crossing_result
+    expect run_command("board a --dpi 254 --marks b.Tif") == crossing_result
+    expect tiff_in("a.TIFF") == read_file_bytes("a")
+    expect tiff_in("b.Tif") == read_file_bytes("b.tif.pbm")
+  })
+}
+
+test "standard output is still a PBM when the marks are a TIFF" with scenarios {
+  board = "board 0.8 0.4\nrelief 0.3 0.4\npad A rect 0.2 0.2 0.3,0.2\npad B rect 0.2 0.2 0.5,0.2\n"
+  with_board(board, () => {
+    result = run_command("- - --dpi 254 --marks check.TIFF", input: board)
+    expect result.exit_code == 1 and result.stderr.starts_with("short: A touches B at")
+    expect result.stdout == "P4\n# 254 dpi\n8 4\n\0<<\0"
+    expect run_command("board - --dpi 254 --marks check") == result
+    expect tiff_in("check.TIFF") == read_file_bytes("check")
   })
 }
 

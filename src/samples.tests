@@ -214,7 +214,7 @@ pub fn Sample.picture(self, is_mirrored: Bool = false) -> Picture {
 
 pub fn picture_of(it: Film, is_mirrored: Bool) -> Picture {
   var file = List<u8>()
-  writer.write(it, is_mirrored, bytes => file.extend(bytes))
+  writer.write(it, :pbm, is_mirrored, bytes => file.extend(bytes))
   decode(file)
 }
 
@@ -222,7 +222,7 @@ pub fn picture_of(it: Film, is_mirrored: Bool) -> Picture {
 pub fn picture_in(it: Film, window: Area, is_mirrored: Bool) -> Picture {
   row_bytes = it.area.columns.size().ceil_div(8)
   var picture = Picture(), top: Int? = none
-  writer.write(it, is_mirrored, bytes => {
+  writer.write(it, :pbm, is_mirrored, bytes => {
     // The first piece is the header, and each of the others is whole rows.
     from = replace(edit top, 0) else return
     rows = Span { from, to: from + bytes.size / row_bytes }

@@ -48,3 +48,11 @@ pub fn page_of(header: [u8]) -> Page {
 
   Page { width, height, dpi, strips: List.filled_by(sizes.size, at => (offsets[at], sizes[at])) }
 }
+
+// The PBM file with the same size, dpi and rows.
+pub fn as_pbm(file: [u8]) -> List<u8> {
+  page = page_of(file)
+  var pbm = concat(["P4\n# {page.dpi} dpi\n{page.width} {page.height}\n"])
+  for (offset, size) in page.strips { pbm.extend(file[offset..offset + size]) }
+  pbm
+}

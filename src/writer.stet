@@ -1,18 +1,27 @@
-// Writes a film as a binary PBM file. Only one band of it is in memory at a time.
+// Writes a film as a binary PBM or a TIFF file. Only one band of it is in memory at a time.
 import parallel
 import ./film { Film }
 import ./marks
 import ./grid { Span }
 import ./plotter { Plot, Plotter, band_height }
+import ./tiff
 
-// Every film begins with this.
+// The two differ only in their headers.
+pub type Format = pbm | tiff
+
+pub fn Format.for_name(name: Str) -> Format {
+  lowercase = name.lower_ascii()
+  if lowercase.ends_with(".tif") or lowercase.ends_with(".tiff") { :tiff } else { :pbm }
+}
+
+// Every PBM film begins with this.
 pub const magic = "P4"
 
 // The outlines of this many strips are worked out together, on all cores.
 const strips_at_once = 8
 
-pub fn write<E>(it: Film, is_mirrored: Bool, add: fn([u8]) fails E) {
-  add(header(it))
+pub fn write<E>(it: Film, format: Format, is_mirrored: Bool, add: fn([u8]) fails E) {
+  add(header(it, format))
   width = it.area.columns.size()
   var copper = Plotter.new(width, is_mirrored)
   for first in 0..it.strips.count() by strips_at_once {
@@ -45,8 +54,8 @@ inline fn add_rows<E>(
 }
 
 // The same, with a ring around each short.
-pub fn write_marked<E>(it: Film, is_mirrored: Bool, add: fn([u8]) fails E) {
-  add(header(it))
+pub fn write_marked<E>(it: Film, format: Format, is_mirrored: Bool, add: fn([u8]) fails E) {
+  add(header(it, format))
   blank = Plotter.new(it.area.columns.size(), is_mirrored)
   var copper = copy blank, white = copy blank, black = copy blank, marked = List<u8>()
   for strip in 0..it.strips.count() {
@@ -66,6 +75,16 @@ pub fn write_marked<E>(it: Film, is_mirrored: Bool, add: fn([u8]) fails E) {
   }
 }
 
-fn header(it: Film) -> Text {
-  "{magic}\n# {it.grid.dpi} dpi\n{it.area.columns.size()} {it.area.rows.size()}\n"
+fn header(it: Film, format: Format) -> List<u8> {
+  (width, height) = (it.area.columns.size(), it.area.rows.size())
+  match format {
+    :pbm => "{magic}\n# {it.grid.dpi} dpi\n{width} {height}\n".into_bytes()
+    :tiff => tiff.header(width, height, it.grid.dpi)
+  }
 }
+
+expect ["a.tif", "b/a.TIFF", "a.pbm.tIf", ".Tiff"].all(name => Format.for_name(name) == :tiff)
+
+expect ["tif", "motif", "a.ti", "a.tifff", "a.tif ", "a.tif.pbm", "a.tif/b"].all(
+  name => Format.for_name(name) == :pbm
+)
