@@ -8,9 +8,10 @@ import unix { SignalKind }
 import ./artwork
 import ./board { Board, Hole }
 import ./film { Film }
-import ./grid { Dpi, Grid }
+import ./grid { Area, Dpi, Grid }
 import ./holes
 import ./layout { Item, Layout }
+import ./tiff
 import ./writer { Format }
 
 // No file is written unless `refuse_loss` has let it pass.
@@ -87,6 +88,14 @@ fn format_of(output: cli.File?) -> Format {
   if output is some(file) { Format.for_name(file.text()) } else { :pbm }
 }
 
+fn refuse_large_tiff(output: cli.File?, area: Area) {
+  if output is some(file)
+      and format_of(output) is :tiff
+      and not tiff.can_hold(area.columns.size(), area.rows.size()) {
+    fail Failure.bad_input("{file.text()} would be too large for a TIFF, so lower --dpi")
+  }
+}
+
 // A save that's killed leaves a hidden file as large as all that it wrote, so a signal cancels it.
 // Printing leaves nothing behind, and may be stuck on its reader, so a signal just ends that.
 fn save(output: cli.File?, film: Film, has_marks: Bool, is_mirrored: Bool) {
@@ -149,6 +158,8 @@ fn run(options: Options) -> u8 {
 
   refuse_loss(options.film.file())
   refuse_loss(options.marks)
+  refuse_large_tiff(options.film.file(), placed.film)
+  refuse_large_tiff(options.marks, placed.film)
 
   film = Film.new(placed)
   warn(board, film)

@@ -419,6 +419,44 @@ test "a run replaces only films and empty files, and else changes nothing" (
   })
 }
 
+// At 25400 dpi, its rows take 20,000 bytes more than a TIFF's may.
+const too_large = "board 160 200.001\npad A circle 2 4,5\n"
+
+fn too_large_for(name: Str) -> CommandResult {
+  refusal("{name} would be too large for a TIFF, so lower --dpi")
+}
+
+test "if a TIFF would be too large, neither picture is written" with scenarios {
+  with_board(too_large, () => {
+    expect run_command("- big.tif --dpi 25400 --marks check.tif", input: too_large)
+      == too_large_for("big.tif")
+    expect run_command("board big.tif --dpi 25400 --marks film") == too_large_for("big.tif")
+    expect run_command("board film --dpi 25400 --marks check.tif") == too_large_for("check.tif")
+
+    wider = "board 160.001 200\npad A circle 2 4,5\n"
+    expect run_command("- - --dpi 25400 --marks check.Tif", input: wider)
+      == too_large_for("check.Tif")
+    expect read_file("film") == old_film
+    expect ["big.tif", "check.tif", "check.Tif"].all(name => read_file_bytes(name) is none)
+  })
+}
+
+test "that comes after the other refusals, and before any warning" with scenarios {
+  with_board(too_large, () => {
+    write_file("notes.tif", "my notes")
+    expect run_command("- big.tif --dpi 25400", input: "{too_large}hole 3 1.5,8\n")
+      == refusal("line 3: the hole at 1.500,8.000 breaks the edge of the board")
+    expect run_command("board big.tif --dpi 25400 --marks board")
+      == refusal("--marks would overwrite BOARD")
+    expect run_command("board notes.tif --dpi 25400 --marks notes.tif")
+      == refusal("--marks would overwrite FILM")
+    expect run_command("board big.tif --dpi 25400 --marks notes.tif")
+      == refusal("notes.tif isn't a film, so it's kept")
+    expect run_command("- big.tif --dpi 25400", input: "{too_large}pad B circle 2 5,5 9,9\n")
+      == too_large_for("big.tif")
+  })
+}
+
 test "a film that can't be read is kept, but an empty file needn't be read" with scenarios {
   with_board(one_pad, () => {
     write_file("empty", "")
