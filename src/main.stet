@@ -74,8 +74,13 @@ fn would_lose(output: cli.File) -> Bool {
   if streams.any(name => name == output.text()) { return false }
   found = io.stat(output.path()) catch e { fail Failure.write_failed("{e}") }
   if not (found is some(it) and it.kind is :file and it.size > 0) { return false }
-  start = io.open(output.path()).read_exact(0, writer.magic.size) catch _ { return true }
-  start != writer.magic.bytes
+  not (is_film(output.path()) catch _ { false })
+}
+
+fn is_film(path: Path) -> Bool {
+  file = io.open(path)
+  file.read_exact(0, writer.magic.size) == writer.magic.bytes
+    or tiff.is_film((at, size) => file.read_exact(at, size))
 }
 
 fn refuse_loss(output: cli.File?) {

@@ -5,6 +5,7 @@ import server/scenarios {
 }
 import ./samples
 import ./tiff_reader
+import ./tiff_samples { foreign, least_fields }
 
 const old_film = "P4\n8 1\nU"
 
@@ -311,6 +312,19 @@ test "a film whose name ends in .tif is a TIFF" with scenarios {
   })
 }
 
+test "a run replaces an earlier film in either format, whatever its name" with scenarios {
+  with_board(drilled, () => {
+    expect run_command("board film.tif --dpi 254") == CommandResult {}
+    write_file("old.pbm", read_file_bytes("film.tif") else panic("film.tif wasn't written"))
+    write_file("old.tiff", "P4\n# 254 dpi\n8 4\n\0<<\0")
+
+    expect run_command("board film.tif --dpi 300 --mirror") == CommandResult {}
+    expect tiff_in("film.tif").starts_with("P4\n# 300 dpi\n237 119\n")
+    expect run_command("board old.tiff --dpi 254 --marks old.pbm") == CommandResult {}
+    expect tiff_in("old.tiff") == read_file_bytes("old.pbm")
+  })
+}
+
 test "each picture goes by its own name" with scenarios {
   with_board(crossing, () => {
     expect run_command("board a.TIFF --dpi 254 --marks b.tif.pbm") == crossing_result
@@ -383,7 +397,15 @@ test "nor is another board" with scenarios {
 }
 
 // What's under an output's name before a run.
-type Before = missing | empty | film(List<u8>) | almost_film(u8) | other(List<u8>)
+type Before =
+  | missing
+  | empty
+  | film(List<u8>)
+  | almost_film(u8)
+  | tiff_film(is_big_endian: Bool)
+  | photo(is_big_endian: Bool)
+  | almost_tiff(List<u8>)
+  | other(List<u8>)
 
 fn Before.bytes(self) -> List<u8>? {
   match self {
@@ -391,6 +413,9 @@ fn Before.bytes(self) -> List<u8>? {
     :empty => List<u8>()
     :film(rest) => concat(["P4", rest])
     :almost_film(choice) => copy ["P", "4", "p4", "P1\n", " P4", "\nP4\n"][choice % 6].bytes
+    :tiff_film(is_big_endian) => foreign(least_fields, is_big_endian)
+    :photo(is_big_endian) => foreign(least_fields + [(258, 8)], is_big_endian)
+    :almost_tiff(rest) => concat(["II*\0", rest])
     :other(bytes) => copy bytes
   }
 }
@@ -398,23 +423,29 @@ fn Before.bytes(self) -> List<u8>? {
 test "a run replaces only films and empty files, and else changes nothing" (
   film: Before,
   marks: Before,
+  is_tiff: Bool,
 ) with scenarios {
   scenarios.run(main, autostart: false, () => {
-    outputs = [("film", film.bytes()), ("marks", marks.bytes())]
+    names = if is_tiff { ["film.tif", "marks.tif"] } else { ["film", "marks"] }
+    outputs = [(names[0], film), (names[1], marks)]
     var kept = List<Str>()
     for (name, had) in outputs {
-      some(bytes) = had else continue
+      some(bytes) = had.bytes() else continue
       write_file(name, bytes)
-      if not bytes.is_empty() and not bytes.starts_with("P4") { kept.push(name) }
+      if not bytes.is_empty() and not bytes.starts_with("P4") and had is not :tiff_film(_) {
+        kept.push(name)
+      }
     }
 
-    result = run_command("- film --dpi 254 --marks marks", input: one_pad)
+    result = run_command("- {names[0]} --dpi 254 --marks {names[1]}", input: one_pad)
     if kept.first() is some(first) {
       expect result == refusal("{first} isn't a film, so it's kept")
-      for (name, had) in outputs { expect read_file_bytes(name) == had }
+      for (name, had) in outputs { expect read_file_bytes(name) == had.bytes() }
     } else {
       expect result == CommandResult {}
-      for (name, _) in outputs { expect read_file(name) == one_pad_film }
+      for (name, _) in outputs {
+        expect (if is_tiff { tiff_in(name) } else { read_file_bytes(name) }) == one_pad_film.bytes
+      }
     }
   })
 }
@@ -469,4 +500,11 @@ test "a film that can't be read is kept, but an empty file needn't be read" with
 
 test "whatever fails, the film is the old one or the new one" with scenarios {
   with_board(one_pad, () => check_all_or_nothing("board film --dpi 254"))
+}
+
+test "so is a TIFF" with scenarios {
+  with_board(one_pad, () => {
+    expect run_command("board film.tif --dpi 300") == CommandResult {}
+    check_all_or_nothing("board film.tif --dpi 254")
+  })
 }
