@@ -1,0 +1,78 @@
+#!/usr/bin/env python3
+"""Runs the built program, $PROGRAM, on the largest TIFFs, and on TIFFs that are links and pipes."""
+import os
+import struct
+import subprocess
+from pathlib import Path
+
+PROGRAM = os.environ["PROGRAM"]
+
+
+def read_header(stream):
+    """Reads as far as the first row, and returns the numbers under each tag."""
+    header = bytearray()
+
+    def numbers_at(at, layout):
+        header.extend(stream.read(max(at + struct.calcsize(layout) - len(header), 0)))
+        return list(struct.unpack_from(layout, header, at))
+
+    order, magic, directory = numbers_at(0, "<2sHI")
+    assert (order, magic) == (b"II", 42)
+    [count] = numbers_at(directory, "<H")
+    fields = {}
+    for at in range(directory + 2, directory + 2 + 12 * count, 12):
+        tag, kind, length, offset = numbers_at(at, "<HHII")
+        layout = {3: f"<{length}H", 4: f"<{length}I", 5: f"<{2 * length}I"}[kind]
+        fields[tag] = numbers_at(at + 8 if struct.calcsize(layout) <= 4 else offset, layout)
+
+    end = fields[273][0]
+    stream.read(end - len(header))
+    for offset, size in zip(fields[273], fields[279], strict=True):
+        assert offset == end
+        end += size
+    return fields
+
+
+def check_largest(width, height, *options):
+    """The rows take just 4,000,000,000 bytes, so they're compared with the PBM's as they come."""
+    Path("board").write_text(
+        f"board {width} {height}\npad A circle 2 4,5\ntrack B 1 0,{height} {width},9\n"
+        f"fill A 0,0 {width},0 {width},{height} 0,{height}\n"
+    )
+    os.mkfifo("pipe.tif")
+    runs = [
+        subprocess.Popen([PROGRAM, "board", film, "--dpi", "25400", *options], stdout=subprocess.PIPE)
+        for film in ["-", "pipe.tif"]
+    ]
+    with runs[0].stdout as pbm, open("pipe.tif", "rb") as tiff:
+        fields = read_header(tiff)
+        assert (fields[256], fields[257]) == ([width * 1000], [height * 1000])
+        assert (fields[282], fields[283], fields[296]) == ([25400, 1], [25400, 1], [2])
+        assert sum(fields[279]) == 4_000_000_000
+        for _ in range(3):
+            pbm.readline()
+        for size in fields[279]:
+            strip = tiff.read(size)
+            assert len(strip) == size and strip == pbm.read(size)
+        assert (tiff.read(), pbm.read()) == (b"", b"")
+    assert [run.wait() for run in runs] == [0, 0]
+    os.remove("pipe.tif")
+
+
+def check_a_link_goes_by_its_own_name():
+    """The last link leads to standard output, whose file is judged when it's partly written."""
+    Path("board").write_text("board 50 50\npad A circle 2 4,5\n")
+    for link, target, start in [
+        ("link.tif", "film", b"II*\0"),
+        ("link", "film.tif", b"P4"),
+        ("printed.tif", "/dev/stdout", b"II*\0"),
+    ]:
+        os.symlink(target, link)
+        with open("out", "wb") as out:
+            subprocess.run([PROGRAM, "board", link], stdout=out, check=True)
+        assert Path("out" if target == "/dev/stdout" else target).read_bytes().startswith(start), link
+
+
+check_a_link_goes_by_its_own_name()
+check_largest(1000, 32)
+check_largest(32, 1000, "--mirror")
