@@ -24,6 +24,10 @@ pub fn Grid.dots_for(self, length: Length) -> Size { @fine(length).ceil_div(dot)
 
 // All the dots of a board's film.
 pub fn Grid.film_for(self, it: Board) -> Area {
+  // At its dpi, the film is as large as the board, and less than a dot larger.
+  claim 0 <= result.columns.size() * 25_400 - it.width * @dpi < 25_400
+  claim 0 <= result.rows.size() * 25_400 - it.height * @dpi < 25_400
+
   Area {
     columns: Span { from: 0, to: @dots_for(it.width) },
     rows: Span { from: 0, to: @dots_for(it.height) },

@@ -18,6 +18,9 @@ import ./writer { Format }
 claim before write(output, _, _, _) { refuse_loss(output) returned _ }
 claim never uses files except [files.read, write]
 
+// Nor unless it has been seen to fit its format.
+claim before write(output, _, _, _) { refuse_large_tiff(output, _) returned _ }
+
 // A film takes for granted that no hole breaks an edge.
 claim before Film.new(_) { refuse_broken_edge returned _ }
 

@@ -3,6 +3,9 @@
 //
 // Everything comes before the rows, so that the file can be written in order, even to a pipe.
 import ./grid { Dpi }
+import ./tiff_meaning {
+  has_dpi, is_followed_by_rows, is_page, listed, long_at, is_number, is_field, value_of,
+}
 
 // A TIFF's offsets have 32 bits, and this leaves room for the header.
 const max_body_bytes = 4_000_000_000
@@ -53,9 +56,18 @@ const offsets_at = resolutions_at + 16
 
 pub fn header(width: Dots, height: Dots, dpi: Dpi) -> List<u8> {
   require can_hold(width, height)
+  claim is_page(result, width, height)
+  claim has_dpi(result, dpi)
+  claim is_followed_by_rows(result, (width + 7) / 8, height, rows_per_strip)
+  claim never panics
 
   (row_bytes, strips) = (width.ceil_div(8), height.ceil_div(rows_per_strip))
   (sizes_at, body_at) = (offsets_at + 4 * strips, offsets_at + 8 * strips)
+  offsets = List.filled_by(strips, strip => body_at + strip * rows_per_strip * row_bytes)
+  sizes = List.filled_by(strips, strip => {
+    min(height - strip * rows_per_strip, rows_per_strip) * row_bytes
+  })
+
   var file = copy little_endian.bytes
   file.put_le32(directory_at)
   file.put_le16(u16(Tag.all.size))
@@ -66,30 +78,47 @@ pub fn header(width: Dots, height: Dots, dpi: Dpi) -> List<u8> {
   put_field(edit file, :photometric, white_is_zero)
 
   // A list of just one number has to be in its field, so then nothing reads the lists below.
-  put_field(edit file, :strip_offsets, if strips == 1 { body_at } else { offsets_at }, strips)
+  put_field(edit file, :strip_offsets, if strips == 1 { offsets[0] } else { offsets_at }, strips)
   put_field(edit file, :samples_per_dot, 1)
   put_field(edit file, :rows_per_strip, rows_per_strip)
-  put_field(
-    edit file,
-    :strip_sizes,
-    if strips == 1 { height * row_bytes } else { sizes_at },
-    strips,
-  )
+  put_field(edit file, :strip_sizes, if strips == 1 { sizes[0] } else { sizes_at }, strips)
   put_field(edit file, :x_resolution, resolutions_at)
   put_field(edit file, :y_resolution, resolutions_at + 8)
   put_field(edit file, :resolution_unit, inch)
   file.put_le32(0)  // There's no next page.
 
-  for number in [dpi, 1, dpi, 1] { file.put_le32(u32(number)) }
-  for strip in 0..strips {
-    file.put_le32(u32(body_at + strip * rows_per_strip * row_bytes))
-  }
+  put_longs(edit file, [dpi, 1, dpi, 1])
+  put_longs(edit file, offsets)
+  put_longs(edit file, sizes)
 
-  for strip in 0..strips {
-    file.put_le32(u32(min(height - strip * rows_per_strip, rows_per_strip) * row_bytes))
-  }
-
+  prove file.size == body_at and strips == (height + 31) / 32 and row_bytes == (width + 7) / 8
+  prove is_number(file, 7, 278, 4, 32)
+  prove is_field(file, 5, 273, 4, strips) and is_field(file, 8, 279, 4, strips)
+  prove value_of(file, 5) == if strips == 1 { offsets[0] } else { offsets_at }
+  prove value_of(file, 8) == if strips == 1 { sizes[0] } else { sizes_at }
+  prove every strip in 0..strips { long_at(file, offsets_at + 4 * strip) == offsets[strip] }
+  prove every strip in 0..strips { long_at(file, sizes_at + 4 * strip) == sizes[strip] }
+  prove every strip in 0..strips { listed(file, 5, strip) == offsets[strip] }
+  prove every strip in 0..strips { listed(file, 8, strip) == sizes[strip] }
   file
+}
+
+fn put_longs(edit file: List<u8>, numbers: [Int]) {
+  claim file.size == (old file).size + 4 * numbers.size
+  claim every at in 0..(old file).size { file[at] == (old file)[at] }
+  claim every index in 0..numbers.size {
+    long_at(file, (old file).size + 4 * index) == numbers[index]
+  }
+
+  for done, number in numbers {
+    invariant file.size == (old file).size + 4 * done
+    invariant every at in 0..(old file).size { file[at] == (old file)[at] }
+    invariant every index in 0..done {
+      long_at(file, (old file).size + 4 * index) == numbers[index]
+    }
+
+    file.put_le32(u32(number))
+  }
 }
 
 // `value` is the field's one number, or the offset of anything that's larger. In this byte order,
