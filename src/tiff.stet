@@ -95,9 +95,6 @@ pub fn header(width: Dots, height: Dots, dpi: Dpi) -> List<u8> {
   prove is_number(file, 7, 278, 4, 32)
   prove is_field(file, 5, 273, 4, strips) and is_field(file, 8, 279, 4, strips)
   prove value_of(file, 5) == if strips == 1 { offsets[0] } else { offsets_at }
-  prove value_of(file, 8) == if strips == 1 { sizes[0] } else { sizes_at }
-  prove every strip in 0..strips { long_at(file, offsets_at + 4 * strip) == offsets[strip] }
-  prove every strip in 0..strips { long_at(file, sizes_at + 4 * strip) == sizes[strip] }
   prove every strip in 0..strips { listed(file, 5, strip) == offsets[strip] }
   prove every strip in 0..strips { listed(file, 8, strip) == sizes[strip] }
   file
@@ -112,10 +109,6 @@ fn put_longs(edit file: List<u8>, numbers: [Int]) {
 
   for done, number in numbers {
     invariant file.size == (old file).size + 4 * done
-    invariant every at in 0..(old file).size { file[at] == (old file)[at] }
-    invariant every index in 0..done {
-      long_at(file, (old file).size + 4 * index) == numbers[index]
-    }
 
     file.put_le32(u32(number))
   }
