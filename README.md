@@ -6,16 +6,22 @@ stranded copper, and tells you where a net is broken, where different nets touch
 and where a hole leaves too little copper.
 
     stet build -o tmp/copperfilm
-    tmp/copperfilm examples/blinker.board tmp/film.pbm
+    tmp/copperfilm examples/blinker.board tmp/film.tif
     tmp/copperfilm examples/blinker.board tmp/film.pbm --dpi 2400 --mirror --marks tmp/check.pbm
 
-The film is a binary PBM file in which copper is black. `--dpi` is from 1 to 25400, and 1200 by
-default. PBM has only a comment for it, so **set the same dpi when you print**. The board or the
-film may be `-`, for standard input or output.
+Copper is black on the film. `--dpi` is from 1 to 25400, and 1200 by default. The board or the film
+may be `-`, for standard input or output. The film and `--marks` each get a format by their name:
+- A name that ends in `.tif` or `.tiff`, in any capitals, gets an uncompressed TIFF with one bit for
+  each dot. It carries the dpi, so **it prints at true size** if you print it without scaling. If
+  its rows would take more than 4,000,000,000 bytes, neither output is written, and the exit code
+  is 2.
+- Any other name, and `-`, gets a binary PBM with the same dots. PBM has only a comment for the dpi,
+  so **set the same dpi when you print**.
 
-An output only replaces a file that's empty or can be seen to begin with `P4`. Any other is kept,
-and then neither output is written, and the exit code is 2. That doesn't apply to `-`, a pipe or a
-device.
+An output only replaces a file that's empty or can be seen to be a film, in either format. That's a
+file that begins with `P4`, or a TIFF of one uncompressed page with one bit for each dot. Any other,
+such as a photo, is kept, and then neither output is written, and the exit code is 2. That doesn't
+apply to `-`, a pipe or a device.
 
 Each place where nets touch is listed on standard error, as in `short: IN touches OUT at
 2.000,3.000`. `--marks` writes a second picture with a ring around each. The exit code is 0 if all
@@ -96,7 +102,8 @@ On four cores, with the film sent to /dev/null. A disk or a pipe is far slower t
 | The same | 25400 | a trillion | 2.3 s | 69 MB |
 
 With a hole in every pad, these take about 1.2 times the time and the memory. A panel of nothing but
-square pads takes about twice the time, since the holes double its outline.
+square pads takes about twice the time, since the holes double its outline. A TIFF takes about the
+PBM's time and memory.
 
 The time goes by the length of the copper's outline and by how often its sides cross, and hardly by
 the number of dots. So thousands of shapes that all overlap each other can take a second, even on a
@@ -123,9 +130,16 @@ A proof is about runs that finish. Any index or sum that isn't proved safe is ch
 just the dots that its strip's strokes stand for, from right to left if it's mirrored, with white
 padding. The strokes are made without knowing whether it's mirrored, so the two films are
 reflections, dot for dot. The strips have each row of the film once. It's only tested that every
-band is written, that the header is right, that `--mirror` reaches this code, and that the rings of
+band is written, that a PBM's header is right, that `--mirror` reaches this code, and that the rings of
 `--marks` are laid over the film rightly. That the strokes' rows and columns are in range, and that
 the level ones are in order, is checked on every run.
+
+**A TIFF's header gives the true size** (src/tiff, src/grid). For any size up to the limit, it
+describes one uncompressed page of that width and height, with a bit for each dot and set bits
+black. It gives exactly the dpi, across and down, and has a reader look for the rows just after it,
+in order. At that dpi, a film is as large as its board, and less than a dot larger. The same code
+writes the rows of both formats, but it's only tested that a TIFF's are the PBM's, that the header
+is given the film's size and dpi, that a name gets its format, and that the limit is the right one.
 
 **A pad's, a track's or a hole's sides hold just the dots whose centers are in it** (src/shape,
 src/side). So do those of the margin or the gap around it. A polygon's edge has its exact column in
@@ -165,9 +179,10 @@ with a pad is judged to touch it. If a hole is judged to be some width inside a 
 then all that's within that width of the hole is in it. It's only tested that good holes pass, that
 every pad near a hole is looked at, and that the widths asked for are two dots and `ring`.
 
-**No file is written without being checked first** (src/main). That the check lets only films and
-empty files be replaced is only tested. A file that takes the output's name between the last check
-and the end of the save, while the film is synced to the disk, would still be replaced.
+**No file is written without being checked first** (src/main). That the checks let only films and
+empty files be replaced, and refuse a TIFF that's too large, is only tested. A file that takes the
+output's name between the last check and the end of the save, while the film is synced to the disk,
+would still be replaced.
 
 Some smaller parts are proved too:
 - Two sides whose positions the sweep takes to be in order have their columns in order. How many
@@ -193,6 +208,8 @@ Some smaller parts are proved too:
 - With shapes up to a meter long, sample bands are compared with that version's at under 1200 dpi.
   At 9600 dpi and more, the model is asked about the ends of the runs in sample rows, which wouldn't
   notice a whole piece that's wrongly kept or removed.
+- On generated boards, the TIFFs of the film and of the marks are read back and compared with the
+  PBMs. So are the built program's widest and tallest films of 4,000,000,000 bytes.
 - Other tests read boards and refuse bad ones, cut the power during a save, check the built program
   on two billion dots, and run it on a trillion, with holes and without.
 - Runs are tried with generated files under both outputs' names. On real files, a script tries to
