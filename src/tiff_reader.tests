@@ -20,7 +20,7 @@ fn fields_of(file: [u8]) -> Map<Int, List<Int>> {
     expect fields.keys().all(earlier => earlier < tag) and 3 <= kind <= 5
     count = long_at(file, at + 4) * if kind == 5 { 2 } else { 1 }
     from = if count * (if kind == 3 { 2 } else { 4 }) <= 4 { at + 8 } else { long_at(file, at + 8) }
-    expect from % 2 == 0
+    expect from % 2 == 0 and count <= file.size
     fields[tag] = List.filled_by(count, index => {
       if kind == 3 { short_at(file, from + 2 * index) } else { long_at(file, from + 4 * index) }
     })
