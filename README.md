@@ -117,78 +117,83 @@ only stops at rows where sides meet. One band of 32 packed rows is then moved do
 flipping the dots that the outline passes over. src/film.stet is the place to start reading.
 
 ## What's proved, and what's tested
+Of SPEC.md's three rules, the mirror is proved of the rows that are written. The clearance and the
+removal of stranded fill are proved only in part.
+
 A film is made in three stages. Each shape is given a left and a right side, a sweep finds the
 outline of the copper among those sides, and the plotter draws that outline. The first and the last
 are proved, apart from what's named below. **The sweep is only tested,** and so is the code that
-chooses its shapes and turns its outline into strokes. So of SPEC.md's three rules, the mirror is
-proved of the rows that are written, and the other two are proved only in part.
+chooses its shapes and passes its outline to the plotter. **Reading the board's file and the
+options, finding the shorts, fitting the spokes, printing the messages and choosing the exit code
+are only tested too.**
 
 ### Proved, for every input
-A proof is about runs that finish. Any index or sum that isn't proved safe is checked at run time.
+A proof is about runs that finish, and says nothing of how long they take. Any index or sum that
+isn't proved safe is checked at run time. The proofs about the dots of pads, tracks, holes and their
+margins take as given that floats multiply whole numbers exactly, and round roots below 2^26
+rightly, as IEEE 754 says. A test checks that.
 
-**The mirror is exact** (src/plotter, src/flips, src/writer). Each band of the film that's written has
-just the dots that its strip's strokes stand for, from right to left if it's mirrored, with white
-padding. The strokes are made without knowing whether it's mirrored, so the two films are
-reflections, dot for dot. The strips have each row of the film once. It's only tested that every
-band is written, that a PBM's header is right, that `--mirror` reaches this code, and that the rings of
-`--marks` are laid over the film rightly. That the strokes' rows and columns are in range, and that
-the level ones are in order, is checked on every run.
+**The mirror is exact** (src/plotter, src/flips, src/writer). Each row of the film that's written
+has just the dots of the outline that the plotter was given, from right to left if it's mirrored.
+The outline is made without knowing whether it's mirrored, so the two films are reflections, dot for
+dot. It's only tested that every row is written, that a PBM's header is right, and that the picture
+of `--marks` is right, mirrored or not. That the outline is in range and in order is checked on
+every run.
 
 **A TIFF's header gives the true size** (src/tiff, src/grid). For any size up to the limit, it
 describes one uncompressed page of that width and height, with a bit for each dot and set bits
-black. It gives exactly the dpi, across and down, and has a reader look for the rows just after it,
-in order. At that dpi, a film is as large as its board, and less than a dot larger. The same code
-writes the rows of both formats, but it's only tested that a TIFF's are the PBM's, that the header
-is given the film's size and dpi, that a name gets its format, and that the limit is the right one.
+black. It gives exactly the dpi, across and down, and the right place for every row. At that dpi, a
+film is as large as its board, and less than a dot larger. It's only tested that a TIFF has the
+PBM's dots, that the header is given the film's size and dpi, that a name gets its format, and that
+the limit is the right one.
 
-**A pad's, a track's or a hole's sides hold just the dots whose centers are in it** (src/shape,
-src/side). So do those of the margin or the gap around it. A polygon's edge has its exact column in
-each row. This covers the floats' rounding, at every size and resolution. But for all but polygons
-it takes as given that floats multiply whole numbers exactly, and round roots below 2^26 rightly, as
-IEEE 754 says. A test tries each such square and the number before it. The spokes' rectangles, the
-bounds that are used to skip sides, and which side of its edges is inside a polygon are only tested.
-So is that a hole's dots end up white, and which holes get a pilot mark.
+**A pad, a track or a hole is given just the dots whose centers are in it** (src/shape, src/side).
+So is the margin or the gap around it, and each edge of a polygon is at its exact dot in each row.
+That holds at every size and resolution. It's only tested that those dots then end up black, or
+white for a hole. So are which side of its edges is inside a polygon, which holes get a pilot mark,
+and that no shape is skipped where it matters.
 
-**The margin is wide enough** (src/layout). A dot that's outside the margin which the program puts
-around a pad or a track has more than the board's clearance between its edge and that of each of
-their dots. No part of a dot that's outside a hole's margin is within the clearance of the hole as
-it was drawn. This takes the same facts about floats as given. That a fill and its spokes stay
-outside the margins of other nets and of mounting holes is only tested, and so is the clearance
-between two fills.
+**The margin is wide enough for the clearance** (src/layout). The program puts a margin around each
+pad, track and mounting hole. A dot outside it is more than the clearance from every dot of that pad
+or track, edge to edge, or from that hole as it was drawn. It's only tested that fills and spokes
+stay outside those margins, and that two fills keep the clearance between them.
 
-**Joining the strips keeps just the pieces that lead to a pad** (src/islands, src/sets). Given each
-strip's pieces, one that has no pad of its own is kept exactly if a chain of pieces leads from it to
-a pad, where each shares a dot's side with the next. Finding the pieces within a strip, which of
-them have a pad, and which reach the strip's top or bottom, is only tested. That the runs of those
-rows are in order is checked on every run.
+**Fill is kept just if it leads to a pad, once its pieces are found** (src/islands, src/sets). The
+film is cut into strips, and the sweep finds the pieces of copper in each. A piece that has no pad
+of its own is kept exactly if a chain of pieces leads from it to a pad, where each shares a dot's
+side with the next. It's only tested that the pieces are found rightly, with their pads and where
+they meet the next strip, and that a piece with a pad of its own is kept. That the pieces along a
+strip's edge are in order is checked on every run.
 
-**Joining the strips gives just the right parts** (src/islands, src/parts). Given the same pieces,
-and the one that each pad is in, two pads of a net with a fill are in one part exactly if a chain of
-pieces leads from one to the other. Given each pad's part, in any net, the pads to warn of are just
-the first of each part but the first pad's. Finding a pad's piece, passing each pad's part on, the
-parts of a net with no fill, which holes can part a net, and sorting and printing the lines are only
-tested.
+**A broken net gets the right warnings, once its pieces are found** (src/islands, src/parts). Two
+pads of a net with a fill are in one part exactly if a chain of those pieces leads from one to the
+other. In any net, the pads to warn of are just the first of each part that lacks the net's first
+pad. It's only tested that each pad is matched with its own piece and part, that the parts of a net
+with no fill are right, and that no hole which parts a net is missed.
 
 **Two shapes that are nearer than the spacing are never judged to be apart** (src/exact,
-src/spacing). That's of any two points in the pads, tracks or holes as they were drawn. It's only
-tested that shapes which are far enough apart are judged so, that every near pair is looked at, and
-that just the nets with a short are left out.
+src/spacing). That goes by the pads, tracks and holes as they were drawn. It's only tested that
+shapes which are far enough apart are judged so, that every near pair is looked at, and that just
+the nets with a short are left out.
 
-**The tests of a hole against an edge let nothing bad pass** (src/exact). A hole that shares a point
-with a pad is judged to touch it. If a hole is judged to be some width inside a pad or the board,
-then all that's within that width of the hole is in it. It's only tested that good holes pass, that
-every pad near a hole is looked at, and that the widths asked for are two dots and `ring`.
+**A hole that's too near an edge is never judged to be clear of it** (src/exact). A hole that shares
+a point with a pad is judged to touch it. If a hole is judged to be some width inside a pad or the
+board, then it is. It's only tested that good holes pass, that every hole and every pad near it is
+looked at, and that the widths asked for are two dots and `ring`.
 
-**No file is written without being checked first** (src/main). That the checks let only films and
-empty files be replaced, and refuse a TIFF that's too large, is only tested. A file that takes the
-output's name between the last check and the end of the save, while the film is synced to the disk,
-would still be replaced.
+**Two checks are made before each picture is written** (src/main): whether it would replace a file
+that isn't a film, and whether it's too large for a TIFF. It's only tested that they give the right
+answers, and that a refusal of one picture stops the other. **The rest of what keeps your files safe
+is only tested:** that no output overwrites the board, that `--marks` doesn't overwrite the film,
+and that a failed save keeps the old file. A file that takes the output's name at the very end of a
+save, while the film is synced to the disk, is still replaced.
 
 Some smaller parts are proved too:
-- Two sides whose positions the sweep takes to be in order have their columns in order. How many
-  rows it may pass over is only tested.
-- A border gives back the side and the rows that were packed into it.
-- A range of positions gets exactly the rows or columns whose centers are in it.
+- The strips have each row of the film once.
+- Two sides that the sweep takes to be in order have their dots in that order. How many rows it may
+  pass over is only tested.
+- A piece of a fill's outline is the same after it's packed and unpacked.
+- A stretch of the board gets exactly the rows or columns whose centers are in it.
 - The whole-number square root is rounded down.
 
 ### Tested
