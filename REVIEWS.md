@@ -67,3 +67,59 @@ README.md or NOTES.md names each of these. I tried them, and each ends with exit
   write one film at once.
 - For time: a coil of 360,000 pieces, a million pads, 157,000 cleared areas, a slot of 8,000 holes,
   8,740 piled fills, and a board with its settings and shapes at 1000 mm. None took over 12 s.
+
+## 2027-01-09, a second look at the same code (50d794c)
+I looked where the review above didn't. I found one small bug, and no wrong dot or message. The bug
+above is still open.
+
+### Bug: stopping a slow `--marks` leaves a hidden file behind
+With bus.board from above, press Ctrl-C two seconds into the run, as this does:
+
+    timeout -s INT 2 copperfilm bus.board film.pbm --dpi 4800 --marks check.pbm
+    ls -A
+
+- **Right:** no file is left but the board and film.pbm. NOTES.md says that "Ctrl-C, SIGTERM or
+  SIGHUP during a save keeps the old file, and leaves no other", and that only SIGKILL or a power cut
+  can leave a hidden one.
+- **Seen:** it ran on, printed `stopped: the grace period after a signal ran out` and `waits: cores
+  not shown, because they're blocked: 2`, and left `.check.pbm.….saving~`. SIGTERM and SIGHUP did
+  the same, 5 s after the signal, and left 4.5 MB. A second Ctrl-C ends the run at once, and leaves
+  the file too.
+
+It depends on the moment: a signal at 12 s left nothing. An old marks file is kept, and the next
+save of that name removes the hidden one. I only saw it while `--marks` was slow, and not while a
+film of 4 GB was written or synced.
+
+### For the owner to decide
+README.md or NOTES.md gives the rule behind each of these. Each ends with exit code 0 and no word.
+The first three are added to `board 20 10`, `pad GND circle 2 4,5` and `fill GND 0,0 20,0 20,10 0,10`.
+- **A slip in a net's capitals cuts its pad off.** `pad Gnd circle 2 16,5` is a net of its own, so
+  it gets no spoke, and no warning of a broken net.
+- **Corners in the wrong order lose half of a cleared area.** `clear 10,2 16,2 10,8 16,8` is a bow
+  tie, so the fill covers 11,5, which was meant to be bare.
+- **A fill may be nearer than the spacing.** With `clearance 0.03`, a slip for 0.3, and
+  `track S 0.5 12,2 12,8`, the gap is three dots, or 0.06 mm. Between two tracks it gets a warning.
+- **A pad that sticks out of the board is cut off,** as `pad A circle 3 0.5,5` is.
+
+### Noticed, and not counted as bugs
+- In `--marks`, two shorts that are 2.54 mm apart, the usual pitch of pins, rub each other out. Each
+  lies in the white border of the other's ring, so the nets seem not to touch there. Both are still
+  listed and ringed. Try `board 12 10`, `track A 0.1 5,1 5,9`, `track B 0.1 7.54,1 7.54,9` and
+  `track C 0.1 1,5 11,5`.
+- `--marks -` is refused, with exit code 2, though README.md's "Any other name, and `-`, gets a
+  binary PBM" can be read as allowing it. `--marks /dev/stdout` works.
+
+### What I tried
+- About 5,200 generated boards of up to 60 million dots, against a new model in exact integers,
+  written after reading the code. They had tangent, concentric and nearly equal shapes, and half
+  were mirrored. Every dot agreed, as did the broken nets and the pads with no spoke. Each short's
+  point was in its own place, and no place was missed. For 3,200, every dot of the marks agreed too.
+- About 6,300 more, of up to a meter and 25400 dpi, for panics and time alone. None panicked, and
+  the slowest took 7 s. Contrived boards of 0.04 × 950 mm took up to 22 s.
+- 300 TIFFs read by libtiff, with the PBM's size, dots and dpi.
+- Both drilled panels with every shape given twice, and on one and three cores, and the example
+  under Valgrind. The films were the same.
+- Odd options, a board that arrives a few bytes at a time, pipes that don't block, a full standard
+  error, and outputs that lead to the board by `/dev/fd` and `/proc`.
+- For time: logos of up to 180,000 pads or fills, hatched planes, teardrops, 150 nested fills, finely
+  divided curves under a wide clearance, and settings in the wrong unit. None took over 10 s.
