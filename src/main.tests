@@ -396,6 +396,29 @@ test "nor is another board" with scenarios {
   })
 }
 
+test "nor a scan, or a parts list that begins as a PBM does" with scenarios {
+  with_board("board 20 10\npad A circle 2 4,5\n", () => {
+    (name, had) = each(
+      ("scan.tif", foreign(least_fields + [(258, 1), (259, 1), (278, 1)], is_big_endian: false)),
+      ("scan.pbm", concat(["P4\n8 1\nU"])),
+      ("parts.csv", concat(["P4,header 2x5,1\nR1,10k,1\n"])),
+    )
+    write_file(name, had)
+    expect run_command(each("board {name}", "board - --marks {name}"))
+      == refusal("{name} isn't a film, so it's kept")
+    expect read_file_bytes(name) == had
+  })
+}
+
+test "half a film is replaced, and so is an empty file" with scenarios {
+  with_board("board 20 10\npad A circle 2 4,5\n", () => {
+    write_file("half.pbm", "P4\n# 254 dpi\n8 4\n\0<")
+    write_file("empty.tif", "")
+    expect run_command("board half.pbm --marks empty.tif") == CommandResult {}
+    expect tiff_in("empty.tif") == read_file_bytes("half.pbm")
+  })
+}
+
 // What's under an output's name before a run.
 type Before =
   | missing
