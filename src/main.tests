@@ -419,27 +419,47 @@ test "half a film is replaced, and so is an empty file" with scenarios {
   })
 }
 
-// What's under an output's name before a run.
+data Header { format: Format, width: tiff.Dots, height: tiff.Dots, dpi: Dpi }
+
+fn Header.bytes(self) -> List<u8> {
+  if @format is :tiff and tiff.can_hold(@width, @height) {
+    tiff.header(@width, @height, @dpi)
+  } else {
+    concat(["P4\n# {@dpi} dpi\n{@width} {@height}\n"])
+  }
+}
+
+// What's under an output's name before a run. Only `film` has the whole of a film's header.
 type Before =
   | missing
   | empty
-  | film(List<u8>)
-  | almost_film(u8)
-  | tiff_film(is_big_endian: Bool)
+  | film(Header, rest: List<u8>)
+  | cut_short(Header, lost: u32)
+  | damaged(Header, from_end: u32, rest: List<u8>)
+  | converted(is_big_endian: Bool)
   | photo(is_big_endian: Bool)
-  | almost_tiff(List<u8>)
-  | other(List<u8>)
+  | other(start: u8, rest: List<u8>)
+
+const other_starts: List<Text> = ["", "P", "P4", "P4\n", "P4\n8 1\n", "p4", "P1\n", " P4", "II*\0"]
 
 fn Before.bytes(self) -> List<u8>? {
   match self {
     :missing => none
     :empty => List<u8>()
-    :film(rest) => concat(["P4", rest])
-    :almost_film(choice) => copy ["P", "4", "p4", "P1\n", " P4", "\nP4\n"][choice % 6].bytes
-    :tiff_film(is_big_endian) => foreign(least_fields, is_big_endian)
+    :film(header, rest) => header.bytes() + rest
+    :cut_short(header, lost) => {
+      whole = header.bytes()
+      copy whole[..whole.size - 1 - lost % whole.size]
+    }
+    :damaged(header, from_end, rest) => {
+      // A lower bit could make it the header of another film.
+      var changed = header.bytes()
+      changed[changed.size - 1 - from_end % changed.size] ^= 0x80
+      changed + rest
+    }
+    :converted(is_big_endian) => foreign(least_fields, is_big_endian)
     :photo(is_big_endian) => foreign(least_fields + [(258, 8)], is_big_endian)
-    :almost_tiff(rest) => concat(["II*\0", rest])
-    :other(bytes) => copy bytes
+    :other(start, rest) => concat([other_starts[start % other_starts.size], rest])
   }
 }
 
@@ -455,9 +475,7 @@ test "a run replaces only films and empty files, and else changes nothing" (
     for (name, had) in outputs {
       some(bytes) = had.bytes() else continue
       write_file(name, bytes)
-      if not bytes.is_empty() and not bytes.starts_with("P4") and had is not :tiff_film(_) {
-        kept.push(name)
-      }
+      if not bytes.is_empty() and had is not :film(_, _) { kept.push(name) }
     }
 
     result = run_command("- {names[0]} --dpi 254 --marks {names[1]}", input: one_pad)
