@@ -1,11 +1,7 @@
 # Notes
 
 ## Open questions about the spec
-- Which TIFFs are earlier films? The ticket says that a run replaces a film in either format, and
-  rule 8 that it replaces nothing else, but photos, scans and cameras' raw files are TIFFs too. For
-  now a TIFF is a film if it's as the ticket describes one: a single uncompressed page, with one bit
-  for each dot, whichever program wrote it. So a film that was converted by hand is replaced unless
-  it's compressed, and a scan of just that kind is replaced too, as a scan in PBM is.
+None.
 
 ## Rules that must always hold
 1. My pads and tracks are on the film exactly as I drew them: a dot is black if its center is in
@@ -17,8 +13,8 @@
 5. I'm told of every place where different nets touch before drilling, and of no other.
 6. The mirrored film is an exact reflection, dot for dot.
 7. A run that fails never costs me my board file, or leaves half a film under the film's name.
-8. No run replaces a file of mine that isn't a film, unless it's empty or I redirected the output
-   there.
+8. No run replaces a file that isn't one of this program's films, unless it's empty or I redirected
+   the output there.
 9. I'm told of every pad that's cut off from its net's first pad after drilling, once for each
    part, and of no other.
 10. Two nets whose pads or tracks are nearer than the spacing always get a warning or a short.
@@ -63,6 +59,8 @@
   such file, it's `--marks would overwrite FILM`, and nothing is written.
 - A picture's format goes by the name that's given, even if that's a link or a pipe. Whether a file
   is a film goes by what's in it, and not by its name.
+- A film's header may give any dpi that `--dpi` takes, and from 1 to 1,000,000 dots each way, even
+  if no board has that size at that dpi. A TIFF's header includes its lists of strips.
 - A TIFF that's too large is refused after every other refusal that writes nothing, and before any
   warning or short is listed.
 - `/dev/stdout`, `/dev/stderr`, `/dev/fd/1` and `/dev/fd/2` are written even if they're redirected

@@ -18,10 +18,11 @@ may be `-`, for standard input or output. The film and `--marks` each get a form
 - Any other name, and `-`, gets a binary PBM with the same dots. PBM has only a comment for the dpi,
   so **set the same dpi when you print**.
 
-An output only replaces a file that's empty or can be seen to be a film, in either format. That's a
-file that begins with `P4`, or a TIFF of one uncompressed page with one bit for each dot. Any other,
-such as a photo, is kept, and then neither output is written, and the exit code is 2. That doesn't
-apply to `-`, a pipe or a device.
+An output only replaces a file that's empty or can be seen to be a film. That's a file that begins
+with the whole header that this program writes, as PBM or as TIFF, for some size and dpi. Any other,
+such as a scan or a film that another program converted, is kept, and then neither output is
+written, and the exit code is 2. That doesn't apply to `-`, a pipe or a device. Only the header is
+looked at, so **any file with the same header passes for a film**, whoever wrote it.
 
 Each place where nets touch is listed on standard error, as in `short: IN touches OUT at
 2.000,3.000`. `--marks` writes a second picture with a ring around each. The exit code is 0 if all

@@ -82,8 +82,8 @@ fn would_lose(output: cli.File) -> Bool {
 
 fn is_film(path: Path) -> Bool {
   file = io.open(path)
-  file.read_exact(0, writer.magic.size) == writer.magic.bytes
-    or tiff.is_film((at, size) => file.read_exact(at, size))
+  file.read_exact(0, min(file.size(), writer.max_header_bytes)) is some(start)
+    and writer.is_film(start)
 }
 
 fn refuse_loss(output: cli.File?) {

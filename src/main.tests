@@ -7,7 +7,7 @@ import ./samples
 import ./tiff_reader
 import ./tiff_samples { foreign, least_fields }
 
-const old_film = "P4\n8 1\nU"
+const old_film = "P4\n# 254 dpi\n8 2\nUU"
 
 fn with_board(text: Str, scene: fn()) {
   scenarios.run(main, autostart: false, files: [("board", text), ("film", old_film)], scene)

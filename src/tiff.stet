@@ -14,7 +14,9 @@ const max_body_bytes = 4_000_000_000
 const rows_per_strip = 32
 
 // A film's width or height.
-pub type Dots = Int where 1 <= it <= 1_000_000
+pub type Dots = Int where 1 <= it <= max_dots
+
+pub const max_dots = 1_000_000
 
 pub fn can_hold(width: Dots, height: Dots) -> Bool { width.ceil_div(8) * height <= max_body_bytes }
 
@@ -42,17 +44,17 @@ table Tag         | code: u16 | kind: Kind {
 
 const uncompressed = 1
 const white_is_zero = 0
-const black_is_zero = 1
 const inch = 2
 
 const little_endian = "II*\0"
-const big_endian = "MM\0*"
 const field_size = 12
 
 // Where the parts of the header begin. The strips' sizes follow their offsets.
 const directory_at = 8
 const resolutions_at = directory_at + 2 + Tag.all.size * field_size + 4
 const offsets_at = resolutions_at + 16
+
+pub const max_header_bytes = offsets_at + 8 * max_dots.ceil_div(rows_per_strip)
 
 pub fn header(width: Dots, height: Dots, dpi: Dpi) -> List<u8> {
   require can_hold(width, height)
@@ -123,44 +125,12 @@ fn put_field(edit file: List<u8>, tag: Tag, value: Int, count: Int = 1) {
   file.put_le32(u32(value))
 }
 
-// Photos and scans are TIFFs too, so a film has to be one uncompressed page with a bit for each
-// dot. Another program may have written it. `read_at` gives the bytes at an offset, if there are
-// that many.
-pub fn is_film<E>(read_at: fn(Int, Int) -> List<u8>? fails E) -> Bool {
-  start = read_at(0, 8) else return false
-  is_big_endian = start.starts_with(big_endian)
-  if not is_big_endian and not start.starts_with(little_endian) { return false }
-
-  directory = number_in(start[4..], is_big_endian)
-  count = number_in(read_at(directory, 2) else return false, is_big_endian)
-  listed = read_at(directory + 2, count * field_size + 4) else return false
-  next_page = number_in(listed[count * field_size..], is_big_endian)
-  fields = Map.of_pairs(
-    List.filled_by(count, at => read_field(listed.chunk(at, field_size), is_big_endian))
-  )
-
-  // A field that's left out has these values by default.
-  defaults = [(Tag.bits_per_sample, 1), (:samples_per_dot, 1), (:compression, uncompressed)]
-  next_page == 0
-    and [Tag.width, :height, :strip_offsets].all(tag => fields.has(tag.code))
-    and fields.get(Tag.photometric.code) is some(some(meaning))
-    and (meaning == white_is_zero or meaning == black_is_zero)
-    and defaults.all(((tag, value)) => not fields.has(tag.code) or fields[tag.code] == value)
+// Scans are TIFFs too, so a film's header has to be just what `header` makes of its size and dpi.
+pub fn has_header(file: [u8]) -> Bool {
+  width = Dots.of(file.le32(value_at(:width)) else return false) else return false
+  height = Dots.of(file.le32(value_at(:height)) else return false) else return false
+  dpi = Dpi.of(file.le32(resolutions_at) else return false) else return false
+  can_hold(width, height) and file.starts_with(header(width, height, dpi))
 }
 
-// Returns a field's tag, and its value if that's one whole number.
-fn read_field(field: [u8], is_big_endian: Bool) -> (Int, Int?) {
-  (tag, kind) = (number_in(field[..2], is_big_endian), number_in(field[2..4], is_big_endian))
-  if number_in(field[4..8], is_big_endian) != 1 { return (tag, none) }
-  if kind == Kind.short.code { return (tag, number_in(field[8..10], is_big_endian)) }
-  (tag, if kind == Kind.long.code { number_in(field[8..], is_big_endian) } else { none })
-}
-
-fn number_in(bytes: [u8], is_big_endian: Bool) -> Int {
-  var number = 0
-  for byte in if is_big_endian { copy bytes } else { bytes.reversed() } {
-    number = number * 256 + byte
-  }
-
-  number
-}
+fn value_at(tag: Tag) -> Int { directory_at + 2 + Int(tag) * field_size + 8 }

@@ -1,12 +1,10 @@
 import ./tiff_reader
 import ./tiff_samples { foreign, least_fields }
 
-fn is_film_in(file: [u8]) -> Bool { is_film((at, size) => copy file.slice(at, at + size)) }
-
 fn expect_header(width: Dots, height: Dots, dpi: Dpi) {
   written = header(width, height, dpi)
   page = tiff_reader.page_of(written)
-  expect is_film_in(written)
+  expect has_header(written) and written.size <= max_header_bytes
   expect (page.width, page.height, page.dpi) == (width, height, dpi)
 
   var end = Int(written.size)
@@ -38,35 +36,41 @@ test "and at the limit, which counts each row in whole bytes" {
 expect can_hold(160_000, 200_000) and can_hold(159_993, 200_000)
 expect not can_hold(160_001, 200_000) and not can_hold(159_993, 200_001)
 
-test "a film that another program converted is a film, in either byte order" {
+test "a scan or a converted film doesn't have a film's header, in either byte order" {
   more: List<(u16, u16)> = each([], [(258, 1), (259, 1), (274, 1), (277, 1)])
-  expect is_film_in(foreign(least_fields + more, each(false, true)))
+  expect not has_header(foreign(least_fields + more, each(false, true)))
 }
 
-test "a picture that's gray, colored or compressed isn't" {
+test "nor does a picture that's gray, colored or compressed" {
   field: (u16, u16) = each((258, 8), (258, 256), (277, 3), (259, 4))
-  expect not is_film_in(foreign(least_fields + [field], each(false, true)))
+  expect not has_header(foreign(least_fields + [field], each(false, true)))
 }
 
-test "nor is one with a palette or a second page, or that lacks a field" {
+test "nor one with a palette or a second page, or that lacks a field" {
   is_big_endian = each(false, true)
-  expect not is_film_in(
+  expect not has_header(
     foreign(least_fields.map(it => if it.0 == 262 { (it.0, u16(3)) } else { it }), is_big_endian)
   )
-  expect not is_film_in(foreign(least_fields, is_big_endian, next_page: 200))
+  expect not has_header(foreign(least_fields, is_big_endian, next_page: 200))
   lost = each(256, 257, 262, 273)
-  expect not is_film_in(foreign(least_fields.filter(it => it.0 != lost), is_big_endian))
+  expect not has_header(foreign(least_fields.filter(it => it.0 != lost), is_big_endian))
 }
 
-test "nor a file that ends before its directory does" {
-  file = foreign(least_fields, each(false, true))
-  for size in 0..file.size { expect not is_film_in(file[..size]) }
-}
-
-test "a damaged TIFF is judged without a panic" (is_big_endian: Bool, changes: List<(u8, u8)>) {
-  var file = foreign(least_fields, is_big_endian)
-  for (at, byte) in changes { file[at % file.size] = byte }
-  if is_film_in(file) {
-    expect file.starts_with("II*\0") or file.starts_with("MM\0*")
+test "nor a file that ends before its header does, or differs from it in one bit" {
+  file = header(8, each(2, 70), 254)
+  for at in 0..file.size {
+    expect not has_header(file[..at])
+    for bit in 0..8 {
+      var changed = copy file
+      changed[at] ^= u8(1 << bit)
+      expect not has_header(changed)
+    }
   }
+}
+
+// Its size and its dpi may then be anything.
+test "a damaged header is judged without a panic" (changes: List<(u8, u8)>) {
+  var file = header(1_000_000, 70, 254)
+  for (at, byte) in changes { file[at % file.size] = byte }
+  if has_header(file) { expect tiff_reader.page_of(file).height == 70 }
 }

@@ -2,9 +2,9 @@
 import parallel
 import ./film { Film }
 import ./marks
-import ./grid { Span }
+import ./grid { Dpi, Span }
 import ./plotter { Plot, Plotter, band_height }
-import ./tiff
+import ./tiff { Dots }
 
 // The two differ only in their headers.
 pub type Format = pbm | tiff
@@ -13,9 +13,6 @@ pub fn Format.for_name(name: Str) -> Format {
   lowercase = name.lower_ascii()
   if lowercase.ends_with(".tif") or lowercase.ends_with(".tiff") { :tiff } else { :pbm }
 }
-
-// Every PBM film begins with this.
-pub const magic = "P4"
 
 // The outlines of this many strips are worked out together, on all cores.
 const strips_at_once = 8
@@ -78,9 +75,27 @@ pub fn write_marked<E>(it: Film, format: Format, is_mirrored: Bool, add: fn([u8]
 fn header(it: Film, format: Format) -> List<u8> {
   (width, height) = (it.area.columns.size(), it.area.rows.size())
   match format {
-    :pbm => "{magic}\n# {it.grid.dpi} dpi\n{width} {height}\n".into_bytes()
+    :pbm => pbm_header(width, height, it.grid.dpi)
     :tiff => tiff.header(width, height, it.grid.dpi)
   }
+}
+
+fn pbm_header(width: Dots, height: Dots, dpi: Dpi) -> List<u8> {
+  "P4\n# {dpi} dpi\n{width} {height}\n".into_bytes()
+}
+
+const max_pbm_header_bytes = pbm_header(tiff.max_dots, tiff.max_dots, 25_400).size
+pub const max_header_bytes = max(max_pbm_header_bytes, tiff.max_header_bytes)
+
+// Whether a file begins with the whole header of a film, of any format, size and dpi. It's enough
+// to pass the first `max_header_bytes`.
+pub fn is_film(file: [u8]) -> Bool { has_pbm_header(file) or tiff.has_header(file) }
+
+fn has_pbm_header(file: [u8]) -> Bool {
+  numbers = file.first_items(max_pbm_header_bytes).words().filter_map(word => word.to_int())
+  [dpi, width, height, ..] = numbers else return false
+  (Dots.of(width), Dots.of(height), Dpi.of(dpi)) is (some(across), some(down), some(per_inch))
+    and file.starts_with(pbm_header(across, down, per_inch))
 }
 
 expect ["a.tif", "b/a.TIFF", "a.pbm.tIf", ".Tiff"].all(name => Format.for_name(name) == :tiff)

@@ -17,6 +17,7 @@ PROGRAM = os.environ["PROGRAM"]
 BOARD = b"board 9 9\ntrack IN 0.4 0,3 9,3\ntrack OUT 0.4 2,0 2,9\n"
 SHORT = b"short: IN touches OUT at 2.000,3.000\n"
 DPI = ["--dpi", "254"]
+OLD_FILM = b"P4\n# 254 dpi\n8 2\nUU"
 
 
 @contextlib.contextmanager
@@ -77,7 +78,7 @@ NOTES = b"my notes\n"
 
 def run_beside_notes(arguments):
     """Returns the run, and the files that it changed."""
-    fresh = {"board": BOARD, "notes": NOTES, "film": b"P4 of old"}
+    fresh = {"board": BOARD, "notes": NOTES, "film": OLD_FILM}
     with folder_with(fresh) as folder:
         (folder / "notes.link").symlink_to("notes")
         line = f'"$PROGRAM" --dpi 254 {arguments}'
@@ -145,7 +146,7 @@ def check_one_stream_can_be_input_and_output():
 
 
 # At 9600 dpi its film has 4 GB, so there's time to stop the run while it's writing.
-BEFORE = {"board": b"board 500 500\n", "output": b"P4 of old"}
+BEFORE = {"board": b"board 500 500\n", "output": OLD_FILM}
 
 
 def start_large_run(folder, outputs, prepare):

@@ -73,6 +73,16 @@ def check_a_link_goes_by_its_own_name():
         assert Path("out" if target == "/dev/stdout" else target).read_bytes().startswith(start), link
 
 
+def check_the_longest_header_is_known_again():
+    """The link's file is judged when it's partly written, and the other when it's whole."""
+    Path("board").write_text("board 0.002 1000\n")
+    os.symlink("/dev/stdout", "tall.link.tif")
+    for film in ["tall.link.tif", "tall.tif", "tall.tif"]:
+        with open("out", "wb") as out:
+            subprocess.run([PROGRAM, "board", film, "--dpi", "25400"], stdout=out, check=True)
+
+
 check_a_link_goes_by_its_own_name()
+check_the_longest_header_is_known_again()
 check_largest(1000, 32)
 check_largest(32, 1000, "--mirror")
