@@ -367,6 +367,17 @@ test "so is a hole that breaks an edge" with scenarios {
   })
 }
 
+test "a board with old Mac line ends is read, and its lines are counted" with scenarios {
+  with_board("board 0.8 0.4 # top side\rpad A rect 0.4 0.2 0.4,0.2\r", () => {
+    expect run_command("board - --dpi 254")
+      == CommandResult { stdout: "P4\n# 254 dpi\n8 4\n\0<<\0" }
+
+    mixed = "board 20 10\r\n# pads\rpad A circle 2 4,5\n\rhole 3 1.5,8\r"
+    expect run_command("- film", input: mixed)
+      == refusal("line 5: the hole at 1.500,8.000 breaks the edge of the board")
+  })
+}
+
 test "a wrong command line is refused" with scenarios {
   with_board(one_pad, () => {
     expect run_command("missing film") == refusal("\"missing\": no such file or folder")
