@@ -151,3 +151,48 @@ test "a text is read the same in pieces of any size" {
     expect reading.finish() == parse(every_kind, 50)
   }
 }
+
+type LineEnd = feed | carriage_return | both
+
+// Each line of `every_kind` gets one of `ends`, and the text is cut into pieces of `sizes`.
+test "a text is read the same however its lines end" (
+  ends: [LineEnd; 12],
+  sizes: List<u8>,
+  has_mistake: Bool,
+) {
+  var text = ""
+  for index, line in every_kind.lines() {
+    // A line feed that came just after a carriage return would be part of the same end.
+    is_ambiguous = line.is_empty() and text.ends_with("\r")
+    text.add(line)
+    text.add(match ends[index] {
+      :feed if not is_ambiguous => "\n"
+      :carriage_return => "\r"
+      else => "\r\n"
+    })
+  }
+
+  if has_mistake { text.add("via") }
+  var reading = Reading.new(50), at = 0
+  for size in sizes {
+    piece = text.bytes[at..].first_items(size % 40)
+    reading.add(piece)
+    at += piece.size
+  }
+
+  reading.add(text.bytes[at..])
+  if has_mistake {
+    expect reading.finish() fails Mistake { line: 13, problem: :unknown_keyword }
+  } else {
+    expect reading.finish() == parse(every_kind, 50)
+  }
+}
+
+test "and wherever it's cut, even by an empty piece within a line's end" {
+  text = every_kind.replace("\n", each("\r", "\r\n")).into_bytes()
+  for at in 0..=text.size {
+    var reading = Reading.new(50)
+    for piece in [text[..at], text[at..at], text[at..]] { reading.add(piece) }
+    expect reading.finish() == parse(every_kind, 50)
+  }
+}
