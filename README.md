@@ -48,7 +48,8 @@ Three other faults get a warning, which doesn't change the exit code:
 ## The board's file
 Lengths are in millimeters, up to 1000, with at most three decimals. A point is `X,Y`, measured
 from the top left corner, and has to be on the board. A net is any word without a comma. `#` starts
-a comment.
+a comment. A line and its comment end at a line feed, a carriage return, or a carriage return and
+then a line feed, and a file may mix these.
 
 | Line | Meaning |
 |-|-|

@@ -40,12 +40,24 @@ pub type Reading {
   parser: Parser? = none,
   line: Int = 0,
   unfinished: List<u8> = [],  // The start of the next line.
-  mistake: Mistake? = none,   // The first.
+  is_after_return: Bool = false,
+  mistake: Mistake? = none,  // The first.
 }
 
 pub fn Reading.new(thinnest: Int) -> Reading { Reading { thinnest } }
 
+// A line ends at a line feed, a carriage return, or both in the order CR LF, even in two pieces.
 pub fn Reading.add(edit self, piece: [u8]) {
+  text = if @is_after_return { piece.strip_prefix("\n") else piece } else { piece }
+  if piece.last() is some(last) { @is_after_return = last == '\r' }
+  if text.find('\r') is none {
+    @add_with_line_feeds(text)
+  } else {
+    @add_with_line_feeds(text.replace("\r\n", "\n").replace("\r", "\n"))
+  }
+}
+
+fn Reading.add_with_line_feeds(edit self, piece: [u8]) {
   (first, some(rest)) = piece.cut('\n') else return @unfinished.extend(piece)
   @add_lines(concat([@unfinished, first]))
   (lines, last) = rest.cut_last('\n')
