@@ -3,6 +3,7 @@
 import contextlib
 import itertools
 import os
+import random
 import resource
 import signal
 import socket
@@ -187,6 +188,32 @@ def check_an_unfinished_save_leaves_nothing():
             stop_while_writing(outputs, kind)
 
 
+def slow_board(track_count):
+    """Its tracks cross each other in the top few rows, so its first band takes long to work out."""
+    rng = random.Random(1)
+    ends = [(rng.uniform(0, 200), rng.uniform(0, 200)) for _ in range(track_count)]
+    tracks = [f"track A 0.006 {top:.3f},0 {bottom:.3f},10\n" for top, bottom in ends]
+    return "".join(["board 200 80\n", *tracks]).encode()
+
+
+def stop_while_working(track_count, outputs, kind):
+    before = BEFORE | {"board": slow_board(track_count)}
+    with folder_with(before) as folder:
+        run = start_large_run(folder, outputs, lambda: signal.signal(kind, signal.SIG_DFL))
+        while run.poll() is None and len(os.listdir(folder)) == len(before):
+            time.sleep(0.001)
+        time.sleep(0.1)
+        run.send_signal(kind)
+        _, messages = run.communicate()
+        assert contents_of(folder).keys() == before.keys(), f"left behind: {os.listdir(folder)}"
+        assert contents_of(folder) == before
+        assert (run.returncode, messages) == (-kind, b""), (run, messages)
+
+
+def check_a_slow_board_leaves_nothing():
+    stop_while_working(12_000, ["output"], signal.SIGINT)
+
+
 def check_a_signal_stops_the_writing():
     """A trillion dots can't go through a pipe before a program that ignores the signal is killed."""
     for output in ["-", "pipe"]:
@@ -208,6 +235,7 @@ def check_a_signal_stops_the_writing():
 
 
 check_an_unfinished_save_leaves_nothing()
+check_a_slow_board_leaves_nothing()
 check_a_signal_stops_the_writing()
 check_one_stream_can_be_input_and_output()
 check_no_output_replaces_another_file()
