@@ -196,6 +196,11 @@ def slow_board(track_count):
     return "".join(["board 200 80\n", *tracks]).encode()
 
 
+def cpu_seconds(run):
+    fields = Path(f"/proc/{run.pid}/stat").read_text().rpartition(")")[2].split()
+    return (int(fields[11]) + int(fields[12])) / os.sysconf("SC_CLK_TCK")
+
+
 def stop_while_working(track_count, outputs, kind):
     before = BEFORE | {"board": slow_board(track_count)}
     with folder_with(before) as folder:
@@ -204,14 +209,21 @@ def stop_while_working(track_count, outputs, kind):
             time.sleep(0.001)
         time.sleep(0.1)
         run.send_signal(kind)
+        at_signal = cpu_seconds(run)
+        os.waitid(os.P_PID, run.pid, os.WEXITED | os.WNOWAIT)
+        ran_on = cpu_seconds(run) - at_signal
         _, messages = run.communicate()
+        assert ran_on < 1, f"{outputs} worked for {ran_on:.1f} s after {kind.name}"
         assert contents_of(folder).keys() == before.keys(), f"left behind: {os.listdir(folder)}"
         assert contents_of(folder) == before
         assert (run.returncode, messages) == (-kind, b""), (run, messages)
 
 
 def check_a_slow_board_leaves_nothing():
-    stop_while_working(12_000, ["output"], signal.SIGINT)
+    """The work has to be dropped, and not finished, or a slower board would outlast any wait."""
+    for kind in [signal.SIGHUP, signal.SIGINT, signal.SIGTERM]:
+        stop_while_working(3000, ["/dev/null", "--marks", "output"], kind)
+        stop_while_working(12_000, ["output"], kind)
 
 
 def check_a_signal_stops_the_writing():
