@@ -67,5 +67,6 @@ None.
   to a file that isn't a film. A link to one of them is judged by that file.
 - An output's file is looked at again just before it's replaced. If it's no longer a film, it's kept
   and the exit code is 2, even if the other output has been written.
-- Ctrl-C, SIGTERM or SIGHUP during a save keeps the old file, and leaves no other. SIGKILL or a
-  power cut can leave a hidden `.NAME.….saving~`, which the next save of that name removes.
+- One Ctrl-C, SIGTERM or SIGHUP during the save of either picture ends the run, keeps the old file
+  and leaves no other, however slow the board is. A second Ctrl-C, SIGKILL or a power cut can leave
+  a hidden `.NAME.….saving~`, which the next save of that name removes.

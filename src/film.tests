@@ -24,7 +24,9 @@ test "so is a film of many strips" (seed: u64, is_mirrored: Bool) {
   film.strips = Strips.new(film.area.rows, shape_count: 1_000_000)
   film.pour = Pour.new(film.layout, film.holes, film.strips)
   expect film.strips.count() > 8
-  expect_model_film(samples.picture_of(film, is_mirrored), sample, is_mirrored)
+  picture = samples.picture_of(film, is_mirrored)
+  expect samples.picture_of(film, is_mirrored, is_cancelable: true) == picture
+  expect_model_film(picture, sample, is_mirrored)
   expect_model_breaks(film, sample)
 }
 

@@ -15,11 +15,11 @@ import ./tiff
 import ./writer { Format }
 
 // No file is written unless `refuse_loss` has let it pass.
-claim before write(output, _, _, _) { refuse_loss(output) returned _ }
+claim before write(output, _, _, _, _) { refuse_loss(output) returned _ }
 claim never uses files except [files.read, write]
 
 // Nor unless it has been seen to fit its format.
-claim before write(output, _, _, _) { refuse_large_tiff(output, _) returned _ }
+claim before write(output, _, _, _, _) { refuse_large_tiff(output, _) returned _ }
 
 // A film takes for granted that no hole breaks an edge.
 claim before Film.new(_) { refuse_broken_edge returned _ }
@@ -72,6 +72,13 @@ fn refuse_overwrite(output: Path, kept: Path, message: Str) {
 // These are written in order and never replaced, even if `>` or `>>` makes them lead to a file.
 const streams: List<Text> = ["/dev/stdout", "/dev/stderr", "/dev/fd/1", "/dev/fd/2"]
 
+// Whether it's saved under a hidden name first, and then takes the place of any file that's there.
+fn is_replaced(output: cli.File) -> Bool {
+  if streams.any(name => name == output.text()) { return false }
+  found = io.stat(output.path()) catch e { fail Failure.write_failed("{e}") }
+  found is none or found?.kind is :file
+}
+
 // Whether saving there would replace a file that isn't empty, and can't be seen to be a film.
 fn would_lose(output: cli.File) -> Bool {
   if streams.any(name => name == output.text()) { return false }
@@ -104,12 +111,14 @@ fn refuse_large_tiff(output: cli.File?, area: Area) {
   }
 }
 
-// A save that's killed leaves a hidden file as large as all that it wrote, so a signal cancels it.
-// Printing leaves nothing behind, and may be stuck on its reader, so a signal just ends that.
+// A save that's killed leaves a hidden file as large as all that it wrote, so a signal cancels it,
+// and it gets as long as it needs to remove that. Writing to a stream, a pipe or a device leaves
+// nothing behind, and may be stuck on its reader, so a signal just ends that.
 fn save(output: cli.File?, film: Film, has_marks: Bool, is_mirrored: Bool) {
-  caught: List<SignalKind> = if output is none { [] } else { [:int, :term, :hup] }
-  (problem, received) = sockets.until_signal(caught, 5s, () => {
-    write(output, film, has_marks, is_mirrored) catch e {
+  is_cancelable = output is some(file) and is_replaced(file)
+  caught: List<SignalKind> = if is_cancelable { [:int, :term, :hup] } else { [] }
+  (problem, received) = sockets.until_signal(caught, forever, () => {
+    write(output, film, has_marks, is_mirrored, is_cancelable) catch e {
       return some(if e is Failure(failure) { failure } else { Failure.write_failed("{e}") })
     }
 
@@ -120,17 +129,25 @@ fn save(output: cli.File?, film: Film, has_marks: Bool, is_mirrored: Bool) {
   if problem is some(failure) { fail failure }
 }
 
-fn write(output: cli.File?, film: Film, has_marks: Bool, is_mirrored: Bool) {
+fn write(output: cli.File?, film: Film, has_marks: Bool, is_mirrored: Bool, is_cancelable: Bool) {
+  format = format_of(output)
   io.save_or_print(output?.path(), add => {
     if has_marks {
       writer.write_marked(
         film,
-        format_of(output),
+        format,
         is_mirrored,
         bytes => add_unless_canceled(bytes, add),
+        is_cancelable,
       )
     } else {
-      writer.write(film, format_of(output), is_mirrored, bytes => add_unless_canceled(bytes, add))
+      writer.write(
+        film,
+        format,
+        is_mirrored,
+        bytes => add_unless_canceled(bytes, add),
+        is_cancelable,
+      )
     }
 
     // Writing can take minutes, in which another file may have been given this name.
@@ -138,7 +155,7 @@ fn write(output: cli.File?, film: Film, has_marks: Bool, is_mirrored: Bool) {
   })
 }
 
-// A signal is only noticed at a wait, and writing has none.
+// A signal is only noticed at a wait, and drawing and writing the bands have none.
 fn add_unless_canceled(bytes: [u8], add: fn([u8]) fails io.Error) {
   if not tasks.yield_now() { fail NoAnswer {} }
   add(bytes)

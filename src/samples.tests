@@ -212,9 +212,9 @@ pub fn Sample.picture(self, is_mirrored: Bool = false) -> Picture {
   picture_of(@film(), is_mirrored)
 }
 
-pub fn picture_of(it: Film, is_mirrored: Bool) -> Picture {
+pub fn picture_of(it: Film, is_mirrored: Bool, is_cancelable: Bool = false) -> Picture {
   var file = List<u8>()
-  writer.write(it, :pbm, is_mirrored, bytes => file.extend(bytes))
+  writer.write(it, :pbm, is_mirrored, bytes => file.extend(bytes), is_cancelable)
   decode(file)
 }
 

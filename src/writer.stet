@@ -1,5 +1,7 @@
 // Writes a film as a binary PBM or a TIFF file. Only one band of it is in memory at a time.
+import cores
 import parallel
+import tasks
 import ./film { Film }
 import ./marks
 import ./grid { Dpi, Span }
@@ -17,13 +19,49 @@ pub fn Format.for_name(name: Str) -> Format {
 // The outlines of this many strips are worked out together, on all cores.
 const strips_at_once = 8
 
-pub fn write<E>(it: Film, format: Format, is_mirrored: Bool, add: fn([u8]) fails E) {
+// Passes on the outlines of each strip in turn. Working them out can take minutes. If that's
+// cancelable, a cancel drops the work, and this fails at once.
+inline fn each_strip<T: Copy + Owned, E>(
+  it: Film,
+  is_cancelable: Bool,
+  work_out: pure fn(Int) -> T,
+  draw: fn(T) fails E,
+) {
+  var ready = List<Frozen<T>>()
+  for first in 0..it.strips.count() by strips_at_once {
+    count = min(strips_at_once, it.strips.count() - first)
+    if is_cancelable {
+      // It takes time to hand work to other threads, so the strips before are drawn meanwhile.
+      (_, next) = tasks.all(
+        () => for outlines in ready { draw(outlines) },
+        () => tasks.map_index(count, index => {
+          cores.compute(() => Frozen.of(work_out(first + index))) else fail NoAnswer {}
+        }),
+      )
+      ready = next
+    } else {
+      for outlines in parallel.filled_by(count, index => work_out(first + index)) { draw(outlines) }
+    }
+  }
+
+  for outlines in ready { draw(outlines) }
+}
+
+pub fn write<E>(
+  it: Film,
+  format: Format,
+  is_mirrored: Bool,
+  add: fn([u8]) fails E,
+  is_cancelable: Bool = false,
+) {
   add(header(it, format))
   width = it.area.columns.size()
   var copper = Plotter.new(width, is_mirrored)
-  for first in 0..it.strips.count() by strips_at_once {
-    count = min(strips_at_once, it.strips.count() - first)
-    for plot in parallel.filled_by(count, index => it.plot(first + index)) {
+  each_strip(
+    it,
+    is_cancelable,
+    strip => it.plot(strip),
+    plot => {
       for top in plot.rows.from..plot.rows.to by band_height {
         // Each band is made from the one above it, so they have to be drawn in order.
         invariant copper.is_ready(plot, top)
@@ -31,8 +69,8 @@ pub fn write<E>(it: Film, format: Format, is_mirrored: Bool, add: fn([u8]) fails
         copper.draw(plot, plot.band_at(top))
         add_rows(copper.band(), plot, plot.band_at(top), width, is_mirrored, add)
       }
-    }
-  }
+    },
+  )
 }
 
 // `write` passes every band through here. A plot is made without knowing whether the film is
@@ -51,24 +89,42 @@ inline fn add_rows<E>(
 }
 
 // The same, with a ring around each short.
-pub fn write_marked<E>(it: Film, format: Format, is_mirrored: Bool, add: fn([u8]) fails E) {
+pub fn write_marked<E>(
+  it: Film,
+  format: Format,
+  is_mirrored: Bool,
+  add: fn([u8]) fails E,
+  is_cancelable: Bool = false,
+) {
   add(header(it, format))
   blank = Plotter.new(it.area.columns.size(), is_mirrored)
   var copper = copy blank, white = copy blank, black = copy blank, marked = List<u8>()
-  for strip in 0..it.strips.count() {
-    plots = parallel.filled_by(3, layer => {
-      if layer == 0 { it.plot(strip) } else { marks.plot(it, strip, marks.Ring.all[layer - 1]) }
-    })
+  each_strip(
+    it,
+    is_cancelable,
+    strip => marked_plots(it, strip),
+    plots => {
+      rows = plots.film.rows
+      for top in rows.from..rows.to by band_height {
+        band = plots.film.band_at(top)
+        copper.draw(plots.film, band)
+        white.draw(plots.white, band)
+        black.draw(plots.black, band)
+        marks.draw(copper.band(), white: white.band(), black: black.band(), marked: edit marked)
+        add(marked)
+      }
+    },
+  )
+}
 
-    rows = plots[0].rows
-    for top in rows.from..rows.to by band_height {
-      band = plots[0].band_at(top)
-      copper.draw(plots[0], band)
-      white.draw(plots[1], band)
-      black.draw(plots[2], band)
-      marks.draw(copper.band(), white: white.band(), black: black.band(), marked: edit marked)
-      add(marked)
-    }
+type MarkedPlots { film: Plot, white: Plot, black: Plot }
+  claim @white.rows == @film.rows and @black.rows == @film.rows
+
+fn marked_plots(it: Film, strip: Int) -> MarkedPlots {
+  MarkedPlots {
+    film: it.plot(strip),
+    white: marks.plot(it, strip, :white),
+    black: marks.plot(it, strip, :black),
   }
 }
 
