@@ -285,6 +285,34 @@ test "the marks have the holes too, and a ring shows even inside one" with scena
   })
 }
 
+test "the rings around a row of shorts leave the pins between them" with scenarios {
+  board = "board 20 10\npad A circle 1.6 4,5 6.54,5 9.08,5 11.62,5\ntrack S 0.4 1,5.95 18,5.95\n"
+  with_board(board, () => {
+    result = run_command("board film --dpi 254 --marks marks")
+    expect result.exit_code == 1 and result.stderr.count("short: A touches S") == 4
+    (film, marked) = (picture_in("film"), picture_in("marks"))
+    expect marked != film
+    expect samples.drawn(marked[48..66].map(row => copy row[30..126]))
+      == samples.drawn(film[48..66].map(row => copy row[30..126]))
+  })
+}
+
+test "so two shorts at the ends of a narrow board show no ring at all" with scenarios {
+  board = """
+    board 0.8 3
+    pad A rect 0.2 0.2 0.3,0.2
+    pad B rect 0.2 0.2 0.5,0.2
+    pad C rect 0.2 0.2 0.3,2.74
+    pad D rect 0.2 0.2 0.5,2.74
+    """
+  with_board(board, () => {
+    result = run_command("board film --dpi 254 --marks marks")
+    expect result.exit_code == 1 and result.stderr.contains("short: C touches D at")
+    expected = "P4\n# 254 dpi\n8 30\n\0<<{"\0".repeat(23)}<<\0\0"
+    expect read_file("film") == expected and read_file("marks") == expected
+  })
+}
+
 test "the marks never replace the film" with scenarios {
   with_board(crossing, () => {
     result = run_command("board new --dpi 254 --marks ./new")
