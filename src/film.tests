@@ -1,6 +1,6 @@
 import random
 import ./artwork
-import ./board { Length, Point, max_length }
+import ./board { Length, Net, Point, max_length }
 import ./grid
 import ./model
 import ./plain/film as plain_film
@@ -187,6 +187,75 @@ test "holes in a pad, in a track and on each other" {
 test "the mirrored film is an exact reflection" (seed: u64) {
   sample = samples.generated(seed)
   expect sample.picture(is_mirrored: true) == sample.picture().map(row => row.reversed())
+}
+
+fn film_with_shorts(sample: Sample, points: [Point]) -> Film {
+  var film = sample.film()
+  film.shorts = points.map(at => Short { nets: (Net(0), Net(1)), at })
+  film
+}
+
+fn marks_of(it: Film, is_mirrored: Bool) -> List<u8> {
+  var file = List<u8>()
+  writer.write_marked(it, :pbm, is_mirrored, bytes => file.extend(bytes))
+  file
+}
+
+// The film has the same dots at a lower dpi, where the rings are smaller and then stop shrinking.
+test "the marks are the model's, wherever the shorts are" (seed: u64, is_mirrored: Bool) {
+  (usual, coarser) = (samples.generated(seed), [1, 1, 2, 5, 40][seed % 5])
+  sample = Sample {
+    board: samples.scaled(usual.board, coarser, over: 1),
+    dpi: usual.dpi / coarser,
+  }.without_faults()
+
+  points = sample.crowded_points(seed)
+  var expected = sample.picture()
+  for y, edit row in expected {
+    for x, edit is_black in row {
+      is_black = model.is_marked_black(x, y, is_black, points, sample.dpi)
+    }
+
+    if is_mirrored { row.reverse() }
+  }
+
+  marked = samples.decode(marks_of(film_with_shorts(sample, points), is_mirrored))
+  expect drawn(marked) == drawn(expected)
+}
+
+test "so are sample rows of a fine film, whose rings are thousands of dots across" (seed: u64) {
+  var rng = random.new(seed)
+  dpi = [2400, 9600, 12_700, 25_399, 25_400][rng.below(5)]
+  sample = Sample { board: artwork.parse("board 9 7", 1), dpi }
+  points = sample.crowded_points(seed)
+  film = film_with_shorts(sample, points)
+  (file, width) = (marks_of(film, is_mirrored: false), film.area.columns.size())
+  for _ in 0..20 {
+    y = rng.below(film.area.rows.size())
+    row = file[file.size - (film.area.rows.size() - y) * width.ceil_div(8)..]
+    for x in 0..width {
+      is_black = samples.is_black_in(row, x)
+      is_at_end =
+        [max(x - 1, 0), min(x + 1, width - 1)].any(it => samples.is_black_in(row, it) != is_black)
+      if is_at_end or x % 100 == 0 {
+        expect is_black == model.is_marked_black(x, y, is_copper: false, shorts: points, dpi: dpi)
+      }
+    }
+  }
+}
+
+test "no ring covers a short" (seed: u64) {
+  sample = samples.generated(seed)
+  film = sample.film()
+  (plain, marked) = (sample.picture(), samples.decode(marks_of(film, is_mirrored: false)))
+  reach = sample.dpi / 25  // About a millimeter.
+  for short in film.shorts {
+    (x, y) = (film.grid.dots_for(short.at.x), film.grid.dots_for(short.at.y))
+    around = Span { from: x, to: x }.grown(reach).within(film.area.columns)
+    for row in max(y - reach, 0)..min(y + reach, plain.size) {
+      expect marked[row][around.from..around.to] == plain[row][around.from..around.to]
+    }
+  }
 }
 
 test "a TIFF has the PBM's size, dpi and dots, and so do its marks" (seed: u64, is_mirrored: Bool) {

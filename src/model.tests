@@ -422,3 +422,18 @@ pub fn thin_rings(board: Board) -> List<(Hole, Int)> {
 
   found
 }
+
+// The picture of `--marks`, in which each dot goes by the nearest short alone. A ring is 0.3 mm of
+// black, between two of white, and the black begins 2 mm out. It's larger on a coarse film.
+pub fn is_marked_black(x: Int, y: Int, is_copper: Bool, shorts: [Point], dpi: Int) -> Bool {
+  center = dot_center(x, y)
+  offsets = shorts.map(at => (place_of(at, dpi).x - center.x, place_of(at, dpi).y - center.y))
+  (dx, dy) = offsets.min_by(((dx, dy)) => dx * dx + dy * dy) else return is_copper
+  width = max(scaled(300, dpi), 2 * 50_800)
+  radius = max(scaled(2000, dpi), 3 * width)
+  if is_within(dx, dy, radius - width) or not is_within(dx, dy, radius + 2 * width) {
+    return is_copper
+  }
+
+  is_within(dx, dy, radius + width) and not is_within(dx, dy, radius)
+}

@@ -123,6 +123,34 @@ pub fn Sample.without_faults(self) -> Sample {
   Sample { board: Board { ..@board, holes: kept }, dpi: @dpi }
 }
 
+// Places for shorts, from top to bottom. They come in crowds, in chains at any angle and alone, and
+// some are the same. On a grid of half dots, many dots are just as near to two of them.
+pub fn Sample.crowded_points(self, seed: u64) -> List<Point> {
+  step = if @dpi == 254 { 50 } else { 1 }
+  var dice = Dice { rng: random.new(seed), step, width: @board.width, height: @board.height }
+  var points = List<Point>()
+  for _ in 0..1 + dice.rng.below(4) {
+    (from, end, count) = (dice.point(), dice.point(), dice.rng.below(24))
+    to = [end, end, Point { ..end, x: from.x }, Point { ..end, y: from.y }][dice.rng.below(4)]
+    (is_chain, reach) =
+      (dice.rng.below(2) == 0, max(@board.width, @board.height) >> dice.rng.below(8))
+    points.push(from)
+    for done in 0..count {
+      points.push(
+        if is_chain {
+          x = (Int(from.x) * done + Int(to.x) * (count - done)) / count
+          y = (Int(from.y) * done + Int(to.y) * (count - done)) / count
+          dice.near(Point { x: Length(x), y: Length(y) }, 0)
+        } else {
+          dice.near(from, reach)
+        }
+      )
+    }
+  }
+
+  points.sorted_by(point => (point.y, point.x))
+}
+
 fn changed(board: Board, size: fn(Length) -> Length, place: fn(Point) -> Point) -> Board {
   Board {
     width: size(board.width),
