@@ -21,6 +21,7 @@ None.
 11. No copper is left in a hole, except around a pilot mark.
 12. No fill comes closer to a mounting hole than the clearance.
 13. A TIFF has exactly the dots of the PBM, and prints at the board's size.
+14. No ring of `--marks` covers a short: around each one, the marks show the film's own dots.
 
 ## Other rules that a user would notice
 - The film's size is rounded up to whole dots, and a shape that sticks out of it is cut off. The

@@ -25,9 +25,10 @@ written, and the exit code is 2. That doesn't apply to `-`, a pipe or a device. 
 looked at, so **any file with the same header passes for a film**, whoever wrote it.
 
 Each place where nets touch is listed on standard error, as in `short: IN touches OUT at
-2.000,3.000`. `--marks` writes a second picture with a ring around each. The exit code is 0 if all
-is well, 1 if nets touch (the film is still written), 2 for a mistake in the input, and 3 if a file
-couldn't be written.
+2.000,3.000`. `--marks` writes a second picture with a ring around each. Rings that meet merge into
+one outline, since each dot is drawn as if only the listed point nearest to its center had a ring.
+The exit code is 0 if all is well, 1 if nets touch (the film is still written), 2 for a mistake in
+the input, and 3 if a file couldn't be written.
 
 Three other faults get a warning, which doesn't change the exit code:
 

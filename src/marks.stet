@@ -3,7 +3,7 @@ import ./board { Point }
 import ./film { Film }
 import ./grid { dot }
 import ./plotter { Plot }
-import ./scene { Scene, area_weight, obstacle_weight }
+import ./scene { Scene, area_weight }
 import ./shape { Shape }
 import ./strokes { Pen }
 
@@ -18,7 +18,8 @@ pub table Ring | inner: Int | outer: Int {
   black        | 0          | 1
 }
 
-// The dots of all the rings of one color.
+// The dots of all the rings of one color. Each dot goes by the nearest short, so these are the dots
+// within the outer edge of some ring, and the inner edge of none.
 pub fn plot(it: Film, strip: Int, ring: Ring) -> Plot {
   claim result.rows == it.strips.rows(strip)
 
@@ -26,18 +27,17 @@ pub fn plot(it: Film, strip: Int, ring: Ring) -> Plot {
   width = max(it.grid.fine(ring_width), 2 * dot)
   radius = max(it.grid.fine(ring_radius), 3 * width)
   rows = it.strips.rows(strip)
-  var rings = Scene<Point>.new(rows), pen = Pen.new(rows)
-  for short in it.shorts {
-    for (widths, weight) in [(ring.outer, area_weight), (ring.inner, obstacle_weight)] {
-      rings.add_shape(
-        Shape.of_line(short.at, short.at, it.grid, radius + widths * width),
-        weight,
-        _ => short.at,
-      )
+  var pen = Pen.new(rows)
+  for widths in [ring.outer, ring.inner] {
+    var discs = Scene<Point>.new(rows)
+    for short in it.shorts {
+      disc = Shape.of_line(short.at, short.at, it.grid, radius + widths * width)
+      discs.add_shape(disc, area_weight, _ => short.at)
     }
+
+    pen.trace(discs)
   }
 
-  pen.trace(rings)
   Plot.new(rows, pen.finish())
 }
 

@@ -5,11 +5,7 @@ import ../grid { Area, Grid, Span, center_of, dot, no_span }
 import ../roots { square, square_root }
 import ./polygon { Polygon }
 
-pub type Figure =
-  | rounded(Rounded)
-  | slanted(Slanted)
-  | polygon(Polygon)
-  | ring(outer: Rounded, hole: Rounded)
+pub type Figure = rounded(Rounded) | slanted(Slanted) | polygon(Polygon)
 
 // `margin` grows the shape by that many fine units in every direction.
 pub fn Figure.of_pad(pad: Pad, grid: Grid, margin: Size = 0) -> Figure {
@@ -54,11 +50,6 @@ pub fn Figure.of_line(from: Point, to: Point, grid: Grid, radius: Size) -> Figur
   })
 }
 
-pub fn Figure.of_ring(center: Point, grid: Grid, inner_radius: Size, outer_radius: Size) -> Figure {
-  (x, y) = (grid.fine(center.x), grid.fine(center.y))
-  :ring(Rounded.disc(x, y, outer_radius), Rounded.disc(x, y, inner_radius))
-}
-
 // Just these dots.
 pub fn Figure.of_area(area: Area) -> Figure {
   :rounded(Rounded {
@@ -76,22 +67,16 @@ pub fn Figure.area(self) -> Area {
     :rounded(rounded) => rounded.area()
     :slanted(slanted) => slanted.area()
     :polygon(outline) => outline.area
-    :ring(outer, _) => outer.area()
   }
 }
 
 // Passes on each of `rows` with the columns that the figure covers there, which may be none.
-// Only a polygon or a ring can have several spans in a row.
+// Only a polygon can have several spans in a row.
 pub inline fn Figure.each_span(self, rows: Span, found: fn(Int, Span)) {
   match self {
     :rounded(rounded) => for y in rows.from..rows.to { found(y, rounded.span(y)) }
     :slanted(slanted) => for y in rows.from..rows.to { found(y, slanted.span(y)) }
     :polygon(outline) => outline.each_span(rows, found)
-    :ring(outer, hole) => for y in rows.from..rows.to {
-      (left, right) = outer.span(y).without(hole.span(y))
-      found(y, left)
-      found(y, right)
-    }
   }
 }
 
