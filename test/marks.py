@@ -1,6 +1,8 @@
 #!/usr/bin/env python3
 """Checks that the built program, $PROGRAM, is quick to mark tens of thousands of shorts."""
+import math
 import os
+import random
 import resource
 import subprocess
 
@@ -41,4 +43,35 @@ def check_grazing_nets():
     assert len(expect_quick("a grid", ["board 100 100", *pads], 1200)) == 2 * 189 * (190 + 189)
 
 
+def check_any_crowd():
+    """However the shorts lie, the time mustn't go by how many of their rings cross."""
+    rng, count = random.Random(1), 30_000
+
+    def around(angle, radius):
+        return 25 + radius * math.cos(angle), 25 + radius * math.sin(angle)
+
+    crowds = {
+        "a pile": lambda t: (25, 25),
+        "a cloud": lambda t: around(rng.uniform(0, 7), rng.uniform(0, 3)),
+        "a field": lambda t: (rng.uniform(1, 49), rng.uniform(1, 49)),
+        "a spiral": lambda t: around(25 * t, 24 * t),
+    }
+    for radius in [0.5, 1.7, 2, 2.3, 2.6, 20]:
+        crowds[f"a circle of {radius} mm"] = lambda t, radius=radius: around(2 * math.pi * t, radius)
+    for degrees in [0, 0.1, 3, 45, 87, 90, 120]:
+        angle = math.radians(degrees)
+        crowds[f"a line at {degrees}°"] = lambda t, angle=angle: around(angle, 48 * t - 24)
+
+    for name, place in crowds.items():
+        # Each two nets have a short at each place, so a crowd with few places gets more nets.
+        places = {"{:.2f},{:.2f}".format(*place(i / count)) for i in range(count)}
+        nets = 2
+        while len(places) * math.comb(nets, 2) < count:
+            nets += 1
+        points = " ".join(sorted(places))
+        pads = [f"pad N{net} rect 0.004 0.004 {points}" for net in range(nets)]
+        assert len(expect_quick(name, ["board 50 50", "spacing 0", *pads], 25400)) >= count
+
+
+check_any_crowd()
 check_grazing_nets()
