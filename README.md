@@ -115,6 +115,9 @@ its share. Each pad also goes through its fill's whole outline, so a meter of gr
 120,000 small fills on it takes 6 s. A wide spacing can give millions of warnings, which take about
 half a second for each million.
 
+`--marks` goes over every dot of its picture, and each short adds a few microseconds, however
+crowded they are. A bus with 68,000 shorts takes 0.2 s at 4800 dpi.
+
 The film is never whole in memory. A sweep finds the copper's outline and its connected pieces, and
 only stops at rows where sides meet. One band of 32 packed rows is then moved down the film, by
 flipping the dots that the outline passes over. src/film.stet is the place to start reading.

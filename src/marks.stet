@@ -1,10 +1,8 @@
 // Rings around the places where nets touch, for a copy of the film that's only looked at.
-import ./board { Point }
+import ./discs
 import ./film { Film }
-import ./grid { dot }
+import ./grid { center_of, dot }
 import ./plotter { Plot }
-import ./scene { Scene, area_weight }
-import ./shape { Shape }
 import ./strokes { Pen }
 
 // In micrometers. A smaller ring gets lost among the outlines of pads.
@@ -27,15 +25,17 @@ pub fn plot(it: Film, strip: Int, ring: Ring) -> Plot {
   width = max(it.grid.fine(ring_width), 2 * dot)
   radius = max(it.grid.fine(ring_radius), 3 * width)
   rows = it.strips.rows(strip)
+
+  // The shorts are listed from top to bottom.
+  reach = radius + ring.outer * width
+  first =
+    it.shorts.partition_point(short => it.grid.fine(short.at.y) + reach < center_of(rows.from))
+  end = it.shorts.partition_point(short => it.grid.fine(short.at.y) - reach < center_of(rows.to))
+  centers = it.shorts[first..end].map(short => short.at)
+
   var pen = Pen.new(rows)
   for widths in [ring.outer, ring.inner] {
-    var discs = Scene<Point>.new(rows)
-    for short in it.shorts {
-      disc = Shape.of_line(short.at, short.at, it.grid, radius + widths * width)
-      discs.add_shape(disc, area_weight, _ => short.at)
-    }
-
-    pen.trace(discs)
+    discs.trace(edit pen, rows, centers, it.grid, radius + widths * width)
   }
 
   Plot.new(rows, pen.finish())
