@@ -61,16 +61,27 @@ pub fn write<E>(
     it,
     is_cancelable,
     strip => it.plot(strip),
-    plot => {
-      for top in plot.rows.from..plot.rows.to by band_height {
-        // Each band is made from the one above it, so they have to be drawn in order.
-        invariant copper.is_ready(plot, top)
-
-        copper.draw(plot, plot.band_at(top))
-        add_rows(copper.band(), plot, plot.band_at(top), width, is_mirrored, add)
-      }
-    },
+    plot => add_strip(edit copper, plot, width, is_mirrored, add),
   )
+}
+
+fn add_strip<E>(
+  edit copper: Plotter,
+  plot: Plot,
+  width: Size,
+  is_mirrored: Bool,
+  add: fn([u8]) fails E,
+) {
+  proved require copper.is_for(width, is_mirrored)
+  claim copper.is_for(width, is_mirrored)
+
+  for top in plot.rows.from..plot.rows.to by band_height {
+    // Each band is made from the one above it, so they have to be drawn in order.
+    invariant copper.is_ready(plot, top)
+
+    copper.draw(plot, plot.band_at(top))
+    add_rows(copper.band(), plot, plot.band_at(top), width, is_mirrored, add)
+  }
 }
 
 // `write` passes every band through here. A plot is made without knowing whether the film is
