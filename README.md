@@ -142,9 +142,9 @@ rightly, as IEEE 754 says. A test checks that.
 **The mirror is exact** (src/plotter, src/flips, src/writer). Each row of the film that's written
 has just the dots of the outline that the plotter was given, from right to left if it's mirrored.
 The outline is made without knowing whether it's mirrored, so the two films are reflections, dot for
-dot. It's only tested that every row is written, that a PBM's header is right, and that the picture
-of `--marks` is right, mirrored or not. That the outline is in range and in order is checked on
-every run.
+dot. It's only tested that every row is written in its turn, that a PBM's header is right, and that
+the picture of `--marks` is right, mirrored or not. That the outline is in range and in order is
+checked on every run.
 
 **A TIFF's header gives the true size** (src/tiff, src/grid). For any size up to the limit, it
 describes one uncompressed page of that width and height, with a bit for each dot and set bits
@@ -191,8 +191,9 @@ looked at, and that the widths asked for are two dots and `ring`.
 that isn't a film, and whether it's too large for a TIFF. It's only tested that they give the right
 answers, and that a refusal of one picture stops the other. **The rest of what keeps your files safe
 is only tested:** that no output overwrites the board, that `--marks` doesn't overwrite the film,
-and that a failed save keeps the old file. A file that takes the output's name at the very end of a
-save, while the film is synced to the disk, is still replaced.
+and that a save which fails or is stopped keeps the old file and leaves no other. A file that takes
+the output's name at the very end of a save, while the film is synced to the disk, is still
+replaced.
 
 Some smaller parts are proved too:
 - The strips have each row of the film once.
@@ -216,13 +217,17 @@ Some smaller parts are proved too:
   On generated boards, the example and a small panel, its film, its marks, its shorts and its
   warnings about spokes are compared with the program's. Its painting, its reflection and its pads'
   dots are proved, which makes it a better judge, but proves nothing about the program.
+- The marks are compared with a model that looks for each dot's nearest short, on crowds and chains
+  of shorts. At 2400 dpi and more, that's for sample rows. The film's own dots have to show around
+  each short, and a script times the built program on tens of thousands of them.
 - With shapes up to a meter long, sample bands are compared with that version's at under 1200 dpi.
   At 9600 dpi and more, the model is asked about the ends of the runs in sample rows, which wouldn't
   notice a whole piece that's wrongly kept or removed.
 - On generated boards, the TIFFs of the film and of the marks are read back and compared with the
   PBMs. So are the built program's widest and tallest films of 4,000,000,000 bytes.
-- Other tests read boards and refuse bad ones, cut the power during a save, check the built program
-  on two billion dots, and run it on a trillion, with holes and without.
-- Runs are tried with generated files under both outputs' names. On real files, a script tries to
-  overwrite the board, the film or another file by name, by link and by redirection, and stops saves
-  halfway.
+- Other tests read boards with any line ends and refuse bad ones, cut the power during a save, check
+  the built program on two billion dots, and run it on a trillion, with holes and without.
+- Runs are tried with generated files under both outputs' names, including headers that are cut
+  short or have one byte changed. On real files, a script tries to overwrite the board, the film or
+  another file by name, by link and by redirection. It also stops saves halfway, both while they
+  write and while they work on a slow board.

@@ -57,7 +57,7 @@ def check_any_crowd():
         "a spiral": lambda t: around(25 * t, 24 * t),
     }
     for radius in [0.5, 1.7, 2, 2.3, 2.6, 20]:
-        crowds[f"a circle of {radius} mm"] = lambda t, radius=radius: around(2 * math.pi * t, radius)
+        crowds[f"a circle of {radius} mm"] = lambda t, radius=radius: around(math.tau * t, radius)
     for degrees in [0, 0.1, 3, 45, 87, 90, 120]:
         angle = math.radians(degrees)
         crowds[f"a line at {degrees}°"] = lambda t, angle=angle: around(angle, 48 * t - 24)
