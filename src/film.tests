@@ -1,7 +1,8 @@
 import random
 import ./artwork
-import ./board { Length, Net, Point, max_length }
+import ./board { Board, Length, Net, Point, max_length }
 import ./grid
+import ./marks
 import ./model
 import ./plain/film as plain_film
 import ./plain/marks as plain_marks
@@ -233,13 +234,72 @@ test "so are sample rows of a fine film, whose rings are thousands of dots acros
   for _ in 0..20 {
     y = rng.below(film.area.rows.size())
     row = file[file.size - (film.area.rows.size() - y) * width.ceil_div(8)..]
-    for x in 0..width {
-      is_black = samples.is_black_in(row, x)
-      is_at_end =
-        [max(x - 1, 0), min(x + 1, width - 1)].any(it => samples.is_black_in(row, it) != is_black)
-      if is_at_end or x % 100 == 0 {
-        expect is_black == model.is_marked_black(x, y, is_copper: false, shorts: points, dpi: dpi)
+    expect_model_marks(row, y, film, is_copper: false, is_mirrored: false, step: 100)
+  }
+}
+
+// A whole picture can have a trillion dots. So this finds the rings of every strip, but only draws
+// a few rows, on copper that's everywhere or nowhere.
+test "and those of a film of any size and dpi, however far apart its shorts are" (
+  seed: u64,
+  is_copper: Bool,
+  is_mirrored: Bool,
+) {
+  var rng = random.new(seed)
+  (any_dpi, low_dpi) = (1 + rng.below(25_400), 1 + rng.below(25_400 >> rng.below(14)))
+  grid = Grid { dpi: [25_400, any_dpi, low_dpi][rng.below(3)] }
+  (width, height) = (any_side(edit rng, grid), any_side(edit rng, grid))
+  sample = Sample { board: Board { width, height }, dpi: grid.dpi }
+  points = sample.scattered_points(seed, size: max(9000, 10 * grid.thinnest()))
+  film = film_with_shorts(sample, points)
+  plots = List.filled_by(film.strips.count(), strip => {
+    (marks.plot(film, strip, :white), marks.plot(film, strip, :black))
+  })
+
+  // These rows are in reach of one short's ring.
+  ring_width = max(grid.dots_for(300), 2)
+  middle = grid.dots_for(points[rng.below(points.size)].y)
+  rows = Span { from: middle, to: middle }.grown(9 * ring_width).within(film.area.rows)
+  chosen = List.filled_by(4, _ => rows.from + rng.below(rows.size()))
+
+  (columns, over) = (film.area.columns.size(), film.strips.over(rows))
+  row_bytes = columns.ceil_div(8)
+  copper = List.filled(row_bytes, if is_copper { u8(0xff) } else { 0 })
+  var white = Plotter.new(columns, is_mirrored), black = copy white, marked = List<u8>()
+  for (white_plot, black_plot) in plots[over.from..over.to] {
+    samples.each_band(white_plot, band => {
+      white.draw(white_plot, band)
+      black.draw(black_plot, band)
+      for y in chosen.filter(y => band.from <= y < band.to) {
+        marks.draw(
+          copper,
+          white: white.band().chunk(y - band.from, row_bytes),
+          black: black.band().chunk(y - band.from, row_bytes),
+          marked: edit marked,
+        )
+        expect_model_marks(marked, y, film, is_copper, is_mirrored, step: ring_width - 1)
       }
+    })
+  }
+}
+
+// A board's width or height, which is the largest half the time.
+fn any_side(edit rng: random.Rng, grid: Grid) -> Length {
+  Length(max_length - rng.below(2) * rng.below(max_length - grid.thinnest() + 1))
+}
+
+// Asks the model about the ends of a row's runs, and about one dot in every `step`.
+fn expect_model_marks(row: [u8], y: Int, it: Film, is_copper: Bool, is_mirrored: Bool, step: Int) {
+  (width, points) = (it.area.columns.size(), it.shorts.map(short => short.at))
+  for column in 0..width {
+    is_black = samples.is_black_in(row, column)
+    is_at_end = [max(column - 1, 0), min(column + 1, width - 1)].any(
+      beside => samples.is_black_in(row, beside) != is_black
+    )
+
+    if is_at_end or column % step == 0 {
+      x = if is_mirrored { width - 1 - column } else { column }
+      expect is_black == model.is_marked_black(x, y, is_copper, points, it.grid.dpi)
     }
   }
 }

@@ -151,6 +151,27 @@ pub fn Sample.crowded_points(self, seed: u64) -> List<Point> {
   points.sorted_by(point => (point.y, point.x))
 }
 
+// The same on a board of any size: crowds of up to `size` each way, which may be anywhere, and are
+// often against an edge or level with the one before.
+pub fn Sample.scattered_points(self, seed: u64, size: Int) -> List<Point> {
+  (width, height) = (Length(min(size, @board.width)), Length(min(size, @board.height)))
+  patch = Sample { board: Board { width, height }, dpi: @dpi }
+  (right, bottom) = (@board.width - width, @board.height - height)
+  var dice = Dice { rng: random.new(seed), step: 1, width: right, height: bottom }
+  var points = List<Point>(), top = dice.point().y
+  for _ in 0..2 + dice.rng.below(4) {
+    anywhere = dice.point()
+    left = [anywhere.x, anywhere.x, 0, right][dice.rng.below(4)]
+    top = [top, top, top, anywhere.y, 0, bottom][dice.rng.below(6)]
+    crowd = patch.crowded_points(u64(dice.rng.below(1 << 32)))
+    for at in crowd.first_items(1 + (crowd.size >> dice.rng.below(8))) {
+      points.push(Point { x: left + at.x, y: top + at.y })
+    }
+  }
+
+  points.sorted_by(point => (point.y, point.x))
+}
+
 fn changed(board: Board, size: fn(Length) -> Length, place: fn(Point) -> Point) -> Board {
   Board {
     width: size(board.width),
