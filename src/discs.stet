@@ -87,10 +87,30 @@ fn Tracing.is_hidden(self, disc: Disc, gap: Gap, across: Span, rows: Span) -> Bo
     other = end else return false
     [across.from, across.to - 1].all(x => {
       [center_of(rows.from), center_of(rows.to - 1)].all(y => {
-        @squared_distance(other, x, y) <= @squared_distance(disc, x, y)
+        is_as_near(x, y, @centers[other], as_to: @centers[disc], grid: @grid)
       })
     })
   })
+}
+
+// Over 20 meters at any dpi, so it's far beyond any film and its discs.
+const max_place = 1 << 40
+
+// The square of a distance across a large film doesn't fit an Int. So this asks whether the place
+// is past halfway from one point to the other, whose direction stays in micrometers.
+inline fn is_as_near(x: Int, y: Int, to: Point, as_to: Point, grid: Grid) -> Bool {
+  require -max_place <= x <= max_place, -max_place <= y <= max_place
+  claim never panics
+  claim result == (squared_distance(x, y, to, grid) <= squared_distance(x, y, as_to, grid))
+
+  (dx, dy) = (Int(as_to.x - to.x), Int(as_to.y - to.y))
+  twice_x = 2 * x - grid.fine(to.x) - grid.fine(as_to.x)
+  twice_y = 2 * y - grid.fine(to.y) - grid.fine(as_to.y)
+  twice_x * dx + twice_y * dy <= 0
+}
+
+spec fn squared_distance(x: Int, y: Int, to: Point, grid: Grid) -> Int {
+  (x - grid.fine(to.x)) * (x - grid.fine(to.x)) + (y - grid.fine(to.y)) * (y - grid.fine(to.y))
 }
 
 inline fn Gap.is_ended_by(self, disc: Disc) -> Bool { @before == disc or @after == disc }
@@ -104,11 +124,6 @@ fn Tracing.is_settled(self, gap: Gap, discs: [Disc], rows: Span) -> Bool {
 
 inline fn Tracing.center(self, disc: Disc) -> (Int, Int) {
   (@grid.fine(@centers[disc].x), @grid.fine(@centers[disc].y))
-}
-
-inline fn Tracing.squared_distance(self, disc: Disc, x: Int, y: Int) -> Int {
-  (center_x, center_y) = @center(disc)
-  (x - center_x) * (x - center_x) + (y - center_y) * (y - center_y)
 }
 
 // The places that a disc covers in every one of the rows.
