@@ -22,6 +22,9 @@ None.
 12. No fill comes closer to a mounting hole than the clearance.
 13. A TIFF has exactly the dots of the PBM, and prints at the board's size.
 14. No ring of `--marks` covers a short: around each one, the marks show the film's own dots.
+15. Any board that gives a film gives its marks too, at every size and dpi, wherever its shorts lie,
+    unless that output is refused or can't be written.
+16. However far apart the shorts are, each dot of the marks goes by the nearest one.
 
 ## Other rules that a user would notice
 - The film's size is rounded up to whole dots, and a shape that sticks out of it is cut off. The

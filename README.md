@@ -116,7 +116,8 @@ its share. Each pad also goes through its fill's whole outline, so a meter of gr
 half a second for each million.
 
 `--marks` goes over every dot of its picture, and each short adds a few microseconds, however
-crowded they are. A bus with 68,000 shorts takes 0.2 s at 4800 dpi.
+crowded they are. A bus with 68,000 shorts takes 0.2 s at 4800 dpi, and a trillion dots with
+100,000 shorts take 11 s.
 
 The film is never whole in memory. A sweep finds the copper's outline and its connected pieces, and
 only stops at rows where sides meet. One band of 32 packed rows is then moved down the film, by
@@ -201,6 +202,8 @@ Some smaller parts are proved too:
   pass over is only tested.
 - A piece of a fill's outline is the same after it's packed and unpacked.
 - A stretch of the board gets exactly the rows or columns whose centers are in it.
+- When `--marks` asks which of two shorts is nearer to a place, the answer is exact and can't
+  overflow, for any place on the largest film. The rest of finding the rings is only tested.
 - The whole-number square root is rounded down.
 
 ### Tested
@@ -220,6 +223,8 @@ Some smaller parts are proved too:
 - The marks are compared with a model that looks for each dot's nearest short, on crowds and chains
   of shorts. At 2400 dpi and more, that's for sample rows. The film's own dots have to show around
   each short, and a script times the built program on tens of thousands of them.
+- Sample rows of the rings are compared with that model on films of any size and dpi, with shorts up
+  to a meter apart. A script also checks the marks that the built program saves of long boards.
 - With shapes up to a meter long, sample bands are compared with that version's at under 1200 dpi.
   At 9600 dpi and more, the model is asked about the ends of the runs in sample rows, which wouldn't
   notice a whole piece that's wrongly kept or removed.
