@@ -115,9 +115,9 @@ its share. Each pad also goes through its fill's whole outline, so a meter of gr
 120,000 small fills on it takes 6 s. A wide spacing can give millions of warnings, which take about
 half a second for each million.
 
-`--marks` goes over every dot of its picture, and each short adds a few microseconds, however
-crowded they are. A bus with 68,000 shorts takes 0.2 s at 4800 dpi, and a trillion dots with
-100,000 shorts take 11 s.
+`--marks` goes over every dot of its picture. A short in a crowd adds a few microseconds, and one
+with a ring of its own up to a tenth of a millisecond. A bus with 68,000 shorts takes 0.2 s at 4800
+dpi. A trillion dots take 2 s, or 11 s with 100,000 shorts scattered over them.
 
 The film is never whole in memory. A sweep finds the copper's outline and its connected pieces, and
 only stops at rows where sides meet. One band of 32 packed rows is then moved down the film, by
