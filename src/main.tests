@@ -36,6 +36,61 @@ test "--mirror swaps left and right" with scenarios {
   })
 }
 
+test "a fill has spokes to its pad, clears another net, and ends where that cuts it off"
+    with scenarios {
+  board = """
+    board 0.8 2.6
+    clearance 0.1
+    relief 0.2 0.2
+    pad G rect 0.4 0.4 0.5,0.7
+    track S 0.2 0.2,1.8 0.8,1.8
+    fill G 0.1,0 0.8,0 0.8,2.6 0.1,2.6
+    """
+  around_pad = "\u{7f}\u{7f}\u{7f}L\u{c}\u{1e}\u{1e}\u{1e}\u{1e}\u{c}L\u{7f}\u{7f}\u{7f}\u{7f}"
+  stdout = "P4\n# 254 dpi\n8 26\n{around_pad}\0\0\u{7f}\u{7f}\0\0\0\0\0\0\0"
+  with_board(board, () => {
+    expect run_command("- - --dpi 254", input: board) == CommandResult { stdout }
+  })
+}
+
+test "a mirrored film has a later fill over an earlier one, and a cleared area" with scenarios {
+  board = """
+    board 0.8 3
+    clearance 0.1
+    relief 0.2 0.2
+    pad G rect 0.4 0.2 0.3,0.1
+    pad V rect 0.4 0.2 0.3,2.9
+    track G 0.2 0.1,0.1 0.1,1
+    fill G 0,0 0.7,0 0.7,3 0,3
+    fill V 0,1.9 0.7,1.9 0.7,3 0,3
+    clear 0,0.8 0.4,0.8 0.4,1.3 0,1.3
+    """
+  earlier = "\u{1f}\u{1f}\u{f}O{"\u{7f}".repeat(4)}ssspp{"\u{7f}".repeat(4)}"
+  later = "{"\u{7f}".repeat(7)}L\u{c}\u{1e}\u{1e}"
+  with_board(board, () => {
+    expect run_command("- - --dpi 254 --mirror", input: board)
+      == CommandResult { stdout: "P4\n# 254 dpi\n8 30\n{earlier}\0\0{later}" }
+  })
+}
+
+test "a fill with no pad and a fill that no spoke reaches are both removed" with scenarios {
+  board = """
+    board 0.8 1.6
+    pad G rect 0.2 0.2 0.4,0.4
+    fill G 0.1,0.1 0.7,0.1 0.7,0.7 0.1,0.7
+    fill g 0.1,1.2 0.7,1.2 0.7,1.6 0.1,1.6
+    """
+  stdout = "P4\n# 254 dpi\n8 16\n\0\0\0\u{18}\u{18}{"\0".repeat(11)}"
+  stderr = """
+    warning: g has no pad, so its fill is removed
+    warning: no spoke fits the G pad at 0.400,0.400
+
+    """
+  with_board(board, () => {
+    expect run_command("- - --dpi 254", input: board) == CommandResult { stdout, stderr }
+  })
+}
+
 test "a pad that no spoke can reach is pointed out" with scenarios {
   board = "board 9 9\npad GND circle 1 1,1 8,8\nfill GND 0.5,0.5 1.5,0.5 1.5,1.5 0.5,1.5\n"
   with_board(board, () => {
@@ -315,9 +370,19 @@ test "so two shorts at the ends of a narrow board show no ring at all" with scen
 
 test "the marks never replace the film" with scenarios {
   with_board(crossing, () => {
-    result = run_command("board new --dpi 254 --marks ./new")
-    expect result.exit_code == 2 and result.stderr.ends_with("--marks would overwrite FILM\n")
-    expect picture_in("new") == samples.written(crossing).picture()
+    stderr = "{crossing_result.stderr}copperfilm: --marks would overwrite FILM\n"
+    expect run_command("board film.pbm --dpi 254 --marks ./film.pbm")
+      == CommandResult { exit_code: 2, stderr }
+    expect picture_in("film.pbm") == samples.written(crossing).picture()
+  })
+}
+
+test "--marks doesn't take a dash, and then nothing is written" with scenarios {
+  with_board(crossing, () => {
+    expect run_command("- film.pbm --marks -", input: crossing) == refusal(
+      "--marks: - isn't accepted in place of a file. For a file with that name, write ./- (see --help)"
+    )
+    expect read_file_bytes("film.pbm") is none and read_file_bytes("-") is none
   })
 }
 
@@ -380,6 +445,15 @@ test "a mistake is reported with its line, and no film is written" with scenario
   })
 }
 
+test "a track that's too thin and a second ring are refused with their lines" with scenarios {
+  with_board(one_pad, () => {
+    expect run_command("- - --dpi 253", input: "board 9 9\n\ntrack A 0.2 1,1 8,8\n")
+      == refusal("line 3: a size is less than two dots, so enlarge it or raise --dpi")
+    expect run_command("- -", input: "board 9 9\nring 0.2\nspacing 0.2\nring 0.2\n")
+      == refusal("line 4: ring and pilot can each be given only once")
+  })
+}
+
 test "so is a hole that breaks an edge" with scenarios {
   with_board("board 10 10\npad A circle 2 5,5\nhole 1.601 5,5\n", () => {
     in_pad = refusal("line 3: the hole at 5.000,5.000 breaks the edge of the A pad at 5.000,5.000")
@@ -417,10 +491,11 @@ test "a wrong command line is refused" with scenarios {
 }
 
 test "the board is never overwritten" with scenarios {
-  with_board(one_pad, () => {
+  board = each(one_pad, crossing)
+  with_board(board, () => {
     expect run_command("board ./board") == refusal("FILM would overwrite BOARD")
     expect run_command("board film --marks board") == refusal("--marks would overwrite BOARD")
-    expect read_file("board") == one_pad
+    expect read_file("board") == board
   })
 }
 

@@ -134,6 +134,14 @@ def check_a_file_that_appears_during_a_run_is_kept():
         assert run.returncode == 2 and messages.endswith(b"notes isn't a film, so it's kept\n")
 
 
+def check_a_link_to_dev_null_fails():
+    for outputs in [["link"], ["/dev/null", "--marks", "link"]]:
+        with folder_with({"board": BOARD}) as folder:
+            (folder / "link").symlink_to("/dev/null")
+            run = subprocess.run([PROGRAM, "board", *outputs, *DPI], cwd=folder, capture_output=True)
+        assert run.returncode == 3 and run.stderr.startswith(SHORT + b'copperfilm: "/dev/null'), run
+
+
 def check_one_stream_can_be_input_and_output():
     ours, theirs = socket.socketpair()
     with ours:
@@ -254,3 +262,4 @@ check_no_output_replaces_another_file()
 check_an_output_goes_where_it_is_redirected()
 check_only_a_film_is_replaced()
 check_a_file_that_appears_during_a_run_is_kept()
+check_a_link_to_dev_null_fails()
