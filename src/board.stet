@@ -47,6 +47,37 @@ pub fn Board.net_name(self, net: Net) -> Str { @nets[Int(net)] }
 
 pub fn Board.filled_nets(self) -> List<Net> { Set.of(@fills.map(fill => fill.net)).keys() }
 
+// A position among the board's pads, and then on among its tracks, and then its holes. So a pad's
+// item is its position in `pads`. Only the functions below know where the others begin.
+pub type Item = u32
+
+// What an item stands for.
+pub type Drawn = pad(Pad) | track(Track) | hole(Hole)
+
+pub inline fn Board.drawn(self, item: Item) -> Drawn {
+  if @is_pad(item) { return :pad(@pads[item]) }
+  if @is_hole(item) { return :hole(@holes[item - @copper_count()]) }
+  :track(@tracks[item - @pads.size])
+}
+
+pub inline fn Board.is_pad(self, item: Item) -> Bool { item < @pads.size }
+
+pub inline fn Board.is_hole(self, item: Item) -> Bool { item >= @copper_count() }
+
+// How many items are pads or tracks.
+pub inline fn Board.copper_count(self) -> Int { @pads.size + @tracks.size }
+
+// The item of a position in `holes`.
+pub inline fn Board.hole_item(self, number: Int) -> Item { Item(@copper_count() + number) }
+
+pub inline fn Board.net_of(self, item: Item) -> Net {
+  match @drawn(item) {
+    :pad(pad) => pad.net
+    :track(track) => track.net
+    :hole(_) => panic("a hole has no net")
+  }
+}
+
 // As it's written in a board's file.
 pub fn Point.text(self) -> Text {
   "{Millimeters.units(@x).text()},{Millimeters.units(@y).text()}"

@@ -2,10 +2,10 @@
 //
 // Nothing here has dots. The film is the outline of its copper, which a sweep finds by only looking
 // at the rows where sides meet. The plotter then flips the dots that the outline passes over.
-import ./board { Pad }
+import ./board { Item, Pad }
 import ./grid { Area, Grid, Span }
 import ./holes { Holes, ThinRing }
-import ./layout { Item, Layout }
+import ./layout { Layout }
 import ./parts { Break }
 import ./plotter { Plot }
 import ./pour { Pour }
@@ -28,7 +28,7 @@ pub type Film {
 // No hole may break an edge.
 pub fn Film.new(take placed: Layout) -> Film {
   (board, drilled) = (placed.board, Holes.new(placed))
-  cut = Strips.new(placed.film.rows, board.pads.size + board.tracks.size + board.holes.size)
+  cut = Strips.new(placed.film.rows, board.copper_count() + board.holes.size)
   Film {
     grid: placed.grid,
     area: placed.film,
@@ -73,13 +73,17 @@ pub fn Film.plot(self, strip: Int) -> Plot {
 
 // The pads and tracks in some rows, less the holes.
 fn Film.drawn_in(self, rows: Span) -> Scene<Item> {
-  var drawn = Scene<Item>.new(rows), items = List<Item>(), drilled = List<Item>()
+  var drawn = Scene<Item>.new(rows), items = List<Item>(), drilled = List<u32>()
   @layout.find(Area { ..@area, rows }, edit items)
   @holes.find(Area { ..@area, rows }, edit drilled)
   drawn.reserve(2 * (items.size + drilled.size))
   for item in items { drawn.add_shape(@layout.shape(item), area_weight, _ => item) }
-  for item in drilled {
-    drawn.add_shape(@holes.shown(@layout, item), hole_weight, _ => item)
+  for number in drilled {
+    drawn.add_shape(
+      @holes.shown(@layout, number),
+      hole_weight,
+      _ => @layout.board.hole_item(number),
+    )
   }
 
   drawn

@@ -1,10 +1,10 @@
 // How a board's holes lie among its pads and tracks.
 import parallel
 import ./area_index { AreaIndex }
-import ./board { Hole, Net }
+import ./board { Hole, Item, Net, Track }
 import ./exact { Figure }
 import ./grid { Area, dot }
-import ./layout { Item, Layout }
+import ./layout { Layout }
 import ./shape { Shape }
 
 // How far a hole has to be inside the edge of the board and of its pads, in fine units. It leaves
@@ -31,9 +31,8 @@ fn fault_of(layout: Layout, hole: Hole) -> Fault? {
 // A mounting hole is one that touches no pad.
 type Kind = mounting | in_pad | in_thin_ring
 
-// `first` is the first hole's item.
+// A hole's number is its position in the board's `holes`, and in `kinds`.
 pub type Holes {
-  first: Item,
   kinds: List<Kind>,
   has_mounting: Bool,
   by_place: AreaIndex,
@@ -42,7 +41,7 @@ pub type Holes {
 
 // No hole may break an edge.
 pub fn Holes.new(layout: Layout) -> Holes {
-  (all, first) = (layout.board.holes, Item(layout.first_hole()))
+  all = layout.board.holes
   by_place = AreaIndex.new(all.size, number => Shape.of_hole(all[number], layout.grid).area())
   by_hole = parallel.map(all, hole => {
     (pads, tracks) = items_at(layout, hole)
@@ -52,10 +51,12 @@ pub fn Holes.new(layout: Layout) -> Holes {
   var kinds = List<Kind>(), cuts = Map<Net, List<Item>>()
   for number, (kind, nets) in by_hole {
     kinds.push(kind)
-    for net in nets { cuts.get_or_insert(net, []).push(first + Item(number)) }
+    for net in nets {
+      cuts.get_or_insert(net, []).push(layout.board.hole_item(number))
+    }
   }
 
-  Holes { first, has_mounting: kinds.has(:mounting), kinds, by_place, cuts }
+  Holes { has_mounting: kinds.has(:mounting), kinds, by_place, cuts }
 }
 
 fn kind_of(layout: Layout, hole: Hole, pads: [Item]) -> Kind {
@@ -71,14 +72,13 @@ fn nets_cut_by(
   all: AreaIndex,
   hole: Hole,
   pads: [Item],
-  tracks: [Item],
+  tracks: [Track],
 ) -> List<Net> {
   var beside = List<u32>()
   all.find(Shape.of_hole(hole, layout.grid).area().grown(1), edit beside)
-  var cut = if beside.size > 1 { pads.map(pad => layout.net_of(pad)) } else { List<Net>() }
-  for item in tracks {
-    track = layout.board.tracks[item - layout.board.pads.size]
-    if pads.any(pad => layout.net_of(pad) == track.net) { continue }
+  var cut = if beside.size > 1 { pads.map(pad => layout.board.net_of(pad)) } else { List<Net>() }
+  for track in tracks {
+    if pads.any(pad => layout.board.net_of(pad) == track.net) { continue }
     if not exact.are_apart(Figure.of_hole(hole), Figure.of_track(track), 1) { cut.push(track.net) }
   }
 
@@ -88,29 +88,27 @@ fn nets_cut_by(
 }
 
 // What's white of a hole on the film. All else goes by its full size.
-pub fn Holes.shown(self, layout: Layout, item: Item) -> Shape {
-  var hole = layout.board.holes[item - @first]
-  if layout.board.pilot is some(pilot) and @kinds[item - @first] is not :mounting {
+pub fn Holes.shown(self, layout: Layout, number: u32) -> Shape {
+  var hole = layout.board.holes[number]
+  if layout.board.pilot is some(pilot) and @kinds[number] is not :mounting {
     hole.diameter = min(hole.diameter, pilot)
   }
 
   Shape.of_hole(hole, layout.grid)
 }
 
-// Adds the holes that may have a dot in the window.
-pub fn Holes.find(self, window: Area, edit found: List<Item>) {
-  start = found.size
-  @by_place.find(window, edit found)
-  for edit number in found[start..] { number += @first }
+// Adds the numbers of the holes that may have a dot in the window.
+pub fn Holes.find(self, window: Area, edit numbers: List<u32>) {
+  @by_place.find(window, edit numbers)
 }
 
-// The same, for just the mounting holes.
-pub inline fn Holes.find_mounting(self, window: Area, edit found: List<Item>) {
+// Adds the items of the mounting holes that may have a dot in the window.
+pub inline fn Holes.find_mounting(self, layout: Layout, window: Area, edit found: List<Item>) {
   if not @has_mounting { return }
-  var near = List<Item>()
+  var near = List<u32>()
   @find(window, edit near)
-  for item in near {
-    if @kinds[item - @first] is :mounting { found.push(item) }
+  for number in near {
+    if @kinds[number] is :mounting { found.push(layout.board.hole_item(number)) }
   }
 }
 
@@ -143,12 +141,13 @@ fn has_thin_ring(layout: Layout, hole: Hole, pad: Item) -> Bool {
 }
 
 // The pads that a hole overlaps or touches, in order, and the tracks that it may.
-fn items_at(layout: Layout, hole: Hole) -> (List<Item>, List<Item>) {
+fn items_at(layout: Layout, hole: Hole) -> (List<Item>, List<Track>) {
   // The index goes by dots, and each shape can reach up to a dot past the center of its last one.
   var near = List<Item>()
   layout.find(Shape.of_hole(hole, layout.grid).area().grown(1), edit near)
-  tracks = near.filter(item => not layout.is_pad(item))
-  near.retain(item => layout.is_pad(item) and exact.touches(hole, layout.board.pads[item]))
+  tracks =
+    near.filter_map(item => if layout.board.drawn(item) is :track(track) { track } else { none })
+  near.retain(item => layout.board.drawn(item) is :pad(pad) and exact.touches(hole, pad))
   near.sort()
   (near, tracks)
 }

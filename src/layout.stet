@@ -1,6 +1,6 @@
 // A board's shapes on the film, with ways to look them up by place and by net.
 import ./area_index { AreaIndex }
-import ./board { Board, Net }
+import ./board { Board, Item, Net }
 import ./grid { Area, Dot, Grid, dot }
 import ./distance
 import ./shape { Shape, center }
@@ -10,9 +10,6 @@ import ./edges { Edges }
 // A dot's diagonal in fine units, rounded up. A dot is placed by its center, but its copper reaches
 // half a diagonal from there, and the clearance has to hold between the copper of two dots.
 pub const dot_diagonal = 71_843
-
-// A position among the board's pads, and then on among its tracks, and then its holes.
-pub type Item = u32
 
 pub type Layout {
   pub readonly board: read Board,
@@ -30,45 +27,29 @@ pub type Layout {
 
 pub fn Layout.new(board: Board, grid: Grid) -> Layout {
   film = grid.film_for(board)
-  count = board.pads.size + board.tracks.size
+  count = board.copper_count()
   var net_starts = List.filled(board.nets.size + 1, u32(0)), by_net = List.filled(count, Item(0))
-  for item in 0..count { net_starts[Int(net_in(board, item))] += 1 }
+  for item in 0..Item(count) { net_starts[Int(board.net_of(item))] += 1 }
   for net in 1..net_starts.size { net_starts[net] += net_starts[net - 1] }
-  for item in reverse 0..count {
-    edit start = net_starts[Int(net_in(board, item))]
+  for item in reverse 0..Item(count) {
+    edit start = net_starts[Int(board.net_of(item))]
     start -= 1
-    by_net[start] = Item(item)
+    by_net[start] = item
   }
 
-  by_place = AreaIndex.new(count, item => shape_in(board, item, grid, 0).area().within(film))
+  by_place = AreaIndex.new(count, item => shape_in(board, Item(item), grid, 0).area().within(film))
   (margin, gap) = (grid.fine(board.clearance) + dot_diagonal, grid.fine(board.relief.gap))
   all_edges = Edges.new(board, grid, margin)
   Layout { board, grid, film, margin, gap, edges: all_edges, by_place, by_net, net_starts }
 }
 
-inline fn net_in(board: Board, item: Int) -> Net {
-  if item < board.pads.size {
-    board.pads[item].net
-  } else {
-    board.tracks[item - board.pads.size].net
+inline fn shape_in(board: Board, item: Item, grid: Grid, margin: Size) -> Shape {
+  match board.drawn(item) {
+    :pad(pad) => Shape.of_pad(pad, grid, margin)
+    :track(track) => Shape.of_track(track, grid, margin)
+    :hole(hole) => Shape.of_hole(hole, grid, margin)
   }
 }
-
-inline fn shape_in(board: Board, item: Int, grid: Grid, margin: Size) -> Shape {
-  if item < board.pads.size { return Shape.of_pad(board.pads[item], grid, margin) }
-  track = item - board.pads.size
-  if track < board.tracks.size { return Shape.of_track(board.tracks[track], grid, margin) }
-  Shape.of_hole(board.holes[track - board.tracks.size], grid, margin)
-}
-
-pub inline fn Layout.is_pad(self, item: Item) -> Bool { item < @board.pads.size }
-
-pub inline fn Layout.first_hole(self) -> Int { @board.pads.size + @board.tracks.size }
-
-pub inline fn Layout.is_hole(self, item: Item) -> Bool { item >= @first_hole() }
-
-// A hole has no net.
-pub inline fn Layout.net_of(self, item: Item) -> Net { net_in(@board, item) }
 
 // `margin` grows it by that many fine units in every direction.
 pub inline fn Layout.shape(self, item: Item, margin: Size = 0) -> Shape {
@@ -89,7 +70,7 @@ pub fn Layout.items_of(self, net: Net) -> [Item] {
 
 pub fn Layout.pads_of(self, net: Net) -> [Item] {
   items = @items_of(net)
-  items[..items.partition_point(item => @is_pad(item))]
+  items[..items.partition_point(item => @board.is_pad(item))]
 }
 
 // Adds the pads and tracks that may have a dot in the window.

@@ -6,11 +6,11 @@ import system
 import tasks
 import unix { SignalKind }
 import ./artwork
-import ./board { Board, Hole }
+import ./board { Board, Hole, Item }
 import ./film { Film }
 import ./grid { Area, Dpi, Grid }
 import ./holes
-import ./layout { Item, Layout }
+import ./layout { Layout }
 import ./tiff
 import ./writer { Format }
 
@@ -242,16 +242,12 @@ fn warn(board: Board, film: Film) {
 }
 
 fn describe(board: Board, item: Item) -> Text {
-  if board.pads.get(item) is some(pad) {
-    return "the {board.net_name(pad.net)} pad at {pad.center.text()}"
+  match board.drawn(item) {
+    :pad(pad) => "the {board.net_name(pad.net)} pad at {pad.center.text()}"
+    :track(track) =>
+      "the {board.net_name(track.net)} track from {track.from.text()} to {track.to.text()}"
+    :hole(hole) => describe_hole(hole)
   }
-
-  if board.holes.get(item - board.pads.size - board.tracks.size) is some(hole) {
-    return describe_hole(hole)
-  }
-
-  track = board.tracks[item - board.pads.size]
-  "the {board.net_name(track.net)} track from {track.from.text()} to {track.to.text()}"
 }
 
 fn describe_hole(hole: Hole) -> Text { "the hole at {hole.center.text()}" }

@@ -6,10 +6,10 @@
 // those, since holes stay two dots inside the board.
 import graph { UnionFind }
 import parallel
-import ./board { Net }
+import ./board { Item, Net }
 import ./grid { Span, no_span }
 import ./holes { Holes }
-import ./layout { Item, Layout }
+import ./layout { Layout }
 import ./shape { Shape }
 import ./side { Side }
 
@@ -61,7 +61,7 @@ fn drawn_parts(layout: Layout, net: Net) -> List<Size> {
     near.clear()
     layout.find(own.area().grown(1), edit near)
     for other in near {
-      if other >= item or layout.net_of(other) != net { continue }
+      if other >= item or layout.board.net_of(other) != net { continue }
       earlier = items.partition_point(it => it < other)
       if joined.find(earlier) != joined.find(index) and touch(own, layout.shape(other)) {
         _ = joined.union(earlier, index)

@@ -1,10 +1,10 @@
 // Works out the copper that fills and spokes add to a board, as its outline.
 import parallel
-import ./board { Net }
+import ./board { Item, Net }
 import ./islands { Draft }
 import ./grid { Area, Span, dots_in, no_area, no_span }
 import ./holes { Holes }
-import ./layout { Item, Layout }
+import ./layout { Layout }
 import ./parts { Break }
 import ./scene { Depth, Scene, area_weight, hole_weight, obstacle_weight }
 import ./shape { Shape }
@@ -47,7 +47,7 @@ pub fn Pour.new(layout: Layout, holes: Holes, strips: Strips) -> Pour {
     }
 
     for item in layout.items_of(filled.net) {
-      if layout.is_pad(item) and plan.fitted[item].is_stranded { pour.stranded.push(item) }
+      if layout.board.is_pad(item) and plan.fitted[item].is_stranded { pour.stranded.push(item) }
     }
   }
 
@@ -123,7 +123,7 @@ fn fit_spokes(layout: Layout, zones: Zones, holes: Holes, nets: [Filled]) -> Lis
     var fitter = Fitter.new(layout, zones, holes)
     for index, edit it in chunk {
       pad = Item(first + index)
-      if is_filled[Int(layout.net_of(pad))] { it = fitter.fit(pad) }
+      if is_filled[Int(layout.board.net_of(pad))] { it = fitter.fit(pad) }
     }
   })
 
@@ -144,7 +144,7 @@ fn Plan.scene_of(self, filled: Filled, rows: Span) -> Scene<Source> {
     @zones.cleared_index.find(window, edit cleared)
     around = window.grown(dots_in(max(@layout.margin, @layout.gap)))
     @layout.find(around, edit near)
-    @holes.find_mounting(around, edit near)
+    @holes.find_mounting(@layout, around, edit near)
   }
 
   for number in without_repeats(cleared) {
@@ -153,9 +153,9 @@ fn Plan.scene_of(self, filled: Filled, rows: Span) -> Scene<Source> {
 
   var shapes = List<(Item, Role)>()
   for item in without_repeats(near) {
-    if @layout.is_hole(item) or @layout.net_of(item) != filled.net {
+    if @layout.board.is_hole(item) or @layout.board.net_of(item) != filled.net {
       shapes.push((item, :margin))
-    } else if @layout.is_pad(item) {
+    } else if @layout.board.is_pad(item) {
       shapes.push((item, :gap))
       if @fitted[item].level is some(bar) { shapes.push((item, :spokes(bar))) }
       if @fitted[item].upright is some(bar) { shapes.push((item, :spokes(bar))) }
@@ -174,7 +174,7 @@ fn Plan.scene_of(self, filled: Filled, rows: Span) -> Scene<Source> {
 
   made.reserve(2 * shapes.size)
   for (number, role) in shapes {
-    weight = weight_of(role, @layout.is_pad(number))
+    weight = weight_of(role, @layout.board.is_pad(number))
     made.add_shape(shape_of(@layout, number, role), weight, hand => Source { number, role, hand })
   }
 

@@ -4,9 +4,9 @@
 // Two dots touch if they're the same, or share a side or a corner. In each case they have a corner
 // in common, so this works with corners. Corner (x, y) is at the top left of dot (x, y).
 import parallel
-import ./board { Net, Point }
+import ./board { Item, Net, Point }
 import ./grid { Area, Grid, Run, Span }
-import ./layout { Item, Layout }
+import ./layout { Layout }
 import ./pieces { Pieces }
 import ./shape { Shape }
 import ./side { Side }
@@ -69,13 +69,13 @@ fn contacts_of(layout: Layout, net: Net, edit near: List<Item>) -> Map<Net, Cont
 fn contacts_among(layout: Layout, items: [Item], edit near: List<Item>) -> Map<Net, Contact> {
   var contacts = Map<Net, Contact>()
   for item in items {
-    (own, net) = (layout.shape(item), layout.net_of(item))
+    (own, net) = (layout.shape(item), layout.board.net_of(item))
     near.clear()
     layout.find(own.area().grown(1), edit near)
     for other in near {
-      if layout.net_of(other) <= net or own.is_clear_of(layout.shape(other)) { continue }
+      if layout.board.net_of(other) <= net or own.is_clear_of(layout.shape(other)) { continue }
       (a, b) = (Sides.new(own, layout.film), Sides.new(layout.shape(other), layout.film))
-      edit contact = contacts.get_or_insert(layout.net_of(other), Contact {})
+      edit contact = contacts.get_or_insert(layout.board.net_of(other), Contact {})
       is_first = contact.runs.is_empty()
       contact.add(a, b, a.corner_rows().within(b.corner_rows()).within(layout.film.rows))
       if is_first { contact.merged_size = contact.runs.size }

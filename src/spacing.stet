@@ -1,12 +1,12 @@
 // Finds the pads and tracks that are nearer than the board's spacing to another net's, or to a
 // mounting hole.
 import parallel
-import ./board { Board }
+import ./board { Board, Item }
 import ./distance
 import ./exact { Figure }
 import ./grid { dots_in }
 import ./holes { Holes }
-import ./layout { Item, Layout }
+import ./layout { Layout }
 import ./shorts { NetPair, Short }
 
 // `first` is the earlier item.
@@ -23,7 +23,7 @@ pub fn each_narrow_gap(layout: Layout, holes: Holes, shorts: [Short], found: fn(
   var shorted = Set<NetPair>()
   for short in shorts { shorted.add(short.nets) }
 
-  count = layout.board.pads.size + layout.board.tracks.size
+  count = layout.board.copper_count()
   for start in 0..count by items_per_batch * batches_per_round {
     by_batch = parallel.filled_by(batches_per_round, batch => {
       from = start + batch * items_per_batch
@@ -48,19 +48,19 @@ fn find_too_near(
   item: Item,
   edit near: List<Item>,
 ) {
-  (net, own, spacing) = (layout.net_of(item), figure_of(layout, item), layout.board.spacing)
+  (net, own, spacing) = (layout.board.net_of(item), figure_of(layout, item), layout.board.spacing)
 
   // The index goes by dots, and each shape can reach up to a dot past the center of its last one.
   around = layout.shape(item).area().grown(dots_in(layout.grid.fine(spacing)) + 1)
   near.clear()
   layout.find(around, edit near)
-  holes.find_mounting(around, edit near)
+  holes.find_mounting(layout, around, edit near)
   near.retain(other => {
-    if layout.is_hole(other) {
+    if layout.board.is_hole(other) {
       return not exact.are_apart(own, figure_of(layout, other), spacing)
     }
 
-    other_net = layout.net_of(other)
+    other_net = layout.board.net_of(other)
     other > item
       and other_net != net
       and not exact.are_apart(own, figure_of(layout, other), spacing)
@@ -71,12 +71,11 @@ fn find_too_near(
 }
 
 inline fn figure_of(layout: Layout, item: Item) -> Figure {
-  if layout.is_pad(item) { return Figure.of_pad(layout.board.pads[item]) }
-  if layout.is_hole(item) {
-    return Figure.of_hole(layout.board.holes[item - layout.first_hole()])
+  match layout.board.drawn(item) {
+    :pad(pad) => Figure.of_pad(pad)
+    :track(track) => Figure.of_track(track)
+    :hole(hole) => Figure.of_hole(hole)
   }
-
-  Figure.of_track(layout.board.tracks[item - layout.board.pads.size])
 }
 
 spec fn is_in(board: Board, item: Int, x: Int, y: Int, dpi: Int) -> Bool {
@@ -124,16 +123,9 @@ proof fn item_is_held(layout: Layout, item: Item, x: Int, y: Int, dpi: Int) {
   require dpi > 0, is_in(layout.board, item, x, y, dpi)
   claim figure_of(layout, item).holds(x, y, dpi)
 
-  if item < layout.board.pads.size {
-    exact.pad_is_held(layout.board.pads[item], x, y, dpi)
-  } else if item < layout.board.pads.size + layout.board.tracks.size {
-    exact.track_is_held(layout.board.tracks[item - layout.board.pads.size], x, y, dpi)
-  } else {
-    exact.hole_is_held(
-      layout.board.holes[item - layout.board.pads.size - layout.board.tracks.size],
-      x,
-      y,
-      dpi,
-    )
+  match layout.board.drawn(item) {
+    :pad(pad) => exact.pad_is_held(pad, x, y, dpi)
+    :track(track) => exact.track_is_held(track, x, y, dpi)
+    :hole(hole) => exact.hole_is_held(hole, x, y, dpi)
   }
 }

@@ -1,8 +1,9 @@
 // The narrow bridges between a pad and its fill, which keep the fill from drawing off a soldering
 // iron's heat.
+import ./board { Item }
 import ./grid { Area, Span, dot, dots_in }
 import ./holes { Holes }
-import ./layout { Item, Layout }
+import ./layout { Layout }
 import ./probe { Step, any_positive }
 import ./shape { Shape }
 import ./source { Bar }
@@ -68,7 +69,7 @@ fn Fitter.gather_zones(edit self, pad: Item, window: Area) -> Bool {
   @found.clear()
   @zones.fill_index.find(window, edit @found)
   for fill in @found {
-    if @layout.board.fills[fill].net != @layout.net_of(pad) { continue }
+    if @layout.board.fills[fill].net != @layout.board.net_of(pad) { continue }
     add_zone(edit @zone_steps, @layout, @zones.fills[fill], window, weight: 1)
   }
 
@@ -88,11 +89,11 @@ fn Fitter.gather_shapes(edit self, pad: Item, window: Area) {
   @found.clear()
   around = window.grown(dots_in(max(@layout.margin, @layout.gap)))
   @layout.find(around, edit @found)
-  @holes.find_mounting(around, edit @found)
+  @holes.find_mounting(@layout, around, edit @found)
   for item in @found {
-    if @layout.is_hole(item) or @layout.net_of(item) != @layout.net_of(pad) {
+    if @layout.board.is_hole(item) or @layout.board.net_of(item) != @layout.board.net_of(pad) {
       @margins.push(@layout.shape(item, @layout.margin))
-    } else if @layout.is_pad(item) and item != pad {
+    } else if @layout.board.is_pad(item) and item != pad {
       @gaps.push(@layout.shape(item, @layout.gap))
     }
   }
