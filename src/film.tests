@@ -8,7 +8,7 @@ import ./plain/film as plain_film
 import ./plain/marks as plain_marks
 import ./plain/pbm as plain_pbm
 import ./tiff_reader
-import ./writer
+import ./writer { Style, Subject }
 import ./plotter { Plotter }
 import ./rules
 import ./samples { Picture, Sample, drawn }
@@ -90,14 +90,9 @@ fn expect_plain_answers(sample: Sample, is_mirrored: Bool) {
   expect fast.shorts == plain.shorts.map(short => Short { nets: short.nets, at: short.at })
   expect fast.spokeless_pads() == plain.spokeless_pads()
 
-  var found = List<u8>(), expected = List<u8>()
-  writer.write(fast, :pbm, is_mirrored, bytes => found.extend(bytes))
-  writer.write_marked(fast, :pbm, is_mirrored, bytes => found.extend(bytes))
-  for rings in [none, some(plain_marks.Marks.new(plain))] {
-    plain_pbm.write(plain, rings, is_mirrored, bytes => expected.extend(bytes))
-  }
-
-  expect found == expected
+  expect samples.file_of(fast, Style { is_mirrored }) == plain_pbm.file_of(plain, none, is_mirrored)
+  expect marks_of(fast, is_mirrored)
+    == plain_pbm.file_of(plain, plain_marks.Marks.new(plain), is_mirrored)
 }
 
 test "a finer film is the plain version's" (seed: u64, is_mirrored: Bool) {
@@ -197,9 +192,7 @@ fn film_with_shorts(sample: Sample, points: [Point]) -> Film {
 }
 
 fn marks_of(it: Film, is_mirrored: Bool) -> List<u8> {
-  var file = List<u8>()
-  writer.write_marked(it, :pbm, is_mirrored, bytes => file.extend(bytes))
-  file
+  samples.file_of(it, Style { subject: :marks, is_mirrored })
 }
 
 // The film has the same dots at a lower dpi, where the rings are smaller and then stop shrinking.
@@ -320,14 +313,11 @@ test "no ring covers a short" (seed: u64) {
 
 test "a TIFF has the PBM's size, dpi and dots, and so do its marks" (seed: u64, is_mirrored: Bool) {
   film = samples.generated(seed).film()
-  var plain = [List<u8>(), List<u8>()], marked = [List<u8>(), List<u8>()]
-  for index, format in [writer.Format.pbm, :tiff] {
-    writer.write(film, format, is_mirrored, bytes => plain[index].extend(bytes))
-    writer.write_marked(film, format, is_mirrored, bytes => marked[index].extend(bytes))
+  for subject in Subject.all {
+    style = Style { subject, is_mirrored }
+    expect tiff_reader.as_pbm(samples.file_of(film, Style { ..style, format: :tiff }))
+      == samples.file_of(film, style)
   }
-
-  expect tiff_reader.as_pbm(plain[1]) == plain[0]
-  expect tiff_reader.as_pbm(marked[1]) == marked[0]
 }
 
 test "a pad gets the spokes that fit, and no stub toward another net" {

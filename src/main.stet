@@ -12,14 +12,14 @@ import ./grid { Area, Dpi, Grid }
 import ./holes
 import ./layout { Layout }
 import ./tiff
-import ./writer { Format }
+import ./writer { Format, Style }
 
 // No file is written unless `refuse_loss` has let it pass.
-claim before write(output, _, _, _, _) { refuse_loss(output) returned _ }
+claim before write(output, _, _, _) { refuse_loss(output) returned _ }
 claim never uses files except [files.read, write]
 
 // Nor unless it has been seen to fit its format.
-claim before write(output, _, _, _, _) { refuse_large_tiff(output, _) returned _ }
+claim before write(output, _, _, _) { refuse_large_tiff(output, _) returned _ }
 
 // A film takes for granted that no hole breaks an edge.
 claim before Film.new(_) { refuse_broken_edge returned _ }
@@ -114,11 +114,11 @@ fn refuse_large_tiff(output: cli.File?, area: Area) {
 // A save that's killed leaves a hidden file as large as all that it wrote, so a signal cancels it,
 // and it gets as long as it needs to remove that. Writing to a stream, a pipe or a device leaves
 // nothing behind, and may be stuck on its reader, so a signal just ends that.
-fn save(output: cli.File?, film: Film, has_marks: Bool, is_mirrored: Bool) {
+fn save(output: cli.File?, film: Film, style: Style) {
   is_cancelable = output is some(file) and is_replaced(file)
   caught: List<SignalKind> = if is_cancelable { [:int, :term, :hup] } else { [] }
   (problem, received) = sockets.until_signal(caught, forever, () => {
-    write(output, film, has_marks, is_mirrored, is_cancelable) catch e {
+    write(output, film, style, is_cancelable) catch e {
       return some(if e is Failure(failure) { failure } else { Failure.write_failed("{e}") })
     }
 
@@ -129,26 +129,9 @@ fn save(output: cli.File?, film: Film, has_marks: Bool, is_mirrored: Bool) {
   if problem is some(failure) { fail failure }
 }
 
-fn write(output: cli.File?, film: Film, has_marks: Bool, is_mirrored: Bool, is_cancelable: Bool) {
-  format = format_of(output)
+fn write(output: cli.File?, film: Film, style: Style, is_cancelable: Bool) {
   io.save_or_print(output?.path(), add => {
-    if has_marks {
-      writer.write_marked(
-        film,
-        format,
-        is_mirrored,
-        bytes => add_unless_canceled(bytes, add),
-        is_cancelable,
-      )
-    } else {
-      writer.write(
-        film,
-        format,
-        is_mirrored,
-        bytes => add_unless_canceled(bytes, add),
-        is_cancelable,
-      )
-    }
+    writer.write(film, style, bytes => add_unless_canceled(bytes, add), is_cancelable)
 
     // Writing can take minutes, in which another file may have been given this name.
     refuse_loss(output)
@@ -189,11 +172,16 @@ fn run(options: Options) -> u8 {
   film = Film.new(placed)
   warn(board, film)
   list_shorts(board, film)
-  save(options.film.file(), film, has_marks: false, is_mirrored: options.mirror)
+  style = Style { format: format_of(options.film.file()), is_mirrored: options.mirror }
+  save(options.film.file(), film, style)
   if options.marks is some(copy_with_marks) {
     // This can only be asked now that the film exists.
     refuse_overwrite(copy_with_marks.path(), film_file, "--marks would overwrite FILM")
-    save(copy_with_marks, film, has_marks: true, is_mirrored: options.mirror)
+    save(copy_with_marks, film, Style {
+      ..style,
+      subject: :marks,
+      format: format_of(copy_with_marks),
+    })
   }
 
   if film.shorts.is_empty() { 0 } else { 1 }

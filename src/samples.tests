@@ -7,7 +7,7 @@ import ./grid { Area, Dpi, Grid, Span }
 import ./holes
 import ./layout { Layout }
 import ./model
-import ./writer
+import ./writer { Style }
 import ./plotter { Plot, band_height }
 
 pub data Sample { board: Board, dpi: Dpi }
@@ -262,16 +262,21 @@ pub fn Sample.picture(self, is_mirrored: Bool = false) -> Picture {
 }
 
 pub fn picture_of(it: Film, is_mirrored: Bool, is_cancelable: Bool = false) -> Picture {
+  decode(file_of(it, Style { is_mirrored }, is_cancelable))
+}
+
+// All the bytes that the writer gives.
+pub fn file_of(it: Film, style: Style, is_cancelable: Bool = false) -> List<u8> {
   var file = List<u8>()
-  writer.write(it, :pbm, is_mirrored, bytes => file.extend(bytes), is_cancelable)
-  decode(file)
+  writer.write(it, style, bytes => file.extend(bytes), is_cancelable)
+  file
 }
 
 // Picks some dots out of the bytes as they're written, so the film can be of any size.
 pub fn picture_in(it: Film, window: Area, is_mirrored: Bool) -> Picture {
   row_bytes = it.area.columns.size().ceil_div(8)
   var picture = Picture(), top: Int? = none
-  writer.write(it, :pbm, is_mirrored, bytes => {
+  writer.write(it, Style { is_mirrored }, bytes => {
     // The first piece is the header, and each of the others is whole rows.
     from = replace(edit top, 0) else return
     rows = Span { from, to: from + bytes.size / row_bytes }

@@ -16,49 +16,27 @@ pub fn Format.for_name(name: Str) -> Format {
   if lowercase.ends_with(".tif") or lowercase.ends_with(".tiff") { :tiff } else { :pbm }
 }
 
-// The outlines of this many strips are worked out together, on all cores.
-const strips_at_once = 8
+// The marks are a copy of the film with a ring around each short.
+pub type Subject = film | marks
 
-// Passes on the outlines of each strip in turn. Working them out can take minutes. If that's
-// cancelable, a cancel drops the work, and this fails at once.
-inline fn each_strip<T: Copy + Owned, E>(
-  it: Film,
-  is_cancelable: Bool,
-  work_out: pure fn(Int) -> T,
-  draw: fn(T) fails E,
-) {
-  var ready = List<Frozen<T>>()
-  for first in 0..it.strips.count() by strips_at_once {
-    count = min(strips_at_once, it.strips.count() - first)
-    if is_cancelable {
-      // It takes time to hand work to other threads, so the strips before are drawn meanwhile.
-      (_, next) = tasks.all(
-        () => for outlines in ready { draw(outlines) },
-        () => tasks.map_index(count, index => {
-          cores.compute(() => Frozen.of(work_out(first + index))) else fail NoAnswer {}
-        }),
-      )
-      ready = next
-    } else {
-      for outlines in parallel.filled_by(count, index => work_out(first + index)) { draw(outlines) }
-    }
+// Which picture of a film is written, and how.
+pub data Style { subject: Subject = :film, format: Format = :pbm, is_mirrored: Bool = false }
+
+// Working out a picture can take minutes. If that's cancelable, a cancel drops the work, and this
+// fails at once.
+pub fn write<E>(it: Film, style: Style, add: fn([u8]) fails E, is_cancelable: Bool = false) {
+  add(header(it, style.format))
+  match style.subject {
+    :film => add_film(it, style.is_mirrored, add, is_cancelable)
+    :marks => add_marks(it, style.is_mirrored, add, is_cancelable)
   }
-
-  for outlines in ready { draw(outlines) }
 }
 
-pub fn write<E>(
-  it: Film,
-  format: Format,
-  is_mirrored: Bool,
-  add: fn([u8]) fails E,
-  is_cancelable: Bool = false,
-) {
-  add(header(it, format))
+fn add_film<E>(it: Film, is_mirrored: Bool, add: fn([u8]) fails E, is_cancelable: Bool) {
   width = it.area.columns.size()
   var copper = Plotter.new(width, is_mirrored)
   each_strip(
-    it,
+    it.strips.count(),
     is_cancelable,
     strip => it.plot(strip),
     plot => add_strip(edit copper, plot, width, is_mirrored, add),
@@ -84,7 +62,7 @@ fn add_strip<E>(
   }
 }
 
-// `write` passes every band through here. A plot is made without knowing whether the film is
+// `add_film` passes every band through here. A plot is made without knowing whether the film is
 // mirrored, so `plotter.mirror_is_exact` applies to every band that's written.
 inline fn add_rows<E>(
   bytes: [u8],
@@ -99,19 +77,11 @@ inline fn add_rows<E>(
   add(bytes)
 }
 
-// The same, with a ring around each short.
-pub fn write_marked<E>(
-  it: Film,
-  format: Format,
-  is_mirrored: Bool,
-  add: fn([u8]) fails E,
-  is_cancelable: Bool = false,
-) {
-  add(header(it, format))
+fn add_marks<E>(it: Film, is_mirrored: Bool, add: fn([u8]) fails E, is_cancelable: Bool) {
   blank = Plotter.new(it.area.columns.size(), is_mirrored)
   var copper = copy blank, white = copy blank, black = copy blank, marked = List<u8>()
   each_strip(
-    it,
+    it.strips.count(),
     is_cancelable,
     strip => marked_plots(it, strip),
     plots => {
@@ -137,6 +107,47 @@ fn marked_plots(it: Film, strip: Int) -> MarkedPlots {
     white: marks.plot(it, strip, :white),
     black: marks.plot(it, strip, :black),
   }
+}
+
+// The outlines of this many strips are worked out together, on all cores.
+const strips_at_once = 8
+
+// Works out the outlines of each strip, and passes them on in turn.
+inline fn each_strip<T: Copy + Owned, E>(
+  strip_count: Size,
+  is_cancelable: Bool,
+  work_out: pure fn(Int) -> T,
+  draw: fn(T) fails E,
+) {
+  if is_cancelable {
+    return each_strip_until_canceled(strip_count, work_out, draw)
+  }
+
+  for first in 0..strip_count by strips_at_once {
+    count = min(strips_at_once, strip_count - first)
+    for outlines in parallel.filled_by(count, index => work_out(first + index)) { draw(outlines) }
+  }
+}
+
+// The same on other threads, whose work a cancel drops. It takes time to hand work to them, so the
+// strips before are drawn meanwhile.
+inline fn each_strip_until_canceled<T: Copy + Owned, E>(
+  strip_count: Size,
+  work_out: pure fn(Int) -> T,
+  draw: fn(T) fails E,
+) {
+  var ready = List<Frozen<T>>()
+  for first in 0..strip_count by strips_at_once {
+    (_, next) = tasks.all(
+      () => for outlines in ready { draw(outlines) },
+      () => tasks.map_index(min(strips_at_once, strip_count - first), index => {
+        cores.compute(() => Frozen.of(work_out(first + index))) else fail NoAnswer {}
+      }),
+    )
+    ready = next
+  }
+
+  for outlines in ready { draw(outlines) }
 }
 
 fn header(it: Film, format: Format) -> List<u8> {
