@@ -6,11 +6,12 @@ import system
 import tasks
 import unix { SignalKind }
 import ./artwork
-import ./board { Board, Hole, Item }
+import ./board { Board }
 import ./film { Film }
 import ./grid { Area, Dpi, Grid }
 import ./holes
 import ./layout { Layout }
+import ./messages
 import ./tiff
 import ./writer { Format, Style }
 
@@ -55,10 +56,7 @@ fn read_board(source: cli.FileOrDash, grid: Grid) -> Board {
 
 fn refuse_broken_edge(placed: Layout) {
   fault = holes.first_fault(placed) else return
-  broken = if fault.pad is some(pad) { describe(placed.board, pad) } else { "the board" }
-  fail Failure.bad_input(
-    "line {fault.hole.line}: {describe_hole(fault.hole)} breaks the edge of {broken}"
-  )
+  fail Failure.bad_input(messages.broken_edge(placed.board, fault))
 }
 
 // A terminal or a socket keeps nothing that could be lost, so it may be used twice.
@@ -170,8 +168,8 @@ fn run(options: Options) -> u8 {
   refuse_large_tiff(options.marks, placed.film)
 
   film = Film.new(placed)
-  warn(board, film)
-  list_shorts(board, film)
+  messages.warn(board, film)
+  messages.list_shorts(board, film)
   style = Style { format: format_of(options.film.file()), is_mirrored: options.mirror }
   save(options.film.file(), film, style)
   if options.marks is some(copy_with_marks) {
@@ -186,59 +184,6 @@ fn run(options: Options) -> u8 {
 
   if film.shorts.is_empty() { 0 } else { 1 }
 }
-
-// Printing many lines at once is much quicker.
-fn print_each<T>(all: [T], line_of: fn(T) -> Text) {
-  for batch in all.chunks(1000) { io.print_error(batch.map(line_of).join("\n")) }
-}
-
-fn list_shorts(board: Board, film: Film) {
-  print_each(film.shorts, short => {
-    (first, second) = (board.net_name(short.nets.0), board.net_name(short.nets.1))
-    "short: {first} touches {second} at {short.at.text()}"
-  })
-}
-
-// Points out copper that won't come out as its author may expect.
-fn warn(board: Board, film: Film) {
-  var has_pad = List.filled(board.nets.size, false)
-  for pad in board.pads { has_pad[Int(pad.net)] = true }
-  for net in board.filled_nets() {
-    if not has_pad[Int(net)] {
-      io.print_error("warning: {board.net_name(net)} has no pad, so its fill is removed")
-    }
-  }
-
-  for pad in film.spokeless_pads() {
-    io.print_error(
-      "warning: no spoke fits the {board.net_name(pad.net)} pad at {pad.center.text()}"
-    )
-  }
-
-  print_each(film.breaks(), it => {
-    first = board.pads[it.first].center
-    "warning: {describe(board, it.pad)} isn't joined to the one at {first.text()}"
-  })
-
-  film.each_narrow_gap(gaps => print_each(gaps, gap => {
-    "warning: {describe(board, gap.first)} is too near {describe(board, gap.second)}"
-  }))
-
-  film.each_thin_ring(rings => print_each(rings, ring => {
-    "warning: {describe_hole(ring.hole)} leaves a thin ring in {describe(board, ring.pad)}"
-  }))
-}
-
-fn describe(board: Board, item: Item) -> Text {
-  match board.drawn(item) {
-    :pad(pad) => "the {board.net_name(pad.net)} pad at {pad.center.text()}"
-    :track(track) =>
-      "the {board.net_name(track.net)} track from {track.from.text()} to {track.to.text()}"
-    :hole(hole) => describe_hole(hole)
-  }
-}
-
-fn describe_hole(hole: Hole) -> Text { "the hole at {hole.center.text()}" }
 
 fn report_error(exit_code: u8, message: Str) -> u8 {
   io.report(exit_code, "copperfilm: {system.unquoted_line(message)}")
