@@ -4,4 +4,6 @@ stet 55 sha384:26ddffcae810c9e652173bd82c143449b901fbec22662ef3d37be99e9c436ea6b
 limits src/main.stet
   may read $1, /dev/stdin, /dev/stdout
   may edit $2, $--marks
-  only src/main may use files
+  only src/outputs may use files except files.read
+  only src/main, src/outputs may use files.read
+  only src/main may use src/outputs.stet

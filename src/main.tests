@@ -4,8 +4,10 @@ import server/scenarios {
   CommandResult, check_all_or_nothing, read_file, read_file_bytes, run_command, write_file,
 }
 import ./samples
+import ./tiff
 import ./tiff_reader
 import ./tiff_samples { foreign, least_fields }
+import ./writer { Format }
 
 const old_film = "P4\n# 254 dpi\n8 2\nUU"
 
