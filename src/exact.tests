@@ -36,7 +36,7 @@ test "two figures are apart up to just the spacing that the model says" (seed: u
 }
 
 fn are_apart_by(lines: Str, spacing: Length) -> Bool {
-  [a, b] = model.all_drawn(samples.written("board 20 20\n{lines}").board) else panic("give two")
+  [a, b] = model.all_drawn(samples.parsed("board 20 20\n{lines}").board) else panic("give two")
   are_apart(figure_of(a), figure_of(b), spacing)
 }
 
@@ -104,13 +104,13 @@ test "a hole that only touches a pad counts, but not one that's a micrometer nar
     ("oval 1 3", "4,5.9"),
   )
 
-  it = samples.written("board 9 9\npad A {pad} 5,5\nhole 1 {center}\nhole 0.999 {center}").board
+  it = samples.parsed("board 9 9\npad A {pad} 5,5\nhole 1 {center}\nhole 0.999 {center}").board
   expect touches(it.holes[0], it.pads[0]) and not touches(it.holes[1], it.pads[0])
 }
 
 // At 1200 dpi, two dots are 42⅓ micrometers.
 test "two dots' width isn't rounded" {
-  it = samples.written("""
+  it = samples.parsed("""
     board 2 2
     pad A {each("circle 2", "rect 2 3", "oval 3 2")} 1,1
     hole 1.915 1,1

@@ -41,11 +41,13 @@ pub fn Film.new(take placed: Layout) -> Film {
 }
 
 // The pads that are in a fill of their net, but have no room for any spoke.
-pub fn Film.spokeless_pads(self) -> List<Pad> { @pour.stranded.map(pad => @layout.board.pads[pad]) }
+pub fn Film.spokeless_pads(self) -> List<Pad> {
+  @pour.spokeless.map(pad => @layout.board.pads[pad])
+}
 
 // In the order of their pads.
 pub fn Film.breaks(self) -> List<Break> {
-  (@pour.breaks + parts.unfilled_breaks(@layout, @holes)).sorted_by(it => it.pad)
+  (@pour.breaks + parts.unswept_breaks(@layout, @holes)).sorted_by(it => it.pad)
 }
 
 pub fn Film.each_narrow_gap(self, found: fn([NarrowGap])) {

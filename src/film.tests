@@ -11,11 +11,11 @@ import ./tiff_reader
 import ./writer { Style, Subject }
 import ./plotter { Plotter }
 import ./rules
-import ./samples { Picture, Sample, drawn }
+import ./samples { Picture, Sample, as_text }
 
 test "the film is the model's, dot for dot" (seed: u64) {
   sample = samples.generated(seed)
-  expect drawn(sample.picture()) == drawn(model.film(sample.board, sample.dpi))
+  expect as_text(sample.picture()) == as_text(model.film(sample.board, sample.dpi))
 }
 
 // A large board's strips are as low as these. Its fills wind through many of them to reach a pad.
@@ -75,7 +75,7 @@ test "and so is a fine film, far from the origin" (seed: u64, is_mirrored: Bool)
 
 fn expect_model_film(written: Picture, sample: Sample, is_mirrored: Bool) {
   picture = if is_mirrored { written.map(row => row.reversed()) } else { copy written }
-  expect drawn(picture) == drawn(model.film(sample.board, sample.dpi))
+  expect as_text(picture) == as_text(model.film(sample.board, sample.dpi))
   rules.expect_kept(picture, sample)
 }
 
@@ -133,14 +133,14 @@ test "so is that of a real board" {
 }
 
 test "each shape of pad, and a track that's cut off by the edge" {
-  sample = samples.written("""
+  sample = samples.parsed("""
     board 2.4 1.2
     pad A circle 0.6 0.4,0.4
     pad A rect 0.4 0.6 1.1,0.4
     pad A oval 0.8 0.4 1.9,0.3
     track A 0.2 0,1 1.8,1 2.4,0.7
     """)
-  expect drawn(sample.picture()) == """
+  expect as_text(sample.picture()) == """
     ........................
     ..####...####...######..
     .######..####..########.
@@ -158,14 +158,14 @@ test "each shape of pad, and a track that's cut off by the edge" {
 
 // The first hole's edge passes through the centers of four dots.
 test "holes in a pad, in a track and on each other" {
-  sample = samples.written("""
+  sample = samples.parsed("""
     board 2.4 1.1
     hole 0.4 0.55,0.55
     pad A rect 0.9 0.9 0.55,0.55
     track A 0.9 0.55,0.55 2.4,0.55
     hole 0.4 1.6,0.5 1.8,0.6
     """)
-  expect drawn(sample.picture()) == """
+  expect as_text(sample.picture()) == """
     ........................
     .#######################
     .#######################
@@ -214,7 +214,7 @@ test "the marks are the model's, wherever the shorts are" (seed: u64, is_mirrore
   }
 
   marked = samples.decode(marks_of(film_with_shorts(sample, points), is_mirrored))
-  expect drawn(marked) == drawn(expected)
+  expect as_text(marked) == as_text(expected)
 }
 
 test "so are sample rows of a fine film, whose rings are thousands of dots across" (seed: u64) {
@@ -321,7 +321,7 @@ test "a TIFF has the PBM's size, dpi and dots, and so do its marks" (seed: u64, 
 }
 
 test "a pad gets the spokes that fit, and no stub toward another net" {
-  sample = samples.written("""
+  sample = samples.parsed("""
     board 2.6 1.8
     clearance 0.1
     relief 0.3 0.2
@@ -329,7 +329,7 @@ test "a pad gets the spokes that fit, and no stub toward another net" {
     track OUT 0.2 1.8,0.7 1.8,1.1
     fill GND 0,0 2.6,0 2.6,1.8 0,1.8
     """)
-  expect drawn(sample.picture()) == """
+  expect as_text(sample.picture()) == """
     ##########################
     ##########################
     ##########################
@@ -358,23 +358,23 @@ test "a piece of fill stays only while something leads from it to a pad" {
     track OUT 0.3 0,10 15,10
     fill GND 0,0 14,0 14,20 0,20
     """
-  expect samples.written(split).picture()[50][50]
-  expect not samples.written(split).picture()[150][50]
+  expect samples.parsed(split).picture()[50][50]
+  expect not samples.parsed(split).picture()[150][50]
 
   // The first track leads nowhere, and the second goes around the fill's outside to the other half.
-  expect not samples.written(split + "\ntrack GND 0.3 13,15 18,15").picture()[150][50]
-  expect samples.written(split + "\ntrack GND 0.3 13,15 18,15 18,5 13,5").picture()[150][50]
+  expect not samples.parsed(split + "\ntrack GND 0.3 13,15 18,15").picture()[150][50]
+  expect samples.parsed(split + "\ntrack GND 0.3 13,15 18,15 18,5 13,5").picture()[150][50]
 
   // Another net's pad is no help.
-  expect not samples.written(split + "\npad OUT circle 1 9,18").picture()[150][50]
+  expect not samples.parsed(split + "\npad OUT circle 1 9,18").picture()[150][50]
 }
 
 test "fill that only a cut track fed is removed, and what's left of the track stays" {
   fed = "board 20 10\npad A circle 1 2,5\ntrack A 0.4 2,5 15,5\nfill A 12,1 19,1 19,9 12,9\n"
-  expect samples.written(fed + each("", "hole 1 7,5.5", "hole 1 7,5\npad A circle 2 7,5"))
+  expect samples.parsed(fed + each("", "hole 1 7,5.5", "hole 1 7,5\npad A circle 2 7,5"))
     .picture()[20][150]
 
-  cut = samples.written(fed + each("hole 1 7,5", "hole 1 7,5\npad B circle 2 7,5")).picture()
+  cut = samples.parsed(fed + each("hole 1 7,5", "hole 1 7,5\npad B circle 2 7,5")).picture()
   expect not cut[20][150] and cut[50][140]
 }
 
@@ -382,7 +382,7 @@ test "fill that only a cut track fed is removed, and what's left of the track st
 test "a corner that touches doesn't keep a piece of fill" {
   row = each(20, 64)
   y = F64(row) / 10.0
-  sample = samples.written("""
+  sample = samples.parsed("""
     board 4 8
     pad GND circle 0.4 1,1
     fill GND 0,0 2,0 2,{y} 0,{y}
@@ -393,7 +393,7 @@ test "a corner that touches doesn't keep a piece of fill" {
 
 // The two margins stop just short of the seam, so the neck between them has no dot.
 test "nor does a neck without a dot, where two fills abut" {
-  sample = samples.written("""
+  sample = samples.parsed("""
     board 4 6
     clearance 0
     relief 0.2 0.2
@@ -408,7 +408,7 @@ test "nor does a neck without a dot, where two fills abut" {
 
 test "a pad in the board's last corner holds its fill" {
   sample =
-    samples.written("board 3 3\npad A circle 0.2 3,3\ntrack A 0.2 3,3 1,1\nfill A 0,0 3,0 3,3 0,3")
+    samples.parsed("board 3 3\npad A circle 0.2 3,3\ntrack A 0.2 3,3 1,1\nfill A 0,0 3,0 3,3 0,3")
   expect sample.picture()[0][29]
 }
 
@@ -426,7 +426,7 @@ test "a coarse film is refused or is the model's" {
     return
   }
 
-  expect drawn(Sample { board, dpi }.picture()) == drawn(model.film(board, dpi))
+  expect as_text(Sample { board, dpi }.picture()) == as_text(model.film(board, dpi))
 }
 
 // In its last row, the track's left side has a greater position than its right side.

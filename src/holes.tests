@@ -16,7 +16,7 @@ test "the first hole that breaks an edge is the model's" (seed: u64) {
   }
 }
 
-fn fault_in(lines: Str) -> (Int, Int?)? { fault_on(samples.written("board 10 8\n{lines}")) }
+fn fault_in(lines: Str) -> (Int, Int?)? { fault_on(samples.parsed("board 10 8\n{lines}")) }
 
 test "a hole may be just two dots inside each edge of the board" {
   center = each("0.7,4", "9.3,4", "5,0.7", "5,7.3")
@@ -57,8 +57,8 @@ const plane = """
 
 test "a fill and its spokes keep clear of a mounting hole as of another net's round pad" {
   center = each("3.3,2", "3.7,2", "4.5,0.6", "2,3.3")
-  with_hole = samples.written("{plane}\nhole 0.8 {center}")
-  with_pad = samples.written("{plane}\npad X circle 0.8 {center}")
+  with_hole = samples.parsed("{plane}\nhole 0.8 {center}")
+  with_pad = samples.parsed("{plane}\npad X circle 0.8 {center}")
   other = model.drawn_copper(with_pad.board, 254, with_pad.board.pads[1].net)
   (found, expected) = (with_hole.picture(), with_pad.picture())
   for y, row in expected {
@@ -81,7 +81,7 @@ test "the thin rings are the model's" (seed: u64) {
 }
 
 fn thin_rings_in(lines: Str) -> List<(Int, Int)> {
-  thin_rings_on(samples.written("board 60 60\n{lines}")).map(((hole, pad)) => (hole.line, pad))
+  thin_rings_on(samples.parsed("board 60 60\n{lines}")).map(((hole, pad)) => (hole.line, pad))
 }
 
 test "exactly the ring's width is fine, and 0 turns the check off" {

@@ -315,10 +315,10 @@ test "--marks rings a short in a copy, and leaves the film alone" with scenarios
   with_board(crossing, () => {
     expect run_command("board film --dpi 254 --marks marks") == crossing_result
     (film, marked) = (picture_in("film"), picture_in("marks"))
-    expect film == samples.written(crossing).picture()
+    expect film == samples.parsed(crossing).picture()
 
     // The short is at the corner of dot (20, 30), and row 30 runs along a track.
-    expect samples.drawn([copy marked[30][20..60]]) == "#################...###...##############"
+    expect samples.as_text([copy marked[30][20..60]]) == "#################...###...##############"
     expect marked[15][35] and not film[15][35]
     expect marked[56..] == film[56..]
 
@@ -332,7 +332,7 @@ test "the marks have the holes too, and a ring shows even inside one" with scena
   with_board(board, () => {
     expect run_command("board film --dpi 254 --marks marks")
       == CommandResult { exit_code: 1, stderr: "short: IN touches OUT at 4.000,4.000\n" }
-    expect samples.drawn([
+    expect samples.as_text([
       copy picture_in("film")[40][40..75],
       copy picture_in("marks")[40][40..75],
     ]) == """
@@ -349,8 +349,8 @@ test "the rings around a row of shorts leave the pins between them" with scenari
     expect result.exit_code == 1 and result.stderr.count("short: A touches S") == 4
     (film, marked) = (picture_in("film"), picture_in("marks"))
     expect marked != film
-    expect samples.drawn(marked[48..66].map(row => copy row[30..126]))
-      == samples.drawn(film[48..66].map(row => copy row[30..126]))
+    expect samples.as_text(marked[48..66].map(row => copy row[30..126]))
+      == samples.as_text(film[48..66].map(row => copy row[30..126]))
   })
 }
 
@@ -375,7 +375,7 @@ test "the marks never replace the film" with scenarios {
     stderr = "{crossing_result.stderr}copperfilm: --marks would overwrite FILM\n"
     expect run_command("board film.pbm --dpi 254 --marks ./film.pbm")
       == CommandResult { exit_code: 2, stderr }
-    expect picture_in("film.pbm") == samples.written(crossing).picture()
+    expect picture_in("film.pbm") == samples.parsed(crossing).picture()
   })
 }
 

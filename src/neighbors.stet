@@ -7,13 +7,13 @@ import ./side { Arc, Curve, Line, Side, column_of, dots_per_fine, lies_in }
 
 // What has to hold between a side and the next one to its right. `distance` is how many dots apart
 // two curves have to be for that to be sure.
-pub table Spacing | distance: F64 {
+pub table Separation | distance: F64 {
   // They haven't changed places.
-  in_order        | 0.0001
+  in_order           | 0.0001
 
   // Some column is between them both in this row and in the row above, or neither has moved from
   // an upright line.
-  apart           | 1.5
+  apart              | 1.5
 }
 
 // Positions this near each other have the same column.
@@ -33,9 +33,9 @@ pub proof fn a_tie_keeps_columns_in_order(
 // More than an arc's positions can differ from its circle, which is by one fine unit.
 const arc_error = 0.0001
 
-// Whether the spacing holds in a row. Both sides have to reach that row and the one above.
-pub inline fn holds(left: Side, right: Side, spacing: Spacing, row: Int) -> Bool {
-  match spacing {
+// Whether the separation holds in a row. Both sides have to reach that row and the one above.
+pub inline fn holds(left: Side, right: Side, separation: Separation, row: Int) -> Bool {
+  match separation {
     :in_order => left.position(row) <= right.position(row) + tie
     :apart => is_still(left, row) and is_still(right, row)
       or column_of(max(left.position(row - 1), left.position(row)))
@@ -47,16 +47,16 @@ inline fn is_still(it: Side, row: Int) -> Bool {
   it.is_upright_in(row - 1) and it.is_upright_in(row)
 }
 
-// The first row below `row` in which the spacing doesn't hold, or none if it lasts until one of the
-// sides ends.
-pub fn first_breach(left: Side, right: Side, spacing: Spacing, row: Int) -> Int? {
+// The first row below `row` in which the separation doesn't hold, or none if it lasts until one of
+// the sides ends.
+pub fn first_breach(left: Side, right: Side, separation: Separation, row: Int) -> Int? {
   end = min(left.rows.to, right.rows.to)
   var next = row + 1
   while next < end {
-    if not holds(left, right, spacing, next) { return next }
+    if not holds(left, right, separation, next) { return next }
     (left_curve, left_end) = left.curve_at(next)
     (right_curve, right_end) = right.curve_at(next)
-    safe = safe_rows(left_curve, right_curve, spacing, F64(next))
+    safe = safe_rows(left_curve, right_curve, separation, F64(next))
     next += 1 + safe.to_int_clamped(0, min(left_end, right_end) - next - 1)
   }
 
@@ -66,32 +66,37 @@ pub fn first_breach(left: Side, right: Side, spacing: Spacing, row: Int) -> Int?
 // The same for the two sides of one shape that's at least two dots across. It can only be too thin
 // in its first and last rows. Even the order can change there, since a line that's nearly level has
 // its position in the middle of its column.
-pub inline fn first_breach_within(left: Side, right: Side, spacing: Spacing, row: Int) -> Int? {
+pub inline fn first_breach_within(
+  left: Side,
+  right: Side,
+  separation: Separation,
+  row: Int,
+) -> Int? {
   last = left.rows.to - 1
-  if row == left.rows.from and row < last and not holds(left, right, spacing, row + 1) {
+  if row == left.rows.from and row < last and not holds(left, right, separation, row + 1) {
     return row + 1
   }
 
-  if row < last and not holds(left, right, spacing, last) { last } else { none }
+  if row < last and not holds(left, right, separation, last) { last } else { none }
 }
 
 const forever = F64.infinity()
 
-// For how many more rows the spacing is sure to hold, given that it holds in `row`.
-inline fn safe_rows(left: Curve, right: Curve, spacing: Spacing, row: F64) -> F64 {
+// For how many more rows the separation is sure to hold, given that it holds in `row`.
+inline fn safe_rows(left: Curve, right: Curve, separation: Separation, row: F64) -> F64 {
   match (left, right) {
     (:line(a), :line(b)) => {
       if a.step == 0.0 and b.step == 0.0 { return forever }
-      needed = match spacing {
+      needed = match separation {
         :in_order => -tie / 2.0
         :apart => 1.0 + min(a.slope().abs(), b.slope().abs()) + tie
       }
 
       rows_to_close(b.position(row) - a.position(row) - needed, a.slope() - b.slope())
     }
-    (:line(line), :arc(arc)) => line_and_arc(line, arc, 1.0, spacing, row)
-    (:arc(arc), :line(line)) => line_and_arc(line, arc, -1.0, spacing, row)
-    (:arc(a), :arc(b)) => two_arcs(a, b, spacing, row)
+    (:line(line), :arc(arc)) => line_and_arc(line, arc, 1.0, separation, row)
+    (:arc(arc), :line(line)) => line_and_arc(line, arc, -1.0, separation, row)
+    (:arc(a), :arc(b)) => two_arcs(a, b, separation, row)
   }
 }
 
@@ -123,18 +128,18 @@ inline fn Circle.limit(self, x: F64, y: F64, distance: F64) -> F64? {
 }
 
 // `toward` is 1 if the arc is to the right of the line, and -1 if it's to the left.
-inline fn line_and_arc(line: Line, arc: Arc, toward: F64, spacing: Spacing, row: F64) -> F64 {
+inline fn line_and_arc(line: Line, arc: Arc, toward: F64, separation: Separation, row: F64) -> F64 {
   circle = Circle.new(arc, row)
   (x, y, slope) = (line.position(row) - circle.x, -circle.y, line.slope())
 
   // The far half of a circle can't be reached without passing its center.
   before_center = if arc.radius * toward > 0.0 {
-    rows_to_close(-x * toward - spacing.distance, slope * toward)
+    rows_to_close(-x * toward - separation.distance, slope * toward)
   } else {
     0.0
   }
 
-  limit = circle.limit(x, y, spacing.distance) else return before_center
+  limit = circle.limit(x, y, separation.distance) else return before_center
   stretch = 1.0 + slope * slope
   miss = x - slope * y
   chord = limit * limit * stretch - miss * miss
@@ -147,8 +152,8 @@ inline fn line_and_arc(line: Line, arc: Arc, toward: F64, spacing: Spacing, row:
   max((nearest - chord.sqrt()) / stretch, before_center)
 }
 
-inline fn two_arcs(left: Arc, right: Arc, spacing: Spacing, row: F64) -> F64 {
-  if spacing is :in_order and left == right { return forever }
+inline fn two_arcs(left: Arc, right: Arc, separation: Separation, row: F64) -> F64 {
+  if separation is :in_order and left == right { return forever }
   (a, b) = (Circle.new(left, row), Circle.new(right, row))
 
   // Halves that bulge away from each other only come close at their very ends.
@@ -158,7 +163,7 @@ inline fn two_arcs(left: Arc, right: Arc, spacing: Spacing, row: F64) -> F64 {
 
   (dx, dy) = (b.x - a.x, b.y - a.y)
   x = max(a.radius * a.radius - a.y * a.y, 0.0).sqrt().copysign(left.radius)
-  limit = b.limit(x - dx, -b.y, spacing.distance) else return 0.0
+  limit = b.limit(x - dx, -b.y, separation.distance) else return 0.0
 
   // The left arc reaches the limit where its circle crosses one of that radius.
   squared = dx * dx + dy * dy

@@ -35,11 +35,11 @@ fn Dice.side(edit self) -> Side {
 }
 
 // Goes down the rows that both sides have, from each breach to the next.
-fn expect_every_breach(left: Side, right: Side, spacing: Spacing, first: fn(Int) -> Int?) {
+fn expect_every_breach(left: Side, right: Side, separation: Separation, first: fn(Int) -> Int?) {
   rows = left.rows.within(right.rows)
   var expected: Int? = none
   for row in rows.from..rows.to {
-    is_breach = row > rows.from and not holds(left, right, spacing, row)
+    is_breach = row > rows.from and not holds(left, right, separation, row)
     expect is_breach == (expected == row)
     if is_breach or row == rows.from { expected = first(row) }
   }
@@ -49,9 +49,9 @@ test "no breach is passed over" (seed: u64) {
   var dice = Dice.new(seed)
   for _ in 0..30 {
     (a, b) = (dice.side(), dice.side())
-    for spacing in Spacing.all {
-      expect_every_breach(a, b, spacing, row => first_breach(a, b, spacing, row))
-      expect_every_breach(b, a, spacing, row => first_breach(b, a, spacing, row))
+    for separation in Separation.all {
+      expect_every_breach(a, b, separation, row => first_breach(a, b, separation, row))
+      expect_every_breach(b, a, separation, row => first_breach(b, a, separation, row))
     }
   }
 }
@@ -61,12 +61,12 @@ test "nor is one between a shape's own sides" (seed: u64) {
   for _ in 0..30 {
     chosen = dice.shape()
     (left, right) = (chosen.side(:left), chosen.side(:right))
-    for spacing in Spacing.all {
+    for separation in Separation.all {
       expect_every_breach(
         left,
         right,
-        spacing,
-        row => first_breach_within(left, right, spacing, row),
+        separation,
+        row => first_breach_within(left, right, separation, row),
       )
     }
   }
@@ -105,15 +105,17 @@ test "nor is one between sides that nearly coincide" (seed: u64) {
   var rng = random.new(seed)
   [left, right] = near_twins(edit rng) else panic("two")
   both = left.rows.within(right.rows)
-  for spacing in Spacing.all {
+  for separation in Separation.all {
     for _ in 0..8 {
       from = both.from + rng.below(both.size())
       rows = Span { from, to: min(from + 20_000, both.to) }
-      breach = first_breach(Side { ..left, rows }, Side { ..right, rows }, spacing, from)
-      if breach is some(row) { expect not holds(left, right, spacing, row) }
+      breach = first_breach(Side { ..left, rows }, Side { ..right, rows }, separation, from)
+      if breach is some(row) { expect not holds(left, right, separation, row) }
       end = breach else rows.to
-      for row in max(end - 30, from + 1)..end { expect holds(left, right, spacing, row) }
-      for row in from + 1..end by (end - from) / 50 + 1 { expect holds(left, right, spacing, row) }
+      for row in max(end - 30, from + 1)..end { expect holds(left, right, separation, row) }
+      for row in from + 1..end by (end - from) / 50 + 1 {
+        expect holds(left, right, separation, row)
+      }
     }
   }
 }
@@ -121,7 +123,7 @@ test "nor is one between sides that nearly coincide" (seed: u64) {
 // An arc's position can be a fine unit from its circle, so a place that near the limit is at it.
 test "a circle's limit allows for the arc's rounding" {
   (circle, distance) =
-    (Circle { x: 0.0, y: 0.0, radius: each(10.0, 1e6) }, each(Spacing.all).distance)
+    (Circle { x: 0.0, y: 0.0, radius: each(10.0, 1e6) }, each(Separation.all).distance)
   for outward in [-1.0, 1.0] {
     limit = circle.radius + outward * distance
     expect circle.limit(limit + outward * dots_per_fine, 0.0, distance) is none

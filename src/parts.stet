@@ -34,9 +34,9 @@ pub fn breaks_among(pads: [Item], parts: [Size]) -> List<Break> {
   breaks
 }
 
-// The breaks in the nets that have only pads and tracks, which no hole can part. The others' are
-// found as they're poured.
-pub fn unfilled_breaks(layout: Layout, holes: Holes) -> List<Break> {
+// The breaks in the nets that have only pads and tracks, which no hole can part. src/pour sweeps
+// the others, and finds theirs.
+pub fn unswept_breaks(layout: Layout, holes: Holes) -> List<Break> {
   filled = Set.of(layout.board.filled_nets())
   parallel.fold(
     layout.board.nets.size,

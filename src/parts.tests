@@ -54,11 +54,11 @@ test "and where holes crowd among them" (seed: u64) {
 
   sample = Sample { board, dpi: 254 }.with_any_holes(seed).with_any_holes(seed / 2).without_faults()
   expect_model_breaks(sample)
-  expect samples.drawn(sample.picture()) == samples.drawn(model.film(sample.board, sample.dpi))
+  expect samples.as_text(sample.picture()) == samples.as_text(model.film(sample.board, sample.dpi))
 }
 
 fn cut_off_in(lines: Str) -> List<Item> {
-  samples.written("board 20 20\n{lines}").film().breaks().map(it => it.pad)
+  samples.parsed("board 20 20\n{lines}").film().breaks().map(it => it.pad)
 }
 
 test "dots join by a side, but not by a corner or over a white dot" {

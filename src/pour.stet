@@ -17,12 +17,13 @@ import ./zones { Zones }
 // What one net adds in one strip. It shares no dot with a pad, a track or another patch.
 pub data Patch { net: Net, borders: List<Border> }
 
-// `stranded` is the pads that are in a fill of their net, but have no room for any spoke. `breaks`
-// is those of the nets that have fills, or that a hole may part.
-pub data Pour { by_strip: List<List<Patch>>, stranded: List<Item>, breaks: List<Break> }
+// `spokeless` is the pads that are in a fill of their net, but have no room for any spoke. `breaks`
+// is those of the swept nets.
+pub data Pour { by_strip: List<List<Patch>>, spokeless: List<Item>, breaks: List<Break> }
 
-// A net that has fills or that a hole may part, and the strips that its copper may reach.
-data Filled { net: Net, fills: List<u32> = [], strips: Span = no_span }
+// A net whose pieces only a sweep can find, since it has fills or a hole may part it. `strips` is
+// those that its copper may reach.
+data SweptNet { net: Net, fills: List<u32> = [], strips: Span = no_span }
 
 // What all the nets are poured from. `fitted` has the spokes of each of the board's pads.
 data Plan {
@@ -37,17 +38,22 @@ pub fn Pour.new(layout: Layout, holes: Holes, strips: Strips) -> Pour {
   zones = Zones.new(layout)
   nets = swept_nets(layout, zones, holes, strips)
   plan = Plan { layout, zones, holes, strips, fitted: fit_spokes(layout, zones, holes, nets) }
-  by_net = parallel.map(nets, filled => plan.pour(filled))
-  var pour = Pour { by_strip: List.filled(strips.count(), List<Patch>()), stranded: [], breaks: [] }
+  by_net = parallel.map(nets, swept => plan.pour(swept))
+  var pour = Pour {
+    by_strip: List.filled(strips.count(), List<Patch>()),
+    spokeless: [],
+    breaks: [],
+  }
+
   for index, (outline, breaks) in take by_net {
-    filled = nets[index]
+    swept = nets[index]
     pour.breaks.append(breaks)
     for offset, borders in take outline {
-      pour.by_strip[filled.strips.from + offset].push(Patch { net: filled.net, borders })
+      pour.by_strip[swept.strips.from + offset].push(Patch { net: swept.net, borders })
     }
 
-    for item in layout.items_of(filled.net) {
-      if layout.board.is_pad(item) and plan.fitted[item].is_stranded { pour.stranded.push(item) }
+    for item in layout.items_of(swept.net) {
+      if layout.board.is_pad(item) and plan.fitted[item].is_spokeless { pour.spokeless.push(item) }
     }
   }
 
@@ -55,17 +61,17 @@ pub fn Pour.new(layout: Layout, holes: Holes, strips: Strips) -> Pour {
 }
 
 // The borders that a net has in each of its strips, and its breaks.
-fn Plan.pour(self, filled: Filled) -> (List<List<Border>>, List<Break>) {
-  pads = @layout.pads_of(filled.net)
+fn Plan.pour(self, swept: SweptNet) -> (List<List<Border>>, List<Break>) {
+  pads = @layout.pads_of(swept.net)
   rims = pads.map(pad => @layout.rim_dot(pad))
   var from_top = List.filled_by(pads.size, index => index)
   from_top.sort_by_int(index => rims[index].y)
 
-  var drafts = parallel.filled_by(filled.strips.size(), offset => {
-    rows = @strips.rows(filled.strips.from + offset)
+  var drafts = parallel.filled_by(swept.strips.size(), offset => {
+    rows = @strips.rows(swept.strips.from + offset)
     from = from_top.partition_point(index => rims[index].y < rows.from)
     to = from_top.partition_point(index => rims[index].y < rows.to)
-    Draft.new(@scene_of(filled, rows), from_top[from..to].map(index => rims[index]))
+    Draft.new(@scene_of(swept, rows), from_top[from..to].map(index => rims[index]))
   })
 
   var by_pad = List.filled(pads.size, Size(0))
@@ -94,36 +100,36 @@ inline fn shape_of(layout: Layout, item: Item, role: Role) -> Shape {
 }
 
 // In the order of their first fills, and then those that have none.
-fn swept_nets(layout: Layout, zones: Zones, holes: Holes, strips: Strips) -> List<Filled> {
-  var by_net = Map<Net, Filled>()
+fn swept_nets(layout: Layout, zones: Zones, holes: Holes, strips: Strips) -> List<SweptNet> {
+  var by_net = Map<Net, SweptNet>()
   for index, fill in layout.board.fills {
-    edit filled = by_net.get_or_insert(fill.net, Filled { net: fill.net })
-    filled.fills.push(u32(index))
-    filled.strips = filled.strips.hull(strips.over(zones.fills[index].area.rows))
+    edit swept = by_net.get_or_insert(fill.net, SweptNet { net: fill.net })
+    swept.fills.push(u32(index))
+    swept.strips = swept.strips.hull(strips.over(zones.fills[index].area.rows))
   }
 
-  for net, _ in holes.cuts { _ = by_net.get_or_insert(net, Filled { net }) }
+  for net, _ in holes.cuts { _ = by_net.get_or_insert(net, SweptNet { net }) }
 
   // A track can connect a fill to a pad that's far outside it.
-  for net, edit filled in by_net {
+  for net, edit swept in by_net {
     var rows = no_span
     for item in layout.items_of(net) { rows = rows.hull(layout.shape(item).area().rows) }
-    filled.strips = filled.strips.hull(strips.over(rows))
+    swept.strips = swept.strips.hull(strips.over(rows))
   }
 
   by_net.values()
 }
 
-fn fit_spokes(layout: Layout, zones: Zones, holes: Holes, nets: [Filled]) -> List<Spokes> {
-  var is_filled = List.filled(layout.board.nets.size, false)
-  for filled in nets { is_filled[Int(filled.net)] = true }
+fn fit_spokes(layout: Layout, zones: Zones, holes: Holes, nets: [SweptNet]) -> List<Spokes> {
+  var is_swept = List.filled(layout.board.nets.size, false)
+  for swept in nets { is_swept[Int(swept.net)] = true }
 
   var fitted = List.filled(layout.board.pads.size, Spokes {})
   fitted.parallel_chunks(512, (first, edit chunk) => {
     var fitter = Fitter.new(layout, zones, holes)
     for index, edit it in chunk {
       pad = Item(first + index)
-      if is_filled[Int(layout.board.net_of(pad))] { it = fitter.fit(pad) }
+      if is_swept[Int(layout.board.net_of(pad))] { it = fitter.fit(pad) }
     }
   })
 
@@ -131,9 +137,9 @@ fn fit_spokes(layout: Layout, zones: Zones, holes: Holes, nets: [Filled]) -> Lis
 }
 
 // All that decides where a net has copper in some rows.
-fn Plan.scene_of(self, filled: Filled, rows: Span) -> Scene<Source> {
+fn Plan.scene_of(self, swept: SweptNet, rows: Span) -> Scene<Source> {
   var made = Scene<Source>.new(rows), near = List<Item>(), cleared = List<u32>()
-  for fill in filled.fills {
+  for fill in swept.fills {
     first = made.boundaries.size
     @zones.fills[fill].add_to(edit made, @layout.edges, area_weight)
     var window = no_area
@@ -153,7 +159,7 @@ fn Plan.scene_of(self, filled: Filled, rows: Span) -> Scene<Source> {
 
   var shapes = List<(Item, Role)>()
   for item in without_repeats(near) {
-    if @layout.board.is_hole(item) or @layout.board.net_of(item) != filled.net {
+    if @layout.board.is_hole(item) or @layout.board.net_of(item) != swept.net {
       shapes.push((item, :margin))
     } else if @layout.board.is_pad(item) {
       shapes.push((item, :gap))
@@ -162,11 +168,11 @@ fn Plan.scene_of(self, filled: Filled, rows: Span) -> Scene<Source> {
     }
   }
 
-  for item in @layout.items_of(filled.net) {
+  for item in @layout.items_of(swept.net) {
     if not @layout.shape(item).area().rows.within(rows).is_empty() { shapes.push((item, :copper)) }
   }
 
-  if @holes.cuts.get(filled.net) is some(cuts) {
+  if @holes.cuts.get(swept.net) is some(cuts) {
     for item in cuts {
       if not @layout.shape(item).area().rows.within(rows).is_empty() { shapes.push((item, :hole)) }
     }

@@ -111,7 +111,7 @@ pub fn expect_kept(film: Picture, sample: Sample) {
       and not model.is_shown_drilled(model.dot_center(x, y), sample.board, sample.dpi)
   })
 
-  expect samples.drawn(film) == samples.drawn(expected)
+  expect samples.as_text(film) == samples.as_text(expected)
   for own in nets {
     expect_in_place(own, sample)
     expect_clear_of_holes(own, sample)
@@ -139,7 +139,7 @@ test "so it does when the clearance is much wider than the gap" {
     "hole 0.4 4,6.5",
   )
 
-  sample = samples.written("""
+  sample = samples.parsed("""
     board 8 8
     clearance {each("1.7", "2.1")}
     relief 0.2 0.2

@@ -12,8 +12,8 @@ import ./plotter { Plot, band_height }
 
 pub data Sample { board: Board, dpi: Dpi }
 
-// At 254 dpi, a dot is 0.1 mm.
-pub fn written(text: Str) -> Sample { Sample { board: artwork.parse(text, 200), dpi: 254 } }
+// The board that a text gives, at 254 dpi, where a dot is 0.1 mm.
+pub fn parsed(text: Str) -> Sample { Sample { board: artwork.parse(text, 200), dpi: 254 } }
 
 type Dice { rng: random.Rng, step: Int, width: Length = 0, height: Length = 0 }
 
@@ -299,6 +299,7 @@ pub fn each_band(plot: Plot, found: fn(Span)) {
 
 pub fn is_black_in(row: [u8], x: Int) -> Bool { (row[x / 8] >> (7 - x % 8)) % 2 == 1 }
 
-pub fn drawn(picture: Picture) -> Text {
+// A line for each row, with # for black.
+pub fn as_text(picture: Picture) -> Text {
   picture.map(row => row.map(is_black => if is_black { "#" } else { "." }).join("")).join("\n")
 }

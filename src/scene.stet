@@ -5,7 +5,9 @@ import ./side { Line, Side, far_column }
 
 // How many shapes of each kind cover a dot.
 pub data Depth {
-  open: i32 = 0,  // The areas to be filled, less all that keeps a fill out.
+  // The areas to be traced, less the obstacles in them. An area may be a fill, a zone or, where
+  // just its outline is wanted, a pad or a track.
+  open: i32 = 0,
   spokes: i32 = 0,
   tracks: i32 = 0,
   pads: i32 = 0,
@@ -52,8 +54,9 @@ pub inline fn Depth.is_copper(self) -> Bool {
   (max(max(@open, @spokes), max(@tracks, @pads)) > 0) & (@holes <= 0)
 }
 
-// Whether it's copper that a fill or a spoke adds to what was drawn.
-pub inline fn Depth.is_poured(self) -> Bool {
+// Whether it's in an open area or a spoke, and in no track, pad or hole. In a net's scene, that's
+// the copper that its fills and spokes add to what was drawn.
+pub inline fn Depth.is_open(self) -> Bool {
   (max(@open, @spokes) > 0) & (max(max(@tracks, @pads), @holes) <= 0)
 }
 

@@ -9,7 +9,7 @@ fn shorts_of(sample: Sample) -> List<Short> {
 }
 
 fn places_in(lines: Str) -> List<Text> {
-  shorts_of(samples.written("board 20 20\n{lines}")).map(short => short.at.text())
+  shorts_of(samples.parsed("board 20 20\n{lines}")).map(short => short.at.text())
 }
 
 test "each place where two nets touch is reported once, at a point in it" (seed: u64) {

@@ -18,7 +18,7 @@ test "the narrow gaps are the model's" (seed: u64) {
   expect gaps_of(sample) == model.narrow_gaps(sample.board, sample.dpi)
 }
 
-fn gaps_in(lines: Str) -> List<(Int, Int)> { gaps_of(samples.written("board 50 50\n{lines}")) }
+fn gaps_in(lines: Str) -> List<(Int, Int)> { gaps_of(samples.parsed("board 50 50\n{lines}")) }
 
 // Both pads can stop just short of a dot's center, which leaves their dots furthest apart.
 test "a gap is found wherever the dots fall" {

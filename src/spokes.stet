@@ -10,8 +10,8 @@ import ./source { Bar }
 import ./zones { Zone, Zones }
 
 // The spokes that a pad gets. Each is whole or is left out, so that none is thinner than was asked
-// for, and none is a stub. `is_stranded` says that the pad is in a fill of its net, but gets none.
-pub data Spokes { level: Bar? = none, upright: Bar? = none, is_stranded: Bool = false }
+// for, and none is a stub. `is_spokeless` says that the pad is in a fill of its net, but gets none.
+pub data Spokes { level: Bar? = none, upright: Bar? = none, is_spokeless: Bool = false }
 
 // A bar's dots. It runs from the pad's center to the first line of dots past the gap.
 pub fn body(layout: Layout, item: Item, bar: Bar) -> Area {
@@ -60,7 +60,7 @@ pub fn Fitter.fit(edit self, pad: Item) -> Spokes {
 
   level = @bar(pad, back: :left, on: :right, both: :level)
   upright = @bar(pad, back: :up, on: :down, both: :upright)
-  Spokes { level, upright, is_stranded: level is none and upright is none and @is_in_fill(pad) }
+  Spokes { level, upright, is_spokeless: level is none and upright is none and @is_in_fill(pad) }
 }
 
 // Returns whether any fill of the pad's net is near.

@@ -20,7 +20,7 @@ test "a pad gets the model's spokes" (seed: u64) {
 // The second pad is further from the first one's spokes than the clearance, but its gap isn't.
 test "no spoke ends in the gap of a pad that's far off" {
   other = each("9,5", "1,5", "5,9", "5,1")
-  sample = samples.written("""
+  sample = samples.parsed("""
     board 10 10
     clearance 0
     relief 2 0.2

@@ -101,7 +101,7 @@ pub simd fn Pen.add(edit self, it: Side, rows: Span) {
 
 // Adds the outline of what a scene covers.
 pub fn Pen.trace<T>(edit self, it: Scene<T>) {
-  for stretch in sweep.outline(it, :poured) {
+  for stretch in sweep.outline(it, :open) {
     @add(it.boundaries[stretch.boundary].side, stretch.rows())
   }
 }

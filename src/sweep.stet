@@ -7,16 +7,16 @@
 import graph { UnionFind }
 import ./agenda { Agenda }
 import ./grid { Dot, Span }
-import ./neighbors { Spacing }
+import ./neighbors { Separation }
 import ./scene { Boundary, Depth, Scene, left_end, right_end }
 import ./side { column_of }
 
 pub type Rule =
   | even_odd  // What has an odd `open` count.
-  | poured    // What `is_poured`.
+  | open      // What `is_open`.
 
 inline fn Rule.covers(self, depth: Depth) -> Bool {
-  if self is :even_odd { depth.open & 1 == 1 } else { depth.is_poured() }
+  if self is :even_odd { depth.open & 1 == 1 } else { depth.is_open() }
 }
 
 // The rows `from..to` of a boundary, where it's on the outline. `facing` is 1 if what's covered is
@@ -37,7 +37,7 @@ pub data PieceRun { from: i32, to: i32, piece: u32 }
 
 // A scene's copper, in pieces that are connected through the sides of dots.
 pub data Traced {
-  // The outline of what's poured, with the piece that each stretch bounds.
+  // The outline of what's open, with the piece that each stretch bounds.
   stretches: List<Stretch>,
   has_pad: List<Bool>,  // For each piece.
   first_row: List<PieceRun>,
@@ -47,7 +47,7 @@ pub data Traced {
 
 // `to_locate` has to be dots of copper, from top to bottom.
 pub fn pieces_of<T>(it: Scene<T>, to_locate: [Dot]) -> Traced {
-  var sweep = Sweep.new(it.boundaries, it.rows, :poured)
+  var sweep = Sweep.new(it.boundaries, it.rows, :open)
   sweep.find_pieces(to_locate)
   var traced = Traced {
     last_row: sweep.runs_in(it.rows.to - 1),
@@ -381,13 +381,13 @@ inline fn Sweep.schedule(edit self, node: u32, next: u32, finds_pieces: Bool) {
   // one. While all such pairs stay apart, every run touches itself in the next row, and no other.
   must_be_apart =
     finds_pieces & ((left.is_rising != right.is_rising) | left.is_pinned | right.is_pinned)
-  spacing: Spacing = if must_be_apart { :apart } else { :in_order }
+  separation: Separation = if must_be_apart { :apart } else { :in_order }
   breach = if left.most_column < right.least_column {
     none
   } else if next == node + 1 and @boundaries[node].has_partner {
-    neighbors.first_breach_within(@boundaries[node].side, @boundaries[next].side, spacing, @row)
+    neighbors.first_breach_within(@boundaries[node].side, @boundaries[next].side, separation, @row)
   } else {
-    neighbors.first_breach(@boundaries[node].side, @boundaries[next].side, spacing, @row)
+    neighbors.first_breach(@boundaries[node].side, @boundaries[next].side, separation, @row)
   }
 
   due = i32(breach else left.end)

@@ -64,7 +64,7 @@ fn expect_outline(it: Scene<Bool>, rule: Rule) {
 }
 
 test "the outline of shapes has just the covered dots" (seed: u64) {
-  expect_outline(shapes_of(samples.generated(seed)), :poured)
+  expect_outline(shapes_of(samples.generated(seed)), :open)
 }
 
 test "so has that of polygons that cross themselves and each other" (seed: u64) {
@@ -132,7 +132,7 @@ fn expect_pieces(it: Scene<Bool>) {
   reached = reached_from_pads(depths)
   for y, row in depths {
     expect facings_in(it, kept, y)
-      == List.filled_by(row.size, x => Int(row[x].is_poured() and reached[y][x]))
+      == List.filled_by(row.size, x => Int(row[x].is_open() and reached[y][x]))
   }
 
   for (y, runs) in [(0, traced.first_row), (it.rows.to - 1, traced.last_row)] {

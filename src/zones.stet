@@ -97,7 +97,7 @@ fn uncovered(layout: Layout, polygons: [Zone], reaches: AreaIndex, fill: Int) ->
       })
     }
 
-    left = Zone.of(layers, :poured)
+    left = Zone.of(layers, :open)
   }
 
   left

@@ -45,7 +45,7 @@ test "a dot is in one of a net's zones if its fills may go there" (seed: u64) {
 }
 
 test "a pile of fills is taken out in several rounds" {
-  var sample = samples.written("board 6 6\nclearance 0\nfill A 0,0 6,0 6,6 0,6\npad B circle 1 1,1")
+  var sample = samples.parsed("board 6 6\nclearance 0\nfill A 0,0 6,0 6,6 0,6\npad B circle 1 1,1")
   for index in 0..60 {
     (x, y) = (i32(index % 8 * 700), i32(index / 8 * 700))
     corners = [Point { x, y }, Point { x: x + 900, y: y + 100 }, Point { x: x + 200, y: y + 400 }]
