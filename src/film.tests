@@ -4,6 +4,7 @@ import ./board { Board, Length, Net, Point, max_length }
 import ./grid
 import ./marks
 import ./model
+import ./plain/bands as plain_bands
 import ./plain/film as plain_film
 import ./plain/marks as plain_marks
 import ./plain/pbm as plain_pbm
@@ -116,8 +117,8 @@ test "so are bands of a film whose shapes are huge" (seed: u64) {
     copper.draw(plot, band)
     if rng.below(16) > 0 { return }
     row_bytes = fast.area.columns.size().ceil_div(8)
-    from = band.from % grid.band_height * row_bytes
-    expected = plain.draw(band.from / grid.band_height).bytes()
+    from = band.from % plain_bands.height * row_bytes
+    expected = plain.draw(band.from / plain_bands.height).bytes()
     expect copper.band() == expected[from..from + band.size() * row_bytes]
   })
 }

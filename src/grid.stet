@@ -12,8 +12,11 @@ pub type Dpi = Int where 1 <= it <= micrometers_per_inch, "has to be from 1 to 2
 // The side of a dot, in fine units.
 pub const dot = 2 * micrometers_per_inch
 
-// The plain version works in bands of this many rows. The plotter has its own.
-pub const band_height = 64
+// The longest board has this many dots at the highest dpi.
+pub const max_dots = 1_000_000
+
+// A film's width or height.
+pub type Dots = Int where 1 <= it <= max_dots
 
 pub data Grid { dpi: Dpi }
 
@@ -73,12 +76,6 @@ pub inline fn Span.within(self, other: Span) -> Span {
   Span { from: max(@from, other.from), to: min(@to, other.to) }
 }
 
-// The parts that are before `other` and after it.
-pub inline fn Span.without(self, other: Span) -> (Span, Span) {
-  if other.is_empty() { return (self, no_span) }
-  (Span { from: @from, to: min(@to, other.from) }, Span { from: max(@from, other.to), to: @to })
-}
-
 // The smallest span that holds both.
 pub inline fn Span.hull(self, other: Span) -> Span {
   if @is_empty() { return other }
@@ -116,18 +113,6 @@ pub fn Area.hull(self, other: Area) -> Area {
   Area { columns: @columns.hull(other.columns), rows: @rows.hull(other.rows) }
 }
 
-// The part of the area that's in one band of the film.
-pub fn Area.band(self, band: Int) -> Area {
-  rows = Span { from: band * band_height, to: (band + 1) * band_height }
-  Area { columns: @columns, rows: @rows.within(rows) }
-}
-
-// The bands that the area reaches into.
-pub fn Area.bands(self) -> Span {
-  if @is_empty() { return no_span }
-  Span { from: @rows.from / band_height, to: @rows.to.ceil_div(band_height) }
-}
-
 // The dots `from..to` of one row. A board has millions of these, so they're kept small.
 pub data Run { y: i32, from: i32, to: i32 }
 
@@ -137,8 +122,6 @@ pub inline fn Run.new(y: Int, from: Int, to: Int) -> Run {
 
 // Whether the whole run comes before this dot, in reading order.
 pub inline fn Run.is_before(self, y: Int, x: Int) -> Bool { @y < y or @y == y and @to <= x }
-
-pub inline fn Run.span(self) -> Span { Span { from: @from, to: @to } }
 
 expect Grid { dpi: 1000 }.dots_for(25_400) == 1000
 expect Grid { dpi: 1000 }.dots_for(25_401) == 1001

@@ -3,6 +3,7 @@ import file_details
 import server/scenarios {
   CommandResult, check_all_or_nothing, read_file, read_file_bytes, run_command, write_file,
 }
+import ./grid { Dots }
 import ./samples
 import ./tiff
 import ./tiff_reader
@@ -535,7 +536,7 @@ test "half a film is replaced, and so is an empty file" with scenarios {
   })
 }
 
-data Header { format: Format, width: tiff.Dots, height: tiff.Dots, dpi: Dpi }
+data Header { format: Format, width: Dots, height: Dots, dpi: Dpi }
 
 fn Header.bytes(self) -> List<u8> {
   if @format is :tiff and tiff.can_hold(@width, @height) {

@@ -2,7 +2,7 @@
 // PBM's.
 //
 // Everything comes before the rows, so that the file can be written in order, even to a pipe.
-import ./grid { Dpi }
+import ./grid { Dots, Dpi, max_dots }
 import ./tiff_meaning {
   has_dpi, is_followed_by_rows, is_page, listed, long_at, is_number, is_field, value_of,
 }
@@ -12,11 +12,6 @@ const max_body_bytes = 4_000_000_000
 
 // Many readers load a whole strip at once. These are TIFF's strips, and not those of src/strips.
 const rows_per_strip = 32
-
-// A film's width or height.
-pub type Dots = Int where 1 <= it <= max_dots
-
-pub const max_dots = 1_000_000
 
 pub fn can_hold(width: Dots, height: Dots) -> Bool { width.ceil_div(8) * height <= max_body_bytes }
 

@@ -4,9 +4,9 @@ import parallel
 import tasks
 import ./film { Film }
 import ./marks
-import ./grid { Dpi, Span }
+import ./grid { Dots, Dpi, Span, max_dots }
 import ./plotter { Plot, Plotter, band_height }
-import ./tiff { Dots }
+import ./tiff
 
 // The two differ only in their headers.
 pub type Format = pbm | tiff
@@ -162,7 +162,7 @@ fn pbm_header(width: Dots, height: Dots, dpi: Dpi) -> List<u8> {
   "P4\n# {dpi} dpi\n{width} {height}\n".into_bytes()
 }
 
-const max_pbm_header_bytes = pbm_header(tiff.max_dots, tiff.max_dots, 25_400).size
+const max_pbm_header_bytes = pbm_header(max_dots, max_dots, 25_400).size
 pub const max_header_bytes = max(max_pbm_header_bytes, tiff.max_header_bytes)
 
 // Whether a file begins with the whole header of a film, of any format, size and dpi. It's enough

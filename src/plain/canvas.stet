@@ -29,7 +29,9 @@ pub fn Canvas.stamp(edit self, figure: Figure, ink: Ink) {
 
 pub fn Canvas.paint(edit self, runs: [Run], ink: Ink) {
   for run in runs {
-    if @area.rows.from <= run.y < @area.rows.to { @paint_span(run.y, run.span(), ink) }
+    if @area.rows.from <= run.y < @area.rows.to {
+      @paint_span(run.y, Span { from: run.from, to: run.to }, ink)
+    }
   }
 }
 

@@ -1,6 +1,7 @@
 // The plain version of the film, which the tests compare the program's with. It stamps each shape
 // into bands of packed rows, and keeps fills as runs of dots in between.
 import parallel
+import ./bands
 import ../board { Board, Pad }
 import ./canvas { Canvas }
 import ../grid { Area, Grid }
@@ -37,7 +38,7 @@ pub fn Film.new(board: Board, grid: Grid) -> Film {
 pub fn Film.spokeless_pads(self) -> List<Pad> { @pours.flat_map(pour => pour.spokeless) }
 
 pub fn Film.draw(self, band: Int) -> Canvas {
-  window = @area.band(band)
+  window = bands.part_of(@area, band)
   var canvas = Canvas.new(window)
   for pour in @pours { canvas.paint(pour.copper.band_at(window.rows.from), :black) }
   @copper.each_in(window, item => canvas.stamp(item.figure, :black))

@@ -1,4 +1,5 @@
 // Figures that are filed by the bands that they reach, so that a band only looks at its own.
+import ./bands
 import ../board { Net }
 import ./figure { Figure }
 import ../grid { Area, no_area }
@@ -15,15 +16,18 @@ pub type Layer {
 
 // It only keeps what reaches into `bounds`.
 pub fn Layer.new(bounds: Area) -> Layer {
-  Layer { bounds, items: [], by_band: List.filled(bounds.bands().size(), List<u32>()) }
+  Layer { bounds, items: [], by_band: List.filled(bands.over(bounds).size(), List<u32>()) }
 }
 
 pub fn Layer.add(edit self, take figure: Figure, net: Net? = none) {
   area = figure.area().within(@bounds)
   if area.is_empty() { return }
 
-  bands = area.bands()
-  for band in bands.from..bands.to { @by_band[band - @bounds.bands().from].push(u32(@items.size)) }
+  reached = bands.over(area)
+  for band in reached.from..reached.to {
+    @by_band[band - bands.over(@bounds).from].push(u32(@items.size))
+  }
+
   if net is some(owner) { @extents[owner] = @extent(owner).hull(area) }
   @items.push(Item { figure, net, area })
 }
@@ -32,7 +36,7 @@ pub fn Layer.add(edit self, take figure: Figure, net: Net? = none) {
 // were added.
 pub inline fn Layer.each_in(self, window: Area, found: fn(Item)) {
   if window.within(@bounds).is_empty() { return }
-  for index in @by_band[window.bands().from - @bounds.bands().from] {
+  for index in @by_band[bands.over(window).from - bands.over(@bounds).from] {
     item = @items[index]
     if not item.area.within(window).is_empty() { found(item) }
   }

@@ -1,35 +1,39 @@
 // A set of dots, kept as runs. Its memory goes by the length of its edges, and not by its area.
 import graph { UnionFind }
 import parallel
-import ../grid { Area, Dot, Run, Span, band_height }
+import ./bands
+import ../grid { Area, Dot, Run, Span }
 import ../pieces { Pieces }
 
 // Each band's runs are sorted by row and then by column, and no two in a row touch.
-pub type Region { first_band: Int, bands: List<List<Run>> }
+pub type Region { first_band: Int, by_band: List<List<Run>> }
 
 // Draws each band's part of `extent`, on all cores.
 pub inline fn Region.draw(extent: Area, runs_in: pure fn(Area) -> List<Run>) -> Region {
-  bands = extent.bands()
+  reached = bands.over(extent)
   Region {
-    first_band: bands.from,
-    bands: parallel.filled_by(bands.size(), i => runs_in(extent.band(bands.from + i))),
+    first_band: reached.from,
+    by_band: parallel.filled_by(
+      reached.size(),
+      i => runs_in(bands.part_of(extent, reached.from + i)),
+    ),
   }
 }
 
 // Replaces each band's runs, so that the old and the new region are never both in memory. `extent`
 // is the one that it was drawn with.
 pub inline fn Region.redraw(edit self, extent: Area, runs_in: pure fn(Area, [Run]) -> List<Run>) {
-  require extent.bands() == Span { from: @first_band, to: @first_band + @bands.size }
+  require bands.over(extent) == Span { from: @first_band, to: @first_band + @by_band.size }
 
-  @bands.parallel_each((i, edit runs) => {
-    runs = runs_in(extent.band(extent.bands().from + i), runs)
+  @by_band.parallel_each((i, edit runs) => {
+    runs = runs_in(bands.part_of(extent, bands.over(extent).from + i), runs)
   })
 }
 
 // The runs of the band that has this row.
 pub fn Region.band_at(self, y: Int) -> [Run] {
-  index = y.floor_div(band_height) - @first_band
-  if 0 <= index < @bands.size { @bands[index] } else { [] }
+  index = y.floor_div(bands.height) - @first_band
+  if 0 <= index < @by_band.size { @by_band[index] } else { [] }
 }
 
 // Whether it has all of these dots.
@@ -40,7 +44,8 @@ pub fn Region.covers(self, y: Int, span: Span) -> Bool {
 
 // Whether it has any of these dots.
 pub fn Region.meets(self, y: Int, span: Span) -> Bool {
-  @run_from(y, span.from) is some(run) and not run.span().within(span).is_empty()
+  @run_from(y, span.from) is some(run)
+    and not span.within(Span { from: run.from, to: run.to }).is_empty()
 }
 
 // The first run of a row that has a dot at `x` or to its right.
@@ -60,14 +65,14 @@ pub fn Region.keep_connected(edit self, anchors: [Dot]) {
   require anchors.all(anchor => @covers(anchor.y, Span { from: anchor.x, to: anchor.x + 1 }))
 
   // Each band is sorted into pieces by itself. Those are few, so it's quick to join them up.
-  by_band = parallel.map(@bands, runs => Pieces.new(runs, :sides))
+  pieces_in = parallel.map(@by_band, runs => Pieces.new(runs, :sides))
   var first_piece: List<Int> = [0]
-  for band, found in by_band { first_piece.push(first_piece[band] + found.count) }
+  for band, found in pieces_in { first_piece.push(first_piece[band] + found.count) }
 
   var sets = UnionFind.new()
-  for band in 1..@bands.size {
-    seam = (@first_band + band) * band_height
-    (upper, lower) = (@bands[band - 1], @bands[band])
+  for band in 1..@by_band.size {
+    seam = (@first_band + band) * bands.height
+    (upper, lower) = (@by_band[band - 1], @by_band[band])
     last_row = position_in(upper, seam - 1, 0)
     pieces.each_neighbor(
       upper[last_row..],
@@ -75,8 +80,8 @@ pub fn Region.keep_connected(edit self, anchors: [Dot]) {
       :sides,
       (above, below) => {
         _ = sets.union(
-          first_piece[band - 1] + by_band[band - 1].of_run[last_row + above],
-          first_piece[band] + by_band[band].of_run[below],
+          first_piece[band - 1] + pieces_in[band - 1].of_run[last_row + above],
+          first_piece[band] + pieces_in[band].of_run[below],
         )
       },
     )
@@ -84,15 +89,15 @@ pub fn Region.keep_connected(edit self, anchors: [Dot]) {
 
   var anchored = Set<Int>()
   for anchor in anchors {
-    band = anchor.y / band_height - @first_band
-    run = position_in(@bands[band], anchor.y, anchor.x)
-    anchored.add(sets.find(first_piece[band] + by_band[band].of_run[run]))
+    band = anchor.y / bands.height - @first_band
+    run = position_in(@by_band[band], anchor.y, anchor.x)
+    anchored.add(sets.find(first_piece[band] + pieces_in[band].of_run[run]))
   }
 
-  is_kept = List.filled_by(first_piece[@bands.size], piece => anchored.has(sets.find(piece)))
-  @bands.parallel_each((band, edit runs) => {
+  is_kept = List.filled_by(first_piece[@by_band.size], piece => anchored.has(sets.find(piece)))
+  @by_band.parallel_each((band, edit runs) => {
     var kept = 0
-    for index, piece in by_band[band].of_run {
+    for index, piece in pieces_in[band].of_run {
       runs[kept] = runs[index]
       kept += Int(is_kept[first_piece[band] + piece])
     }

@@ -4,8 +4,9 @@
 // Two dots touch if they're the same, or share a side or a corner. In each case they have a corner
 // in common, so this works with corners. Corner (x, y) is at the top left of dot (x, y).
 import parallel
+import ./bands
 import ../board { Net, Point }
-import ../grid { Area, Run, Span, band_height, no_span }
+import ../grid { Area, Run, Span, no_span }
 import ./layer { Item, Layer }
 import ./layout { Layout }
 import ../pieces { Pieces }
@@ -23,8 +24,10 @@ type Contacts = Map<NetPair, Contact>
 // They're in order from top to bottom, and then from left to right.
 pub fn find(layout: Layout) -> List<Short> {
   film = layout.film
-  by_band =
-    parallel.filled_by(film.bands().size(), band => contacts_in(layout.copper, film.band(band)))
+  by_band = parallel.filled_by(
+    bands.over(film).size(),
+    band => contacts_in(layout.copper, bands.part_of(film, band)),
+  )
   var shared = Map<NetPair, List<Run>>()
   for contacts in by_band {
     for nets, contact in contacts { shared.get_or_insert(nets, []).extend(contact.runs) }
@@ -46,11 +49,11 @@ pub fn find(layout: Layout) -> List<Short> {
 }
 
 // The corners of one pad's or track's dots, in each row of a band.
-type Corners { net: Net, columns: Span, by_row: [Span; band_height] }
+type Corners { net: Net, columns: Span, by_row: [Span; bands.height] }
 
 fn Corners.new(item: Item, band: Area) -> Corners {
   net = item.net else panic("every pad and track has a net")
-  var columns = no_span, by_row = [no_span; band_height]
+  var columns = no_span, by_row = [no_span; bands.height]
   rows = Span { from: band.rows.from - 1, to: band.rows.to }.within(item.area.rows)
   item.figure.each_span(rows, (y, span) => {
     dots = span.within(band.columns)
@@ -96,7 +99,7 @@ fn contacts_in(copper: Layer, band: Area) -> Contacts {
 }
 
 fn compare(a: Corners, b: Corners, band: Area, edit contacts: Contacts) {
-  for row in 0..band_height {
+  for row in 0..bands.height {
     shared = a.by_row[row].within(b.by_row[row])
     if shared.is_empty() { continue }
     nets = (min(a.net, b.net), max(a.net, b.net))

@@ -2,7 +2,7 @@
 // iron's heat.
 import ../board { Pad, Relief }
 import ./figure { Figure }
-import ../grid { Area, Grid, Span, dot }
+import ../grid { Area, Grid, Span, dot, no_span }
 import ./region { Region }
 
 // `body` runs from the pad's center to `tip`, which is the first line of dots past the gap.
@@ -59,9 +59,15 @@ fn Spoke.lands(self, room: Region, gaps: Region) -> Bool {
 fn Spoke.has_room(self, pad: Figure, room: Region) -> Bool {
   var has_room = true
   pad.each_span(@body.rows, (y, on_pad) => {
-    (left, right) = @body.columns.without(on_pad)
+    (left, right) = outside(@body.columns, on_pad)
     has_room = has_room and room.covers(y, left) and room.covers(y, right)
   })
 
   has_room
+}
+
+// The parts of a span that are before `other` and after it.
+fn outside(span: Span, other: Span) -> (Span, Span) {
+  if other.is_empty() { return (span, no_span) }
+  (Span { ..span, to: min(span.to, other.from) }, Span { ..span, from: max(span.from, other.to) })
 }
