@@ -1,20 +1,14 @@
-// Sorts runs into connected pieces. Runs come sorted by row and then by column, and no two in a row
-// touch.
+// Sorts runs into pieces, whose dots are connected by a side or a corner. Runs come sorted by row
+// and then by column, and no two in a row touch.
 import graph { UnionFind }
 import ./grid { Run }
-
-// Which dots count as connected. `reach` is how far to the side a dot's neighbor above it can be.
-pub table Adjacency | reach: Int {
-  sides             | 0
-  sides_or_corners  | 1
-}
 
 // Pieces are numbered from 0, in the order of their first runs.
 pub data Pieces { count: Size, of_run: List<u32> }
 
-pub fn Pieces.new(runs: [Run], adjacency: Adjacency) -> Pieces {
+pub fn Pieces.new(runs: [Run]) -> Pieces {
   var sets = UnionFind.new()
-  each_neighbor(runs, runs, adjacency, (above, below) => { _ = sets.union(above, below) })
+  each_neighbor(runs, (above, below) => { _ = sets.union(above, below) })
 
   // A set's root is its first run, so the root is numbered before the rest.
   var count = 0, of_run = List.filled(runs.size, u32(0))
@@ -25,13 +19,6 @@ pub fn Pieces.new(runs: [Run], adjacency: Adjacency) -> Pieces {
   }
 
   Pieces { count, of_run }
-}
-
-// The runs of each piece.
-pub fn Pieces.split(self, runs: [Run]) -> List<List<Run>> {
-  var by_piece = List.filled(@count, List<Run>())
-  for index, run in runs { by_piece[@of_run[index]].push(run) }
-  by_piece
 }
 
 // The position of each piece's middle run, or of the earlier one if it has two.
@@ -46,21 +33,15 @@ pub fn Pieces.middles(self) -> List<Int> {
   middles
 }
 
-// Passes on the positions of each run of `upper` and each run of `lower` that touches it from
-// below.
-pub inline fn each_neighbor(
-  upper: [Run],
-  lower: [Run],
-  adjacency: Adjacency,
-  found: fn(Size, Size),
-) {
+// Passes on the positions of each run and of each run that touches it from below.
+inline fn each_neighbor(runs: [Run], found: fn(Size, Size)) {
   var first = 0
-  for below, run in lower {
-    (y, from, to) = (Int(run.y) - 1, run.from - adjacency.reach, run.to + adjacency.reach)
-    while first < upper.size and upper[first].is_before(y, from) { first += 1 }
+  for below, run in runs {
+    (y, from, to) = (Int(run.y) - 1, Int(run.from) - 1, Int(run.to) + 1)
+    while first < runs.size and runs[first].is_before(y, from) { first += 1 }
 
     var above = first
-    while above < upper.size and upper[above].y == y and upper[above].from < to {
+    while above < runs.size and runs[above].y == y and runs[above].from < to {
       found(above, below)
       above += 1
     }

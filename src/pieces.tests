@@ -1,15 +1,4 @@
-fn runs_of(picture: Str) -> List<Run> {
-  var runs = List<Run>()
-  for y, line in picture.lines() {
-    var x = 0
-    for stretch in line.bytes.chunks_by(dot => dot) {
-      if stretch[0] == '#' { runs.push(Run.new(y, x, x + stretch.size)) }
-      x += stretch.size
-    }
-  }
-
-  runs
-}
+import ./samples { runs_of }
 
 test "arms that only meet further down are one piece" {
   runs = runs_of("""
@@ -19,14 +8,11 @@ test "arms that only meet further down are one piece" {
     .......
     #######
     """)
-  expect Pieces.new(runs, each(Adjacency.all))
-    == Pieces { count: 3, of_run: [0, 0, 1, 1, 0, 0, 1, 0, 2] }
+  expect Pieces.new(runs) == Pieces { count: 3, of_run: [0, 0, 1, 1, 0, 0, 1, 0, 2] }
 }
 
-test "dots that share only a corner" {
-  runs = runs_of("#.#\n.#.")
-  expect Pieces.new(runs, :sides).count == 3
-  expect Pieces.new(runs, :sides_or_corners).count == 1
+test "dots that share only a corner are one piece" {
+  expect Pieces.new(runs_of("#.#\n.#.")).count == 1
 }
 
-expect Pieces.new([], :sides).count == 0
+expect Pieces.new([]).count == 0

@@ -3,7 +3,7 @@ import random
 import ./artwork
 import ./board { Board, Fill, Hole, Length, Net, Pad, PadShape, Point, Relief, Track }
 import ./film { Film }
-import ./grid { Area, Dpi, Grid, Span }
+import ./grid { Area, Dpi, Grid, Run, Span }
 import ./holes
 import ./layout { Layout }
 import ./model
@@ -302,4 +302,18 @@ pub fn is_black_in(row: [u8], x: Int) -> Bool { (row[x / 8] >> (7 - x % 8)) % 2 
 // A line for each row, with # for black.
 pub fn as_text(picture: Picture) -> Text {
   picture.map(row => row.map(is_black => if is_black { "#" } else { "." }).join("")).join("\n")
+}
+
+// The black dots of such a text.
+pub fn runs_of(picture: Str) -> List<Run> {
+  var runs = List<Run>()
+  for y, line in picture.lines() {
+    var x = 0
+    for stretch in line.bytes.chunks_by(dot => dot) {
+      if stretch[0] == '#' { runs.push(Run.new(y, x, x + stretch.size)) }
+      x += stretch.size
+    }
+  }
+
+  runs
 }

@@ -105,9 +105,7 @@ fn middles(runs: [Run]) -> List<Run> {
     if is_chain {
       found.push(runs[(from + to - 1) / 2])
     } else {
-      for index in Pieces.new(runs[from..to], :sides_or_corners).middles() {
-        found.push(runs[from + index])
-      }
+      for index in Pieces.new(runs[from..to]).middles() { found.push(runs[from + index]) }
     }
 
     from = to

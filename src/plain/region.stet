@@ -3,7 +3,7 @@ import graph { UnionFind }
 import parallel
 import ./bands
 import ../grid { Area, Dot, Run, Span }
-import ../pieces { Pieces }
+import ./pieces { Pieces }
 
 // Each band's runs are sorted by row and then by column, and no two in a row touch.
 pub type Region { first_band: Int, by_band: List<List<Run>> }

@@ -9,7 +9,7 @@ import ../board { Net, Point }
 import ../grid { Area, Run, Span, no_span }
 import ./layer { Item, Layer }
 import ./layout { Layout }
-import ../pieces { Pieces }
+import ./pieces { Pieces }
 
 // One connected place where two nets touch, and a point near its middle.
 pub data Short { nets: NetPair, at: Point }
