@@ -1,15 +1,11 @@
 import random
 import ./board { Board, Fill, Pad, PadShape, Point, Track }
 import ./model
-import ./samples { Sample }
-
-fn expect_model_breaks(sample: Sample) {
-  expect sample.film().breaks().map(it => (Int(it.pad), Int(it.first)))
-    == model.breaks(sample.board, sample.dpi)
-}
+import ./samples { Sample, expect_model_breaks }
 
 test "the pads that are cut off are the model's" (seed: u64) {
-  expect_model_breaks(samples.generated(seed))
+  sample = samples.generated(seed)
+  expect_model_breaks(sample.film(), sample)
 }
 
 // Many of these shapes abut, meet at a corner, miss each other by a dot or stick out of the film.
@@ -27,11 +23,12 @@ test "so they are where small shapes crowd together" (seed: u64) {
     }
   }
 
-  expect_model_breaks(Sample { board, dpi: 254 })
+  var sample = Sample { board, dpi: 254 }
+  expect_model_breaks(sample.film(), sample)
 
   // Even a fill that has no dots leaves the net to the sweep.
-  board.fills.push(Fill { net: Net(0), corners: List.filled(3, Point { x: 0, y: 0 }) })
-  expect_model_breaks(Sample { board, dpi: 254 })
+  sample.board.fills.push(Fill { net: Net(0), corners: List.filled(3, Point { x: 0, y: 0 }) })
+  expect_model_breaks(sample.film(), sample)
 }
 
 // Holes cut these tracks partway or through, in and between pads of both nets.
@@ -53,7 +50,7 @@ test "and where holes crowd among them" (seed: u64) {
   }
 
   sample = Sample { board, dpi: 254 }.with_any_holes(seed).with_any_holes(seed / 2).without_faults()
-  expect_model_breaks(sample)
+  expect_model_breaks(sample.film(), sample)
   expect samples.as_text(sample.picture()) == samples.as_text(model.film(sample.board, sample.dpi))
 }
 

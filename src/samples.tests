@@ -257,6 +257,11 @@ pub fn Sample.film(self) -> Film {
   Film.new(placed)
 }
 
+pub fn expect_model_breaks(it: Film, sample: Sample) {
+  expect it.breaks().map(found => (Int(found.pad), Int(found.first)))
+    == model.breaks(sample.board, sample.dpi)
+}
+
 pub fn Sample.picture(self, is_mirrored: Bool = false) -> Picture {
   picture_of(@film(), is_mirrored)
 }

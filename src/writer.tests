@@ -1,3 +1,15 @@
+import ./samples
+import ./tiff_reader
+
+test "a TIFF has the PBM's size, dpi and dots, and so do its marks" (seed: u64, is_mirrored: Bool) {
+  film = samples.generated(seed).film()
+  for subject in Subject.all {
+    style = Style { subject, is_mirrored }
+    expect tiff_reader.as_pbm(samples.file_of(film, Style { ..style, format: :tiff }))
+      == samples.file_of(film, style)
+  }
+}
+
 test "a PBM is a film if it has a film's whole header" {
   expect is_film(each("P4\n# 254 dpi\n8 4\n", "P4\n# 25400 dpi\n1000000 1000000\n1 2 3"))
 }
