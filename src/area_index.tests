@@ -1,6 +1,6 @@
 import random
 
-test "it finds just the areas that a window reaches" (seed: u64) {
+test "an index finds just the areas that a window reaches" (seed: u64) {
   var rng = random.new(seed)
   size = [20, 1000, 500_000][rng.below(3)]
   spans = List.filled_by(2 * (5 + rng.below(400)), _ => {

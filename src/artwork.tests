@@ -42,7 +42,7 @@ test "every kind of line is read" {
   }
 }
 
-test "a file from Windows is read the same" {
+test "a file from Windows is read as one with line feeds is" {
   expect parse("\u{feff}" + every_kind.replace("\n", "\r\n"), 50) == parse(every_kind, 50)
 }
 
@@ -84,7 +84,7 @@ test "the spacing is read as the clearance is" {
   expect problem_in("spacing {each("-1", "1000.001", "0.0005")}") == :bad_length
 }
 
-test "and so is the ring" {
+test "the ring is read as the clearance is" {
   expect parse("board 9 9", 50).ring == 250
   expect parse("board 9 9\nring 0.001\nspacing 1", 50).ring == 1
   expect problem_in(each("ring", "ring 1 1")) == :bad_ring
@@ -188,7 +188,7 @@ test "a text is read the same however its lines end" (
   }
 }
 
-test "and wherever it's cut, even by an empty piece within a line's end" {
+test "a text is read the same wherever it's cut, even by an empty piece within a line's end" {
   text = every_kind.replace("\n", each("\r", "\r\n")).into_bytes()
   for at in 0..=text.size {
     var reading = Reading.new(50)

@@ -18,7 +18,7 @@ test "the film is the model's, dot for dot" (seed: u64) {
 }
 
 // A large board's strips are as low as these. Its fills wind through many of them to reach a pad.
-test "so is a film of many strips" (seed: u64, is_mirrored: Bool) {
+test "a film of many strips is the model's" (seed: u64, is_mirrored: Bool) {
   sample = samples.generated(seed, max_width: 4000, heights: (60_000, 120_000))
   var film = sample.film()
   film.strips = Strips.new(film.area.rows, shape_count: 1_000_000)
@@ -32,7 +32,7 @@ test "so is a film of many strips" (seed: u64, is_mirrored: Bool) {
 
 // Moving a board by whole dots only moves its picture. It's put across two strips near the far
 // corner of the largest board, where floats are coarsest.
-test "and so is a fine film, far from the origin" (seed: u64, is_mirrored: Bool) {
+test "a fine film far from the origin is the model's" (seed: u64, is_mirrored: Bool) {
   var rng = random.new(seed)
   grid = Grid { dpi: [1200, 2400, 9600, 12_700, 19_050, 25_399, 25_400][rng.below(7)] }
   shrunk = samples.scaled(samples.generated(seed).board, times: 254, over: grid.dpi)
@@ -96,7 +96,7 @@ test "a finer film is the plain version's" (seed: u64, is_mirrored: Bool) {
 
 // The shapes are up to a meter long, so their arcs are too large for floats and their sides cross
 // at shallow angles. Such a film is too large to compare whole, so this takes bands from one strip.
-test "so are bands of a film whose shapes are huge" (seed: u64) {
+test "bands of a film whose shapes are huge are the plain version's" (seed: u64) {
   var rng = random.new(seed)
   dpi = 600 + rng.below(600)
   sample = Sample { board: samples.scaled(samples.generated(seed).board, times: 71, over: 1), dpi }
@@ -118,7 +118,7 @@ test "so are bands of a film whose shapes are huge" (seed: u64) {
 
 const blinker: [u8] = embed "../examples/blinker.board"
 
-test "so is that of a real board" {
+test "the example board's film is the plain version's" {
   dpi = each(300, 1200)
   expect_plain_answers(
     Sample { board: artwork.parse(blinker, Grid { dpi }.thinnest()), dpi },
@@ -126,7 +126,7 @@ test "so is that of a real board" {
   )
 }
 
-test "each shape of pad, and a track that's cut off by the edge" {
+test "each shape of pad has its dots, and a track is cut off by the edge" {
   sample = samples.parsed("""
     board 2.4 1.2
     pad A circle 0.6 0.4,0.4
@@ -151,7 +151,7 @@ test "each shape of pad, and a track that's cut off by the edge" {
 }
 
 // The first hole's edge passes through the centers of four dots.
-test "holes in a pad, in a track and on each other" {
+test "holes are white in a pad, in a track and on each other" {
   sample = samples.parsed("""
     board 2.4 1.1
     hole 0.4 0.55,0.55
@@ -258,7 +258,7 @@ test "a corner that touches doesn't keep a piece of fill" {
 }
 
 // The two margins stop just short of the seam, so the neck between them has no dot.
-test "nor does a neck without a dot, where two fills abut" {
+test "a neck without a dot, where two fills abut, doesn't keep a piece of fill" {
   sample = samples.parsed("""
     board 4 6
     clearance 0

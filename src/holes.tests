@@ -25,7 +25,7 @@ test "a hole may be just two dots inside each edge of the board" {
   expect fault_in("hole 1000 {center}") == (2, none)
 }
 
-test "and of a pad, wherever that is in the file" {
+test "a hole may be just two dots inside a pad's edge, wherever the pad is in the file" {
   (pad, center) = each(("circle 2.4", "5.3,4.4"), ("rect 2 3", "4.7,4.8"), ("oval 4 2", "6.3,4"))
   expect fault_in("hole 1 {center}\npad A {pad} 5,4") is none
   expect fault_in("hole 1.001 {center}\npad A {pad} 5,4") == (2, 0)

@@ -39,8 +39,7 @@ test "--mirror swaps left and right" with scenarios {
   })
 }
 
-test "a fill has spokes to its pad, clears another net, and ends where that cuts it off"
-    with scenarios {
+test "a fill has spokes to its pad, and ends where another net cuts it off" with scenarios {
   board = """
     board 0.8 2.6
     clearance 0.1
@@ -113,7 +112,7 @@ test "a fill whose net is misspelled is pointed out" with scenarios {
   })
 }
 
-test "so is a plane that a track cuts in two" with scenarios {
+test "a plane that a track cuts in two is pointed out" with scenarios {
   board = """
     board 20 10
     pad GND circle 2 4,5 16,5
@@ -126,7 +125,7 @@ test "so is a plane that a track cuts in two" with scenarios {
   })
 }
 
-test "or that a mounting hole does" with scenarios {
+test "a plane that a mounting hole cuts in two is pointed out" with scenarios {
   board = """
     board 20 10
     pad GND circle 1.6 3,5 17,5
@@ -171,7 +170,7 @@ test "a gap that's too narrow to etch is pointed out" with scenarios {
   })
 }
 
-test "so is a mounting hole that's too near, even where it drills out a short" with scenarios {
+test "a track too near a mounting hole is pointed out, even at a drilled short" with scenarios {
   with_board("board 10 10\ntrack A 0.4 1,5 9,5\ntrack B 0.4 5,1 5,9\nhole 2 5,5\n", () => {
     stderr = """
       warning: the A track from 1.000,5.000 to 9.000,5.000 is too near the hole at 5.000,5.000
@@ -183,7 +182,7 @@ test "so is a mounting hole that's too near, even where it drills out a short" w
   })
 }
 
-test "and a thin ring, in the order of the holes" with scenarios {
+test "thin rings are pointed out, in the order of the holes" with scenarios {
   board = """
     board 20 10
     ring 0.3
@@ -219,7 +218,7 @@ test "a hole is white, in a pad and in its track" with scenarios {
   })
 }
 
-test "a pilot mark is shown in its place, but the ring goes by the full size" with scenarios {
+test "a pilot mark is shown for a pad's hole, but the ring goes by the full size" with scenarios {
   with_board("board 0.8 0.7\npilot 0.2\npad A rect 0.7 0.7 0.45,0.35\nhole 0.3 0.45,0.35\n", () => {
     stdout = "P4\n# 254 dpi\n8 7\n\u{7f}\u{7f}wcw\u{7f}\u{7f}"
     expect run_command("board - --dpi 254 --marks marks")
@@ -355,7 +354,7 @@ test "the rings around a row of shorts leave the pins between them" with scenari
   })
 }
 
-test "so two shorts at the ends of a narrow board show no ring at all" with scenarios {
+test "two shorts at the ends of a narrow board show no ring at all" with scenarios {
   board = """
     board 0.8 3
     pad A rect 0.2 0.2 0.3,0.2
@@ -421,7 +420,7 @@ test "a run replaces an earlier film in either format, whatever its name" with s
   })
 }
 
-test "each picture goes by its own name" with scenarios {
+test "each picture's format goes by its own name" with scenarios {
   with_board(crossing, () => {
     expect run_command("board a.TIFF --dpi 254 --marks b.tif.pbm") == crossing_result
     expect run_command("board a --dpi 254 --marks b.Tif") == crossing_result
@@ -457,7 +456,7 @@ test "a track that's too thin and a second ring are refused with their lines" wi
   })
 }
 
-test "so is a hole that breaks an edge" with scenarios {
+test "a hole that breaks an edge is reported with its line, and nothing is written" with scenarios {
   with_board("board 10 10\npad A circle 2 5,5\nhole 1.601 5,5\n", () => {
     in_pad = refusal("line 3: the hole at 5.000,5.000 breaks the edge of the A pad at 5.000,5.000")
     expect run_command("board film --dpi 254 --marks marks") == in_pad
@@ -502,7 +501,7 @@ test "the board is never overwritten" with scenarios {
   })
 }
 
-test "nor is another board" with scenarios {
+test "another board is never overwritten" with scenarios {
   with_board(one_pad, () => {
     write_file("bottom.board", crossing)
     kept = refusal("bottom.board isn't a film, so it's kept")
@@ -513,7 +512,7 @@ test "nor is another board" with scenarios {
   })
 }
 
-test "nor a scan, or a parts list that begins as a PBM does" with scenarios {
+test "a scan is kept, and so is a parts list that begins as a PBM does" with scenarios {
   with_board("board 20 10\npad A circle 2 4,5\n", () => {
     (name, had) = each(
       ("scan.tif", foreign(least_fields + [(258, 1), (259, 1), (278, 1)], is_big_endian: false)),
@@ -630,7 +629,7 @@ test "if a TIFF would be too large, neither picture is written" with scenarios {
   })
 }
 
-test "that comes after the other refusals, and before any warning" with scenarios {
+test "too large a TIFF is refused after the other refusals, and before any warning" with scenarios {
   with_board(too_large, () => {
     write_file("notes.tif", "my notes")
     expect run_command("- big.tif --dpi 25400", input: "{too_large}hole 3 1.5,8\n")
@@ -660,7 +659,7 @@ test "whatever fails, the film is the old one or the new one" with scenarios {
   with_board(one_pad, () => check_all_or_nothing("board film --dpi 254"))
 }
 
-test "so is a TIFF" with scenarios {
+test "whatever fails, a TIFF is the old one or the new one" with scenarios {
   with_board(one_pad, () => {
     expect run_command("board film.tif --dpi 300") == CommandResult {}
     check_all_or_nothing("board film.tif --dpi 254")

@@ -35,7 +35,7 @@ test "the marks are the model's, wherever the shorts are" (seed: u64, is_mirrore
   expect as_text(marked) == as_text(expected)
 }
 
-test "so are sample rows of a fine film, whose rings are thousands of dots across" (seed: u64) {
+test "sample rows of rings that are thousands of dots across are the model's" (seed: u64) {
   var rng = random.new(seed)
   dpi = [2400, 9600, 12_700, 25_399, 25_400][rng.below(5)]
   sample = Sample { board: artwork.parse("board 9 7", 1), dpi }
@@ -51,7 +51,7 @@ test "so are sample rows of a fine film, whose rings are thousands of dots acros
 
 // A whole picture can have a trillion dots. So this finds the rings of every strip, but only draws
 // a few rows, on copper that's everywhere or nowhere.
-test "and those of a film of any size and dpi, however far apart its shorts are" (
+test "sample rows of the marks are the model's at any size and dpi, however far apart the shorts" (
   seed: u64,
   is_copper: Bool,
   is_mirrored: Bool,

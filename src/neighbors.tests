@@ -45,7 +45,7 @@ fn expect_every_breach(left: Side, right: Side, separation: Separation, first: f
   }
 }
 
-test "no breach is passed over" (seed: u64) {
+test "no breach between two sides is passed over" (seed: u64) {
   var dice = Dice.new(seed)
   for _ in 0..30 {
     (a, b) = (dice.side(), dice.side())
@@ -56,7 +56,7 @@ test "no breach is passed over" (seed: u64) {
   }
 }
 
-test "nor is one between a shape's own sides" (seed: u64) {
+test "no breach between a shape's own sides is passed over" (seed: u64) {
   var dice = Dice.new(seed)
   for _ in 0..30 {
     chosen = dice.shape()
@@ -101,7 +101,7 @@ fn near_twins(edit rng: random.Rng) -> List<Side> {
 }
 
 // There are too many rows to try, so this tries the last few that are passed over, and some others.
-test "nor is one between sides that nearly coincide" (seed: u64) {
+test "no breach between sides that nearly coincide is passed over" (seed: u64) {
   var rng = random.new(seed)
   [left, right] = near_twins(edit rng) else panic("two")
   both = left.rows.within(right.rows)

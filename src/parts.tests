@@ -9,7 +9,7 @@ test "the pads that are cut off are the model's" (seed: u64) {
 }
 
 // Many of these shapes abut, meet at a corner, miss each other by a dot or stick out of the film.
-test "so they are where small shapes crowd together" (seed: u64) {
+test "the pads that are cut off are the model's where small shapes crowd together" (seed: u64) {
   var rng = random.new(seed), board = Board { width: 2000, height: 2000, nets: ["A", "B"] }
   step = [1, 25, 50, 100][rng.below(4)]
   for _ in 0..2 + rng.below(14) {
@@ -32,7 +32,7 @@ test "so they are where small shapes crowd together" (seed: u64) {
 }
 
 // Holes cut these tracks partway or through, in and between pads of both nets.
-test "and where holes crowd among them" (seed: u64) {
+test "the pads that are cut off are the model's where holes crowd among the shapes" (seed: u64) {
   var rng = random.new(seed), board = Board { width: 4000, height: 3000, nets: ["A", "B"] }
   step = [1, 50][rng.below(2)]
   for _ in 0..2 + rng.below(4) {
@@ -109,14 +109,14 @@ test "a pad on an island that holes cut out of another is cut off" {
 }
 
 // Each hole has just four dots, and the next hole's are beside those.
-test "so it is if the holes only abut" {
+test "a pad on an island is cut off even if the holes around it only abut" {
   pads = "pad A rect 4 4 5,5\npad A circle 0.2 5,5"
   sides = "hole 0.2 4.6,4.8 4.6,5 4.6,5.2 5.4,4.8 5.4,5 5.4,5.2 4.8,4.6 5,4.6 5.2,4.6 4.8,5.4 5,5.4"
   expect cut_off_in("{pads}\n{sides}").is_empty()
   expect cut_off_in("{pads}\n{sides} 5.2,5.4") == [1]
 }
 
-test "each of many nets is looked at, and they're listed by their pads" {
+test "each of many nets is looked at, and their breaks are listed by their pads" {
   nets = List.filled_by(600, net => "pad N{net} rect 0.2 0.2 {F64(net % 30) / 2.0},")
   upper = List.filled_by(600, net => "{nets[net]}{F64(net / 30) / 2.0}")
   lower = List.filled_by(600, net => "{nets[net]}{F64(20 + net / 30) / 2.0}")

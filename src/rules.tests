@@ -130,7 +130,7 @@ test "a fill keeps its clearance and its relief, and stays just where it leads t
 }
 
 // The other net is outside the fill, and further from it than the relief's gap.
-test "so it does when the clearance is much wider than the gap" {
+test "a fill keeps a clearance that's much wider than the relief's gap" {
   other = each(
     "pad B circle 0.4 6.5,4",
     "pad B rect 0.4 0.4 1.5,4",

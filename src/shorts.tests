@@ -30,7 +30,7 @@ test "each place where two nets touch is reported once, at a point in it" (seed:
   expect shorts.size == expected_count
 }
 
-test "tracks that cross twice" {
+test "tracks that cross twice have two shorts" {
   expect places_in("track A 0.4 0,5 20,5\ntrack B 0.4 3,1 3,9 15,9 15,1")
     == ["3.000,5.000", "15.000,5.000"]
 }
@@ -52,7 +52,7 @@ test "a pile of pads is one place" {
   expect places_in("pad A circle 2 5,5\npad B circle 2 5,5\n".repeat(40)) == ["5.000,5.000"]
 }
 
-test "they're the plain version's, on a finer film too" (seed: u64) {
+test "the shorts are the plain version's, on a finer film too" (seed: u64) {
   coarse = samples.generated(seed)
   sample = Sample { ..coarse, dpi: coarse.dpi * (1 + Int(seed % 8)) }
   expected = plain_shorts.find(plain_layout.Layout.new(sample.board, Grid { dpi: sample.dpi }))

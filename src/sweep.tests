@@ -67,7 +67,9 @@ test "the outline of shapes has just the covered dots" (seed: u64) {
   expect_outline(shapes_of(samples.generated(seed)), :open)
 }
 
-test "so has that of polygons that cross themselves and each other" (seed: u64) {
+test "the outline of polygons that cross themselves and each other has just the covered dots" (
+  seed: u64,
+) {
   sample = samples.generated(seed)
   var made = Scene<Bool>.new(Span { from: 3, to: 100 })
   for fill in sample.board.fills {
@@ -152,7 +154,7 @@ test "a piece has a pad if a walk through its dots leads to one" (seed: u64) {
 }
 
 // At 254 dpi a dot is 100 micrometers, so these sides often abut, touch or pass through centers.
-test "and so it is where many shapes crowd together" (seed: u64) {
+test "where many shapes crowd together, a piece has a pad if a walk leads to one" (seed: u64) {
   var rng = random.new(seed), made = Scene<Bool>.new(Span { from: 0, to: 30 })
   for _ in 0..4 + rng.below(20) {
     [x, y, dx, dy, width, height] =

@@ -24,11 +24,11 @@ test "a header gives the size and the dpi, and its strips follow it without a ga
   if can_hold(width, height) { expect_header(width, height, dpi) }
 }
 
-test "so it does around the end of a byte and of a strip" {
+test "a header is right for sizes around the end of a byte and of a strip" {
   expect_header(each(1, 7, 8, 9), each(1, 31, 32, 33, 64, 65), each(1, 25_400))
 }
 
-test "and at the limit, which counts each row in whole bytes" {
+test "a header is right at the limit, which counts each row in whole bytes" {
   (width, height) = each((160_000, 200_000), (1_000_000, 32_000), (32_000, 1_000_000))
   expect_header(Dots(width), Dots(height), 25_400)
 }
@@ -41,12 +41,12 @@ test "a scan or a converted film doesn't have a film's header, in either byte or
   expect not has_header(foreign(least_fields + more, each(false, true)))
 }
 
-test "nor does a picture that's gray, colored or compressed" {
+test "a picture that's gray, colored or compressed doesn't have a film's header" {
   field: (u16, u16) = each((258, 8), (258, 256), (277, 3), (259, 4))
   expect not has_header(foreign(least_fields + [field], each(false, true)))
 }
 
-test "nor one with a palette or a second page, or that lacks a field" {
+test "a picture with a palette, a second page or a missing field doesn't have a film's header" {
   is_big_endian = each(false, true)
   expect not has_header(
     foreign(least_fields.map(it => if it.0 == 262 { (it.0, u16(3)) } else { it }), is_big_endian)
@@ -56,7 +56,7 @@ test "nor one with a palette or a second page, or that lacks a field" {
   expect not has_header(foreign(least_fields.filter(it => it.0 != lost), is_big_endian))
 }
 
-test "nor a file that ends before its header does, or differs from it in one bit" {
+test "a header that's cut short, or differs in one bit, isn't a film's" {
   file = header(8, each(2, 70), 254)
   for at in 0..file.size {
     expect not has_header(file[..at])

@@ -14,7 +14,7 @@ test "a PBM is a film if it has a film's whole header" {
   expect is_film(each("P4\n# 254 dpi\n8 4\n", "P4\n# 25400 dpi\n1000000 1000000\n1 2 3"))
 }
 
-test "but not if that's spelled otherwise, or has numbers that no film does" {
+test "a PBM isn't a film if its header is spelled otherwise, or has numbers that no film does" {
   for start in [
     "P4\n8 4\n",
     "P4\n# 254 dpi\n8 4",
