@@ -2,29 +2,22 @@
 """Checks the marks of the built program, $PROGRAM, on large boards whose shorts are far apart."""
 import math
 import os
-import subprocess
 import tempfile
 from pathlib import Path
+
+import program
 
 
 def expect_marked(lines, dpi, places, film="/dev/null", marks="/dev/null", is_mirrored=False):
     """`places` has the shorts in the order that they're listed."""
-
-    def run(folder, *arguments):
-        options = ["--dpi", str(dpi)] + ["--mirror"] * is_mirrored
-        command = [os.environ["PROGRAM"], "-", *arguments, *options]
-        done = subprocess.run(
-            command, input="\n".join(lines), capture_output=True, text=True, cwd=folder
-        )
-        return done.returncode, done.stdout, done.stderr
-
+    options = ["--dpi", dpi] + ["--mirror"] * is_mirrored
     with tempfile.TemporaryDirectory(dir=".") as folder:
-        _, _, messages = run(folder, "/dev/null")
-        shorts = [line.split()[-1] for line in messages.splitlines() if line.startswith("short: ")]
-        assert shorts == places.split(), messages
+        plain = program.run_on(lines, "/dev/null", *options, cwd=folder)
+        shorts = [line.split()[-1] for line in plain.shorts()]
+        assert shorts == places.split(), plain.messages
 
-        found = run(folder, film, "--marks", marks)
-        assert found == (1, "", messages), f"{lines[0]} at {dpi} dpi gave {found}"
+        found = program.run_on(lines, film, "--marks", marks, *options, cwd=folder)
+        assert found == (1, b"", plain.messages), f"{lines[0]} at {dpi} dpi gave {found}"
         assert set(os.listdir(folder)) == {film, marks} - {"/dev/null"}
         if marks != "/dev/null":
             size = [math.ceil(int(mm) * dpi * 10 / 254) for mm in lines[0].split()[1:]]

@@ -7,17 +7,16 @@ import random
 import resource
 import signal
 import socket
-import subprocess
 import tempfile
 import time
 from pathlib import Path
 
-PROGRAM = os.environ["PROGRAM"]
+import program
 
 # The nets touch, so the film and the copy with marks differ.
 BOARD = b"board 9 9\ntrack IN 0.4 0,3 9,3\ntrack OUT 0.4 2,0 2,9\n"
-SHORT = b"short: IN touches OUT at 2.000,3.000\n"
-DPI = ["--dpi", "254"]
+SHORT = "short: IN touches OUT at 2.000,3.000\n"
+DPI = ["--dpi", 254]
 OLD_FILM = b"P4\n# 254 dpi\n8 2\nUU"
 
 
@@ -36,8 +35,7 @@ def contents_of(folder):
 
 def pictures():
     with folder_with({"board": BOARD}) as folder:
-        command = [PROGRAM, "board", "film", "--marks", "marks", *DPI]
-        subprocess.run(command, cwd=folder, capture_output=True)
+        program.run("board", "film", "--marks", "marks", *DPI, cwd=folder)
         made = contents_of(folder)
     assert made["film"] != made["marks"]
     return made["film"], made["marks"]
@@ -61,17 +59,17 @@ def check_no_output_replaces_another_file():
         ("film", "film", "--marks would overwrite FILM", {"film": FILM}),
     ]:
         for ways in itertools.product(AS_BOARD, AS_FILM, BY_NAME):
-            line = '"$PROGRAM" {} {} --marks {} --dpi 254'.format(*ways).format("board", film, marks)
+            line = "{} {} --marks {} --dpi 254".format(*ways).format("board", film, marks)
             with folder_with(fresh) as folder:
                 for name in fresh:
                     (folder / f"{name}.link").symlink_to(name)
-                run = subprocess.run(line, shell=True, cwd=folder, capture_output=True)
+                run = program.run_in_shell(line, cwd=folder)
                 found = {name: (folder / name).read_bytes() for name in fresh}
 
             assert found == fresh | changed, f"the files are wrong after {line}"
-            message = f"copperfilm: {refusal}\n".encode() if refusal else b""
-            assert run.stderr == (SHORT if changed else b"") + message, (line, run)
-            assert run.returncode == (2 if refusal else 1), (line, run)
+            message = f"copperfilm: {refusal}\n" if refusal else ""
+            assert run.messages == (SHORT if changed else "") + message, (line, run)
+            assert run.exit_code == (2 if refusal else 1), (line, run)
 
 
 NOTES = b"my notes\n"
@@ -82,8 +80,7 @@ def run_beside_notes(arguments):
     fresh = {"board": BOARD, "notes": NOTES, "film": OLD_FILM}
     with folder_with(fresh) as folder:
         (folder / "notes.link").symlink_to("notes")
-        line = f'"$PROGRAM" --dpi 254 {arguments}'
-        run = subprocess.run(line, shell=True, cwd=folder, capture_output=True)
+        run = program.run_in_shell(f"--dpi 254 {arguments}", cwd=folder)
         found = contents_of(folder)
     del found["notes.link"]
     return run, dict(found.items() - fresh.items())
@@ -104,8 +101,7 @@ def check_only_a_film_is_replaced():
         ]:
             run, changed = run_beside_notes(arguments)
             assert not changed, f"{arguments} changed {sorted(changed)}"
-            assert (run.returncode, run.stdout) == (2, b""), run
-            assert run.stderr.decode() == f"copperfilm: {refusal}\n", run
+            assert run == (2, b"", f"copperfilm: {refusal}\n"), run
 
 
 def check_an_output_goes_where_it_is_redirected():
@@ -114,32 +110,31 @@ def check_an_output_goes_where_it_is_redirected():
         ("board - >> notes", NOTES + FILM),
         ("board /dev/stdout >> notes", NOTES + FILM),
         ("board /dev/fd/1 >> notes", NOTES + FILM),
-        ("board /dev/stderr 2>> notes", NOTES + SHORT + FILM),
+        ("board /dev/stderr 2>> notes", NOTES + SHORT.encode() + FILM),
         ("board /dev/fd/3 3> notes", FILM),
         ("board /dev/null --marks /dev/stdout >> notes", NOTES + MARKS),
     ]:
         run, changed = run_beside_notes(arguments)
-        assert (run.returncode, changed) == (1, {"notes": notes}), run
+        assert (run.exit_code, changed) == (1, {"notes": notes}), run
 
 
 def check_a_file_that_appears_during_a_run_is_kept():
     """The run can't get to the marks until its film, which is more than a pipe holds, is read."""
     with folder_with({"board": BOARD}) as folder:
-        command = [PROGRAM, "board", "-", "--marks", "notes", "--dpi", "25400"]
-        run = subprocess.Popen(command, cwd=folder, stdout=subprocess.PIPE, stderr=subprocess.PIPE)
-        run.stdout.read(1)
+        started = program.start("board", "-", "--marks", "notes", "--dpi", 25400, cwd=folder)
+        started.stdout.read(1)
         (folder / "notes").write_bytes(NOTES)
-        _, messages = run.communicate()
+        run = program.finish(started)
         assert contents_of(folder) == {"board": BOARD, "notes": NOTES}, "the notes were replaced"
-        assert run.returncode == 2 and messages.endswith(b"notes isn't a film, so it's kept\n")
+        assert run.exit_code == 2 and run.messages.endswith("notes isn't a film, so it's kept\n")
 
 
 def check_a_link_to_dev_null_fails():
     for outputs in [["link"], ["/dev/null", "--marks", "link"]]:
         with folder_with({"board": BOARD}) as folder:
             (folder / "link").symlink_to("/dev/null")
-            run = subprocess.run([PROGRAM, "board", *outputs, *DPI], cwd=folder, capture_output=True)
-        assert run.returncode == 3 and run.stderr.startswith(SHORT + b'copperfilm: "/dev/null'), run
+            run = program.run("board", *outputs, *DPI, cwd=folder)
+        assert run.exit_code == 3 and run.messages.startswith(SHORT + 'copperfilm: "/dev/null'), run
 
 
 def check_one_stream_can_be_input_and_output():
@@ -148,52 +143,14 @@ def check_one_stream_can_be_input_and_output():
         with theirs:
             ours.sendall(BOARD)
             ours.shutdown(socket.SHUT_WR)
-            command = [PROGRAM, "-", "-", *DPI]
-            run = subprocess.run(command, stdin=theirs, stdout=theirs, stderr=subprocess.PIPE)
-        assert (run.returncode, run.stderr) == (1, SHORT), run
+            run = program.run("-", "-", *DPI, stdin=theirs, stdout=theirs)
+        assert (run.exit_code, run.messages) == (1, SHORT), run
         assert ours.makefile("rb").read() == FILM
 
 
 # At 9600 dpi its film has 4 GB, so there's time to stop the run while it's writing.
-BEFORE = {"board": b"board 500 500\n", "output": OLD_FILM}
-
-
-def start_large_run(folder, outputs, prepare):
-    command = [PROGRAM, "board", *outputs, "--dpi", "9600"]
-    return subprocess.Popen(command, cwd=folder, stderr=subprocess.PIPE, preexec_fn=prepare)
-
-
-def expect_untouched(folder):
-    assert sorted(os.listdir(folder)) == sorted(BEFORE), f"left behind: {os.listdir(folder)}"
-    assert contents_of(folder) == BEFORE
-
-
-def stop_while_writing(outputs, kind):
-    with folder_with(BEFORE) as folder:
-        # The tests may have been started with the signal ignored.
-        run = start_large_run(folder, outputs, lambda: signal.signal(kind, signal.SIG_DFL))
-        while run.poll() is None and len(os.listdir(folder)) == len(BEFORE):
-            time.sleep(0.001)
-        run.send_signal(kind)
-        _, messages = run.communicate()
-        assert (run.returncode, messages) == (-kind, b""), (run, messages)
-        expect_untouched(folder)
-
-
-def run_out_of_room(outputs):
-    with folder_with(BEFORE) as folder:
-        limit = (resource.RLIMIT_FSIZE, (1 << 20, 1 << 20))
-        run = start_large_run(folder, outputs, lambda: resource.setrlimit(*limit))
-        _, messages = run.communicate()
-        assert (run.returncode, messages) == (3, b"copperfilm: \"output\": it's too large\n")
-        expect_untouched(folder)
-
-
-def check_an_unfinished_save_leaves_nothing():
-    for outputs in [["output"], ["/dev/null", "--marks", "output"]]:
-        run_out_of_room(outputs)
-        for kind in [signal.SIGHUP, signal.SIGINT, signal.SIGTERM]:
-            stop_while_writing(outputs, kind)
+LARGE_BOARD = b"board 500 500\n"
+SIGNALS = [signal.SIGHUP, signal.SIGINT, signal.SIGTERM]
 
 
 def slow_board(track_count):
@@ -204,34 +161,65 @@ def slow_board(track_count):
     return "".join(["board 200 80\n", *tracks]).encode()
 
 
-def cpu_seconds(run):
-    fields = Path(f"/proc/{run.pid}/stat").read_text().rpartition(")")[2].split()
+@contextlib.contextmanager
+def folder_to_keep(board):
+    """It has the board and an old film, and has to be just the same afterward."""
+    before = {"board": board, "output": OLD_FILM}
+    with folder_with(before) as folder:
+        yield folder
+        assert sorted(os.listdir(folder)) == sorted(before), f"left behind: {os.listdir(folder)}"
+        assert contents_of(folder) == before
+
+
+def heed(kind):
+    """For `preexec_fn`, since the tests may have been started with the signal ignored."""
+    return lambda: signal.signal(kind, signal.SIG_DFL)
+
+
+def cpu_seconds(started):
+    fields = Path(f"/proc/{started.pid}/stat").read_text().rpartition(")")[2].split()
     return (int(fields[11]) + int(fields[12])) / os.sysconf("SC_CLK_TCK")
 
 
-def stop_while_working(track_count, outputs, kind):
-    before = BEFORE | {"board": slow_board(track_count)}
-    with folder_with(before) as folder:
-        run = start_large_run(folder, outputs, lambda: signal.signal(kind, signal.SIG_DFL))
-        while run.poll() is None and len(os.listdir(folder)) == len(before):
+def stop_a_save(board, outputs, kind, delay=0):
+    """Sends the signal `delay` seconds after the save's hidden file appears."""
+    with folder_to_keep(board) as folder:
+        names = set(os.listdir(folder))
+        started = program.start("board", *outputs, "--dpi", 9600, cwd=folder, preexec_fn=heed(kind))
+        while started.poll() is None and set(os.listdir(folder)) == names:
             time.sleep(0.001)
-        time.sleep(0.1)
-        run.send_signal(kind)
-        at_signal = cpu_seconds(run)
-        os.waitid(os.P_PID, run.pid, os.WEXITED | os.WNOWAIT)
-        ran_on = cpu_seconds(run) - at_signal
-        _, messages = run.communicate()
+        time.sleep(delay)
+        started.send_signal(kind)
+        at_signal = cpu_seconds(started)
+        os.waitid(os.P_PID, started.pid, os.WEXITED | os.WNOWAIT)
+        ran_on = cpu_seconds(started) - at_signal
+        run = program.finish(started)
         assert ran_on < 1, f"{outputs} worked for {ran_on:.1f} s after {kind.name}"
-        assert contents_of(folder).keys() == before.keys(), f"left behind: {os.listdir(folder)}"
-        assert contents_of(folder) == before
-        assert (run.returncode, messages) == (-kind, b""), (run, messages)
+        assert run == (-kind, b"", ""), run
+
+
+def run_out_of_room(outputs):
+    with folder_to_keep(LARGE_BOARD) as folder:
+        run = program.run(
+            "board", *outputs, "--dpi", 9600,
+            cwd=folder,
+            preexec_fn=lambda: resource.setrlimit(resource.RLIMIT_FSIZE, (1 << 20, 1 << 20)),
+        )
+        assert run == (3, b"", "copperfilm: \"output\": it's too large\n"), run
+
+
+def check_an_unfinished_save_leaves_nothing():
+    for outputs in [["output"], ["/dev/null", "--marks", "output"]]:
+        run_out_of_room(outputs)
+        for kind in SIGNALS:
+            stop_a_save(LARGE_BOARD, outputs, kind)
 
 
 def check_a_slow_board_leaves_nothing():
     """The work has to be dropped, and not finished, or a slower board would outlast any wait."""
-    for kind in [signal.SIGHUP, signal.SIGINT, signal.SIGTERM]:
-        stop_while_working(3000, ["/dev/null", "--marks", "output"], kind)
-        stop_while_working(12_000, ["output"], kind)
+    for kind in SIGNALS:
+        stop_a_save(slow_board(3000), ["/dev/null", "--marks", "output"], kind, delay=0.1)
+        stop_a_save(slow_board(12_000), ["output"], kind, delay=0.1)
 
 
 def check_a_signal_stops_the_writing():
@@ -239,19 +227,15 @@ def check_a_signal_stops_the_writing():
     for output in ["-", "pipe"]:
         with folder_with({"board": b"board 1000 1000\n"}) as folder:
             os.mkfifo(folder / "pipe")
-            run = subprocess.Popen(
-                [PROGRAM, "board", output, "--dpi", "25400"],
-                cwd=folder,
-                stdout=subprocess.PIPE,
-                stderr=subprocess.PIPE,
-                preexec_fn=lambda: signal.signal(signal.SIGINT, signal.SIG_DFL),
+            started = program.start(
+                "board", output, "--dpi", 25400, cwd=folder, preexec_fn=heed(signal.SIGINT)
             )
-            with run.stdout if output == "-" else open(folder / output, "rb") as film:
+            with started.stdout if output == "-" else open(folder / output, "rb") as film:
                 film.read(1 << 20)
-                run.send_signal(signal.SIGINT)
+                started.send_signal(signal.SIGINT)
                 while film.read(1 << 20):
                     pass
-            assert (run.stderr.read(), run.wait()) == (b"", -signal.SIGINT), output
+            assert (started.stderr.read(), started.wait()) == (b"", -signal.SIGINT), output
 
 
 check_an_unfinished_save_leaves_nothing()

@@ -1,7 +1,8 @@
 #!/usr/bin/env python3
 """Runs the built program, $PROGRAM, on films of billions of dots, and at the limits of its input."""
-import os
-import subprocess
+from subprocess import DEVNULL
+
+import program
 
 REVERSED_BITS = bytes(int(f"{byte:08b}"[::-1], 2) for byte in range(256))
 
@@ -27,10 +28,9 @@ def panel(width, height, is_drilled=False):
 
 class Film:
     def __init__(self, lines, dpi, *options):
-        command = [os.environ["PROGRAM"], "-", "-", "--dpi", str(dpi), *options]
-        run = subprocess.run(command, input="\n".join(lines).encode(), capture_output=True)
-        self.dpi, self.exit_code, self.messages = dpi, run.returncode, run.stderr.decode()
-        _, _, size, self.body = run.stdout.split(b"\n", 3)
+        run = program.run_on(lines, "-", "--dpi", dpi, *options)
+        self.dpi, self.exit_code, self.messages = dpi, run.exit_code, run.messages
+        _, _, size, self.body = run.output.split(b"\n", 3)
         self.width, self.height = map(int, size.split())
         self.row_bytes = (self.width + 7) // 8
         assert len(self.body) == self.row_bytes * self.height
@@ -99,20 +99,15 @@ def check_warnings_on_the_largest_film():
         "875.000,1000.000"
     )
     for spacing, warnings in [("0.5", broken), ("0.501", broken + [near])]:
-        command = [os.environ["PROGRAM"], "-", "-", "--dpi", "25400"]
-        board = "\n".join(lines + [f"spacing {spacing}"])
-        run = subprocess.run(
-            command, input=board, stdout=subprocess.DEVNULL, stderr=subprocess.PIPE, text=True
-        )
-        assert (run.returncode, run.stderr.splitlines()) == (0, warnings), run
+        run = program.run_on(lines + [f"spacing {spacing}"], "-", "--dpi", 25400, stdout=DEVNULL)
+        assert (run.exit_code, run.messages.splitlines()) == (0, warnings), run
 
 
 def check_largest_film(is_drilled):
     """A trillion dots are too many to look at, but no sum or index may overflow on the way."""
-    command = [os.environ["PROGRAM"], "-", "-", "--dpi", "25400", "--mirror"]
-    board = "\n".join(panel(1000, 1000, is_drilled)).encode()
-    run = subprocess.run(command, input=board, stdout=subprocess.DEVNULL, stderr=subprocess.PIPE)
-    assert (run.returncode, run.stderr) == (0, b""), run
+    lines = panel(1000, 1000, is_drilled)
+    run = program.run_on(lines, "-", "--dpi", 25400, "--mirror", stdout=DEVNULL)
+    assert (run.exit_code, run.messages) == (0, ""), run
 
 
 if __name__ == "__main__":

@@ -1,8 +1,8 @@
 #!/usr/bin/env python3
 """Runs the built program, $PROGRAM, on large panels with a hole in every pad, and on huge holes."""
-import os
-import subprocess
+from subprocess import DEVNULL
 
+import program
 from large import Film, check_largest_film, panel
 
 
@@ -32,12 +32,8 @@ def check_the_largest_holes():
         ("hole 998.996 500,500\npad A circle 999 500,500\nring 1000", (0, f"warning: {thin}\n")),
         ("hole 998.997 500,500\npad A circle 999 500,500", (2, broken("A pad at 500.000,500.000"))),
     ]:
-        command = [os.environ["PROGRAM"], "-", "-", "--dpi", "25400"]
-        run = subprocess.run(
-            command, input=f"board 1000 1000\n{lines}", stdout=subprocess.DEVNULL,
-            stderr=subprocess.PIPE, text=True,
-        )
-        assert (run.returncode, run.stderr) == expected, run
+        run = program.run_on(["board 1000 1000", lines], "-", "--dpi", 25400, stdout=DEVNULL)
+        assert (run.exit_code, run.messages) == expected, run
 
 
 check_drilled_panel()

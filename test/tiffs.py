@@ -2,10 +2,9 @@
 """Runs the built program, $PROGRAM, on the largest TIFFs, and on TIFFs that are links and pipes."""
 import os
 import struct
-import subprocess
 from pathlib import Path
 
-PROGRAM = os.environ["PROGRAM"]
+import program
 
 
 def read_header(stream):
@@ -40,10 +39,7 @@ def check_largest(width, height, *options):
         f"fill A 0,0 {width},0 {width},{height} 0,{height}\n"
     )
     os.mkfifo("pipe.tif")
-    runs = [
-        subprocess.Popen([PROGRAM, "board", film, "--dpi", "25400", *options], stdout=subprocess.PIPE)
-        for film in ["-", "pipe.tif"]
-    ]
+    runs = [program.start("board", film, "--dpi", 25400, *options) for film in ["-", "pipe.tif"]]
     with runs[0].stdout as pbm, open("pipe.tif", "rb") as tiff:
         fields = read_header(tiff)
         assert (fields[256], fields[257]) == ([width * 1000], [height * 1000])
@@ -69,7 +65,7 @@ def check_a_link_goes_by_its_own_name():
     ]:
         os.symlink(target, link)
         with open("out", "wb") as out:
-            subprocess.run([PROGRAM, "board", link], stdout=out, check=True)
+            assert program.run("board", link, stdout=out).exit_code == 0, link
         assert Path("out" if target == "/dev/stdout" else target).read_bytes().startswith(start), link
 
 
@@ -79,7 +75,7 @@ def check_the_longest_header_is_known_again():
     os.symlink("/dev/stdout", "tall.link.tif")
     for film in ["tall.link.tif", "tall.tif", "tall.tif"]:
         with open("out", "wb") as out:
-            subprocess.run([PROGRAM, "board", film, "--dpi", "25400"], stdout=out, check=True)
+            assert program.run("board", film, "--dpi", 25400, stdout=out).exit_code == 0, film
 
 
 check_a_link_goes_by_its_own_name()

@@ -4,27 +4,23 @@ import math
 import os
 import random
 import resource
-import subprocess
+
+import program
 
 MAX_SECONDS = 3
 
 
 def expect_quick(name, lines, dpi, marks="/dev/null"):
     """Returns the shorts. CPU time on one core is the most that it can take on an idle machine."""
-    command = [os.environ["PROGRAM"], "-", "/dev/null", "--dpi", str(dpi)]
-    board = "\n".join(lines)
-    plain = subprocess.run(command, input=board, capture_output=True, text=True)
-    marked = subprocess.run(
-        command + ["--marks", marks],
-        input=board,
-        capture_output=True,
-        text=True,
+    plain = program.run_on(lines, "/dev/null", "--dpi", dpi)
+    marked = program.run_on(
+        lines, "/dev/null", "--dpi", dpi, "--marks", marks,
         env=os.environ | {"STET_CORES": "1"},
         preexec_fn=lambda: resource.setrlimit(resource.RLIMIT_CPU, (MAX_SECONDS, MAX_SECONDS)),
     )
-    assert marked.returncode >= 0, f"{name} took more than {MAX_SECONDS} s"
-    assert (marked.returncode, marked.stderr) == (1, plain.stderr), name
-    return [line for line in marked.stderr.splitlines() if line.startswith("short: ")]
+    assert marked.exit_code >= 0, f"{name} took more than {MAX_SECONDS} s"
+    assert (marked.exit_code, marked.messages) == (1, plain.messages), name
+    return marked.shorts()
 
 
 def bus(count, step):
