@@ -6,6 +6,7 @@ import tempfile
 from pathlib import Path
 
 import program
+from pictures import Picture
 
 
 def expect_marked(lines, dpi, places, film="/dev/null", marks="/dev/null", is_mirrored=False):
@@ -21,35 +22,22 @@ def expect_marked(lines, dpi, places, film="/dev/null", marks="/dev/null", is_mi
         assert set(os.listdir(folder)) == {film, marks} - {"/dev/null"}
         if marks != "/dev/null":
             size = [math.ceil(int(mm) * dpi * 10 / 254) for mm in lines[0].split()[1:]]
-            pictures = [Picture(Path(folder, name), size, is_mirrored) for name in [film, marks]]
-            expect_rings(*pictures, dpi, [tuple(map(float, at.split(","))) for at in shorts])
+            pictures = [Picture(Path(folder, name).read_bytes()) for name in [film, marks]]
+            assert all([it.dpi, it.width, it.height] == [dpi, *size] for it in pictures)
+            expect_rings(*pictures, [tuple(map(float, at.split(","))) for at in shorts], is_mirrored)
 
 
-class Picture:
-    """In either format, the rows are the end of the file."""
-
-    def __init__(self, path, size, is_mirrored):
-        (self.width, self.height), self.is_mirrored = size, is_mirrored
-        self.row_bytes = (self.width + 7) // 8
-        file = path.read_bytes()
-        start = len(file) - self.row_bytes * self.height
-        self.header, self.body = file[:start], file[start:]
-
-    def is_black(self, x, y):
-        column = self.width - 1 - x if self.is_mirrored else x
-        return self.body[y * self.row_bytes + column // 8] >> (7 - column % 8) & 1 == 1
-
-
-def expect_rings(film, marks, dpi, shorts):
+def expect_rings(film, marks, shorts, is_mirrored):
     """Looks at a dot in every tenth of a millimeter each way, as far as 4 mm from any short."""
     assert marks.header == film.header
-    dot = 25.4 / dpi
+    dot = 25.4 / film.dpi
     for short_x, _ in shorts:
         for x in range(int((short_x - 4) / dot), int((short_x + 4) / dot), int(0.1 / dot)):
+            column = film.width - 1 - x if is_mirrored else x
             for y in range(0, film.height, int(0.1 / dot)):
                 nearest = min(math.dist(((x + 0.5) * dot, (y + 0.5) * dot), at) for at in shorts)
-                is_black = 2 < nearest <= 2.3 if 1.7 < nearest <= 2.6 else film.is_black(x, y)
-                assert marks.is_black(x, y) == is_black, f"dot {x},{y} at {dpi} dpi"
+                is_black = 2 < nearest <= 2.3 if 1.7 < nearest <= 2.6 else film.is_black(column, y)
+                assert marks.is_black(column, y) == is_black, f"dot {x},{y} at {film.dpi} dpi"
 
 
 def check_pads_on_a_long_track():

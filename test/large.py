@@ -3,61 +3,28 @@
 from subprocess import DEVNULL
 
 import program
+from boards import panel
+from pictures import Picture
 
 REVERSED_BITS = bytes(int(f"{byte:08b}"[::-1], 2) for byte in range(256))
-
-
-def panel(width, height, is_drilled=False):
-    """A ground plane with a pad every 2.54 mm, most with a bent track. No two nets touch."""
-    lines = [f"board {width} {height}", "clearance 0.2", "relief 0.2 0.3"]
-    shapes = ["circle 1.2"] * 3 + ["rect 1.1 1.1", "oval 1.3 1"]
-    for row in range(1, int(height / 2.54)):
-        for column in range(1, int(width / 2.54)):
-            def at(dx, dy):
-                return f"{column * 2.54 + dx:.2f},{row * 2.54 + dy:.2f}"
-
-            kind = (row * 7 + column * 3) % 5
-            net = f"N{row}_{column}" if kind else "GND"
-            lines.append(f"pad {net} {shapes[kind]} {at(0, 0)}")
-            if is_drilled:
-                lines.append(f"hole 0.5 {at(0, 0)}")
-            if kind:
-                lines.append(f"track {net} 0.25 {at(0, 0)} {at(1.27, 1)} {at(1.27, 1.8)}")
-    return lines + [f"fill GND 0,0 {width},0 {width},{height} 0,{height}"]
-
-
-class Film:
-    def __init__(self, lines, dpi, *options):
-        run = program.run_on(lines, "-", "--dpi", dpi, *options)
-        self.dpi, self.exit_code, self.messages = dpi, run.exit_code, run.messages
-        _, _, size, self.body = run.output.split(b"\n", 3)
-        self.width, self.height = map(int, size.split())
-        self.row_bytes = (self.width + 7) // 8
-        assert len(self.body) == self.row_bytes * self.height
-
-    def row(self, y):
-        return self.body[y * self.row_bytes:(y + 1) * self.row_bytes]
-
-    def is_black(self, x_mm, y_mm):
-        x, y = int(x_mm * self.dpi / 25.4), int(y_mm * self.dpi / 25.4)
-        return self.row(y)[x // 8] >> (7 - x % 8) & 1 == 1
 
 
 def check_panel():
     # One track fences off the bottom right corner, and a pad touches that track.
     lines = panel(300, 200) + ["track FENCE 0.2 298,200 300,198", "pad BAD circle 0.2 299,199"]
-    film = Film(lines, 4800)
+    run = program.run_on(lines, "-", "--dpi", 4800)
+    film = Picture(run.output)
     assert (film.width, film.height) == (56693, 37796)
-    assert film.exit_code == 1
-    assert film.messages.startswith("short: FENCE touches BAD at 29"), film.messages
-    assert film.messages.count("\n") == 1, film.messages
-    assert film.is_black(0.1, 199.9) and not film.is_black(299.9, 199.9)
+    assert run.exit_code == 1
+    assert run.messages.startswith("short: FENCE touches BAD at 29"), run.messages
+    assert run.messages.count("\n") == 1, run.messages
+    assert film.is_black_at(0.1, 199.9) and not film.is_black_at(299.9, 199.9)
 
     # There's a ground pad at 254,127: its spoke, its gap, and the plane beyond.
-    assert film.is_black(254.7, 127) and not film.is_black(254.5, 126.5)
-    assert film.is_black(254.65, 126.35)
+    assert film.is_black_at(254.7, 127) and not film.is_black_at(254.5, 126.5)
+    assert film.is_black_at(254.65, 126.35)
 
-    mirror = Film(lines, 4800, "--mirror")
+    mirror = Picture(program.run_on(lines, "-", "--dpi", 4800, "--mirror").output)
     padding = film.row_bytes * 8 - film.width
     for y in range(film.height):
         reflected = int.from_bytes(film.row(y).translate(REVERSED_BITS), "little") << padding
@@ -66,19 +33,21 @@ def check_panel():
 
 def check_longest_sides():
     for point in ["{0},{1}".format, "{1},{0}".format]:
-        film = Film([
+        lines = [
             "board " + point(1000, 1).replace(",", " "),
             "clearance 0.1",
             f"pad A circle 0.2 {point(1, 0.8)}",
             f"track B 0.1 {point(0, 0)} {point(1000, 1)}",
             f"fill A {point(0, 0)} {point(1000, 0)} {point(1000, 1)} {point(0, 1)}",
-        ], 25400)
-        assert (film.exit_code, film.messages) == (0, "")
+        ]
+        run = program.run_on(lines, "-", "--dpi", 25400)
+        film = Picture(run.output)
+        assert (run.exit_code, run.messages) == (0, "")
         assert sorted([film.width, film.height]) == [1000, 1_000_000]
 
         # Across the middle: the stranded half, the track, its margin, and the half that has the pad.
         places = [map(float, point(500, across).split(",")) for across in [0.1, 0.5, 0.6, 0.9]]
-        assert [film.is_black(*place) for place in places] == [False, True, False, True]
+        assert [film.is_black_at(*place) for place in places] == [False, True, False, True]
 
 
 def check_warnings_on_the_largest_film():
@@ -110,8 +79,8 @@ def check_largest_film(is_drilled):
     assert (run.exit_code, run.messages) == (0, ""), run
 
 
-if __name__ == "__main__":
-    check_panel()
-    check_largest_film(is_drilled=False)
-    check_longest_sides()
-    check_warnings_on_the_largest_film()
+check_panel()
+check_largest_film(is_drilled=False)
+check_largest_film(is_drilled=True)
+check_longest_sides()
+check_warnings_on_the_largest_film()

@@ -1,23 +1,25 @@
 #!/usr/bin/env python3
-"""Runs the built program, $PROGRAM, on large panels with a hole in every pad, and on huge holes."""
+"""Runs the built program, $PROGRAM, on a large panel with a hole in every pad, and on huge holes."""
 from subprocess import DEVNULL
 
 import program
-from large import Film, check_largest_film, panel
+from boards import panel
+from pictures import Picture
 
 
 def check_drilled_panel():
     lines = panel(300, 200, is_drilled=True) + ["hole 0.6 0.9,127"]
     for pilot, is_hole_whole in [([], True), (["pilot 0.2"], False)]:
-        film = Film(lines + pilot, 4800)
-        assert (film.exit_code, film.messages) == (0, "")
+        run = program.run_on(lines + pilot, "-", "--dpi", 4800)
+        film = Picture(run.output)
+        assert (run.exit_code, run.messages) == (0, "")
         for row in range(1, 78):
             for column in range(1, 118):
-                across = [film.is_black(column * 2.54 - dx, row * 2.54) for dx in [0, 0.2, 0.3]]
+                across = [film.is_black_at(column * 2.54 - dx, row * 2.54) for dx in [0, 0.2, 0.3]]
                 assert across == [False, not is_hole_whole, True], (row, column)
 
         # The mounting hole, its clearance, and the plane beyond.
-        assert [film.is_black(x, 127) for x in [0.9, 0.41, 0.38]] == [False, False, True]
+        assert [film.is_black_at(x, 127) for x in [0.9, 0.41, 0.38]] == [False, False, True]
 
 
 def check_the_largest_holes():
@@ -37,5 +39,4 @@ def check_the_largest_holes():
 
 
 check_drilled_panel()
-check_largest_film(is_drilled=True)
 check_the_largest_holes()

@@ -1,35 +1,10 @@
 #!/usr/bin/env python3
 """Runs the built program, $PROGRAM, on the largest TIFFs, and on TIFFs that are links and pipes."""
 import os
-import struct
 from pathlib import Path
 
 import program
-
-
-def read_header(stream):
-    """Reads as far as the first row, and returns the numbers under each tag."""
-    header = bytearray()
-
-    def numbers_at(at, layout):
-        header.extend(stream.read(max(at + struct.calcsize(layout) - len(header), 0)))
-        return list(struct.unpack_from(layout, header, at))
-
-    order, magic, directory = numbers_at(0, "<2sHI")
-    assert (order, magic) == (b"II", 42)
-    [count] = numbers_at(directory, "<H")
-    fields = {}
-    for at in range(directory + 2, directory + 2 + 12 * count, 12):
-        tag, kind, length, offset = numbers_at(at, "<HHII")
-        layout = {3: f"<{length}H", 4: f"<{length}I", 5: f"<{2 * length}I"}[kind]
-        fields[tag] = numbers_at(at + 8 if struct.calcsize(layout) <= 4 else offset, layout)
-
-    end = fields[273][0]
-    stream.read(end - len(header))
-    for offset, size in zip(fields[273], fields[279], strict=True):
-        assert offset == end
-        end += size
-    return fields
+from pictures import read_tiff_header
 
 
 def check_largest(width, height, *options):
@@ -41,7 +16,7 @@ def check_largest(width, height, *options):
     os.mkfifo("pipe.tif")
     runs = [program.start("board", film, "--dpi", 25400, *options) for film in ["-", "pipe.tif"]]
     with runs[0].stdout as pbm, open("pipe.tif", "rb") as tiff:
-        fields = read_header(tiff)
+        fields = read_tiff_header(tiff)
         assert (fields[256], fields[257]) == ([width * 1000], [height * 1000])
         assert (fields[282], fields[283], fields[296]) == ([25400, 1], [25400, 1], [2])
         assert sum(fields[279]) == 4_000_000_000
