@@ -1,41 +1,81 @@
 # copperfilm
 
-Turns a circuit board's pads, tracks, fills and drill holes into a one-bit film, for etching the
-board at home. It clears a margin around other nets, joins pads to their fill by spokes, removes
-stranded copper, and tells you where a net is broken, where different nets touch or come too near,
-and where a hole leaves too little copper.
+copperfilm makes the black-and-white film for etching a circuit board at home. You list the board's
+pads, tracks, fills and drill holes in a text file. It keeps each fill clear of other nets, joins it
+to its own pads by narrow spokes, and removes any of it that leads to no pad. It also tells you
+where a net is broken, where different nets touch or come too near, and where a hole leaves too
+little copper.
+
+## Making a film
+Run these commands in the project's folder. They build the program, write a board of 20 × 10 mm
+with three drilled pads, a track and a ground plane, and make its film:
 
     stet build -o tmp/copperfilm
-    tmp/copperfilm examples/blinker.board tmp/film.tif
-    tmp/copperfilm examples/blinker.board tmp/film.pbm --dpi 2400 --mirror --marks tmp/check.pbm
+    cat > tmp/small.board <<'END'
+    board 20 10
+    pad GND circle 2 3,5
+    pad SIG circle 2 8,5 17,5
+    hole 0.8 3,5 8,5 17,5
+    track SIG 0.5 8,5 17,5
+    fill GND 0,0 20,0 20,10 0,10
+    END
+    tmp/copperfilm tmp/small.board tmp/film.tif
 
-Copper is black on the film. `--dpi` is from 1 to 25400, and 1200 by default. The board or the film
-may be `-`, for standard input or output. The film and `--marks` each get a format by their name:
+The last command prints nothing, since all is well. Copper is black in tmp/film.tif, which comes out
+at the board's true size if you print it without scaling.
+
+Now add a ground track that crosses the signal's, and ask for a second picture that shows where:
+
+    echo 'track GND 0.5 12,1 12,9' >> tmp/small.board
+    tmp/copperfilm tmp/small.board tmp/film.tif --marks tmp/check.tif
+
+This prints the place where the two nets touch, and tmp/check.tif has a ring around it:
+
+    short: GND touches SIG at 12.001,4.995
+
+examples/blinker.board is a whole circuit. This makes a finer film of it, with left and right
+swapped, and prints nothing:
+
+    tmp/copperfilm examples/blinker.board tmp/blinker.tif --dpi 2400 --mirror
+
+## The command
+    copperfilm BOARD FILM [--dpi N] [--mirror] [--marks FILE]
+
+- `BOARD` may be `-` for standard input, and `FILM` may be `-` for standard output.
+- `--dpi` is from 1 to 25400, and is 1200 by default.
+- `--mirror` swaps left and right.
+- `--marks` writes a copy of the film with a ring around each short. Rings that meet merge into one
+  outline, since each dot is drawn as if only the listed point nearest to its center had a ring.
+  `--marks -` is refused, but `--marks /dev/stdout` works.
+
+The exit code is 0 if all is well, 1 if nets touch (the film is still written), 2 for a mistake in
+the input or an output that's refused, and 3 if a file couldn't be written.
+
+### The pictures
+The film and the marks each get a format by their name.
 - A name that ends in `.tif` or `.tiff`, in any capitals, gets an uncompressed TIFF with one bit for
-  each dot. It carries the dpi, so **it prints at true size** if you print it without scaling. If
-  its rows would take more than 4,000,000,000 bytes, neither output is written, and the exit code
-  is 2.
-- Any other name, and `-`, gets a binary PBM with the same dots. PBM has only a comment for the dpi,
-  so **set the same dpi when you print**.
+  each dot, which carries the dpi.
+- Any other name gets a binary PBM with the same dots, and so does a `FILM` of `-`. A PBM has only a
+  comment for the dpi, so **set the same dpi when you print**.
 
 An output only replaces a file that's empty or can be seen to be a film. That's a file that begins
 with the whole header that this program writes, as PBM or as TIFF, for some size and dpi. Any other,
 such as a scan or a film that another program converted, is kept, and then neither output is
-written, and the exit code is 2. That doesn't apply to `-`, a pipe or a device. Only the header is
-looked at, so **any file with the same header passes for a film**, whoever wrote it.
+written, and the exit code is 2. That doesn't apply to standard output, a pipe or a device. Only the
+header is looked at, so **any file with the same header passes for a film**, whoever wrote it.
 
-Each place where nets touch is listed on standard error, as in `short: IN touches OUT at
-2.000,3.000`. `--marks` writes a second picture with a ring around each. Rings that meet merge into
-one outline, since each dot is drawn as if only the listed point nearest to its center had a ring.
-The exit code is 0 if all is well, 1 if nets touch (the film is still written), 2 for a mistake in
-the input, and 3 if a file couldn't be written.
+### The messages
+Each place where different nets touch is listed on standard error as a short. These faults get a
+warning there, which doesn't change the exit code:
 
-Three other faults get a warning, which doesn't change the exit code:
-
+    warning: Gnd has no pad, so its fill is removed
+    warning: no spoke fits the GND pad at 1.000,1.000
     warning: the GND pad at 16.000,5.000 isn't joined to the one at 4.000,5.000
     warning: the IN pad at 2.400,3.300 is too near the OUT track from 1.000,1.000 to 5.000,4.000
     warning: the hole at 14.000,5.000 leaves a thin ring in the C pad at 14.000,5.000
 
+- **A fill with no pad.** There's a line for each net that has a fill, but no pad at all.
+- **A pad with no spoke.** There's a line for each pad that's in its own fill but gets no spoke.
 - **A broken net.** Two pads are joined if their net's own dots lead from one to the other, each
   sharing a side with the next, once the holes are drilled. Joined pads make a part, and there's a
   line for each part that lacks the net's first pad.
@@ -73,7 +113,7 @@ then a line feed, and a file may mix these.
 - The clearance holds from the edge of one dot to the edge of another. To make sure of that, a
   fill's dots stay the clearance and one dot's diagonal away from other nets' shapes.
 - A pad gets up to four spokes: left, right, up and down. Each is laid only if all of it fits and it
-  ends on the fill. There's a warning for a pad that's in its fill but gets none.
+  ends on the fill.
 - Fill is kept if it leads to a pad of its net, through fill, spokes or tracks. Dots that share only
   a corner don't keep a piece of fill, but they do count as a short.
 
@@ -94,8 +134,16 @@ touches a pad, as drawn, is a *pad's hole*. Any other is a *mounting hole*.
   found as if there were no holes, since a lead or a screw can bridge one.
 - A pilot mark only changes the pictures. Mounting holes, fills and messages go by the full size.
 
+## Limits
+- If a TIFF's rows would take more than 4,000,000,000 bytes, neither output is written, and the exit
+  code is 2.
+- An output that's a link to /dev/null fails with exit code 3. /dev/null itself works.
+- Nearly upright slivers of fill, a few dots wide, can take many seconds.
+- A fill of 8000 random corners, whose sides cross, takes over 1 GB of memory.
+
 ## Speed
-On four cores, with the film sent to /dev/null. A disk or a pipe is far slower than the program.
+These times were taken on four cores, with the film sent to /dev/null. A disk or a pipe is far slower
+than the program.
 
 | Board | dpi | Dots | Time | Memory |
 |-|-:|-:|-:|-:|
@@ -123,116 +171,50 @@ The film is never whole in memory. A sweep finds the copper's outline and its co
 only stops at rows where sides meet. One band of 32 packed rows is then moved down the film, by
 flipping the dots that the outline passes over. src/film.stet is the place to start reading.
 
-## What's proved, and what's tested
+## What's proved, and what's only tested
 Of SPEC.md's three rules, the mirror is proved of the rows that are written. The clearance and the
-removal of stranded fill are proved only in part.
+removal of stranded fill are proved only in part, because **the sweep, which finds the copper's
+outline and its connected pieces, is only tested**.
 
-A film is made in three stages. Each shape is given a left and a right side, a sweep finds the
-outline of the copper among those sides, and the plotter draws that outline. The first and the last
-are proved, apart from what's named below. **The sweep is only tested,** and so is the code that
-chooses its shapes and passes its outline to the plotter. **Reading the board's file and the
-options, finding the shorts, fitting the spokes, printing the messages and choosing the exit code
-are only tested too.**
+These things are proved, for every input:
+- **The mirror is exact.** Each row of the film that's written has just the dots of the outline that
+  it's drawn from, from right to left if it's mirrored. Making that outline, writing the rows in
+  turn and drawing the marks are only tested.
+- **Each pad, track and hole is given just the dots whose centers are in it.** That those dots then
+  reach the film is only tested.
+- **The margin around a pad, a track or a mounting hole is wide enough for the clearance.** That
+  fills and spokes stay outside those margins, and clear of other fills, is only tested.
+- **A piece of fill with no pad of its own is kept just if a chain of pieces leads to a pad.**
+  Finding the pieces, and keeping those that have a pad, are only tested.
+- **Given a net's parts, the pads to warn of are the right ones:** the first of each part that lacks
+  the net's first pad. In a net with a fill, two pads are in one part just if a chain of pieces
+  joins them. Finding each pad's piece and part, and the parts of other nets, is only tested.
+- **Two shapes that are nearer than the spacing are never judged to be apart, and a hole that's too
+  near an edge is never judged to be clear of it.** It's only tested that every near pair is
+  measured, against the right width, and that good ones pass.
+- **A TIFF's header gives just the size and the dpi that it's asked for,** and the place of every
+  row. At that dpi, a film is as large as its board, and less than a dot larger. That a TIFF gets
+  its film's size, dpi and dots is only tested.
+- **Before a picture is written, two checks are made:** whether it would replace a file that isn't a
+  film, and whether it's too large for a TIFF. Their answers are only tested, and so is the rest of
+  what keeps your files safe. A file that takes the output's name at the very end of a save, while
+  the film is synced to the disk, is still replaced.
 
-### Proved, for every input
-A proof is about runs that finish, and says nothing of how long they take. Any index or sum that
-isn't proved safe is checked at run time. The proofs about the dots of pads, tracks, holes and their
-margins take as given that floats multiply whole numbers exactly, and round roots below 2^26
-rightly, as IEEE 754 says. A test checks that.
+A proof is about runs that finish, and any index or sum that isn't proved safe is checked as the
+program runs. The proofs about dots take as given that floats multiply whole numbers and round their
+roots as IEEE 754 says, which a test checks. `stet prove --list-claims` lists every claim, with some
+smaller ones that aren't named here.
 
-**The mirror is exact** (src/plotter, src/flips, src/writer). Each row of the film that's written
-has just the dots of the outline that the plotter was given, from right to left if it's mirrored.
-The outline is made without knowing whether it's mirrored, so the two films are reflections, dot for
-dot. It's only tested that every row is written in its turn, that a PBM's header is right, and that
-the picture of `--marks` is right, mirrored or not. That the outline is in range and in order is
-checked on every run.
+**Everything else is only tested,** including reading the board and the options, fitting the spokes,
+finding the shorts, printing the messages and choosing the exit code.
+- On generated boards, the film, the marks, the shorts and the warnings are compared with a slow
+  model or with a plainer version of the program. The film is also measured against the rules about
+  fills. On the largest films, only sample rows are compared, which wouldn't show a whole piece
+  that's wrongly kept or removed.
+- TIFFs are read back and compared with the PBMs, up to the largest that's allowed.
+- Other tests give it bad boards, try to overwrite files by name, by link and by redirection, and
+  stop saves by signals and power cuts.
+- The scripts in test/ run the built program on up to a trillion dots, and time `--marks` on tens of
+  thousands of shorts.
 
-**A TIFF's header gives the true size** (src/tiff, src/grid). For any size up to the limit, it
-describes one uncompressed page of that width and height, with a bit for each dot and set bits
-black. It gives exactly the dpi, across and down, and the right place for every row. At that dpi, a
-film is as large as its board, and less than a dot larger. It's only tested that a TIFF has the
-PBM's dots, that the header is given the film's size and dpi, that a name gets its format, and that
-the limit is the right one.
-
-**A pad, a track or a hole is given just the dots whose centers are in it** (src/shape, src/side).
-So is the margin or the gap around it, and each edge of a polygon is at its exact dot in each row.
-That holds at every size and resolution. It's only tested that those dots then end up black, or
-white for a hole. So are which side of its edges is inside a polygon, which holes get a pilot mark,
-and that no shape is skipped where it matters.
-
-**The margin is wide enough for the clearance** (src/layout). The program puts a margin around each
-pad, track and mounting hole. A dot outside it is more than the clearance from every dot of that pad
-or track, edge to edge, or from that hole as it was drawn. It's only tested that fills and spokes
-stay outside those margins, and that two fills keep the clearance between them.
-
-**Fill is kept just if it leads to a pad, once its pieces are found** (src/islands, src/sets). The
-film is cut into strips, and the sweep finds the pieces of copper in each. A piece that has no pad
-of its own is kept exactly if a chain of pieces leads from it to a pad, where each shares a dot's
-side with the next. It's only tested that the pieces are found rightly, with their pads and where
-they meet the next strip, and that a piece with a pad of its own is kept. That the pieces along a
-strip's edge are in order is checked on every run.
-
-**A broken net gets the right warnings, once its pieces are found** (src/islands, src/parts). Two
-pads of a net with a fill are in one part exactly if a chain of those pieces leads from one to the
-other. In any net, the pads to warn of are just the first of each part that lacks the net's first
-pad. It's only tested that each pad is matched with its own piece and part, that the parts of a net
-with no fill are right, and that no hole which parts a net is missed.
-
-**Two shapes that are nearer than the spacing are never judged to be apart** (src/exact,
-src/spacing). That goes by the pads, tracks and holes as they were drawn. It's only tested that
-shapes which are far enough apart are judged so, that every near pair is looked at, and that just
-the nets with a short are left out.
-
-**A hole that's too near an edge is never judged to be clear of it** (src/exact). A hole that shares
-a point with a pad is judged to touch it. If a hole is judged to be some width inside a pad or the
-board, then it is. It's only tested that good holes pass, that every hole and every pad near it is
-looked at, and that the widths asked for are two dots and `ring`.
-
-**Two checks are made before each picture is written** (src/main): whether it would replace a file
-that isn't a film, and whether it's too large for a TIFF. It's only tested that they give the right
-answers, and that a refusal of one picture stops the other. **The rest of what keeps your files safe
-is only tested:** that no output overwrites the board, that `--marks` doesn't overwrite the film,
-and that a save which fails or is stopped keeps the old file and leaves no other. A file that takes
-the output's name at the very end of a save, while the film is synced to the disk, is still
-replaced.
-
-Some smaller parts are proved too:
-- The strips have each row of the film once.
-- Two sides that the sweep takes to be in order have their dots in that order. How many rows it may
-  pass over is only tested.
-- A piece of a fill's outline is the same after it's packed and unpacked.
-- A stretch of the board gets exactly the rows or columns whose centers are in it.
-- When `--marks` asks which of two shorts is nearer to a place, the answer is exact and can't
-  overflow, for any place on the largest film. The rest of finding the rings is only tested.
-- The whole-number square root is rounded down.
-
-### Tested
-- On generated boards, the bytes that are written are compared dot for dot with a slow model.
-  They're also measured against the rules: the clearance from edge to edge, the spokes, that all
-  fill can be reached from a pad, and that no more could be. That includes films of more than eight
-  strips, and small boards in the far corner of a 1000 mm film at up to 25400 dpi.
-- Many of those boards have holes, and some have pilot marks. No copper may be in a hole except
-  around a pilot mark, and no fill within the clearance of a mounting hole.
-- The shorts, the choice of spokes, the broken nets, the narrow gaps, the thin rings and the holes
-  that break an edge are compared with the model's too. For pairs of shapes up to a meter long, so
-  is the widest spacing that they meet.
-- src/plain has a slower version that stamps every shape into packed rows, which only the tests use.
-  On generated boards, the example and a small panel, its film, its marks, its shorts and its
-  warnings about spokes are compared with the program's. Its painting, its reflection and its pads'
-  dots are proved, which makes it a better judge, but proves nothing about the program.
-- The marks are compared with a model that looks for each dot's nearest short, on crowds and chains
-  of shorts. At 2400 dpi and more, that's for sample rows. The film's own dots have to show around
-  each short, and a script times the built program on tens of thousands of them.
-- Sample rows of the rings are compared with that model on films of any size and dpi, with shorts up
-  to a meter apart. A script also checks the marks that the built program saves of long boards.
-- With shapes up to a meter long, sample bands are compared with that version's at under 1200 dpi.
-  At 9600 dpi and more, the model is asked about the ends of the runs in sample rows, which wouldn't
-  notice a whole piece that's wrongly kept or removed.
-- On generated boards, the TIFFs of the film and of the marks are read back and compared with the
-  PBMs. So are the built program's widest and tallest films of 4,000,000,000 bytes.
-- Other tests read boards with any line ends and refuse bad ones, cut the power during a save, check
-  the built program on two billion dots, and run it on a trillion, with holes and without.
-- Runs are tried with generated files under both outputs' names, including headers that are cut
-  short or have one byte changed. On real files, a script tries to overwrite the board, the film or
-  another file by name, by link and by redirection. It also stops saves halfway, both while they
-  write and while they work on a slow board.
+`stet prove --thorough` checks the proofs, and `stet test --thorough --scripts` runs all the tests.
