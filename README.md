@@ -142,8 +142,8 @@ touches a pad, as drawn, is a *pad's hole*. Any other is a *mounting hole*.
 - A fill of 8000 random corners, whose sides cross, takes over 1 GB of memory.
 
 ## Speed
-These times were taken on four cores, with the film sent to /dev/null. A disk or a pipe is far slower
-than the program.
+These times were taken on four cores, with the film sent to /dev/null. A disk or a pipe is far
+slower than the program.
 
 | Board | dpi | Dots | Time | Memory |
 |-|-:|-:|-:|-:|
